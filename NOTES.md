@@ -1,0 +1,22 @@
+# Notes
+
+## Open questions
+- **Does a narrower range take its numbers at every length, or only at its own scheme's lengths?**
+  SPEC.md says that leading digits *and length* reveal the issuer, so only at its own. A 22-digit
+  tracking code that starts with 94 then doesn't lock out another carrier's 12-digit codes that
+  start with 94. The price is that a scheme becomes certain later: if Elo has 401178 at 16 digits
+  and Visa has 4 at 16 and 19, both remain after 401178.
+- **May a number that fails its scheme's check digit fall back to a wider scheme?** No. It would
+  turn a typing error into a valid number of another issuer.
+- **Who wins between two equally narrow ranges?** Nobody: such schemes are refused, since a guess
+  would silently reject or mislabel one scheme's numbers.
+
+## Rules that must always hold
+1. When I'm told that my input is impossible, no digits that I could add would make it valid.
+2. A scheme that's announced as certain is the winner for every valid continuation.
+3. Grouping only inserts separators. It never drops, adds or reorders a digit.
+4. A number is called complete exactly when the scheme with the narrowest range for its prefix and
+   length accepts its check digits, and that scheme is the winner.
+5. I'm never led into a dead end or kept from a valid number: the next digits and the candidates
+   are exactly those that some valid number has.
+6. A separator is shown only if every remaining scheme agrees on it, so it doesn't move as I type.

@@ -1,0 +1,2 @@
+# numbering
+Identifies which numbering scheme a partly typed identifier belongs to. See SPEC.md.

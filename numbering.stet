@@ -1,0 +1,3 @@
+// Identifies which numbering scheme a partly typed identifier belongs to.
+
+pub module
