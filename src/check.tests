@@ -1,0 +1,93 @@
+import ./digits { digits_in }
+
+fn passes(check: Check, number: Str) -> Bool {
+  digits = digits_in(number)
+  Checksum.new(check).can_pass(digits, digits.size)
+}
+
+// Of all the ways to end the number's payload, only the given one passes.
+fn has_only_ending(check: Check, payload: Str, ending: Str) -> Bool {
+  endings = List.filled_by(10.pow(ending.size), n => n.zero_pad(ending.size))
+  endings.filter(each => passes(check, payload + each)) == [ending]
+}
+
+const nhs = Check { weights: [10, 9, 8, 7, 6, 5, 4, 3, 2], direction: :from_left, modulus: 11 }
+
+test "published numbers have the check digits that their formulas give" {
+  expect has_only_ending(Check.luhn(), "7992739871", "3")
+  expect has_only_ending(Check.luhn(), "37828224631000", "5")
+  expect has_only_ending(Check.gs1(), "978030640615", "7")
+  expect has_only_ending(Check.gs1(), "03600029145", "2")
+  expect has_only_ending(nhs, "943476591", "9")
+
+  routing = Check { weights: [3, 7, 1], direction: :from_left }
+  expect has_only_ending(routing, "11100002", "5")
+
+  // An air waybill's serial number ends with its remainder by 7.
+  waybill = Check { weights: [1, 3, 2, 6, 4, 5], modulus: 7, ending: :remainder }
+  expect has_only_ending(waybill, "1234567", "5")
+
+  s10 = Check {
+    weights: [8, 6, 4, 2, 3, 5, 9, 7],
+    direction: :from_left,
+    modulus: 11,
+    ending: :listed([5, 0, 9, 8, 7, 6, 5, 4, 3, 2, 1]),
+  }
+
+  expect has_only_ending(s10, "47312482", "9")
+  expect has_only_ending(s10, "00000000", "5")
+}
+
+test "there can be two check digits" {
+  // A Belgian account number ends with its remainder by 97, or with 97 in place of 0.
+  belgian = Check {
+    weights: List.filled_by(10, i => u16(10.pow(i) % 97)),
+    modulus: 97,
+    ending: :listed(List.filled_by(97, r => some(u16(if r == 0 { 97 } else { r })))),
+    digit_count: 2,
+  }
+
+  expect has_only_ending(belgian, "5390075470", "34")
+  expect has_only_ending(belgian, "0000000097", "97")
+  expect has_only_ending(belgian, "0000000098", "01")
+
+  checksum = Checksum.new(belgian)
+  expect checksum.can_pass(digits_in("53900754703"), 12)
+  expect not checksum.can_pass(digits_in("53900754704"), 12)
+}
+
+test "a payload whose check digit would be 10 is a dead end" {
+  checksum = Checksum.new(nhs)
+  expect not checksum.can_pass(digits_in("123456789"), 10)
+  expect checksum.can_pass(digits_in("12345678"), 10)
+}
+
+test "a dead end is seen early when the digits to come can't change the sum" {
+  checksum = Checksum.new(Check { weights: [1, 0, 0], direction: :from_left, modulus: 11 })
+  expect not checksum.can_pass([1], 4)
+  expect checksum.can_pass([1], 5)
+}
+
+test "an ending that takes several more digits to reach is found" {
+  only_last = List.filled_by(28, r => if r == 27 { some(u16(0)) } else { none })
+  checksum = Checksum.new(Check { weights: [1], modulus: 28, ending: :listed(only_last) })
+  expect checksum.can_pass([], 4) and checksum.can_pass([9], 4)
+  expect not checksum.can_pass([], 3) and not checksum.can_pass([8], 4)
+}
+
+test "every digit of a large product is added" {
+  // 9 * 65535 = 589815
+  check = Check { weights: [65535], sums_product_digits: true, ending: :remainder }
+  expect has_only_ending(check, "9", "6")
+}
+
+test "without a check, every number passes" (typed: List<Digit>, length: u8) {
+  expect Checksum.absent().can_pass(typed, length) == (typed.size <= length)
+}
+
+test "a check that makes no sense is refused" {
+  expect Checksum.new(Check { weights: [] }) fails :no_weights
+  expect Checksum.new(Check { weights: [1], modulus: each(0, 1) }) fails :modulus_below_two
+  expect Checksum.new(Check { weights: [1], digit_count: 0 }) fails :no_check_digits
+  expect Checksum.new(Check { weights: [1], ending: :listed([1, 2]) }) fails :wrong_list_size
+}

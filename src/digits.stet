@@ -1,0 +1,24 @@
+// Numbers as lists of digits, which keep their leading zeros and can be of any length.
+
+must only panic explicitly
+
+pub type Digit = Int where 0 <= it <= 9
+
+// The digits in a text, in order, without whatever is between them.
+pub fn digits_in(text: Str) -> List<Digit> {
+  var digits = List<Digit>()
+  for byte in text.bytes {
+    if byte is '0'..='9' { digits.push(Int(byte - '0')) }
+  }
+
+  digits
+}
+
+pub fn text_of(digits: [Digit]) -> Text {
+  var text = ""
+  for digit in digits { text.push('0' + u8(digit)) }
+  text
+}
+
+expect digits_in("0-12 é9") == [0, 1, 2, 9]
+expect text_of([0, 1, 9]) == "019"
