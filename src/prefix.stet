@@ -1,0 +1,76 @@
+// Prefix ranges. To compare prefixes of different sizes, every number gets a position on one line:
+// its first 38 digits, padded with zeros. A prefix or a range of them is then a span of that line,
+// and "4", "40-49" and "400-499" are the same span.
+
+must only panic explicitly
+
+import ./digits { Digit, digits_in }
+
+// The most digits that an i128 can always hold.
+pub const max_prefix_size = 38
+const line_size: i128 = 100_000_000_000_000_000_000_000_000_000_000_000_000
+
+pub type Position = i128 where 0 <= it < line_size
+
+// Both ends are included.
+pub data Span { first: Position, last: Position } where first <= last
+
+pub fn Span.width(self) -> i128 { @last - @first + 1 }
+
+pub fn Span.overlaps(self, other: Span) -> Bool { @first <= other.last and other.first <= @last }
+
+pub fn Span.contains(self, other: Span) -> Bool { @first <= other.first and other.last <= @last }
+
+// The positions of all the numbers that start with a prefix.
+pub fn span_of(prefix: [Digit]) -> Span {
+  var span = Span { first: 0, last: line_size - 1 }
+  for digit in prefix { span = span.tenth(digit) }
+  span
+}
+
+// The part of a prefix's span where this digit comes next. After 38 digits, a span is one position,
+// and further digits don't move it.
+fn Span.tenth(self, digit: Digit) -> Span {
+  width = @width() / 10
+  if width == 0 { return self }
+
+  first = @first + width * digit
+  Span { first, last: first + width - 1 }
+}
+
+// A range only applies to numbers that have at least digit_count digits.
+pub data PrefixRange { span: Span, digit_count: Size }
+
+pub type PrefixProblem = not_digits | uneven | backward | too_long
+
+PrefixProblem is Shown {
+  fn text(self) -> Text {
+    match self {
+      :not_digits => "isn't digits, such as 4, or a range, such as 51-55"
+      :uneven => "has more digits at one end than at the other"
+      :backward => "ends before it starts"
+      :too_long => "has more than {max_prefix_size} digits"
+    }
+  }
+}
+
+// Reads a prefix such as "4", or a range such as "2221-2720".
+pub fn PrefixRange.parse(text: Str) -> PrefixRange fails PrefixProblem {
+  (low_text, high_text) = text.cut('-')
+  low = parse_prefix(low_text)
+  high = parse_prefix(high_text else low_text)
+  if low.size != high.size { fail :uneven }
+
+  first = span_of(low).first
+  last = span_of(high).last
+  if first > last { fail :backward }
+
+  PrefixRange { span: Span { first, last }, digit_count: low.size }
+}
+
+fn parse_prefix(text: Str) -> List<Digit> fails PrefixProblem {
+  digits = digits_in(text)
+  if digits.is_empty() or digits.size != text.size { fail :not_digits }
+  if digits.size > max_prefix_size { fail :too_long }
+  digits
+}
