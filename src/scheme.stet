@@ -1,0 +1,87 @@
+// A numbering scheme, as its user writes it and as it's kept once it's been validated.
+
+must only panic explicitly
+
+import ./check { Check, CheckProblem, Checksum }
+import ./prefix { PrefixProblem, PrefixRange }
+
+pub data Scheme {
+  name: Text,
+  // Each is leading digits, such as "4", or a range of them, such as "51-55".
+  prefixes: List<Text>,
+  // These count every digit, including the prefix and the check digits.
+  lengths: List<Int>,
+  check: Check? = none,
+}
+
+pub data InvalidScheme { name: Text, problem: Problem }
+
+pub type Problem =
+  | duplicate_name
+  | no_prefixes
+  | no_lengths
+  | length_too_short(Int)
+  | bad_prefix(Text, PrefixProblem)
+  | prefix_fits_no_length(Text)
+  | bad_check(CheckProblem)
+
+InvalidScheme is Shown {
+  fn text(self) -> Text {
+    reason = match @problem {
+      :duplicate_name => "another scheme has the same name"
+      :no_prefixes => "it has no prefixes"
+      :no_lengths => "it has no lengths"
+      :length_too_short(length) => "its length {length} is too short to hold a number"
+      :bad_prefix(prefix, problem) => "its prefix \"{prefix}\" {problem}"
+      :prefix_fits_no_length(prefix) => "its prefix \"{prefix}\" is longer than its numbers"
+      :bad_check(problem) => "{problem}"
+    }
+
+    "scheme \"{@name}\" is invalid: {reason}"
+  }
+}
+
+pub data ParsedScheme {
+  name: Text,
+  ranges: List<PrefixRange>,
+  lengths: List<Int>,
+  checksum: Checksum,
+}
+
+pub fn parse_all(schemes: [Scheme]) -> List<ParsedScheme> fails InvalidScheme {
+  var names = Set<Text>()
+  for scheme in schemes {
+    if not names.add(scheme.name) {
+      fail InvalidScheme { name: scheme.name, problem: :duplicate_name }
+    }
+  }
+
+  schemes.map(scheme => parse(scheme) catch problem {
+    fail InvalidScheme { name: scheme.name, problem }
+  })
+}
+
+fn parse(scheme: Scheme) -> ParsedScheme fails Problem {
+  if scheme.prefixes.is_empty() { fail :no_prefixes }
+  longest = scheme.lengths.max() else fail :no_lengths
+
+  // A number has at least one digit besides its check digits.
+  check_digits = scheme.check?.digit_count else 0
+  for length in scheme.lengths {
+    if length <= check_digits { fail :length_too_short(length) }
+  }
+
+  checksum = match scheme.check {
+    some(check) => Checksum.new(check) catch problem { fail :bad_check(problem) }
+    none => Checksum.absent()
+  }
+
+  ranges = scheme.prefixes.map(prefix => parse_range(prefix, longest))
+  ParsedScheme { name: scheme.name, ranges, lengths: scheme.lengths, checksum }
+}
+
+fn parse_range(prefix: Str, longest: Int) -> PrefixRange fails Problem {
+  range = PrefixRange.parse(prefix) catch problem { fail :bad_prefix(prefix, problem) }
+  if range.digit_count > longest { fail :prefix_fits_no_length(prefix) }
+  range
+}

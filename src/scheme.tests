@@ -1,0 +1,24 @@
+const parts = Scheme { name: "parts", prefixes: ["1", "200-249"], lengths: [2, 4] }
+
+fn complaint(schemes: [Scheme]) -> Text? {
+  _ = parse_all(schemes) catch e { return "{e}".trim_prefix(`scheme "parts" is invalid: `) }
+  none
+}
+
+test "a prefix only has to fit one of the lengths" { expect complaint([parts]) is none }
+
+test "a scheme that makes no sense is refused, with its name and the reason" {
+  expect parse_all([parts, parts]) fails InvalidScheme { name: "parts", problem: :duplicate_name }
+  expect complaint([parts, parts]) == "another scheme has the same name"
+  expect complaint([Scheme { ..parts, prefixes: [] }]) == "it has no prefixes"
+  expect complaint([Scheme { ..parts, lengths: [] }]) == "it has no lengths"
+  expect complaint([Scheme { ..parts, lengths: [4, 0] }])
+    == "its length 0 is too short to hold a number"
+  expect complaint([Scheme { ..parts, lengths: [4, 1], check: Check.luhn() }])
+    == "its length 1 is too short to hold a number"
+  expect complaint([Scheme { ..parts, prefixes: ["55-51"] }])
+    == `its prefix "55-51" ends before it starts`
+  expect complaint([Scheme { ..parts, prefixes: ["12345"] }])
+    == `its prefix "12345" is longer than its numbers`
+  expect complaint([Scheme { ..parts, check: Check { weights: [] } }]) == "its check has no weights"
+}
