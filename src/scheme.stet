@@ -24,6 +24,11 @@ pub type Problem =
   | bad_prefix(Text, PrefixProblem)
   | prefix_fits_no_length(Text)
   | bad_check(CheckProblem)
+  | tie(Tie)
+
+// Numbers of this length that start with this prefix are in equally narrow ranges of two schemes,
+// and in no narrower one.
+pub data Tie { other: Text, prefix: Text, length: Int }
 
 InvalidScheme is Shown {
   fn text(self) -> Text {
@@ -35,6 +40,8 @@ InvalidScheme is Shown {
       :bad_prefix(prefix, problem) => "its prefix \"{prefix}\" {problem}"
       :prefix_fits_no_length(prefix) => "its prefix \"{prefix}\" is longer than its numbers"
       :bad_check(problem) => "{problem}"
+      :tie(Tie { other, prefix, length }) =>
+        "\"{other}\" has an equally narrow range for {length}-digit numbers like {prefix}..."
     }
 
     "scheme \"{@name}\" is invalid: {reason}"

@@ -1,0 +1,61 @@
+import ./check { Check }
+import ./digits { digits_in }
+import ./scheme { Scheme, parse_all }
+
+fn scheme(name: Str, take prefixes: List<Text>) -> Scheme {
+  Scheme { name, prefixes, lengths: [4] }
+}
+
+// The names of the winners among four-digit numbers.
+fn winners(schemes: [Scheme], typed: Str) -> Text {
+  parsed = parse_all(schemes)
+  Tree.new(parsed, 4).winners(parsed, digits_in(typed)).map(index => parsed[index].name).join(" ")
+}
+
+test "a narrower range takes its numbers from a wider one" {
+  schemes = [scheme("wide", ["4"]), scheme("narrow", ["415-424"])]
+  expect winners(schemes, each("", "4", "41", "42")) == "wide narrow"
+  expect winners(schemes, each("40", "414", "425", "4999")) == "wide"
+  expect winners(schemes, each("415", "424", "4200")) == "narrow"
+  expect winners(schemes, each("3", "5", "40000")) == ""
+}
+
+test "narrower means fewer numbers, and not more digits" {
+  schemes = [scheme("long", ["100-399"]), scheme("short", ["2"])]
+  expect winners(schemes, "2") == "short"
+}
+
+test "a scheme drops out when narrower ranges take all that's left of it" {
+  schemes = [scheme("wide", ["4"]), scheme("low", ["410-414"]), scheme("high", ["415-419"])]
+  expect winners(schemes, "41") == "low high"
+}
+
+test "a range only competes at lengths that its scheme has, and that it fits in" {
+  other_length = Scheme { name: "other length", prefixes: ["41"], lengths: [5] }
+  too_long = Scheme { name: "too long", prefixes: ["41000-41999"], lengths: [4, 5] }
+  expect winners([scheme("wide", ["4"]), other_length, too_long], "41") == "wide"
+}
+
+test "a wrong check digit doesn't hand the number to a wider scheme" {
+  schemes = [scheme("wide", ["4"]), Scheme { ..scheme("checked", ["41"]), check: Check.luhn() }]
+  expect winners(schemes, "4101") == "checked"
+  expect winners(schemes, "4102") == ""
+}
+
+test "a scheme whose range has no valid number is never a winner" {
+  expect winners([Scheme { ..scheme("dead", ["4102-4109"]), check: Check.luhn() }], "") == ""
+}
+
+test "equally narrow ranges of two schemes can't share a number" {
+  expect winners([scheme("a", ["50-52"]), scheme("b", ["52-54"])], "") fails InvalidScheme {
+    name: "b",
+    problem: :tie(Tie { other: "a", prefix: "52", length: 4 }),
+  }
+}
+
+test "there's no tie within a scheme, or where a narrower range settles it" {
+  expect winners([scheme("a", ["50-52", "52-54"])], "52") == "a"
+
+  schemes = [scheme("a", ["50-52"]), scheme("b", ["52-54"]), scheme("c", ["52"])]
+  expect winners(schemes, "5") == "a b c"
+}
