@@ -1,0 +1,58 @@
+import numbering { InvalidScheme, Recognizer, Scheme, Status }
+import random
+import ./model { ValidNumber, all_inputs, valid_numbers }
+import ./random_schemes { random_schemes }
+
+test "every input of up to 3 digits is read as the model reads it" (seed: u64) {
+  var rng = random.new(seed)
+  compare(random_schemes(edit rng, 3), 3)
+}
+
+test "every input of up to 4 digits is read as the model reads it" {
+  var rng = random.new(each(0..40))
+  compare(random_schemes(edit rng, 4), 4)
+}
+
+fn compare(schemes: [Scheme], max_length: Int) {
+  valid = valid_numbers(schemes, max_length) else {
+    expect Recognizer.new(schemes) fails InvalidScheme { problem: :tie(_), .. }
+    return
+  }
+
+  var continuations = Map<Text, List<ValidNumber>>()
+  for each in valid {
+    for size in 0..=each.number.size {
+      continuations.get_or_insert(each.number[..size], []).push(each)
+    }
+  }
+
+  recognizer = Recognizer.new(schemes)
+  for typed in all_inputs(max_length) + ["0".repeat(max_length + 1)] {
+    expect_reading(recognizer, schemes, typed, continuations.get_or_insert(typed, []))
+  }
+}
+
+// `ahead` has the valid numbers that start with the typed digits.
+fn expect_reading(recognizer: Recognizer, schemes: [Scheme], typed: Str, ahead: [ValidNumber]) {
+  exact = ahead.first_where(each => each.number == typed)
+  longer = ahead.filter(each => each.number != typed)
+  status: Status = if ahead.is_empty() {
+    :impossible
+  } else if exact is none {
+    :incomplete
+  } else if longer.is_empty() {
+    :complete
+  } else {
+    :extendable
+  }
+
+  candidates = Set.of(ahead.map(each => each.scheme)).keys().sorted().map(at => schemes[at].name)
+  next_digits = Set.of(longer.map(each => Int(each.number[typed.size] - '0'))).keys().sorted()
+
+  reading = recognizer.read(typed)
+  expect reading.status == status and reading.digits == typed
+  expect reading.winner == exact.map(each => schemes[each.scheme].name)
+  expect reading.candidates == candidates
+  expect reading.certain() == if candidates.size == 1 { some(candidates[0]) } else { none }
+  expect reading.next_digits.map(digit => Int(digit)) == next_digits
+}

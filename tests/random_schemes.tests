@@ -1,0 +1,53 @@
+// Small sets of schemes whose ranges often nest, overlap and tie.
+
+import numbering { Check, Ending, Scheme }
+import random { Rng }
+
+pub fn random_schemes(edit rng: Rng, max_length: Int) -> List<Scheme> {
+  List.filled_by(rng.between(1, 5), index => random_scheme(edit rng, "scheme {index}", max_length))
+}
+
+fn random_scheme(edit rng: Rng, name: Str, max_length: Int) -> Scheme {
+  check = if rng.chance(0.6) { some(random_check(edit rng)) } else { none }
+  shortest = Int(check?.digit_count else 0) + 1
+  lengths = List.filled_by(rng.between(1, 3), _ => rng.between(shortest, max_length))
+  longest = lengths.max() else panic("there's a length")
+  prefixes = List.filled_by(rng.between(1, 3), _ => random_range(edit rng, rng.between(1, longest)))
+  Scheme { name, prefixes, lengths, check }
+}
+
+fn random_range(edit rng: Rng, size: Int) -> Text {
+  // Most ranges start with 0 or 1, so that they meet.
+  count = 10.pow(size)
+  low = rng.below(if rng.chance(0.8) { count / 5 } else { count })
+  if rng.chance(0.3) { return low.zero_pad(size) }
+
+  high = min(low + rng.below(10.pow(rng.between(1, size))), count - 1)
+  "{low.zero_pad(size)}-{high.zero_pad(size)}"
+}
+
+fn random_check(edit rng: Rng) -> Check {
+  modulus = rng.between(2, if rng.chance(0.7) { 13 } else { 130 })
+  ending: Ending = match rng.below(3) {
+    0 => :complement
+    1 => :remainder
+    else => :listed(List.filled_by(modulus, _ => random_ending(edit rng)))
+  }
+
+  Check {
+    weights: List.filled_by(
+      rng.between(1, 3),
+      _ => u16(rng.below(if rng.chance(0.3) { 2 } else { 15 })),
+    ),
+    direction: if rng.chance(0.5) { :from_left } else { :from_right },
+    sums_product_digits: rng.chance(0.3),
+    modulus: u16(modulus),
+    ending,
+    digit_count: if rng.chance(0.8) { 1 } else { 2 },
+  }
+}
+
+// Most remainders have no ending, so that there are dead ends.
+fn random_ending(edit rng: Rng) -> u16? {
+  if rng.chance(0.3) { u16(rng.below(14)) } else { none }
+}
