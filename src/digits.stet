@@ -16,9 +16,11 @@ pub fn digits_in(text: Str) -> List<Digit> {
 
 pub fn text_of(digits: [Digit]) -> Text {
   var text = ""
-  for digit in digits { text.push('0' + u8(digit)) }
+  for digit in digits { text.push(char_of(digit)) }
   text
 }
+
+pub fn char_of(digit: Digit) -> Ascii { '0' + u8(digit) }
 
 expect digits_in("0-12 é9") == [0, 1, 2, 9]
 expect text_of([0, 1, 9]) == "019"

@@ -1,0 +1,37 @@
+import ./digits { digits_in }
+
+fn layout(pattern: Str, length: Int) -> List<Separator> {
+  separators_for([Pattern.parse(pattern)], length)
+}
+
+test "a separator appears with the digit that follows it" {
+  phone = layout("(###) ###–####", 10)
+  expect group([], phone) == ""
+  expect group(digits_in("555"), phone) == "(555"
+  expect group(digits_in("5550"), phone) == "(555) 0"
+  expect group(digits_in("5550100199"), phone) == "(555) 010–0199"
+  expect group(digits_in("555010019977"), phone) == "(555) 010–019977"
+}
+
+test "a length takes the shortest pattern that has room for it" {
+  patterns = [Pattern.parse("### ###"), Pattern.parse("##-##")]
+  expect separators_for(patterns, 2) == []
+  expect separators_for(patterns, each(3, 4)) == [Separator { after: 2, text: "-" }]
+  expect separators_for(patterns, each(5, 6)) == [Separator { after: 3, text: " " }]
+  expect separators_for([], 4) == []
+}
+
+test "layouts agree on a separator only if it has the same place and text" {
+  layouts = [layout("# #-# #.#", 5), layout("# # ##.#", 5)]
+  expect group(digits_in("12345"), common_to(layouts)) == "1 234.5"
+  expect common_to([]) == []
+}
+
+test "a malformed pattern is refused" {
+  expect Pattern.parse(each("", "##-", "xx xx")) fails :no_final_digit
+  expect Pattern.parse("#0#") fails :has_digit
+}
+
+test "grouping keeps the digits" (digits: List<Digit>, separators: List<Separator>) {
+  expect digits_in(group(digits, separators)) == digits
+}
