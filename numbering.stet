@@ -10,20 +10,25 @@ must only panic explicitly
 
 import ./src/check
 import ./src/digits { digits_in, text_of }
+import ./src/grouping
 import ./src/prefix
 import ./src/scheme { ParsedScheme }
 import ./src/tree { Tree }
+
+pub type SeparatorText = grouping.SeparatorText
 
 pub type Scheme = scheme.Scheme
 pub type Check = check.Check
 pub type Direction = check.Direction
 pub type Ending = check.Ending
 pub type Digit = digits.Digit
+pub type Separator = grouping.Separator
 
 pub type InvalidScheme = scheme.InvalidScheme
 pub type Problem = scheme.Problem
 pub type Tie = scheme.Tie
 pub type PrefixProblem = prefix.PrefixProblem
+pub type PatternProblem = grouping.PatternProblem
 pub type CheckProblem = check.CheckProblem
 
 pub type Status =
@@ -43,6 +48,10 @@ pub data Reading {
   candidates: List<Text>,
   // The digits that some valid number has next, in rising order.
   next_digits: List<Digit>,
+  // The separators that all the candidates agree on, including those that are still ahead.
+  separators: List<Separator>,
+  // The text to show in the field: the digits, with those separators between them.
+  grouped: Text,
 }
 
 // The scheme that wins however the number is finished, if only one is left.
@@ -51,7 +60,7 @@ pub fn Reading.certain(self) -> Text? {
 }
 
 // There's a tree for each length that a scheme has.
-pub type Recognizer { schemes: List<ParsedScheme>, trees: List<Tree> }
+pub type Recognizer { schemes: List<ParsedScheme>, trees: List<Tree>, skipped: Set<Char> }
 
 pub fn Recognizer.new(schemes: [Scheme]) -> Recognizer fails InvalidScheme {
   parsed = scheme.parse_all(schemes)
@@ -60,31 +69,52 @@ pub fn Recognizer.new(schemes: [Scheme]) -> Recognizer fails InvalidScheme {
   lengths.dedup()
 
   trees = lengths.map(length => Tree.new(parsed, length))
-  Recognizer { schemes: parsed, trees }
+  Recognizer { schemes: parsed, trees, skipped: separator_chars(parsed) }
 }
 
-// Reads the whole text of a field. Spaces and hyphens are skipped, and any other character that
-// isn't a digit makes the text impossible.
+fn separator_chars(schemes: [ParsedScheme]) -> Set<Char> {
+  var chars = Set<Char>.of([' ', '-'])
+  for each in schemes {
+    for pattern in each.patterns {
+      for separator in pattern.separators { chars.extend(separator.text.char_list()) }
+    }
+  }
+
+  chars
+}
+
+// Reads the whole text of a field. Spaces, hyphens and the separators of any scheme are skipped,
+// wherever they are. Any other character that isn't a digit makes the text impossible.
 pub fn Recognizer.read(self, text: Str) -> Reading {
   typed = digits_in(text)
-  if not text.chars.all(char => char is '0'..='9' | ' ' | '-') {
+  if not text.chars.all(char => char is '0'..='9' or @skipped.has(char)) {
     return Reading {
       status: :impossible,
       digits: text_of(typed),
       winner: none,
       candidates: [],
       next_digits: [],
+      separators: [],
+      grouped: text,
     }
   }
 
   winner = @winner_of(typed)
   next_digits = all_digits.filter(digit => @is_possible(typed + [digit]))
+  status = status_of(winner is not none, not next_digits.is_empty())
+
+  // After a wrong digit, the field keeps the grouping that it had before.
+  possible = if status == :impossible { @possible_start(typed) } else { typed[..] }
+  separators = @agreed_separators(possible)
+
   Reading {
-    status: status_of(winner is not none, not next_digits.is_empty()),
+    status,
     digits: text_of(typed),
     winner,
     candidates: @candidates_for(typed),
     next_digits,
+    separators,
+    grouped: grouping.group(typed, separators),
   }
 }
 
@@ -111,4 +141,22 @@ fn Recognizer.candidates_for(self, typed: [Digit]) -> List<Text> {
   indexes.sort()
   indexes.dedup()
   indexes.map(index => @schemes[index].name)
+}
+
+// The digits before the first one that made the input impossible.
+fn Recognizer.possible_start(self, typed: [Digit]) -> [Digit] {
+  var size: Size = 0
+  while size < typed.size and @is_possible(typed[..size + 1]) { size += 1 }
+  typed[..size]
+}
+
+fn Recognizer.agreed_separators(self, typed: [Digit]) -> List<Separator> {
+  var layouts = List<List<Separator>>()
+  for tree in @trees {
+    for index in tree.winners(@schemes, typed) {
+      layouts.push(grouping.separators_for(@schemes[index].patterns, tree.length))
+    }
+  }
+
+  grouping.common_to(layouts)
 }

@@ -1,5 +1,6 @@
 fn card(name: Str, take prefixes: List<Text>, take lengths: List<Int>) -> Scheme {
-  Scheme { name, prefixes, lengths, check: Check.luhn() }
+  groupings: List<Text> = ["#### ###### #####", "#### #### #### #### ###"]
+  Scheme { name, prefixes, lengths, groupings, check: Check.luhn() }
 }
 
 fn cards() -> Recognizer {
@@ -78,7 +79,8 @@ test "with no schemes, everything is impossible" {
 
 test "a number can be longer than the longest prefix" {
   prefix = "7".repeat(38)
-  recognizer = Recognizer.new([card("wide", ["7"], [60]), card("narrow", [prefix], [60])])
+  wide = Scheme { name: "wide", prefixes: ["7"], lengths: [60], check: Check.luhn() }
+  recognizer = Recognizer.new([wide, Scheme { ..wide, name: "narrow", prefixes: [prefix] }])
   expect recognizer.read(prefix[..37]).candidates == ["wide", "narrow"]
   expect recognizer.read(prefix + "9").certain() == "narrow"
   expect recognizer.read(prefix + "0".repeat(21)).next_digits.size == 1
@@ -88,4 +90,46 @@ test "a huge length costs nothing" {
   check = Check { weights: [1], modulus: 11 }
   endless = Scheme { name: "endless", prefixes: ["1"], lengths: [Int.max_value()], check }
   expect Recognizer.new([endless]).read("1").certain() == "endless"
+}
+
+test "a number is grouped as its scheme says" {
+  expect cards().read("378282246310005").grouped == "3782 822463 10005"
+  expect cards().read("41-11 111111111111").grouped == "4111 1111 1111 1111"
+  expect cards().read("41111111111111110").grouped == "4111 1111 1111 1111 0"
+  expect cards().read("4111").grouped == "4111"
+}
+
+test "the separators that are still ahead are those that all the candidates have" {
+  expect cards().read("").separators == [Separator { after: 4, text: " " }]
+  expect cards().read("3").separators.map(each => each.after) == [4, 10]
+  expect cards().read("4").separators.map(each => each.after) == [4, 8, 12]
+}
+
+fn codes() -> Recognizer {
+  Recognizer.new([
+    Scheme { name: "short", prefixes: ["1"], lengths: [4], groupings: ["#.##/#"] },
+    Scheme { name: "long", prefixes: ["1"], lengths: [6], groupings: ["#.#·##·##"] },
+  ])
+}
+
+test "a separator waits until the candidates agree on it" {
+  expect codes().read("1234").grouped == "1.234"
+  expect codes().read("12345").grouped == "1.2·34·5"
+}
+
+test "the grouped text can be read again" {
+  expect codes().read("1.2·34·5") == codes().read("12345")
+}
+
+test "a wrong digit leaves the grouping as it was" {
+  expect cards().read("378282246310006").grouped == "3782 822463 10006"
+  expect cards().read("37828224631000599").grouped == "3782 822463 1000599"
+}
+
+test "text with a stray character is left as it was typed" {
+  expect cards().read("37828x2").grouped == "37828x2"
+}
+
+test "no text loses a digit" (text: Text) {
+  expect digits_in(cards().read(text).grouped) == digits_in(text)
 }

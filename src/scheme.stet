@@ -3,6 +3,7 @@
 must only panic explicitly
 
 import ./check { Check, CheckProblem, Checksum }
+import ./grouping { Pattern, PatternProblem }
 import ./prefix { PrefixProblem, PrefixRange }
 
 pub data Scheme {
@@ -11,6 +12,8 @@ pub data Scheme {
   prefixes: List<Text>,
   // These count every digit, including the prefix and the check digits.
   lengths: List<Int>,
+  // Patterns such as "#### ###### #####". A length takes the shortest one that has room for it.
+  groupings: List<Text> = [],
   check: Check? = none,
 }
 
@@ -23,6 +26,8 @@ pub type Problem =
   | length_too_short(Int)
   | bad_prefix(Text, PrefixProblem)
   | prefix_fits_no_length(Text)
+  | bad_grouping(Text, PatternProblem)
+  | length_fits_no_grouping(Int)
   | bad_check(CheckProblem)
   | tie(Tie)
 
@@ -39,6 +44,8 @@ InvalidScheme is Shown {
       :length_too_short(length) => "its length {length} is too short to hold a number"
       :bad_prefix(prefix, problem) => "its prefix \"{prefix}\" {problem}"
       :prefix_fits_no_length(prefix) => "its prefix \"{prefix}\" is longer than its numbers"
+      :bad_grouping(pattern, problem) => "its grouping \"{pattern}\" {problem}"
+      :length_fits_no_grouping(length) => "none of its groupings has room for {length} digits"
       :bad_check(problem) => "{problem}"
       :tie(Tie { other, prefix, length }) =>
         "\"{other}\" has an equally narrow range for {length}-digit numbers like {prefix}..."
@@ -52,6 +59,7 @@ pub data ParsedScheme {
   name: Text,
   ranges: List<PrefixRange>,
   lengths: List<Int>,
+  patterns: List<Pattern>,
   checksum: Checksum,
 }
 
@@ -84,11 +92,30 @@ fn parse(scheme: Scheme) -> ParsedScheme fails Problem {
   }
 
   ranges = scheme.prefixes.map(prefix => parse_range(prefix, longest))
-  ParsedScheme { name: scheme.name, ranges, lengths: scheme.lengths, checksum }
+  patterns = parse_patterns(scheme.groupings, longest)
+  ParsedScheme { name: scheme.name, ranges, lengths: scheme.lengths, patterns, checksum }
 }
 
 fn parse_range(prefix: Str, longest: Int) -> PrefixRange fails Problem {
   range = PrefixRange.parse(prefix) catch problem { fail :bad_prefix(prefix, problem) }
   if range.digit_count > longest { fail :prefix_fits_no_length(prefix) }
   range
+}
+
+fn parse_patterns(groupings: [Text], longest: Int) -> List<Pattern> fails Problem {
+  var patterns = List<Pattern>()
+  for text in groupings {
+    pattern = Pattern.parse(text) catch problem { fail :bad_grouping(text, problem) }
+    if patterns.any(other => other.digit_count == pattern.digit_count) {
+      fail :bad_grouping(text, :same_size)
+    }
+
+    patterns.push(pattern)
+  }
+
+  if not patterns.is_empty() and patterns.all(pattern => pattern.digit_count < longest) {
+    fail :length_fits_no_grouping(longest)
+  }
+
+  patterns
 }

@@ -22,3 +22,13 @@ test "a scheme that makes no sense is refused, with its name and the reason" {
     == `its prefix "12345" is longer than its numbers`
   expect complaint([Scheme { ..parts, check: Check { weights: [] } }]) == "its check has no weights"
 }
+
+test "groupings have to give each length one pattern" {
+  expect complaint([Scheme { ..parts, groupings: ["#-#", "## ## ##"] }]) is none
+  expect complaint([Scheme { ..parts, groupings: ["#-##"] }])
+    == "none of its groupings has room for 4 digits"
+  expect complaint([Scheme { ..parts, groupings: ["##-##", "# ###"] }])
+    == `its grouping "# ###" has as many digits as another of its groupings`
+  expect complaint([Scheme { ..parts, groupings: ["00-0#"] }])
+    == `its grouping "00-0#" has a digit where it should have # or a separator`
+}

@@ -1,6 +1,6 @@
-import numbering { InvalidScheme, Recognizer, Scheme, Status }
+import numbering { InvalidScheme, Reading, Recognizer, Scheme, Separator, Status }
 import random
-import ./model { ValidNumber, all_inputs, valid_numbers }
+import ./model { ValidNumber, all_inputs, gaps, valid_numbers }
 import ./random_schemes { random_schemes }
 
 test "every input of up to 3 digits is read as the model reads it" (seed: u64) {
@@ -28,12 +28,27 @@ fn compare(schemes: [Scheme], max_length: Int) {
 
   recognizer = Recognizer.new(schemes)
   for typed in all_inputs(max_length) + ["0".repeat(max_length + 1)] {
-    expect_reading(recognizer, schemes, typed, continuations.get_or_insert(typed, []))
+    reading = recognizer.read(typed)
+    expect_reading(reading, schemes, typed, continuations.get(typed) else [])
+
+    var possible = typed[..]
+    while possible != "" and not continuations.has(possible) {
+      possible = possible[..possible.size - 1]
+    }
+
+    expect_grouping(reading, schemes, typed, continuations.get(possible) else [])
+    expect recognizer.read(reading.grouped) == reading
+
+    // A separator that's been shown never moves.
+    if typed != "" {
+      before = recognizer.read(typed[..typed.size - 1])
+      expect before.separators.all(separator => reading.separators.has(separator))
+    }
   }
 }
 
 // `ahead` has the valid numbers that start with the typed digits.
-fn expect_reading(recognizer: Recognizer, schemes: [Scheme], typed: Str, ahead: [ValidNumber]) {
+fn expect_reading(reading: Reading, schemes: [Scheme], typed: Str, ahead: [ValidNumber]) {
   exact = ahead.first_where(each => each.number == typed)
   longer = ahead.filter(each => each.number != typed)
   status: Status = if ahead.is_empty() {
@@ -49,10 +64,24 @@ fn expect_reading(recognizer: Recognizer, schemes: [Scheme], typed: Str, ahead: 
   candidates = Set.of(ahead.map(each => each.scheme)).keys().sorted().map(at => schemes[at].name)
   next_digits = Set.of(longer.map(each => Int(each.number[typed.size] - '0'))).keys().sorted()
 
-  reading = recognizer.read(typed)
   expect reading.status == status and reading.digits == typed
   expect reading.winner == exact.map(each => schemes[each.scheme].name)
   expect reading.candidates == candidates
   expect reading.certain() == if candidates.size == 1 { some(candidates[0]) } else { none }
   expect reading.next_digits.map(digit => Int(digit)) == next_digits
+}
+
+fn expect_grouping(reading: Reading, schemes: [Scheme], typed: Str, ahead: [ValidNumber]) {
+  shapes = Set.of(ahead.map(each => (each.scheme, each.number.size)))
+  layouts = shapes.map(((scheme, length)) => gaps(schemes[scheme], length))
+
+  var separators = List<Separator>(), grouped = ""
+  for at in 0..5 {
+    choices = Set.of(layouts.map(layout => layout.get(at) else "")).keys()
+    agreed = if choices.size == 1 { choices[0] } else { "" }
+    if agreed != "" { separators.push(Separator { after: at, text: agreed }) }
+    if at < typed.size { grouped += agreed + typed[at..at + 1] }
+  }
+
+  expect reading.separators == separators and reading.grouped == grouped
 }

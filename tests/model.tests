@@ -70,4 +70,15 @@ fn passes(check: Check, number: Str) -> Bool {
   }
 }
 
+// What a scheme puts before each digit of a number of this length.
+pub fn gaps(scheme: Scheme, length: Int) -> List<Text> {
+  for pattern in scheme.groupings.sorted_by(each => each.count("#")) {
+    if pattern.count("#") >= length { return List.filled_by(length, at => gap(pattern, at)) }
+  }
+
+  List.filled(length, "")
+}
+
+fn gap(pattern: Str, at: Int) -> Text { pattern.split('#').list()[at] }
+
 fn value(digits: Str) -> Int { digits.to_int() else panic("these are digits") }

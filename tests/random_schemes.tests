@@ -13,7 +13,20 @@ fn random_scheme(edit rng: Rng, name: Str, max_length: Int) -> Scheme {
   lengths = List.filled_by(rng.between(1, 3), _ => rng.between(shortest, max_length))
   longest = lengths.max() else panic("there's a length")
   prefixes = List.filled_by(rng.between(1, 3), _ => random_range(edit rng, rng.between(1, longest)))
-  Scheme { name, prefixes, lengths, check }
+  var groupings = List<Text>()
+  if rng.chance(0.8) {
+    for size in 1..=max_length {
+      if size == max_length or rng.chance(0.3) { groupings.push(random_pattern(edit rng, size)) }
+    }
+  }
+
+  rng.shuffle(edit groupings)
+  Scheme { name, prefixes, lengths, groupings, check }
+}
+
+fn random_pattern(edit rng: Rng, size: Int) -> Text {
+  slots = ["#", "#", ".#", ".#", ".#", "·#", "..#"]
+  List.filled_by(size, _ => slots[rng.below(slots.size)]).join("")
 }
 
 fn random_range(edit rng: Rng, size: Int) -> Text {
