@@ -9,8 +9,9 @@ pub module
 must only panic explicitly
 
 import ./src/check
-import ./src/digits { digits_in, text_of }
+import ./src/digits { all_digits, digits_in, text_of }
 import ./src/grouping
+import ./src/lists { distinct }
 import ./src/prefix
 import ./src/scheme { ParsedScheme }
 import ./src/tree { Tree }
@@ -64,10 +65,7 @@ pub type Recognizer { schemes: List<ParsedScheme>, trees: List<Tree>, skipped: S
 
 pub fn Recognizer.new(schemes: [Scheme]) -> Recognizer fails InvalidScheme {
   parsed = scheme.parse_all(schemes)
-  var lengths = parsed.flat_map(each => each.lengths)
-  lengths.sort()
-  lengths.dedup()
-
+  lengths = distinct(parsed.flat_map(each => each.lengths))
   trees = lengths.map(length => Tree.new(parsed, length))
   Recognizer { schemes: parsed, trees, skipped: separator_chars(parsed) }
 }
@@ -118,8 +116,6 @@ pub fn Recognizer.read(self, text: Str) -> Reading {
   }
 }
 
-const all_digits: List<Digit> = [0, 1, 2, 3, 4, 5, 6, 7, 8, 9]
-
 table status_of(is_valid: Bool, can_go_on: Bool) -> Status {
   false | false => :impossible
   false | true  => :incomplete
@@ -137,9 +133,7 @@ fn Recognizer.is_possible(self, typed: [Digit]) -> Bool {
 }
 
 fn Recognizer.candidates_for(self, typed: [Digit]) -> List<Text> {
-  var indexes = @trees.flat_map(tree => tree.winners(@schemes, typed))
-  indexes.sort()
-  indexes.dedup()
+  indexes = distinct(@trees.flat_map(tree => tree.winners(@schemes, typed)))
   indexes.map(index => @schemes[index].name)
 }
 

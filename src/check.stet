@@ -3,7 +3,10 @@
 
 must only panic explicitly
 
-import ./digits { Digit }
+part proofs/check
+
+import ./digits { Digit, all_digits }
+import ./lists { distinct }
 
 // The digits before the check digits are the payload. Each is multiplied by a weight, and the
 // remainder of their sum by the modulus decides how the number ends.
@@ -53,10 +56,10 @@ pub type Checksum {
   sums_product_digits: Bool,
   digit_count: u8,
   endings: List<List<Digit>?>,
-}
-  where weights.size > 0
-    and 0 < endings.size <= 0xffff
-    and endings.all(ending => ending is not some(digits) or digits.size == digit_count)
+} where weights.size > 0 and 0 < endings.size <= 0xffff
+  claim every ending in @endings {
+    if ending is some(digits) { digits.size == @digit_count }
+  }
 
 pub fn Checksum.new(check: Check) -> Checksum fails CheckProblem {
   if check.weights.is_empty() { fail :no_weights }
@@ -94,6 +97,8 @@ pub fn Checksum.absent() -> Checksum {
 
 // Writes a value with exactly this many digits, or returns none if it needs more.
 fn padded(value: u16, count: u8) -> List<Digit>? {
+  claim if result is some(written) { written.size == count }
+
   var digits = List<Digit>(), rest = Int(value)
   for _ in 0..count {
     digits.insert(0, rest % 10)
@@ -105,6 +110,9 @@ fn padded(value: u16, count: u8) -> List<Digit>? {
 
 // Whether some number of this length starts with the typed digits and has the right check digits.
 pub fn Checksum.can_pass(self, typed: [Digit], length: Int) -> Bool {
+  claim result == @leads_to_pass(typed, length)
+
+  proof leads_to_pass_by_remainder(self, typed, length)
   if length < typed.size or length < @digit_count { return false }
 
   payload_size = length - @digit_count
@@ -118,35 +126,71 @@ pub fn Checksum.can_pass(self, typed: [Digit], length: Int) -> Bool {
 
 // Whether the payload's digits from `start` on can turn a remainder into one that has an ending.
 fn Checksum.can_reach_ending(self, remainder: Size, start: Size, payload_size: Int) -> Bool {
+  require remainder < @endings.size and start <= payload_size
+  claim result == @reaches_ending(remainder, start, payload_size)
+
   // Zeros add nothing to the sum, so an ending that's in reach early stays in reach.
+  proof zeros_keep_ending(self, remainder, start, payload_size)
   if @endings[remainder] is not none { return true }
 
-  var reached = Set.of([remainder])
+  var reached: List<Size> = [remainder]
   for at in start..payload_size {
-    var next = Set<Size>()
-    for before in reached {
-      for digit in 0..10 {
-        after = @add_digit(before, digit, at, payload_size)
-        if @endings[after] is not none { return true }
-        next.add(after)
-      }
-    }
+    invariant every each in reached { each < @endings.size and @endings[each] is none }
+    invariant @reaches_ending(remainder, start, payload_size)
+      == any each in reached { @reaches_ending(each, at, payload_size) }
 
-    reached = next
+    reached = @after_any_digit(reached, at, payload_size)
+    if reached.first_where(each => @endings[each] is not none) is some(found) {
+      proof zeros_keep_ending(self, found, at + 1, payload_size)
+      return true
+    }
   }
 
   false
 }
 
+// The remainders that the payload's next digit can turn these into.
+fn Checksum.after_any_digit(self, remainders: [Size], at: Int, payload_size: Int) -> List<Size> {
+  require 0 <= at < payload_size
+  claim every each in result { each < @endings.size }
+  claim (any each in result { @reaches_ending(each, at + 1, payload_size) })
+    == any each in remainders { @reaches_ending(each, at, payload_size) }
+
+  next =
+    remainders.flat_map(each => all_digits.map(digit => @add_digit(each, digit, at, payload_size)))
+  prove every each in remainders {
+    every digit: Digit { next.has(@add_digit(each, digit, at, payload_size)) }
+  } by {
+    prove all_digits[digit] == digit
+  }
+
+  prove every after in next {
+    any each in remainders {
+      any digit: Digit { after == @remainder_after(each, digit, at, payload_size) }
+    }
+  }
+
+  distinct(next)
+}
+
 // The remainder of the weighted sum of a payload's first digits.
 fn Checksum.remainder_of(self, digits: [Digit], payload_size: Int) -> Size {
+  require digits.size <= payload_size
+  claim result == @sum_remainder(digits, payload_size)
+
   var remainder: Size = 0
-  for at, digit in digits { remainder = @add_digit(remainder, digit, at, payload_size) }
+  for at, digit in digits {
+    invariant remainder == @sum_remainder(digits[..at], payload_size)
+
+    remainder = @add_digit(remainder, digit, at, payload_size)
+  }
+
   remainder
 }
 
 fn Checksum.add_digit(self, remainder: Size, digit: Digit, at: Int, payload_size: Int) -> Size {
   require 0 <= at < payload_size
+  claim result == @remainder_after(remainder, digit, at, payload_size)
 
   turn = match @direction {
     :from_left => at
@@ -160,6 +204,52 @@ fn Checksum.add_digit(self, remainder: Size, digit: Digit, at: Int, payload_size
 // A digit times a u16 has at most six digits.
 fn digit_sum(n: Int) -> Int {
   require 0 <= n < 1_000_000
+  claim result == sum_of_digits(n)
 
   n % 10 + n / 10 % 10 + n / 100 % 10 + n / 1000 % 10 + n / 10_000 % 10 + n / 100_000
+}
+
+// The claims above are written in terms of these definitions, which are never compiled.
+
+// Whether a whole number ends with the check digits that its payload calls for.
+pub spec fn Checksum.accepts(self, number: [Digit]) -> Bool {
+  payload_size = number.size - @digit_count
+  payload_size >= 0
+    and @endings[@sum_remainder(number[..payload_size], payload_size)] is some(ending)
+    and ending == number[payload_size..]
+}
+
+// Whether adding digits can make these an accepted number of this length.
+pub spec fn Checksum.leads_to_pass(self, typed: [Digit], length: Int) -> Bool {
+  decreases length - typed.size
+
+  if typed.size >= length { return typed.size == length and @accepts(typed) }
+  any digit: Digit { @leads_to_pass(typed + [digit], length) }
+}
+
+spec fn Checksum.sum_remainder(self, digits: [Digit], payload_size: Int) -> Int {
+  claim 0 <= result < @endings.size
+
+  last = digits.last() else return 0
+  at = digits.size - 1
+  @remainder_after(@sum_remainder(digits[..at], payload_size), last, at, payload_size)
+}
+
+spec fn Checksum.remainder_after(
+  self,
+  remainder: Int,
+  digit: Digit,
+  at: Int,
+  payload_size: Int,
+) -> Int {
+  claim 0 <= result < @endings.size
+
+  turn = if @direction == :from_left { at } else { payload_size - 1 - at }
+  product = digit * @weights[turn.floor_mod(@weights.size)]
+  term = if @sums_product_digits { sum_of_digits(product) } else { product }
+  (remainder + term).floor_mod(@endings.size)
+}
+
+spec fn sum_of_digits(n: Int) -> Int {
+  if n < 10 { n } else { n % 10 + sum_of_digits(n / 10) }
 }

@@ -4,6 +4,8 @@ must only panic explicitly
 
 pub type Digit = Int where 0 <= it <= 9
 
+pub const all_digits: List<Digit> = [0, 1, 2, 3, 4, 5, 6, 7, 8, 9]
+
 // The digits in a text, in order, without whatever is between them.
 pub fn digits_in(text: Str) -> List<Digit> {
   var digits = List<Digit>()

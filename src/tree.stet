@@ -4,6 +4,7 @@
 must only panic explicitly
 
 import ./digits { Digit, text_of }
+import ./lists { distinct }
 import ./prefix { Span, span_of }
 import ./scheme { InvalidScheme, ParsedScheme, Tie }
 
@@ -63,9 +64,7 @@ fn build(schemes: [ParsedScheme], length: Int, prefix: [Digit], nearby: [Allocat
     children.push(child)
   }
 
-  winners.sort()
-  winners.dedup()
-  :branch(Branch { winners, children })
+  :branch(Branch { winners: distinct(winners), children })
 }
 
 fn Allocation.ties_with(self, other: Allocation) -> Bool {
