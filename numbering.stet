@@ -9,7 +9,7 @@ pub module
 must only panic explicitly
 
 import ./src/check
-import ./src/digits { all_digits, digits_in, text_of }
+import ./src/digits { digits_in, text_of }
 import ./src/grouping
 import ./src/lists { distinct }
 import ./src/prefix
@@ -62,6 +62,7 @@ pub fn Reading.certain(self) -> Text? {
 
 // There's a tree for each length that a scheme has.
 pub type Recognizer { schemes: List<ParsedScheme>, trees: List<Tree>, skipped: Set<Char> }
+  claim every tree in @trees { tree.describes(@schemes) }
 
 pub fn Recognizer.new(schemes: [Scheme]) -> Recognizer fails InvalidScheme {
   parsed = scheme.parse_all(schemes)
@@ -98,7 +99,7 @@ pub fn Recognizer.read(self, text: Str) -> Reading {
   }
 
   winner = @winner_of(typed)
-  next_digits = all_digits.filter(digit => @is_possible(typed + [digit]))
+  next_digits = @digits_after(typed)
   status = status_of(winner is not none, not next_digits.is_empty())
 
   // After a wrong digit, the field keeps the grouping that it had before.
@@ -130,6 +131,16 @@ fn Recognizer.winner_of(self, number: [Digit]) -> Text? {
 
 fn Recognizer.is_possible(self, typed: [Digit]) -> Bool {
   @trees.any(tree => not tree.winners(@schemes, typed).is_empty())
+}
+
+fn Recognizer.digits_after(self, typed: [Digit]) -> List<Digit> {
+  var next_digits = List<Digit>(), longer = typed + [0]
+  for digit in 0..10 {
+    longer[typed.size] = digit
+    if @is_possible(longer) { next_digits.push(digit) }
+  }
+
+  next_digits
 }
 
 fn Recognizer.candidates_for(self, typed: [Digit]) -> List<Text> {

@@ -21,16 +21,27 @@ pub fn Span.overlaps(self, other: Span) -> Bool { @first <= other.last and other
 
 pub fn Span.contains(self, other: Span) -> Bool { @first <= other.first and other.last <= @last }
 
+pub const whole_line = Span { first: 0, last: line_size - 1 }
+
 // The positions of all the numbers that start with a prefix.
-pub fn span_of(prefix: [Digit]) -> Span {
-  var span = Span { first: 0, last: line_size - 1 }
-  for digit in prefix { span = span.tenth(digit) }
+fn span_of(prefix: [Digit]) -> Span {
+  claim result == block_of(prefix)
+
+  var span = whole_line
+  for at, digit in prefix {
+    invariant span == block_of(prefix[..at])
+
+    span = span.tenth(digit)
+  }
+
   span
 }
 
 // The part of a prefix's span where this digit comes next. After 38 digits, a span is one position,
 // and further digits don't move it.
-fn Span.tenth(self, digit: Digit) -> Span {
+pub fn Span.tenth(self, digit: Digit) -> Span {
+  claim @contains(result)
+
   width = @width() / 10
   if width == 0 { return self }
 
@@ -74,3 +85,13 @@ fn parse_prefix(text: Str) -> List<Digit> fails PrefixProblem {
   if digits.size > max_prefix_size { fail :too_long }
   digits
 }
+
+// What span_of works out, for claims.
+pub spec fn block_of(prefix: [Digit]) -> Span {
+  last = prefix.last() else return whole_line
+  block_of(prefix[..prefix.size - 1]).tenth(last)
+}
+
+pub spec fn position_of(number: [Digit]) -> Position { block_of(number).first }
+
+pub spec fn Span.has(self, position: Position) -> Bool { @first <= position <= @last }

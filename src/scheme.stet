@@ -61,7 +61,7 @@ pub data ParsedScheme {
   lengths: List<Int>,
   patterns: List<Pattern>,
   checksum: Checksum,
-}
+} where lengths.all(length => length > 0)
 
 pub fn parse_all(schemes: [Scheme]) -> List<ParsedScheme> fails InvalidScheme {
   var names = Set<Text>()

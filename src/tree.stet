@@ -3,9 +3,12 @@
 
 must only panic explicitly
 
+part proofs/tree
+
 import ./digits { Digit, text_of }
 import ./lists { distinct }
-import ./prefix { Span, span_of }
+import ./prefix { Position, PrefixRange, Span, block_of, position_of, whole_line }
+import ./rules { leads_to_win, owns }
 import ./scheme { InvalidScheme, ParsedScheme, Tie }
 
 // A scheme is referred to by its index in the list that the tree was built from.
@@ -13,7 +16,7 @@ pub type Tree { pub readonly length: Int, root: Node }
 
 // A node stands for the numbers that start with the digits on the way to it. It's a leaf as soon as
 // they all have the same owner, or none.
-type Node = leaf(Size?) | branch(Branch)
+type Node = leaf(Size?) | branch(Box<Branch>)
 
 // The winners are the schemes that own a valid number below, and there's a child for each digit.
 data Branch { winners: List<Size>, children: List<Node> }
@@ -22,16 +25,31 @@ data Branch { winners: List<Size>, children: List<Node> }
 data Allocation { scheme: Size, span: Span }
 
 pub fn Tree.new(schemes: [ParsedScheme], length: Int) -> Tree fails InvalidScheme {
-  Tree { length, root: build(schemes, length, [], allocations_at(schemes, length)) }
+  require length > 0
+  claim if succeeds { result.length == length and result.describes(schemes) }
+
+  Tree { length, root: build(schemes, length, [], whole_line, allocations_at(schemes, length)) }
 }
 
 fn allocations_at(schemes: [ParsedScheme], length: Int) -> List<Allocation> {
+  claim are_all_allocations(result, schemes, length, whole_line)
+
   var allocations = List<Allocation>()
   for index, scheme in schemes {
-    if not scheme.lengths.has(length) { continue }
+    invariant every each in allocations { is_allocation(each, schemes, length) }
+    invariant every i in 0..index {
+      has_ranges(allocations, i, schemes[i], schemes[i].ranges, length, whole_line)
+    }
 
-    for range in scheme.ranges {
-      if range.digit_count <= length {
+    for at, range in scheme.ranges {
+      invariant every each in allocations { is_allocation(each, schemes, length) }
+      invariant every i in 0..index {
+        has_ranges(allocations, i, schemes[i], schemes[i].ranges, length, whole_line)
+      }
+
+      invariant has_ranges(allocations, index, scheme, scheme.ranges[..at], length, whole_line)
+
+      if scheme.lengths.has(length) and range.digit_count <= length {
         allocations.push(Allocation { scheme: index, span: range.span })
       }
     }
@@ -40,31 +58,62 @@ fn allocations_at(schemes: [ParsedScheme], length: Int) -> List<Allocation> {
   allocations
 }
 
-// `nearby` has at least the allocations that overlap the prefix.
-fn build(schemes: [ParsedScheme], length: Int, prefix: [Digit], nearby: [Allocation]) -> Node
-    fails InvalidScheme {
-  block = span_of(prefix)
-  rivals = nearby.filter(each => each.span.overlaps(block))
-  narrowest = rivals.min_by(each => each.span.width()) else return :leaf(none)
+// `block` is the prefix's span, and `nearby` has at least the allocations that overlap it.
+fn build(
+  schemes: [ParsedScheme],
+  length: Int,
+  prefix: [Digit],
+  block: Span,
+  nearby: [Allocation],
+) -> Node fails InvalidScheme {
+  require prefix.size <= length
+  proved require block == block_of(prefix)
+  proved require are_all_allocations(nearby, schemes, length, block)
+  decreases length - prefix.size
+  claim if succeeds { result.describes(schemes, length, prefix) }
 
-  if narrowest.span.contains(block) {
+  // A whole number has just one position.
+  reach = if prefix.size == length { Span { ..block, last: block.first } } else { block }
+  rivals = nearby.filter(each => each.span.overlaps(reach))
+  prove are_all_allocations(rivals, schemes, length, reach)
+  narrowest = rivals.min_by(each => each.span.width()) else {
+    proof nobody_owns(schemes, length, reach)
+    return :leaf(none)
+  }
+
+  if narrowest.span.contains(reach) {
     if rivals.first_where(each => each.ties_with(narrowest)) is some(rival) {
       tie = Tie { other: schemes[narrowest.scheme].name, prefix: text_of(prefix), length }
       fail InvalidScheme { name: schemes[rival.scheme].name, problem: :tie(tie) }
     }
 
+    proof narrowest_owns(schemes, length, reach, rivals, narrowest)
     return :leaf(narrowest.scheme)
   }
 
   var children = List<Node>(), winners = List<Size>()
+  children.reserve(10)
   for digit in 0..10 {
+    invariant children.size == digit
+    invariant every done: Digit {
+      if done < digit { children[done].describes(schemes, length, prefix + [done]) }
+    }
+
+    invariant every index: Size {
+      winners.has(index) == any done: Digit {
+        done < digit and leads_to_win(schemes, index, prefix + [done], length)
+      }
+    }
+
     longer = prefix + [digit]
-    child = build(schemes, length, longer, rivals)
-    winners.append(child.winners(schemes, length, longer))
+
+    // allow(deep-input): a block is one position after 38 digits, and so is a leaf.
+    child = build(schemes, length, longer, block.tenth(digit), rivals)
+    winners.append(child.winners(schemes, length, longer, longer.size))
     children.push(child)
   }
 
-  :branch(Branch { winners: distinct(winners), children })
+  :branch(Box.of(Branch { winners: distinct(winners), children }))
 }
 
 fn Allocation.ties_with(self, other: Allocation) -> Bool {
@@ -73,20 +122,48 @@ fn Allocation.ties_with(self, other: Allocation) -> Bool {
 
 // The schemes that win some valid number of the tree's length that starts with the typed digits.
 pub fn Tree.winners(self, schemes: [ParsedScheme], typed: [Digit]) -> List<Size> {
-  @root.descend(typed).winners(schemes, @length, typed)
-}
-
-// The node that these digits lead to, or the leaf where they leave the tree.
-fn Node.descend(self, digits: [Digit]) -> read Node {
-  :branch(branch) = self else return self
-  digit = digits.first() else return self
-  branch.children[digit].descend(digits[1..])
-}
-
-fn Node.winners(self, schemes: [ParsedScheme], length: Int, typed: [Digit]) -> List<Size> {
-  match self {
-    :branch(branch) => branch.winners
-    :leaf(some(owner)) if schemes[owner].checksum.can_pass(typed, length) => [owner]
-    :leaf(_) => []
+  proved require @describes(schemes)
+  claim every index: Size {
+    result.has(index) == leads_to_win(schemes, index, typed, @length)
   }
+
+  claim every index in result { index < schemes.size }
+
+  @root.winners(schemes, @length, typed, 0)
+}
+
+// The first `depth` of the typed digits led to this node.
+fn Node.winners(
+  self,
+  schemes: [ParsedScheme],
+  length: Int,
+  typed: [Digit],
+  depth: Size,
+) -> List<Size> {
+  proved require depth <= typed.size and @describes(schemes, length, typed[..depth])
+  decreases typed.size - depth
+  claim every index: Size {
+    result.has(index) == leads_to_win(schemes, index, typed, length)
+  }
+
+  match self {
+    :branch(branch) if depth < typed.size => {
+      prove typed[..depth + 1] == typed[..depth] + [typed[depth]]
+      branch.children[typed[depth]].winners(schemes, length, typed, depth + 1)
+    }
+    :branch(branch) => branch.winners
+    :leaf(owner) => {
+      proof only_the_owner_wins(schemes, length, typed, depth, owner)
+      if owner is some(index) and schemes[index].checksum.can_pass(typed, length) {
+        [index]
+      } else {
+        []
+      }
+    }
+  }
+}
+
+// Whether this is a right tree for these schemes.
+pub spec fn Tree.describes(self, schemes: [ParsedScheme]) -> Bool {
+  @root.describes(schemes, @length, [])
 }

@@ -1,0 +1,161 @@
+// What each node of a tree says about the numbers below it, and why that's enough.
+
+part of tree
+
+spec fn Node.describes(self, schemes: [ParsedScheme], length: Int, prefix: [Digit]) -> Bool {
+  decreases length - prefix.size
+
+  match self {
+    :leaf(owner) =>
+      is_sole_owner(owner, schemes, length, reach_of(prefix, length)) and prefix.size <= length
+    :branch(branch) => prefix.size < length
+      and branch.children.size == 10
+      and (every digit: Digit {
+        branch.children[digit].describes(schemes, length, prefix + [digit])
+      })
+      and every index: Size {
+        branch.winners.has(index) == leads_to_win(schemes, index, prefix, length)
+      }
+  }
+}
+
+// The positions of the numbers of this length that start with a prefix.
+spec fn reach_of(prefix: [Digit], length: Int) -> Span {
+  block = block_of(prefix)
+  if prefix.size >= length { Span { ..block, last: block.first } } else { block }
+}
+
+spec fn is_sole_owner(owner: Size?, schemes: [ParsedScheme], length: Int, span: Span) -> Bool {
+  (owner is not some(known) or known < schemes.size) and every position: Position {
+    every index: Size {
+      if span.has(position) { owns(schemes, index, length, position) == (owner == index) }
+    }
+  }
+}
+
+spec fn is_allocation(allocation: Allocation, schemes: [ParsedScheme], length: Int) -> Bool {
+  allocation.scheme < schemes.size
+    and schemes[allocation.scheme].lengths.has(length)
+    and any range in schemes[allocation.scheme].ranges {
+      range.digit_count <= length and range.span == allocation.span
+    }
+}
+
+spec fn has_ranges(
+  allocations: [Allocation],
+  index: Int,
+  scheme: ParsedScheme,
+  ranges: [PrefixRange],
+  length: Int,
+  span: Span,
+) -> Bool {
+  every range in ranges {
+    if scheme.lengths.has(length) and range.digit_count <= length and range.span.overlaps(span) {
+      any each in allocations { each.scheme == index and each.span == range.span }
+    }
+  }
+}
+
+// Whether these are real allocations, and include all of those that overlap the span.
+spec fn are_all_allocations(
+  allocations: [Allocation],
+  schemes: [ParsedScheme],
+  length: Int,
+  span: Span,
+) -> Bool {
+  (every each in allocations { is_allocation(each, schemes, length) })
+    and every index, scheme in schemes {
+      has_ranges(allocations, index, scheme, scheme.ranges, length, span)
+    }
+}
+
+proof fn nobody_owns(schemes: [ParsedScheme], length: Int, span: Span) {
+  require are_all_allocations([], schemes, length, span)
+  claim is_sole_owner(none, schemes, length, span)
+}
+
+proof fn narrowest_owns(
+  schemes: [ParsedScheme],
+  length: Int,
+  span: Span,
+  rivals: [Allocation],
+  narrowest: Allocation,
+) {
+  require are_all_allocations(rivals, schemes, length, span)
+  require rivals.has(narrowest) and narrowest.span.contains(span)
+  require every rival in rivals {
+    narrowest.span.width() <= rival.span.width() and not rival.ties_with(narrowest)
+  }
+
+  claim is_sole_owner(narrowest.scheme, schemes, length, span)
+
+  prove every position: Position {
+    if span.has(position) { owns(schemes, narrowest.scheme, length, position) }
+  }
+
+  prove every position: Position {
+    every index: Size {
+      if span.has(position) and owns(schemes, index, length, position) { index == narrowest.scheme }
+    }
+  }
+}
+
+// Below a leaf, only the owner's check digits are left to decide.
+proof fn only_the_owner_wins(
+  schemes: [ParsedScheme],
+  length: Int,
+  typed: [Digit],
+  depth: Size,
+  owner: Size?,
+) {
+  require depth <= typed.size and depth <= length
+  require is_sole_owner(owner, schemes, length, reach_of(typed[..depth], length))
+  claim every index: Size {
+    leads_to_win(schemes, index, typed, length)
+      == (owner == index and schemes[index].checksum.leads_to_pass(typed, length))
+  }
+
+  if typed.size <= length {
+    reach_shrinks(typed, depth, length)
+    prove every index: Size {
+      leads_to_win(schemes, index, typed, length)
+        == (owner == index and schemes[index].checksum.leads_to_pass(typed, length))
+    } by {
+      owner_decides(schemes, length, typed, reach_of(typed[..depth], length), owner, index)
+    }
+  }
+}
+
+proof fn owner_decides(
+  schemes: [ParsedScheme],
+  length: Int,
+  typed: [Digit],
+  span: Span,
+  owner: Size?,
+  index: Size,
+) {
+  require is_sole_owner(owner, schemes, length, span) and span.contains(reach_of(typed, length))
+  decreases length - typed.size
+  claim leads_to_win(schemes, index, typed, length)
+    == (owner == index and schemes[index].checksum.leads_to_pass(typed, length))
+
+  if typed.size < length {
+    prove every digit: Digit {
+      leads_to_win(schemes, index, typed + [digit], length)
+        == (owner == index and schemes[index].checksum.leads_to_pass(typed + [digit], length))
+    } by {
+      prove block_of(typed + [digit]) == block_of(typed).tenth(digit)
+      owner_decides(schemes, length, typed + [digit], span, owner, index)
+    }
+  } else {
+    prove span.has(position_of(typed))
+  }
+}
+
+proof fn reach_shrinks(typed: [Digit], depth: Size, length: Int) {
+  require depth <= typed.size <= length
+  decreases typed.size
+  claim reach_of(typed[..depth], length).contains(reach_of(typed, length))
+
+  if depth < typed.size { reach_shrinks(typed[..typed.size - 1], depth, length) }
+}

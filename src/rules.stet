@@ -1,0 +1,48 @@
+// What it means for a number to be valid, and for a scheme to win it. The package's claims are
+// written in these terms, which are never compiled. A scheme is referred to by its index.
+
+import ./digits { Digit }
+import ./prefix { Position, PrefixRange, position_of }
+import ./scheme { ParsedScheme }
+
+// Whether one of a scheme's ranges has the number of this length that's at this position.
+pub spec fn applies(
+  scheme: ParsedScheme,
+  range: PrefixRange,
+  length: Int,
+  position: Position,
+) -> Bool {
+  scheme.lengths.has(length) and range.digit_count <= length and range.span.has(position)
+}
+
+// Whether the scheme has a range that applies, and no scheme has a narrower one that does.
+pub spec fn owns(schemes: [ParsedScheme], index: Size, length: Int, position: Position) -> Bool {
+  index < schemes.size and any range in schemes[index].ranges {
+    applies(schemes[index], range, length, position) and every other in schemes {
+      every rival in other.ranges {
+        if applies(other, rival, length, position) { range.span.width() <= rival.span.width() }
+      }
+    }
+  }
+}
+
+// A number is valid if some scheme wins it.
+pub spec fn wins(schemes: [ParsedScheme], index: Size, number: [Digit]) -> Bool {
+  owns(schemes, index, number.size, position_of(number)) and schemes[index].checksum.accepts(number)
+}
+
+// Whether adding digits can make these a number of this length that the scheme wins.
+pub spec fn leads_to_win(
+  schemes: [ParsedScheme],
+  index: Size,
+  typed: [Digit],
+  length: Int,
+) -> Bool {
+  decreases length - typed.size
+  claim if result {
+    index < schemes.size and schemes[index].lengths.has(length) and typed.size <= length
+  }
+
+  if typed.size >= length { return typed.size == length and wins(schemes, index, typed) }
+  any digit: Digit { leads_to_win(schemes, index, typed + [digit], length) }
+}
