@@ -9,11 +9,12 @@ pub module
 must only panic explicitly
 
 import ./src/check
-import ./src/digits { digits_in, text_of }
+import ./src/digits { digits_in, digits_of, text_of }
 import ./src/grouping
 import ./src/lists { distinct }
 import ./src/prefix
-import ./src/scheme { ParsedScheme }
+import ./src/rules
+import ./src/scheme { ParsedScheme, have_own_names }
 import ./src/tree { Tree }
 
 pub type SeparatorText = grouping.SeparatorText
@@ -63,6 +64,12 @@ pub fn Reading.certain(self) -> Text? {
 // There's a tree for each length that a scheme has.
 pub type Recognizer { schemes: List<ParsedScheme>, trees: List<Tree>, skipped: Set<Char> }
   claim every tree in @trees { tree.describes(@schemes) }
+  claim every each in @schemes {
+    every length in each.lengths {
+      any tree in @trees { tree.length == length }
+    }
+  }
+  claim have_own_names(@schemes)
 
 pub fn Recognizer.new(schemes: [Scheme]) -> Recognizer fails InvalidScheme {
   parsed = scheme.parse_all(schemes)
@@ -85,8 +92,20 @@ fn separator_chars(schemes: [ParsedScheme]) -> Set<Char> {
 // Reads the whole text of a field. Spaces, hyphens and the separators of any scheme are skipped,
 // wherever they are. Any other character that isn't a digit makes the text impossible.
 pub fn Recognizer.read(self, text: Str) -> Reading {
+  spec number = digits_of(text)
+
+  claim digits_of(result.grouped) == number and digits_of(result.digits) == number
+  claim if @can_read(text) {
+    @is_right_about(number, result)
+  } else {
+    result.status == :impossible
+      and result.winner is none
+      and result.candidates == []
+      and result.next_digits == []
+  }
+
   typed = digits_in(text)
-  if not text.chars.all(char => char is '0'..='9' or @skipped.has(char)) {
+  if not @can_read(text) {
     return Reading {
       status: :impossible,
       digits: text_of(typed),
@@ -117,6 +136,10 @@ pub fn Recognizer.read(self, text: Str) -> Reading {
   }
 }
 
+fn Recognizer.can_read(self, text: Str) -> Bool {
+  text.chars.all(char => char is '0'..='9' or @skipped.has(char))
+}
+
 table status_of(is_valid: Bool, can_go_on: Bool) -> Status {
   false | false => :impossible
   false | true  => :incomplete
@@ -125,18 +148,33 @@ table status_of(is_valid: Bool, can_go_on: Bool) -> Status {
 }
 
 fn Recognizer.winner_of(self, number: [Digit]) -> Text? {
+  claim if result is some(name) { @wins(name, number) }
+  claim every index, each in @schemes {
+    if rules.wins(@schemes, index, number) { result == each.name }
+  }
+
   tree = try @trees.first_where(each => each.length == number.size)
   @schemes[try tree.winners(@schemes, number).first()].name
 }
 
 fn Recognizer.is_possible(self, typed: [Digit]) -> Bool {
+  claim result == @has_future(typed)
+
   @trees.any(tree => not tree.winners(@schemes, typed).is_empty())
 }
 
 fn Recognizer.digits_after(self, typed: [Digit]) -> List<Digit> {
+  claim every digit: Digit { result.has(digit) == @has_future(typed + [digit]) }
+
   var next_digits = List<Digit>(), longer = typed + [0]
   for digit in 0..10 {
+    invariant longer.size == typed.size + 1 and longer[..typed.size] == typed
+    invariant every done: Digit {
+      next_digits.has(done) == (done < digit and @has_future(typed + [done]))
+    }
+
     longer[typed.size] = digit
+    prove longer == typed + [digit]
     if @is_possible(longer) { next_digits.push(digit) }
   }
 
@@ -144,8 +182,23 @@ fn Recognizer.digits_after(self, typed: [Digit]) -> List<Digit> {
 }
 
 fn Recognizer.candidates_for(self, typed: [Digit]) -> List<Text> {
-  indexes = distinct(@trees.flat_map(tree => tree.winners(@schemes, typed)))
-  indexes.map(index => @schemes[index].name)
+  claim every name: Text { result.has(name) == @can_win(name, typed) }
+  claim every j in 0..result.size {
+    every i in 0..j { result[i] != result[j] }
+  }
+
+  var indexes = List<Size>()
+  for at, tree in @trees {
+    invariant every index: Size {
+      indexes.has(index)
+        == any i in 0..at { rules.leads_to_win(@schemes, index, typed, @trees[i].length) }
+    }
+
+    indexes.append(tree.winners(@schemes, typed))
+  }
+
+  prove every index: Size { indexes.has(index) == rules.can_win(@schemes, index, typed) }
+  distinct(indexes).map(index => @schemes[index].name)
 }
 
 // The digits before the first one that made the input impossible.
@@ -164,4 +217,35 @@ fn Recognizer.agreed_separators(self, typed: [Digit]) -> List<Separator> {
   }
 
   grouping.common_to(layouts)
+}
+
+// The claims above are written in terms of these definitions and those in src/rules.stet, which
+// are never compiled.
+
+pub spec fn Recognizer.is_right_about(self, typed: [Digit], reading: Reading) -> Bool {
+  is_valid = any index in 0..@schemes.size { rules.wins(@schemes, index, typed) }
+  can_go_on = any digit: Digit { @has_future(typed + [digit]) }
+
+  (reading.status is :complete | :extendable) == is_valid
+    and (reading.status is :incomplete | :extendable) == can_go_on
+    and (every name: Text { (reading.winner == name) == @wins(name, typed) })
+    and (every name: Text { reading.candidates.has(name) == @can_win(name, typed) })
+    and every digit: Digit {
+      reading.next_digits.has(digit) == @has_future(typed + [digit])
+    }
+}
+
+// Whether this is a valid number of the named scheme.
+pub spec fn Recognizer.wins(self, name: Str, number: [Digit]) -> Bool {
+  any index, each in @schemes { each.name == name and rules.wins(@schemes, index, number) }
+}
+
+// Whether the named scheme wins some number that starts with these digits.
+pub spec fn Recognizer.can_win(self, name: Str, typed: [Digit]) -> Bool {
+  any index, each in @schemes { each.name == name and rules.can_win(@schemes, index, typed) }
+}
+
+// Whether some valid number starts with these digits.
+pub spec fn Recognizer.has_future(self, typed: [Digit]) -> Bool {
+  any index in 0..@schemes.size { rules.can_win(@schemes, index, typed) }
 }

@@ -8,8 +8,12 @@ pub const all_digits: List<Digit> = [0, 1, 2, 3, 4, 5, 6, 7, 8, 9]
 
 // The digits in a text, in order, without whatever is between them.
 pub fn digits_in(text: Str) -> List<Digit> {
+  claim result == digits_of(text)
+
   var digits = List<Digit>()
-  for byte in text.bytes {
+  for at, byte in text.bytes {
+    invariant digits == digits_of(text.bytes[..at])
+
     if byte is '0'..='9' { digits.push(Int(byte - '0')) }
   }
 
@@ -17,12 +21,24 @@ pub fn digits_in(text: Str) -> List<Digit> {
 }
 
 pub fn text_of(digits: [Digit]) -> Text {
+  claim result.size == digits.size and digits_of(result) == digits
+
   var text = ""
-  for digit in digits { text.push(char_of(digit)) }
+  for at, digit in digits {
+    invariant text.size == at and digits_of(text) == digits[..at]
+
+    text.push(char_of(digit))
+  }
+
   text
 }
 
 pub fn char_of(digit: Digit) -> Ascii { '0' + u8(digit) }
+
+// What digits_in works out, for claims.
+pub spec fn digits_of(text: [u8]) -> [Digit] {
+  text.flat_map(byte => if byte is '0'..='9' { [Digit(byte - '0')] } else { [] })
+}
 
 expect digits_in("0-12 é9") == [0, 1, 2, 9]
 expect text_of([0, 1, 9]) == "019"

@@ -2,7 +2,7 @@
 
 must only panic explicitly
 
-import ./digits { Digit, char_of }
+import ./digits { Digit, char_of, digits_of }
 
 // A separator has no digit in it, so it can't be mistaken for part of the number.
 pub type SeparatorText = Text where not it.bytes.any(byte => byte is '0'..='9')
@@ -48,15 +48,24 @@ pub fn separators_for(patterns: [Pattern], length: Int) -> List<Separator> {
 
 // The separators that all of the layouts have, with the same text in the same place.
 pub fn common_to(layouts: [List<Separator>]) -> List<Separator> {
+  claim every separator in result {
+    every layout in layouts { layout.has(separator) }
+  }
+
   first = layouts.first() else return []
   first.filter(separator => layouts.all(layout => layout.has(separator)))
 }
 
 // A separator appears with the digit that follows it, so a backspace always removes a digit.
 pub fn group(digits: [Digit], separators: [Separator]) -> Text {
+  claim digits_of(result) == digits
+
   var text = ""
   for at, digit in digits {
+    invariant digits_of(text) == digits[..at]
+
     if separators.first_where(each => each.after == at) is some(separator) {
+      prove digits_of(separator.text) == []
       text.add(separator.text)
     }
 

@@ -46,3 +46,9 @@ pub spec fn leads_to_win(
   if typed.size >= length { return typed.size == length and wins(schemes, index, typed) }
   any digit: Digit { leads_to_win(schemes, index, typed + [digit], length) }
 }
+
+// Whether the scheme wins some number, of any length, that starts with these digits.
+pub spec fn can_win(schemes: [ParsedScheme], index: Size, typed: [Digit]) -> Bool {
+  index < schemes.size
+    and any length in schemes[index].lengths { leads_to_win(schemes, index, typed, length) }
+}

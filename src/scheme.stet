@@ -64,8 +64,20 @@ pub data ParsedScheme {
 } where lengths.all(length => length > 0)
 
 pub fn parse_all(schemes: [Scheme]) -> List<ParsedScheme> fails InvalidScheme {
+  claim if succeeds { result.size == schemes.size and have_own_names(result) }
+  claim if succeeds {
+    every i, scheme in schemes {
+      result[i].name == scheme.name and result[i].lengths == scheme.lengths
+    }
+  }
+
   var names = Set<Text>()
-  for scheme in schemes {
+  for at, scheme in schemes {
+    invariant every i in 0..at { names.has(schemes[i].name) }
+    invariant every j in 0..at {
+      every i in 0..j { schemes[i].name != schemes[j].name }
+    }
+
     if not names.add(scheme.name) {
       fail InvalidScheme { name: scheme.name, problem: :duplicate_name }
     }
@@ -77,6 +89,10 @@ pub fn parse_all(schemes: [Scheme]) -> List<ParsedScheme> fails InvalidScheme {
 }
 
 fn parse(scheme: Scheme) -> ParsedScheme fails Problem {
+  claim if succeeds {
+    result.name == scheme.name and result.lengths == scheme.lengths
+  }
+
   if scheme.prefixes.is_empty() { fail :no_prefixes }
   longest = scheme.lengths.max() else fail :no_lengths
 
@@ -118,4 +134,10 @@ fn parse_patterns(groupings: [Text], longest: Int) -> List<Pattern> fails Proble
   }
 
   patterns
+}
+
+pub spec fn have_own_names(schemes: [ParsedScheme]) -> Bool {
+  every j in 0..schemes.size {
+    every i in 0..j { schemes[i].name != schemes[j].name }
+  }
 }

@@ -128,6 +128,7 @@ pub fn Tree.winners(self, schemes: [ParsedScheme], typed: [Digit]) -> List<Size>
   }
 
   claim every index in result { index < schemes.size }
+  claim if typed.size == @length { result.size <= 1 }
 
   @root.winners(schemes, @length, typed, 0)
 }
@@ -145,6 +146,8 @@ fn Node.winners(
   claim every index: Size {
     result.has(index) == leads_to_win(schemes, index, typed, length)
   }
+
+  claim if typed.size == length { result.size <= 1 }
 
   match self {
     :branch(branch) if depth < typed.size => {
