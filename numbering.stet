@@ -8,6 +8,8 @@ pub module
 
 must only panic explicitly
 
+part src/proofs/promises
+
 import ./src/check
 import ./src/digits { digits_in, digits_of, text_of }
 import ./src/grouping

@@ -52,3 +52,27 @@ pub spec fn can_win(schemes: [ParsedScheme], index: Size, typed: [Digit]) -> Boo
   index < schemes.size
     and any length in schemes[index].lengths { leads_to_win(schemes, index, typed, length) }
 }
+
+pub proof fn wins_now_or_later(schemes: [ParsedScheme], index: Size, typed: [Digit]) {
+  claim can_win(schemes, index, typed)
+    == (wins(schemes, index, typed)
+      or any digit: Digit { can_win(schemes, index, typed + [digit]) })
+
+  prove leads_to_win(schemes, index, typed, typed.size) == wins(schemes, index, typed)
+}
+
+pub proof fn can_win_earlier(
+  schemes: [ParsedScheme],
+  index: Size,
+  typed: [Digit],
+  longer: [Digit],
+) {
+  require typed.is_prefix_of(longer)
+  decreases longer.size - typed.size
+  claim if can_win(schemes, index, longer) { can_win(schemes, index, typed) }
+
+  if typed.size < longer.size {
+    can_win_earlier(schemes, index, typed + [longer[typed.size]], longer)
+    wins_now_or_later(schemes, index, typed)
+  }
+}

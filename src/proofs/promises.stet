@@ -1,0 +1,80 @@
+// The promises of SPEC.md, as a user would meet them: by reading a text, and then a longer one.
+
+part of numbering
+
+pub proof fn impossible_has_no_valid_continuation(recognizer: Recognizer, text: Str, longer: Str) {
+  require longer.starts_with(text)
+  claim if recognizer.read(text).status == :impossible {
+    recognizer.read(longer).status == :impossible and recognizer.read(longer).winner is none
+  }
+
+  candidates_only_drop_out(recognizer, text, longer)
+  status_follows_candidates(recognizer, text)
+  status_follows_candidates(recognizer, longer)
+}
+
+pub proof fn certain_stays_the_winner(recognizer: Recognizer, text: Str, longer: Str) {
+  require longer.starts_with(text)
+  claim if recognizer.read(text).certain() is some(certain)
+      and recognizer.read(longer).status is :complete | :extendable {
+    recognizer.read(longer).winner == certain
+  }
+
+  candidates_only_drop_out(recognizer, text, longer)
+  status_follows_candidates(recognizer, text)
+  status_follows_candidates(recognizer, longer)
+}
+
+pub proof fn candidates_only_drop_out(recognizer: Recognizer, text: Str, longer: Str) {
+  require longer.starts_with(text)
+  claim every name in recognizer.read(longer).candidates {
+    recognizer.read(text).candidates.has(name)
+  }
+
+  prove longer.bytes == text.bytes + longer.bytes[text.size..]
+  prove digits_of(text).is_prefix_of(digits_of(longer))
+  prove if recognizer.can_read(longer) { recognizer.can_read(text) }
+  prove every name: Text {
+    if recognizer.can_win(name, digits_of(longer)) { recognizer.can_win(name, digits_of(text)) }
+  } by {
+    could_win_earlier(recognizer, name, digits_of(text), digits_of(longer))
+  }
+}
+
+// The parts of a reading never contradict each other.
+pub proof fn status_follows_candidates(recognizer: Recognizer, text: Str) {
+  claim (recognizer.read(text).status == :impossible) == recognizer.read(text).candidates.is_empty()
+  claim (recognizer.read(text).status is :complete | :extendable)
+    == (recognizer.read(text).winner is not none)
+  claim if recognizer.read(text).winner is some(name) { recognizer.read(text).candidates.has(name) }
+
+  typed = digits_of(text)
+  prove every index in 0..recognizer.schemes.size {
+    rules.can_win(recognizer.schemes, index, typed)
+      == (rules.wins(recognizer.schemes, index, typed)
+        or any digit: Digit { rules.can_win(recognizer.schemes, index, typed + [digit]) })
+  } by {
+    rules.wins_now_or_later(recognizer.schemes, index, typed)
+  }
+
+  prove every index, each in recognizer.schemes {
+    if rules.can_win(recognizer.schemes, index, typed) { recognizer.can_win(each.name, typed) }
+  }
+
+  prove every index, each in recognizer.schemes {
+    if rules.wins(recognizer.schemes, index, typed) { recognizer.wins(each.name, typed) }
+  }
+}
+
+proof fn could_win_earlier(recognizer: Recognizer, name: Str, typed: [Digit], longer: [Digit]) {
+  require typed.is_prefix_of(longer)
+  claim if recognizer.can_win(name, longer) { recognizer.can_win(name, typed) }
+
+  prove every index in 0..recognizer.schemes.size {
+    if rules.can_win(recognizer.schemes, index, longer) {
+      rules.can_win(recognizer.schemes, index, typed)
+    }
+  } by {
+    rules.can_win_earlier(recognizer.schemes, index, typed, longer)
+  }
+}
