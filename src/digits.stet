@@ -40,5 +40,10 @@ pub spec fn digits_of(text: [u8]) -> [Digit] {
   text.flat_map(byte => if byte is '0'..='9' { [Digit(byte - '0')] } else { [] })
 }
 
+pub spec fn value_of(digits: [Digit]) -> Int {
+  last = digits.last() else return 0
+  value_of(digits[..digits.size - 1]) * 10 + last
+}
+
 expect digits_in("0-12 é9") == [0, 1, 2, 9]
 expect text_of([0, 1, 9]) == "019"

@@ -4,7 +4,9 @@
 
 must only panic explicitly
 
-import ./digits { Digit, digits_in }
+part proofs/prefix
+
+import ./digits { Digit, digits_in, value_of }
 
 // The most digits that an i128 can always hold.
 pub const max_prefix_size = 38
@@ -68,9 +70,41 @@ PrefixProblem is Shown {
 // Reads a prefix such as "4", or a range such as "2221-2720".
 pub fn PrefixRange.parse(text: Str) -> PrefixRange fails PrefixProblem {
   (low_text, high_text) = text.cut('-')
-  low = parse_prefix(low_text)
-  high = parse_prefix(high_text else low_text)
+  PrefixRange.between(parse_prefix(low_text), parse_prefix(high_text else low_text))
+}
+
+fn PrefixRange.between(low: [Digit], high: [Digit]) -> PrefixRange fails PrefixProblem {
+  spec size = low.size
+
+  // The range has just the numbers whose leading digits are between its ends, and its width is in
+  // proportion to its share of all numbers.
+  claim if succeeds { result.digit_count == size }
+  claim if succeeds {
+    every number: List<Digit> {
+      if number.size >= size {
+        result.span.has(position_of(number))
+          == (value_of(low) <= value_of(number[..size]) <= value_of(high))
+      }
+    }
+  }
+
+  claim if succeeds {
+    result.span.width() == (value_of(high) - value_of(low) + 1) * 10.power(max_prefix_size - size)
+  }
+
   if low.size != high.size { fail :uneven }
+  if low.size > max_prefix_size { fail :too_long }
+
+  proof block_by_value(low)
+  proof block_by_value(high)
+  prove every number: List<Digit> {
+    if number.size >= size {
+      (block_of(low).first <= position_of(number) <= block_of(high).last)
+        == (value_of(low) <= value_of(number[..size]) <= value_of(high))
+    }
+  } by {
+    between_by_value(low, high, number)
+  }
 
   first = span_of(low).first
   last = span_of(high).last
@@ -82,7 +116,6 @@ pub fn PrefixRange.parse(text: Str) -> PrefixRange fails PrefixProblem {
 fn parse_prefix(text: Str) -> List<Digit> fails PrefixProblem {
   digits = digits_in(text)
   if digits.is_empty() or digits.size != text.size { fail :not_digits }
-  if digits.size > max_prefix_size { fail :too_long }
   digits
 }
 
