@@ -170,13 +170,11 @@ fn Recognizer.digits_after(self, typed: [Digit]) -> List<Digit> {
 
   var next_digits = List<Digit>(), longer = typed + [0]
   for digit in 0..10 {
-    invariant longer.size == typed.size + 1 and longer[..typed.size] == typed
     invariant every done: Digit {
       next_digits.has(done) == (done < digit and @has_future(typed + [done]))
     }
 
     longer[typed.size] = digit
-    prove longer == typed + [digit]
     if @is_possible(longer) { next_digits.push(digit) }
   }
 

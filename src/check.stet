@@ -135,7 +135,6 @@ fn Checksum.can_reach_ending(self, remainder: Size, start: Size, payload_size: I
 
   var reached: List<Size> = [remainder]
   for at in start..payload_size {
-    invariant every each in reached { each < @endings.size and @endings[each] is none }
     invariant @reaches_ending(remainder, start, payload_size)
       == any each in reached { @reaches_ending(each, at, payload_size) }
 
@@ -179,11 +178,7 @@ fn Checksum.remainder_of(self, digits: [Digit], payload_size: Int) -> Size {
   claim result == @sum_remainder(digits, payload_size)
 
   var remainder: Size = 0
-  for at, digit in digits {
-    invariant remainder == @sum_remainder(digits[..at], payload_size)
-
-    remainder = @add_digit(remainder, digit, at, payload_size)
-  }
+  for at, digit in digits { remainder = @add_digit(remainder, digit, at, payload_size) }
 
   remainder
 }

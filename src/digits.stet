@@ -11,9 +11,7 @@ pub fn digits_in(text: Str) -> List<Digit> {
   claim result == digits_of(text)
 
   var digits = List<Digit>()
-  for at, byte in text.bytes {
-    invariant digits == digits_of(text.bytes[..at])
-
+  for byte in text.bytes {
     if byte is '0'..='9' { digits.push(Int(byte - '0')) }
   }
 
@@ -24,11 +22,7 @@ pub fn text_of(digits: [Digit]) -> Text {
   claim result.size == digits.size and digits_of(result) == digits
 
   var text = ""
-  for at, digit in digits {
-    invariant text.size == at and digits_of(text) == digits[..at]
-
-    text.push(char_of(digit))
-  }
+  for digit in digits { text.push(char_of(digit)) }
 
   text
 }

@@ -65,7 +65,6 @@ pub fn group(digits: [Digit], separators: [Separator]) -> Text {
     invariant digits_of(text) == digits[..at]
 
     if separators.first_where(each => each.after == at) is some(separator) {
-      prove digits_of(separator.text) == []
       text.add(separator.text)
     }
 

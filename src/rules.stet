@@ -57,8 +57,6 @@ pub proof fn wins_now_or_later(schemes: [ParsedScheme], index: Size, typed: [Dig
   claim can_win(schemes, index, typed)
     == (wins(schemes, index, typed)
       or any digit: Digit { can_win(schemes, index, typed + [digit]) })
-
-  prove leads_to_win(schemes, index, typed, typed.size) == wins(schemes, index, typed)
 }
 
 pub proof fn can_win_earlier(
@@ -73,6 +71,5 @@ pub proof fn can_win_earlier(
 
   if typed.size < longer.size {
     can_win_earlier(schemes, index, typed + [longer[typed.size]], longer)
-    wins_now_or_later(schemes, index, typed)
   }
 }

@@ -36,18 +36,15 @@ fn allocations_at(schemes: [ParsedScheme], length: Int) -> List<Allocation> {
 
   var allocations = List<Allocation>()
   for index, scheme in schemes {
-    invariant every each in allocations { is_allocation(each, schemes, length) }
     invariant every i in 0..index {
       has_ranges(allocations, i, schemes[i], schemes[i].ranges, length, whole_line)
     }
 
-    for at, range in scheme.ranges {
+    for range in scheme.ranges {
       invariant every each in allocations { is_allocation(each, schemes, length) }
       invariant every i in 0..index {
         has_ranges(allocations, i, schemes[i], schemes[i].ranges, length, whole_line)
       }
-
-      invariant has_ranges(allocations, index, scheme, scheme.ranges[..at], length, whole_line)
 
       if scheme.lengths.has(length) and range.digit_count <= length {
         allocations.push(Allocation { scheme: index, span: range.span })
@@ -75,11 +72,7 @@ fn build(
   // A whole number has just one position.
   reach = if prefix.size == length { Span { ..block, last: block.first } } else { block }
   rivals = nearby.filter(each => each.span.overlaps(reach))
-  prove are_all_allocations(rivals, schemes, length, reach)
-  narrowest = rivals.min_by(each => each.span.width()) else {
-    proof nobody_owns(schemes, length, reach)
-    return :leaf(none)
-  }
+  narrowest = rivals.min_by(each => each.span.width()) else return :leaf(none)
 
   if narrowest.span.contains(reach) {
     if rivals.first_where(each => each.ties_with(narrowest)) is some(rival) {
@@ -151,7 +144,6 @@ fn Node.winners(
 
   match self {
     :branch(branch) if depth < typed.size => {
-      prove typed[..depth + 1] == typed[..depth] + [typed[depth]]
       branch.children[typed[depth]].winners(schemes, length, typed, depth + 1)
     }
     :branch(branch) => branch.winners

@@ -22,10 +22,7 @@ proof fn zeros_keep_ending(checksum: Checksum, remainder: Int, at: Int, payload_
     checksum.reaches_ending(remainder, at, payload_size)
   }
 
-  if at < payload_size {
-    prove checksum.remainder_after(remainder, 0, at, payload_size) == remainder
-    zeros_keep_ending(checksum, remainder, at + 1, payload_size)
-  }
+  if at < payload_size { zeros_keep_ending(checksum, remainder, at + 1, payload_size) }
 }
 
 proof fn leads_to_pass_by_remainder(checksum: Checksum, typed: [Digit], length: Int) {
@@ -83,13 +80,6 @@ proof fn within_ending(checksum: Checksum, typed: [Digit], payload_size: Int) {
         == starts_ending(checksum, typed + [digit], payload_size)
     } by {
       within_ending(checksum, typed + [digit], payload_size)
-    }
-
-    prove every digit: Digit { (typed + [digit])[..payload_size] == typed[..payload_size] }
-    prove every digit: Digit {
-      if starts_ending(checksum, typed + [digit], payload_size) {
-        starts_ending(checksum, typed, payload_size)
-      }
     }
 
     if checksum.endings[checksum.sum_remainder(typed[..payload_size], payload_size)]

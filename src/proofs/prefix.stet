@@ -11,12 +11,7 @@ proof fn block_by_value(prefix: [Digit]) {
 
   claim block_of(prefix).first == value_of(prefix) * width and block_of(prefix).width() == width
 
-  if prefix.size > 0 {
-    block_by_value(prefix[..prefix.size - 1])
-    prove 10.power(max_prefix_size - prefix.size + 1) == 10 * width
-  } else {
-    prove 10.power(38) == line_size
-  }
+  if prefix.size > 0 { block_by_value(prefix[..prefix.size - 1]) }
 }
 
 proof fn block_shrinks(number: [Digit], size: Size) {
@@ -34,7 +29,6 @@ proof fn between_by_value(low: [Digit], high: [Digit], number: [Digit]) {
   claim (block_of(low).first <= position_of(number)) == (value_of(low) <= value_of(leading))
   claim (position_of(number) <= block_of(high).last) == (value_of(leading) <= value_of(high))
 
-  block_by_value(low)
   block_by_value(high)
   block_by_value(leading)
   block_shrinks(number, low.size)

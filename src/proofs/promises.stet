@@ -21,7 +21,6 @@ pub proof fn certain_stays_the_winner(recognizer: Recognizer, text: Str, longer:
   }
 
   candidates_only_drop_out(recognizer, text, longer)
-  status_follows_candidates(recognizer, text)
   status_follows_candidates(recognizer, longer)
 }
 
@@ -32,7 +31,6 @@ pub proof fn candidates_only_drop_out(recognizer: Recognizer, text: Str, longer:
   }
 
   prove longer.bytes == text.bytes + longer.bytes[text.size..]
-  prove digits_of(text).is_prefix_of(digits_of(longer))
   prove if recognizer.can_read(longer) { recognizer.can_read(text) }
   prove every name: Text {
     if recognizer.can_win(name, digits_of(longer)) { recognizer.can_win(name, digits_of(text)) }

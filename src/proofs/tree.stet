@@ -69,11 +69,6 @@ spec fn are_all_allocations(
     }
 }
 
-proof fn nobody_owns(schemes: [ParsedScheme], length: Int, span: Span) {
-  require are_all_allocations([], schemes, length, span)
-  claim is_sole_owner(none, schemes, length, span)
-}
-
 proof fn narrowest_owns(
   schemes: [ParsedScheme],
   length: Int,
@@ -88,16 +83,6 @@ proof fn narrowest_owns(
   }
 
   claim is_sole_owner(narrowest.scheme, schemes, length, span)
-
-  prove every position: Position {
-    if span.has(position) { owns(schemes, narrowest.scheme, length, position) }
-  }
-
-  prove every position: Position {
-    every index: Size {
-      if span.has(position) and owns(schemes, index, length, position) { index == narrowest.scheme }
-    }
-  }
 }
 
 // Below a leaf, only the owner's check digits are left to decide.
@@ -144,11 +129,8 @@ proof fn owner_decides(
       leads_to_win(schemes, index, typed + [digit], length)
         == (owner == index and schemes[index].checksum.leads_to_pass(typed + [digit], length))
     } by {
-      prove block_of(typed + [digit]) == block_of(typed).tenth(digit)
       owner_decides(schemes, length, typed + [digit], span, owner, index)
     }
-  } else {
-    prove span.has(position_of(typed))
   }
 }
 
