@@ -19,14 +19,13 @@ import ./src/rules
 import ./src/scheme { ParsedScheme, have_own_names }
 import ./src/tree { Tree }
 
-pub type SeparatorText = grouping.SeparatorText
-
 pub type Scheme = scheme.Scheme
 pub type Check = check.Check
 pub type Direction = check.Direction
 pub type Ending = check.Ending
 pub type Digit = digits.Digit
 pub type Separator = grouping.Separator
+pub type SeparatorText = grouping.SeparatorText
 
 pub type InvalidScheme = scheme.InvalidScheme
 pub type Problem = scheme.Problem
@@ -52,9 +51,11 @@ pub data Reading {
   candidates: List<Text>,
   // The digits that some valid number has next, in rising order.
   next_digits: List<Digit>,
-  // The separators that all the candidates agree on, including those that are still ahead.
+  // The separators that all the candidates agree on, including those that are still ahead. After
+  // a digit that makes the text impossible, they stay as they were before it.
   separators: List<Separator>,
-  // The text to show in the field: the digits, with those separators between them.
+  // The text to show in the field: the digits, with those separators between them. A text with a
+  // stray character is left as it was typed.
   grouped: Text,
 }
 
@@ -106,6 +107,8 @@ pub fn Recognizer.read(self, text: Str) -> Reading {
       and result.next_digits == []
   }
 
+  claim if result.status != :impossible { @all_have(result.separators, number) }
+
   typed = digits_in(text)
   if not @can_read(text) {
     return Reading {
@@ -139,6 +142,8 @@ pub fn Recognizer.read(self, text: Str) -> Reading {
 }
 
 fn Recognizer.can_read(self, text: Str) -> Bool {
+  claim if text.chars.all(char => char is '0'..='9') { result }
+
   text.chars.all(char => char is '0'..='9' or @skipped.has(char))
 }
 
@@ -209,9 +214,26 @@ fn Recognizer.possible_start(self, typed: [Digit]) -> [Digit] {
 }
 
 fn Recognizer.agreed_separators(self, typed: [Digit]) -> List<Separator> {
+  claim @all_have(result, typed)
+
   var layouts = List<List<Separator>>()
-  for tree in @trees {
-    for index in tree.winners(@schemes, typed) {
+  for at, tree in @trees {
+    invariant every i in 0..at {
+      every index in 0..@schemes.size {
+        if rules.leads_to_win(@schemes, index, typed, @trees[i].length) {
+          layouts.has(grouping.separators_for(@schemes[index].patterns, @trees[i].length))
+        }
+      }
+    }
+
+    spec before = layouts
+    winners = tree.winners(@schemes, typed)
+    for done, index in winners {
+      invariant before.is_prefix_of(layouts)
+      invariant every i in 0..done {
+        layouts.has(grouping.separators_for(@schemes[winners[i]].patterns, tree.length))
+      }
+
       layouts.push(grouping.separators_for(@schemes[index].patterns, tree.length))
     }
   }
@@ -248,4 +270,17 @@ pub spec fn Recognizer.can_win(self, name: Str, typed: [Digit]) -> Bool {
 // Whether some valid number starts with these digits.
 pub spec fn Recognizer.has_future(self, typed: [Digit]) -> Bool {
   any index in 0..@schemes.size { rules.can_win(@schemes, index, typed) }
+}
+
+// Whether each remaining scheme has these separators, at each length that it can still have.
+pub spec fn Recognizer.all_have(self, separators: [Separator], typed: [Digit]) -> Bool {
+  every index, each in @schemes {
+    every length in each.lengths {
+      if rules.leads_to_win(@schemes, index, typed, length) {
+        every separator in separators {
+          grouping.separators_for(each.patterns, length).has(separator)
+        }
+      }
+    }
+  }
 }

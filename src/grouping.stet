@@ -48,8 +48,9 @@ pub fn separators_for(patterns: [Pattern], length: Int) -> List<Separator> {
 
 // The separators that all of the layouts have, with the same text in the same place.
 pub fn common_to(layouts: [List<Separator>]) -> List<Separator> {
-  claim every separator in result {
-    every layout in layouts { layout.has(separator) }
+  claim every separator: Separator {
+    result.has(separator)
+      == (layouts.size > 0 and every layout in layouts { layout.has(separator) })
   }
 
   first = layouts.first() else return []
