@@ -20,3 +20,14 @@
 5. I'm never led into a dead end or kept from a valid number: the next digits and the candidates
    are exactly those that some valid number has.
 6. A separator is shown only if every remaining scheme agrees on it, so it doesn't move as I type.
+
+## Other rules
+- A range doesn't apply to numbers that are shorter than its prefixes.
+- Each range is weighed by itself, so `"40-44"` and `"45-49"` are each narrower than `"4"`.
+- A scheme that narrower ranges cover completely is accepted, and is never a candidate.
+- A scheme is refused if it repeats a name, has no prefixes or no lengths, has a length with no
+  room for a digit besides the check digits, or has a prefix that's longer than all of its lengths.
+- A pattern is refused if it has a digit, doesn't end with `#`, or has as many digits as another of
+  its scheme's. If a scheme has patterns, one of them must have room for its longest length.
+- A scheme with no patterns has no separators, so none are shown while it's a candidate.
+- A prefix has at most 38 digits, because ranges are compared as 128-bit integers.

@@ -1,2 +1,108 @@
 # numbering
-Identifies which numbering scheme a partly typed identifier belongs to. See SPEC.md.
+A Stet package that recognizes account numbers, tracking codes and part numbers while they're
+typed. You describe your numbering schemes once. After each keystroke it says whether the input can
+still become valid, which schemes remain, which digits may follow, and how to group it.
+
+Add it to a program with `stet add PATH_TO_THIS_FOLDER local/numbering`.
+
+```stet
+import local/numbering { Check, Recognizer, Scheme }
+
+fn main() {
+  recognizer = Recognizer.new([
+    Scheme {
+      name: "Amex",
+      prefixes: ["34", "37"],
+      lengths: [15],
+      groupings: ["#### ###### #####"],
+      check: Check.luhn(),
+    },
+    Scheme {
+      name: "Diners",
+      prefixes: ["300-305", "36"],
+      lengths: [14],
+      groupings: ["#### ###### ####"],
+      check: Check.luhn(),
+    },
+  ])
+
+  for text in ["3", "37828", "3782 822463 1000", "3782 822463 10005", "39"] {
+    reading = recognizer.read(text)
+    Console.print("{reading.grouped}: {reading.status} {reading.candidates} {reading.next_digits}")
+  }
+}
+```
+```text
+3: incomplete ["Amex", "Diners"] [0, 4, 6, 7]
+3782 8: incomplete ["Amex"] [0, 1, 2, 3, 4, 5, 6, 7, 8, 9]
+3782 822463 1000: incomplete ["Amex"] [5]
+3782 822463 10005: complete ["Amex"] []
+39: impossible [] []
+```
+
+Give `read` the whole text of the field each time, so that pasting and deleting need nothing extra.
+demo/main.stet does that key by key. Build it with `stet build demo/main.stet -o tmp/demo`, and try
+`tmp/demo 5091 2345`.
+
+## A reading
+| Field | What it holds |
+|-|-|
+| `status` | `:impossible`, `:incomplete`, `:complete`, or `:extendable` if it's complete and a longer number also starts like this |
+| `winner` | The scheme of the number as it stands, if that's valid |
+| `candidates` | The schemes that can still win, in the order that you gave them |
+| `certain()` | The candidate, once only one is left |
+| `next_digits` | The digits that some valid number has next |
+| `separators` | The separators that all candidates agree on, with their places, including those still ahead |
+| `grouped` | The text to show: the digits, with those separators between them |
+| `digits` | The digits alone |
+
+Spaces, hyphens and your schemes' separators are skipped wherever they're typed. Any other character
+but 0 to 9 makes the text impossible, and `grouped` then leaves it as it was. After a wrong digit,
+the grouping stays as it was before that digit.
+
+## Schemes
+- **Prefixes** are leading digits such as `"4"`, or ranges such as `"2221-2720"`, of up to 38 digits.
+  Write `"0-9"` for a scheme that can start with anything. Numbers can be of any length.
+- **Precedence.** A number's prefix and length decide its scheme. Among the schemes that permit its
+  length, the narrowest range that has the number wins, where `"4"` is as wide as `"400-499"`. The
+  number is valid if it also has that scheme's check digits, and never falls back to a wider one.
+- **Groupings** have a `#` for each digit, and anything else in them is a separator. A length takes
+  the shortest pattern that has room for it. A separator appears with the digit that follows it.
+- **Check digits** come last. `Check.luhn()` and `Check.gs1()` are ready to use, and src/check.stet
+  describes the fields for your own:
+
+| Scheme | Check |
+|-|-|
+| US routing number | `Check { weights: [3, 7, 1], direction: :from_left }` |
+| NHS number | `Check { weights: [2, 3, 4, 5, 6, 7, 8, 9, 10], modulus: 11 }` |
+| Air waybill serial | `Check { weights: [1, 3, 2, 6, 4, 5], modulus: 7, ending: :remainder }` |
+
+`ending: :listed([…])` gives any check value for each remainder, and `digit_count: 2` suits a
+modulus such as 97. A check value that doesn't fit, such as 10 in one digit, means that there's no
+such number. Letters, such as ISBN-10's X, aren't supported.
+
+`Recognizer.new` fails with an `InvalidScheme` that names the scheme and the problem, such as a
+malformed range, or two schemes whose equally narrow ranges would tie for some number.
+
+## Speed
+Build the recognizer once. With 120 eight-digit ranges that takes a few milliseconds, and with
+100,000 of them about a second and 400 MB. A keystroke then takes under 10 µs, or 0.3 ms while a
+thousand schemes remain.
+
+## What's proved
+For every recognizer and every text:
+- An input that's called impossible has no valid continuation.
+- A scheme that's announced as certain is the winner of every valid continuation.
+- `grouped` has the same digits as the input, in the same order.
+- The status, the winner, the candidates and the next digits are exactly what precedence and the
+  check digits imply (src/rules.stet), unless the text has a stray character. So no valid number is
+  refused, and no digit that's offered leads to a dead end.
+- Every remaining scheme has each of the `separators`.
+- No index is out of range, and no arithmetic overflows.
+
+Those proofs start from the schemes as they've been parsed. These parts are only tested: reading
+the text of prefixes and patterns, turning a `Check` into the check digits for each remainder,
+which schemes are refused, which characters are skipped, which pattern a length takes, that no
+agreed separator is left out or moves, that `grouped` has them in their places, and the order of the
+lists. The tests use published check digits, and compare every input of up to four digits, over
+random schemes, with a model that lists all valid numbers.
