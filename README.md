@@ -100,9 +100,9 @@ For every recognizer and every text:
 - Every remaining scheme has each of the `separators`.
 - No index is out of range, and no arithmetic overflows.
 
-Those proofs start from the schemes as they've been parsed. These parts are only tested: reading
-the text of prefixes and patterns, turning a `Check` into the check digits for each remainder,
-which schemes are refused, which characters are skipped, which pattern a length takes, that no
-agreed separator is left out or moves, that `grouped` has them in their places, and the order of the
-lists. The tests use published check digits, and compare every input of up to four digits, over
-random schemes, with a model that lists all valid numbers.
+Those proofs start from the schemes as they've been parsed. These parts are only tested: reading the
+text of prefixes and patterns, turning a `Check` into the check digits for each remainder, which
+schemes are refused, which characters are skipped, which separators a scheme has at each length,
+that no agreed separator is left out or moves, that `grouped` has them in their places, and the
+order of the lists. The tests use published check digits, and compare every input of up to four
+digits, over random schemes, with a model that lists all valid numbers.

@@ -31,7 +31,6 @@ pub proof fn candidates_only_drop_out(recognizer: Recognizer, text: Str, longer:
   }
 
   prove longer.bytes == text.bytes + longer.bytes[text.size..]
-  prove if recognizer.can_read(longer) { recognizer.can_read(text) }
   prove every name: Text {
     if recognizer.can_win(name, digits_of(longer)) { recognizer.can_win(name, digits_of(text)) }
   } by {
