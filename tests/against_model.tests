@@ -1,20 +1,30 @@
 import numbering { InvalidScheme, Reading, Recognizer, Scheme, Separator, Status }
 import random
 import ./model { ValidNumber, all_inputs, gaps, valid_numbers }
-import ./random_schemes { random_schemes }
+import ./random_schemes { behind_stem, random_digits, random_schemes }
 
 test "every input of up to 3 digits is read as the model reads it" (seed: u64) {
   var rng = random.new(seed)
-  compare(random_schemes(edit rng, 3), 3)
+  compare(random_schemes(edit rng, 3), "", 3)
 }
 
 test "every input of up to 4 digits is read as the model reads it" {
   var rng = random.new(each(0..40))
-  compare(random_schemes(edit rng, 4), 4)
+  compare(random_schemes(edit rng, 4), "", 4)
 }
 
-fn compare(schemes: [Scheme], max_length: Int) {
-  valid = valid_numbers(schemes, max_length) else {
+// A prefix is often as long as its number, so the check digits fall inside it.
+test "prefixes of up to 38 digits are read as the model reads them" {
+  stem_size = each(2..=35)
+  var rng = random.new(u64(stem_size * 10 + each(0..2)))
+  stem = random_digits(edit rng, stem_size)
+  compare(random_schemes(edit rng, 3).map(scheme => behind_stem(edit rng, scheme, stem)), stem, 3)
+}
+
+// Every prefix starts with the stem, and no number has more than `max_more` digits after it.
+fn compare(schemes: [Scheme], stem: Str, max_more: Int) {
+  inputs = all_inputs(stem, max_more)
+  valid = valid_numbers(schemes, inputs) else {
     expect Recognizer.new(schemes) fails InvalidScheme { problem: :tie(_), .. }
     return
   }
@@ -27,7 +37,7 @@ fn compare(schemes: [Scheme], max_length: Int) {
   }
 
   recognizer = Recognizer.new(schemes)
-  for typed in all_inputs(max_length) + ["0".repeat(max_length + 1)] {
+  for typed in inputs + [stem + "0".repeat(max_more + 1)] {
     reading = recognizer.read(typed)
     expect_reading(reading, schemes, typed, continuations.get(typed) else [])
 
@@ -76,7 +86,7 @@ fn expect_grouping(reading: Reading, schemes: [Scheme], typed: Str, ahead: [Vali
   layouts = shapes.map(((scheme, length)) => gaps(schemes[scheme], length))
 
   var separators = List<Separator>(), grouped = ""
-  for at in 0..5 {
+  for at in 0..max(typed.size, layouts.map(layout => layout.size).max() else 0) {
     choices = Set.of(layouts.map(layout => layout.get(at) else "")).keys()
     agreed = if choices.size == 1 { choices[0] } else { "" }
     if agreed != "" { separators.push(Separator { after: at, text: agreed }) }

@@ -4,47 +4,60 @@ import numbering { Check, Scheme }
 
 pub data ValidNumber { number: Text, scheme: Size }
 
-// Every string of up to this many digits, shortest first.
-pub fn all_inputs(max_size: Int) -> List<Text> {
-  var inputs: List<Text> = [""]
-  for size in 1..=max_size {
-    for n in 0..10.pow(size) { inputs.push(n.zero_pad(size)) }
+pub type Verdict = valid(Size) | invalid | tied
+
+// The stem and its shorter starts, and the stem with every string of up to this many more digits.
+pub fn all_inputs(stem: Str, max_more: Int) -> List<Text> {
+  var inputs = List.filled_by(stem.size + 1, size => "{stem[..size]}")
+  for size in 1..=max_more {
+    for n in 0..10.pow(size) { inputs.push(stem + n.zero_pad(size)) }
   }
 
   inputs
 }
 
-// Returns none if precedence leaves some number to two schemes.
-pub fn valid_numbers(schemes: [Scheme], max_size: Int) -> List<ValidNumber>? {
+// Returns none if precedence leaves one of the inputs to two schemes.
+pub fn valid_numbers(schemes: [Scheme], inputs: [Text]) -> List<ValidNumber>? {
   var valid = List<ValidNumber>()
-  for number in all_inputs(max_size) {
-    shares = schemes.map(scheme => narrowest_share(scheme, number))
-    best = shares.filter_map(share => share).min() else continue
-    if shares.count(share => share == best) > 1 { return none }
-
-    scheme = try shares.find(best)
-    if schemes[scheme].check is not some(check) or passes(check, number) {
-      valid.push(ValidNumber { number, scheme })
+  for number in inputs {
+    match judge(schemes, number) {
+      :valid(scheme) => valid.push(ValidNumber { number, scheme })
+      :invalid => {}
+      :tied => return none
     }
   }
 
   valid
 }
 
-// Of the scheme's ranges that have this number, the fewest numbers of its length that one has.
-fn narrowest_share(scheme: Scheme, number: Str) -> Int? {
+pub fn judge(schemes: [Scheme], number: Str) -> Verdict {
+  shares = schemes.map(scheme => narrowest_share(scheme, number))
+  best = shares.filter_map(share => share).min() else return :invalid
+  if shares.count(share => share == best) > 1 { return :tied }
+
+  scheme = shares.find(best) else panic("it's one of them")
+  if schemes[scheme].check is some(check) and not passes(check, number) { return :invalid }
+  :valid(scheme)
+}
+
+// Of the scheme's ranges that have this number, the fewest 38-digit numbers that one has.
+fn narrowest_share(scheme: Scheme, number: Str) -> i128? {
   if not scheme.lengths.has(number.size) { return none }
 
-  var shares = List<Int>()
+  var shares = List<i128>()
   for range in scheme.prefixes {
-    (low, rest) = range.cut('-')
-    high = rest else low
+    (low, high) = ends_of(range)
     if low.size <= number.size and low <= number[..low.size] <= high {
-      shares.push((value(high) - value(low) + 1) * 10.pow(number.size - low.size))
+      shares.push(value(high.pad_end(38, '9')) - value(low.pad_end(38, '0')) + 1)
     }
   }
 
   shares.min()
+}
+
+pub fn ends_of(range: Str) -> (Str, Str) {
+  (low, high) = range.cut('-')
+  (low, high else low)
 }
 
 fn passes(check: Check, number: Str) -> Bool {
@@ -81,4 +94,9 @@ pub fn gaps(scheme: Scheme, length: Int) -> List<Text> {
 
 fn gap(pattern: Str, at: Int) -> Text { pattern.split('#').list()[at] }
 
-fn value(digits: Str) -> Int { digits.to_int() else panic("these are digits") }
+fn value(digits: Str) -> i128 {
+  var total: i128 = 0
+  for byte in digits.bytes { total = total * 10 + i128(byte - '0') }
+
+  total
+}

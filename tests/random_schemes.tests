@@ -2,6 +2,7 @@
 
 import numbering { Check, Ending, Scheme }
 import random { Rng }
+import ./model { ends_of }
 
 pub fn random_schemes(edit rng: Rng, max_length: Int) -> List<Scheme> {
   List.filled_by(rng.between(1, 5), index => random_scheme(edit rng, "scheme {index}", max_length))
@@ -22,6 +23,29 @@ fn random_scheme(edit rng: Rng, name: Str, max_length: Int) -> Scheme {
 
   rng.shuffle(edit groupings)
   Scheme { name, prefixes, lengths, groupings, check }
+}
+
+// The same scheme, with the stem in front of each of its numbers.
+pub fn behind_stem(edit rng: Rng, scheme: Scheme, stem: Str) -> Scheme {
+  stem_pattern = random_pattern(edit rng, stem.size)
+  Scheme {
+    ..scheme,
+    prefixes: scheme.prefixes.map(range => "{stem}{ends_of(range).0}-{stem}{ends_of(range).1}"),
+    lengths: scheme.lengths.map(length => stem.size + length),
+    groupings: scheme.groupings.map(pattern => stem_pattern + pattern),
+  }
+}
+
+// Runs of 0 and 9 are common, since they lead to the ends of a range.
+pub fn random_digits(edit rng: Rng, size: Int) -> Text {
+  choices = ["0123456789", "0123456789", "0", "9", "09"][rng.below(5)]
+  var digits = ""
+  for _ in 0..size {
+    at = rng.below(choices.size)
+    digits += choices[at..at + 1]
+  }
+
+  digits
 }
 
 fn random_pattern(edit rng: Rng, size: Int) -> Text {
