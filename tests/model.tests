@@ -94,7 +94,7 @@ pub fn gaps(scheme: Scheme, length: Int) -> List<Text> {
 
 fn gap(pattern: Str, at: Int) -> Text { pattern.split('#').list()[at] }
 
-fn value(digits: Str) -> i128 {
+pub fn value(digits: Str) -> i128 {
   var total: i128 = 0
   for byte in digits.bytes { total = total * 10 + i128(byte - '0') }
 

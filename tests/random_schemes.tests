@@ -1,4 +1,4 @@
-// Small sets of schemes whose ranges often nest, overlap and tie.
+// Sets of schemes whose ranges often nest, overlap and tie.
 
 import numbering { Check, Ending, Scheme }
 import random { Rng }
@@ -23,6 +23,42 @@ fn random_scheme(edit rng: Rng, name: Str, max_length: Int) -> Scheme {
 
   rng.shuffle(edit groupings)
   Scheme { name, prefixes, lengths, groupings, check }
+}
+
+// Schemes of 6 to 45 digits, whose ranges start as the same number does, so that they meet.
+pub fn random_long_schemes(edit rng: Rng) -> List<Scheme> {
+  landmark = random_digits(edit rng, 38)
+  usual = if rng.chance(0.5) { rng.between(8, 20) } else { rng.between(8, 43) }
+  List.filled_by(
+    rng.between(1, 4),
+    index => random_long_scheme(edit rng, "scheme {index}", landmark, usual),
+  )
+}
+
+fn random_long_scheme(edit rng: Rng, name: Str, landmark: Str, usual_length: Int) -> Scheme {
+  lengths = List.filled_by(rng.between(1, 3), _ => usual_length + rng.between(-2, 2))
+  longest = lengths.max() else panic("there's a length")
+  prefixes = List.filled_by(rng.between(1, 3), _ => {
+    // One range in three reaches the check digits, or is too long for some of the lengths.
+    size = if rng.chance(0.33) { longest - rng.below(3) } else { rng.between(1, longest) }
+    random_range_near(edit rng, landmark.first_bytes(size))
+  })
+
+  check: Check? = match rng.below(4) {
+    0 => none
+    1 => Check.luhn()
+    else => random_check(edit rng)
+  }
+
+  Scheme { name, prefixes, lengths, groupings: [random_pattern(edit rng, longest)], check }
+}
+
+fn random_range_near(edit rng: Rng, prefix: Str) -> Text {
+  if rng.chance(0.2) { return prefix }
+
+  changed = rng.between(1, if rng.chance(0.7) { min(3, prefix.size) } else { prefix.size })
+  kept = prefix[..prefix.size - changed]
+  List.filled_by(2, _ => kept + random_digits(edit rng, changed)).sorted().join("-")
 }
 
 // The same scheme, with the stem in front of each of its numbers.
