@@ -172,12 +172,15 @@ fn Recognizer.is_possible(self, typed: [Digit]) -> Bool {
 
 fn Recognizer.digits_after(self, typed: [Digit]) -> List<Digit> {
   claim every digit: Digit { result.has(digit) == @has_future(typed + [digit]) }
+  claim is_rising(result)
 
   var next_digits = List<Digit>(), longer = typed + [0]
   for digit in 0..10 {
     invariant every done: Digit {
       next_digits.has(done) == (done < digit and @has_future(typed + [done]))
     }
+
+    invariant is_rising(next_digits)
 
     longer[typed.size] = digit
     if @is_possible(longer) { next_digits.push(digit) }
@@ -188,9 +191,7 @@ fn Recognizer.digits_after(self, typed: [Digit]) -> List<Digit> {
 
 fn Recognizer.candidates_for(self, typed: [Digit]) -> List<Text> {
   claim every name: Text { result.has(name) == @can_win(name, typed) }
-  claim every j in 0..result.size {
-    every i in 0..j { result[i] != result[j] }
-  }
+  claim @are_in_order(result)
 
   var indexes = List<Size>()
   for at, tree in @trees {
@@ -252,9 +253,28 @@ pub spec fn Recognizer.is_right_about(self, typed: [Digit], reading: Reading) ->
     and (reading.status is :incomplete | :extendable) == can_go_on
     and (every name: Text { (reading.winner == name) == @wins(name, typed) })
     and (every name: Text { reading.candidates.has(name) == @can_win(name, typed) })
-    and every digit: Digit {
+    and @are_in_order(reading.candidates)
+    and (every digit: Digit {
       reading.next_digits.has(digit) == @has_future(typed + [digit])
-    }
+    })
+    and is_rising(reading.next_digits)
+}
+
+// Whether the names come in the order that their schemes were given in, and so only once each.
+pub spec fn Recognizer.are_in_order(self, names: [Text]) -> Bool {
+  every j in 0..names.size {
+    every i in 0..j { @place_of(names[i]) < @place_of(names[j]) }
+  }
+}
+
+pub spec fn Recognizer.place_of(self, name: Str) -> Int {
+  @schemes.find_where(each => each.name == name) else @schemes.size
+}
+
+pub spec fn is_rising(numbers: [Digit]) -> Bool {
+  every j in 0..numbers.size {
+    every i in 0..j { numbers[i] < numbers[j] }
+  }
 }
 
 // Whether this is a valid number of the named scheme.

@@ -24,6 +24,21 @@ pub proof fn certain_stays_the_winner(recognizer: Recognizer, text: Str, longer:
   status_follows_candidates(recognizer, longer)
 }
 
+// A scheme is announced as soon as it's the only one that can still win, and no sooner.
+pub proof fn the_last_scheme_is_certain(recognizer: Recognizer, text: Str, name: Text) {
+  require recognizer.can_read(text)
+  claim (recognizer.read(text).certain() == name) == every other: Text {
+    recognizer.can_win(other, digits_of(text)) == (other == name)
+  }
+
+  candidates = recognizer.read(text).candidates
+  prove candidates.has(name) == recognizer.can_win(name, digits_of(text))
+  prove if candidates.size > 0 { recognizer.can_win(candidates[0], digits_of(text)) }
+  prove if candidates.size > 1 {
+    recognizer.can_win(candidates[1], digits_of(text)) and candidates[0] != candidates[1]
+  }
+}
+
 pub proof fn candidates_only_drop_out(recognizer: Recognizer, text: Str, longer: Str) {
   require longer.starts_with(text)
   claim every name in recognizer.read(longer).candidates {
