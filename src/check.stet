@@ -3,10 +3,11 @@
 
 must only panic explicitly
 
-part proofs/check
+part proofs/check, proofs/check_fields
 
-import ./digits { Digit, all_digits }
+import ./digits { Digit, all_digits, sum_of_digits, value_of }
 import ./lists { distinct }
+import ./written
 
 // The digits before the check digits are the payload. Each is multiplied by a weight, and the
 // remainder of their sum by the modulus decides how the number ends.
@@ -62,6 +63,9 @@ pub type Checksum {
   }
 
 pub fn Checksum.new(check: Check) -> Checksum fails CheckProblem {
+  claim succeeds == written.is_sensible(check)
+  claim if succeeds { result.describes(check) }
+
   if check.weights.is_empty() { fail :no_weights }
   if check.modulus < 2 { fail :modulus_below_two }
   if check.digit_count == 0 { fail :no_check_digits }
@@ -86,6 +90,8 @@ pub fn Checksum.new(check: Check) -> Checksum fails CheckProblem {
 
 // The checksum of a scheme that has no check digits, which every number passes.
 pub fn Checksum.absent() -> Checksum {
+  claim result.describes(none)
+
   Checksum {
     weights: [0],
     direction: :from_left,
@@ -97,10 +103,14 @@ pub fn Checksum.absent() -> Checksum {
 
 // Writes a value with exactly this many digits, or returns none if it needs more.
 fn padded(value: u16, count: u8) -> List<Digit>? {
-  claim if result is some(written) { written.size == count }
+  claim spells(result, value, count)
 
   var digits = List<Digit>(), rest = Int(value)
-  for _ in 0..count {
+  for done in 0..count {
+    invariant digits.size == done and rest >= 0
+    invariant value == rest * 10.power(done) + value_of(digits)
+
+    proof value_with_first(rest % 10, digits)
     digits.insert(0, rest % 10)
     rest /= 10
   }
@@ -206,6 +216,25 @@ fn digit_sum(n: Int) -> Int {
 
 // The claims above are written in terms of these definitions, which are never compiled.
 
+// Whether this is the right checksum for a scheme that has this check, or none.
+pub spec fn Checksum.describes(self, check: Check?) -> Bool {
+  given = check else return @digit_count == 0 and @endings.size == 1 and @endings[0] is not none
+
+  written.is_sensible(given)
+    and @weights == given.weights
+    and @direction == given.direction
+    and @sums_product_digits == given.sums_product_digits
+    and @digit_count == given.digit_count
+    and @endings.size == given.modulus
+    and every remainder, ending in @endings {
+      if value_for(given, remainder) is some(value) {
+        spells(ending, value, @digit_count)
+      } else {
+        ending is none
+      }
+    }
+}
+
 // Whether a whole number ends with the check digits that its payload calls for.
 pub spec fn Checksum.accepts(self, number: [Digit]) -> Bool {
   payload_size = number.size - @digit_count
@@ -243,8 +272,4 @@ spec fn Checksum.remainder_after(
   product = digit * @weights[turn.floor_mod(@weights.size)]
   term = if @sums_product_digits { sum_of_digits(product) } else { product }
   (remainder + term).floor_mod(@endings.size)
-}
-
-spec fn sum_of_digits(n: Int) -> Int {
-  if n < 10 { n } else { n % 10 + sum_of_digits(n / 10) }
 }

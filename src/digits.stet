@@ -35,8 +35,14 @@ pub spec fn digits_of(text: [u8]) -> [Digit] {
 }
 
 pub spec fn value_of(digits: [Digit]) -> Int {
+  claim 0 <= result < 10.power(digits.size)
+
   last = digits.last() else return 0
   value_of(digits[..digits.size - 1]) * 10 + last
+}
+
+pub spec fn sum_of_digits(n: Int) -> Int {
+  if n < 10 { n } else { n % 10 + sum_of_digits(n / 10) }
 }
 
 expect digits_in("0-12 é9") == [0, 1, 2, 9]

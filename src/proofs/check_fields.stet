@@ -1,0 +1,82 @@
+// Why a Checksum accepts just the numbers that its Check's fields call for.
+
+part of check
+
+pub proof fn accepts_as_written(checksum: Checksum, check: Check?, number: [Digit]) {
+  require checksum.describes(check)
+  claim checksum.accepts(number) == (check is not some(given) or written.passes(given, number))
+
+  payload_size = number.size - checksum.digit_count
+  if check is some(given) and payload_size >= 0 {
+    payload = number[..payload_size]
+    sum = written.weighted_sum(given, payload)
+    remainder = sum.floor_mod(given.modulus)
+    remainder_of_sum(checksum, given, payload, payload_size)
+    prove checksum.sum_remainder(payload, payload_size) == remainder
+    complement_fills_up(sum, value_of(number[payload_size..]), given.modulus)
+    if checksum.endings[remainder] is some(ending) {
+      same_value_same_digits(ending, number[payload_size..])
+    }
+  }
+}
+
+spec fn value_for(check: Check, remainder: Int) -> Int? {
+  match check.ending {
+    :complement => if remainder == 0 { 0 } else { check.modulus - remainder }
+    :remainder => remainder
+    :listed(values) => Int(try try values.get(remainder))
+  }
+}
+
+// Whether these are the value in exactly `count` digits, or none because it needs more.
+spec fn spells(digits: List<Digit>?, value: Int, count: Int) -> Bool {
+  require count >= 0
+
+  match digits {
+    some(all) => all.size == count and value_of(all) == value
+    none => value >= 10.power(count)
+  }
+}
+
+proof fn remainder_of_sum(checksum: Checksum, check: Check, payload: [Digit], size: Int) {
+  require checksum.describes(check) and 0 <= size <= payload.size
+  decreases size
+  claim checksum.sum_remainder(payload[..size], payload.size)
+    == range_list(0, size).sum(at => written.term(check, payload, at)).floor_mod(check.modulus)
+
+  if size > 0 {
+    remainder_of_sum(checksum, check, payload, size - 1)
+    before = range_list(0, size - 1).sum(at => written.term(check, payload, at))
+    remainders_add(before, written.term(check, payload, size - 1), check.modulus)
+  }
+}
+
+proof fn remainders_add(a: Int, b: Int, modulus: Int) {
+  require modulus > 0
+  claim (a.floor_mod(modulus) + b).floor_mod(modulus) == (a + b).floor_mod(modulus)
+}
+
+proof fn complement_fills_up(sum: Int, value: Int, modulus: Int) {
+  require modulus > 0 and value >= 0
+
+  spec remainder = sum.floor_mod(modulus)
+  claim (value < modulus and (sum + value).floor_mod(modulus) == 0)
+    == (value == if remainder == 0 { 0 } else { modulus - remainder })
+
+  remainders_add(sum, value, modulus)
+}
+
+proof fn same_value_same_digits(a: [Digit], b: [Digit]) {
+  require a.size == b.size
+  decreases a.size
+  claim (value_of(a) == value_of(b)) == (a == b)
+
+  if a.size > 0 { same_value_same_digits(a[..a.size - 1], b[..b.size - 1]) }
+}
+
+proof fn value_with_first(first: Digit, rest: [Digit]) {
+  decreases rest.size
+  claim value_of([first] + rest) == first * 10.power(rest.size) + value_of(rest)
+
+  if rest.size > 0 { value_with_first(first, rest[..rest.size - 1]) }
+}

@@ -1,0 +1,40 @@
+// What a scheme means, in terms of the texts and fields that its user wrote. These definitions are
+// never compiled, and call none of the package's code, so a slip there can't change them too.
+
+import ./check { Check }
+import ./digits { Digit, sum_of_digits, value_of }
+
+// Whether a whole number ends with the check digits that its payload calls for.
+pub spec fn passes(check: Check, number: [Digit]) -> Bool {
+  payload_size = number.size - check.digit_count
+  if payload_size < 0 or not is_sensible(check) { return false }
+
+  sum = weighted_sum(check, number[..payload_size])
+  value = value_of(number[payload_size..])
+  match check.ending {
+    :complement => value < check.modulus and (sum + value).floor_mod(check.modulus) == 0
+    :remainder => value == sum.floor_mod(check.modulus)
+    :listed(values) => values[sum.floor_mod(check.modulus)] is some(listed) and value == listed
+  }
+}
+
+pub spec fn is_sensible(check: Check) -> Bool {
+  check.weights.size > 0
+    and check.modulus >= 2
+    and check.digit_count > 0
+    and (check.ending is not :listed(values) or values.size == check.modulus)
+}
+
+pub spec fn weighted_sum(check: Check, payload: [Digit]) -> Int {
+  require is_sensible(check)
+
+  range_list(0, payload.size).sum(at => term(check, payload, at))
+}
+
+pub spec fn term(check: Check, payload: [Digit], at: Int) -> Int {
+  require is_sensible(check)
+
+  turn = if check.direction == :from_left { at } else { payload.size - 1 - at }
+  product = (payload.get(at) else 0) * check.weights[turn.floor_mod(check.weights.size)]
+  if check.sums_product_digits { sum_of_digits(product) } else { product }
+}
