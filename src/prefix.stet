@@ -6,7 +6,8 @@ must only panic explicitly
 
 part proofs/prefix
 
-import ./digits { Digit, digits_in, value_of }
+import ./digits { Digit, digits_in, digits_of, value_of }
+import ./written
 
 // The most digits that an i128 can always hold.
 pub const max_prefix_size = 38
@@ -69,12 +70,19 @@ PrefixProblem is Shown {
 
 // Reads a prefix such as "4", or a range such as "2221-2720".
 pub fn PrefixRange.parse(text: Str) -> PrefixRange fails PrefixProblem {
+  claim succeeds == written.is_range(text)
+  claim if succeeds { result.describes(text) }
+
   (low_text, high_text) = text.cut('-')
   PrefixRange.between(parse_prefix(low_text), parse_prefix(high_text else low_text))
 }
 
 fn PrefixRange.between(low: [Digit], high: [Digit]) -> PrefixRange fails PrefixProblem {
   spec size = low.size
+
+  claim succeeds
+    == (high.size == size and size <= max_prefix_size and value_of(low) <= value_of(high))
+  claim if succeeds { result.runs_between(low, high) }
 
   // The range has just the numbers whose leading digits are between its ends, and its width is in
   // proportion to its share of all numbers.
@@ -96,6 +104,7 @@ fn PrefixRange.between(low: [Digit], high: [Digit]) -> PrefixRange fails PrefixP
   if low.size > max_prefix_size { fail :too_long }
 
   proof block_by_value(low)
+  proof block_by_value(high)
   prove every number: List<Digit> {
     if number.size >= size {
       (block_of(low).first <= position_of(number) <= block_of(high).last)
@@ -113,9 +122,24 @@ fn PrefixRange.between(low: [Digit], high: [Digit]) -> PrefixRange fails PrefixP
 }
 
 fn parse_prefix(text: Str) -> List<Digit> fails PrefixProblem {
+  claim succeeds == written.is_digits(text)
+  claim if succeeds { result == digits_of(text) }
+
+  proof only_digits_are_kept(text)
   digits = digits_in(text)
   if digits.is_empty() or digits.size != text.size { fail :not_digits }
   digits
+}
+
+// Whether this is the range that the text stands for.
+pub spec fn PrefixRange.describes(self, text: [u8]) -> Bool {
+  written.is_range(text) and @runs_between(written.low_end(text), written.high_end(text))
+}
+
+spec fn PrefixRange.runs_between(self, low: [Digit], high: [Digit]) -> Bool {
+  @digit_count == low.size
+    and @span.first == block_of(low).first
+    and @span.last == block_of(high).last
 }
 
 // What span_of works out, for claims.

@@ -2,7 +2,38 @@
 // never compiled, and call none of the package's code, so a slip there can't change them too.
 
 import ./check { Check }
-import ./digits { Digit, sum_of_digits, value_of }
+import ./digits { Digit, digits_of, sum_of_digits, value_of }
+
+// Whether a number's leading digits are between the ends of a range, such as "51-55" or "4".
+pub spec fn is_in_range(range: [u8], number: [Digit]) -> Bool {
+  size = low_end(range).size
+  size <= number.size
+    and value_of(low_end(range)) <= value_of(number[..size]) <= value_of(high_end(range))
+}
+
+// How many numbers of this length a range has.
+pub spec fn count_in(range: [u8], length: Int) -> Int {
+  free_digits = length - low_end(range).size
+  if free_digits < 0 { return 0 }
+  (value_of(high_end(range)) - value_of(low_end(range)) + 1) * 10.power(free_digits)
+}
+
+pub spec fn low_end(range: [u8]) -> [Digit] { digits_of(range.cut('-').0) }
+
+pub spec fn high_end(range: [u8]) -> [Digit] { digits_of(range.cut('-').1 else range) }
+
+pub spec fn is_range(range: [u8]) -> Bool {
+  (low, high) = range.cut('-')
+  is_digits(low)
+    and is_digits(high else range)
+    and low_end(range).size == high_end(range).size
+    and low_end(range).size <= 38
+    and value_of(low_end(range)) <= value_of(high_end(range))
+}
+
+pub spec fn is_digits(text: [u8]) -> Bool {
+  text.size > 0 and every byte in text { byte is '0'..='9' }
+}
 
 // Whether a whole number ends with the check digits that its payload calls for.
 pub spec fn passes(check: Check, number: [Digit]) -> Bool {

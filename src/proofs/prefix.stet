@@ -2,6 +2,76 @@
 
 part of prefix
 
+pub proof fn has_as_written(range: PrefixRange, text: [u8], number: [Digit]) {
+  require range.describes(text)
+  claim (range.digit_count <= number.size and range.span.has(position_of(number)))
+    == written.is_in_range(text, number)
+
+  if range.digit_count <= number.size {
+    between_by_value(written.low_end(text), written.high_end(text), number)
+  }
+}
+
+// Of two ranges, the one with the narrower span has fewer numbers, at any length that both fit in.
+pub proof fn narrower_as_written(
+  a: PrefixRange,
+  a_text: [u8],
+  b: PrefixRange,
+  b_text: [u8],
+  length: Int,
+) {
+  require a.describes(a_text) and a.digit_count <= length
+  require b.describes(b_text) and b.digit_count <= length
+  claim (a.span.width() <= b.span.width())
+    == (written.count_in(a_text, length) <= written.count_in(b_text, length))
+
+  width_by_count(a, a_text, length)
+  width_by_count(b, b_text, length)
+  same_proportion(
+    a.span.width(),
+    b.span.width(),
+    10.power(length),
+    written.count_in(a_text, length),
+    written.count_in(b_text, length),
+    10.power(max_prefix_size),
+  )
+}
+
+proof fn width_by_count(range: PrefixRange, text: [u8], length: Int) {
+  require range.describes(text) and range.digit_count <= length
+  claim range.span.width() * 10.power(length)
+    == written.count_in(text, length) * 10.power(max_prefix_size)
+
+  size = range.digit_count
+  prefixes = value_of(written.high_end(text)) - value_of(written.low_end(text)) + 1
+  block_by_value(written.low_end(text))
+  block_by_value(written.high_end(text))
+  prove range.span.width() == prefixes * 10.power(max_prefix_size - size)
+  scales_agree(prefixes, size, max_prefix_size, length)
+}
+
+proof fn scales_agree(count: Int, size: Int, a: Int, b: Int) {
+  require 0 <= size <= a and size <= b
+  claim count * 10.power(a - size) * 10.power(b) == count * 10.power(b - size) * 10.power(a)
+
+  prove 10.power(a) == 10.power(a - size) * 10.power(size)
+  prove 10.power(b) == 10.power(b - size) * 10.power(size)
+}
+
+proof fn same_proportion(a: Int, b: Int, scale: Int, c: Int, d: Int, other_scale: Int) {
+  require scale > 0 and other_scale > 0
+  require a * scale == c * other_scale and b * scale == d * other_scale
+  claim (a <= b) == (c <= d)
+}
+
+proof fn only_digits_are_kept(text: [u8]) {
+  decreases text.size
+  claim digits_of(text).size <= text.size
+  claim (digits_of(text).size == text.size) == every byte in text { byte is '0'..='9' }
+
+  if text.size > 0 { only_digits_are_kept(text[..text.size - 1]) }
+}
+
 proof fn block_by_value(prefix: [Digit]) {
   require prefix.size <= max_prefix_size
 
