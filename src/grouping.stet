@@ -2,7 +2,10 @@
 
 must only panic explicitly
 
+part proofs/grouping
+
 import ./digits { Digit, char_of, digits_of }
+import ./written
 
 // A separator has no digit in it, so it can't be mistaken for part of the number.
 pub type SeparatorText = Text where not it.bytes.any(byte => byte is '0'..='9')
@@ -10,7 +13,8 @@ pub type SeparatorText = Text where not it.bytes.any(byte => byte is '0'..='9')
 // `after` is the number of digits that come before it.
 pub data Separator { after: Size, text: SeparatorText }
 
-pub data Pattern { digit_count: Size, separators: List<Separator> }
+pub type Pattern { pub readonly digit_count: Size, pub readonly separators: List<Separator> }
+  claim are_left_to_right(@separators)
 
 pub type PatternProblem = has_digit | no_final_digit | same_size
 
@@ -26,12 +30,28 @@ PatternProblem is Shown {
 
 // Each # stands for a digit, and whatever comes before a # is a separator.
 pub fn Pattern.parse(text: Str) -> Pattern fails PatternProblem {
+  claim succeeds == written.is_pattern(text)
+  claim if succeeds { result.describes(text) }
+
   // A separator is only shown in front of a digit, so one at the end would be silently lost.
   body = text.strip_suffix("#") else fail :no_final_digit
   gaps = body.split('#').list()
+  proof parts_join(body, '#', [])
+  prove text.parts('#').size == gaps.size + 1
+  prove every i, gap in gaps { text.parts('#')[i] == gap.bytes }
 
   var separators = List<Separator>()
   for after, gap in gaps {
+    invariant are_left_to_right(separators)
+    invariant every each in separators { each.after < after and written.is_in_pattern(text, each) }
+    invariant every each: Separator {
+      if each.after < after and written.is_in_pattern(text, each) { separators.has(each) }
+    }
+
+    invariant every i in 0..after {
+      every byte in text.parts('#')[i] { byte is not '0'..='9' }
+    }
+
     if gap.is_empty() { continue }
     separators.push(Separator { after, text: SeparatorText.of(gap) else fail :has_digit })
   }
@@ -41,6 +61,13 @@ pub fn Pattern.parse(text: Str) -> Pattern fails PatternProblem {
 
 // A number is grouped by the shortest pattern that has room for it.
 pub fn separators_for(patterns: [Pattern], length: Int) -> List<Separator> {
+  claim are_left_to_right(result)
+  claim if have_own_sizes(patterns) {
+    every separator: Separator {
+      result.has(separator) == is_placed(patterns, length, separator)
+    }
+  }
+
   roomy = patterns.filter(each => each.digit_count >= length)
   pattern = roomy.min_by(each => each.digit_count) else return []
   pattern.separators.filter(separator => separator.after < length)
@@ -73,4 +100,37 @@ pub fn group(digits: [Digit], separators: [Separator]) -> Text {
   }
 
   text
+}
+
+// The claims above are written in terms of these definitions, which are never compiled.
+
+// Whether this is the pattern that the text stands for.
+pub spec fn Pattern.describes(self, text: [u8]) -> Bool {
+  @digit_count == written.room_in(text) and every separator: Separator {
+    @separators.has(separator) == written.is_in_pattern(text, separator)
+  }
+}
+
+// Whether a number of this length has the separator.
+pub spec fn is_placed(patterns: [Pattern], length: Int, separator: Separator) -> Bool {
+  separator.after < length and any pattern in patterns {
+    pattern.digit_count >= length
+      and (every other in patterns {
+        if other.digit_count >= length { pattern.digit_count <= other.digit_count }
+      })
+      and pattern.separators.has(separator)
+  }
+}
+
+pub spec fn have_own_sizes(patterns: [Pattern]) -> Bool {
+  every j in 0..patterns.size {
+    every i in 0..j { patterns[i].digit_count != patterns[j].digit_count }
+  }
+}
+
+// No two are in the same place, either.
+pub spec fn are_left_to_right(separators: [Separator]) -> Bool {
+  every j in 0..separators.size {
+    every i in 0..j { separators[i].after < separators[j].after }
+  }
 }

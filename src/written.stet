@@ -3,6 +3,7 @@
 
 import ./check { Check }
 import ./digits { Digit, digits_of, sum_of_digits, value_of }
+import ./grouping { Separator }
 
 // Whether a number's leading digits are between the ends of a range, such as "51-55" or "4".
 pub spec fn is_in_range(range: [u8], number: [Digit]) -> Bool {
@@ -68,4 +69,31 @@ pub spec fn term(check: Check, payload: [Digit], at: Int) -> Int {
   turn = if check.direction == :from_left { at } else { payload.size - 1 - at }
   product = (payload.get(at) else 0) * check.weights[turn.floor_mod(check.weights.size)]
   if check.sums_product_digits { sum_of_digits(product) } else { product }
+}
+
+// Whether a number of this length has the separator: whether the shortest pattern with room for the
+// number has that text in front of that digit.
+pub spec fn has_separator(groupings: [Text], length: Int, separator: Separator) -> Bool {
+  separator.after < length and any pattern in groupings {
+    room_in(pattern) >= length
+      and (every other in groupings {
+        if room_in(other) >= length { room_in(pattern) <= room_in(other) }
+      })
+      and is_in_pattern(pattern, separator)
+  }
+}
+
+pub spec fn is_in_pattern(pattern: [u8], separator: Separator) -> Bool {
+  separator.after < room_in(pattern)
+    and separator.text.size > 0
+    and separator.text.bytes == pattern.parts('#')[separator.after]
+}
+
+// How many # a pattern has.
+pub spec fn room_in(pattern: [u8]) -> Int { pattern.parts('#').size - 1 }
+
+pub spec fn is_pattern(pattern: [u8]) -> Bool {
+  pattern.last() == '#' and every gap in pattern.parts('#') {
+    every byte in gap { byte is not '0'..='9' }
+  }
 }
