@@ -16,7 +16,7 @@ import ./src/grouping
 import ./src/lists { distinct }
 import ./src/prefix
 import ./src/rules
-import ./src/scheme { ParsedScheme, have_own_names }
+import ./src/scheme { ParsedScheme, are_parsed_from, have_own_names }
 import ./src/tree { Tree }
 
 pub type Scheme = scheme.Scheme
@@ -75,6 +75,8 @@ pub type Recognizer { schemes: List<ParsedScheme>, trees: List<Tree>, skipped: S
   claim have_own_names(@schemes)
 
 pub fn Recognizer.new(schemes: [Scheme]) -> Recognizer fails InvalidScheme {
+  claim if succeeds { result.is_built_from(schemes) }
+
   parsed = scheme.parse_all(schemes)
   lengths = distinct(parsed.flat_map(each => each.lengths))
   trees = lengths.map(length => Tree.new(parsed, length))
@@ -244,6 +246,10 @@ fn Recognizer.agreed_separators(self, typed: [Digit]) -> List<Separator> {
 
 // The claims above are written in terms of these definitions and those in src/rules.stet, which
 // are never compiled.
+
+pub spec fn Recognizer.is_built_from(self, schemes: [Scheme]) -> Bool {
+  are_parsed_from(@schemes, schemes)
+}
 
 pub spec fn Recognizer.is_right_about(self, typed: [Digit], reading: Reading) -> Bool {
   is_valid = any index in 0..@schemes.size { rules.wins(@schemes, index, typed) }

@@ -1,9 +1,13 @@
 // What it means for a number to be valid, and for a scheme to win it. The package's claims are
 // written in these terms, which are never compiled. A scheme is referred to by its index.
 
-import ./digits { Digit }
-import ./prefix { Position, PrefixRange, position_of }
-import ./scheme { ParsedScheme }
+part proofs/rules
+
+import ./check { accepts_as_written }
+import ./digits { Digit, all_digits }
+import ./prefix { Position, PrefixRange, has_as_written, narrower_as_written, position_of }
+import ./scheme { ParsedScheme, Scheme, are_parsed_from }
+import ./written { Number }
 
 // Whether one of a scheme's ranges has the number of this length that's at this position.
 pub spec fn applies(

@@ -3,7 +3,7 @@
 must only panic explicitly
 
 import ./check { Check, CheckProblem, Checksum }
-import ./grouping { Pattern, PatternProblem }
+import ./grouping { Pattern, PatternProblem, have_own_sizes }
 import ./prefix { PrefixProblem, PrefixRange }
 
 pub data Scheme {
@@ -64,12 +64,7 @@ pub data ParsedScheme {
 } where lengths.all(length => length > 0)
 
 pub fn parse_all(schemes: [Scheme]) -> List<ParsedScheme> fails InvalidScheme {
-  claim if succeeds { result.size == schemes.size and have_own_names(result) }
-  claim if succeeds {
-    every i, scheme in schemes {
-      result[i].name == scheme.name and result[i].lengths == scheme.lengths
-    }
-  }
+  claim if succeeds { are_parsed_from(result, schemes) and have_own_names(result) }
 
   var names = Set<Text>()
   for at, scheme in schemes {
@@ -89,9 +84,7 @@ pub fn parse_all(schemes: [Scheme]) -> List<ParsedScheme> fails InvalidScheme {
 }
 
 fn parse(scheme: Scheme) -> ParsedScheme fails Problem {
-  claim if succeeds {
-    result.name == scheme.name and result.lengths == scheme.lengths
-  }
+  claim if succeeds { result.describes(scheme) }
 
   if scheme.prefixes.is_empty() { fail :no_prefixes }
   longest = scheme.lengths.max() else fail :no_lengths
@@ -119,8 +112,16 @@ fn parse_range(prefix: Str, longest: Int) -> PrefixRange fails Problem {
 }
 
 fn parse_patterns(groupings: [Text], longest: Int) -> List<Pattern> fails Problem {
+  claim if succeeds { result.size == groupings.size and have_own_sizes(result) }
+  claim if succeeds {
+    every i, pattern in result { pattern.describes(groupings[i]) }
+  }
+
   var patterns = List<Pattern>()
-  for text in groupings {
+  for at, text in groupings {
+    invariant patterns.size == at and have_own_sizes(patterns)
+    invariant every i, pattern in patterns { pattern.describes(groupings[i]) }
+
     pattern = Pattern.parse(text) catch problem { fail :bad_grouping(text, problem) }
     if patterns.any(other => other.digit_count == pattern.digit_count) {
       fail :bad_grouping(text, :same_size)
@@ -134,6 +135,22 @@ fn parse_patterns(groupings: [Text], longest: Int) -> List<Pattern> fails Proble
   }
 
   patterns
+}
+
+pub spec fn are_parsed_from(parsed: [ParsedScheme], schemes: [Scheme]) -> Bool {
+  parsed.size == schemes.size and every i, each in parsed { each.describes(schemes[i]) }
+}
+
+// Whether this says all that the user's scheme says, and nothing else.
+pub spec fn ParsedScheme.describes(self, scheme: Scheme) -> Bool {
+  @name == scheme.name
+    and @lengths == scheme.lengths
+    and @checksum.describes(scheme.check)
+    and @ranges.size == scheme.prefixes.size
+    and (every i, range in @ranges { range.describes(scheme.prefixes[i]) })
+    and @patterns.size == scheme.groupings.size
+    and (every i, pattern in @patterns { pattern.describes(scheme.groupings[i]) })
+    and have_own_sizes(@patterns)
 }
 
 pub spec fn have_own_names(schemes: [ParsedScheme]) -> Bool {

@@ -4,6 +4,47 @@
 import ./check { Check }
 import ./digits { Digit, digits_of, sum_of_digits, value_of }
 import ./grouping { Separator }
+import ./scheme { Scheme }
+
+// A whole number, however long. Code's lists have a limit on their size, and this has none.
+pub spec data Number { digits: List<Digit> }
+
+// Whether the scheme at this index wins some number that starts with these digits.
+pub spec fn can_win(schemes: [Scheme], index: Size, typed: [Digit]) -> Bool {
+  index < schemes.size
+    and any length in schemes[index].lengths { can_win_at(schemes, index, typed, length) }
+}
+
+pub spec fn can_win_at(schemes: [Scheme], index: Size, typed: [Digit], length: Int) -> Bool {
+  any number: Number {
+    number.digits.size == length
+      and typed.is_prefix_of(number.digits)
+      and wins(schemes, index, number.digits)
+  }
+}
+
+// Whether this is a valid number of the scheme at this index.
+pub spec fn wins(schemes: [Scheme], index: Size, number: [Digit]) -> Bool {
+  owns(schemes, index, number)
+    and (schemes[index].check is not some(check) or passes(check, number))
+}
+
+// Whether the scheme has a range with the number, and no scheme has a narrower one with it.
+pub spec fn owns(schemes: [Scheme], index: Size, number: [Digit]) -> Bool {
+  index < schemes.size and any range in schemes[index].prefixes {
+    applies(schemes[index], range, number) and every other in schemes {
+      every rival in other.prefixes {
+        if applies(other, rival, number) {
+          count_in(range, number.size) <= count_in(rival, number.size)
+        }
+      }
+    }
+  }
+}
+
+pub spec fn applies(scheme: Scheme, range: [u8], number: [Digit]) -> Bool {
+  scheme.lengths.has(number.size) and is_in_range(range, number)
+}
 
 // Whether a number's leading digits are between the ends of a range, such as "51-55" or "4".
 pub spec fn is_in_range(range: [u8], number: [Digit]) -> Bool {

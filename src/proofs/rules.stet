@@ -1,0 +1,130 @@
+// Why the rules on parsed schemes give the same answers as those on written ones.
+
+part of rules
+
+pub proof fn owns_as_written(
+  parsed: [ParsedScheme],
+  schemes: [Scheme],
+  index: Size,
+  number: [Digit],
+) {
+  require are_parsed_from(parsed, schemes)
+  claim owns(parsed, index, number.size, position_of(number))
+    == written.owns(schemes, index, number)
+
+  prove every s, scheme in schemes {
+    every r, text in scheme.prefixes {
+      applies(parsed[s], parsed[s].ranges[r], number.size, position_of(number))
+        == written.applies(scheme, text, number)
+    }
+  } by {
+    has_as_written(parsed[s].ranges[r], text, number)
+  }
+
+  if index < schemes.size {
+    prove every r, range in parsed[index].ranges {
+      every s, other in parsed {
+        every q, rival in other.ranges {
+          if range.digit_count <= number.size and rival.digit_count <= number.size {
+            (range.span.width() <= rival.span.width())
+              == (written.count_in(schemes[index].prefixes[r], number.size)
+                <= written.count_in(schemes[s].prefixes[q], number.size))
+          }
+        }
+      }
+    } by {
+      narrower_as_written(
+        range,
+        schemes[index].prefixes[r],
+        rival,
+        schemes[s].prefixes[q],
+        number.size,
+      )
+    }
+  }
+}
+
+pub proof fn wins_as_written(
+  parsed: [ParsedScheme],
+  schemes: [Scheme],
+  index: Size,
+  number: [Digit],
+) {
+  require are_parsed_from(parsed, schemes)
+  claim wins(parsed, index, number) == written.wins(schemes, index, number)
+
+  owns_as_written(parsed, schemes, index, number)
+  if index < schemes.size {
+    accepts_as_written(parsed[index].checksum, schemes[index].check, number)
+  }
+}
+
+pub proof fn leads_to_win_as_written(
+  parsed: [ParsedScheme],
+  schemes: [Scheme],
+  index: Size,
+  typed: [Digit],
+  length: Int,
+) {
+  require are_parsed_from(parsed, schemes)
+  claim leads_to_win(parsed, index, typed, length)
+    == written.can_win_at(schemes, index, typed, length)
+
+  if leads_to_win(parsed, index, typed, length) {
+    number = finished(parsed, index, typed, length)
+    wins_as_written(parsed, schemes, index, number.digits)
+  }
+
+  prove every number: Number {
+    if number.digits.size == length
+        and typed.is_prefix_of(number.digits)
+        and written.wins(schemes, index, number.digits) {
+      leads_to_win(parsed, index, typed, length)
+    }
+  } by {
+    wins_as_written(parsed, schemes, index, number.digits)
+    led_to_win(parsed, index, typed, number.digits)
+  }
+}
+
+pub proof fn can_win_as_written(
+  parsed: [ParsedScheme],
+  schemes: [Scheme],
+  index: Size,
+  typed: [Digit],
+) {
+  require are_parsed_from(parsed, schemes)
+  claim can_win(parsed, index, typed) == written.can_win(schemes, index, typed)
+
+  prove every length: Int {
+    leads_to_win(parsed, index, typed, length) == written.can_win_at(schemes, index, typed, length)
+  } by {
+    leads_to_win_as_written(parsed, schemes, index, typed, length)
+  }
+}
+
+// A number of this length that starts with the typed digits and that the scheme wins, if any does.
+spec fn finished(schemes: [ParsedScheme], index: Size, typed: [Digit], length: Int) -> Number {
+  decreases length - typed.size
+  claim if leads_to_win(schemes, index, typed, length) {
+    result.digits.size == length
+      and typed.is_prefix_of(result.digits)
+      and wins(schemes, index, result.digits)
+  }
+
+  if typed.size >= length { return Number { digits: typed } }
+  prove every digit: Digit { all_digits[digit] == digit }
+  digit =
+    all_digits.first_where(each => leads_to_win(schemes, index, typed + [each], length)) else 0
+  finished(schemes, index, typed + [digit], length)
+}
+
+proof fn led_to_win(schemes: [ParsedScheme], index: Size, typed: [Digit], number: [Digit]) {
+  require typed.is_prefix_of(number) and wins(schemes, index, number)
+  decreases number.size - typed.size
+  claim leads_to_win(schemes, index, typed, number.size)
+
+  if typed.size < number.size {
+    led_to_win(schemes, index, typed + [number[typed.size]], number)
+  }
+}
