@@ -8,11 +8,11 @@ pub module
 
 must only panic explicitly
 
-part src/proofs/promises
+part src/proofs/promises, src/proofs/separators
 
 import ./src/check
 import ./src/digits { digits_in, digits_of, text_of }
-import ./src/grouping
+import ./src/grouping { are_left_to_right, have_own_sizes, is_placed }
 import ./src/lists { distinct }
 import ./src/prefix
 import ./src/rules
@@ -73,6 +73,7 @@ pub type Recognizer { schemes: List<ParsedScheme>, trees: List<Tree>, skipped: S
     }
   }
   claim have_own_names(@schemes)
+  claim every each in @schemes { have_own_sizes(each.patterns) }
 
 pub fn Recognizer.new(schemes: [Scheme]) -> Recognizer fails InvalidScheme {
   claim if succeeds { result.is_built_from(schemes) }
@@ -107,9 +108,8 @@ pub fn Recognizer.read(self, text: Str) -> Reading {
       and result.winner is none
       and result.candidates == []
       and result.next_digits == []
+      and result.separators == []
   }
-
-  claim if result.status != :impossible { @all_have(result.separators, number) }
 
   typed = digits_in(text)
   if not @can_read(text) {
@@ -130,6 +130,7 @@ pub fn Recognizer.read(self, text: Str) -> Reading {
 
   // After a wrong digit, the field keeps the grouping that it had before.
   possible = if status == :impossible { @possible_start(typed) } else { typed[..] }
+  proof future_is_now_or_later(self, typed)
   separators = @agreed_separators(possible)
 
   Reading {
@@ -211,16 +212,26 @@ fn Recognizer.candidates_for(self, typed: [Digit]) -> List<Text> {
 
 // The digits before the first one that made the input impossible.
 fn Recognizer.possible_start(self, typed: [Digit]) -> [Digit] {
+  claim result == @last_possible(typed)
+
   var size: Size = 0
-  while size < typed.size and @is_possible(typed[..size + 1]) { size += 1 }
+  while size < typed.size and @is_possible(typed[..size + 1]) {
+    invariant size <= typed.size and (size == 0 or @has_future(typed[..size]))
+
+    size += 1
+  }
+
+  proof first_wrong_digit(self, typed, size)
   typed[..size]
 }
 
 fn Recognizer.agreed_separators(self, typed: [Digit]) -> List<Separator> {
-  claim @all_have(result, typed)
+  claim @are_agreed(result, typed)
 
   var layouts = List<List<Separator>>()
   for at, tree in @trees {
+    invariant every layout in layouts { are_left_to_right(layout) }
+    invariant every layout in layouts { @is_remaining_layout(layout, typed) }
     invariant every i in 0..at {
       every index in 0..@schemes.size {
         if rules.leads_to_win(@schemes, index, typed, @trees[i].length) {
@@ -232,6 +243,8 @@ fn Recognizer.agreed_separators(self, typed: [Digit]) -> List<Separator> {
     spec before = layouts
     winners = tree.winners(@schemes, typed)
     for done, index in winners {
+      invariant every layout in layouts { are_left_to_right(layout) }
+      invariant every layout in layouts { @is_remaining_layout(layout, typed) }
       invariant before.is_prefix_of(layouts)
       invariant every i in 0..done {
         layouts.has(grouping.separators_for(@schemes[winners[i]].patterns, tree.length))
@@ -264,6 +277,7 @@ pub spec fn Recognizer.is_right_about(self, typed: [Digit], reading: Reading) ->
       reading.next_digits.has(digit) == @has_future(typed + [digit])
     })
     and is_rising(reading.next_digits)
+    and @are_agreed(reading.separators, @last_possible(typed))
 }
 
 // Whether the names come in the order that their schemes were given in, and so only once each.
@@ -298,14 +312,30 @@ pub spec fn Recognizer.has_future(self, typed: [Digit]) -> Bool {
   any index in 0..@schemes.size { rules.can_win(@schemes, index, typed) }
 }
 
-// Whether each remaining scheme has these separators, at each length that it can still have.
-pub spec fn Recognizer.all_have(self, separators: [Separator], typed: [Digit]) -> Bool {
-  every index, each in @schemes {
+// The longest start of these digits that has a future, or else none of them.
+pub spec fn Recognizer.last_possible(self, typed: [Digit]) -> [Digit] {
+  decreases typed.size
+
+  if typed.size == 0 or @has_future(typed) {
+    typed
+  } else {
+    @last_possible(typed[..typed.size - 1])
+  }
+}
+
+// Whether these are all of the separators that are agreed, and no others.
+pub spec fn Recognizer.are_agreed(self, separators: [Separator], typed: [Digit]) -> Bool {
+  are_left_to_right(separators)
+    and every separator: Separator { separators.has(separator) == @is_agreed(separator, typed) }
+}
+
+// Whether some scheme remains, and each that does has the separator at each length that it can
+// still have.
+pub spec fn Recognizer.is_agreed(self, separator: Separator, typed: [Digit]) -> Bool {
+  @has_future(typed) and every index, each in @schemes {
     every length in each.lengths {
       if rules.leads_to_win(@schemes, index, typed, length) {
-        every separator in separators {
-          grouping.separators_for(each.patterns, length).has(separator)
-        }
+        is_placed(each.patterns, length, separator)
       }
     }
   }

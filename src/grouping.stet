@@ -80,6 +80,8 @@ pub fn common_to(layouts: [List<Separator>]) -> List<Separator> {
       == (layouts.size > 0 and every layout in layouts { layout.has(separator) })
   }
 
+  claim if every layout in layouts { are_left_to_right(layout) } { are_left_to_right(result) }
+
   first = layouts.first() else return []
   first.filter(separator => layouts.all(layout => layout.has(separator)))
 }

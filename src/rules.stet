@@ -63,6 +63,24 @@ pub proof fn wins_now_or_later(schemes: [ParsedScheme], index: Size, typed: [Dig
       or any digit: Digit { can_win(schemes, index, typed + [digit]) })
 }
 
+pub proof fn led_to_win_earlier(
+  schemes: [ParsedScheme],
+  index: Size,
+  typed: [Digit],
+  longer: [Digit],
+  length: Int,
+) {
+  require typed.is_prefix_of(longer)
+  decreases longer.size - typed.size
+  claim if leads_to_win(schemes, index, longer, length) {
+    leads_to_win(schemes, index, typed, length)
+  }
+
+  if typed.size < longer.size {
+    led_to_win_earlier(schemes, index, typed + [longer[typed.size]], longer, length)
+  }
+}
+
 pub proof fn can_win_earlier(
   schemes: [ParsedScheme],
   index: Size,

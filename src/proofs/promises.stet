@@ -53,6 +53,24 @@ pub proof fn candidates_only_drop_out(recognizer: Recognizer, text: Str, longer:
   }
 }
 
+// A separator that's been shown, or announced ahead, keeps its place and its text, even after a
+// wrong digit.
+pub proof fn separators_never_move(recognizer: Recognizer, text: Str, longer: Str) {
+  require longer.starts_with(text) and recognizer.can_read(longer)
+  claim every separator in recognizer.read(text).separators {
+    recognizer.read(longer).separators.has(separator)
+  }
+
+  prove longer.bytes == text.bytes + longer.bytes[text.size..]
+  prove every separator: Separator {
+    if recognizer.is_agreed(separator, recognizer.last_possible(digits_of(text))) {
+      recognizer.is_agreed(separator, recognizer.last_possible(digits_of(longer)))
+    }
+  } by {
+    stays_agreed(recognizer, separator, digits_of(text), digits_of(longer))
+  }
+}
+
 // The parts of a reading never contradict each other.
 pub proof fn status_follows_candidates(recognizer: Recognizer, text: Str) {
   claim (recognizer.read(text).status == :impossible) == recognizer.read(text).candidates.is_empty()
@@ -61,12 +79,10 @@ pub proof fn status_follows_candidates(recognizer: Recognizer, text: Str) {
   claim if recognizer.read(text).winner is some(name) { recognizer.read(text).candidates.has(name) }
 
   typed = digits_of(text)
-  prove every index in 0..recognizer.schemes.size {
-    rules.can_win(recognizer.schemes, index, typed)
-      == (rules.wins(recognizer.schemes, index, typed)
-        or any digit: Digit { rules.can_win(recognizer.schemes, index, typed + [digit]) })
-  } by {
-    rules.wins_now_or_later(recognizer.schemes, index, typed)
+  future_is_now_or_later(recognizer, typed)
+  if recognizer.read(text).candidates.first() is some(name) {
+    prove recognizer.can_read(text) and recognizer.can_win(name, typed)
+    prove recognizer.has_future(typed)
   }
 
   prove every index, each in recognizer.schemes {

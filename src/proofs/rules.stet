@@ -83,7 +83,7 @@ pub proof fn leads_to_win_as_written(
     }
   } by {
     wins_as_written(parsed, schemes, index, number.digits)
-    led_to_win(parsed, index, typed, number.digits)
+    led_to_win_earlier(parsed, index, typed, number.digits, length)
   }
 }
 
@@ -117,14 +117,4 @@ spec fn finished(schemes: [ParsedScheme], index: Size, typed: [Digit], length: I
   digit =
     all_digits.first_where(each => leads_to_win(schemes, index, typed + [each], length)) else 0
   finished(schemes, index, typed + [digit], length)
-}
-
-proof fn led_to_win(schemes: [ParsedScheme], index: Size, typed: [Digit], number: [Digit]) {
-  require typed.is_prefix_of(number) and wins(schemes, index, number)
-  decreases number.size - typed.size
-  claim leads_to_win(schemes, index, typed, number.size)
-
-  if typed.size < number.size {
-    led_to_win(schemes, index, typed + [number[typed.size]], number)
-  }
 }

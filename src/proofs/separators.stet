@@ -1,0 +1,81 @@
+// Why the agreed separators can only grow as digits are typed.
+
+part of numbering
+
+// Whether these are the separators of a remaining scheme, at a length that it can still have.
+spec fn Recognizer.is_remaining_layout(self, layout: [Separator], typed: [Digit]) -> Bool {
+  any index, each in @schemes {
+    any length in each.lengths {
+      rules.leads_to_win(@schemes, index, typed, length) and every separator: Separator {
+        layout.has(separator) == is_placed(each.patterns, length, separator)
+      }
+    }
+  }
+}
+
+proof fn future_is_now_or_later(recognizer: Recognizer, typed: [Digit]) {
+  claim recognizer.has_future(typed)
+    == ((any index in 0..recognizer.schemes.size { rules.wins(recognizer.schemes, index, typed) })
+      or any digit: Digit { recognizer.has_future(typed + [digit]) })
+
+  prove every index in 0..recognizer.schemes.size {
+    rules.can_win(recognizer.schemes, index, typed)
+      == (rules.wins(recognizer.schemes, index, typed)
+        or any digit: Digit { rules.can_win(recognizer.schemes, index, typed + [digit]) })
+  } by {
+    rules.wins_now_or_later(recognizer.schemes, index, typed)
+  }
+}
+
+proof fn had_future_earlier(recognizer: Recognizer, typed: [Digit], longer: [Digit]) {
+  require typed.is_prefix_of(longer)
+  claim if recognizer.has_future(longer) { recognizer.has_future(typed) }
+
+  prove every index in 0..recognizer.schemes.size {
+    if rules.can_win(recognizer.schemes, index, longer) {
+      rules.can_win(recognizer.schemes, index, typed)
+    }
+  } by {
+    rules.can_win_earlier(recognizer.schemes, index, typed, longer)
+  }
+}
+
+proof fn first_wrong_digit(recognizer: Recognizer, typed: [Digit], size: Size) {
+  require size <= typed.size and (size == 0 or recognizer.has_future(typed[..size]))
+  require size == typed.size or not recognizer.has_future(typed[..size + 1])
+  decreases typed.size
+  claim recognizer.last_possible(typed) == typed[..size]
+
+  if size < typed.size {
+    had_future_earlier(recognizer, typed[..size + 1], typed)
+    first_wrong_digit(recognizer, typed[..typed.size - 1], size)
+  }
+}
+
+proof fn stays_agreed(
+  recognizer: Recognizer,
+  separator: Separator,
+  typed: [Digit],
+  longer: [Digit],
+) {
+  require typed.is_prefix_of(longer)
+  decreases longer.size
+  claim if recognizer.is_agreed(separator, recognizer.last_possible(typed)) {
+    recognizer.is_agreed(separator, recognizer.last_possible(longer))
+  }
+
+  if recognizer.has_future(longer) {
+    had_future_earlier(recognizer, typed, longer)
+    prove every index, each in recognizer.schemes {
+      every length in each.lengths {
+        if rules.leads_to_win(recognizer.schemes, index, longer, length) {
+          rules.leads_to_win(recognizer.schemes, index, typed, length)
+        }
+      }
+    } by {
+      rules.led_to_win_earlier(recognizer.schemes, index, typed, longer, length)
+    }
+  } else if typed.size < longer.size {
+    stays_agreed(recognizer, separator, typed, longer[..longer.size - 1])
+  }
+}
