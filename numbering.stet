@@ -18,6 +18,7 @@ import ./src/prefix
 import ./src/rules
 import ./src/scheme { ParsedScheme, are_parsed_from, have_own_names }
 import ./src/tree { Tree }
+import ./src/written
 
 pub type Scheme = scheme.Scheme
 pub type Check = check.Check
@@ -101,6 +102,7 @@ pub fn Recognizer.read(self, text: Str) -> Reading {
   spec number = digits_of(text)
 
   claim digits_of(result.grouped) == number and digits_of(result.digits) == number
+  claim result.digits.size == number.size
   claim if @can_read(text) {
     @is_right_about(number, result)
   } else {
@@ -109,6 +111,7 @@ pub fn Recognizer.read(self, text: Str) -> Reading {
       and result.candidates == []
       and result.next_digits == []
       and result.separators == []
+      and result.grouped == text
   }
 
   typed = digits_in(text)
@@ -278,6 +281,7 @@ pub spec fn Recognizer.is_right_about(self, typed: [Digit], reading: Reading) ->
     })
     and is_rising(reading.next_digits)
     and @are_agreed(reading.separators, @last_possible(typed))
+    and reading.grouped.bytes == written.grouped(typed, reading.separators)
 }
 
 // Whether the names come in the order that their schemes were given in, and so only once each.

@@ -89,11 +89,16 @@ pub fn common_to(layouts: [List<Separator>]) -> List<Separator> {
 // A separator appears with the digit that follows it, so a backspace always removes a digit.
 pub fn group(digits: [Digit], separators: [Separator]) -> Text {
   claim digits_of(result) == digits
+  claim if are_left_to_right(separators) { result.bytes == written.grouped(digits, separators) }
 
   var text = ""
   for at, digit in digits {
     invariant digits_of(text) == digits[..at]
+    invariant if are_left_to_right(separators) {
+      text.bytes == written.grouped(digits[..at], separators)
+    }
 
+    proof one_in_each_place(separators, at)
     if separators.first_where(each => each.after == at) is some(separator) {
       text.add(separator.text)
     }

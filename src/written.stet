@@ -138,3 +138,11 @@ pub spec fn is_pattern(pattern: [u8]) -> Bool {
     every byte in gap { byte is not '0'..='9' }
   }
 }
+
+// The digits, each after the separator that's in front of it, and nothing else.
+pub spec fn grouped(digits: [Digit], separators: [Separator]) -> [u8] {
+  last = digits.last() else return []
+  at = digits.size - 1
+  in_front = separators.filter(each => each.after == at).flat_map(each => each.text.bytes)
+  grouped(digits[..at], separators) + in_front + [u8('0' + last)]
+}
