@@ -16,9 +16,21 @@ import ./src/grouping { are_left_to_right, have_own_sizes, is_placed }
 import ./src/lists { distinct }
 import ./src/prefix
 import ./src/rules
-import ./src/scheme { ParsedScheme, are_parsed_from, have_own_names }
+import ./src/scheme { are_parsed_from, have_own_names }
 import ./src/tree { Tree }
 import ./src/written
+
+pub type Checksum = check.Checksum
+
+pub type Pattern = grouping.Pattern
+
+pub type Position = prefix.Position
+
+pub type Span = prefix.Span
+
+pub type PrefixRange = prefix.PrefixRange
+
+pub type ParsedScheme = scheme.ParsedScheme
 
 pub type Scheme = scheme.Scheme
 pub type Check = check.Check
@@ -75,6 +87,7 @@ pub type Recognizer { schemes: List<ParsedScheme>, trees: List<Tree>, skipped: S
   }
   claim have_own_names(@schemes)
   claim every each in @schemes { have_own_sizes(each.patterns) }
+  claim every char: Char { @skipped.has(char) == is_skipped(@schemes, char) }
 
 pub fn Recognizer.new(schemes: [Scheme]) -> Recognizer fails InvalidScheme {
   claim if succeeds { result.is_built_from(schemes) }
@@ -86,11 +99,16 @@ pub fn Recognizer.new(schemes: [Scheme]) -> Recognizer fails InvalidScheme {
 }
 
 fn separator_chars(schemes: [ParsedScheme]) -> Set<Char> {
+  claim every char: Char { result.has(char) == is_skipped(schemes, char) }
+
+  separators = schemes.flat_map(each => each.patterns).flat_map(pattern => pattern.separators)
   var chars = Set<Char>.of([' ', '-'])
-  for each in schemes {
-    for pattern in each.patterns {
-      for separator in pattern.separators { chars.extend(separator.text.char_list()) }
+  for at, separator in separators {
+    invariant every char: Char {
+      chars.has(char) == (char is ' ' | '-' or any each in separators[..at] { each.has_char(char) })
     }
+
+    chars.extend(separator.text.char_list())
   }
 
   chars
@@ -103,6 +121,7 @@ pub fn Recognizer.read(self, text: Str) -> Reading {
 
   claim digits_of(result.grouped) == number and digits_of(result.digits) == number
   claim result.digits.size == number.size
+  claim @can_read(result.grouped) == @can_read(text)
   claim if @can_read(text) {
     @is_right_about(number, result)
   } else {
@@ -148,7 +167,7 @@ pub fn Recognizer.read(self, text: Str) -> Reading {
 }
 
 fn Recognizer.can_read(self, text: Str) -> Bool {
-  claim if text.chars.all(char => char is '0'..='9') { result }
+  claim result == every char in text.chars { char is '0'..='9' or is_skipped(@schemes, char) }
 
   text.chars.all(char => char is '0'..='9' or @skipped.has(char))
 }
@@ -265,6 +284,14 @@ fn Recognizer.agreed_separators(self, typed: [Digit]) -> List<Separator> {
 
 pub spec fn Recognizer.is_built_from(self, schemes: [Scheme]) -> Bool {
   are_parsed_from(@schemes, schemes)
+}
+
+pub spec fn is_skipped(schemes: [ParsedScheme], char: Char) -> Bool {
+  char is ' ' | '-' or any each in schemes {
+    any pattern in each.patterns {
+      any separator in pattern.separators { separator.has_char(char) }
+    }
+  }
 }
 
 pub spec fn Recognizer.is_right_about(self, typed: [Digit], reading: Reading) -> Bool {

@@ -121,6 +121,11 @@ test "the grouped text can be read again" {
   expect codes().read("1.2·34·5") == codes().read("12345")
 }
 
+test "any scheme's separators are skipped wherever they're typed, but a pattern's # isn't" {
+  expect codes().read("/·1-2..3 4·") == codes().read("1234")
+  expect codes().read(each("1#2", "1,2", "1•2")).status == :impossible
+}
+
 test "a wrong digit leaves the grouping as it was" {
   expect cards().read("378282246310006").grouped == "3782 822463 10006"
   expect cards().read("37828224631000599").grouped == "3782 822463 1000599"

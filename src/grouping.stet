@@ -90,12 +90,19 @@ pub fn common_to(layouts: [List<Separator>]) -> List<Separator> {
 pub fn group(digits: [Digit], separators: [Separator]) -> Text {
   claim digits_of(result) == digits
   claim if are_left_to_right(separators) { result.bytes == written.grouped(digits, separators) }
+  claim every char in result.chars {
+    char is '0'..='9' or any separator in separators { separator.has_char(char) }
+  }
 
   var text = ""
   for at, digit in digits {
     invariant digits_of(text) == digits[..at]
     invariant if are_left_to_right(separators) {
       text.bytes == written.grouped(digits[..at], separators)
+    }
+
+    invariant every char in text.chars {
+      char is '0'..='9' or any separator in separators { separator.has_char(char) }
     }
 
     proof one_in_each_place(separators, at)
@@ -116,6 +123,10 @@ pub spec fn Pattern.describes(self, text: [u8]) -> Bool {
   @digit_count == written.room_in(text) and every separator: Separator {
     @separators.has(separator) == written.is_in_pattern(text, separator)
   }
+}
+
+pub spec fn Separator.has_char(self, char: Char) -> Bool {
+  any each in @text.chars { each == char }
 }
 
 // Whether a number of this length has the separator.

@@ -71,6 +71,38 @@ pub proof fn separators_never_move(recognizer: Recognizer, text: Str, longer: St
   }
 }
 
+// Where the separators were typed, and which ones, makes no difference.
+pub proof fn only_the_digits_matter(recognizer: Recognizer, a: Str, b: Str) {
+  require recognizer.can_read(a) and recognizer.can_read(b) and digits_of(a) == digits_of(b)
+  claim recognizer.read(a) == recognizer.read(b)
+}
+
+// A field is given its own grouped text after each keystroke.
+pub proof fn grouped_reads_back(recognizer: Recognizer, text: Str) {
+  claim recognizer.read(recognizer.read(text).grouped) == recognizer.read(text)
+
+  if recognizer.can_read(text) {
+    only_the_digits_matter(recognizer, recognizer.read(text).grouped, text)
+  }
+}
+
+// So keys that are added to the grouped text are read as if they'd been added to the original.
+pub proof fn grouping_changes_no_later_reading(
+  recognizer: Recognizer,
+  text: Str,
+  keys: Str,
+  as_typed: Str,
+  in_field: Str,
+) {
+  require as_typed == text + keys and in_field == recognizer.read(text).grouped + keys
+  require recognizer.can_read(as_typed)
+  claim recognizer.read(in_field) == recognizer.read(as_typed)
+
+  prove recognizer.can_read(text) and recognizer.can_read(keys)
+
+  only_the_digits_matter(recognizer, in_field, as_typed)
+}
+
 // The parts of a reading never contradict each other.
 pub proof fn status_follows_candidates(recognizer: Recognizer, text: Str) {
   claim (recognizer.read(text).status == :impossible) == recognizer.read(text).candidates.is_empty()
