@@ -8,7 +8,7 @@ pub module
 
 must only panic explicitly
 
-part src/proofs/promises, src/proofs/separators
+part src/proofs/promises, src/proofs/as_written, src/proofs/separators
 
 import ./src/check
 import ./src/digits { digits_in, digits_of, text_of }
@@ -120,7 +120,7 @@ pub fn Recognizer.read(self, text: Str) -> Reading {
   spec number = digits_of(text)
 
   claim digits_of(result.grouped) == number and digits_of(result.digits) == number
-  claim result.digits.size == number.size
+  claim result.digits.bytes == written.grouped(number, [])
   claim @can_read(result.grouped) == @can_read(text)
   claim if @can_read(text) {
     @is_right_about(number, result)

@@ -2,6 +2,8 @@
 
 must only panic explicitly
 
+import ./written
+
 pub type Digit = Int where 0 <= it <= 9
 
 pub const all_digits: List<Digit> = [0, 1, 2, 3, 4, 5, 6, 7, 8, 9]
@@ -20,6 +22,7 @@ pub fn digits_in(text: Str) -> List<Digit> {
 
 pub fn text_of(digits: [Digit]) -> Text {
   claim result.size == digits.size and digits_of(result) == digits
+  claim result.bytes == written.grouped(digits, [])
 
   var text = ""
   for digit in digits { text.push(char_of(digit)) }

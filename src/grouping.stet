@@ -49,6 +49,10 @@ pub fn Pattern.parse(text: Str) -> Pattern fails PatternProblem {
     }
 
     invariant every i in 0..after {
+      text.parts('#')[i].size == 0 or any each in separators { each.after == i }
+    }
+
+    invariant every i in 0..after {
       every byte in text.parts('#')[i] { byte is not '0'..='9' }
     }
 
@@ -120,9 +124,13 @@ pub fn group(digits: [Digit], separators: [Separator]) -> Text {
 
 // Whether this is the pattern that the text stands for.
 pub spec fn Pattern.describes(self, text: [u8]) -> Bool {
-  @digit_count == written.room_in(text) and every separator: Separator {
-    @separators.has(separator) == written.is_in_pattern(text, separator)
-  }
+  @digit_count == written.room_in(text)
+    and (every separator: Separator {
+      @separators.has(separator) == written.is_in_pattern(text, separator)
+    })
+    and every at in 0..written.room_in(text) {
+      text.parts('#')[at].size == 0 or any separator in @separators { separator.after == at }
+    }
 }
 
 pub spec fn Separator.has_char(self, char: Char) -> Bool {

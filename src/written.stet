@@ -1,13 +1,106 @@
 // What a scheme means, in terms of the texts and fields that its user wrote. These definitions are
 // never compiled, and call none of the package's code, so a slip there can't change them too.
 
+import ../numbering { Reading, is_rising }
 import ./check { Check }
 import ./digits { Digit, digits_of, sum_of_digits, value_of }
-import ./grouping { Separator }
+import ./grouping { Separator, are_left_to_right }
 import ./scheme { Scheme }
 
 // A whole number, however long. Code's lists have a limit on their size, and this has none.
 pub spec data Number { digits: List<Digit> }
+
+// All that a reading has to say about a text.
+pub spec fn is_right_reading(schemes: [Scheme], text: Str, reading: Reading) -> Bool {
+  typed = digits_of(text)
+  reading.digits.bytes == grouped(typed, [])
+    and if can_read(schemes, text) {
+      has_right_outlook(schemes, typed, reading) and has_right_grouping(schemes, typed, reading)
+    } else {
+      reading.status == :impossible
+        and reading.winner is none
+        and reading.candidates == []
+        and reading.next_digits == []
+        and reading.separators == []
+        and reading.grouped == text
+    }
+}
+
+pub spec fn has_right_outlook(schemes: [Scheme], typed: [Digit], reading: Reading) -> Bool {
+  is_valid = any index in 0..schemes.size { wins(schemes, index, typed) }
+  can_go_on = any digit: Digit { has_future(schemes, typed + [digit]) }
+
+  (reading.status is :complete | :extendable) == is_valid
+    and (reading.status is :incomplete | :extendable) == can_go_on
+    and (every name: Text {
+      (reading.winner == name)
+        == any index, scheme in schemes { scheme.name == name and wins(schemes, index, typed) }
+    })
+    and (every name: Text {
+      reading.candidates.has(name)
+        == any index, scheme in schemes { scheme.name == name and can_win(schemes, index, typed) }
+    })
+    and (every j in 0..reading.candidates.size {
+      every i in 0..j {
+        place_of(schemes, reading.candidates[i]) < place_of(schemes, reading.candidates[j])
+      }
+    })
+    and (every digit: Digit {
+      reading.next_digits.has(digit) == has_future(schemes, typed + [digit])
+    })
+    and is_rising(reading.next_digits)
+}
+
+pub spec fn has_right_grouping(schemes: [Scheme], typed: [Digit], reading: Reading) -> Bool {
+  (every separator: Separator {
+    reading.separators.has(separator)
+      == is_agreed(schemes, separator, last_possible(schemes, typed))
+  })
+    and are_left_to_right(reading.separators)
+    and reading.grouped.bytes == grouped(typed, reading.separators)
+}
+
+// Whether the text has only digits, spaces, hyphens and the characters of patterns' separators.
+pub spec fn can_read(schemes: [Scheme], text: Str) -> Bool {
+  every char in text.chars {
+    char is '0'..='9' | ' ' | '-' or any scheme in schemes {
+      any pattern in scheme.groupings { has_in_a_gap(pattern, char) }
+    }
+  }
+}
+
+pub spec fn has_in_a_gap(pattern: [u8], char: Char) -> Bool {
+  any at in 0..room_in(pattern) { utf8_chars(pattern.parts('#')[at]).has(Int(char)) }
+}
+
+pub spec fn place_of(schemes: [Scheme], name: Str) -> Int {
+  schemes.find_where(scheme => scheme.name == name) else schemes.size
+}
+
+// Whether some scheme remains, and each that does has the separator at each length that it can
+// still have.
+pub spec fn is_agreed(schemes: [Scheme], separator: Separator, typed: [Digit]) -> Bool {
+  has_future(schemes, typed) and every index, scheme in schemes {
+    every length in scheme.lengths {
+      if can_win_at(schemes, index, typed, length) {
+        has_separator(scheme.groupings, length, separator)
+      }
+    }
+  }
+}
+
+// The longest start of these digits that has a future, or else none of them.
+pub spec fn last_possible(schemes: [Scheme], typed: [Digit]) -> [Digit] {
+  decreases typed.size
+
+  if typed.size == 0 or has_future(schemes, typed) { return typed }
+  last_possible(schemes, typed[..typed.size - 1])
+}
+
+// Whether some valid number starts with these digits.
+pub spec fn has_future(schemes: [Scheme], typed: [Digit]) -> Bool {
+  any index in 0..schemes.size { can_win(schemes, index, typed) }
+}
 
 // Whether the scheme at this index wins some number that starts with these digits.
 pub spec fn can_win(schemes: [Scheme], index: Size, typed: [Digit]) -> Bool {

@@ -13,6 +13,27 @@ pub proof fn placed_as_written(
   claim is_placed(patterns, length, separator) == written.has_separator(texts, length, separator)
 }
 
+pub proof fn has_chars_as_written(pattern: Pattern, text: [u8], char: Char) {
+  require pattern.describes(text)
+  claim (any separator in pattern.separators { separator.has_char(char) })
+    == written.has_in_a_gap(text, char)
+
+  prove every separator in pattern.separators {
+    separator.has_char(char) == utf8_chars(separator.text).has(Int(char))
+  } by {
+    chars_are_code_points(separator.text, char)
+  }
+}
+
+proof fn chars_are_code_points(text: Str, char: Char) {
+  claim (any each in text.chars { each == char }) == utf8_chars(text).has(Int(char))
+
+  chars = text.char_list()
+  prove chars.size == utf8_chars(text).size
+  prove every at, each in chars { utf8_chars(text)[at] == Int(each) }
+  prove chars.has(char) == utf8_chars(text).has(Int(char))
+}
+
 proof fn one_in_each_place(separators: [Separator], at: Int) {
   claim if are_left_to_right(separators) {
     separators.filter(each => each.after == at).flat_map(each => each.text.bytes)

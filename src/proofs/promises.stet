@@ -2,6 +2,21 @@
 
 part of numbering
 
+// Every part of every reading is what the schemes, as they were written, call for.
+pub proof fn reads_as_written(schemes: [Scheme], text: Str) {
+  claim if Recognizer.new(schemes) returns recognizer {
+    written.is_right_reading(schemes, text, recognizer.read(text))
+  }
+
+  if Recognizer.new(schemes) returns recognizer {
+    can_read_as_written(recognizer, schemes, text)
+    if recognizer.can_read(text) {
+      outlook_as_written(recognizer, schemes, digits_of(text), recognizer.read(text))
+      grouping_as_written(recognizer, schemes, digits_of(text), recognizer.read(text))
+    }
+  }
+}
+
 pub proof fn impossible_has_no_valid_continuation(recognizer: Recognizer, text: Str, longer: Str) {
   require longer.starts_with(text)
   claim if recognizer.read(text).status == :impossible {
