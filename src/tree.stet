@@ -75,13 +75,17 @@ fn build(
   narrowest = rivals.min_by(each => each.span.width()) else return :leaf(none)
 
   if narrowest.span.contains(reach) {
-    if rivals.first_where(each => each.ties_with(narrowest)) is some(rival) {
+    tied = rivals.filter(each => each.ties_with(narrowest))
+    if tied.is_empty() {
+      proof narrowest_owns(schemes, length, reach, rivals, narrowest)
+      return :leaf(narrowest.scheme)
+    }
+
+    // A tie for only some of these numbers is reported further down, where the prefix shows it.
+    if tied.first_where(each => each.span.contains(reach)) is some(rival) {
       tie = Tie { other: schemes[narrowest.scheme].name, prefix: text_of(prefix), length }
       fail InvalidScheme { name: schemes[rival.scheme].name, problem: :tie(tie) }
     }
-
-    proof narrowest_owns(schemes, length, reach, rivals, narrowest)
-    return :leaf(narrowest.scheme)
   }
 
   var children = List<Node>(), winners = List<Size>()

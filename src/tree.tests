@@ -53,6 +53,13 @@ test "equally narrow ranges of two schemes can't share a number" {
   }
 }
 
+test "a tie's example is in both ranges, even where one has all of a shorter prefix" {
+  expect winners([scheme("a", ["50-59"]), scheme("b", ["55-64"])], "") fails InvalidScheme {
+    name: "b",
+    problem: :tie(Tie { other: "a", prefix: "55", length: 4 }),
+  }
+}
+
 test "there's no tie within a scheme, or where a narrower range settles it" {
   expect winners([scheme("a", ["50-52", "52-54"])], "52") == "a"
 

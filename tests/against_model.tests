@@ -1,7 +1,8 @@
-import numbering { InvalidScheme, Reading, Recognizer, Scheme, Separator, Status }
+import numbering { Reading, Recognizer, Scheme, Separator, Status }
 import random
 import ./model { ValidNumber, all_inputs, gaps, valid_numbers }
 import ./random_schemes { behind_stem, random_digits, random_schemes }
+import ./ties { expect_tie }
 
 test "every input of up to 3 digits is read as the model reads it" (seed: u64) {
   var rng = random.new(seed)
@@ -25,7 +26,7 @@ test "prefixes of up to 38 digits are read as the model reads them" {
 fn compare(schemes: [Scheme], stem: Str, max_more: Int) {
   inputs = all_inputs(stem, max_more)
   valid = valid_numbers(schemes, inputs) else {
-    expect Recognizer.new(schemes) fails InvalidScheme { problem: :tie(_), .. }
+    expect_tie(schemes)
     return
   }
 

@@ -1,10 +1,11 @@
 // Numbers of real lengths are too many to list. So the model judges those at the ends of each
 // range, and whatever a reading offers is followed to a whole number for the model to judge.
 
-import numbering { InvalidScheme, Recognizer, Scheme }
+import numbering { Recognizer, Scheme }
 import random { Rng }
 import ./model { ends_of, gaps, judge, value }
 import ./random_schemes { random_digits, random_long_schemes }
+import ./ties { expect_tie }
 
 test "long numbers are read as the model judges them" (seed: u64) {
   var rng = random.new(seed)
@@ -12,7 +13,7 @@ test "long numbers are read as the model judges them" (seed: u64) {
 
   // A run of tied numbers can only begin at an edge.
   if edges(schemes).any(number => judge(schemes, number) == :tied) {
-    expect Recognizer.new(schemes) fails InvalidScheme { problem: :tie(_), .. }
+    expect_tie(schemes)
     return
   }
 

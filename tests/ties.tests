@@ -1,0 +1,28 @@
+import numbering { Recognizer, Scheme }
+import ./model { judge }
+
+test "equally wide ranges tie where they overlap" {
+  width = each(1, 10, 15, 20, 30)
+  low = 30 + each(1 - width..width)
+  expect_tie([
+    Scheme { name: "a", prefixes: [range_from(30, width)], lengths: [3] },
+    Scheme { name: "b", prefixes: [range_from(low, width)], lengths: [3] },
+  ])
+}
+
+fn range_from(low: Int, width: Int) -> Text { "{low.zero_pad(2)}-{(low + width - 1).zero_pad(2)}" }
+
+// The schemes are refused, and the two that are named tie for all of the example's numbers.
+pub fn expect_tie(schemes: [Scheme]) {
+  _ = Recognizer.new(schemes) catch refusal {
+    :tie(tie) = refusal.problem else panic("{refusal}")
+    pair = schemes.filter(each => each.name == refusal.name or each.name == tie.other)
+    for number in [tie.prefix.pad_end(tie.length, '0'), tie.prefix.pad_end(tie.length, '9')] {
+      expect judge(schemes, number) == :tied and judge(pair, number) == :tied
+    }
+
+    return
+  }
+
+  panic("schemes that tie were accepted")
+}
