@@ -90,11 +90,32 @@ pub type Recognizer { schemes: List<ParsedScheme>, trees: List<Tree>, skipped: S
   claim every char: Char { @skipped.has(char) == is_skipped(@schemes, char) }
 
 pub fn Recognizer.new(schemes: [Scheme]) -> Recognizer fails InvalidScheme {
+  claim succeeds == written.are_acceptable(schemes)
   claim if succeeds { result.is_built_from(schemes) }
 
   parsed = scheme.parse_all(schemes)
+  proof rules.ties_as_written(parsed, schemes)
   lengths = distinct(parsed.flat_map(each => each.lengths))
-  trees = lengths.map(length => Tree.new(parsed, length))
+  prove are_parsed_from(parsed, schemes)
+  prove every length in lengths {
+    any each in parsed { each.lengths.has(length) }
+  }
+
+  prove every each in parsed {
+    every length in each.lengths { lengths.has(length) }
+  }
+
+  prove every length in lengths { length > 0 }
+
+  var trees = List<Tree>()
+  for at, length in lengths {
+    invariant trees.size == at
+    invariant every i, tree in trees { tree.length == lengths[i] and tree.describes(parsed) }
+    invariant every i in 0..at { not rules.has_tie(parsed, lengths[i]) }
+
+    trees.push(Tree.new(parsed, length))
+  }
+
   Recognizer { schemes: parsed, trees, skipped: separator_chars(parsed) }
 }
 

@@ -35,6 +35,22 @@ pub spec fn wins(schemes: [ParsedScheme], index: Size, number: [Digit]) -> Bool 
   owns(schemes, index, number.size, position_of(number)) and schemes[index].checksum.accepts(number)
 }
 
+// Whether some number of this length has two owners.
+pub spec fn has_tie(schemes: [ParsedScheme], length: Int) -> Bool {
+  any number: Number {
+    number.digits.size == length and is_tied(schemes, number.digits)
+  }
+}
+
+pub spec fn is_tied(schemes: [ParsedScheme], number: [Digit]) -> Bool {
+  any b in 0..schemes.size {
+    any a in 0..b {
+      owns(schemes, a, number.size, position_of(number))
+        and owns(schemes, b, number.size, position_of(number))
+    }
+  }
+}
+
 // Whether adding digits can make these a number of this length that the scheme wins.
 pub spec fn leads_to_win(
   schemes: [ParsedScheme],

@@ -5,6 +5,7 @@ must only panic explicitly
 import ./check { Check, CheckProblem, Checksum }
 import ./grouping { Pattern, PatternProblem, have_own_sizes }
 import ./prefix { PrefixProblem, PrefixRange }
+import ./written
 
 pub data Scheme {
   name: Text,
@@ -64,11 +65,16 @@ pub data ParsedScheme {
 } where lengths.all(length => length > 0)
 
 pub fn parse_all(schemes: [Scheme]) -> List<ParsedScheme> fails InvalidScheme {
+  claim succeeds == written.are_well_formed(schemes)
   claim if succeeds { are_parsed_from(result, schemes) and have_own_names(result) }
 
   var names = Set<Text>()
   for at, scheme in schemes {
     invariant every i in 0..at { names.has(schemes[i].name) }
+    invariant every name in names {
+      any i in 0..at { schemes[i].name == name }
+    }
+
     invariant every j in 0..at {
       every i in 0..j { schemes[i].name != schemes[j].name }
     }
@@ -84,6 +90,7 @@ pub fn parse_all(schemes: [Scheme]) -> List<ParsedScheme> fails InvalidScheme {
 }
 
 fn parse(scheme: Scheme) -> ParsedScheme fails Problem {
+  claim succeeds == written.is_well_formed(scheme)
   claim if succeeds { result.describes(scheme) }
 
   if scheme.prefixes.is_empty() { fail :no_prefixes }
@@ -106,12 +113,16 @@ fn parse(scheme: Scheme) -> ParsedScheme fails Problem {
 }
 
 fn parse_range(prefix: Str, longest: Int) -> PrefixRange fails Problem {
+  claim succeeds == (written.is_range(prefix) and written.low_end(prefix).size <= longest)
+  claim if succeeds { result.describes(prefix) }
+
   range = PrefixRange.parse(prefix) catch problem { fail :bad_prefix(prefix, problem) }
   if range.digit_count > longest { fail :prefix_fits_no_length(prefix) }
   range
 }
 
 fn parse_patterns(groupings: [Text], longest: Int) -> List<Pattern> fails Problem {
+  claim succeeds == written.are_patterns_for(groupings, longest)
   claim if succeeds { result.size == groupings.size and have_own_sizes(result) }
   claim if succeeds {
     every i, pattern in result { pattern.describes(groupings[i]) }
@@ -120,6 +131,7 @@ fn parse_patterns(groupings: [Text], longest: Int) -> List<Pattern> fails Proble
   var patterns = List<Pattern>()
   for at, text in groupings {
     invariant patterns.size == at and have_own_sizes(patterns)
+    invariant every i in 0..at { written.is_pattern(groupings[i]) }
     invariant every i, pattern in patterns { pattern.describes(groupings[i]) }
 
     pattern = Pattern.parse(text) catch problem { fail :bad_grouping(text, problem) }

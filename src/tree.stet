@@ -8,8 +8,9 @@ part proofs/tree
 import ./digits { Digit, text_of }
 import ./lists { distinct }
 import ./prefix { Position, PrefixRange, Span, block_of, position_of, whole_line }
-import ./rules { leads_to_win, owns }
+import ./rules { has_tie, is_tied, leads_to_win, owns }
 import ./scheme { InvalidScheme, ParsedScheme, Tie }
+import ./written { Number }
 
 // A scheme is referred to by its index in the list that the tree was built from.
 pub type Tree { pub readonly length: Int, root: Node }
@@ -26,9 +27,12 @@ data Allocation { scheme: Size, span: Span }
 
 pub fn Tree.new(schemes: [ParsedScheme], length: Int) -> Tree fails InvalidScheme {
   require length > 0
+  claim fails == has_tie(schemes, length)
   claim if succeeds { result.length == length and result.describes(schemes) }
 
-  Tree { length, root: build(schemes, length, [], whole_line, allocations_at(schemes, length)) }
+  root = build(schemes, length, [], whole_line, allocations_at(schemes, length))
+  proof tree_rules_out_ties(root, schemes, length)
+  Tree { length, root }
 }
 
 fn allocations_at(schemes: [ParsedScheme], length: Int) -> List<Allocation> {
@@ -68,6 +72,7 @@ fn build(
   proved require are_all_allocations(nearby, schemes, length, block)
   decreases length - prefix.size
   claim if succeeds { result.describes(schemes, length, prefix) }
+  claim if fails { has_tie(schemes, length) }
 
   // A whole number has just one position.
   reach = if prefix.size == length { Span { ..block, last: block.first } } else { block }
@@ -83,6 +88,7 @@ fn build(
 
     // A tie for only some of these numbers is reported further down, where the prefix shows it.
     if tied.first_where(each => each.span.contains(reach)) is some(rival) {
+      proof tie_is_real(schemes, length, prefix, rivals, narrowest, rival)
       tie = Tie { other: schemes[narrowest.scheme].name, prefix: text_of(prefix), length }
       fail InvalidScheme { name: schemes[rival.scheme].name, problem: :tie(tie) }
     }

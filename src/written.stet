@@ -10,6 +10,41 @@ import ./scheme { Scheme }
 // A whole number, however long. Code's lists have a limit on their size, and this has none.
 pub spec data Number { digits: List<Digit> }
 
+// Whether a recognizer can be built from these schemes.
+pub spec fn are_acceptable(schemes: [Scheme]) -> Bool {
+  are_well_formed(schemes) and not any number: Number { is_tied(schemes, number.digits) }
+}
+
+pub spec fn is_tied(schemes: [Scheme], number: [Digit]) -> Bool {
+  any b in 0..schemes.size {
+    any a in 0..b { owns(schemes, a, number) and owns(schemes, b, number) }
+  }
+}
+
+pub spec fn are_well_formed(schemes: [Scheme]) -> Bool {
+  (every scheme in schemes { is_well_formed(scheme) }) and every j in 0..schemes.size {
+    every i in 0..j { schemes[i].name != schemes[j].name }
+  }
+}
+
+pub spec fn is_well_formed(scheme: Scheme) -> Bool {
+  longest = scheme.lengths.max() else return false
+
+  (scheme.check is not some(check) or is_sensible(check))
+    and (every length in scheme.lengths { length > (scheme.check?.digit_count else 0) })
+    and scheme.prefixes.size > 0
+    and (every range in scheme.prefixes { is_range(range) and low_end(range).size <= longest })
+    and are_patterns_for(scheme.groupings, longest)
+}
+
+pub spec fn are_patterns_for(groupings: [Text], longest: Int) -> Bool {
+  (every pattern in groupings { is_pattern(pattern) })
+    and (every j in 0..groupings.size {
+      every i in 0..j { room_in(groupings[i]) != room_in(groupings[j]) }
+    })
+    and (groupings.size == 0 or any pattern in groupings { room_in(pattern) >= longest })
+}
+
 // All that a reading has to say about a text.
 pub spec fn is_right_reading(schemes: [Scheme], text: Str, reading: Reading) -> Bool {
   typed = digits_of(text)

@@ -44,6 +44,24 @@ pub proof fn owns_as_written(
   }
 }
 
+pub proof fn ties_as_written(parsed: [ParsedScheme], schemes: [Scheme]) {
+  require are_parsed_from(parsed, schemes)
+  claim (any each in parsed {
+    any length in each.lengths { has_tie(parsed, length) }
+  }) == any number: Number { written.is_tied(schemes, number.digits) }
+
+  prove every number: Number {
+    is_tied(parsed, number.digits) == written.is_tied(schemes, number.digits)
+  } by {
+    prove every index in 0..schemes.size {
+      owns(parsed, index, number.digits.size, position_of(number.digits))
+        == written.owns(schemes, index, number.digits)
+    } by {
+      owns_as_written(parsed, schemes, index, number.digits)
+    }
+  }
+}
+
 pub proof fn wins_as_written(
   parsed: [ParsedScheme],
   schemes: [Scheme],

@@ -134,10 +134,73 @@ proof fn owner_decides(
   }
 }
 
-proof fn reach_shrinks(typed: [Digit], depth: Size, length: Int) {
-  require depth <= typed.size <= length
+proof fn reach_shrinks(typed: [Digit], depth: Int, length: Int) {
+  require 0 <= depth <= typed.size <= length
   decreases typed.size
   claim reach_of(typed[..depth], length).contains(reach_of(typed, length))
 
   if depth < typed.size { reach_shrinks(typed[..typed.size - 1], depth, length) }
+}
+
+proof fn tie_is_real(
+  schemes: [ParsedScheme],
+  length: Int,
+  prefix: [Digit],
+  rivals: [Allocation],
+  a: Allocation,
+  b: Allocation,
+) {
+  spec reach = reach_of(prefix, length)
+
+  require prefix.size <= length and are_all_allocations(rivals, schemes, length, reach)
+  require rivals.has(a) and a.span.contains(reach) and rivals.has(b) and b.span.contains(reach)
+  require b.ties_with(a) and every rival in rivals { a.span.width() <= rival.span.width() }
+
+  claim has_tie(schemes, length)
+
+  number = with_zeros(prefix, length)
+  reach_shrinks(number.digits, prefix.size, length)
+  prove reach.has(position_of(number.digits))
+  prove owns(schemes, a.scheme, length, position_of(number.digits))
+  prove owns(schemes, b.scheme, length, position_of(number.digits))
+  prove is_tied(schemes, number.digits)
+}
+
+spec fn with_zeros(prefix: [Digit], length: Int) -> Number {
+  decreases length - prefix.size
+  claim prefix.is_prefix_of(result.digits) and result.digits.size == max(prefix.size, length)
+
+  if prefix.size >= length { Number { digits: prefix } } else { with_zeros(prefix + [0], length) }
+}
+
+proof fn tree_rules_out_ties(root: Node, schemes: [ParsedScheme], length: Int) {
+  require root.describes(schemes, length, [])
+  claim not has_tie(schemes, length)
+
+  prove every number: Number {
+    if number.digits.size == length { not is_tied(schemes, number.digits) }
+  } by {
+    node_rules_out_tie(root, schemes, length, [], number.digits)
+  }
+}
+
+proof fn node_rules_out_tie(
+  node: Node,
+  schemes: [ParsedScheme],
+  length: Int,
+  prefix: [Digit],
+  number: [Digit],
+) {
+  require node.describes(schemes, length, prefix)
+  require prefix.is_prefix_of(number) and number.size == length
+  decreases length - prefix.size
+  claim not is_tied(schemes, number)
+
+  match node {
+    :leaf(_) => reach_shrinks(number, prefix.size, length)
+    :branch(branch) => {
+      digit = number[prefix.size]
+      node_rules_out_tie(branch.children[digit], schemes, length, prefix + [digit], number)
+    }
+  }
 }
