@@ -90,6 +90,7 @@ pub type Recognizer { schemes: List<ParsedScheme>, trees: List<Tree>, skipped: S
   claim every char: Char { @skipped.has(char) == is_skipped(@schemes, char) }
 
 pub fn Recognizer.new(schemes: [Scheme]) -> Recognizer fails InvalidScheme {
+  claim terminates
   claim succeeds == written.are_acceptable(schemes)
   claim if succeeds { result.is_built_from(schemes) }
 
@@ -140,6 +141,7 @@ fn separator_chars(schemes: [ParsedScheme]) -> Set<Char> {
 pub fn Recognizer.read(self, text: Str) -> Reading {
   spec number = digits_of(text)
 
+  claim terminates
   claim digits_of(result.grouped) == number and digits_of(result.digits) == number
   claim result.digits.bytes == written.grouped(number, [])
   claim @can_read(result.grouped) == @can_read(text)
