@@ -11,26 +11,14 @@ must only panic explicitly
 part src/proofs/promises, src/proofs/as_written, src/proofs/separators
 
 import ./src/check
-import ./src/digits { digits_in, digits_of, text_of }
+import ./src/digits { digits_in, digits_of, is_rising, text_of }
 import ./src/grouping { are_left_to_right, have_own_sizes, is_placed }
 import ./src/lists { distinct }
 import ./src/prefix
 import ./src/rules
-import ./src/scheme { are_parsed_from, have_own_names }
+import ./src/scheme { ParsedScheme, are_parsed_from, have_own_names }
 import ./src/tree { Tree }
 import ./src/written
-
-pub type Checksum = check.Checksum
-
-pub type Pattern = grouping.Pattern
-
-pub type Position = prefix.Position
-
-pub type Span = prefix.Span
-
-pub type PrefixRange = prefix.PrefixRange
-
-pub type ParsedScheme = scheme.ParsedScheme
 
 pub type Scheme = scheme.Scheme
 pub type Check = check.Check
@@ -303,13 +291,14 @@ fn Recognizer.agreed_separators(self, typed: [Digit]) -> List<Separator> {
 }
 
 // The claims above are written in terms of these definitions and those in src/rules.stet, which
-// are never compiled.
+// are never compiled. `reads_as_written`, in src/proofs/promises.stet, carries them over to the
+// schemes as they were written.
 
 pub spec fn Recognizer.is_built_from(self, schemes: [Scheme]) -> Bool {
   are_parsed_from(@schemes, schemes)
 }
 
-pub spec fn is_skipped(schemes: [ParsedScheme], char: Char) -> Bool {
+spec fn is_skipped(schemes: [ParsedScheme], char: Char) -> Bool {
   char is ' ' | '-' or any each in schemes {
     any pattern in each.patterns {
       any separator in pattern.separators { separator.has_char(char) }
@@ -343,12 +332,6 @@ pub spec fn Recognizer.are_in_order(self, names: [Text]) -> Bool {
 
 pub spec fn Recognizer.place_of(self, name: Str) -> Int {
   @schemes.find_where(each => each.name == name) else @schemes.size
-}
-
-pub spec fn is_rising(numbers: [Digit]) -> Bool {
-  every j in 0..numbers.size {
-    every i in 0..j { numbers[i] < numbers[j] }
-  }
 }
 
 // Whether this is a valid number of the named scheme.

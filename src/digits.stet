@@ -44,6 +44,12 @@ pub spec fn value_of(digits: [Digit]) -> Int {
   value_of(digits[..digits.size - 1]) * 10 + last
 }
 
+pub spec fn is_rising(numbers: [Digit]) -> Bool {
+  every j in 0..numbers.size {
+    every i in 0..j { numbers[i] < numbers[j] }
+  }
+}
+
 pub spec fn sum_of_digits(n: Int) -> Int {
   if n < 10 { n } else { n % 10 + sum_of_digits(n / 10) }
 }

@@ -1,5 +1,6 @@
-// What it means for a number to be valid, and for a scheme to win it. The package's claims are
-// written in these terms, which are never compiled. A scheme is referred to by its index.
+// What it means for a number to be valid, and for a parsed scheme to win it. The tree is proved in
+// these terms, which are never compiled, and they're proved to agree with those of written.stet. A
+// scheme is referred to by its index.
 
 part proofs/rules
 

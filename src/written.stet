@@ -1,9 +1,9 @@
 // What a scheme means, in terms of the texts and fields that its user wrote. These definitions are
 // never compiled, and call none of the package's code, so a slip there can't change them too.
 
-import ../numbering { Reading, is_rising }
+import ../numbering { Reading }
 import ./check { Check }
-import ./digits { Digit, digits_of, sum_of_digits, value_of }
+import ./digits { Digit, digits_of, is_rising, sum_of_digits, value_of }
 import ./grouping { Separator, are_left_to_right }
 import ./scheme { Scheme }
 
