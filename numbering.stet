@@ -85,21 +85,14 @@ pub fn Recognizer.new(schemes: [Scheme]) -> Recognizer fails InvalidScheme {
   parsed = scheme.parse_all(schemes)
   proof rules.ties_as_written(parsed, schemes)
   lengths = distinct(parsed.flat_map(each => each.lengths))
-  prove are_parsed_from(parsed, schemes)
-  prove every length in lengths {
-    any each in parsed { each.lengths.has(length) }
-  }
 
   prove every each in parsed {
     every length in each.lengths { lengths.has(length) }
   }
 
-  prove every length in lengths { length > 0 }
-
   var trees = List<Tree>()
   for at, length in lengths {
     invariant trees.size == at
-    invariant every i, tree in trees { tree.length == lengths[i] and tree.describes(parsed) }
     invariant every i in 0..at { not rules.has_tie(parsed, lengths[i]) }
 
     trees.push(Tree.new(parsed, length))
@@ -216,8 +209,6 @@ fn Recognizer.digits_after(self, typed: [Digit]) -> List<Digit> {
       next_digits.has(done) == (done < digit and @has_future(typed + [done]))
     }
 
-    invariant is_rising(next_digits)
-
     longer[typed.size] = digit
     if @is_possible(longer) { next_digits.push(digit) }
   }
@@ -248,11 +239,7 @@ fn Recognizer.possible_start(self, typed: [Digit]) -> [Digit] {
   claim result == @last_possible(typed)
 
   var size: Size = 0
-  while size < typed.size and @is_possible(typed[..size + 1]) {
-    invariant size <= typed.size and (size == 0 or @has_future(typed[..size]))
-
-    size += 1
-  }
+  while size < typed.size and @is_possible(typed[..size + 1]) { size += 1 }
 
   proof first_wrong_digit(self, typed, size)
   typed[..size]

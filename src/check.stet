@@ -107,7 +107,6 @@ fn padded(value: u16, count: u8) -> List<Digit>? {
 
   var digits = List<Digit>(), rest = Int(value)
   for done in 0..count {
-    invariant digits.size == done and rest >= 0
     invariant value == rest * 10.power(done) + value_of(digits)
 
     proof value_with_first(rest % 10, digits)

@@ -36,17 +36,11 @@ pub fn Pattern.parse(text: Str) -> Pattern fails PatternProblem {
   // A separator is only shown in front of a digit, so one at the end would be silently lost.
   body = text.strip_suffix("#") else fail :no_final_digit
   gaps = body.split('#').list()
-  proof parts_join(body, '#', [])
   prove text.parts('#').size == gaps.size + 1
-  prove every i, gap in gaps { text.parts('#')[i] == gap.bytes }
 
   var separators = List<Separator>()
   for after, gap in gaps {
-    invariant are_left_to_right(separators)
     invariant every each in separators { each.after < after and written.is_in_pattern(text, each) }
-    invariant every each: Separator {
-      if each.after < after and written.is_in_pattern(text, each) { separators.has(each) }
-    }
 
     invariant every i in 0..after {
       text.parts('#')[i].size == 0 or any each in separators { each.after == i }
@@ -101,13 +95,6 @@ pub fn group(digits: [Digit], separators: [Separator]) -> Text {
   var text = ""
   for at, digit in digits {
     invariant digits_of(text) == digits[..at]
-    invariant if are_left_to_right(separators) {
-      text.bytes == written.grouped(digits[..at], separators)
-    }
-
-    invariant every char in text.chars {
-      char is '0'..='9' or any separator in separators { separator.has_char(char) }
-    }
 
     proof one_in_each_place(separators, at)
     if separators.first_where(each => each.after == at) is some(separator) {

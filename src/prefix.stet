@@ -104,7 +104,6 @@ fn PrefixRange.between(low: [Digit], high: [Digit]) -> PrefixRange fails PrefixP
   if low.size > max_prefix_size { fail :too_long }
 
   proof block_by_value(low)
-  proof block_by_value(high)
   prove every number: List<Digit> {
     if number.size >= size {
       (block_of(low).first <= position_of(number) <= block_of(high).last)

@@ -75,10 +75,6 @@ pub fn parse_all(schemes: [Scheme]) -> List<ParsedScheme> fails InvalidScheme {
       any i in 0..at { schemes[i].name == name }
     }
 
-    invariant every j in 0..at {
-      every i in 0..j { schemes[i].name != schemes[j].name }
-    }
-
     if not names.add(scheme.name) {
       fail InvalidScheme { name: scheme.name, problem: :duplicate_name }
     }

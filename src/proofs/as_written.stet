@@ -46,8 +46,6 @@ proof fn outlook_as_written(
 
   prove every digit: Digit {
     recognizer.has_future(typed + [digit]) == written.has_future(schemes, typed + [digit])
-  } by {
-    future_as_written(recognizer, schemes, typed + [digit])
   }
 
   prove every name in reading.candidates {
@@ -82,7 +80,6 @@ proof fn agreed_as_written(
   require recognizer.is_built_from(schemes)
   claim recognizer.is_agreed(separator, typed) == written.is_agreed(schemes, separator, typed)
 
-  future_as_written(recognizer, schemes, typed)
   prove every index, each in recognizer.schemes {
     every length in each.lengths {
       rules.leads_to_win(recognizer.schemes, index, typed, length)

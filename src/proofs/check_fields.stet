@@ -12,7 +12,6 @@ pub proof fn accepts_as_written(checksum: Checksum, check: Check?, number: [Digi
     sum = written.weighted_sum(given, payload)
     remainder = sum.floor_mod(given.modulus)
     remainder_of_sum(checksum, given, payload, payload_size)
-    prove checksum.sum_remainder(payload, payload_size) == remainder
     complement_fills_up(sum, value_of(number[payload_size..]), given.modulus)
     if checksum.endings[remainder] is some(ending) {
       same_value_same_digits(ending, number[payload_size..])
@@ -62,8 +61,6 @@ proof fn complement_fills_up(sum: Int, value: Int, modulus: Int) {
   spec remainder = sum.floor_mod(modulus)
   claim (value < modulus and (sum + value).floor_mod(modulus) == 0)
     == (value == if remainder == 0 { 0 } else { modulus - remainder })
-
-  remainders_add(sum, value, modulus)
 }
 
 proof fn same_value_same_digits(a: [Digit], b: [Digit]) {

@@ -27,11 +27,6 @@ pub proof fn has_chars_as_written(pattern: Pattern, text: [u8], char: Char) {
 
 proof fn chars_are_code_points(text: Str, char: Char) {
   claim (any each in text.chars { each == char }) == utf8_chars(text).has(Int(char))
-
-  chars = text.char_list()
-  prove chars.size == utf8_chars(text).size
-  prove every at, each in chars { utf8_chars(text)[at] == Int(each) }
-  prove chars.has(char) == utf8_chars(text).has(Int(char))
 }
 
 proof fn one_in_each_place(separators: [Separator], at: Int) {
@@ -43,7 +38,4 @@ proof fn one_in_each_place(separators: [Separator], at: Int) {
         []
       }
   }
-
-  there = separators.filter(each => each.after == at)
-  prove if are_left_to_right(separators) { there.size <= 1 }
 }

@@ -25,16 +25,9 @@ pub proof fn narrower_as_written(
   claim (a.span.width() <= b.span.width())
     == (written.count_in(a_text, length) <= written.count_in(b_text, length))
 
+  // Both widths are the same multiple of their counts.
   width_by_count(a, a_text, length)
   width_by_count(b, b_text, length)
-  same_proportion(
-    a.span.width(),
-    b.span.width(),
-    10.power(length),
-    written.count_in(a_text, length),
-    written.count_in(b_text, length),
-    10.power(max_prefix_size),
-  )
 }
 
 proof fn width_by_count(range: PrefixRange, text: [u8], length: Int) {
@@ -45,7 +38,6 @@ proof fn width_by_count(range: PrefixRange, text: [u8], length: Int) {
   size = range.digit_count
   prefixes = value_of(written.high_end(text)) - value_of(written.low_end(text)) + 1
   block_by_value(written.low_end(text))
-  block_by_value(written.high_end(text))
   prove range.span.width() == prefixes * 10.power(max_prefix_size - size)
   scales_agree(prefixes, size, max_prefix_size, length)
 }
@@ -56,12 +48,6 @@ proof fn scales_agree(count: Int, size: Int, a: Int, b: Int) {
 
   prove 10.power(a) == 10.power(a - size) * 10.power(size)
   prove 10.power(b) == 10.power(b - size) * 10.power(size)
-}
-
-proof fn same_proportion(a: Int, b: Int, scale: Int, c: Int, d: Int, other_scale: Int) {
-  require scale > 0 and other_scale > 0
-  require a * scale == c * other_scale and b * scale == d * other_scale
-  claim (a <= b) == (c <= d)
 }
 
 proof fn only_digits_are_kept(text: [u8]) {

@@ -47,6 +47,12 @@ pub proof fn the_last_scheme_is_certain(recognizer: Recognizer, text: Str, name:
   }
 
   candidates = recognizer.read(text).candidates
+
+  // The candidates are the schemes that can win, and no two of them are the same.
+  prove every other: Text {
+    candidates.has(other) == recognizer.can_win(other, digits_of(text))
+  }
+
   prove candidates.has(name) == recognizer.can_win(name, digits_of(text))
   prove if candidates.size > 0 { recognizer.can_win(candidates[0], digits_of(text)) }
   prove if candidates.size > 1 {
@@ -113,8 +119,6 @@ pub proof fn grouping_changes_no_later_reading(
   require recognizer.can_read(as_typed)
   claim recognizer.read(in_field) == recognizer.read(as_typed)
 
-  prove recognizer.can_read(text) and recognizer.can_read(keys)
-
   only_the_digits_matter(recognizer, in_field, as_typed)
 }
 
@@ -134,10 +138,6 @@ pub proof fn status_follows_candidates(recognizer: Recognizer, text: Str) {
 
   prove every index, each in recognizer.schemes {
     if rules.can_win(recognizer.schemes, index, typed) { recognizer.can_win(each.name, typed) }
-  }
-
-  prove every index, each in recognizer.schemes {
-    if rules.wins(recognizer.schemes, index, typed) { recognizer.wins(each.name, typed) }
   }
 }
 

@@ -100,7 +100,6 @@ pub proof fn leads_to_win_as_written(
       leads_to_win(parsed, index, typed, length)
     }
   } by {
-    wins_as_written(parsed, schemes, index, number.digits)
     led_to_win_earlier(parsed, index, typed, number.digits, length)
   }
 }

@@ -65,7 +65,6 @@ proof fn stays_agreed(
   }
 
   if recognizer.has_future(longer) {
-    had_future_earlier(recognizer, typed, longer)
     prove every index, each in recognizer.schemes {
       every length in each.lengths {
         if rules.leads_to_win(recognizer.schemes, index, longer, length) {

@@ -160,9 +160,8 @@ proof fn tie_is_real(
 
   number = with_zeros(prefix, length)
   reach_shrinks(number.digits, prefix.size, length)
-  prove reach.has(position_of(number.digits))
-  prove owns(schemes, a.scheme, length, position_of(number.digits))
-  prove owns(schemes, b.scheme, length, position_of(number.digits))
+
+  // Both ranges have all of the prefix's numbers, so any one of those shows the tie.
   prove is_tied(schemes, number.digits)
 }
 
