@@ -44,9 +44,10 @@ pub spec fn has_tie(schemes: [ParsedScheme], length: Int) -> Bool {
 }
 
 pub spec fn is_tied(schemes: [ParsedScheme], number: [Digit]) -> Bool {
-  any b in 0..schemes.size {
-    any a in 0..b {
-      owns(schemes, a, number.size, position_of(number))
+  any b: Size {
+    any a: Size {
+      a < b
+        and owns(schemes, a, number.size, position_of(number))
         and owns(schemes, b, number.size, position_of(number))
     }
   }

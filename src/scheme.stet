@@ -103,18 +103,31 @@ fn parse(scheme: Scheme) -> ParsedScheme fails Problem {
     none => Checksum.absent()
   }
 
-  ranges = scheme.prefixes.map(prefix => parse_range(prefix, longest))
+  ranges = parse_ranges(scheme.prefixes, longest)
   patterns = parse_patterns(scheme.groupings, longest)
   ParsedScheme { name: scheme.name, ranges, lengths: scheme.lengths, patterns, checksum }
 }
 
-fn parse_range(prefix: Str, longest: Int) -> PrefixRange fails Problem {
-  claim succeeds == (written.is_range(prefix) and written.low_end(prefix).size <= longest)
-  claim if succeeds { result.describes(prefix) }
+fn parse_ranges(prefixes: [Text], longest: Int) -> List<PrefixRange> fails Problem {
+  claim succeeds == written.are_ranges_for(prefixes, longest)
+  claim if succeeds { result.size == prefixes.size }
+  claim if succeeds {
+    every i, range in result { range.describes(prefixes[i]) }
+  }
 
-  range = PrefixRange.parse(prefix) catch problem { fail :bad_prefix(prefix, problem) }
-  if range.digit_count > longest { fail :prefix_fits_no_length(prefix) }
-  range
+  var ranges = List<PrefixRange>()
+  for at, prefix in prefixes {
+    invariant ranges.size == at
+    invariant every i, range in ranges {
+      range.describes(prefixes[i]) and range.digit_count <= longest
+    }
+
+    range = PrefixRange.parse(prefix) catch problem { fail :bad_prefix(prefix, problem) }
+    if range.digit_count > longest { fail :prefix_fits_no_length(prefix) }
+    ranges.push(range)
+  }
+
+  ranges
 }
 
 fn parse_patterns(groupings: [Text], longest: Int) -> List<Pattern> fails Problem {

@@ -16,8 +16,10 @@ pub spec fn are_acceptable(schemes: [Scheme]) -> Bool {
 }
 
 pub spec fn is_tied(schemes: [Scheme], number: [Digit]) -> Bool {
-  any b in 0..schemes.size {
-    any a in 0..b { owns(schemes, a, number) and owns(schemes, b, number) }
+  any b: Size {
+    any a: Size {
+      a < b and owns(schemes, a, number) and owns(schemes, b, number)
+    }
   }
 }
 
@@ -33,8 +35,12 @@ pub spec fn is_well_formed(scheme: Scheme) -> Bool {
   (scheme.check is not some(check) or is_sensible(check))
     and (every length in scheme.lengths { length > (scheme.check?.digit_count else 0) })
     and scheme.prefixes.size > 0
-    and (every range in scheme.prefixes { is_range(range) and low_end(range).size <= longest })
+    and are_ranges_for(scheme.prefixes, longest)
     and are_patterns_for(scheme.groupings, longest)
+}
+
+pub spec fn are_ranges_for(prefixes: [Text], longest: Int) -> Bool {
+  every range in prefixes { is_range(range) and low_end(range).size <= longest }
 }
 
 pub spec fn are_patterns_for(groupings: [Text], longest: Int) -> Bool {

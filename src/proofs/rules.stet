@@ -53,7 +53,7 @@ pub proof fn ties_as_written(parsed: [ParsedScheme], schemes: [Scheme]) {
   prove every number: Number {
     is_tied(parsed, number.digits) == written.is_tied(schemes, number.digits)
   } by {
-    prove every index in 0..schemes.size {
+    prove every index: Size {
       owns(parsed, index, number.digits.size, position_of(number.digits))
         == written.owns(schemes, index, number.digits)
     } by {

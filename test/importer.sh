@@ -1,0 +1,21 @@
+#!/bin/sh
+# Makes a program of README.md's example, as a user would. That program proves the package's claims
+# again, without the saved proofs, so a proof that only just passes here could stop its release.
+set -eu
+
+package=$PWD
+program=$(mktemp -d)
+trap 'rm -rf "$program"' EXIT
+
+block() { sed -n "/^\`\`\`$1\$/,/^\`\`\`\$/p" "$package/README.md" | grep -v '^```'; }
+
+cd "$program"
+stet new . tool empty
+stet add "$package" local/numbering
+rm -f src/*.tests
+block stet > src/main.stet
+block text > expected
+
+stet run src/main.stet > printed
+diff expected printed
+stet prove --thorough
