@@ -20,6 +20,7 @@
 5. I'm never led into a dead end or kept from a valid number: the next digits and the candidates
    are exactly those that some valid number has.
 6. A separator is shown only if every remaining scheme agrees on it, so it doesn't move as I type.
+7. A field that's given its own grouped text reads just as it did before.
 
 ## Other rules
 - A range doesn't apply to numbers that are shorter than its prefixes.
@@ -27,6 +28,9 @@
 - A scheme that narrower ranges cover completely is accepted, and is never a candidate.
 - A scheme is refused if it repeats a name, has no prefixes or no lengths, has a length with no
   room for a digit besides the check digits, or has a prefix that's longer than all of its lengths.
+- A tie is refused with a length and a prefix, all of whose numbers the two named schemes tie for.
+- A separator of several characters is skipped a character at a time, so `.` is skipped if a pattern
+  has `..`. A text with a stray character has no `separators`.
 - A pattern is refused if it has a digit, doesn't end with `#`, or has as many digits as another of
   its scheme's. If a scheme has patterns, one of them must have room for its longest length.
 - A scheme with no patterns has no separators, so none are shown while it's a candidate.

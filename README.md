@@ -90,19 +90,36 @@ Build the recognizer once. With 120 eight-digit ranges that takes a few millisec
 thousand schemes remain.
 
 ## What's proved
-For every recognizer and every text:
+The proofs start from the `Scheme`s as you wrote them. src/written.stet says what their texts and
+fields mean, and src/proofs/promises.stet has the promises. For all schemes and every text:
 - An input that's called impossible has no valid continuation.
-- A scheme that's announced as certain is the winner of every valid continuation.
-- `grouped` has the same digits as the input, in the same order.
-- The status, the winner, the candidates and the next digits are exactly what precedence and the
-  check digits imply (src/rules.stet), unless the text has a stray character. So no valid number is
-  refused, and no digit that's offered leads to a dead end.
-- Every remaining scheme has each of the `separators`.
-- No index is out of range, and no arithmetic overflows.
+- A scheme that's announced as certain is the winner of every valid continuation, and it's announced
+  as soon as no other can win.
+- The status, the winner, the candidates and the next digits are exactly what your prefixes, lengths
+  and `Check` fields imply, unless the text has a stray character. So no valid number is refused,
+  and no digit that's offered leads to a dead end. Each list is in order, with no repeats.
+- `separators` has exactly those that all the remaining schemes' patterns agree on. One that's been
+  given keeps its place and its text however you go on typing, short of a stray character.
+- `grouped` is the input's digits in order, with those separators in their places and nothing else.
+- Exactly spaces, hyphens and the characters of your separators are skipped, and where they're typed
+  makes no difference. Any other character but a digit makes the text impossible, and leaves it as
+  it was.
+- Reading `grouped` gives the same reading again, and digits or separators that are added to it are
+  read as if they'd been added to the original text.
+- `Recognizer.new` fails exactly when a scheme is malformed, two have the same name, or two tie for
+  some number.
+- Both calls always end, no index is out of range, and no arithmetic overflows.
 
-Those proofs start from the schemes as they've been parsed. These parts are only tested: reading the
-text of prefixes and patterns, turning a `Check` into the check digits for each remainder, which
-schemes are refused, which characters are skipped, which separators a scheme has at each length,
-that no agreed separator is left out or moves, that `grouped` has them in their places, and the
-order of the lists. The tests use published check digits, and compare every input of up to four
-digits, over random schemes, with a model that lists all valid numbers.
+The proofs say nothing about time or memory, and the figures above were measured by hand. The stack
+is checked at run time as the tree is built and followed, which goes at most 38 digits deep.
+
+## What's only tested
+- That `Check.luhn()`, `Check.gs1()` and the table's checks are the published formulas, by published
+  numbers.
+- Which scheme and which problem a refusal names, a tie's example, and the messages.
+- That src/written.stet says what this page does. A separate model, which works on text, is compared
+  with the package over random schemes. That covers every input of up to four digits, every way to
+  add three digits to a start of up to 35, and samples at the ends of ranges in numbers of 6 to 45
+  digits, where what's offered is followed to a valid number.
+- That the example above prints what's shown, and that a program which imports the package can prove
+  its claims (test/importer.sh).
