@@ -36,7 +36,6 @@ pub fn Pattern.parse(text: Str) -> Pattern fails PatternProblem {
   // A separator is only shown in front of a digit, so one at the end would be silently lost.
   body = text.strip_suffix("#") else fail :no_final_digit
   gaps = body.split('#').list()
-  prove text.parts('#').size == gaps.size + 1
 
   var separators = List<Separator>()
   for after, gap in gaps {

@@ -70,7 +70,6 @@ pub fn parse_all(schemes: [Scheme]) -> List<ParsedScheme> fails InvalidScheme {
 
   var names = Set<Text>()
   for at, scheme in schemes {
-    invariant every i in 0..at { names.has(schemes[i].name) }
     invariant every name in names {
       any i in 0..at { schemes[i].name == name }
     }
@@ -116,12 +115,7 @@ fn parse_ranges(prefixes: [Text], longest: Int) -> List<PrefixRange> fails Probl
   }
 
   var ranges = List<PrefixRange>()
-  for at, prefix in prefixes {
-    invariant ranges.size == at
-    invariant every i, range in ranges {
-      range.describes(prefixes[i]) and range.digit_count <= longest
-    }
-
+  for prefix in prefixes {
     range = PrefixRange.parse(prefix) catch problem { fail :bad_prefix(prefix, problem) }
     if range.digit_count > longest { fail :prefix_fits_no_length(prefix) }
     ranges.push(range)

@@ -89,6 +89,8 @@ proof fn agreed_as_written(
     }
   } by {
     rules.leads_to_win_as_written(recognizer.schemes, schemes, index, typed, length)
+
+    // The same schemes remain at each length, and they have the same separators there.
     grouping.placed_as_written(each.patterns, schemes[index].groupings, length, separator)
   }
 }

@@ -38,7 +38,6 @@ proof fn width_by_count(range: PrefixRange, text: [u8], length: Int) {
   size = range.digit_count
   prefixes = value_of(written.high_end(text)) - value_of(written.low_end(text)) + 1
   block_by_value(written.low_end(text))
-  prove range.span.width() == prefixes * 10.power(max_prefix_size - size)
   scales_agree(prefixes, size, max_prefix_size, length)
 }
 
