@@ -1,6 +1,6 @@
 #!/bin/sh
-# Makes a program of README.md's example, as a user would. That program proves the package's claims
-# again, without the saved proofs, so a proof that only just passes here could stop its release.
+# Makes a program of README.md's example, as a user would. That program proves the claims that it
+# relies on again, without the saved proofs, so a proof that passes here could stop its release.
 set -eu
 
 package=$PWD
@@ -15,6 +15,7 @@ stet add "$package" local/numbering
 rm -f src/*.tests
 block stet > src/main.stet
 block text > expected
+cp "$package/test/importer_claims.txt" src/claims.stet
 
 stet run src/main.stet > printed
 diff expected printed
