@@ -17,6 +17,10 @@ block stet > src/main.stet
 block text > expected
 cp "$package/test/importer_claims.txt" src/claims.stet
 
+for promise in $(sed -n 's/^pub proof fn \([a-z_]*\).*/\1/p' "$package/src/proofs/promises.stet"); do
+  grep -q "numbering.$promise(" src/claims.stet || { echo "no claim cites $promise"; exit 1; }
+done
+
 stet run src/main.stet > printed
 diff expected printed
 stet prove --thorough

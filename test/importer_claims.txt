@@ -12,3 +12,77 @@ pub proof fn logo_is_right(recognizer: Recognizer, text: Str, longer: Str) {
 
   numbering.certain_stays_the_winner(recognizer, text, longer)
 }
+
+pub proof fn error_stays(recognizer: Recognizer, text: Str, longer: Str) {
+  require longer.starts_with(text)
+  claim if recognizer.read(text).status == :impossible { recognizer.read(longer).winner is none }
+
+  numbering.impossible_has_no_valid_continuation(recognizer, text, longer)
+}
+
+pub proof fn winner_was_given(schemes: [Scheme], text: Str) {
+  claim if Recognizer.new(schemes) returns recognizer {
+    recognizer.read(text).winner is not some(name) or any each in schemes { each.name == name }
+  }
+
+  numbering.reads_as_written(schemes, text)
+}
+
+pub proof fn logo_can_win(recognizer: Recognizer, text: Str, name: Text) {
+  require recognizer.read(text).status != :impossible
+  claim if recognizer.read(text).certain() == name { recognizer.read(text).candidates.has(name) }
+
+  numbering.the_last_scheme_is_certain(recognizer, text, name)
+}
+
+pub proof fn no_logo_returns(recognizer: Recognizer, text: Str, longer: Str, name: Text) {
+  require longer.starts_with(text)
+  claim if recognizer.read(longer).candidates.has(name) {
+    recognizer.read(text).candidates.has(name)
+  }
+
+  numbering.candidates_only_drop_out(recognizer, text, longer)
+}
+
+pub proof fn mask_only_grows(recognizer: Recognizer, text: Str, longer: Str) {
+  require longer.starts_with(text) and recognizer.read(longer).status != :impossible
+  claim every each in recognizer.read(text).separators {
+    recognizer.read(longer).separators.has(each)
+  }
+
+  numbering.separators_never_move(recognizer, text, longer)
+}
+
+pub proof fn digits_are_a_key(recognizer: Recognizer, a: Str, b: Str) {
+  require recognizer.read(a).status != :impossible and recognizer.read(b).status != :impossible
+  require recognizer.read(a).digits == recognizer.read(b).digits
+  claim recognizer.read(a).winner == recognizer.read(b).winner
+
+  numbering.only_the_digits_matter(recognizer, a, b)
+}
+
+pub proof fn field_settles(recognizer: Recognizer, text: Str) {
+  claim recognizer.read(recognizer.read(text).grouped).grouped == recognizer.read(text).grouped
+
+  numbering.grouped_reads_back(recognizer, text)
+}
+
+pub proof fn typing_is_pasting(
+  recognizer: Recognizer,
+  text: Str,
+  keys: Str,
+  pasted: Str,
+  typed: Str,
+) {
+  require pasted == text + keys and typed == recognizer.read(text).grouped + keys
+  require recognizer.read(pasted).status == :complete
+  claim recognizer.read(typed).status == :complete
+
+  numbering.grouping_changes_no_later_reading(recognizer, text, keys, pasted, typed)
+}
+
+pub proof fn complete_has_a_winner(recognizer: Recognizer, text: Str) {
+  claim if recognizer.read(text).status == :complete { recognizer.read(text).winner is not none }
+
+  numbering.status_follows_candidates(recognizer, text)
+}
