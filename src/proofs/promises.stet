@@ -1,23 +1,28 @@
 // The promises of SPEC.md, as a user would meet them: by reading a text, and then a longer one.
+//
+// No text that code can hold is over Size.max_items(). The prover only takes that for granted in
+// this package, so each promise has to say it, or an importer's proofs couldn't cite that promise.
 
 part of numbering
 
 // Every part of every reading is what the schemes, as they were written, call for.
 pub proof fn reads_as_written(schemes: [Scheme], text: Str) {
-  claim if Recognizer.new(schemes) returns recognizer {
-    written.is_right_reading(schemes, text, recognizer.read(text))
+  require schemes.size <= Size.max_items() and text.size <= Size.max_items()
+  claim if Recognizer.new(schemes) returns recognizer and recognizer.read(text) returns reading {
+    written.is_right_reading(schemes, text, reading)
   }
 
-  if Recognizer.new(schemes) returns recognizer {
+  if Recognizer.new(schemes) returns recognizer and recognizer.read(text) returns reading {
     can_read_as_written(recognizer, schemes, text)
     if recognizer.can_read(text) {
-      outlook_as_written(recognizer, schemes, digits_of(text), recognizer.read(text))
-      grouping_as_written(recognizer, schemes, digits_of(text), recognizer.read(text))
+      outlook_as_written(recognizer, schemes, digits_of(text), reading)
+      grouping_as_written(recognizer, schemes, digits_of(text), reading)
     }
   }
 }
 
 pub proof fn impossible_has_no_valid_continuation(recognizer: Recognizer, text: Str, longer: Str) {
+  require longer.size <= Size.max_items()
   require longer.starts_with(text)
   claim if recognizer.read(text).status == :impossible {
     recognizer.read(longer).status == :impossible and recognizer.read(longer).winner is none
@@ -29,6 +34,7 @@ pub proof fn impossible_has_no_valid_continuation(recognizer: Recognizer, text: 
 }
 
 pub proof fn certain_stays_the_winner(recognizer: Recognizer, text: Str, longer: Str) {
+  require longer.size <= Size.max_items()
   require longer.starts_with(text)
   claim if recognizer.read(text).certain() is some(certain)
       and recognizer.read(longer).status is :complete | :extendable {
@@ -41,6 +47,7 @@ pub proof fn certain_stays_the_winner(recognizer: Recognizer, text: Str, longer:
 
 // A scheme is announced as soon as it's the only one that can still win, and no sooner.
 pub proof fn the_last_scheme_is_certain(recognizer: Recognizer, text: Str, name: Text) {
+  require text.size <= Size.max_items()
   require recognizer.can_read(text)
   claim (recognizer.read(text).certain() == name) == every other: Text {
     recognizer.can_win(other, digits_of(text)) == (other == name)
@@ -61,6 +68,7 @@ pub proof fn the_last_scheme_is_certain(recognizer: Recognizer, text: Str, name:
 }
 
 pub proof fn candidates_only_drop_out(recognizer: Recognizer, text: Str, longer: Str) {
+  require longer.size <= Size.max_items()
   require longer.starts_with(text)
   claim every name in recognizer.read(longer).candidates {
     recognizer.read(text).candidates.has(name)
@@ -77,6 +85,7 @@ pub proof fn candidates_only_drop_out(recognizer: Recognizer, text: Str, longer:
 // A separator that's been shown, or announced ahead, keeps its place and its text, even after a
 // wrong digit.
 pub proof fn separators_never_move(recognizer: Recognizer, text: Str, longer: Str) {
+  require longer.size <= Size.max_items()
   require longer.starts_with(text) and recognizer.can_read(longer)
   claim every separator in recognizer.read(text).separators {
     recognizer.read(longer).separators.has(separator)
@@ -94,12 +103,14 @@ pub proof fn separators_never_move(recognizer: Recognizer, text: Str, longer: St
 
 // Where the separators were typed, and which ones, makes no difference.
 pub proof fn only_the_digits_matter(recognizer: Recognizer, a: Str, b: Str) {
+  require a.size <= Size.max_items() and b.size <= Size.max_items()
   require recognizer.can_read(a) and recognizer.can_read(b) and digits_of(a) == digits_of(b)
   claim recognizer.read(a) == recognizer.read(b)
 }
 
 // A field is given its own grouped text after each keystroke.
 pub proof fn grouped_reads_back(recognizer: Recognizer, text: Str) {
+  require text.size <= Size.max_items()
   claim recognizer.read(recognizer.read(text).grouped) == recognizer.read(text)
 
   if recognizer.can_read(text) {
@@ -115,6 +126,7 @@ pub proof fn grouping_changes_no_later_reading(
   as_typed: Str,
   in_field: Str,
 ) {
+  require as_typed.size <= Size.max_items() and in_field.size <= Size.max_items()
   require as_typed == text + keys and in_field == recognizer.read(text).grouped + keys
   require recognizer.can_read(as_typed)
   claim recognizer.read(in_field) == recognizer.read(as_typed)
@@ -124,6 +136,7 @@ pub proof fn grouping_changes_no_later_reading(
 
 // The parts of a reading never contradict each other.
 pub proof fn status_follows_candidates(recognizer: Recognizer, text: Str) {
+  require text.size <= Size.max_items()
   claim (recognizer.read(text).status == :impossible) == recognizer.read(text).candidates.is_empty()
   claim (recognizer.read(text).status is :complete | :extendable)
     == (recognizer.read(text).winner is not none)
