@@ -92,6 +92,13 @@ test "a huge length costs nothing" {
   expect Recognizer.new([endless]).read("1").certain() == "endless"
 }
 
+test "a dead end is seen at once, however long the number would be" {
+  // Only every other remainder has an ending, and doubled digits never lead to one of those.
+  check = Check { weights: [2], modulus: 4, ending: :listed([none, 1, none, 3]) }
+  endless = Scheme { name: "endless", prefixes: ["1"], lengths: [Int.max_value()], check }
+  expect Recognizer.new([endless]).read("1").status == :impossible
+}
+
 test "a number is grouped as its scheme says" {
   expect cards().read("378282246310005").grouped == "3782 822463 10005"
   expect cards().read("41-11 111111111111").grouped == "4111 1111 1111 1111"
