@@ -1,0 +1,37 @@
+// Inputs that are so large that a test runs out of time if the work grows faster than it should.
+
+import numbering { Check, Recognizer, Scheme }
+import random
+import ./random_schemes { random_digits }
+
+fn any_number(length: Int, check: Check? = none) -> Scheme {
+  Scheme { name: "any", prefixes: ["0-9"], lengths: [length], check }
+}
+
+test "once every remainder has had room to turn up, more length changes nothing" (seed: u64) {
+  var rng = random.new(seed)
+
+  // A factor that the weights share with the modulus puts most remainders out of reach.
+  factor = rng.between(1, 3)
+  modulus = factor * rng.between(2, 12)
+  issued = rng.below(modulus)
+  check = Check {
+    weights: List.filled_by(rng.between(1, 3), _ => u16(factor * rng.below(4))),
+    direction: if rng.chance(0.5) { :from_left } else { :from_right },
+    sums_product_digits: rng.chance(0.3),
+    modulus: u16(modulus),
+    ending: :listed(List.filled_by(modulus, at => if at == issued { some(u16(0)) } else { none })),
+  }
+
+  // Each round of the weights reaches a new remainder, until none is left to reach.
+  typed = random_digits(edit rng, 3)
+  roomy = any_number(typed.size + 2 + check.weights.size * modulus, check)
+  endless = any_number(typed.size + 2 + check.weights.size * 10.pow(18), check)
+  expect Recognizer.new([endless]).read(typed) == Recognizer.new([roomy]).read(typed)
+}
+
+test "an ending that's thousands of digits away is found, with the largest modulus" {
+  // After a 1, the digits have to add up to 65,525 more, which takes 7,281 of them.
+  check = Check { weights: [1], modulus: 65535 }
+  expect Recognizer.new([any_number(7283, check)]).read("1").next_digits == [5, 6, 7, 8, 9]
+}
