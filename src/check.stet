@@ -6,7 +6,6 @@ must only panic explicitly
 part proofs/check, proofs/check_fields
 
 import ./digits { Digit, all_digits, sum_of_digits, value_of }
-import ./lists { distinct }
 import ./written
 
 // The digits before the check digits are the payload. Each is multiplied by a weight, and the
@@ -142,27 +141,85 @@ fn Checksum.can_reach_ending(self, remainder: Size, start: Size, payload_size: I
   proof zeros_keep_ending(self, remainder, start, payload_size)
   if @endings[remainder] is not none { return true }
 
-  var reached: List<Size> = [remainder]
+  // The weights repeat, so a remainder leads to nothing new once it's been tried with each of them.
+  // That limits the search by the modulus and the weights, however long the payload is.
+  var reached_at = Map<Size, Int>(), fresh: List<Size> = [remainder]
+  reached_at[remainder] = start
   for at in start..payload_size {
-    invariant @reaches_ending(remainder, start, payload_size)
-      == any each in reached { @reaches_ending(each, at, payload_size) }
+    invariant is_reached(reached_at, remainder, start)
+    invariant every each in fresh { each < @endings.size }
+    invariant every each in fresh {
+      if @reaches_ending(each, at, payload_size) { @reaches_ending(remainder, start, payload_size) }
+    }
 
-    reached = @after_any_digit(reached, at, payload_size)
-    if reached.first_where(each => @endings[each] is not none) is some(found) {
+    invariant every each, first in reached_at { at - first >= @weights.size or fresh.has(each) }
+    invariant every _, first in reached_at { first <= at }
+    invariant @is_searched(reached_at, at, payload_size)
+
+    if fresh.is_empty() { break }
+
+    next = @after_any_digit(fresh, at, payload_size)
+    if next.first_where(each => @endings[each] is not none) is some(found) {
       proof zeros_keep_ending(self, found, at + 1, payload_size)
       return true
     }
+
+    spec tried = fresh
+    spec before = reached_at
+    fresh.retain(each => reached_at.get(each) is some(first) and first > at + 1 - @weights.size)
+    fresh.append(mark_new(edit reached_at, next, at + 1))
+
+    prove every each in next { is_reached(reached_at, each, at + 1) }
+    prove every each in tried {
+      every digit: Digit {
+        is_reached(reached_at, @remainder_after(each, digit, at, payload_size), at + 1)
+      }
+    }
+
+    proof one_more_place_searched(self, before, reached_at, tried, at, payload_size)
   }
 
+  proof search_is_complete(self, reached_at, remainder, start, payload_size)
   false
+}
+
+// Records that the remainders have been reached, and returns those that hadn't been before.
+fn mark_new(edit reached_at: Map<Size, Int>, remainders: [Size], at: Int) -> List<Size> {
+  claim every each: Size {
+    result.has(each) == (remainders.has(each) and not (old reached_at).has(each))
+      and reached_at.get(each)
+        == if result.has(each) { some(at) } else { (old reached_at).get(each) }
+  }
+
+  var added = List<Size>()
+  for done, remainder in remainders {
+    invariant every each: Size {
+      added.has(each) == (remainders[..done].has(each) and not (old reached_at).has(each))
+        and reached_at.get(each)
+          == if added.has(each) { some(at) } else { (old reached_at).get(each) }
+    }
+
+    if reached_at.has(remainder) { continue }
+    reached_at[remainder] = at
+    added.push(remainder)
+  }
+
+  added
 }
 
 // The remainders that the payload's next digit can turn these into.
 fn Checksum.after_any_digit(self, remainders: [Size], at: Int, payload_size: Int) -> List<Size> {
   require 0 <= at < payload_size
   claim every each in result { each < @endings.size }
-  claim (any each in result { @reaches_ending(each, at + 1, payload_size) })
-    == any each in remainders { @reaches_ending(each, at, payload_size) }
+  claim every each in remainders {
+    every digit: Digit { result.has(@remainder_after(each, digit, at, payload_size)) }
+  }
+
+  claim every after in result {
+    any each in remainders {
+      any digit: Digit { after == @remainder_after(each, digit, at, payload_size) }
+    }
+  }
 
   next =
     remainders.flat_map(each => all_digits.map(digit => @add_digit(each, digit, at, payload_size)))
@@ -172,13 +229,7 @@ fn Checksum.after_any_digit(self, remainders: [Size], at: Int, payload_size: Int
     prove all_digits[digit] == digit
   }
 
-  prove every after in next {
-    any each in remainders {
-      any digit: Digit { after == @remainder_after(each, digit, at, payload_size) }
-    }
-  }
-
-  distinct(next)
+  next
 }
 
 // The remainder of the weighted sum of a payload's first digits.

@@ -1,4 +1,5 @@
-// Why the remainder so far is all that matters about the typed part of a payload.
+// Why the remainder so far is all that matters about the typed part of a payload, and why one round
+// of the weights is enough to search from each remainder.
 
 part of check
 
@@ -23,6 +24,117 @@ proof fn zeros_keep_ending(checksum: Checksum, remainder: Int, at: Int, payload_
   }
 
   if at < payload_size { zeros_keep_ending(checksum, remainder, at + 1, payload_size) }
+}
+
+spec fn is_reached(reached_at: Map<Size, Int>, remainder: Size, at: Int) -> Bool {
+  reached_at.get(remainder) is some(first) and first <= at
+}
+
+// Whether no remainder that's been reached has an ending, and each has been tried with every digit
+// for one round of the weights, or as much of one as comes before `end`.
+spec fn Checksum.is_searched(
+  self,
+  reached_at: Map<Size, Int>,
+  end: Int,
+  payload_size: Int,
+) -> Bool {
+  every each, first in reached_at {
+    each < @endings.size
+      and @endings[each] is none
+      and every at in first..min(end, first + @weights.size) {
+        every digit: Digit {
+          is_reached(reached_at, @remainder_after(each, digit, at, payload_size), at + 1)
+        }
+      }
+  }
+}
+
+proof fn one_more_place_searched(
+  checksum: Checksum,
+  before: Map<Size, Int>,
+  after: Map<Size, Int>,
+  tried: [Size],
+  at: Int,
+  payload_size: Int,
+) {
+  require checksum.is_searched(before, at, payload_size)
+  require every each, first in before { at - first >= checksum.weights.size or tried.has(each) }
+  require every each, first in before { after.get(each) == first }
+  require every each, first in after {
+    before.has(each)
+      or (first == at + 1 and each < checksum.endings.size and checksum.endings[each] is none)
+  }
+
+  require every each in tried {
+    every digit: Digit {
+      is_reached(after, checksum.remainder_after(each, digit, at, payload_size), at + 1)
+    }
+  }
+
+  claim checksum.is_searched(after, at + 1, payload_size)
+}
+
+proof fn search_is_complete(
+  checksum: Checksum,
+  reached_at: Map<Size, Int>,
+  remainder: Size,
+  at: Int,
+  payload_size: Int,
+) {
+  require checksum.is_searched(reached_at, payload_size, payload_size)
+  require is_reached(reached_at, remainder, at)
+  decreases payload_size - at
+  claim not checksum.reaches_ending(remainder, at, payload_size)
+
+  if at < payload_size {
+    prove every digit: Digit {
+      not checksum.reaches_ending(
+        checksum.remainder_after(remainder, digit, at, payload_size),
+        at + 1,
+        payload_size,
+      )
+    } by {
+      next = checksum.remainder_after(remainder, digit, at, payload_size)
+      later_rounds_add_nothing(checksum, reached_at, remainder, digit, at, payload_size)
+      search_is_complete(checksum, reached_at, next, at + 1, payload_size)
+    }
+  }
+}
+
+proof fn later_rounds_add_nothing(
+  checksum: Checksum,
+  reached_at: Map<Size, Int>,
+  remainder: Size,
+  digit: Digit,
+  at: Int,
+  payload_size: Int,
+) {
+  require checksum.is_searched(reached_at, payload_size, payload_size)
+  require is_reached(reached_at, remainder, at) and at < payload_size
+  decreases at - (reached_at.get(remainder) else at)
+  claim is_reached(reached_at, checksum.remainder_after(remainder, digit, at, payload_size), at + 1)
+
+  earlier = at - checksum.weights.size
+  if is_reached(reached_at, remainder, earlier) {
+    weights_repeat(checksum, remainder, digit, at, payload_size)
+    later_rounds_add_nothing(checksum, reached_at, remainder, digit, earlier, payload_size)
+  }
+}
+
+proof fn weights_repeat(
+  checksum: Checksum,
+  remainder: Int,
+  digit: Digit,
+  at: Int,
+  payload_size: Int,
+) {
+  claim checksum.remainder_after(remainder, digit, at, payload_size)
+    == checksum.remainder_after(remainder, digit, at - checksum.weights.size, payload_size)
+
+  round = checksum.weights.size
+  prove (at - round).floor_mod(round) == at.floor_mod(round)
+  prove (payload_size - 1 - (at - round)).floor_mod(round)
+    == (payload_size - 1 - at).floor_mod(round)
 }
 
 proof fn leads_to_pass_by_remainder(checksum: Checksum, typed: [Digit], length: Int) {
