@@ -138,6 +138,11 @@ test "a wrong digit leaves the grouping as it was" {
   expect cards().read("37828224631000599").grouped == "3782 822463 1000599"
 }
 
+test "one digit too many doesn't stall a very long number" {
+  long = Scheme { name: "long", prefixes: ["1"], lengths: [200_000] }
+  expect Recognizer.new([long]).read("1".repeat(200_001)).status == :impossible
+}
+
 test "text with a stray character is left as it was typed" {
   expect cards().read("37828x2").grouped == "37828x2"
 }
