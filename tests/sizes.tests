@@ -1,6 +1,6 @@
 // Inputs that are so large that a test runs out of time if the work grows faster than it should.
 
-import numbering { Check, Recognizer, Scheme }
+import numbering { Check, Recognizer, Scheme, Status }
 import random
 import ./random_schemes { random_digits }
 
@@ -34,4 +34,20 @@ test "an ending that's thousands of digits away is found, with the largest modul
   // After a 1, the digits have to add up to 65,525 more, which takes 7,281 of them.
   check = Check { weights: [1], modulus: 65535 }
   expect Recognizer.new([any_number(7283, check)]).read("1").next_digits == [5, 6, 7, 8, 9]
+}
+
+test "a very long number is read and grouped, whether it's unfinished, whole, wrong or too long" {
+  size = 100_000
+  groupings: List<Text> = ["-#".repeat(size + 1)]
+  recognizer = Recognizer.new([Scheme { ..any_number(size + 1, Check.luhn()), groupings }])
+  (ending, status) = each(
+    ("", Status.incomplete),
+    ("-0", Status.complete),
+    ("-1", Status.impossible),
+    ("-00", Status.impossible),
+  )
+
+  reading = recognizer.read("0".repeat(size) + ending)
+  expect reading.status == status and reading.separators.size == size + 1
+  expect reading.grouped == "-0".repeat(size) + ending
 }
