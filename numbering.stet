@@ -238,9 +238,7 @@ fn Recognizer.candidates_for(self, typed: [Digit]) -> List<Text> {
 fn Recognizer.possible_start(self, typed: [Digit]) -> [Digit] {
   claim result == @last_possible(typed)
 
-  var size: Size = 0
-  while size < typed.size and @is_possible(typed[..size + 1]) { size += 1 }
-
+  size = typed.size.partition_point(at => @is_possible(typed[..at + 1]))
   proof first_wrong_digit(self, typed, size)
   typed[..size]
 }

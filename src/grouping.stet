@@ -72,15 +72,30 @@ pub fn separators_for(patterns: [Pattern], length: Int) -> List<Separator> {
 
 // The separators that all of the layouts have, with the same text in the same place.
 pub fn common_to(layouts: [List<Separator>]) -> List<Separator> {
-  claim every separator: Separator {
-    result.has(separator)
-      == (layouts.size > 0 and every layout in layouts { layout.has(separator) })
+  claim if every layout in layouts { are_left_to_right(layout) } {
+    are_left_to_right(result) and every separator: Separator {
+      result.has(separator)
+        == (layouts.size > 0 and every layout in layouts { layout.has(separator) })
+    }
   }
 
-  claim if every layout in layouts { are_left_to_right(layout) } { are_left_to_right(result) }
-
   first = layouts.first() else return []
-  first.filter(separator => layouts.all(layout => layout.has(separator)))
+  first.filter(
+    separator => layouts.all(layout => separator_at(layout, separator.after) == separator)
+  )
+}
+
+// The separator that comes after this many digits, in a list that runs from left to right.
+fn separator_at(separators: [Separator], after: Int) -> read Separator? {
+  claim if result is some(found) { found.after == after and separators.has(found) }
+  claim if are_left_to_right(separators) {
+    every each in separators {
+      if each.after == after { result == each }
+    }
+  }
+
+  found = try separators.get(separators.partition_point(each => each.after < after))
+  if found.after == after { found } else { none }
 }
 
 // A separator appears with the digit that follows it, so a backspace always removes a digit.
@@ -96,10 +111,7 @@ pub fn group(digits: [Digit], separators: [Separator]) -> Text {
     invariant digits_of(text) == digits[..at]
 
     proof one_in_each_place(separators, at)
-    if separators.first_where(each => each.after == at) is some(separator) {
-      text.add(separator.text)
-    }
-
+    if separator_at(separators, at) is some(separator) { text.add(separator.text) }
     text.push(char_of(digit))
   }
 
