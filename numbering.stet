@@ -6,7 +6,7 @@
 
 pub module
 
-must only panic explicitly
+must not panic
 
 part src/proofs/promises, src/proofs/as_written, src/proofs/separators
 

@@ -7,7 +7,10 @@ part proofs/tree
 
 import ./digits { Digit, text_of }
 import ./lists { distinct }
-import ./prefix { Position, PrefixRange, Span, block_of, position_of, whole_line }
+import ./prefix {
+  Position, PrefixRange, Span, block_of, longest_prefix_is_one_position, max_prefix_size,
+  position_of, whole_line,
+}
 import ./rules { has_tie, is_tied, leads_to_win, owns }
 import ./scheme { InvalidScheme, ParsedScheme, Tie }
 import ./written { Number }
@@ -67,10 +70,10 @@ fn build(
   block: Span,
   nearby: [Allocation],
 ) -> Node fails InvalidScheme {
-  require prefix.size <= length
+  require prefix.size <= min(length, max_prefix_size)
   proved require block == block_of(prefix)
   proved require are_all_allocations(nearby, schemes, length, block)
-  decreases length - prefix.size
+  decreases max_prefix_size - prefix.size
   claim if succeeds { result.describes(schemes, length, prefix) }
   claim if fails { has_tie(schemes, length) }
 
@@ -94,6 +97,7 @@ fn build(
     }
   }
 
+  proof longest_prefix_is_one_position(prefix)
   var children = List<Node>(), winners = List<Size>()
   children.reserve(10)
   for digit in 0..10 {
@@ -109,8 +113,6 @@ fn build(
     }
 
     longer = prefix + [digit]
-
-    // allow(deep-input): a block is one position after 38 digits, and so is a leaf.
     child = build(schemes, length, longer, block.tenth(digit), rivals)
     winners.append(child.winners(schemes, length, longer, longer.size))
     children.push(child)
@@ -144,8 +146,9 @@ fn Node.winners(
   typed: [Digit],
   depth: Size,
 ) -> List<Size> {
+  require depth <= max_prefix_size
   proved require depth <= typed.size and @describes(schemes, length, typed[..depth])
-  decreases typed.size - depth
+  decreases max_prefix_size - depth
   claim every index: Size {
     result.has(index) == leads_to_win(schemes, index, typed, length)
   }

@@ -69,6 +69,13 @@ proof fn block_by_value(prefix: [Digit]) {
   if prefix.size > 0 { block_by_value(prefix[..prefix.size - 1]) }
 }
 
+// So no tree has to branch after the longest prefix.
+pub proof fn longest_prefix_is_one_position(prefix: [Digit]) {
+  claim if prefix.size == max_prefix_size { block_of(prefix).width() == 1 }
+
+  if prefix.size == max_prefix_size { block_by_value(prefix) }
+}
+
 proof fn block_shrinks(number: [Digit], size: Size) {
   require size <= number.size
   decreases number.size

@@ -8,7 +8,7 @@ spec fn Node.describes(self, schemes: [ParsedScheme], length: Int, prefix: [Digi
   match self {
     :leaf(owner) =>
       is_sole_owner(owner, schemes, length, reach_of(prefix, length)) and prefix.size <= length
-    :branch(branch) => prefix.size < length
+    :branch(branch) => prefix.size < min(length, max_prefix_size)
       and branch.children.size == 10
       and (every digit: Digit {
         branch.children[digit].describes(schemes, length, prefix + [digit])
