@@ -17,19 +17,23 @@ test "the checks in README.md accept published numbers, and no others with their
   expect recognizer.read("1400005").next_digits == [5]
 }
 
+fn complaint(schemes: [Scheme]) -> Text? {
+  _ = Recognizer.new(schemes) catch e { return "{e}" }
+  none
+}
+
 test "a tie is refused with both names and an example" {
   ground = Scheme { name: "Ground", prefixes: ["96"], lengths: [15] }
   freight = Scheme { name: "Freight", prefixes: ["960-969"], lengths: [12, 15] }
-  message = {
-    _ = Recognizer.new([ground, freight])
-    ""
-  } catch e {
-    "{e}"
-  }
-
-  expect message
+  expect complaint([ground, freight])
     == `scheme "Freight" is invalid: "Ground" has an equally narrow range for `
       + "15-digit numbers like 96..."
+}
+
+test "a tie between schemes that can start with anything is for all numbers" {
+  orders = Scheme { name: "Orders", prefixes: ["0-9"], lengths: [10] }
+  expect complaint([orders, Scheme { ..orders, name: "Parts" }])
+    == `scheme "Parts" is invalid: "Orders" has an equally narrow range for all 10-digit numbers`
 }
 
 test "thousands of ranges are told apart" {
