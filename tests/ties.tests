@@ -10,6 +10,11 @@ test "equally wide ranges tie where they overlap" {
   ])
 }
 
+test "a range ties with itself, however much of a prefix its numbers share" {
+  range = each("0-9", "000-999", "0-8", "1", "10-19", "12", "123")
+  expect_tie(["a", "b"].map(name => Scheme { name, prefixes: [range], lengths: [3] }))
+}
+
 fn range_from(low: Int, width: Int) -> Text { "{low.zero_pad(2)}-{(low + width - 1).zero_pad(2)}" }
 
 // The schemes are refused, and the two that are named tie for all of the example's numbers.
@@ -21,6 +26,9 @@ pub fn expect_tie(schemes: [Scheme]) {
       expect judge(schemes, number) == :tied and judge(pair, number) == :tied
     }
 
+    // The message shows the example's digits, unless every number is tied.
+    (_, example) = "{refusal}".cut_text(" like ")
+    expect example == if tie.prefix == "" { none } else { some("{tie.prefix}...") }
     return
   }
 
