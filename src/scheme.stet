@@ -48,6 +48,8 @@ InvalidScheme is Shown {
       :bad_grouping(pattern, problem) => "its grouping \"{pattern}\" {problem}"
       :length_fits_no_grouping(length) => "none of its groupings has room for {length} digits"
       :bad_check(problem) => "{problem}"
+      :tie(Tie { other, prefix: "", length }) =>
+        "\"{other}\" has an equally narrow range for all {length}-digit numbers"
       :tie(Tie { other, prefix, length }) =>
         "\"{other}\" has an equally narrow range for {length}-digit numbers like {prefix}..."
     }
