@@ -1,4 +1,4 @@
-import ./digits { digits_in }
+import ./digits { digits_in, text_of }
 
 fn passes(check: Check, number: Str) -> Bool {
   digits = digits_in(number)
@@ -36,6 +36,22 @@ test "published numbers have the check digits that their formulas give" {
 
   expect has_only_ending(s10, "47312482", "9")
   expect has_only_ending(s10, "00000000", "5")
+}
+
+// Both standards add up the whole number, counting from its check digit.
+test "luhn() and gs1() accept what their standards do" (payload: List<Digit>) {
+  doubled = [0, 2, 4, 6, 8, 1, 3, 5, 7, 9]
+  for last in all_digits {
+    number = payload + [last]
+    var luhn = 0, gs1 = 0
+    for at, digit in number.reversed() {
+      luhn += if at % 2 == 1 { doubled[digit] } else { digit }
+      gs1 += if at % 2 == 1 { 3 * digit } else { digit }
+    }
+
+    expect passes(Check.luhn(), text_of(number)) == (luhn % 10 == 0)
+    expect passes(Check.gs1(), text_of(number)) == (gs1 % 10 == 0)
+  }
 }
 
 test "there can be two check digits" {

@@ -52,3 +52,30 @@ test "thousands of ranges are told apart" {
     expect recognizer.read((37 * n + 1).zero_pad(5)).certain() == "other"
   }
 }
+
+test "a refusal names the scheme at fault and its problem, wherever it is among good ones" {
+  bad = Scheme { name: "bad", prefixes: ["9"], lengths: [4] }
+  check = Check { weights: [1] }
+  (scheme, reason) = each(
+    (
+      Scheme { ..bad, prefixes: ["9", "8x"] },
+      `prefix "8x" isn't digits, such as 4, or a range, such as 51-55`,
+    ),
+    (
+      Scheme { ..bad, prefixes: ["9", "8-89"] },
+      `prefix "8-89" has more digits at one end than at the other`,
+    ),
+    (Scheme { ..bad, lengths: [4, -1] }, "length -1 is too short to hold a number"),
+    (Scheme { ..bad, groupings: ["####", "(##)"] }, `grouping "(##)" doesn't end with #`),
+    (Scheme { ..bad, check: Check { ..check, modulus: 1 } }, "check's modulus is less than 2"),
+    (Scheme { ..bad, check: Check { ..check, digit_count: 0 } }, "check's digit_count is 0"),
+    (
+      Scheme { ..bad, check: Check { ..check, ending: :listed([]) } },
+      "check doesn't list one ending for each remainder",
+    ),
+  )
+
+  var schemes = ["1", "2"].map(digit => Scheme { name: digit, prefixes: [digit], lengths: [4] })
+  schemes.insert(each(0..=2), scheme)
+  expect complaint(schemes) == `scheme "bad" is invalid: its ` + reason
+}
