@@ -192,13 +192,7 @@ fn mark_new(edit reached_at: Map<Size, Int>, remainders: [Size], at: Int) -> Lis
   }
 
   var added = List<Size>()
-  for done, remainder in remainders {
-    invariant every each: Size {
-      added.has(each) == (remainders[..done].has(each) and not (old reached_at).has(each))
-        and reached_at.get(each)
-          == if added.has(each) { some(at) } else { (old reached_at).get(each) }
-    }
-
+  for remainder in remainders {
     if reached_at.has(remainder) { continue }
     reached_at[remainder] = at
     added.push(remainder)

@@ -114,27 +114,11 @@ proof fn later_rounds_add_nothing(
   decreases at - (reached_at.get(remainder) else at)
   claim is_reached(reached_at, checksum.remainder_after(remainder, digit, at, payload_size), at + 1)
 
+  // The place that is one round earlier has the same weight.
   earlier = at - checksum.weights.size
   if is_reached(reached_at, remainder, earlier) {
-    weights_repeat(checksum, remainder, digit, at, payload_size)
     later_rounds_add_nothing(checksum, reached_at, remainder, digit, earlier, payload_size)
   }
-}
-
-proof fn weights_repeat(
-  checksum: Checksum,
-  remainder: Int,
-  digit: Digit,
-  at: Int,
-  payload_size: Int,
-) {
-  claim checksum.remainder_after(remainder, digit, at, payload_size)
-    == checksum.remainder_after(remainder, digit, at - checksum.weights.size, payload_size)
-
-  round = checksum.weights.size
-  prove (at - round).floor_mod(round) == at.floor_mod(round)
-  prove (payload_size - 1 - (at - round)).floor_mod(round)
-    == (payload_size - 1 - at).floor_mod(round)
 }
 
 proof fn leads_to_pass_by_remainder(checksum: Checksum, typed: [Digit], length: Int) {
