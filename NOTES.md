@@ -9,7 +9,14 @@
 - **May a number that fails its scheme's check digit fall back to a wider scheme?** No. It would
   turn a typing error into a valid number of another issuer.
 - **Who wins between two equally narrow ranges?** Nobody: such schemes are refused, since a guess
-  would silently reject or mislabel one scheme's numbers.
+  would silently reject or mislabel one scheme's numbers. So two schemes that differ only in their
+  checks can't be used together.
+- **Should a letter in one scheme's pattern be skipped in every number?** It is, like any separator.
+  If one scheme has `PO-####`, an O that's typed for a zero vanishes from any scheme's number, with
+  no error. The alternative is to skip letters only where a remaining scheme's pattern has them.
+- **Should a pasted no-break space or tab be skipped, and a full-width digit be read?** They aren't.
+  They make the text impossible, though it may look right. The alternative is to accept all of
+  Unicode's spaces and digits.
 
 ## Rules that must always hold
 1. When I'm told that my input is impossible, no digits that I could add would make it valid.

@@ -87,7 +87,13 @@ malformed range, or two schemes whose equally narrow ranges would tie for some n
 ## Speed
 Build the recognizer once. With 120 eight-digit ranges that takes a few milliseconds, and with
 100,000 of them about a second and 400 MB. A keystroke then takes under 10 µs, or 0.3 ms while a
-thousand schemes remain.
+thousand schemes remain. That's for schemes of one length, with the usual checks. These cost more:
+- **Each length** has a tree of its own, so ranges with eight lengths cost about eight times as much.
+- **Ranges that all overlap each other** take quadratic time to build: 0.1 s for a thousand that are
+  nested, and 8 s for ten thousand.
+- **A check where few remainders have check digits** is searched on each keystroke, in time that
+  grows with its modulus times its number of weights. At a modulus near 65,535 and five weights,
+  that can take 0.2 s.
 
 ## What's proved
 The proofs start from the `Scheme`s as you wrote them. src/written.stet says what their texts and
@@ -108,18 +114,23 @@ fields mean, and src/proofs/promises.stet has the promises. For all schemes and 
   read as if they'd been added to the original text.
 - `Recognizer.new` fails exactly when a scheme is malformed, two have the same name, or two tie for
   some number.
-- Both calls always end, no index is out of range, and no arithmetic overflows.
+- Both calls always end, and neither can panic: no index is out of range, no arithmetic overflows,
+  and no recursion goes more than 38 digits deep.
 
-The proofs say nothing about time or memory, and the figures above were measured by hand. The stack
-is checked at run time as the tree is built and followed, which goes at most 38 digits deep.
+The proofs say nothing about time or memory, and the figures above were measured by hand.
+
+Your own proofs can cite the promises, as test/importer_claims.txt does. But stet rejects these calls
+under your own `must not panic`, since it doesn't use the package's claims there. Write
+`must only panic explicitly` instead.
 
 ## What's only tested
 - That `Check.luhn()`, `Check.gs1()` and the table's checks are the published formulas, by published
-  numbers.
+  numbers, and for the first two by random ones as well.
 - Which scheme and which problem a refusal names, a tie's example, and the messages.
 - That src/written.stet says what this page does. A separate model, which works on text, is compared
   with the package over random schemes. That covers every input of up to four digits, every way to
   add three digits to a start of up to 35, and samples at the ends of ranges in numbers of 6 to 45
   digits, where what's offered is followed to a valid number.
+- That a huge length, the largest modulus or a 100,000-digit number doesn't stall a keystroke.
 - That the example above prints what's shown, and that a program which imports the package can prove
-  its claims (test/importer.sh).
+  a claim of its own from each promise (test/importer.sh).
