@@ -88,7 +88,8 @@ malformed range, or two schemes whose equally narrow ranges would tie for some n
 Build the recognizer once. With 120 eight-digit ranges that takes a few milliseconds, and with
 100,000 of them about a second and 400 MB. A keystroke then takes under 10 µs, or 0.3 ms while a
 thousand schemes remain. That's for schemes of one length, with the usual checks. These cost more:
-- **Each length** has a tree of its own, so ranges with eight lengths cost about eight times as much.
+- **Each length** has a tree of its own, so eight lengths take about eight times the time and
+  memory.
 - **Ranges that all overlap each other** take quadratic time to build: 0.1 s for a thousand that are
   nested, and 8 s for ten thousand.
 - **A check where few remainders have check digits** is searched on each keystroke, in time that
@@ -119,8 +120,8 @@ fields mean, and src/proofs/promises.stet has the promises. For all schemes and 
 
 The proofs say nothing about time or memory, and the figures above were measured by hand.
 
-Your own proofs can cite the promises, as test/importer_claims.txt does. But stet rejects these calls
-under your own `must not panic`, since it doesn't use the package's claims there. Write
+Your own proofs can cite the promises, as slow/importer_claims.txt does. But stet rejects both
+calls under your own `must not panic`, since it doesn't use the package's claims for that. Write
 `must only panic explicitly` instead.
 
 ## What's only tested
@@ -132,5 +133,5 @@ under your own `must not panic`, since it doesn't use the package's claims there
   add three digits to a start of up to 35, and samples at the ends of ranges in numbers of 6 to 45
   digits, where what's offered is followed to a valid number.
 - That a huge length, the largest modulus or a 100,000-digit number doesn't stall a keystroke.
-- That the example above prints what's shown, and that a program which imports the package can prove
-  a claim of its own from each promise (test/importer.sh).
+- That the example above prints what's shown and passes `stet prove` (test/importer.sh), and that an
+  importer can prove a claim of its own from each promise (slow/promises.sh, which is run by hand).

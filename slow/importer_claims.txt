@@ -1,4 +1,4 @@
-// Claims that a user might prove from the package's promises. importer.sh puts them in its program.
+// Claims that a user might prove from the package's promises. promises.sh puts them in a program.
 // This isn't a .stet file, since it would then be checked as a part of the package.
 
 import local/numbering { Recognizer, Scheme }
