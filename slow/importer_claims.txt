@@ -53,6 +53,13 @@ pub proof fn mask_only_grows(recognizer: Recognizer, text: Str, longer: Str) {
   numbering.separators_never_move(recognizer, text, longer)
 }
 
+pub proof fn an_o_is_no_zero(recognizer: Recognizer, text: Str) {
+  require any char in text.chars { char == 'O' }
+  claim recognizer.read(text).status == :impossible
+
+  numbering.a_letter_is_never_dropped(recognizer, text)
+}
+
 pub proof fn digits_are_a_key(recognizer: Recognizer, a: Str, b: Str) {
   require recognizer.read(a).status != :impossible and recognizer.read(b).status != :impossible
   require recognizer.read(a).digits == recognizer.read(b).digits

@@ -59,3 +59,13 @@ test "a pattern's other characters are skipped in every number, and an O for a z
   mistyped = "6759 6165 9189 341O"
   expect recognizer.read(mistyped) == left_as_typed(mistyped, "675961659189341")
 }
+
+test "any letter is refused anywhere in a pattern, and is stray anywhere in a text" {
+  letter = Char(each('A', 'a') + u8(each(0..26)))
+  at = each(0..=4)
+  pattern = "####"[..at] + "{letter}" + "####"[at..]
+  expect complaint([order(pattern)]) is some(message) and message.contains("has a letter")
+
+  text = "1234"[..at] + "{letter}" + "1234"[at..]
+  expect Recognizer.new([order("@#[#`#\{#")]).read(text) == left_as_typed(text, "1234")
+}

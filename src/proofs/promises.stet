@@ -101,6 +101,13 @@ pub proof fn separators_never_move(recognizer: Recognizer, text: Str, longer: St
   }
 }
 
+// A letter may be a slip for a digit, so it's never dropped, whatever the schemes are.
+pub proof fn a_letter_is_never_dropped(recognizer: Recognizer, text: Str) {
+  require text.size <= Size.max_items()
+  require any char in text.chars { char is 'A'..='Z' | 'a'..='z' }
+  claim recognizer.read(text).status == :impossible and recognizer.read(text).grouped == text
+}
+
 // Where the separators were typed, and which ones, makes no difference.
 pub proof fn only_the_digits_matter(recognizer: Recognizer, a: Str, b: Str) {
   require a.size <= Size.max_items() and b.size <= Size.max_items()
