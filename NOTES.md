@@ -11,9 +11,6 @@
 - **Who wins between two equally narrow ranges?** Nobody: such schemes are refused, since a guess
   would silently reject or mislabel one scheme's numbers. So two schemes that differ only in their
   checks can't be used together.
-- **Should a letter in one scheme's pattern be skipped in every number?** It is, like any separator.
-  If one scheme has `PO-####`, an O that's typed for a zero vanishes from any scheme's number, with
-  no error. The alternative is to skip letters only where a remaining scheme's pattern has them.
 - **Should a pasted no-break space or tab be skipped, and a full-width digit be read?** They aren't.
   They make the text impossible, though it may look right. The alternative is to accept all of
   Unicode's spaces and digits.
@@ -28,6 +25,7 @@
    are exactly those that some valid number has.
 6. A separator is shown only if every remaining scheme agrees on it, so it doesn't move as I type.
 7. A field that's given its own grouped text reads just as it did before.
+8. A letter that I type, A to Z in either case, is never silently dropped, whatever the schemes are.
 
 ## Other rules
 - A range doesn't apply to numbers that are shorter than its prefixes.
@@ -40,5 +38,6 @@
   has `..`. A text with a stray character has no `separators`.
 - A pattern is refused if it has a digit, doesn't end with `#`, or has as many digits as another of
   its scheme's. If a scheme has patterns, one of them must have room for its longest length.
+- A pattern with a letter is refused for that letter, whatever else is wrong with the pattern.
 - A scheme with no patterns has no separators, so none are shown while it's a candidate.
 - A prefix has at most 38 digits, because ranges are compared as 128-bit integers.

@@ -68,6 +68,8 @@ the grouping stays as it was before that digit.
   number is valid if it also has that scheme's check digits, and never falls back to a wider one.
 - **Groupings** have a `#` for each digit, and anything else in them is a separator. A length takes
   the shortest pattern that has room for it. A separator appears with the digit that follows it.
+  A pattern with a digit or a letter (A to Z, in either case) is refused. So for now, a fixed label
+  such as PO belongs outside the field.
 - **Check digits** come last. `Check.luhn()` and `Check.gs1()` are ready to use, and src/check.stet
   describes the fields for your own:
 
@@ -111,6 +113,7 @@ fields mean, and src/proofs/promises.stet has the promises. For all schemes and 
 - Exactly spaces, hyphens and the characters of your separators are skipped, and where they're typed
   makes no difference. Any other character but a digit makes the text impossible, and leaves it as
   it was.
+- A typed letter, A to Z in either case, is always such a stray character, whatever the schemes are.
 - Reading `grouped` gives the same reading again, and digits or separators that are added to it are
   read as if they'd been added to the original text.
 - `Recognizer.new` fails exactly when a scheme is malformed, two have the same name, or two tie for

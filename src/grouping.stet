@@ -7,8 +7,9 @@ part proofs/grouping
 import ./digits { Digit, char_of, digits_of }
 import ./written
 
-// A separator has no digit in it, so it can't be mistaken for part of the number.
-pub type SeparatorText = Text where not it.bytes.any(byte => byte is '0'..='9')
+// A separator has no digit in it, so it can't be mistaken for part of the number. Nor has it a
+// letter, since it's skipped in every number, and an O that's typed for a zero would vanish.
+pub type SeparatorText = Text where not it.bytes.any(byte => byte.is_digit() or byte.is_letter())
 
 // `after` is the number of digits that come before it.
 pub data Separator { after: Size, text: SeparatorText }
@@ -16,7 +17,7 @@ pub data Separator { after: Size, text: SeparatorText }
 pub type Pattern { pub readonly digit_count: Size, pub readonly separators: List<Separator> }
   claim are_left_to_right(@separators)
 
-pub type PatternProblem = has_digit | no_final_digit | same_size
+pub type PatternProblem = has_digit | no_final_digit | same_size | has_letter
 
 PatternProblem is Shown {
   fn text(self) -> Text {
@@ -24,6 +25,7 @@ PatternProblem is Shown {
       :has_digit => "has a digit where it should have # or a separator"
       :no_final_digit => "doesn't end with #"
       :same_size => "has as many digits as another of its groupings"
+      :has_letter => "has a letter, which can't be a separator"
     }
   }
 }
@@ -32,6 +34,8 @@ PatternProblem is Shown {
 pub fn Pattern.parse(text: Str) -> Pattern fails PatternProblem {
   claim succeeds == written.is_pattern(text)
   claim if succeeds { result.describes(text) }
+
+  if text.bytes.any(byte => byte.is_letter()) { fail :has_letter }
 
   // A separator is only shown in front of a digit, so one at the end would be silently lost.
   body = text.strip_suffix("#") else fail :no_final_digit

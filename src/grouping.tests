@@ -28,7 +28,8 @@ test "layouts agree on a separator only if it has the same place and text" {
 }
 
 test "a malformed pattern is refused" {
-  expect Pattern.parse(each("", "##-", "xx xx")) fails :no_final_digit
+  expect Pattern.parse(each("", "##-", "** **")) fails :no_final_digit
+  expect Pattern.parse(each("xx xx", "#x#", "1A-#")) fails :has_letter
   expect Pattern.parse("#0#") fails :has_digit
 }
 

@@ -268,9 +268,11 @@ pub spec fn is_in_pattern(pattern: [u8], separator: Separator) -> Bool {
 pub spec fn room_in(pattern: [u8]) -> Int { pattern.parts('#').size - 1 }
 
 pub spec fn is_pattern(pattern: [u8]) -> Bool {
-  pattern.last() == '#' and every gap in pattern.parts('#') {
-    every byte in gap { byte is not '0'..='9' }
-  }
+  pattern.last() == '#'
+    and (every byte in pattern { byte is not 'A'..='Z' | 'a'..='z' })
+    and every gap in pattern.parts('#') {
+      every byte in gap { byte is not '0'..='9' }
+    }
 }
 
 // The digits, each after the separator that's in front of it, and nothing else.

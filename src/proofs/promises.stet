@@ -106,6 +106,14 @@ pub proof fn a_letter_is_never_dropped(recognizer: Recognizer, text: Str) {
   require text.size <= Size.max_items()
   require any char in text.chars { char is 'A'..='Z' | 'a'..='z' }
   claim recognizer.read(text).status == :impossible and recognizer.read(text).grouped == text
+
+  prove every separator: Separator {
+    every char: Char {
+      if separator.has_char(char) { char is not 'A'..='Z' | 'a'..='z' }
+    }
+  } by {
+    grouping.has_no_letter(separator, char)
+  }
 }
 
 // Where the separators were typed, and which ones, makes no difference.
