@@ -1,19 +1,10 @@
 # Notes
 
 ## Open questions
-- **Does a narrower range take its numbers at every length, or only at its own scheme's lengths?**
-  SPEC.md says that leading digits *and length* reveal the issuer, so only at its own. A 22-digit
-  tracking code that starts with 94 then doesn't lock out another carrier's 12-digit codes that
-  start with 94. The price is that a scheme becomes certain later: if Elo has 401178 at 16 digits
-  and Visa has 4 at 16 and 19, both remain after 401178.
-- **May a number that fails its scheme's check digit fall back to a wider scheme?** No. It would
-  turn a typing error into a valid number of another issuer.
-- **Who wins between two equally narrow ranges?** Nobody: such schemes are refused, since a guess
-  would silently reject or mislabel one scheme's numbers. So two schemes that differ only in their
-  checks can't be used together.
-- **Should a pasted no-break space or tab be skipped, and a full-width digit be read?** They aren't.
-  They make the text impossible, though it may look right. The alternative is to accept all of
-  Unicode's spaces and digits.
+- **Should a pattern also be refused for other letters and digits, such as a full-width `Ｏ`, a
+  Cyrillic `О` or `²`?** It isn't, since the owner's rule names only A to Z. Such a character is then
+  a separator, so with `ＰＯ-####` among the schemes, an `Ｏ` that's typed for a `０` vanishes from any
+  number. If no pattern has it, it's stray.
 
 ## Rules that must always hold
 1. When I'm told that my input is impossible, no digits that I could add would make it valid.
@@ -26,8 +17,18 @@
 6. A separator is shown only if every remaining scheme agrees on it, so it doesn't move as I type.
 7. A field that's given its own grouped text reads just as it did before.
 8. A letter that I type, A to Z in either case, is never silently dropped, whatever the schemes are.
+9. A text with skipped characters or full-width digits, and no stray character, reads in every part
+   just as its plain digits do.
 
 ## Other rules
+- A narrower range wins only at its own scheme's lengths. So if Elo has 401178 at 16 digits and Visa
+  has 4 at 16 and 19, both remain after 401178.
+- A number that fails its scheme's check never falls back to a wider scheme, which would turn a
+  typing error into a valid number of another issuer.
+- Schemes with equally narrow ranges for a number are refused, even if their checks differ.
+- The white space, dashes and invisible marks that README.md lists are skipped wherever they're
+  typed, and are shown only where a pattern puts them.
+- A full-width digit is read as the plain one, and is refused in a pattern or a prefix.
 - A range doesn't apply to numbers that are shorter than its prefixes.
 - Each range is weighed by itself, so `"40-44"` and `"45-49"` are each narrower than `"4"`.
 - A scheme that narrower ranges cover completely is accepted, and is never a candidate.
