@@ -56,9 +56,20 @@ demo/main.stet does that key by key. Build it with `stet build demo/main.stet -o
 | `grouped` | The text to show: the digits, with those separators between them |
 | `digits` | The digits alone |
 
-Spaces, hyphens and your schemes' separators are skipped wherever they're typed. Any other character
-but 0 to 9 makes the text impossible, and `grouped` then leaves it as it was. After a wrong digit,
-the grouping stays as it was before that digit.
+After a wrong digit, the grouping stays as it was before that digit.
+
+These characters are skipped wherever they're typed, and `grouped` has them only where a pattern
+puts them:
+
+| Skipped | Which |
+|-|-|
+| White space | The space, U+0009 to U+000D, U+0085, U+00A0, U+1680, U+2000 to U+200A, U+2028, U+2029, U+202F, U+205F and U+3000 |
+| Dashes | The hyphen, U+2010 to U+2015, U+2212 and U+FF0D |
+| Invisible marks | U+00AD, U+200B to U+200F, U+2060 and U+FEFF |
+| Separators | Each character of a separator in any of your schemes |
+
+Any other character but a digit is *stray*. It makes the text impossible, and `grouped` is then
+exactly what was typed.
 
 ## Schemes
 - **Prefixes** are leading digits such as `"4"`, or ranges such as `"2221-2720"`, of up to 38 digits.
@@ -110,9 +121,8 @@ fields mean, and src/proofs/promises.stet has the promises. For all schemes and 
 - `separators` has exactly those that all the remaining schemes' patterns agree on. One that's been
   given keeps its place and its text however you go on typing, short of a stray character.
 - `grouped` is the input's digits in order, with those separators in their places and nothing else.
-- Exactly spaces, hyphens and the characters of your separators are skipped, and where they're typed
-  makes no difference. Any other character but a digit makes the text impossible, and leaves it as
-  it was.
+- Exactly the characters that are listed above are skipped, and where they're typed makes no
+  difference. Any other character but a digit makes the text impossible, and leaves it as it was.
 - A typed letter, A to Z in either case, is always such a stray character, whatever the schemes are.
 - Reading `grouped` gives the same reading again, and digits or separators that are added to it are
   read as if they'd been added to the original text.

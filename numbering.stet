@@ -66,7 +66,7 @@ pub fn Reading.certain(self) -> Text? {
 }
 
 // There's a tree for each length that a scheme has.
-pub type Recognizer { schemes: List<ParsedScheme>, trees: List<Tree>, skipped: Set<Char> }
+pub type Recognizer { schemes: List<ParsedScheme>, trees: List<Tree>, separator_chars: Set<Char> }
   claim every tree in @trees { tree.describes(@schemes) }
   claim every each in @schemes {
     every length in each.lengths {
@@ -75,7 +75,9 @@ pub type Recognizer { schemes: List<ParsedScheme>, trees: List<Tree>, skipped: S
   }
   claim have_own_names(@schemes)
   claim every each in @schemes { have_own_sizes(each.patterns) }
-  claim every char: Char { @skipped.has(char) == is_skipped(@schemes, char) }
+  claim every char: Char {
+    @separator_chars.has(char) == is_in_a_separator(@schemes, char)
+  }
 
 pub fn Recognizer.new(schemes: [Scheme]) -> Recognizer fails InvalidScheme {
   claim terminates
@@ -98,17 +100,17 @@ pub fn Recognizer.new(schemes: [Scheme]) -> Recognizer fails InvalidScheme {
     trees.push(Tree.new(parsed, length))
   }
 
-  Recognizer { schemes: parsed, trees, skipped: separator_chars(parsed) }
+  Recognizer { schemes: parsed, trees, separator_chars: separator_chars(parsed) }
 }
 
 fn separator_chars(schemes: [ParsedScheme]) -> Set<Char> {
-  claim every char: Char { result.has(char) == is_skipped(schemes, char) }
+  claim every char: Char { result.has(char) == is_in_a_separator(schemes, char) }
 
   separators = schemes.flat_map(each => each.patterns).flat_map(pattern => pattern.separators)
-  var chars = Set<Char>.of([' ', '-'])
+  var chars = Set<Char>()
   for at, separator in separators {
     invariant every char: Char {
-      chars.has(char) == (char is ' ' | '-' or any each in separators[..at] { each.has_char(char) })
+      chars.has(char) == any each in separators[..at] { each.has_char(char) }
     }
 
     chars.extend(separator.text.char_list())
@@ -117,8 +119,8 @@ fn separator_chars(schemes: [ParsedScheme]) -> Set<Char> {
   chars
 }
 
-// Reads the whole text of a field. Spaces, hyphens and the separators of any scheme are skipped,
-// wherever they are. Any other character that isn't a digit makes the text impossible.
+// Reads the whole text of a field. White space, dashes, invisible marks and the separators of any
+// scheme are skipped, wherever they are. Any other character but a digit makes the text impossible.
 pub fn Recognizer.read(self, text: Str) -> Reading {
   spec number = digits_of(text)
 
@@ -173,7 +175,21 @@ pub fn Recognizer.read(self, text: Str) -> Reading {
 fn Recognizer.can_read(self, text: Str) -> Bool {
   claim result == every char in text.chars { char is '0'..='9' or is_skipped(@schemes, char) }
 
-  text.chars.all(char => char is '0'..='9' or @skipped.has(char))
+  text.chars.all(char => char is '0'..='9' or is_always_skipped(char) or @separator_chars.has(char))
+}
+
+// What people type between digits, or paste along with them and can't see to correct.
+fn is_always_skipped(char: Char) -> Bool {
+  match char {
+    // White space
+    ' ' | '\u{0009}'..='\u{000D}' | '\u{0085}' | '\u{00A0}' | '\u{1680}' => true
+    '\u{2000}'..='\u{200A}' | '\u{2028}' | '\u{2029}' | '\u{202F}' | '\u{205F}' | '\u{3000}' => true
+    // Dashes
+    '-' | '\u{2010}'..='\u{2015}' | '\u{2212}' | '\u{FF0D}' => true
+    // Invisible marks
+    '\u{00AD}' | '\u{200B}'..='\u{200F}' | '\u{2060}' | '\u{FEFF}' => true
+    else => false
+  }
 }
 
 table status_of(is_valid: Bool, can_go_on: Bool) -> Status {
@@ -284,7 +300,11 @@ pub spec fn Recognizer.is_built_from(self, schemes: [Scheme]) -> Bool {
 }
 
 spec fn is_skipped(schemes: [ParsedScheme], char: Char) -> Bool {
-  char is ' ' | '-' or any each in schemes {
+  written.is_always_skipped(char) or is_in_a_separator(schemes, char)
+}
+
+spec fn is_in_a_separator(schemes: [ParsedScheme], char: Char) -> Bool {
+  any each in schemes {
     any pattern in each.patterns {
       any separator in pattern.separators { separator.has_char(char) }
     }

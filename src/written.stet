@@ -101,13 +101,23 @@ pub spec fn has_right_grouping(schemes: [Scheme], typed: [Digit], reading: Readi
     and reading.grouped.bytes == grouped(typed, reading.separators)
 }
 
-// Whether the text has only digits, spaces, hyphens and the characters of patterns' separators.
+// Whether the text has only digits, what's always skipped, and the characters of separators.
 pub spec fn can_read(schemes: [Scheme], text: Str) -> Bool {
   every char in text.chars {
-    char is '0'..='9' | ' ' | '-' or any scheme in schemes {
+    char is '0'..='9' or is_always_skipped(char) or any scheme in schemes {
       any pattern in scheme.groupings { has_in_a_gap(pattern, char) }
     }
   }
+}
+
+pub spec fn is_always_skipped(char: Char) -> Bool {
+  code = Int(char)
+  is_white_space = code is 0x09..=0x0D | 0x20 | 0x85 | 0xA0 | 0x1680 | 0x2000..=0x200A
+    or code is 0x2028 | 0x2029 | 0x202F | 0x205F | 0x3000
+  is_dash = code is 0x2D | 0x2010..=0x2015 | 0x2212 | 0xFF0D
+  is_invisible = code is 0xAD | 0x200B..=0x200F | 0x2060 | 0xFEFF
+
+  is_white_space or is_dash or is_invisible
 }
 
 pub spec fn has_in_a_gap(pattern: [u8], char: Char) -> Bool {

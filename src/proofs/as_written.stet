@@ -7,10 +7,9 @@ proof fn can_read_as_written(recognizer: Recognizer, schemes: [Scheme], text: St
   claim recognizer.can_read(text) == written.can_read(schemes, text)
 
   prove every char: Char {
-    is_skipped(recognizer.schemes, char)
-      == (char is ' ' | '-' or any scheme in schemes {
-        any pattern in scheme.groupings { written.has_in_a_gap(pattern, char) }
-      })
+    is_in_a_separator(recognizer.schemes, char) == any scheme in schemes {
+      any pattern in scheme.groupings { written.has_in_a_gap(pattern, char) }
+    }
   } by {
     prove every index, each in recognizer.schemes {
       every at, pattern in each.patterns {
