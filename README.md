@@ -68,19 +68,21 @@ puts them:
 | Invisible marks | U+00AD, U+200B to U+200F, U+2060 and U+FEFF |
 | Separators | Each character of a separator in any of your schemes |
 
-Any other character but a digit is *stray*. It makes the text impossible, and `grouped` is then
-exactly what was typed.
+The full-width digits ０ to ９ (U+FF10 to U+FF19) are read as 0 to 9, and `digits` and `grouped` have
+the plain ones. Everything else is a *stray* character, including letters, other scripts' digits and
+raised digits such as ². It makes the text impossible, and `grouped` is then exactly what was typed.
 
 ## Schemes
 - **Prefixes** are leading digits such as `"4"`, or ranges such as `"2221-2720"`, of up to 38 digits.
   Write `"0-9"` for a scheme that can start with anything. Numbers can be of any length.
+  A prefix has only plain digits and a plain hyphen.
 - **Precedence.** A number's prefix and length decide its scheme. Among the schemes that permit its
   length, the narrowest range that has the number wins, where `"4"` is as wide as `"400-499"`. The
   number is valid if it also has that scheme's check digits, and never falls back to a wider one.
 - **Groupings** have a `#` for each digit, and anything else in them is a separator. A length takes
   the shortest pattern that has room for it. A separator appears with the digit that follows it.
-  A pattern with a digit or a letter (A to Z, in either case) is refused. So for now, a fixed label
-  such as PO belongs outside the field.
+  A pattern is refused if it has a digit, plain or full-width, or a letter, A to Z in either case.
+  So for now, a fixed label such as PO belongs outside the field.
 - **Check digits** come last. `Check.luhn()` and `Check.gs1()` are ready to use, and src/check.stet
   describes the fields for your own:
 

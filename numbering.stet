@@ -11,7 +11,7 @@ must not panic
 part src/proofs/promises, src/proofs/as_written, src/proofs/separators
 
 import ./src/check
-import ./src/digits { digits_in, digits_of, is_rising, text_of }
+import ./src/digits { digits_in, digits_of, is_rising, reads_as_digit, text_of }
 import ./src/grouping { are_left_to_right, have_own_sizes, is_placed }
 import ./src/lists { distinct }
 import ./src/prefix
@@ -44,7 +44,7 @@ pub type Status =
 // What's known about the text that's been typed so far.
 pub data Reading {
   status: Status,
-  // The digits of the text, without separators.
+  // The digits of the text, as plain 0 to 9, without separators.
   digits: Text,
   // The scheme of the number as it stands, if that's valid.
   winner: Text?,
@@ -121,6 +121,7 @@ fn separator_chars(schemes: [ParsedScheme]) -> Set<Char> {
 
 // Reads the whole text of a field. White space, dashes, invisible marks and the separators of any
 // scheme are skipped, wherever they are. Any other character but a digit makes the text impossible.
+// Full-width digits are read as the plain ones.
 pub fn Recognizer.read(self, text: Str) -> Reading {
   spec number = digits_of(text)
 
@@ -173,9 +174,12 @@ pub fn Recognizer.read(self, text: Str) -> Reading {
 }
 
 fn Recognizer.can_read(self, text: Str) -> Bool {
-  claim result == every char in text.chars { char is '0'..='9' or is_skipped(@schemes, char) }
+  claim result
+    == every char in text.chars { written.is_digit(Int(char)) or is_skipped(@schemes, char) }
 
-  text.chars.all(char => char is '0'..='9' or is_always_skipped(char) or @separator_chars.has(char))
+  text.chars.all(char => {
+    reads_as_digit(char) or is_always_skipped(char) or @separator_chars.has(char)
+  })
 }
 
 // What people type between digits, or paste along with them and can't see to correct.

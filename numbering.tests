@@ -68,7 +68,7 @@ test "spaces and hyphens are skipped" {
 }
 
 test "any other character makes the text impossible" {
-  reading = cards().read(each("37x8", "3.78", "378\0", "37８8"))
+  reading = cards().read(each("37x8", "3.78", "378\0", "37⁸8"))
   expect reading.status == :impossible and reading.digits == "378"
   expect reading.candidates == [] and reading.next_digits == []
 }

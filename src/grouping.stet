@@ -4,12 +4,14 @@ must only panic explicitly
 
 part proofs/grouping
 
-import ./digits { Digit, char_of, digits_of }
+import ./digits { Digit, char_of, digits_in, digits_of }
 import ./written
 
 // A separator has no digit in it, so it can't be mistaken for part of the number. Nor has it a
 // letter, since it's skipped in every number, and an O that's typed for a zero would vanish.
-pub type SeparatorText = Text where not it.bytes.any(byte => byte.is_digit() or byte.is_letter())
+pub type SeparatorText = Text where digits_in(it).is_empty() and not has_letter(it)
+
+fn has_letter(text: Str) -> Bool { text.bytes.any(byte => byte.is_letter()) }
 
 // `after` is the number of digits that come before it.
 pub data Separator { after: Size, text: SeparatorText }
@@ -35,7 +37,7 @@ pub fn Pattern.parse(text: Str) -> Pattern fails PatternProblem {
   claim succeeds == written.is_pattern(text)
   claim if succeeds { result.describes(text) }
 
-  if text.bytes.any(byte => byte.is_letter()) { fail :has_letter }
+  if has_letter(text) { fail :has_letter }
 
   // A separator is only shown in front of a digit, so one at the end would be silently lost.
   body = text.strip_suffix("#") else fail :no_final_digit
@@ -49,9 +51,7 @@ pub fn Pattern.parse(text: Str) -> Pattern fails PatternProblem {
       text.parts('#')[i].size == 0 or any each in separators { each.after == i }
     }
 
-    invariant every i in 0..after {
-      every byte in text.parts('#')[i] { byte is not '0'..='9' }
-    }
+    invariant every i in 0..after { digits_of(text.parts('#')[i]).size == 0 }
 
     if gap.is_empty() { continue }
     separators.push(Separator { after, text: SeparatorText.of(gap) else fail :has_digit })

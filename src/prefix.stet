@@ -121,13 +121,11 @@ fn PrefixRange.between(low: [Digit], high: [Digit]) -> PrefixRange fails PrefixP
 }
 
 fn parse_prefix(text: Str) -> List<Digit> fails PrefixProblem {
-  claim succeeds == written.is_digits(text)
+  claim succeeds == written.is_plain_digits(text)
   claim if succeeds { result == digits_of(text) }
 
-  proof only_digits_are_kept(text)
-  digits = digits_in(text)
-  if digits.is_empty() or digits.size != text.size { fail :not_digits }
-  digits
+  if text.is_empty() or not text.bytes.all(byte => byte.is_digit()) { fail :not_digits }
+  digits_in(text)
 }
 
 // Whether this is the range that the text stands for.

@@ -104,11 +104,14 @@ pub spec fn has_right_grouping(schemes: [Scheme], typed: [Digit], reading: Readi
 // Whether the text has only digits, what's always skipped, and the characters of separators.
 pub spec fn can_read(schemes: [Scheme], text: Str) -> Bool {
   every char in text.chars {
-    char is '0'..='9' or is_always_skipped(char) or any scheme in schemes {
+    is_digit(Int(char)) or is_always_skipped(char) or any scheme in schemes {
       any pattern in scheme.groupings { has_in_a_gap(pattern, char) }
     }
   }
 }
+
+// Whether this code point is a digit, plain or full-width.
+pub spec fn is_digit(code: Int) -> Bool { code is 0x30..=0x39 | 0xFF10..=0xFF19 }
 
 pub spec fn is_always_skipped(char: Char) -> Bool {
   code = Int(char)
@@ -210,14 +213,14 @@ pub spec fn high_end(range: [u8]) -> [Digit] { digits_of(range.cut('-').1 else r
 
 pub spec fn is_range(range: [u8]) -> Bool {
   (low, high) = range.cut('-')
-  is_digits(low)
-    and is_digits(high else range)
+  is_plain_digits(low)
+    and is_plain_digits(high else range)
     and low_end(range).size == high_end(range).size
     and low_end(range).size <= 38
     and value_of(low_end(range)) <= value_of(high_end(range))
 }
 
-pub spec fn is_digits(text: [u8]) -> Bool {
+pub spec fn is_plain_digits(text: [u8]) -> Bool {
   text.size > 0 and every byte in text { byte is '0'..='9' }
 }
 
@@ -280,9 +283,7 @@ pub spec fn room_in(pattern: [u8]) -> Int { pattern.parts('#').size - 1 }
 pub spec fn is_pattern(pattern: [u8]) -> Bool {
   pattern.last() == '#'
     and (every byte in pattern { byte is not 'A'..='Z' | 'a'..='z' })
-    and every gap in pattern.parts('#') {
-      every byte in gap { byte is not '0'..='9' }
-    }
+    and every gap in pattern.parts('#') { digits_of(gap).size == 0 }
 }
 
 // The digits, each after the separator that's in front of it, and nothing else.

@@ -1,6 +1,9 @@
 // Which characters are read as digits, which are skipped, and which are stray.
 
 import numbering { Check, Reading, Recognizer, Scheme }
+import random { Rng }
+import ./model { all_inputs }
+import ./random_schemes { random_schemes }
 
 const visa = Scheme {
   name: "Visa",
@@ -99,10 +102,67 @@ test "of all of Unicode, just the listed characters are skipped or read, and the
     expect cards.read(text)
       == if skipped.has(char) {
         cards.read("4012")
-      } else if code is 0x30..=0x39 {
+      } else if code is 0x30..=0x39 | 0xFF10..=0xFF19 {
         cards.read("40{code % 16}12")
       } else {
         left_as_typed(text, "4012")
       }
   }
 }
+
+test "full-width digits are read as plain ones" {
+  cards = Recognizer.new([visa, maestro])
+  reading = cards.read("４０1２\u{3000}８")
+  expect reading.status == :incomplete and reading.certain() == "Visa"
+  expect reading.digits == "40128" and reading.grouped == "4012 8"
+  expect cards.read("４０１２８８８８８８８８１８８").next_digits == [1]
+  expect cards.read("９").status == :impossible and cards.read("９").grouped == "9"
+}
+
+test "a stray character leaves a pasted text as it was, and other kinds of digit are stray" {
+  (text, digits) = each(("４０\u{00A0}12x", "4012"), ("40²", "40"), ("40\u{0661}", "40"))
+  expect Recognizer.new([visa, maestro]).read(text) == left_as_typed(text, digits)
+}
+
+test "a pattern with a full-width digit is refused" {
+  pattern = "##{full_width(each(0..=9))}##"
+  expect complaint([order(pattern)])
+    == "scheme \"Order\" is invalid: its grouping \"{pattern}\" "
+      + "has a digit where it should have # or a separator"
+}
+
+test "a prefix has only plain digits and a plain hyphen" {
+  prefix = each("４", "51\u{2013}55", "51-5５", "4\u{200B}")
+  expect complaint([Scheme { ..visa, prefixes: [prefix] }])
+    == "scheme \"Visa\" is invalid: its prefix \"{prefix}\" "
+      + "isn't digits, such as 4, or a range, such as 51-55"
+}
+
+test "a pasted text reads as its plain digits do, and so does its grouped text" (seed: u64) {
+  var rng = random.new(seed)
+  recognizer = Recognizer.new(random_schemes(edit rng, 3)) catch refusal {
+    expect refusal.problem is :tie(_)
+    return
+  }
+
+  for plain in all_inputs("", 3) {
+    reading = recognizer.read(as_pasted(edit rng, plain))
+    expect reading == recognizer.read(plain) and recognizer.read(reading.grouped) == reading
+  }
+}
+
+// The same digits, some of them full-width, with skipped characters around them.
+fn as_pasted(edit rng: Rng, plain: Str) -> Text {
+  var chars = plain.bytes.map(byte => {
+    if rng.chance(0.5) { full_width(Int(byte - '0')) } else { Char(byte) }
+  })
+
+  skipped = always_skipped.char_list()
+  for _ in 0..rng.below(4) {
+    chars.insert(rng.between(0, chars.size), skipped[rng.below(skipped.size)])
+  }
+
+  chars.map(char => "{char}").join("")
+}
+
+fn full_width(digit: Int) -> Char { "０１２３４５６７８９".char_list()[digit] }

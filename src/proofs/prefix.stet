@@ -49,14 +49,6 @@ proof fn scales_agree(count: Int, size: Int, a: Int, b: Int) {
   prove 10.power(b) == 10.power(b - size) * 10.power(size)
 }
 
-proof fn only_digits_are_kept(text: [u8]) {
-  decreases text.size
-  claim digits_of(text).size <= text.size
-  claim (digits_of(text).size == text.size) == every byte in text { byte is '0'..='9' }
-
-  if text.size > 0 { only_digits_are_kept(text[..text.size - 1]) }
-}
-
 proof fn block_by_value(prefix: [Digit]) {
   require prefix.size <= max_prefix_size
 
