@@ -126,6 +126,8 @@ fields mean, and src/proofs/promises.stet has the promises. For all schemes and 
 - Exactly the characters that are listed above are skipped, and where they're typed makes no
   difference. Any other character but a digit makes the text impossible, and leaves it as it was.
 - A typed letter, A to Z in either case, is always such a stray character, whatever the schemes are.
+- A text with no stray character reads in every part just as its plain digits do, whichever of them
+  were typed full-width. `digits` has those plain digits, and nothing else.
 - Reading `grouped` gives the same reading again, and digits or separators that are added to it are
   read as if they'd been added to the original text.
 - `Recognizer.new` fails exactly when a scheme is malformed, two have the same name, or two tie for
@@ -146,7 +148,8 @@ calls under your own `must not panic`, since it doesn't use the package's claims
 - That src/written.stet says what this page does. A separate model, which works on text, is compared
   with the package over random schemes. That covers every input of up to four digits, every way to
   add three digits to a start of up to 35, and samples at the ends of ranges in numbers of 6 to 45
-  digits, where what's offered is followed to a valid number.
+  digits, where what's offered is followed to a valid number. Every Unicode character is tried
+  against the lists of what's skipped and what's a digit.
 - That a huge length, the largest modulus or a 100,000-digit number doesn't stall a keystroke.
 - That the example above prints what's shown and passes `stet prove` (test/importer.sh), and that an
   importer can prove a claim of its own from each promise (slow/promises.sh, which is run by hand).

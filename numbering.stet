@@ -128,6 +128,7 @@ pub fn Recognizer.read(self, text: Str) -> Reading {
   claim terminates
   claim digits_of(result.grouped) == number and digits_of(result.digits) == number
   claim result.digits.bytes == written.grouped(number, [])
+  claim every byte in result.digits.bytes { byte is '0'..='9' }
   claim @can_read(result.grouped) == @can_read(text)
   claim if @can_read(text) {
     @is_right_about(number, result)
@@ -156,6 +157,9 @@ pub fn Recognizer.read(self, text: Str) -> Reading {
   winner = @winner_of(typed)
   next_digits = @digits_after(typed)
   status = status_of(winner is not none, not next_digits.is_empty())
+
+  // An importer's proofs don't have proofs/found/, and their search gives up without this step.
+  prove (not next_digits.is_empty()) == any digit: Digit { @has_future(typed + [digit]) }
 
   // After a wrong digit, the field keeps the grouping that it had before.
   possible = if status == :impossible { @possible_start(typed) } else { typed[..] }

@@ -68,6 +68,13 @@ pub proof fn digits_are_a_key(recognizer: Recognizer, a: Str, b: Str) {
   numbering.only_the_digits_matter(recognizer, a, b)
 }
 
+pub proof fn saved_digits_stay_valid(recognizer: Recognizer, text: Str) {
+  require recognizer.read(text).status == :complete
+  claim recognizer.read(recognizer.read(text).digits).status == :complete
+
+  numbering.reads_as_its_plain_digits(recognizer, text)
+}
+
 pub proof fn field_settles(recognizer: Recognizer, text: Str) {
   claim recognizer.read(recognizer.read(text).grouped).grouped == recognizer.read(text).grouped
 

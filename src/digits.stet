@@ -34,6 +34,7 @@ pub fn digits_in(text: Str) -> List<Digit> {
 pub fn text_of(digits: [Digit]) -> Text {
   claim result.size == digits.size and digits_of(result) == digits
   claim result.bytes == written.grouped(digits, [])
+  claim every byte in result.bytes { byte is '0'..='9' }
 
   var text = ""
   for digit in digits { text.push(char_of(digit)) }

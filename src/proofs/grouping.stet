@@ -26,6 +26,7 @@ pub proof fn has_chars_as_written(pattern: Pattern, text: [u8], char: Char) {
 }
 
 pub proof fn has_no_letter(separator: Separator, char: Char) {
+  require separator.text.size <= Size.max_items()
   claim if separator.has_char(char) { char is not 'A'..='Z' | 'a'..='z' }
 
   chars_are_code_points(separator.text, char)
@@ -44,6 +45,7 @@ proof fn ascii_chars_are_bytes(text: [u8], code: Int) {
 }
 
 proof fn chars_are_code_points(text: Str, char: Char) {
+  require text.size <= Size.max_items()
   claim (any each in text.chars { each == char }) == utf8_chars(text).has(Int(char))
 }
 

@@ -123,6 +123,16 @@ pub proof fn only_the_digits_matter(recognizer: Recognizer, a: Str, b: Str) {
   claim recognizer.read(a) == recognizer.read(b)
 }
 
+// However a number was typed or pasted, it reads in every part as its plain digits alone do.
+pub proof fn reads_as_its_plain_digits(recognizer: Recognizer, text: Str) {
+  require text.size <= Size.max_items()
+  require recognizer.can_read(text)
+  claim every byte in recognizer.read(text).digits.bytes { byte is '0'..='9' }
+  claim recognizer.read(recognizer.read(text).digits) == recognizer.read(text)
+
+  only_the_digits_matter(recognizer, recognizer.read(text).digits, text)
+}
+
 // A field is given its own grouped text after each keystroke.
 pub proof fn grouped_reads_back(recognizer: Recognizer, text: Str) {
   require text.size <= Size.max_items()
