@@ -18,6 +18,7 @@ proof fn future_is_now_or_later(recognizer: Recognizer, typed: [Digit]) {
     == ((any index in 0..recognizer.schemes.size { rules.wins(recognizer.schemes, index, typed) })
       or any digit: Digit { recognizer.has_future(typed + [digit]) })
 
+  // It's true of each scheme by itself.
   prove every index in 0..recognizer.schemes.size {
     rules.can_win(recognizer.schemes, index, typed)
       == (rules.wins(recognizer.schemes, index, typed)
