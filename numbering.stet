@@ -11,12 +11,12 @@ must not panic
 part src/proofs/promises, src/proofs/as_written, src/proofs/separators
 
 import ./src/check
-import ./src/digits { digits_in, digits_of, is_rising, reads_as_digit, text_of }
 import ./src/grouping { are_left_to_right, have_own_sizes, is_placed }
 import ./src/lists { distinct }
 import ./src/prefix
 import ./src/rules
 import ./src/scheme { ParsedScheme, are_parsed_from, have_own_names }
+import ./src/symbols { symbols_in, symbols_of, is_rising, reads_as_digit, text_of }
 import ./src/tree { Tree }
 import ./src/written
 
@@ -24,7 +24,8 @@ pub type Scheme = scheme.Scheme
 pub type Check = check.Check
 pub type Direction = check.Direction
 pub type Ending = check.Ending
-pub type Digit = digits.Digit
+pub type Digit = symbols.Digit
+pub type Symbol = symbols.Symbol
 pub type Separator = grouping.Separator
 pub type SeparatorText = grouping.SeparatorText
 
@@ -123,10 +124,10 @@ fn separator_chars(schemes: [ParsedScheme]) -> Set<Char> {
 // scheme are skipped, wherever they are. Any other character but a digit makes the text impossible.
 // Full-width digits are read as the plain ones.
 pub fn Recognizer.read(self, text: Str) -> Reading {
-  spec number = digits_of(text)
+  spec number = symbols_of(text)
 
   claim terminates
-  claim digits_of(result.grouped) == number and digits_of(result.digits) == number
+  claim symbols_of(result.grouped) == number and symbols_of(result.digits) == number
   claim result.digits.bytes == written.grouped(number, [])
   claim every byte in result.digits.bytes { byte is '0'..='9' }
   claim @can_read(result.grouped) == @can_read(text)
@@ -141,7 +142,7 @@ pub fn Recognizer.read(self, text: Str) -> Reading {
       and result.grouped == text
   }
 
-  typed = digits_in(text)
+  typed = symbols_in(text)
   if not @can_read(text) {
     return Reading {
       status: :impossible,
@@ -159,7 +160,7 @@ pub fn Recognizer.read(self, text: Str) -> Reading {
   status = status_of(winner is not none, not next_digits.is_empty())
 
   // An importer's proofs don't have proofs/found/, and their search gives up without this step.
-  prove (not next_digits.is_empty()) == any digit: Digit { @has_future(typed + [digit]) }
+  prove (not next_digits.is_empty()) == any symbol: Symbol { @has_future(typed + [symbol]) }
 
   // After a wrong digit, the field keeps the grouping that it had before.
   possible = if status == :impossible { @possible_start(typed) } else { typed[..] }
@@ -207,7 +208,7 @@ table status_of(is_valid: Bool, can_go_on: Bool) -> Status {
   true  | true  => :extendable
 }
 
-fn Recognizer.winner_of(self, number: [Digit]) -> Text? {
+fn Recognizer.winner_of(self, number: [Symbol]) -> Text? {
   claim if result is some(name) { @wins(name, number) }
   claim every index, each in @schemes {
     if rules.wins(@schemes, index, number) { result == each.name }
@@ -217,30 +218,30 @@ fn Recognizer.winner_of(self, number: [Digit]) -> Text? {
   @schemes[try tree.winners(@schemes, number).first()].name
 }
 
-fn Recognizer.is_possible(self, typed: [Digit]) -> Bool {
+fn Recognizer.is_possible(self, typed: [Symbol]) -> Bool {
   claim result == @has_future(typed)
 
   @trees.any(tree => not tree.winners(@schemes, typed).is_empty())
 }
 
-fn Recognizer.digits_after(self, typed: [Digit]) -> List<Digit> {
-  claim every digit: Digit { result.has(digit) == @has_future(typed + [digit]) }
+fn Recognizer.digits_after(self, typed: [Symbol]) -> List<Symbol> {
+  claim every symbol: Symbol { result.has(symbol) == @has_future(typed + [symbol]) }
   claim is_rising(result)
 
-  var next_digits = List<Digit>(), longer = typed + [0]
-  for digit in 0..10 {
-    invariant every done: Digit {
-      next_digits.has(done) == (done < digit and @has_future(typed + [done]))
+  var next_digits = List<Symbol>(), longer = typed + [0]
+  for symbol in 0..10 {
+    invariant every done: Symbol {
+      next_digits.has(done) == (done < symbol and @has_future(typed + [done]))
     }
 
-    longer[typed.size] = digit
-    if @is_possible(longer) { next_digits.push(digit) }
+    longer[typed.size] = symbol
+    if @is_possible(longer) { next_digits.push(symbol) }
   }
 
   next_digits
 }
 
-fn Recognizer.candidates_for(self, typed: [Digit]) -> List<Text> {
+fn Recognizer.candidates_for(self, typed: [Symbol]) -> List<Text> {
   claim every name: Text { result.has(name) == @can_win(name, typed) }
   claim @are_in_order(result)
 
@@ -259,15 +260,15 @@ fn Recognizer.candidates_for(self, typed: [Digit]) -> List<Text> {
 }
 
 // The digits before the first one that made the input impossible.
-fn Recognizer.possible_start(self, typed: [Digit]) -> [Digit] {
+fn Recognizer.possible_start(self, typed: [Symbol]) -> [Symbol] {
   claim result == @last_possible(typed)
 
   size = typed.size.partition_point(at => @is_possible(typed[..at + 1]))
-  proof first_wrong_digit(self, typed, size)
+  proof first_wrong_symbol(self, typed, size)
   typed[..size]
 }
 
-fn Recognizer.agreed_separators(self, typed: [Digit]) -> List<Separator> {
+fn Recognizer.agreed_separators(self, typed: [Symbol]) -> List<Separator> {
   claim @are_agreed(result, typed)
 
   var layouts = List<List<Separator>>()
@@ -319,17 +320,17 @@ spec fn is_in_a_separator(schemes: [ParsedScheme], char: Char) -> Bool {
   }
 }
 
-pub spec fn Recognizer.is_right_about(self, typed: [Digit], reading: Reading) -> Bool {
+pub spec fn Recognizer.is_right_about(self, typed: [Symbol], reading: Reading) -> Bool {
   is_valid = any index in 0..@schemes.size { rules.wins(@schemes, index, typed) }
-  can_go_on = any digit: Digit { @has_future(typed + [digit]) }
+  can_go_on = any symbol: Symbol { @has_future(typed + [symbol]) }
 
   (reading.status is :complete | :extendable) == is_valid
     and (reading.status is :incomplete | :extendable) == can_go_on
     and (every name: Text { (reading.winner == name) == @wins(name, typed) })
     and (every name: Text { reading.candidates.has(name) == @can_win(name, typed) })
     and @are_in_order(reading.candidates)
-    and (every digit: Digit {
-      reading.next_digits.has(digit) == @has_future(typed + [digit])
+    and (every symbol: Symbol {
+      reading.next_digits.has(symbol) == @has_future(typed + [symbol])
     })
     and is_rising(reading.next_digits)
     and @are_agreed(reading.separators, @last_possible(typed))
@@ -348,22 +349,22 @@ pub spec fn Recognizer.place_of(self, name: Str) -> Int {
 }
 
 // Whether this is a valid number of the named scheme.
-pub spec fn Recognizer.wins(self, name: Str, number: [Digit]) -> Bool {
+pub spec fn Recognizer.wins(self, name: Str, number: [Symbol]) -> Bool {
   any index, each in @schemes { each.name == name and rules.wins(@schemes, index, number) }
 }
 
-// Whether the named scheme wins some number that starts with these digits.
-pub spec fn Recognizer.can_win(self, name: Str, typed: [Digit]) -> Bool {
+// Whether the named scheme wins some number that starts with these symbols.
+pub spec fn Recognizer.can_win(self, name: Str, typed: [Symbol]) -> Bool {
   any index, each in @schemes { each.name == name and rules.can_win(@schemes, index, typed) }
 }
 
-// Whether some valid number starts with these digits.
-pub spec fn Recognizer.has_future(self, typed: [Digit]) -> Bool {
+// Whether some valid number starts with these symbols.
+pub spec fn Recognizer.has_future(self, typed: [Symbol]) -> Bool {
   any index in 0..@schemes.size { rules.can_win(@schemes, index, typed) }
 }
 
-// The longest start of these digits that has a future, or else none of them.
-pub spec fn Recognizer.last_possible(self, typed: [Digit]) -> [Digit] {
+// The longest start of these symbols that has a future, or else none of them.
+pub spec fn Recognizer.last_possible(self, typed: [Symbol]) -> [Symbol] {
   decreases typed.size
 
   if typed.size == 0 or @has_future(typed) {
@@ -374,14 +375,14 @@ pub spec fn Recognizer.last_possible(self, typed: [Digit]) -> [Digit] {
 }
 
 // Whether these are all of the separators that are agreed, and no others.
-pub spec fn Recognizer.are_agreed(self, separators: [Separator], typed: [Digit]) -> Bool {
+pub spec fn Recognizer.are_agreed(self, separators: [Separator], typed: [Symbol]) -> Bool {
   are_left_to_right(separators)
     and every separator: Separator { separators.has(separator) == @is_agreed(separator, typed) }
 }
 
 // Whether some scheme remains, and each that does has the separator at each length that it can
 // still have.
-pub spec fn Recognizer.is_agreed(self, separator: Separator, typed: [Digit]) -> Bool {
+pub spec fn Recognizer.is_agreed(self, separator: Separator, typed: [Symbol]) -> Bool {
   @has_future(typed) and every index, each in @schemes {
     every length in each.lengths {
       if rules.leads_to_win(@schemes, index, typed, length) {

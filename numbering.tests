@@ -148,5 +148,5 @@ test "text with a stray character is left as it was typed" {
 }
 
 test "no text loses a digit" (text: Text) {
-  expect digits_in(cards().read(text).grouped) == digits_in(text)
+  expect symbols_in(cards().read(text).grouped) == symbols_in(text)
 }

@@ -5,7 +5,7 @@ must only panic explicitly
 
 part proofs/check, proofs/check_fields
 
-import ./digits { Digit, all_digits, sum_of_digits, value_of }
+import ./symbols { Symbol, all_symbols, sum_of_digits, value_of }
 import ./written
 
 // The digits before the check digits are the payload. Each is multiplied by a weight, and the
@@ -55,7 +55,7 @@ pub type Checksum {
   direction: Direction,
   sums_product_digits: Bool,
   digit_count: u8,
-  endings: List<List<Digit>?>,
+  endings: List<List<Symbol>?>,
 } where weights.size > 0 and 0 < endings.size <= 0xffff
   claim every ending in @endings {
     if ending is some(digits) { digits.size == @digit_count }
@@ -101,10 +101,10 @@ pub fn Checksum.absent() -> Checksum {
 }
 
 // Writes a value with exactly this many digits, or returns none if it needs more.
-fn padded(value: u16, count: u8) -> List<Digit>? {
+fn padded(value: u16, count: u8) -> List<Symbol>? {
   claim spells(result, value, count)
 
-  var digits = List<Digit>(), rest = Int(value)
+  var digits = List<Symbol>(), rest = Int(value)
   for done in 0..count {
     invariant value == rest * 10.power(done) + value_of(digits)
 
@@ -116,8 +116,8 @@ fn padded(value: u16, count: u8) -> List<Digit>? {
   if rest == 0 { digits } else { none }
 }
 
-// Whether some number of this length starts with the typed digits and has the right check digits.
-pub fn Checksum.can_pass(self, typed: [Digit], length: Int) -> Bool {
+// Whether some number of this length starts with the typed symbols and has the right check digits.
+pub fn Checksum.can_pass(self, typed: [Symbol], length: Int) -> Bool {
   claim result == @leads_to_pass(typed, length)
 
   proof leads_to_pass_by_remainder(self, typed, length)
@@ -171,8 +171,8 @@ fn Checksum.can_reach_ending(self, remainder: Size, start: Size, payload_size: I
 
     prove every each in next { is_reached(reached_at, each, at + 1) }
     prove every each in tried {
-      every digit: Digit {
-        is_reached(reached_at, @remainder_after(each, digit, at, payload_size), at + 1)
+      every symbol: Symbol {
+        is_reached(reached_at, @remainder_after(each, symbol, at, payload_size), at + 1)
       }
     }
 
@@ -206,47 +206,48 @@ fn Checksum.after_any_digit(self, remainders: [Size], at: Int, payload_size: Int
   require 0 <= at < payload_size
   claim every each in result { each < @endings.size }
   claim every each in remainders {
-    every digit: Digit { result.has(@remainder_after(each, digit, at, payload_size)) }
+    every symbol: Symbol { result.has(@remainder_after(each, symbol, at, payload_size)) }
   }
 
   claim every after in result {
     any each in remainders {
-      any digit: Digit { after == @remainder_after(each, digit, at, payload_size) }
+      any symbol: Symbol { after == @remainder_after(each, symbol, at, payload_size) }
     }
   }
 
-  next =
-    remainders.flat_map(each => all_digits.map(digit => @add_digit(each, digit, at, payload_size)))
+  next = remainders.flat_map(
+    each => all_symbols.map(symbol => @add_digit(each, symbol, at, payload_size))
+  )
   prove every each in remainders {
-    every digit: Digit { next.has(@add_digit(each, digit, at, payload_size)) }
+    every symbol: Symbol { next.has(@add_digit(each, symbol, at, payload_size)) }
   } by {
-    prove all_digits[digit] == digit
+    prove all_symbols[symbol] == symbol
   }
 
   next
 }
 
 // The remainder of the weighted sum of a payload's first digits.
-fn Checksum.remainder_of(self, digits: [Digit], payload_size: Int) -> Size {
+fn Checksum.remainder_of(self, digits: [Symbol], payload_size: Int) -> Size {
   require digits.size <= payload_size
   claim result == @sum_remainder(digits, payload_size)
 
   var remainder: Size = 0
-  for at, digit in digits { remainder = @add_digit(remainder, digit, at, payload_size) }
+  for at, symbol in digits { remainder = @add_digit(remainder, symbol, at, payload_size) }
 
   remainder
 }
 
-fn Checksum.add_digit(self, remainder: Size, digit: Digit, at: Int, payload_size: Int) -> Size {
+fn Checksum.add_digit(self, remainder: Size, symbol: Symbol, at: Int, payload_size: Int) -> Size {
   require 0 <= at < payload_size
-  claim result == @remainder_after(remainder, digit, at, payload_size)
+  claim result == @remainder_after(remainder, symbol, at, payload_size)
 
   turn = match @direction {
     :from_left => at
     :from_right => payload_size - 1 - at
   }
 
-  product = digit * @weights[turn % @weights.size]
+  product = symbol * @weights[turn % @weights.size]
   (remainder + if @sums_product_digits { digit_sum(product) } else { product }) % @endings.size
 }
 
@@ -280,22 +281,22 @@ pub spec fn Checksum.describes(self, check: Check?) -> Bool {
 }
 
 // Whether a whole number ends with the check digits that its payload calls for.
-pub spec fn Checksum.accepts(self, number: [Digit]) -> Bool {
+pub spec fn Checksum.accepts(self, number: [Symbol]) -> Bool {
   payload_size = number.size - @digit_count
   payload_size >= 0
     and @endings[@sum_remainder(number[..payload_size], payload_size)] is some(ending)
     and ending == number[payload_size..]
 }
 
-// Whether adding digits can make these an accepted number of this length.
-pub spec fn Checksum.leads_to_pass(self, typed: [Digit], length: Int) -> Bool {
+// Whether adding symbols can make these an accepted number of this length.
+pub spec fn Checksum.leads_to_pass(self, typed: [Symbol], length: Int) -> Bool {
   decreases length - typed.size
 
   if typed.size >= length { return typed.size == length and @accepts(typed) }
-  any digit: Digit { @leads_to_pass(typed + [digit], length) }
+  any symbol: Symbol { @leads_to_pass(typed + [symbol], length) }
 }
 
-spec fn Checksum.sum_remainder(self, digits: [Digit], payload_size: Int) -> Int {
+spec fn Checksum.sum_remainder(self, digits: [Symbol], payload_size: Int) -> Int {
   claim 0 <= result < @endings.size
 
   last = digits.last() else return 0
@@ -306,14 +307,14 @@ spec fn Checksum.sum_remainder(self, digits: [Digit], payload_size: Int) -> Int 
 spec fn Checksum.remainder_after(
   self,
   remainder: Int,
-  digit: Digit,
+  symbol: Symbol,
   at: Int,
   payload_size: Int,
 ) -> Int {
   claim 0 <= result < @endings.size
 
   turn = if @direction == :from_left { at } else { payload_size - 1 - at }
-  product = digit * @weights[turn.floor_mod(@weights.size)]
+  product = symbol * @weights[turn.floor_mod(@weights.size)]
   term = if @sums_product_digits { sum_of_digits(product) } else { product }
   (remainder + term).floor_mod(@endings.size)
 }

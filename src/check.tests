@@ -1,7 +1,7 @@
-import ./digits { digits_in, text_of }
+import ./symbols { Digit, symbols_in, text_of }
 
 fn passes(check: Check, number: Str) -> Bool {
-  digits = digits_in(number)
+  digits = symbols_in(number)
   Checksum.new(check).can_pass(digits, digits.size)
 }
 
@@ -41,7 +41,7 @@ test "published numbers have the check digits that their formulas give" {
 // Both standards add up the whole number, counting from its check digit.
 test "luhn() and gs1() accept what their standards do" (payload: List<Digit>) {
   doubled = [0, 2, 4, 6, 8, 1, 3, 5, 7, 9]
-  for last in all_digits {
+  for last in 0..10 {
     number = payload + [last]
     var luhn = 0, gs1 = 0
     for at, digit in number.reversed() {
@@ -68,14 +68,14 @@ test "there can be two check digits" {
   expect has_only_ending(belgian, "0000000098", "01")
 
   checksum = Checksum.new(belgian)
-  expect checksum.can_pass(digits_in("53900754703"), 12)
-  expect not checksum.can_pass(digits_in("53900754704"), 12)
+  expect checksum.can_pass(symbols_in("53900754703"), 12)
+  expect not checksum.can_pass(symbols_in("53900754704"), 12)
 }
 
 test "a payload whose check digit would be 10 is a dead end" {
   checksum = Checksum.new(nhs)
-  expect not checksum.can_pass(digits_in("123456789"), 10)
-  expect checksum.can_pass(digits_in("12345678"), 10)
+  expect not checksum.can_pass(symbols_in("123456789"), 10)
+  expect checksum.can_pass(symbols_in("12345678"), 10)
 }
 
 test "a dead end is seen early when the digits to come can't change the sum" {

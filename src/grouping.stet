@@ -4,12 +4,12 @@ must only panic explicitly
 
 part proofs/grouping
 
-import ./digits { Digit, char_of, digits_in, digits_of }
+import ./symbols { Symbol, char_of, symbols_in, symbols_of }
 import ./written
 
 // A separator has no digit in it, so it can't be mistaken for part of the number. Nor has it a
 // letter, since it's skipped in every number, and an O that's typed for a zero would vanish.
-pub type SeparatorText = Text where digits_in(it).is_empty() and not has_letter(it)
+pub type SeparatorText = Text where symbols_in(it).is_empty() and not has_letter(it)
 
 fn has_letter(text: Str) -> Bool { text.bytes.any(byte => byte.is_letter()) }
 
@@ -51,7 +51,7 @@ pub fn Pattern.parse(text: Str) -> Pattern fails PatternProblem {
       text.parts('#')[i].size == 0 or any each in separators { each.after == i }
     }
 
-    invariant every i in 0..after { digits_of(text.parts('#')[i]).size == 0 }
+    invariant every i in 0..after { symbols_of(text.parts('#')[i]).size == 0 }
 
     if gap.is_empty() { continue }
     separators.push(Separator { after, text: SeparatorText.of(gap) else fail :has_digit })
@@ -103,20 +103,20 @@ fn separator_at(separators: [Separator], after: Int) -> read Separator? {
 }
 
 // A separator appears with the digit that follows it, so a backspace always removes a digit.
-pub fn group(digits: [Digit], separators: [Separator]) -> Text {
-  claim digits_of(result) == digits
-  claim if are_left_to_right(separators) { result.bytes == written.grouped(digits, separators) }
+pub fn group(symbols: [Symbol], separators: [Separator]) -> Text {
+  claim symbols_of(result) == symbols
+  claim if are_left_to_right(separators) { result.bytes == written.grouped(symbols, separators) }
   claim every char in result.chars {
     char is '0'..='9' or any separator in separators { separator.has_char(char) }
   }
 
   var text = ""
-  for at, digit in digits {
-    invariant digits_of(text) == digits[..at]
+  for at, symbol in symbols {
+    invariant symbols_of(text) == symbols[..at]
 
     proof one_in_each_place(separators, at)
     if separator_at(separators, at) is some(separator) { text.add(separator.text) }
-    text.push(char_of(digit))
+    text.push(char_of(symbol))
   }
 
   text

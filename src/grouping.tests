@@ -1,4 +1,4 @@
-import ./digits { digits_in }
+import ./symbols { symbols_in }
 
 fn layout(pattern: Str, length: Int) -> List<Separator> {
   separators_for([Pattern.parse(pattern)], length)
@@ -7,10 +7,10 @@ fn layout(pattern: Str, length: Int) -> List<Separator> {
 test "a separator appears with the digit that follows it" {
   phone = layout("(###) ###–####", 10)
   expect group([], phone) == ""
-  expect group(digits_in("555"), phone) == "(555"
-  expect group(digits_in("5550"), phone) == "(555) 0"
-  expect group(digits_in("5550100199"), phone) == "(555) 010–0199"
-  expect group(digits_in("555010019977"), phone) == "(555) 010–019977"
+  expect group(symbols_in("555"), phone) == "(555"
+  expect group(symbols_in("5550"), phone) == "(555) 0"
+  expect group(symbols_in("5550100199"), phone) == "(555) 010–0199"
+  expect group(symbols_in("555010019977"), phone) == "(555) 010–019977"
 }
 
 test "a length takes the shortest pattern that has room for it" {
@@ -23,7 +23,7 @@ test "a length takes the shortest pattern that has room for it" {
 
 test "layouts agree on a separator only if it has the same place and text" {
   layouts = [layout("# #-# #.#", 5), layout("# # ##.#", 5)]
-  expect group(digits_in("12345"), common_to(layouts)) == "1 234.5"
+  expect group(symbols_in("12345"), common_to(layouts)) == "1 234.5"
   expect common_to([]) == []
 }
 
@@ -33,6 +33,6 @@ test "a malformed pattern is refused" {
   expect Pattern.parse("#0#") fails :has_digit
 }
 
-test "grouping keeps the digits" (digits: List<Digit>, separators: List<Separator>) {
-  expect digits_in(group(digits, separators)) == digits
+test "grouping keeps the symbols" (symbols: List<Symbol>, separators: List<Separator>) {
+  expect symbols_in(group(symbols, separators)) == symbols
 }

@@ -6,7 +6,7 @@ must only panic explicitly
 
 part proofs/prefix
 
-import ./digits { Digit, digits_in, digits_of, value_of }
+import ./symbols { Symbol, symbols_in, symbols_of, value_of }
 import ./written
 
 // The most digits that an i128 can always hold.
@@ -27,28 +27,28 @@ pub fn Span.contains(self, other: Span) -> Bool { @first <= other.first and othe
 pub const whole_line = Span { first: 0, last: line_size - 1 }
 
 // The positions of all the numbers that start with a prefix.
-fn span_of(prefix: [Digit]) -> Span {
+fn span_of(prefix: [Symbol]) -> Span {
   claim result == block_of(prefix)
 
   var span = whole_line
-  for at, digit in prefix {
+  for at, symbol in prefix {
     invariant span == block_of(prefix[..at])
 
-    span = span.tenth(digit)
+    span = span.tenth(symbol)
   }
 
   span
 }
 
-// The part of a prefix's span where this digit comes next. After 38 digits, a span is one position,
-// and further digits don't move it.
-pub fn Span.tenth(self, digit: Digit) -> Span {
+// The part of a prefix's span where this symbol comes next. After 38 digits, a span is one
+// position, and further digits don't move it.
+pub fn Span.tenth(self, symbol: Symbol) -> Span {
   claim @contains(result)
 
   width = @width() / 10
   if width == 0 { return self }
 
-  first = @first + width * digit
+  first = @first + width * symbol
   Span { first, last: first + width - 1 }
 }
 
@@ -77,18 +77,18 @@ pub fn PrefixRange.parse(text: Str) -> PrefixRange fails PrefixProblem {
   PrefixRange.between(parse_prefix(low_text), parse_prefix(high_text else low_text))
 }
 
-fn PrefixRange.between(low: [Digit], high: [Digit]) -> PrefixRange fails PrefixProblem {
+fn PrefixRange.between(low: [Symbol], high: [Symbol]) -> PrefixRange fails PrefixProblem {
   spec size = low.size
 
   claim succeeds
     == (high.size == size and size <= max_prefix_size and value_of(low) <= value_of(high))
   claim if succeeds { result.runs_between(low, high) }
 
-  // The range has just the numbers whose leading digits are between its ends, and its width is in
+  // The range has just the numbers whose leading symbols are between its ends, and its width is in
   // proportion to its share of all numbers.
   claim if succeeds { result.digit_count == size }
   claim if succeeds {
-    every number: List<Digit> {
+    every number: List<Symbol> {
       if number.size >= size {
         result.span.has(position_of(number))
           == (value_of(low) <= value_of(number[..size]) <= value_of(high))
@@ -104,7 +104,7 @@ fn PrefixRange.between(low: [Digit], high: [Digit]) -> PrefixRange fails PrefixP
   if low.size > max_prefix_size { fail :too_long }
 
   proof block_by_value(low)
-  prove every number: List<Digit> {
+  prove every number: List<Symbol> {
     if number.size >= size {
       (block_of(low).first <= position_of(number) <= block_of(high).last)
         == (value_of(low) <= value_of(number[..size]) <= value_of(high))
@@ -120,12 +120,12 @@ fn PrefixRange.between(low: [Digit], high: [Digit]) -> PrefixRange fails PrefixP
   PrefixRange { span: Span { first, last }, digit_count: low.size }
 }
 
-fn parse_prefix(text: Str) -> List<Digit> fails PrefixProblem {
+fn parse_prefix(text: Str) -> List<Symbol> fails PrefixProblem {
   claim succeeds == written.is_plain_digits(text)
-  claim if succeeds { result == digits_of(text) }
+  claim if succeeds { result == symbols_of(text) }
 
   if text.is_empty() or not text.bytes.all(byte => byte.is_digit()) { fail :not_digits }
-  digits_in(text)
+  symbols_in(text)
 }
 
 // Whether this is the range that the text stands for.
@@ -133,18 +133,18 @@ pub spec fn PrefixRange.describes(self, text: [u8]) -> Bool {
   written.is_range(text) and @runs_between(written.low_end(text), written.high_end(text))
 }
 
-spec fn PrefixRange.runs_between(self, low: [Digit], high: [Digit]) -> Bool {
+spec fn PrefixRange.runs_between(self, low: [Symbol], high: [Symbol]) -> Bool {
   @digit_count == low.size
     and @span.first == block_of(low).first
     and @span.last == block_of(high).last
 }
 
 // What span_of works out, for claims.
-pub spec fn block_of(prefix: [Digit]) -> Span {
+pub spec fn block_of(prefix: [Symbol]) -> Span {
   last = prefix.last() else return whole_line
   block_of(prefix[..prefix.size - 1]).tenth(last)
 }
 
-pub spec fn position_of(number: [Digit]) -> Position { block_of(number).first }
+pub spec fn position_of(number: [Symbol]) -> Position { block_of(number).first }
 
 pub spec fn Span.has(self, position: Position) -> Bool { @first <= position <= @last }

@@ -1,4 +1,4 @@
-import ./digits { text_of }
+import ./symbols { Digit, text_of }
 
 fn span(range: Str) -> Span { PrefixRange.parse(range).span }
 

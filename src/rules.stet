@@ -5,9 +5,9 @@
 part proofs/rules
 
 import ./check { accepts_as_written }
-import ./digits { Digit, all_digits }
 import ./prefix { Position, PrefixRange, has_as_written, narrower_as_written, position_of }
 import ./scheme { ParsedScheme, Scheme, are_parsed_from }
+import ./symbols { Symbol, all_symbols }
 import ./written { Number }
 
 // Whether one of a scheme's ranges has the number of this length that's at this position.
@@ -32,18 +32,18 @@ pub spec fn owns(schemes: [ParsedScheme], index: Size, length: Int, position: Po
 }
 
 // A number is valid if some scheme wins it.
-pub spec fn wins(schemes: [ParsedScheme], index: Size, number: [Digit]) -> Bool {
+pub spec fn wins(schemes: [ParsedScheme], index: Size, number: [Symbol]) -> Bool {
   owns(schemes, index, number.size, position_of(number)) and schemes[index].checksum.accepts(number)
 }
 
 // Whether some number of this length has two owners.
 pub spec fn has_tie(schemes: [ParsedScheme], length: Int) -> Bool {
   any number: Number {
-    number.digits.size == length and is_tied(schemes, number.digits)
+    number.symbols.size == length and is_tied(schemes, number.symbols)
   }
 }
 
-pub spec fn is_tied(schemes: [ParsedScheme], number: [Digit]) -> Bool {
+pub spec fn is_tied(schemes: [ParsedScheme], number: [Symbol]) -> Bool {
   any b: Size {
     any a: Size {
       a < b
@@ -53,11 +53,11 @@ pub spec fn is_tied(schemes: [ParsedScheme], number: [Digit]) -> Bool {
   }
 }
 
-// Whether adding digits can make these a number of this length that the scheme wins.
+// Whether adding symbols can make these a number of this length that the scheme wins.
 pub spec fn leads_to_win(
   schemes: [ParsedScheme],
   index: Size,
-  typed: [Digit],
+  typed: [Symbol],
   length: Int,
 ) -> Bool {
   decreases length - typed.size
@@ -66,26 +66,26 @@ pub spec fn leads_to_win(
   }
 
   if typed.size >= length { return typed.size == length and wins(schemes, index, typed) }
-  any digit: Digit { leads_to_win(schemes, index, typed + [digit], length) }
+  any symbol: Symbol { leads_to_win(schemes, index, typed + [symbol], length) }
 }
 
-// Whether the scheme wins some number, of any length, that starts with these digits.
-pub spec fn can_win(schemes: [ParsedScheme], index: Size, typed: [Digit]) -> Bool {
+// Whether the scheme wins some number, of any length, that starts with these symbols.
+pub spec fn can_win(schemes: [ParsedScheme], index: Size, typed: [Symbol]) -> Bool {
   index < schemes.size
     and any length in schemes[index].lengths { leads_to_win(schemes, index, typed, length) }
 }
 
-pub proof fn wins_now_or_later(schemes: [ParsedScheme], index: Size, typed: [Digit]) {
+pub proof fn wins_now_or_later(schemes: [ParsedScheme], index: Size, typed: [Symbol]) {
   claim can_win(schemes, index, typed)
     == (wins(schemes, index, typed)
-      or any digit: Digit { can_win(schemes, index, typed + [digit]) })
+      or any symbol: Symbol { can_win(schemes, index, typed + [symbol]) })
 }
 
 pub proof fn led_to_win_earlier(
   schemes: [ParsedScheme],
   index: Size,
-  typed: [Digit],
-  longer: [Digit],
+  typed: [Symbol],
+  longer: [Symbol],
   length: Int,
 ) {
   require typed.is_prefix_of(longer)
@@ -102,8 +102,8 @@ pub proof fn led_to_win_earlier(
 pub proof fn can_win_earlier(
   schemes: [ParsedScheme],
   index: Size,
-  typed: [Digit],
-  longer: [Digit],
+  typed: [Symbol],
+  longer: [Symbol],
 ) {
   require typed.is_prefix_of(longer)
   decreases longer.size - typed.size

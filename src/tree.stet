@@ -1,11 +1,10 @@
 // A prefix tree for the numbers of one length. Precedence is settled once, as the tree is built, so
-// a keystroke only has to follow its digits down.
+// a keystroke only has to follow its symbols down.
 
 must only panic explicitly
 
 part proofs/tree
 
-import ./digits { Digit, text_of }
 import ./lists { distinct }
 import ./prefix {
   Position, PrefixRange, Span, block_of, longest_prefix_is_one_position, max_prefix_size,
@@ -13,16 +12,17 @@ import ./prefix {
 }
 import ./rules { has_tie, is_tied, leads_to_win, owns }
 import ./scheme { InvalidScheme, ParsedScheme, Tie }
+import ./symbols { Symbol, text_of }
 import ./written { Number }
 
 // A scheme is referred to by its index in the list that the tree was built from.
 pub type Tree { pub readonly length: Int, root: Node }
 
-// A node stands for the numbers that start with the digits on the way to it. It's a leaf as soon as
-// they all have the same owner, or none.
+// A node stands for the numbers that start with the symbols on the way to it. It's a leaf as soon
+// as they all have the same owner, or none.
 type Node = leaf(Size?) | branch(Box<Branch>)
 
-// The winners are the schemes that own a valid number below, and there's a child for each digit.
+// The winners are the schemes that own a valid number below, and there's a child for each symbol.
 data Branch { winners: List<Size>, children: List<Node> }
 
 // One of a scheme's ranges.
@@ -66,7 +66,7 @@ fn allocations_at(schemes: [ParsedScheme], length: Int) -> List<Allocation> {
 fn build(
   schemes: [ParsedScheme],
   length: Int,
-  prefix: [Digit],
+  prefix: [Symbol],
   block: Span,
   nearby: [Allocation],
 ) -> Node fails InvalidScheme {
@@ -100,20 +100,20 @@ fn build(
   proof longest_prefix_is_one_position(prefix)
   var children = List<Node>(), winners = List<Size>()
   children.reserve(10)
-  for digit in 0..10 {
-    invariant children.size == digit
-    invariant every done: Digit {
-      if done < digit { children[done].describes(schemes, length, prefix + [done]) }
+  for symbol in 0..10 {
+    invariant children.size == symbol
+    invariant every done: Symbol {
+      if done < symbol { children[done].describes(schemes, length, prefix + [done]) }
     }
 
     invariant every index: Size {
-      winners.has(index) == any done: Digit {
-        done < digit and leads_to_win(schemes, index, prefix + [done], length)
+      winners.has(index) == any done: Symbol {
+        done < symbol and leads_to_win(schemes, index, prefix + [done], length)
       }
     }
 
-    longer = prefix + [digit]
-    child = build(schemes, length, longer, block.tenth(digit), rivals)
+    longer = prefix + [symbol]
+    child = build(schemes, length, longer, block.tenth(symbol), rivals)
     winners.append(child.winners(schemes, length, longer, longer.size))
     children.push(child)
   }
@@ -125,8 +125,8 @@ fn Allocation.ties_with(self, other: Allocation) -> Bool {
   @scheme != other.scheme and @span.width() == other.span.width()
 }
 
-// The schemes that win some valid number of the tree's length that starts with the typed digits.
-pub fn Tree.winners(self, schemes: [ParsedScheme], typed: [Digit]) -> List<Size> {
+// The schemes that win some valid number of the tree's length that starts with the typed symbols.
+pub fn Tree.winners(self, schemes: [ParsedScheme], typed: [Symbol]) -> List<Size> {
   proved require @describes(schemes)
   claim every index: Size {
     result.has(index) == leads_to_win(schemes, index, typed, @length)
@@ -138,12 +138,12 @@ pub fn Tree.winners(self, schemes: [ParsedScheme], typed: [Digit]) -> List<Size>
   @root.winners(schemes, @length, typed, 0)
 }
 
-// The first `depth` of the typed digits led to this node.
+// The first `depth` of the typed symbols led to this node.
 fn Node.winners(
   self,
   schemes: [ParsedScheme],
   length: Int,
-  typed: [Digit],
+  typed: [Symbol],
   depth: Size,
 ) -> List<Size> {
   require depth <= max_prefix_size

@@ -1,6 +1,6 @@
 import ./check { Check }
-import ./digits { digits_in }
 import ./scheme { Scheme, parse_all }
+import ./symbols { symbols_in }
 
 fn scheme(name: Str, take prefixes: List<Text>) -> Scheme {
   Scheme { name, prefixes, lengths: [4] }
@@ -9,7 +9,7 @@ fn scheme(name: Str, take prefixes: List<Text>) -> Scheme {
 // The names of the winners among four-digit numbers.
 fn winners(schemes: [Scheme], typed: Str) -> Text {
   parsed = parse_all(schemes)
-  Tree.new(parsed, 4).winners(parsed, digits_in(typed)).map(index => parsed[index].name).join(" ")
+  Tree.new(parsed, 4).winners(parsed, symbols_in(typed)).map(index => parsed[index].name).join(" ")
 }
 
 test "a narrower range takes its numbers from a wider one" {

@@ -3,19 +3,19 @@
 
 import ../numbering { Reading }
 import ./check { Check }
-import ./digits { Digit, digits_of, is_rising, sum_of_digits, value_of }
 import ./grouping { Separator, are_left_to_right }
 import ./scheme { Scheme }
+import ./symbols { Symbol, symbols_of, is_rising, sum_of_digits, value_of }
 
 // A whole number, however long. Code's lists have a limit on their size, and this has none.
-pub spec data Number { digits: List<Digit> }
+pub spec data Number { symbols: List<Symbol> }
 
 // Whether a recognizer can be built from these schemes.
 pub spec fn are_acceptable(schemes: [Scheme]) -> Bool {
-  are_well_formed(schemes) and not any number: Number { is_tied(schemes, number.digits) }
+  are_well_formed(schemes) and not any number: Number { is_tied(schemes, number.symbols) }
 }
 
-pub spec fn is_tied(schemes: [Scheme], number: [Digit]) -> Bool {
+pub spec fn is_tied(schemes: [Scheme], number: [Symbol]) -> Bool {
   any b: Size {
     any a: Size {
       a < b and owns(schemes, a, number) and owns(schemes, b, number)
@@ -53,7 +53,7 @@ pub spec fn are_patterns_for(groupings: [Text], longest: Int) -> Bool {
 
 // All that a reading has to say about a text.
 pub spec fn is_right_reading(schemes: [Scheme], text: Str, reading: Reading) -> Bool {
-  typed = digits_of(text)
+  typed = symbols_of(text)
   reading.digits.bytes == grouped(typed, [])
     and if can_read(schemes, text) {
       has_right_outlook(schemes, typed, reading) and has_right_grouping(schemes, typed, reading)
@@ -67,9 +67,9 @@ pub spec fn is_right_reading(schemes: [Scheme], text: Str, reading: Reading) -> 
     }
 }
 
-pub spec fn has_right_outlook(schemes: [Scheme], typed: [Digit], reading: Reading) -> Bool {
+pub spec fn has_right_outlook(schemes: [Scheme], typed: [Symbol], reading: Reading) -> Bool {
   is_valid = any index in 0..schemes.size { wins(schemes, index, typed) }
-  can_go_on = any digit: Digit { has_future(schemes, typed + [digit]) }
+  can_go_on = any symbol: Symbol { has_future(schemes, typed + [symbol]) }
 
   (reading.status is :complete | :extendable) == is_valid
     and (reading.status is :incomplete | :extendable) == can_go_on
@@ -86,13 +86,13 @@ pub spec fn has_right_outlook(schemes: [Scheme], typed: [Digit], reading: Readin
         place_of(schemes, reading.candidates[i]) < place_of(schemes, reading.candidates[j])
       }
     })
-    and (every digit: Digit {
-      reading.next_digits.has(digit) == has_future(schemes, typed + [digit])
+    and (every symbol: Symbol {
+      reading.next_digits.has(symbol) == has_future(schemes, typed + [symbol])
     })
     and is_rising(reading.next_digits)
 }
 
-pub spec fn has_right_grouping(schemes: [Scheme], typed: [Digit], reading: Reading) -> Bool {
+pub spec fn has_right_grouping(schemes: [Scheme], typed: [Symbol], reading: Reading) -> Bool {
   (every separator: Separator {
     reading.separators.has(separator)
       == is_agreed(schemes, separator, last_possible(schemes, typed))
@@ -133,7 +133,7 @@ pub spec fn place_of(schemes: [Scheme], name: Str) -> Int {
 
 // Whether some scheme remains, and each that does has the separator at each length that it can
 // still have.
-pub spec fn is_agreed(schemes: [Scheme], separator: Separator, typed: [Digit]) -> Bool {
+pub spec fn is_agreed(schemes: [Scheme], separator: Separator, typed: [Symbol]) -> Bool {
   has_future(schemes, typed) and every index, scheme in schemes {
     every length in scheme.lengths {
       if can_win_at(schemes, index, typed, length) {
@@ -143,41 +143,41 @@ pub spec fn is_agreed(schemes: [Scheme], separator: Separator, typed: [Digit]) -
   }
 }
 
-// The longest start of these digits that has a future, or else none of them.
-pub spec fn last_possible(schemes: [Scheme], typed: [Digit]) -> [Digit] {
+// The longest start of these symbols that has a future, or else none of them.
+pub spec fn last_possible(schemes: [Scheme], typed: [Symbol]) -> [Symbol] {
   decreases typed.size
 
   if typed.size == 0 or has_future(schemes, typed) { return typed }
   last_possible(schemes, typed[..typed.size - 1])
 }
 
-// Whether some valid number starts with these digits.
-pub spec fn has_future(schemes: [Scheme], typed: [Digit]) -> Bool {
+// Whether some valid number starts with these symbols.
+pub spec fn has_future(schemes: [Scheme], typed: [Symbol]) -> Bool {
   any index in 0..schemes.size { can_win(schemes, index, typed) }
 }
 
-// Whether the scheme at this index wins some number that starts with these digits.
-pub spec fn can_win(schemes: [Scheme], index: Size, typed: [Digit]) -> Bool {
+// Whether the scheme at this index wins some number that starts with these symbols.
+pub spec fn can_win(schemes: [Scheme], index: Size, typed: [Symbol]) -> Bool {
   index < schemes.size
     and any length in schemes[index].lengths { can_win_at(schemes, index, typed, length) }
 }
 
-pub spec fn can_win_at(schemes: [Scheme], index: Size, typed: [Digit], length: Int) -> Bool {
+pub spec fn can_win_at(schemes: [Scheme], index: Size, typed: [Symbol], length: Int) -> Bool {
   any number: Number {
-    number.digits.size == length
-      and typed.is_prefix_of(number.digits)
-      and wins(schemes, index, number.digits)
+    number.symbols.size == length
+      and typed.is_prefix_of(number.symbols)
+      and wins(schemes, index, number.symbols)
   }
 }
 
 // Whether this is a valid number of the scheme at this index.
-pub spec fn wins(schemes: [Scheme], index: Size, number: [Digit]) -> Bool {
+pub spec fn wins(schemes: [Scheme], index: Size, number: [Symbol]) -> Bool {
   owns(schemes, index, number)
     and (schemes[index].check is not some(check) or passes(check, number))
 }
 
 // Whether the scheme has a range with the number, and no scheme has a narrower one with it.
-pub spec fn owns(schemes: [Scheme], index: Size, number: [Digit]) -> Bool {
+pub spec fn owns(schemes: [Scheme], index: Size, number: [Symbol]) -> Bool {
   index < schemes.size and any range in schemes[index].prefixes {
     applies(schemes[index], range, number) and every other in schemes {
       every rival in other.prefixes {
@@ -189,12 +189,12 @@ pub spec fn owns(schemes: [Scheme], index: Size, number: [Digit]) -> Bool {
   }
 }
 
-pub spec fn applies(scheme: Scheme, range: [u8], number: [Digit]) -> Bool {
+pub spec fn applies(scheme: Scheme, range: [u8], number: [Symbol]) -> Bool {
   scheme.lengths.has(number.size) and is_in_range(range, number)
 }
 
-// Whether a number's leading digits are between the ends of a range, such as "51-55" or "4".
-pub spec fn is_in_range(range: [u8], number: [Digit]) -> Bool {
+// Whether a number's leading symbols are between the ends of a range, such as "51-55" or "4".
+pub spec fn is_in_range(range: [u8], number: [Symbol]) -> Bool {
   size = low_end(range).size
   size <= number.size
     and value_of(low_end(range)) <= value_of(number[..size]) <= value_of(high_end(range))
@@ -207,9 +207,9 @@ pub spec fn count_in(range: [u8], length: Int) -> Int {
   (value_of(high_end(range)) - value_of(low_end(range)) + 1) * 10.power(free_digits)
 }
 
-pub spec fn low_end(range: [u8]) -> [Digit] { digits_of(range.cut('-').0) }
+pub spec fn low_end(range: [u8]) -> [Symbol] { symbols_of(range.cut('-').0) }
 
-pub spec fn high_end(range: [u8]) -> [Digit] { digits_of(range.cut('-').1 else range) }
+pub spec fn high_end(range: [u8]) -> [Symbol] { symbols_of(range.cut('-').1 else range) }
 
 pub spec fn is_range(range: [u8]) -> Bool {
   (low, high) = range.cut('-')
@@ -225,7 +225,7 @@ pub spec fn is_plain_digits(text: [u8]) -> Bool {
 }
 
 // Whether a whole number ends with the check digits that its payload calls for.
-pub spec fn passes(check: Check, number: [Digit]) -> Bool {
+pub spec fn passes(check: Check, number: [Symbol]) -> Bool {
   payload_size = number.size - check.digit_count
   if payload_size < 0 or not is_sensible(check) { return false }
 
@@ -245,13 +245,13 @@ pub spec fn is_sensible(check: Check) -> Bool {
     and (check.ending is not :listed(values) or values.size == check.modulus)
 }
 
-pub spec fn weighted_sum(check: Check, payload: [Digit]) -> Int {
+pub spec fn weighted_sum(check: Check, payload: [Symbol]) -> Int {
   require is_sensible(check)
 
   range_list(0, payload.size).sum(at => term(check, payload, at))
 }
 
-pub spec fn term(check: Check, payload: [Digit], at: Int) -> Int {
+pub spec fn term(check: Check, payload: [Symbol], at: Int) -> Int {
   require is_sensible(check)
 
   turn = if check.direction == :from_left { at } else { payload.size - 1 - at }
@@ -283,13 +283,13 @@ pub spec fn room_in(pattern: [u8]) -> Int { pattern.parts('#').size - 1 }
 pub spec fn is_pattern(pattern: [u8]) -> Bool {
   pattern.last() == '#'
     and (every byte in pattern { byte is not 'A'..='Z' | 'a'..='z' })
-    and every gap in pattern.parts('#') { digits_of(gap).size == 0 }
+    and every gap in pattern.parts('#') { symbols_of(gap).size == 0 }
 }
 
 // The digits, each after the separator that's in front of it, and nothing else.
-pub spec fn grouped(digits: [Digit], separators: [Separator]) -> [u8] {
-  last = digits.last() else return []
-  at = digits.size - 1
+pub spec fn grouped(symbols: [Symbol], separators: [Separator]) -> [u8] {
+  last = symbols.last() else return []
+  at = symbols.size - 1
   in_front = separators.filter(each => each.after == at).flat_map(each => each.text.bytes)
-  grouped(digits[..at], separators) + in_front + [u8('0' + last)]
+  grouped(symbols[..at], separators) + in_front + [u8('0' + last)]
 }

@@ -25,7 +25,7 @@ proof fn can_read_as_written(recognizer: Recognizer, schemes: [Scheme], text: St
 proof fn outlook_as_written(
   recognizer: Recognizer,
   schemes: [Scheme],
-  typed: [Digit],
+  typed: [Symbol],
   reading: Reading,
 ) {
   require recognizer.is_built_from(schemes) and recognizer.is_right_about(typed, reading)
@@ -43,8 +43,8 @@ proof fn outlook_as_written(
     rules.can_win_as_written(recognizer.schemes, schemes, index, typed)
   }
 
-  prove every digit: Digit {
-    recognizer.has_future(typed + [digit]) == written.has_future(schemes, typed + [digit])
+  prove every symbol: Symbol {
+    recognizer.has_future(typed + [symbol]) == written.has_future(schemes, typed + [symbol])
   }
 
   prove every name in reading.candidates {
@@ -55,7 +55,7 @@ proof fn outlook_as_written(
 proof fn grouping_as_written(
   recognizer: Recognizer,
   schemes: [Scheme],
-  typed: [Digit],
+  typed: [Symbol],
   reading: Reading,
 ) {
   require recognizer.is_built_from(schemes) and recognizer.is_right_about(typed, reading)
@@ -74,7 +74,7 @@ proof fn agreed_as_written(
   recognizer: Recognizer,
   schemes: [Scheme],
   separator: Separator,
-  typed: [Digit],
+  typed: [Symbol],
 ) {
   require recognizer.is_built_from(schemes)
   claim recognizer.is_agreed(separator, typed) == written.is_agreed(schemes, separator, typed)
@@ -94,7 +94,7 @@ proof fn agreed_as_written(
   }
 }
 
-proof fn last_possible_as_written(recognizer: Recognizer, schemes: [Scheme], typed: [Digit]) {
+proof fn last_possible_as_written(recognizer: Recognizer, schemes: [Scheme], typed: [Symbol]) {
   require recognizer.is_built_from(schemes)
   decreases typed.size
   claim recognizer.last_possible(typed) == written.last_possible(schemes, typed)
@@ -105,7 +105,7 @@ proof fn last_possible_as_written(recognizer: Recognizer, schemes: [Scheme], typ
   }
 }
 
-proof fn future_as_written(recognizer: Recognizer, schemes: [Scheme], typed: [Digit]) {
+proof fn future_as_written(recognizer: Recognizer, schemes: [Scheme], typed: [Symbol]) {
   require recognizer.is_built_from(schemes)
   claim recognizer.has_future(typed) == written.has_future(schemes, typed)
 

@@ -11,8 +11,8 @@ spec fn Checksum.reaches_ending(self, remainder: Int, at: Int, payload_size: Int
     return 0 <= remainder < @endings.size and @endings[remainder] is not none
   }
 
-  any digit: Digit {
-    @reaches_ending(@remainder_after(remainder, digit, at, payload_size), at + 1, payload_size)
+  any symbol: Symbol {
+    @reaches_ending(@remainder_after(remainder, symbol, at, payload_size), at + 1, payload_size)
   }
 }
 
@@ -42,8 +42,8 @@ spec fn Checksum.is_searched(
     each < @endings.size
       and @endings[each] is none
       and every at in first..min(end, first + @weights.size) {
-        every digit: Digit {
-          is_reached(reached_at, @remainder_after(each, digit, at, payload_size), at + 1)
+        every symbol: Symbol {
+          is_reached(reached_at, @remainder_after(each, symbol, at, payload_size), at + 1)
         }
       }
   }
@@ -66,8 +66,8 @@ proof fn one_more_place_searched(
   }
 
   require every each in tried {
-    every digit: Digit {
-      is_reached(after, checksum.remainder_after(each, digit, at, payload_size), at + 1)
+    every symbol: Symbol {
+      is_reached(after, checksum.remainder_after(each, symbol, at, payload_size), at + 1)
     }
   }
 
@@ -87,15 +87,15 @@ proof fn search_is_complete(
   claim not checksum.reaches_ending(remainder, at, payload_size)
 
   if at < payload_size {
-    prove every digit: Digit {
+    prove every symbol: Symbol {
       not checksum.reaches_ending(
-        checksum.remainder_after(remainder, digit, at, payload_size),
+        checksum.remainder_after(remainder, symbol, at, payload_size),
         at + 1,
         payload_size,
       )
     } by {
-      next = checksum.remainder_after(remainder, digit, at, payload_size)
-      later_rounds_add_nothing(checksum, reached_at, remainder, digit, at, payload_size)
+      next = checksum.remainder_after(remainder, symbol, at, payload_size)
+      later_rounds_add_nothing(checksum, reached_at, remainder, symbol, at, payload_size)
       search_is_complete(checksum, reached_at, next, at + 1, payload_size)
     }
   }
@@ -105,23 +105,27 @@ proof fn later_rounds_add_nothing(
   checksum: Checksum,
   reached_at: Map<Size, Int>,
   remainder: Size,
-  digit: Digit,
+  symbol: Symbol,
   at: Int,
   payload_size: Int,
 ) {
   require checksum.is_searched(reached_at, payload_size, payload_size)
   require is_reached(reached_at, remainder, at) and at < payload_size
   decreases at - (reached_at.get(remainder) else at)
-  claim is_reached(reached_at, checksum.remainder_after(remainder, digit, at, payload_size), at + 1)
+  claim is_reached(
+    reached_at,
+    checksum.remainder_after(remainder, symbol, at, payload_size),
+    at + 1,
+  )
 
   // The place that is one round earlier has the same weight.
   earlier = at - checksum.weights.size
   if is_reached(reached_at, remainder, earlier) {
-    later_rounds_add_nothing(checksum, reached_at, remainder, digit, earlier, payload_size)
+    later_rounds_add_nothing(checksum, reached_at, remainder, symbol, earlier, payload_size)
   }
 }
 
-proof fn leads_to_pass_by_remainder(checksum: Checksum, typed: [Digit], length: Int) {
+proof fn leads_to_pass_by_remainder(checksum: Checksum, typed: [Symbol], length: Int) {
   spec payload_size = length - checksum.digit_count
 
   claim if payload_size < 0 { not checksum.leads_to_pass(typed, length) }
@@ -142,26 +146,26 @@ proof fn leads_to_pass_by_remainder(checksum: Checksum, typed: [Digit], length: 
   if typed.size <= payload_size { within_payload(checksum, typed, payload_size) }
 }
 
-spec fn starts_ending(checksum: Checksum, typed: [Digit], payload_size: Int) -> Bool {
+spec fn starts_ending(checksum: Checksum, typed: [Symbol], payload_size: Int) -> Bool {
   require 0 <= payload_size <= typed.size
 
   checksum.endings[checksum.sum_remainder(typed[..payload_size], payload_size)] is some(ending)
     and typed[payload_size..].is_prefix_of(ending)
 }
 
-proof fn too_short_to_pass(checksum: Checksum, typed: [Digit], length: Int) {
+proof fn too_short_to_pass(checksum: Checksum, typed: [Symbol], length: Int) {
   require length < checksum.digit_count
   decreases length - typed.size
   claim not checksum.leads_to_pass(typed, length)
 
   if typed.size < length {
-    prove every digit: Digit { not checksum.leads_to_pass(typed + [digit], length) } by {
-      too_short_to_pass(checksum, typed + [digit], length)
+    prove every symbol: Symbol { not checksum.leads_to_pass(typed + [symbol], length) } by {
+      too_short_to_pass(checksum, typed + [symbol], length)
     }
   }
 }
 
-proof fn within_ending(checksum: Checksum, typed: [Digit], payload_size: Int) {
+proof fn within_ending(checksum: Checksum, typed: [Symbol], payload_size: Int) {
   require 0 <= payload_size <= typed.size
 
   spec length = payload_size + checksum.digit_count
@@ -171,11 +175,11 @@ proof fn within_ending(checksum: Checksum, typed: [Digit], payload_size: Int) {
   claim checksum.leads_to_pass(typed, length) == starts_ending(checksum, typed, payload_size)
 
   if typed.size < length {
-    prove every digit: Digit {
-      checksum.leads_to_pass(typed + [digit], length)
-        == starts_ending(checksum, typed + [digit], payload_size)
+    prove every symbol: Symbol {
+      checksum.leads_to_pass(typed + [symbol], length)
+        == starts_ending(checksum, typed + [symbol], payload_size)
     } by {
-      within_ending(checksum, typed + [digit], payload_size)
+      within_ending(checksum, typed + [symbol], payload_size)
     }
 
     if checksum.endings[checksum.sum_remainder(typed[..payload_size], payload_size)]
@@ -188,7 +192,7 @@ proof fn within_ending(checksum: Checksum, typed: [Digit], payload_size: Int) {
   }
 }
 
-proof fn within_payload(checksum: Checksum, typed: [Digit], payload_size: Int) {
+proof fn within_payload(checksum: Checksum, typed: [Symbol], payload_size: Int) {
   require typed.size <= payload_size
 
   spec length = payload_size + checksum.digit_count
@@ -202,14 +206,14 @@ proof fn within_payload(checksum: Checksum, typed: [Digit], payload_size: Int) {
   if typed.size == payload_size {
     within_ending(checksum, typed, payload_size)
   } else {
-    prove every digit: Digit {
-      checksum.leads_to_pass(typed + [digit], length) == checksum.reaches_ending(
-        checksum.remainder_after(remainder, digit, typed.size, payload_size),
+    prove every symbol: Symbol {
+      checksum.leads_to_pass(typed + [symbol], length) == checksum.reaches_ending(
+        checksum.remainder_after(remainder, symbol, typed.size, payload_size),
         typed.size + 1,
         payload_size,
       )
     } by {
-      within_payload(checksum, typed + [digit], payload_size)
+      within_payload(checksum, typed + [symbol], payload_size)
     }
   }
 }

@@ -2,7 +2,7 @@
 
 part of check
 
-pub proof fn accepts_as_written(checksum: Checksum, check: Check?, number: [Digit]) {
+pub proof fn accepts_as_written(checksum: Checksum, check: Check?, number: [Symbol]) {
   require checksum.describes(check)
   claim checksum.accepts(number) == (check is not some(given) or written.passes(given, number))
 
@@ -28,7 +28,7 @@ spec fn value_for(check: Check, remainder: Int) -> Int? {
 }
 
 // Whether these are the value in exactly `count` digits, or none because it needs more.
-spec fn spells(digits: List<Digit>?, value: Int, count: Int) -> Bool {
+spec fn spells(digits: List<Symbol>?, value: Int, count: Int) -> Bool {
   require count >= 0
 
   match digits {
@@ -37,7 +37,7 @@ spec fn spells(digits: List<Digit>?, value: Int, count: Int) -> Bool {
   }
 }
 
-proof fn remainder_of_sum(checksum: Checksum, check: Check, payload: [Digit], size: Int) {
+proof fn remainder_of_sum(checksum: Checksum, check: Check, payload: [Symbol], size: Int) {
   require checksum.describes(check) and 0 <= size <= payload.size
   decreases size
   claim checksum.sum_remainder(payload[..size], payload.size)
@@ -63,7 +63,7 @@ proof fn complement_fills_up(sum: Int, value: Int, modulus: Int) {
     == (value == if remainder == 0 { 0 } else { modulus - remainder })
 }
 
-proof fn same_value_same_digits(a: [Digit], b: [Digit]) {
+proof fn same_value_same_digits(a: [Symbol], b: [Symbol]) {
   require a.size == b.size
   decreases a.size
   claim (value_of(a) == value_of(b)) == (a == b)
@@ -71,7 +71,7 @@ proof fn same_value_same_digits(a: [Digit], b: [Digit]) {
   if a.size > 0 { same_value_same_digits(a[..a.size - 1], b[..b.size - 1]) }
 }
 
-proof fn value_with_first(first: Digit, rest: [Digit]) {
+proof fn value_with_first(first: Symbol, rest: [Symbol]) {
   decreases rest.size
   claim value_of([first] + rest) == first * 10.power(rest.size) + value_of(rest)
 

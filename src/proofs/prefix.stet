@@ -2,7 +2,7 @@
 
 part of prefix
 
-pub proof fn has_as_written(range: PrefixRange, text: [u8], number: [Digit]) {
+pub proof fn has_as_written(range: PrefixRange, text: [u8], number: [Symbol]) {
   require range.describes(text)
   claim (range.digit_count <= number.size and range.span.has(position_of(number)))
     == written.is_in_range(text, number)
@@ -49,7 +49,7 @@ proof fn scales_agree(count: Int, size: Int, a: Int, b: Int) {
   prove 10.power(b) == 10.power(b - size) * 10.power(size)
 }
 
-proof fn block_by_value(prefix: [Digit]) {
+proof fn block_by_value(prefix: [Symbol]) {
   require prefix.size <= max_prefix_size
 
   spec width = 10.power(max_prefix_size - prefix.size)
@@ -62,13 +62,13 @@ proof fn block_by_value(prefix: [Digit]) {
 }
 
 // So no tree has to branch after the longest prefix.
-pub proof fn longest_prefix_is_one_position(prefix: [Digit]) {
+pub proof fn longest_prefix_is_one_position(prefix: [Symbol]) {
   claim if prefix.size == max_prefix_size { block_of(prefix).width() == 1 }
 
   if prefix.size == max_prefix_size { block_by_value(prefix) }
 }
 
-proof fn block_shrinks(number: [Digit], size: Size) {
+proof fn block_shrinks(number: [Symbol], size: Size) {
   require size <= number.size
   decreases number.size
   claim block_of(number[..size]).contains(block_of(number))
@@ -76,7 +76,7 @@ proof fn block_shrinks(number: [Digit], size: Size) {
   if size < number.size { block_shrinks(number[..number.size - 1], size) }
 }
 
-proof fn between_by_value(low: [Digit], high: [Digit], number: [Digit]) {
+proof fn between_by_value(low: [Symbol], high: [Symbol], number: [Symbol]) {
   require low.size == high.size and low.size <= max_prefix_size and low.size <= number.size
 
   spec leading = number[..low.size]

@@ -15,8 +15,8 @@ pub proof fn reads_as_written(schemes: [Scheme], text: Str) {
   if Recognizer.new(schemes) returns recognizer and recognizer.read(text) returns reading {
     can_read_as_written(recognizer, schemes, text)
     if recognizer.can_read(text) {
-      outlook_as_written(recognizer, schemes, digits_of(text), reading)
-      grouping_as_written(recognizer, schemes, digits_of(text), reading)
+      outlook_as_written(recognizer, schemes, symbols_of(text), reading)
+      grouping_as_written(recognizer, schemes, symbols_of(text), reading)
     }
   }
 }
@@ -50,20 +50,20 @@ pub proof fn the_last_scheme_is_certain(recognizer: Recognizer, text: Str, name:
   require text.size <= Size.max_items()
   require recognizer.can_read(text)
   claim (recognizer.read(text).certain() == name) == every other: Text {
-    recognizer.can_win(other, digits_of(text)) == (other == name)
+    recognizer.can_win(other, symbols_of(text)) == (other == name)
   }
 
   candidates = recognizer.read(text).candidates
 
   // The candidates are the schemes that can win, and no two of them are the same.
   prove every other: Text {
-    candidates.has(other) == recognizer.can_win(other, digits_of(text))
+    candidates.has(other) == recognizer.can_win(other, symbols_of(text))
   }
 
-  prove candidates.has(name) == recognizer.can_win(name, digits_of(text))
-  prove if candidates.size > 0 { recognizer.can_win(candidates[0], digits_of(text)) }
+  prove candidates.has(name) == recognizer.can_win(name, symbols_of(text))
+  prove if candidates.size > 0 { recognizer.can_win(candidates[0], symbols_of(text)) }
   prove if candidates.size > 1 {
-    recognizer.can_win(candidates[1], digits_of(text)) and candidates[0] != candidates[1]
+    recognizer.can_win(candidates[1], symbols_of(text)) and candidates[0] != candidates[1]
   }
 }
 
@@ -76,9 +76,9 @@ pub proof fn candidates_only_drop_out(recognizer: Recognizer, text: Str, longer:
 
   prove longer.bytes == text.bytes + longer.bytes[text.size..]
   prove every name: Text {
-    if recognizer.can_win(name, digits_of(longer)) { recognizer.can_win(name, digits_of(text)) }
+    if recognizer.can_win(name, symbols_of(longer)) { recognizer.can_win(name, symbols_of(text)) }
   } by {
-    could_win_earlier(recognizer, name, digits_of(text), digits_of(longer))
+    could_win_earlier(recognizer, name, symbols_of(text), symbols_of(longer))
   }
 }
 
@@ -93,11 +93,11 @@ pub proof fn separators_never_move(recognizer: Recognizer, text: Str, longer: St
 
   prove longer.bytes == text.bytes + longer.bytes[text.size..]
   prove every separator: Separator {
-    if recognizer.is_agreed(separator, recognizer.last_possible(digits_of(text))) {
-      recognizer.is_agreed(separator, recognizer.last_possible(digits_of(longer)))
+    if recognizer.is_agreed(separator, recognizer.last_possible(symbols_of(text))) {
+      recognizer.is_agreed(separator, recognizer.last_possible(symbols_of(longer)))
     }
   } by {
-    stays_agreed(recognizer, separator, digits_of(text), digits_of(longer))
+    stays_agreed(recognizer, separator, symbols_of(text), symbols_of(longer))
   }
 }
 
@@ -119,7 +119,7 @@ pub proof fn a_letter_is_never_dropped(recognizer: Recognizer, text: Str) {
 // Where the separators were typed, and which ones, makes no difference.
 pub proof fn only_the_digits_matter(recognizer: Recognizer, a: Str, b: Str) {
   require a.size <= Size.max_items() and b.size <= Size.max_items()
-  require recognizer.can_read(a) and recognizer.can_read(b) and digits_of(a) == digits_of(b)
+  require recognizer.can_read(a) and recognizer.can_read(b) and symbols_of(a) == symbols_of(b)
   claim recognizer.read(a) == recognizer.read(b)
 }
 
@@ -167,7 +167,7 @@ pub proof fn status_follows_candidates(recognizer: Recognizer, text: Str) {
     == (recognizer.read(text).winner is not none)
   claim if recognizer.read(text).winner is some(name) { recognizer.read(text).candidates.has(name) }
 
-  typed = digits_of(text)
+  typed = symbols_of(text)
   future_is_now_or_later(recognizer, typed)
   if recognizer.read(text).candidates.first() is some(name) {
     prove recognizer.can_read(text) and recognizer.can_win(name, typed)
@@ -179,7 +179,7 @@ pub proof fn status_follows_candidates(recognizer: Recognizer, text: Str) {
   }
 }
 
-proof fn could_win_earlier(recognizer: Recognizer, name: Str, typed: [Digit], longer: [Digit]) {
+proof fn could_win_earlier(recognizer: Recognizer, name: Str, typed: [Symbol], longer: [Symbol]) {
   require typed.is_prefix_of(longer)
   claim if recognizer.can_win(name, longer) { recognizer.can_win(name, typed) }
 

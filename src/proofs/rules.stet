@@ -6,7 +6,7 @@ pub proof fn owns_as_written(
   parsed: [ParsedScheme],
   schemes: [Scheme],
   index: Size,
-  number: [Digit],
+  number: [Symbol],
 ) {
   require are_parsed_from(parsed, schemes)
   claim owns(parsed, index, number.size, position_of(number))
@@ -48,16 +48,16 @@ pub proof fn ties_as_written(parsed: [ParsedScheme], schemes: [Scheme]) {
   require are_parsed_from(parsed, schemes)
   claim (any each in parsed {
     any length in each.lengths { has_tie(parsed, length) }
-  }) == any number: Number { written.is_tied(schemes, number.digits) }
+  }) == any number: Number { written.is_tied(schemes, number.symbols) }
 
   prove every number: Number {
-    is_tied(parsed, number.digits) == written.is_tied(schemes, number.digits)
+    is_tied(parsed, number.symbols) == written.is_tied(schemes, number.symbols)
   } by {
     prove every index: Size {
-      owns(parsed, index, number.digits.size, position_of(number.digits))
-        == written.owns(schemes, index, number.digits)
+      owns(parsed, index, number.symbols.size, position_of(number.symbols))
+        == written.owns(schemes, index, number.symbols)
     } by {
-      owns_as_written(parsed, schemes, index, number.digits)
+      owns_as_written(parsed, schemes, index, number.symbols)
     }
   }
 }
@@ -66,7 +66,7 @@ pub proof fn wins_as_written(
   parsed: [ParsedScheme],
   schemes: [Scheme],
   index: Size,
-  number: [Digit],
+  number: [Symbol],
 ) {
   require are_parsed_from(parsed, schemes)
   claim wins(parsed, index, number) == written.wins(schemes, index, number)
@@ -81,7 +81,7 @@ pub proof fn leads_to_win_as_written(
   parsed: [ParsedScheme],
   schemes: [Scheme],
   index: Size,
-  typed: [Digit],
+  typed: [Symbol],
   length: Int,
 ) {
   require are_parsed_from(parsed, schemes)
@@ -90,17 +90,17 @@ pub proof fn leads_to_win_as_written(
 
   if leads_to_win(parsed, index, typed, length) {
     number = finished(parsed, index, typed, length)
-    wins_as_written(parsed, schemes, index, number.digits)
+    wins_as_written(parsed, schemes, index, number.symbols)
   }
 
   prove every number: Number {
-    if number.digits.size == length
-        and typed.is_prefix_of(number.digits)
-        and written.wins(schemes, index, number.digits) {
+    if number.symbols.size == length
+        and typed.is_prefix_of(number.symbols)
+        and written.wins(schemes, index, number.symbols) {
       leads_to_win(parsed, index, typed, length)
     }
   } by {
-    led_to_win_earlier(parsed, index, typed, number.digits, length)
+    led_to_win_earlier(parsed, index, typed, number.symbols, length)
   }
 }
 
@@ -108,7 +108,7 @@ pub proof fn can_win_as_written(
   parsed: [ParsedScheme],
   schemes: [Scheme],
   index: Size,
-  typed: [Digit],
+  typed: [Symbol],
 ) {
   require are_parsed_from(parsed, schemes)
   claim can_win(parsed, index, typed) == written.can_win(schemes, index, typed)
@@ -120,18 +120,18 @@ pub proof fn can_win_as_written(
   }
 }
 
-// A number of this length that starts with the typed digits and that the scheme wins, if any does.
-spec fn finished(schemes: [ParsedScheme], index: Size, typed: [Digit], length: Int) -> Number {
+// A number of this length that starts with the typed symbols and that the scheme wins, if any does.
+spec fn finished(schemes: [ParsedScheme], index: Size, typed: [Symbol], length: Int) -> Number {
   decreases length - typed.size
   claim if leads_to_win(schemes, index, typed, length) {
-    result.digits.size == length
-      and typed.is_prefix_of(result.digits)
-      and wins(schemes, index, result.digits)
+    result.symbols.size == length
+      and typed.is_prefix_of(result.symbols)
+      and wins(schemes, index, result.symbols)
   }
 
-  if typed.size >= length { return Number { digits: typed } }
-  prove every digit: Digit { all_digits[digit] == digit }
-  digit =
-    all_digits.first_where(each => leads_to_win(schemes, index, typed + [each], length)) else 0
-  finished(schemes, index, typed + [digit], length)
+  if typed.size >= length { return Number { symbols: typed } }
+  prove every symbol: Symbol { all_symbols[symbol] == symbol }
+  symbol =
+    all_symbols.first_where(each => leads_to_win(schemes, index, typed + [each], length)) else 0
+  finished(schemes, index, typed + [symbol], length)
 }

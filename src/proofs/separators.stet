@@ -3,7 +3,7 @@
 part of numbering
 
 // Whether these are the separators of a remaining scheme, at a length that it can still have.
-spec fn Recognizer.is_remaining_layout(self, layout: [Separator], typed: [Digit]) -> Bool {
+spec fn Recognizer.is_remaining_layout(self, layout: [Separator], typed: [Symbol]) -> Bool {
   any index, each in @schemes {
     any length in each.lengths {
       rules.leads_to_win(@schemes, index, typed, length) and every separator: Separator {
@@ -13,22 +13,22 @@ spec fn Recognizer.is_remaining_layout(self, layout: [Separator], typed: [Digit]
   }
 }
 
-proof fn future_is_now_or_later(recognizer: Recognizer, typed: [Digit]) {
+proof fn future_is_now_or_later(recognizer: Recognizer, typed: [Symbol]) {
   claim recognizer.has_future(typed)
     == ((any index in 0..recognizer.schemes.size { rules.wins(recognizer.schemes, index, typed) })
-      or any digit: Digit { recognizer.has_future(typed + [digit]) })
+      or any symbol: Symbol { recognizer.has_future(typed + [symbol]) })
 
   // It's true of each scheme by itself.
   prove every index in 0..recognizer.schemes.size {
     rules.can_win(recognizer.schemes, index, typed)
       == (rules.wins(recognizer.schemes, index, typed)
-        or any digit: Digit { rules.can_win(recognizer.schemes, index, typed + [digit]) })
+        or any symbol: Symbol { rules.can_win(recognizer.schemes, index, typed + [symbol]) })
   } by {
     rules.wins_now_or_later(recognizer.schemes, index, typed)
   }
 }
 
-proof fn had_future_earlier(recognizer: Recognizer, typed: [Digit], longer: [Digit]) {
+proof fn had_future_earlier(recognizer: Recognizer, typed: [Symbol], longer: [Symbol]) {
   require typed.is_prefix_of(longer)
   claim if recognizer.has_future(longer) { recognizer.has_future(typed) }
 
@@ -41,7 +41,7 @@ proof fn had_future_earlier(recognizer: Recognizer, typed: [Digit], longer: [Dig
   }
 }
 
-proof fn first_wrong_digit(recognizer: Recognizer, typed: [Digit], size: Size) {
+proof fn first_wrong_symbol(recognizer: Recognizer, typed: [Symbol], size: Size) {
   require size <= typed.size and (size == 0 or recognizer.has_future(typed[..size]))
   require size == typed.size or not recognizer.has_future(typed[..size + 1])
   decreases typed.size
@@ -49,15 +49,15 @@ proof fn first_wrong_digit(recognizer: Recognizer, typed: [Digit], size: Size) {
 
   if size < typed.size {
     had_future_earlier(recognizer, typed[..size + 1], typed)
-    first_wrong_digit(recognizer, typed[..typed.size - 1], size)
+    first_wrong_symbol(recognizer, typed[..typed.size - 1], size)
   }
 }
 
 proof fn stays_agreed(
   recognizer: Recognizer,
   separator: Separator,
-  typed: [Digit],
-  longer: [Digit],
+  typed: [Symbol],
+  longer: [Symbol],
 ) {
   require typed.is_prefix_of(longer)
   decreases longer.size

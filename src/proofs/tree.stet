@@ -2,7 +2,7 @@
 
 part of tree
 
-spec fn Node.describes(self, schemes: [ParsedScheme], length: Int, prefix: [Digit]) -> Bool {
+spec fn Node.describes(self, schemes: [ParsedScheme], length: Int, prefix: [Symbol]) -> Bool {
   decreases length - prefix.size
 
   match self {
@@ -10,8 +10,8 @@ spec fn Node.describes(self, schemes: [ParsedScheme], length: Int, prefix: [Digi
       is_sole_owner(owner, schemes, length, reach_of(prefix, length)) and prefix.size <= length
     :branch(branch) => prefix.size < min(length, max_prefix_size)
       and branch.children.size == 10
-      and (every digit: Digit {
-        branch.children[digit].describes(schemes, length, prefix + [digit])
+      and (every symbol: Symbol {
+        branch.children[symbol].describes(schemes, length, prefix + [symbol])
       })
       and every index: Size {
         branch.winners.has(index) == leads_to_win(schemes, index, prefix, length)
@@ -20,7 +20,7 @@ spec fn Node.describes(self, schemes: [ParsedScheme], length: Int, prefix: [Digi
 }
 
 // The positions of the numbers of this length that start with a prefix.
-spec fn reach_of(prefix: [Digit], length: Int) -> Span {
+spec fn reach_of(prefix: [Symbol], length: Int) -> Span {
   block = block_of(prefix)
   if prefix.size >= length { Span { ..block, last: block.first } } else { block }
 }
@@ -89,7 +89,7 @@ proof fn narrowest_owns(
 proof fn only_the_owner_wins(
   schemes: [ParsedScheme],
   length: Int,
-  typed: [Digit],
+  typed: [Symbol],
   depth: Size,
   owner: Size?,
 ) {
@@ -114,7 +114,7 @@ proof fn only_the_owner_wins(
 proof fn owner_decides(
   schemes: [ParsedScheme],
   length: Int,
-  typed: [Digit],
+  typed: [Symbol],
   span: Span,
   owner: Size?,
   index: Size,
@@ -125,16 +125,16 @@ proof fn owner_decides(
     == (owner == index and schemes[index].checksum.leads_to_pass(typed, length))
 
   if typed.size < length {
-    prove every digit: Digit {
-      leads_to_win(schemes, index, typed + [digit], length)
-        == (owner == index and schemes[index].checksum.leads_to_pass(typed + [digit], length))
+    prove every symbol: Symbol {
+      leads_to_win(schemes, index, typed + [symbol], length)
+        == (owner == index and schemes[index].checksum.leads_to_pass(typed + [symbol], length))
     } by {
-      owner_decides(schemes, length, typed + [digit], span, owner, index)
+      owner_decides(schemes, length, typed + [symbol], span, owner, index)
     }
   }
 }
 
-proof fn reach_shrinks(typed: [Digit], depth: Int, length: Int) {
+proof fn reach_shrinks(typed: [Symbol], depth: Int, length: Int) {
   require 0 <= depth <= typed.size <= length
   decreases typed.size
   claim reach_of(typed[..depth], length).contains(reach_of(typed, length))
@@ -145,7 +145,7 @@ proof fn reach_shrinks(typed: [Digit], depth: Int, length: Int) {
 proof fn tie_is_real(
   schemes: [ParsedScheme],
   length: Int,
-  prefix: [Digit],
+  prefix: [Symbol],
   rivals: [Allocation],
   a: Allocation,
   b: Allocation,
@@ -159,17 +159,17 @@ proof fn tie_is_real(
   claim has_tie(schemes, length)
 
   number = with_zeros(prefix, length)
-  reach_shrinks(number.digits, prefix.size, length)
+  reach_shrinks(number.symbols, prefix.size, length)
 
   // Both ranges have all of the prefix's numbers, so any one of those shows the tie.
-  prove is_tied(schemes, number.digits)
+  prove is_tied(schemes, number.symbols)
 }
 
-spec fn with_zeros(prefix: [Digit], length: Int) -> Number {
+spec fn with_zeros(prefix: [Symbol], length: Int) -> Number {
   decreases length - prefix.size
-  claim prefix.is_prefix_of(result.digits) and result.digits.size == max(prefix.size, length)
+  claim prefix.is_prefix_of(result.symbols) and result.symbols.size == max(prefix.size, length)
 
-  if prefix.size >= length { Number { digits: prefix } } else { with_zeros(prefix + [0], length) }
+  if prefix.size >= length { Number { symbols: prefix } } else { with_zeros(prefix + [0], length) }
 }
 
 proof fn tree_rules_out_ties(root: Node, schemes: [ParsedScheme], length: Int) {
@@ -177,9 +177,9 @@ proof fn tree_rules_out_ties(root: Node, schemes: [ParsedScheme], length: Int) {
   claim not has_tie(schemes, length)
 
   prove every number: Number {
-    if number.digits.size == length { not is_tied(schemes, number.digits) }
+    if number.symbols.size == length { not is_tied(schemes, number.symbols) }
   } by {
-    node_rules_out_tie(root, schemes, length, [], number.digits)
+    node_rules_out_tie(root, schemes, length, [], number.symbols)
   }
 }
 
@@ -187,8 +187,8 @@ proof fn node_rules_out_tie(
   node: Node,
   schemes: [ParsedScheme],
   length: Int,
-  prefix: [Digit],
-  number: [Digit],
+  prefix: [Symbol],
+  number: [Symbol],
 ) {
   require node.describes(schemes, length, prefix)
   require prefix.is_prefix_of(number) and number.size == length
@@ -198,8 +198,8 @@ proof fn node_rules_out_tie(
   match node {
     :leaf(_) => reach_shrinks(number, prefix.size, length)
     :branch(branch) => {
-      digit = number[prefix.size]
-      node_rules_out_tie(branch.children[digit], schemes, length, prefix + [digit], number)
+      symbol = number[prefix.size]
+      node_rules_out_tie(branch.children[symbol], schemes, length, prefix + [symbol], number)
     }
   }
 }
