@@ -16,7 +16,7 @@ import ./src/lists { distinct }
 import ./src/prefix
 import ./src/rules
 import ./src/scheme { ParsedScheme, are_parsed_from, have_own_names }
-import ./src/symbols { symbols_in, symbols_of, is_rising, reads_as_digit, text_of }
+import ./src/symbols { symbols_in, symbols_of, is_rising, reads_as_symbol, text_of }
 import ./src/tree { Tree }
 import ./src/written
 
@@ -45,7 +45,7 @@ pub type Status =
 // What's known about the text that's been typed so far.
 pub data Reading {
   status: Status,
-  // The digits of the text, as plain 0 to 9, without separators.
+  // The digits and letters of the text, as plain 0 to 9 and A to Z, without separators.
   digits: Text,
   // The scheme of the number as it stands, if that's valid.
   winner: Text?,
@@ -54,9 +54,9 @@ pub data Reading {
   // The digits that some valid number has next, in rising order.
   next_digits: List<Digit>,
   // The separators that all the candidates agree on, including those that are still ahead. After
-  // a digit that makes the text impossible, they stay as they were before it.
+  // a digit or a letter that makes the text impossible, they stay as they were before it.
   separators: List<Separator>,
-  // The text to show in the field: the digits, with those separators between them. A text with a
+  // The text to show in the field: `digits`, with those separators between them. A text with a
   // stray character is left as it was typed.
   grouped: Text,
 }
@@ -121,15 +121,15 @@ fn separator_chars(schemes: [ParsedScheme]) -> Set<Char> {
 }
 
 // Reads the whole text of a field. White space, dashes, invisible marks and the separators of any
-// scheme are skipped, wherever they are. Any other character but a digit makes the text impossible.
-// Full-width digits are read as the plain ones.
+// scheme are skipped, wherever they are. Any other character but a digit or a letter makes the text
+// impossible. Small letters are read as capitals, and full-width characters as the plain ones.
 pub fn Recognizer.read(self, text: Str) -> Reading {
   spec number = symbols_of(text)
 
   claim terminates
   claim symbols_of(result.grouped) == number and symbols_of(result.digits) == number
   claim result.digits.bytes == written.grouped(number, [])
-  claim every byte in result.digits.bytes { byte is '0'..='9' }
+  claim every byte in result.digits.bytes { byte is '0'..='9' | 'A'..='Z' }
   claim @can_read(result.grouped) == @can_read(text)
   claim if @can_read(text) {
     @is_right_about(number, result)
@@ -162,7 +162,7 @@ pub fn Recognizer.read(self, text: Str) -> Reading {
   // An importer's proofs don't have proofs/found/, and their search gives up without this step.
   prove (not next_digits.is_empty()) == any symbol: Symbol { @has_future(typed + [symbol]) }
 
-  // After a wrong digit, the field keeps the grouping that it had before.
+  // After a wrong digit or letter, the field keeps the grouping that it had before.
   possible = if status == :impossible { @possible_start(typed) } else { typed[..] }
   proof future_is_now_or_later(self, typed)
   separators = @agreed_separators(possible)
@@ -180,10 +180,10 @@ pub fn Recognizer.read(self, text: Str) -> Reading {
 
 fn Recognizer.can_read(self, text: Str) -> Bool {
   claim result
-    == every char in text.chars { written.is_digit(Int(char)) or is_skipped(@schemes, char) }
+    == every char in text.chars { written.is_symbol(Int(char)) or is_skipped(@schemes, char) }
 
   text.chars.all(char => {
-    reads_as_digit(char) or is_always_skipped(char) or @separator_chars.has(char)
+    reads_as_symbol(char) or is_always_skipped(char) or @separator_chars.has(char)
   })
 }
 
@@ -224,13 +224,13 @@ fn Recognizer.is_possible(self, typed: [Symbol]) -> Bool {
   @trees.any(tree => not tree.winners(@schemes, typed).is_empty())
 }
 
-fn Recognizer.digits_after(self, typed: [Symbol]) -> List<Symbol> {
-  claim every symbol: Symbol { result.has(symbol) == @has_future(typed + [symbol]) }
+fn Recognizer.digits_after(self, typed: [Symbol]) -> List<Digit> {
+  claim every symbol: Digit { result.has(symbol) == @has_future(typed + [symbol]) }
   claim is_rising(result)
 
-  var next_digits = List<Symbol>(), longer = typed + [0]
+  var next_digits = List<Digit>(), longer = typed + [0]
   for symbol in 0..10 {
-    invariant every done: Symbol {
+    invariant every done: Digit {
       next_digits.has(done) == (done < symbol and @has_future(typed + [done]))
     }
 
@@ -259,7 +259,7 @@ fn Recognizer.candidates_for(self, typed: [Symbol]) -> List<Text> {
   distinct(indexes).map(index => @schemes[index].name)
 }
 
-// The digits before the first one that made the input impossible.
+// The symbols before the first one that made the input impossible.
 fn Recognizer.possible_start(self, typed: [Symbol]) -> [Symbol] {
   claim result == @last_possible(typed)
 
@@ -329,7 +329,7 @@ pub spec fn Recognizer.is_right_about(self, typed: [Symbol], reading: Reading) -
     and (every name: Text { (reading.winner == name) == @wins(name, typed) })
     and (every name: Text { reading.candidates.has(name) == @can_win(name, typed) })
     and @are_in_order(reading.candidates)
-    and (every symbol: Symbol {
+    and (every symbol: Digit {
       reading.next_digits.has(symbol) == @has_future(typed + [symbol])
     })
     and is_rising(reading.next_digits)

@@ -68,7 +68,7 @@ test "spaces and hyphens are skipped" {
 }
 
 test "any other character makes the text impossible" {
-  reading = cards().read(each("37x8", "3.78", "378\0", "37⁸8"))
+  reading = cards().read(each("37×8", "3.78", "378\0", "37⁸8"))
   expect reading.status == :impossible and reading.digits == "378"
   expect reading.candidates == [] and reading.next_digits == []
 }
@@ -144,7 +144,7 @@ test "one digit too many doesn't stall a very long number" {
 }
 
 test "text with a stray character is left as it was typed" {
-  expect cards().read("37828x2").grouped == "37828x2"
+  expect cards().read("37828×2").grouped == "37828×2"
 }
 
 test "no text loses a digit" (text: Text) {

@@ -42,7 +42,7 @@ test "published numbers have the check digits that their formulas give" {
 test "luhn() and gs1() accept what their standards do" (payload: List<Digit>) {
   doubled = [0, 2, 4, 6, 8, 1, 3, 5, 7, 9]
   for last in 0..10 {
-    number = payload + [last]
+    number = payload.map(digit => Symbol(digit)) + [last]
     var luhn = 0, gs1 = 0
     for at, digit in number.reversed() {
       luhn += if at % 2 == 1 { doubled[digit] } else { digit }
@@ -97,7 +97,8 @@ test "every digit of a large product is added" {
   expect has_only_ending(check, "9", "6")
 }
 
-test "without a check, every number passes" (typed: List<Digit>, length: u8) {
+test "without a check, every number passes" (digits: List<Digit>, length: u8) {
+  typed = digits.map(digit => Symbol(digit))
   expect Checksum.absent().can_pass(typed, length) == (typed.size <= length)
 }
 

@@ -4,16 +4,15 @@ must only panic explicitly
 
 part proofs/grouping
 
-import ./symbols { Symbol, char_of, symbols_in, symbols_of }
+import ./symbols { Symbol, char_of, kind_of, symbols_in, symbols_of }
 import ./written
 
-// A separator has no digit in it, so it can't be mistaken for part of the number. Nor has it a
-// letter, since it's skipped in every number, and an O that's typed for a zero would vanish.
-pub type SeparatorText = Text where symbols_in(it).is_empty() and not has_letter(it)
+// A separator has no digit or letter in it, so it can't be mistaken for part of the number.
+pub type SeparatorText = Text where symbols_in(it).is_empty()
 
-fn has_letter(text: Str) -> Bool { text.bytes.any(byte => byte.is_letter()) }
+fn has_letter(text: Str) -> Bool { symbols_in(text).any(symbol => kind_of(symbol) == :letter) }
 
-// `after` is the number of digits that come before it.
+// `after` is the number of digits and letters that come before it.
 pub data Separator { after: Size, text: SeparatorText }
 
 pub type Pattern { pub readonly digit_count: Size, pub readonly separators: List<Separator> }
@@ -89,7 +88,7 @@ pub fn common_to(layouts: [List<Separator>]) -> List<Separator> {
   )
 }
 
-// The separator that comes after this many digits, in a list that runs from left to right.
+// The separator that comes after this many symbols, in a list that runs from left to right.
 fn separator_at(separators: [Separator], after: Int) -> read Separator? {
   claim if result is some(found) { found.after == after and separators.has(found) }
   claim if are_left_to_right(separators) {
@@ -102,12 +101,12 @@ fn separator_at(separators: [Separator], after: Int) -> read Separator? {
   if found.after == after { found } else { none }
 }
 
-// A separator appears with the digit that follows it, so a backspace always removes a digit.
+// A separator appears with the symbol that follows it, so a backspace always removes a symbol.
 pub fn group(symbols: [Symbol], separators: [Separator]) -> Text {
   claim symbols_of(result) == symbols
   claim if are_left_to_right(separators) { result.bytes == written.grouped(symbols, separators) }
   claim every char in result.chars {
-    char is '0'..='9' or any separator in separators { separator.has_char(char) }
+    char is '0'..='9' | 'A'..='Z' or any separator in separators { separator.has_char(char) }
   }
 
   var text = ""

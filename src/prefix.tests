@@ -23,10 +23,11 @@ test "a range has the numbers whose leading digits are between its ends" (
   if kept.is_empty() { return }
 
   ends = [text_of(kept.map(each => each.0)), text_of(kept.map(each => each.1))].sorted()
-  leading = kept.map(each => each.2)
+  leading: List<Symbol> = kept.map(each => each.2)
+  number = leading + rest.map(digit => Symbol(digit))
   is_between = ends[0] <= text_of(leading) <= ends[1]
-  expect span("{ends[0]}-{ends[1]}").contains(span_of(leading + rest)) == is_between
-  expect span("{ends[0]}-{ends[1]}").overlaps(span_of(leading + rest)) == is_between
+  expect span("{ends[0]}-{ends[1]}").contains(span_of(number)) == is_between
+  expect span("{ends[0]}-{ends[1]}").overlaps(span_of(number)) == is_between
 }
 
 test "a malformed range is refused" {

@@ -4,30 +4,43 @@ must only panic explicitly
 
 import ./written
 
-// One character of a number.
-pub type Symbol = Int where 0 <= it <= 9
-pub type Digit = Symbol
+// One character of a number: a digit, or from 10 on, one of the letters A to Z.
+pub type Symbol = Int where 0 <= it <= 35
+pub type Digit = Int where 0 <= it <= 9
+
+pub table Kind | first: Symbol | count: Int {
+  digit        | 0             | 10
+  letter       | 10            | 26
+}
+
+pub fn kind_of(symbol: Symbol) -> Kind {
+  if symbol < 10 { :digit } else { :letter }
+}
 
 pub const all_symbols: List<Symbol> = [0, 1, 2, 3, 4, 5, 6, 7, 8, 9]
 
-// Reads a plain digit, or a full-width one, which is what a Japanese keyboard types.
-fn to_digit(char: Char) -> Symbol? {
+// Reads a digit or a letter of either case. A Japanese keyboard types the full-width ones.
+fn to_symbol(char: Char) -> Symbol? {
   match char {
     '0'..='9' => Int(char) - Int('0')
+    'A'..='Z' => Int(char) - Int('A') + 10
+    'a'..='z' => Int(char) - Int('a') + 10
     '０'..='９' => Int(char) - Int('０')
+    'Ａ'..='Ｚ' => Int(char) - Int('Ａ') + 10
+    'ａ'..='ｚ' => Int(char) - Int('ａ') + 10
     else => none
   }
 }
 
-pub fn reads_as_digit(char: Char) -> Bool { to_digit(char) is not none }
+pub fn reads_as_symbol(char: Char) -> Bool { to_symbol(char) is not none }
 
-// The digits in a text, in order, without whatever is between them.
+// The digits and letters in a text, in order, without whatever is between them.
 pub fn symbols_in(text: Str) -> List<Symbol> {
   claim result == symbols_of(text)
 
   var symbols = List<Symbol>()
   for char in text.chars {
-    if to_digit(char) is some(symbol) { symbols.push(symbol) }
+    if to_symbol(char) is some(symbol) { symbols.push(symbol) }
   }
 
   symbols
@@ -36,7 +49,7 @@ pub fn symbols_in(text: Str) -> List<Symbol> {
 pub fn text_of(symbols: [Symbol]) -> Text {
   claim result.size == symbols.size and symbols_of(result) == symbols
   claim result.bytes == written.grouped(symbols, [])
-  claim every byte in result.bytes { byte is '0'..='9' }
+  claim every byte in result.bytes { byte is '0'..='9' | 'A'..='Z' }
 
   var text = ""
   for symbol in symbols { text.push(char_of(symbol)) }
@@ -44,13 +57,19 @@ pub fn text_of(symbols: [Symbol]) -> Text {
   text
 }
 
-pub fn char_of(symbol: Symbol) -> Ascii { '0' + u8(symbol) }
+pub fn char_of(symbol: Symbol) -> Ascii {
+  if symbol < 10 { '0' + u8(symbol) } else { 'A' + u8(symbol - 10) }
+}
 
 // What symbols_in works out, for claims.
 pub spec fn symbols_of(text: [u8]) -> [Symbol] {
   utf8_chars(text).flat_map(code => match code {
     0x30..=0x39 => [Symbol(code - 0x30)]
+    0x41..=0x5A => [Symbol(code - 0x41 + 10)]
+    0x61..=0x7A => [Symbol(code - 0x61 + 10)]
     0xFF10..=0xFF19 => [Symbol(code - 0xFF10)]
+    0xFF21..=0xFF3A => [Symbol(code - 0xFF21 + 10)]
+    0xFF41..=0xFF5A => [Symbol(code - 0xFF41 + 10)]
     else => []
   })
 }
@@ -62,7 +81,7 @@ pub spec fn value_of(symbols: [Symbol]) -> Int {
   value_of(symbols[..symbols.size - 1]) * 10 + last
 }
 
-pub spec fn is_rising(numbers: [Symbol]) -> Bool {
+pub spec fn is_rising(numbers: [Digit]) -> Bool {
   every j in 0..numbers.size {
     every i in 0..j { numbers[i] < numbers[j] }
   }
@@ -74,4 +93,5 @@ pub spec fn sum_of_digits(n: Int) -> Int {
 
 expect symbols_in("0-12 é9") == [0, 1, 2, 9]
 expect symbols_in("０1²９") == [0, 1, 9]
-expect text_of([0, 1, 9]) == "019"
+expect symbols_in("aZＡｚ") == [10, 35, 10, 35]
+expect text_of([0, 1, 9, 10, 35]) == "019AZ"

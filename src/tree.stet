@@ -12,7 +12,7 @@ import ./prefix {
 }
 import ./rules { has_tie, is_tied, leads_to_win, owns }
 import ./scheme { InvalidScheme, ParsedScheme, Tie }
-import ./symbols { Symbol, text_of }
+import ./symbols { Symbol, kind_of, text_of }
 import ./written { Number }
 
 // A scheme is referred to by its index in the list that the tree was built from.
@@ -135,6 +135,8 @@ pub fn Tree.winners(self, schemes: [ParsedScheme], typed: [Symbol]) -> List<Size
   claim every index in result { index < schemes.size }
   claim if typed.size == @length { result.size <= 1 }
 
+  // No scheme has a place for a letter.
+  if typed.any(symbol => kind_of(symbol) == :letter) { return [] }
   @root.winners(schemes, @length, typed, 0)
 }
 

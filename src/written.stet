@@ -5,7 +5,7 @@ import ../numbering { Reading }
 import ./check { Check }
 import ./grouping { Separator, are_left_to_right }
 import ./scheme { Scheme }
-import ./symbols { Symbol, symbols_of, is_rising, sum_of_digits, value_of }
+import ./symbols { Digit, Symbol, symbols_of, is_rising, sum_of_digits, value_of }
 
 // A whole number, however long. Code's lists have a limit on their size, and this has none.
 pub spec data Number { symbols: List<Symbol> }
@@ -86,7 +86,7 @@ pub spec fn has_right_outlook(schemes: [Scheme], typed: [Symbol], reading: Readi
         place_of(schemes, reading.candidates[i]) < place_of(schemes, reading.candidates[j])
       }
     })
-    and (every symbol: Symbol {
+    and (every symbol: Digit {
       reading.next_digits.has(symbol) == has_future(schemes, typed + [symbol])
     })
     and is_rising(reading.next_digits)
@@ -101,17 +101,20 @@ pub spec fn has_right_grouping(schemes: [Scheme], typed: [Symbol], reading: Read
     and reading.grouped.bytes == grouped(typed, reading.separators)
 }
 
-// Whether the text has only digits, what's always skipped, and the characters of separators.
+// Whether the text has only symbols, what's always skipped, and the characters of separators.
 pub spec fn can_read(schemes: [Scheme], text: Str) -> Bool {
   every char in text.chars {
-    is_digit(Int(char)) or is_always_skipped(char) or any scheme in schemes {
+    is_symbol(Int(char)) or is_always_skipped(char) or any scheme in schemes {
       any pattern in scheme.groupings { has_in_a_gap(pattern, char) }
     }
   }
 }
 
-// Whether this code point is a digit, plain or full-width.
-pub spec fn is_digit(code: Int) -> Bool { code is 0x30..=0x39 | 0xFF10..=0xFF19 }
+// Whether this code point is a digit or a letter, plain or full-width.
+pub spec fn is_symbol(code: Int) -> Bool {
+  code is 0x30..=0x39 | 0x41..=0x5A | 0x61..=0x7A
+    or code is 0xFF10..=0xFF19 | 0xFF21..=0xFF3A | 0xFF41..=0xFF5A
+}
 
 pub spec fn is_always_skipped(char: Char) -> Bool {
   code = Int(char)
@@ -286,10 +289,15 @@ pub spec fn is_pattern(pattern: [u8]) -> Bool {
     and every gap in pattern.parts('#') { symbols_of(gap).size == 0 }
 }
 
-// The digits, each after the separator that's in front of it, and nothing else.
+// The symbols, each after the separator that's in front of it, and nothing else.
 pub spec fn grouped(symbols: [Symbol], separators: [Separator]) -> [u8] {
   last = symbols.last() else return []
   at = symbols.size - 1
   in_front = separators.filter(each => each.after == at).flat_map(each => each.text.bytes)
-  grouped(symbols[..at], separators) + in_front + [u8('0' + last)]
+  grouped(symbols[..at], separators) + in_front + [byte_of(last)]
+}
+
+// The plain digit or capital that a symbol is shown as.
+pub spec fn byte_of(symbol: Symbol) -> u8 {
+  u8(if symbol < 10 { '0' + symbol } else { 'A' + symbol - 10 })
 }

@@ -1,4 +1,4 @@
-// Which characters are read as digits, which are skipped, and which are stray.
+// Which characters are read as digits or letters, which are skipped, and which are stray.
 
 import numbering { Check, Reading, Recognizer, Scheme }
 import random { Rng }
@@ -59,18 +59,29 @@ test "a pattern's other characters are skipped in every number, and an O for a z
   expect card.status == :extendable and card.winner == "Maestro"
   expect card.grouped == "6759 6165 9189 3410"
 
-  mistyped = "6759 6165 9189 341O"
-  expect recognizer.read(mistyped) == left_as_typed(mistyped, "675961659189341")
+  mistyped = recognizer.read("6759 6165 9189 341O")
+  expect mistyped.status == :impossible and mistyped.winner is none
+  expect mistyped.digits == "675961659189341O" and mistyped.grouped == "6759 6165 9189 341O"
 }
 
-test "any letter is refused anywhere in a pattern, and is stray anywhere in a text" {
-  letter = Char(each('A', 'a') + u8(each(0..26)))
+test "any letter is refused anywhere in a pattern, and is read as a capital anywhere in a text" {
+  nth = each(0..26)
+  letter = Char.of(u32(each(0x41, 0x61, 0xFF21, 0xFF41) + nth)) else panic("it's a letter")
   at = each(0..=4)
   pattern = "####"[..at] + "{letter}" + "####"[at..]
   expect complaint([order(pattern)]) is some(message) and message.contains("has a letter")
 
-  text = "1234"[..at] + "{letter}" + "1234"[at..]
-  expect Recognizer.new([order("@#[#`#\{#")]).read(text) == left_as_typed(text, "1234")
+  reading = Recognizer.new([order("?#[#`#\{#")]).read("1234"[..at] + "{letter}" + "1234"[at..])
+  expect reading.status == :impossible and reading.separators.size == 4
+  expect reading.digits == "1234"[..at] + "{Char('A' + u8(nth))}" + "1234"[at..]
+}
+
+test "a wrong letter acts as a wrong digit does" {
+  cards = Recognizer.new([visa])
+  reading = cards.read("40128o")
+  expect reading.status == :impossible and reading.candidates == [] and reading.next_digits == []
+  expect reading.digits == "40128O" and reading.grouped == "4012 8O"
+  expect cards.read("40o!") == left_as_typed("40o!", "40O")
 }
 
 test "a pasted number's white space, dashes and invisible marks are skipped" {
@@ -104,6 +115,8 @@ test "of all of Unicode, just the listed characters are skipped or read, and the
         cards.read("4012")
       } else if code is 0x30..=0x39 | 0xFF10..=0xFF19 {
         cards.read("40{code % 16}12")
+      } else if code is 0x41..=0x5A | 0x61..=0x7A | 0xFF21..=0xFF3A | 0xFF41..=0xFF5A {
+        cards.read("40{Char(u8(0x40 + code % 32))}12")
       } else {
         left_as_typed(text, "4012")
       }
@@ -120,7 +133,7 @@ test "full-width digits are read as plain ones" {
 }
 
 test "a stray character leaves a pasted text as it was, and other kinds of digit are stray" {
-  (text, digits) = each(("４０\u{00A0}12x", "4012"), ("40²", "40"), ("40\u{0661}", "40"))
+  (text, digits) = each(("４０\u{00A0}12×", "4012"), ("40²", "40"), ("40\u{0661}", "40"))
   expect Recognizer.new([visa, maestro]).read(text) == left_as_typed(text, digits)
 }
 

@@ -25,25 +25,6 @@ pub proof fn has_chars_as_written(pattern: Pattern, text: [u8], char: Char) {
   }
 }
 
-pub proof fn has_no_letter(separator: Separator, char: Char) {
-  require separator.text.size <= Size.max_items()
-  claim if separator.has_char(char) { char is not 'A'..='Z' | 'a'..='z' }
-
-  chars_are_code_points(separator.text, char)
-  ascii_chars_are_bytes(separator.text, Int(char))
-}
-
-proof fn ascii_chars_are_bytes(text: [u8], code: Int) {
-  decreases text.size
-  claim if code < 128 and utf8_chars(text).has(code) {
-    any byte in text { byte == code }
-  }
-
-  if text.size > 0 and utf8_whole(text, 0) {
-    ascii_chars_are_bytes(text[utf8_width(text[0])..], code)
-  }
-}
-
 proof fn chars_are_code_points(text: Str, char: Char) {
   require text.size <= Size.max_items()
   claim (any each in text.chars { each == char }) == utf8_chars(text).has(Int(char))

@@ -83,7 +83,7 @@ pub proof fn candidates_only_drop_out(recognizer: Recognizer, text: Str, longer:
 }
 
 // A separator that's been shown, or announced ahead, keeps its place and its text, even after a
-// wrong digit.
+// wrong digit or letter.
 pub proof fn separators_never_move(recognizer: Recognizer, text: Str, longer: Str) {
   require longer.size <= Size.max_items()
   require longer.starts_with(text) and recognizer.can_read(longer)
@@ -101,19 +101,12 @@ pub proof fn separators_never_move(recognizer: Recognizer, text: Str, longer: St
   }
 }
 
-// A letter may be a slip for a digit, so it's never dropped, whatever the schemes are.
+// A letter may be a slip for a digit, so it's never dropped, whatever the schemes are. Nor is any
+// digit, and none of them is added or moved.
 pub proof fn a_letter_is_never_dropped(recognizer: Recognizer, text: Str) {
   require text.size <= Size.max_items()
-  require any char in text.chars { char is 'A'..='Z' | 'a'..='z' }
-  claim recognizer.read(text).status == :impossible and recognizer.read(text).grouped == text
-
-  prove every separator: Separator {
-    every char: Char {
-      if separator.has_char(char) { char is not 'A'..='Z' | 'a'..='z' }
-    }
-  } by {
-    grouping.has_no_letter(separator, char)
-  }
+  claim symbols_of(recognizer.read(text).grouped) == symbols_of(text)
+  claim symbols_of(recognizer.read(text).digits) == symbols_of(text)
 }
 
 // Where the separators were typed, and which ones, makes no difference.
@@ -123,11 +116,11 @@ pub proof fn only_the_digits_matter(recognizer: Recognizer, a: Str, b: Str) {
   claim recognizer.read(a) == recognizer.read(b)
 }
 
-// However a number was typed or pasted, it reads in every part as its plain digits alone do.
+// However a number was typed or pasted, it reads in every part as its plain digits and capitals do.
 pub proof fn reads_as_its_plain_digits(recognizer: Recognizer, text: Str) {
   require text.size <= Size.max_items()
   require recognizer.can_read(text)
-  claim every byte in recognizer.read(text).digits.bytes { byte is '0'..='9' }
+  claim every byte in recognizer.read(text).digits.bytes { byte is '0'..='9' | 'A'..='Z' }
   claim recognizer.read(recognizer.read(text).digits) == recognizer.read(text)
 
   only_the_digits_matter(recognizer, recognizer.read(text).digits, text)
