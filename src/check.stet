@@ -5,13 +5,14 @@ must only panic explicitly
 
 part proofs/check, proofs/check_fields
 
-import ./symbols { Symbol, all_symbols, sum_of_digits, value_of }
+import ./places { Place, are_in_place, fits, place_at, place_in }
+import ./symbols { Symbol, sum_of_digits, value_of }
 import ./written
 
-// The digits before the check digits are the payload. Each is multiplied by a weight, and the
-// remainder of their sum by the modulus decides how the number ends.
+// The digits and letters before the check digits are the payload. Each is multiplied by a weight,
+// and the remainder of their sum by the modulus decides how the number ends.
 pub data Check {
-  // These repeat if the payload is longer. A weight of 0 leaves a digit out.
+  // These repeat if the payload is longer. A weight of 0 leaves a character out.
   weights: List<u16>,
   direction: Direction = :from_right,
   // Whether a product such as 14 counts as 1 + 4, as in Luhn's formula.
@@ -21,7 +22,11 @@ pub data Check {
   // How many check digits there are. A smaller value is written with leading zeros, and a payload
   // whose value needs more digits has no valid number.
   digit_count: u8 = 1,
+  // What A to Z count as in the sum.
+  letter_values: List<u16> = ten_to_thirty_five,
 }
+
+const ten_to_thirty_five = List.filled_by(26, nth => u16(10 + nth))
 
 // The end of the payload that gets the first weight.
 pub type Direction = from_left | from_right
@@ -30,7 +35,12 @@ pub type Direction = from_left | from_right
 // itself, or the list's item for that remainder, where none marks one that's never issued.
 pub type Ending = complement | remainder | listed(List<u16?>)
 
-pub type CheckProblem = no_weights | modulus_below_two | no_check_digits | wrong_list_size
+pub type CheckProblem =
+  | no_weights
+  | modulus_below_two
+  | no_check_digits
+  | wrong_list_size
+  | wrong_letter_count
 
 CheckProblem is Shown {
   fn text(self) -> Text {
@@ -39,6 +49,7 @@ CheckProblem is Shown {
       :modulus_below_two => "its check's modulus is less than 2"
       :no_check_digits => "its check's digit_count is 0"
       :wrong_list_size => "its check doesn't list one ending for each remainder"
+      :wrong_letter_count => "its check doesn't list one value for each of the 26 letters"
     }
   }
 }
@@ -55,8 +66,9 @@ pub type Checksum {
   direction: Direction,
   sums_product_digits: Bool,
   digit_count: u8,
+  letter_values: List<u16>,
   endings: List<List<Symbol>?>,
-} where weights.size > 0 and 0 < endings.size <= 0xffff
+} where weights.size > 0 and letter_values.size == 26 and 0 < endings.size <= 0xffff
   claim every ending in @endings {
     if ending is some(digits) { digits.size == @digit_count }
   }
@@ -77,12 +89,14 @@ pub fn Checksum.new(check: Check) -> Checksum fails CheckProblem {
   }
 
   if values.size != modulus { fail :wrong_list_size }
+  if check.letter_values.size != 26 { fail :wrong_letter_count }
 
   Checksum {
     weights: check.weights,
     direction: check.direction,
     sums_product_digits: check.sums_product_digits,
     digit_count: check.digit_count,
+    letter_values: check.letter_values,
     endings: values.map(value => padded(try value, check.digit_count)),
   }
 }
@@ -96,6 +110,7 @@ pub fn Checksum.absent() -> Checksum {
     direction: :from_left,
     sums_product_digits: false,
     digit_count: 0,
+    letter_values: ten_to_thirty_five,
     endings: [some([])],
   }
 }
@@ -116,147 +131,180 @@ fn padded(value: u16, count: u8) -> List<Symbol>? {
   if rest == 0 { digits } else { none }
 }
 
-// Whether some number of this length starts with the typed symbols and has the right check digits.
-pub fn Checksum.can_pass(self, typed: [Symbol], length: Int) -> Bool {
-  claim result == @leads_to_pass(typed, length)
+// Whether some number of this length starts with the typed symbols, fits the places and has the
+// right check digits.
+pub fn Checksum.can_pass(self, typed: [Symbol], length: Int, places: [Place]) -> Bool {
+  claim result == @leads_to_pass(typed, length, places)
 
-  proof leads_to_pass_by_remainder(self, typed, length)
-  if length < typed.size or length < @digit_count { return false }
+  proof leads_to_pass_by_remainder(self, typed, length, places)
+  if length < typed.size or length < @digit_count or not fits(typed, places) { return false }
 
   payload_size = length - @digit_count
   if typed.size < payload_size {
-    return @can_reach_ending(@remainder_of(typed, payload_size), typed.size, payload_size)
+    remainder = @lowest_remainder(typed, payload_size, places)
+    return @can_reach_ending(remainder, typed.size, payload_size, places)
   }
 
-  ending = @endings[@remainder_of(typed[..payload_size], payload_size)] else return false
-  ending.starts_with(typed[payload_size..])
+  remainder = @remainder_of(typed[..payload_size], payload_size)
+  @has_ending(remainder, payload_size, places)
+    and @endings[remainder] is some(ending)
+    and ending.starts_with(typed[payload_size..])
 }
 
-// Whether the payload's digits from `start` on can turn a remainder into one that has an ending.
-fn Checksum.can_reach_ending(self, remainder: Size, start: Size, payload_size: Int) -> Bool {
+// Whether this remainder has check digits, and they fit their places.
+fn Checksum.has_ending(self, remainder: Size, payload_size: Int, places: [Place]) -> Bool {
+  require remainder < @endings.size and payload_size >= 0
+  claim result == @can_end(remainder, payload_size, places)
+
+  @endings[remainder] is some(ending) and fits(ending, places[min(payload_size, places.size)..])
+}
+
+// One of a payload's characters that's still to be typed. Equal blanks can do the same to the sum,
+// wherever they are.
+data Blank { place: Place, weight: u16 }
+
+// Whether the payload's blanks, from `start` on, can be filled so that it has an ending. The
+// remainder is the one that it has with the lowest symbol, 0 or A, in each of them.
+fn Checksum.can_reach_ending(
+  self,
+  remainder: Size,
+  start: Size,
+  payload_size: Int,
+  places: [Place],
+) -> Bool {
   require remainder < @endings.size and start <= payload_size
-  claim result == @reaches_ending(remainder, start, payload_size)
+  claim result == @reaches_ending(remainder, start, payload_size, places)
 
-  // Zeros add nothing to the sum, so an ending that's in reach early stays in reach.
-  proof zeros_keep_ending(self, remainder, start, payload_size)
-  if @endings[remainder] is not none { return true }
+  // A blank can keep its lowest symbol, so an ending that's in reach early stays in reach.
+  proof lowest_keep_ending(self, remainder, start, payload_size, places)
+  if @has_ending(remainder, payload_size, places) { return true }
 
-  // The weights repeat, so a remainder leads to nothing new once it's been tried with each of them.
-  // That limits the search by the modulus and the weights, however long the payload is.
-  var reached_at = Map<Size, Int>(), fresh: List<Size> = [remainder]
-  reached_at[remainder] = start
+  // A remainder is tried only once with each sort of blank: `tried` says how many of those reached
+  // have been. So the search is limited by the modulus and the weights, however long the payload
+  // is.
+  var reached: List<Size> = [remainder], seen = Set<Size>(), tried = Map<Blank, Size>()
+  var quiet_since: Int = max(start, places.size)
+  _ = seen.add(remainder)
   for at in start..payload_size {
-    invariant is_reached(reached_at, remainder, start)
-    invariant every each in fresh { each < @endings.size }
-    invariant every each in fresh {
-      if @reaches_ending(each, at, payload_size) { @reaches_ending(remainder, start, payload_size) }
-    }
+    // After the listed places, the blanks repeat with the weights, and so would a fruitless round.
+    if at - quiet_since >= @weights.size { break }
 
-    invariant every each, first in reached_at { at - first >= @weights.size or fresh.has(each) }
-    invariant every _, first in reached_at { first <= at }
-    invariant @is_searched(reached_at, at, payload_size)
+    blank = Blank { place: place_at(places, at), weight: @weight_at(at, payload_size) }
+    next = @after_any_symbol(reached[(tried.get(blank) else 0)..], blank)
+    if next.any(each => @has_ending(each, payload_size, places)) { return true }
 
-    if fresh.is_empty() { break }
-
-    next = @after_any_digit(fresh, at, payload_size)
-    if next.first_where(each => @endings[each] is not none) is some(found) {
-      proof zeros_keep_ending(self, found, at + 1, payload_size)
-      return true
-    }
-
-    spec tried = fresh
-    spec before = reached_at
-    fresh.retain(each => reached_at.get(each) is some(first) and first > at + 1 - @weights.size)
-    fresh.append(mark_new(edit reached_at, next, at + 1))
-
-    prove every each in next { is_reached(reached_at, each, at + 1) }
-    prove every each in tried {
-      every symbol: Symbol {
-        is_reached(reached_at, @remainder_after(each, symbol, at, payload_size), at + 1)
-      }
-    }
-
-    proof one_more_place_searched(self, before, reached_at, tried, at, payload_size)
+    tried[blank] = reached.size
+    added = mark_new(edit seen, next)
+    if not added.is_empty() { quiet_since = max(at + 1, places.size) }
+    reached.append(added)
   }
 
-  proof search_is_complete(self, reached_at, remainder, start, payload_size)
   false
 }
 
-// Records that the remainders have been reached, and returns those that hadn't been before.
-fn mark_new(edit reached_at: Map<Size, Int>, remainders: [Size], at: Int) -> List<Size> {
+// Records that the remainders have been seen, and returns those that hadn't been before.
+fn mark_new(edit seen: Set<Size>, remainders: [Size]) -> List<Size> {
   claim every each: Size {
-    result.has(each) == (remainders.has(each) and not (old reached_at).has(each))
-      and reached_at.get(each)
-        == if result.has(each) { some(at) } else { (old reached_at).get(each) }
+    result.has(each) == (remainders.has(each) and not (old seen).has(each))
+      and seen.has(each) == (result.has(each) or (old seen).has(each))
   }
 
   var added = List<Size>()
   for remainder in remainders {
-    if reached_at.has(remainder) { continue }
-    reached_at[remainder] = at
-    added.push(remainder)
+    if seen.add(remainder) { added.push(remainder) }
   }
 
   added
 }
 
-// The remainders that the payload's next digit can turn these into.
-fn Checksum.after_any_digit(self, remainders: [Size], at: Int, payload_size: Int) -> List<Size> {
-  require 0 <= at < payload_size
+// The remainders that these turn into when any of a blank's symbols replaces its lowest one.
+fn Checksum.after_any_symbol(self, remainders: [Size], blank: Blank) -> List<Size> {
   claim every each in result { each < @endings.size }
   claim every each in remainders {
-    every symbol: Symbol { result.has(@remainder_after(each, symbol, at, payload_size)) }
+    every symbol: Symbol {
+      if blank.place.allows(symbol) { result.has(@remainder_with(each, symbol, blank)) }
+    }
   }
 
   claim every after in result {
     any each in remainders {
-      any symbol: Symbol { after == @remainder_after(each, symbol, at, payload_size) }
+      any symbol: Symbol {
+        blank.place.allows(symbol) and after == @remainder_with(each, symbol, blank)
+      }
     }
   }
 
-  next = remainders.flat_map(
-    each => all_symbols.map(symbol => @add_digit(each, symbol, at, payload_size))
-  )
-  prove every each in remainders {
-    every symbol: Symbol { next.has(@add_digit(each, symbol, at, payload_size)) }
-  } by {
-    prove all_symbols[symbol] == symbol
+  var next = List<Size>()
+  if remainders.is_empty() { return next }
+
+  for symbol in blank.place.lowest..blank.place.highest + 1 {
+    change = @term(symbol, blank.weight) - @term(blank.place.lowest, blank.weight)
+    for each in remainders { next.push((each + change).floor_mod(@endings.size)) }
   }
 
   next
 }
 
-// The remainder of the weighted sum of a payload's first digits.
-fn Checksum.remainder_of(self, digits: [Symbol], payload_size: Int) -> Size {
-  require digits.size <= payload_size
-  claim result == @sum_remainder(digits, payload_size)
+// The remainder of a payload that starts with these symbols, and goes on with its places' lowest.
+fn Checksum.lowest_remainder(self, typed: [Symbol], payload_size: Int, places: [Place]) -> Size {
+  require typed.size <= payload_size
+  claim result == @filled_remainder(typed, payload_size, places)
 
-  var remainder: Size = 0
-  for at, symbol in digits { remainder = @add_digit(remainder, symbol, at, payload_size) }
+  // After the listed places come zeros, which add nothing.
+  var remainder = @remainder_of(typed, payload_size)
+  for at in typed.size..min(places.size, payload_size) {
+    remainder = (remainder + @term(places[at].lowest, @weight_at(at, payload_size))) % @endings.size
+  }
 
   remainder
 }
 
-fn Checksum.add_digit(self, remainder: Size, symbol: Symbol, at: Int, payload_size: Int) -> Size {
+// The remainder of the weighted sum of a payload's first symbols.
+fn Checksum.remainder_of(self, symbols: [Symbol], payload_size: Int) -> Size {
+  require symbols.size <= payload_size
+  claim result == @sum_remainder(symbols, payload_size)
+
+  var remainder: Size = 0
+  for at, symbol in symbols {
+    remainder = (remainder + @term(symbol, @weight_at(at, payload_size))) % @endings.size
+  }
+
+  remainder
+}
+
+fn Checksum.weight_at(self, at: Int, payload_size: Int) -> u16 {
   require 0 <= at < payload_size
-  claim result == @remainder_after(remainder, symbol, at, payload_size)
+  claim result == @weight_in(at, payload_size)
 
   turn = match @direction {
     :from_left => at
     :from_right => payload_size - 1 - at
   }
 
-  product = symbol * @weights[turn % @weights.size]
-  (remainder + if @sums_product_digits { digit_sum(product) } else { product }) % @endings.size
+  @weights[turn % @weights.size]
 }
 
-// A digit times a u16 has at most six digits.
-fn digit_sum(n: Int) -> Int {
-  require 0 <= n < 1_000_000
+// What a symbol adds to the sum.
+fn Checksum.term(self, symbol: Symbol, weight: u16) -> u32 {
+  claim result == @term_for(symbol, weight)
+
+  value: u32 = if symbol < 10 { u32(symbol) } else { @letter_values[symbol - 10] }
+  if @sums_product_digits { digit_sum(value * weight) } else { value * weight }
+}
+
+fn digit_sum(n: u32) -> u32 {
   claim result == sum_of_digits(n)
 
-  n % 10 + n / 10 % 10 + n / 100 % 10 + n / 1000 % 10 + n / 10_000 % 10 + n / 100_000
+  var sum: u32 = 0, rest = n
+  while rest >= 100 {
+    invariant sum + rest <= n and sum + sum_of_digits(rest) == sum_of_digits(n)
+    decreases rest
+
+    sum += rest % 10
+    rest /= 10
+  }
+
+  sum + rest % 10 + rest / 10
 }
 
 // The claims above are written in terms of these definitions, which are never compiled.
@@ -270,6 +318,7 @@ pub spec fn Checksum.describes(self, check: Check?) -> Bool {
     and @direction == given.direction
     and @sums_product_digits == given.sums_product_digits
     and @digit_count == given.digit_count
+    and @letter_values == given.letter_values
     and @endings.size == given.modulus
     and every remainder, ending in @endings {
       if value_for(given, remainder) is some(value) {
@@ -288,33 +337,32 @@ pub spec fn Checksum.accepts(self, number: [Symbol]) -> Bool {
     and ending == number[payload_size..]
 }
 
-// Whether adding symbols can make these an accepted number of this length.
-pub spec fn Checksum.leads_to_pass(self, typed: [Symbol], length: Int) -> Bool {
+// Whether adding symbols can make these an accepted number of this length that fits the places.
+pub spec fn Checksum.leads_to_pass(self, typed: [Symbol], length: Int, places: [Place]) -> Bool {
   decreases length - typed.size
 
-  if typed.size >= length { return typed.size == length and @accepts(typed) }
-  any symbol: Symbol { @leads_to_pass(typed + [symbol], length) }
+  if typed.size >= length {
+    return typed.size == length and are_in_place(typed, places) and @accepts(typed)
+  }
+
+  any symbol: Symbol { @leads_to_pass(typed + [symbol], length, places) }
 }
 
-spec fn Checksum.sum_remainder(self, digits: [Symbol], payload_size: Int) -> Int {
+spec fn Checksum.sum_remainder(self, symbols: [Symbol], payload_size: Int) -> Int {
   claim 0 <= result < @endings.size
 
-  last = digits.last() else return 0
-  at = digits.size - 1
-  @remainder_after(@sum_remainder(digits[..at], payload_size), last, at, payload_size)
+  last = symbols.last() else return 0
+  at = symbols.size - 1
+  term = @term_for(last, @weight_in(at, payload_size))
+  (@sum_remainder(symbols[..at], payload_size) + term).floor_mod(@endings.size)
 }
 
-spec fn Checksum.remainder_after(
-  self,
-  remainder: Int,
-  symbol: Symbol,
-  at: Int,
-  payload_size: Int,
-) -> Int {
-  claim 0 <= result < @endings.size
-
+spec fn Checksum.weight_in(self, at: Int, payload_size: Int) -> u16 {
   turn = if @direction == :from_left { at } else { payload_size - 1 - at }
-  product = symbol * @weights[turn.floor_mod(@weights.size)]
-  term = if @sums_product_digits { sum_of_digits(product) } else { product }
-  (remainder + term).floor_mod(@endings.size)
+  @weights[turn.floor_mod(@weights.size)]
+}
+
+spec fn Checksum.term_for(self, symbol: Symbol, weight: u16) -> Int {
+  value: Int = if symbol < 10 { symbol } else { @letter_values[symbol - 10] }
+  if @sums_product_digits { sum_of_digits(value * weight) } else { value * weight }
 }

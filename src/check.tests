@@ -2,7 +2,7 @@ import ./symbols { Digit, symbols_in, text_of }
 
 fn passes(check: Check, number: Str) -> Bool {
   digits = symbols_in(number)
-  Checksum.new(check).can_pass(digits, digits.size)
+  Checksum.new(check).can_pass(digits, digits.size, [])
 }
 
 // Of all the ways to end the number's payload, only the given one passes.
@@ -68,27 +68,27 @@ test "there can be two check digits" {
   expect has_only_ending(belgian, "0000000098", "01")
 
   checksum = Checksum.new(belgian)
-  expect checksum.can_pass(symbols_in("53900754703"), 12)
-  expect not checksum.can_pass(symbols_in("53900754704"), 12)
+  expect checksum.can_pass(symbols_in("53900754703"), 12, [])
+  expect not checksum.can_pass(symbols_in("53900754704"), 12, [])
 }
 
 test "a payload whose check digit would be 10 is a dead end" {
   checksum = Checksum.new(nhs)
-  expect not checksum.can_pass(symbols_in("123456789"), 10)
-  expect checksum.can_pass(symbols_in("12345678"), 10)
+  expect not checksum.can_pass(symbols_in("123456789"), 10, [])
+  expect checksum.can_pass(symbols_in("12345678"), 10, [])
 }
 
 test "a dead end is seen early when the digits to come can't change the sum" {
   checksum = Checksum.new(Check { weights: [1, 0, 0], direction: :from_left, modulus: 11 })
-  expect not checksum.can_pass([1], 4)
-  expect checksum.can_pass([1], 5)
+  expect not checksum.can_pass([1], 4, [])
+  expect checksum.can_pass([1], 5, [])
 }
 
 test "an ending that takes several more digits to reach is found" {
   only_last = List.filled_by(28, r => if r == 27 { some(u16(0)) } else { none })
   checksum = Checksum.new(Check { weights: [1], modulus: 28, ending: :listed(only_last) })
-  expect checksum.can_pass([], 4) and checksum.can_pass([9], 4)
-  expect not checksum.can_pass([], 3) and not checksum.can_pass([8], 4)
+  expect checksum.can_pass([], 4, []) and checksum.can_pass([9], 4, [])
+  expect not checksum.can_pass([], 3, []) and not checksum.can_pass([8], 4, [])
 }
 
 test "every digit of a large product is added" {
@@ -99,7 +99,7 @@ test "every digit of a large product is added" {
 
 test "without a check, every number passes" (digits: List<Digit>, length: u8) {
   typed = digits.map(digit => Symbol(digit))
-  expect Checksum.absent().can_pass(typed, length) == (typed.size <= length)
+  expect Checksum.absent().can_pass(typed, length, []) == (typed.size <= length)
 }
 
 test "a check that makes no sense is refused" {
@@ -107,4 +107,58 @@ test "a check that makes no sense is refused" {
   expect Checksum.new(Check { weights: [1], modulus: each(0, 1) }) fails :modulus_below_two
   expect Checksum.new(Check { weights: [1], digit_count: 0 }) fails :no_check_digits
   expect Checksum.new(Check { weights: [1], ending: :listed([1, 2]) }) fails :wrong_list_size
+}
+
+// The check digit that a payload of any digits and letters calls for.
+fn digit_after(check: Check, payload: Str) -> Int? {
+  places = List.filled(payload.size, Place.either)
+  checksum = Checksum.new(check)
+  List
+    .filled_by(10, digit => symbols_in("{payload}{digit}"))
+    .find_where(number => checksum.can_pass(number, number.size, places))
+}
+
+test "A to Z count as 10 to 35, or as the check lists them" {
+  expect digit_after(Check.luhn(), "38259P50") == 8
+
+  check = Check { weights: [3], ending: :remainder }
+  expect digit_after(check, "B") == 3 and digit_after(check, "Z") == 5
+  expect digit_after(Check { ..check, letter_values: List.filled(26, 2) }, "B") == 6
+}
+
+test "every digit of the largest letter value's largest product is added" {
+  // 65535 * 65535 = 4294836225
+  check = Check {
+    weights: [65535],
+    sums_product_digits: true,
+    ending: :remainder,
+    letter_values: List.filled(26, 65535),
+  }
+
+  expect digit_after(check, "A") == 5
+}
+
+test "a check needs a value for each letter" {
+  letter_values = List.filled(each(0, 25, 27), u16(1))
+  expect Checksum.new(Check { weights: [1], letter_values }) fails :wrong_letter_count
+}
+
+test "a place for a letter can't be filled with a zero to reach an ending" {
+  // Only an even sum has an ending, and every letter is odd.
+  check = Check {
+    weights: [1],
+    modulus: 2,
+    ending: :listed([0, none]),
+    letter_values: List.filled(26, 1),
+  }
+
+  checksum = Checksum.new(check)
+  expect not checksum.can_pass([2], 3, [:digit, :letter])
+  expect checksum.can_pass([1], 3, [:digit, :letter])
+  expect checksum.can_pass([2], 3, [:digit, :either])
+  expect checksum.can_pass([2], 6, [:digit, :letter, :letter, :letter])
+}
+
+test "nothing passes if a check digit's place is for a letter" {
+  expect not Checksum.new(Check.luhn()).can_pass([], 3, [:digit, :digit, :letter])
 }

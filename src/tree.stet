@@ -164,7 +164,7 @@ fn Node.winners(
     :branch(branch) => branch.winners
     :leaf(owner) => {
       proof only_the_owner_wins(schemes, length, typed, depth, owner)
-      if owner is some(index) and schemes[index].checksum.can_pass(typed, length) {
+      if owner is some(index) and schemes[index].checksum.can_pass(typed, length, []) {
         [index]
       } else {
         []

@@ -246,6 +246,7 @@ pub spec fn is_sensible(check: Check) -> Bool {
     and check.modulus >= 2
     and check.digit_count > 0
     and (check.ending is not :listed(values) or values.size == check.modulus)
+    and check.letter_values.size == 26
 }
 
 pub spec fn weighted_sum(check: Check, payload: [Symbol]) -> Int {
@@ -258,7 +259,9 @@ pub spec fn term(check: Check, payload: [Symbol], at: Int) -> Int {
   require is_sensible(check)
 
   turn = if check.direction == :from_left { at } else { payload.size - 1 - at }
-  product = (payload.get(at) else 0) * check.weights[turn.floor_mod(check.weights.size)]
+  symbol = payload.get(at) else 0
+  value: Int = if symbol < 10 { symbol } else { check.letter_values[symbol - 10] }
+  product = value * check.weights[turn.floor_mod(check.weights.size)]
   if check.sums_product_digits { sum_of_digits(product) } else { product }
 }
 

@@ -1,219 +1,208 @@
-// Why the remainder so far is all that matters about the typed part of a payload, and why one round
-// of the weights is enough to search from each remainder.
+// Why the remainder so far is all that matters about the typed part of a payload, and why it's
+// enough to try each remainder once with each sort of blank.
 
 part of check
 
-// Whether the payload's digits from `at` on can turn a remainder into one that has an ending.
-spec fn Checksum.reaches_ending(self, remainder: Int, at: Int, payload_size: Int) -> Bool {
-  decreases payload_size - at
-
-  if at >= payload_size {
-    return 0 <= remainder < @endings.size and @endings[remainder] is not none
-  }
-
-  any symbol: Symbol {
-    @reaches_ending(@remainder_after(remainder, symbol, at, payload_size), at + 1, payload_size)
-  }
-}
-
-proof fn zeros_keep_ending(checksum: Checksum, remainder: Int, at: Int, payload_size: Int) {
-  require 0 <= remainder < checksum.endings.size
-  decreases payload_size - at
-  claim if checksum.endings[remainder] is not none {
-    checksum.reaches_ending(remainder, at, payload_size)
-  }
-
-  if at < payload_size { zeros_keep_ending(checksum, remainder, at + 1, payload_size) }
-}
-
-spec fn is_reached(reached_at: Map<Size, Int>, remainder: Size, at: Int) -> Bool {
-  reached_at.get(remainder) is some(first) and first <= at
-}
-
-// Whether no remainder that's been reached has an ending, and each has been tried with every digit
-// for one round of the weights, or as much of one as comes before `end`.
-spec fn Checksum.is_searched(
+// The remainder of a payload that starts with these symbols, and goes on with its places' lowest.
+spec fn Checksum.filled_remainder(
   self,
-  reached_at: Map<Size, Int>,
-  end: Int,
+  typed: [Symbol],
   payload_size: Int,
-) -> Bool {
-  every each, first in reached_at {
-    each < @endings.size
-      and @endings[each] is none
-      and every at in first..min(end, first + @weights.size) {
-        every symbol: Symbol {
-          is_reached(reached_at, @remainder_after(each, symbol, at, payload_size), at + 1)
-        }
-      }
-  }
+  places: [Place],
+) -> Int {
+  claim 0 <= result < @endings.size
+
+  rest = @lowest_sum(typed.size, payload_size, places)
+  (@sum_remainder(typed, payload_size) + rest).floor_mod(@endings.size)
 }
 
-proof fn one_more_place_searched(
-  checksum: Checksum,
-  before: Map<Size, Int>,
-  after: Map<Size, Int>,
-  tried: [Size],
-  at: Int,
-  payload_size: Int,
-) {
-  require checksum.is_searched(before, at, payload_size)
-  require every each, first in before { at - first >= checksum.weights.size or tried.has(each) }
-  require every each, first in before { after.get(each) == first }
-  require every each, first in after {
-    before.has(each)
-      or (first == at + 1 and each < checksum.endings.size and checksum.endings[each] is none)
-  }
-
-  require every each in tried {
-    every symbol: Symbol {
-      is_reached(after, checksum.remainder_after(each, symbol, at, payload_size), at + 1)
-    }
-  }
-
-  claim checksum.is_searched(after, at + 1, payload_size)
-}
-
-proof fn search_is_complete(
-  checksum: Checksum,
-  reached_at: Map<Size, Int>,
-  remainder: Size,
-  at: Int,
-  payload_size: Int,
-) {
-  require checksum.is_searched(reached_at, payload_size, payload_size)
-  require is_reached(reached_at, remainder, at)
+// What the payload's blanks from `at` on add to the sum, if each has its lowest symbol.
+spec fn Checksum.lowest_sum(self, at: Int, payload_size: Int, places: [Place]) -> Int {
   decreases payload_size - at
-  claim not checksum.reaches_ending(remainder, at, payload_size)
+
+  if at >= min(payload_size, places.size) { return 0 }
+  @term_for(place_in(places, at).lowest, @weight_in(at, payload_size))
+    + @lowest_sum(at + 1, payload_size, places)
+}
+
+spec fn Checksum.blank_in(self, at: Int, payload_size: Int, places: [Place]) -> Blank {
+  Blank { place: place_in(places, at), weight: @weight_in(at, payload_size) }
+}
+
+// The remainder once the symbol has replaced a blank's lowest one.
+spec fn Checksum.remainder_with(self, remainder: Int, symbol: Symbol, blank: Blank) -> Int {
+  claim 0 <= result < @endings.size
+
+  change = @term_for(symbol, blank.weight) - @term_for(blank.place.lowest, blank.weight)
+  (remainder + change).floor_mod(@endings.size)
+}
+
+spec fn Checksum.can_end(self, remainder: Int, payload_size: Int, places: [Place]) -> Bool {
+  0 <= remainder < @endings.size
+    and @endings[remainder] is some(ending)
+    and every at, symbol in ending { place_in(places, payload_size + at).allows(symbol) }
+}
+
+// Whether the payload's blanks from `at` on can turn a remainder into one that has an ending.
+spec fn Checksum.reaches_ending(
+  self,
+  remainder: Int,
+  at: Int,
+  payload_size: Int,
+  places: [Place],
+) -> Bool {
+  decreases payload_size - at
+
+  if at >= payload_size { return @can_end(remainder, payload_size, places) }
+
+  blank = @blank_in(at, payload_size, places)
+  any symbol: Symbol {
+    blank.place.allows(symbol)
+      and @reaches_ending(@remainder_with(remainder, symbol, blank), at + 1, payload_size, places)
+  }
+}
+
+proof fn lowest_keep_ending(
+  checksum: Checksum,
+  remainder: Int,
+  at: Int,
+  payload_size: Int,
+  places: [Place],
+) {
+  decreases payload_size - at
+  claim if checksum.can_end(remainder, payload_size, places) {
+    checksum.reaches_ending(remainder, at, payload_size, places)
+  }
 
   if at < payload_size {
-    prove every symbol: Symbol {
-      not checksum.reaches_ending(
-        checksum.remainder_after(remainder, symbol, at, payload_size),
-        at + 1,
-        payload_size,
-      )
-    } by {
-      next = checksum.remainder_after(remainder, symbol, at, payload_size)
-      later_rounds_add_nothing(checksum, reached_at, remainder, symbol, at, payload_size)
-      search_is_complete(checksum, reached_at, next, at + 1, payload_size)
-    }
+    lowest_keep_ending(checksum, remainder, at + 1, payload_size, places)
   }
 }
 
-proof fn later_rounds_add_nothing(
+proof fn leads_to_pass_by_remainder(
   checksum: Checksum,
-  reached_at: Map<Size, Int>,
-  remainder: Size,
-  symbol: Symbol,
-  at: Int,
-  payload_size: Int,
+  typed: [Symbol],
+  length: Int,
+  places: [Place],
 ) {
-  require checksum.is_searched(reached_at, payload_size, payload_size)
-  require is_reached(reached_at, remainder, at) and at < payload_size
-  decreases at - (reached_at.get(remainder) else at)
-  claim is_reached(
-    reached_at,
-    checksum.remainder_after(remainder, symbol, at, payload_size),
-    at + 1,
-  )
-
-  // The place that is one round earlier has the same weight.
-  earlier = at - checksum.weights.size
-  if is_reached(reached_at, remainder, earlier) {
-    later_rounds_add_nothing(checksum, reached_at, remainder, symbol, earlier, payload_size)
-  }
-}
-
-proof fn leads_to_pass_by_remainder(checksum: Checksum, typed: [Symbol], length: Int) {
   spec payload_size = length - checksum.digit_count
+  spec can_pass = checksum.leads_to_pass(typed, length, places)
 
-  claim if payload_size < 0 { not checksum.leads_to_pass(typed, length) }
-  claim if 0 <= payload_size <= typed.size {
-    checksum.leads_to_pass(typed, length) == starts_ending(checksum, typed, payload_size)
+  claim if can_pass {
+    payload_size >= 0 and typed.size <= length and are_in_place(typed, places)
   }
 
-  claim if typed.size <= payload_size {
-    checksum.leads_to_pass(typed, length) == checksum.reaches_ending(
-      checksum.sum_remainder(typed, payload_size),
+  claim if 0 <= payload_size <= typed.size <= length and are_in_place(typed, places) {
+    can_pass == starts_ending(checksum, typed, payload_size, places)
+  }
+
+  claim if typed.size <= payload_size and are_in_place(typed, places) {
+    can_pass == checksum.reaches_ending(
+      checksum.filled_remainder(typed, payload_size, places),
       typed.size,
       payload_size,
+      places,
     )
   }
 
-  if payload_size < 0 { too_short_to_pass(checksum, typed, length) }
-  if 0 <= payload_size <= typed.size { within_ending(checksum, typed, payload_size) }
-  if typed.size <= payload_size { within_payload(checksum, typed, payload_size) }
+  start_has_to_fit(checksum, typed, length, places)
+  if are_in_place(typed, places) {
+    if 0 <= payload_size <= typed.size <= length {
+      within_ending(checksum, typed, payload_size, places)
+    }
+
+    if typed.size <= payload_size { within_payload(checksum, typed, payload_size, places) }
+  }
 }
 
-spec fn starts_ending(checksum: Checksum, typed: [Symbol], payload_size: Int) -> Bool {
+spec fn starts_ending(
+  checksum: Checksum,
+  typed: [Symbol],
+  payload_size: Int,
+  places: [Place],
+) -> Bool {
   require 0 <= payload_size <= typed.size
 
-  checksum.endings[checksum.sum_remainder(typed[..payload_size], payload_size)] is some(ending)
+  remainder = checksum.sum_remainder(typed[..payload_size], payload_size)
+  checksum.can_end(remainder, payload_size, places)
+    and checksum.endings[remainder] is some(ending)
     and typed[payload_size..].is_prefix_of(ending)
 }
 
-proof fn too_short_to_pass(checksum: Checksum, typed: [Symbol], length: Int) {
-  require length < checksum.digit_count
-  decreases length - typed.size
-  claim not checksum.leads_to_pass(typed, length)
+proof fn start_has_to_fit(checksum: Checksum, typed: [Symbol], length: Int, places: [Place]) {
+  spec is_hopeless = length < checksum.digit_count or not are_in_place(typed, places)
 
-  if typed.size < length {
-    prove every symbol: Symbol { not checksum.leads_to_pass(typed + [symbol], length) } by {
-      too_short_to_pass(checksum, typed + [symbol], length)
+  decreases length - typed.size
+
+  claim if is_hopeless { not checksum.leads_to_pass(typed, length, places) }
+
+  if is_hopeless and typed.size < length {
+    prove every symbol: Symbol { not checksum.leads_to_pass(typed + [symbol], length, places) } by {
+      start_has_to_fit(checksum, typed + [symbol], length, places)
     }
   }
 }
 
-proof fn within_ending(checksum: Checksum, typed: [Symbol], payload_size: Int) {
-  require 0 <= payload_size <= typed.size
-
+proof fn within_ending(checksum: Checksum, typed: [Symbol], payload_size: Int, places: [Place]) {
   spec length = payload_size + checksum.digit_count
 
+  require 0 <= payload_size <= typed.size <= length and are_in_place(typed, places)
   decreases payload_size + checksum.digit_count - typed.size
 
-  claim checksum.leads_to_pass(typed, length) == starts_ending(checksum, typed, payload_size)
+  claim checksum.leads_to_pass(typed, length, places)
+    == starts_ending(checksum, typed, payload_size, places)
 
   if typed.size < length {
     prove every symbol: Symbol {
-      checksum.leads_to_pass(typed + [symbol], length)
-        == starts_ending(checksum, typed + [symbol], payload_size)
+      checksum.leads_to_pass(typed + [symbol], length, places)
+        == (place_in(places, typed.size).allows(symbol)
+          and starts_ending(checksum, typed + [symbol], payload_size, places))
     } by {
-      within_ending(checksum, typed + [symbol], payload_size)
+      start_has_to_fit(checksum, typed + [symbol], length, places)
+      if place_in(places, typed.size).allows(symbol) {
+        within_ending(checksum, typed + [symbol], payload_size, places)
+      }
     }
 
     if checksum.endings[checksum.sum_remainder(typed[..payload_size], payload_size)]
         is some(ending) {
       next = ending[typed.size - payload_size]
-      prove if starts_ending(checksum, typed, payload_size) {
-        starts_ending(checksum, typed + [next], payload_size)
+      prove if starts_ending(checksum, typed, payload_size, places) {
+        starts_ending(checksum, typed + [next], payload_size, places)
       }
     }
   }
 }
 
-proof fn within_payload(checksum: Checksum, typed: [Symbol], payload_size: Int) {
-  require typed.size <= payload_size
+proof fn within_payload(checksum: Checksum, typed: [Symbol], payload_size: Int, places: [Place]) {
+  require typed.size <= payload_size and are_in_place(typed, places)
 
   spec length = payload_size + checksum.digit_count
-  spec remainder = checksum.sum_remainder(typed, payload_size)
+  spec remainder = checksum.filled_remainder(typed, payload_size, places)
 
   decreases payload_size - typed.size
 
-  claim checksum.leads_to_pass(typed, length)
-    == checksum.reaches_ending(remainder, typed.size, payload_size)
+  claim checksum.leads_to_pass(typed, length, places)
+    == checksum.reaches_ending(remainder, typed.size, payload_size, places)
 
   if typed.size == payload_size {
-    within_ending(checksum, typed, payload_size)
+    within_ending(checksum, typed, payload_size, places)
   } else {
+    blank = checksum.blank_in(typed.size, payload_size, places)
     prove every symbol: Symbol {
-      checksum.leads_to_pass(typed + [symbol], length) == checksum.reaches_ending(
-        checksum.remainder_after(remainder, symbol, typed.size, payload_size),
-        typed.size + 1,
-        payload_size,
-      )
+      checksum.leads_to_pass(typed + [symbol], length, places)
+        == (blank.place.allows(symbol)
+          and checksum.reaches_ending(
+            checksum.remainder_with(remainder, symbol, blank),
+            typed.size + 1,
+            payload_size,
+            places,
+          ))
     } by {
-      within_payload(checksum, typed + [symbol], payload_size)
+      start_has_to_fit(checksum, typed + [symbol], length, places)
+      if blank.place.allows(symbol) {
+        within_payload(checksum, typed + [symbol], payload_size, places)
+      }
     }
   }
 }

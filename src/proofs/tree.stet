@@ -97,14 +97,14 @@ proof fn only_the_owner_wins(
   require is_sole_owner(owner, schemes, length, reach_of(typed[..depth], length))
   claim every index: Size {
     leads_to_win(schemes, index, typed, length)
-      == (owner == index and schemes[index].checksum.leads_to_pass(typed, length))
+      == (owner == index and schemes[index].checksum.leads_to_pass(typed, length, []))
   }
 
   if typed.size <= length {
     reach_shrinks(typed, depth, length)
     prove every index: Size {
       leads_to_win(schemes, index, typed, length)
-        == (owner == index and schemes[index].checksum.leads_to_pass(typed, length))
+        == (owner == index and schemes[index].checksum.leads_to_pass(typed, length, []))
     } by {
       owner_decides(schemes, length, typed, reach_of(typed[..depth], length), owner, index)
     }
@@ -122,12 +122,12 @@ proof fn owner_decides(
   require is_sole_owner(owner, schemes, length, span) and span.contains(reach_of(typed, length))
   decreases length - typed.size
   claim leads_to_win(schemes, index, typed, length)
-    == (owner == index and schemes[index].checksum.leads_to_pass(typed, length))
+    == (owner == index and schemes[index].checksum.leads_to_pass(typed, length, []))
 
   if typed.size < length {
     prove every symbol: Symbol {
       leads_to_win(schemes, index, typed + [symbol], length)
-        == (owner == index and schemes[index].checksum.leads_to_pass(typed + [symbol], length))
+        == (owner == index and schemes[index].checksum.leads_to_pass(typed + [symbol], length, []))
     } by {
       owner_decides(schemes, length, typed + [symbol], span, owner, index)
     }
