@@ -6,7 +6,7 @@ must only panic explicitly
 part proofs/check, proofs/check_fields
 
 import ./places { Place, are_in_place, fits, place_at, place_in }
-import ./symbols { Symbol, sum_of_digits, value_of }
+import ./symbols { Symbol, are_digits, is_plain, sum_of_digits, symbols_in, symbols_of, value_of }
 import ./written
 
 // The digits and letters before the check digits are the payload. Each is multiplied by a weight,
@@ -24,6 +24,11 @@ pub data Check {
   digit_count: u8 = 1,
   // What A to Z count as in the sum.
   letter_values: List<u16> = ten_to_thirty_five,
+  // Plain digits and capitals, such as "0123456789X", for a check of one digit. Its value picks one
+  // of them, counting from 0, and a payload whose value is beyond them has no valid number.
+  characters: Text? = none,
+  // How many characters follow the check digits. They aren't in the sum, and take no weights.
+  tail: Size = 0,
 }
 
 const ten_to_thirty_five = List.filled_by(26, nth => u16(10 + nth))
@@ -41,6 +46,9 @@ pub type CheckProblem =
   | no_check_digits
   | wrong_list_size
   | wrong_letter_count
+  | no_characters
+  | bad_character
+  | characters_for_several_digits
 
 CheckProblem is Shown {
   fn text(self) -> Text {
@@ -50,6 +58,9 @@ CheckProblem is Shown {
       :no_check_digits => "its check's digit_count is 0"
       :wrong_list_size => "its check doesn't list one ending for each remainder"
       :wrong_letter_count => "its check doesn't list one value for each of the 26 letters"
+      :no_characters => "its check's characters are empty"
+      :bad_character => "its check's characters aren't all plain digits and capitals"
+      :characters_for_several_digits => "its check has characters, but more than one digit"
     }
   }
 }
@@ -67,6 +78,7 @@ pub type Checksum {
   sums_product_digits: Bool,
   digit_count: u8,
   letter_values: List<u16>,
+  tail: Size,
   endings: List<List<Symbol>?>,
 } where weights.size > 0 and letter_values.size == 26 and 0 < endings.size <= 0xffff
   claim every ending in @endings {
@@ -91,14 +103,32 @@ pub fn Checksum.new(check: Check) -> Checksum fails CheckProblem {
   if values.size != modulus { fail :wrong_list_size }
   if check.letter_values.size != 26 { fail :wrong_letter_count }
 
+  endings: List<List<Symbol>?> = if check.characters is some(text) {
+    characters = parse_characters(text, check.digit_count)
+    values.map(value => picked(try value, characters))
+  } else {
+    values.map(value => padded(try value, check.digit_count))
+  }
+
   Checksum {
     weights: check.weights,
     direction: check.direction,
     sums_product_digits: check.sums_product_digits,
     digit_count: check.digit_count,
     letter_values: check.letter_values,
-    endings: values.map(value => padded(try value, check.digit_count)),
+    tail: check.tail,
+    endings,
   }
+}
+
+fn parse_characters(text: Str, digit_count: u8) -> List<Symbol> fails CheckProblem {
+  claim succeeds == (written.is_plain(text) and digit_count <= 1)
+  claim if succeeds { result == symbols_of(text) }
+
+  if text.is_empty() { fail :no_characters }
+  if not is_plain(text) { fail :bad_character }
+  if digit_count > 1 { fail :characters_for_several_digits }
+  symbols_in(text)
 }
 
 // The checksum of a scheme that has no check digits, which every number passes.
@@ -111,8 +141,16 @@ pub fn Checksum.absent() -> Checksum {
     sums_product_digits: false,
     digit_count: 0,
     letter_values: ten_to_thirty_five,
+    tail: 0,
     endings: [some([])],
   }
+}
+
+// Writes a value as one of the characters, or returns none if it's beyond them.
+fn picked(value: u16, characters: [Symbol]) -> List<Symbol>? {
+  claim picks(result, value, characters)
+
+  [try characters.get(value)]
 }
 
 // Writes a value with exactly this many digits, or returns none if it needs more.
@@ -137,9 +175,11 @@ pub fn Checksum.can_pass(self, typed: [Symbol], length: Int, places: [Place]) ->
   claim result == @leads_to_pass(typed, length, places)
 
   proof leads_to_pass_by_remainder(self, typed, length, places)
-  if length < typed.size or length < @digit_count or not fits(typed, places) { return false }
+  if length < typed.size or length < @digit_count + @tail or not fits(typed, places) {
+    return false
+  }
 
-  payload_size = length - @digit_count
+  payload_size = length - @digit_count - @tail
   if typed.size < payload_size {
     remainder = @lowest_remainder(typed, payload_size, places)
     return @can_reach_ending(remainder, typed.size, payload_size, places)
@@ -148,7 +188,7 @@ pub fn Checksum.can_pass(self, typed: [Symbol], length: Int, places: [Place]) ->
   remainder = @remainder_of(typed[..payload_size], payload_size)
   @has_ending(remainder, payload_size, places)
     and @endings[remainder] is some(ending)
-    and ending.starts_with(typed[payload_size..])
+    and ending.starts_with(typed[payload_size..min(typed.size, length - @tail)])
 }
 
 // Whether this remainder has check digits, and they fit their places.
@@ -311,7 +351,8 @@ fn digit_sum(n: u32) -> u32 {
 
 // Whether this is the right checksum for a scheme that has this check, or none.
 pub spec fn Checksum.describes(self, check: Check?) -> Bool {
-  given = check else return @digit_count == 0 and @endings.size == 1 and @endings[0] is not none
+  given = check
+    else return @digit_count == 0 and @tail == 0 and @endings.size == 1 and @endings[0] is not none
 
   written.is_sensible(given)
     and @weights == given.weights
@@ -319,22 +360,26 @@ pub spec fn Checksum.describes(self, check: Check?) -> Bool {
     and @sums_product_digits == given.sums_product_digits
     and @digit_count == given.digit_count
     and @letter_values == given.letter_values
+    and @tail == given.tail
     and @endings.size == given.modulus
     and every remainder, ending in @endings {
       if value_for(given, remainder) is some(value) {
-        spells(ending, value, @digit_count)
+        match given.characters {
+          some(text) => picks(ending, value, symbols_of(text))
+          none => spells(ending, value, @digit_count)
+        }
       } else {
         ending is none
       }
     }
 }
 
-// Whether a whole number ends with the check digits that its payload calls for.
+// Whether a whole number has the check digits that its payload calls for.
 pub spec fn Checksum.accepts(self, number: [Symbol]) -> Bool {
-  payload_size = number.size - @digit_count
+  payload_size = number.size - @digit_count - @tail
   payload_size >= 0
     and @endings[@sum_remainder(number[..payload_size], payload_size)] is some(ending)
-    and ending == number[payload_size..]
+    and ending == number[payload_size..number.size - @tail]
 }
 
 // Whether adding symbols can make these an accepted number of this length that fits the places.

@@ -162,3 +162,44 @@ test "a place for a letter can't be filled with a zero to reach an ending" {
 test "nothing passes if a check digit's place is for a letter" {
   expect not Checksum.new(Check.luhn()).can_pass([], 3, [:digit, :digit, :letter])
 }
+
+const isbn = Check { weights: [2, 3, 4, 5, 6, 7, 8, 9, 10], modulus: 11, characters: "0123456789X" }
+
+// The characters that can follow nine digits, in a tenth place of this sort.
+fn tenths(check: Check, payload: Str, last: Place) -> Text {
+  checksum = Checksum.new(check)
+  places = List.filled(9, Place.digit) + [last]
+  text_of(List
+    .filled_by(36, each => Symbol(each))
+    .filter(each => { checksum.can_pass(symbols_in(payload) + [each], 10, places) }))
+}
+
+test "the check value picks its character, and characters may repeat" {
+  expect tenths(isbn, "080442957", :either) == "X" and tenths(isbn, "030640615", :either) == "2"
+
+  repeated = Check { ..isbn, characters: "00Q0000000Q" }
+  expect tenths(repeated, each("080442957", "030640615"), :either) == "Q"
+}
+
+test "there's no number if the value is beyond the characters, or its character doesn't fit" {
+  expect tenths(Check { ..isbn, characters: "0123456789" }, "080442957", :either) == ""
+  expect tenths(isbn, "080442957", :digit) == "" and tenths(isbn, "030640615", :letter) == ""
+  expect not Checksum.new(isbn).can_pass(symbols_in("080442957"), 10, [])
+}
+
+test "check characters that make no sense are refused" {
+  expect Checksum.new(Check { ..isbn, characters: "" }) fails :no_characters
+  expect Checksum.new(Check {
+    ..isbn,
+    characters: each("0x", "0Ｘ", "0 1", "*"),
+  }) fails :bad_character
+
+  expect Checksum.new(Check { ..isbn, digit_count: 2 }) fails :characters_for_several_digits
+}
+
+test "a tail isn't in the sum, and takes no weights" {
+  tail = each("0", "7", "42", "999")
+  check = Check { ..Check.luhn(), tail: tail.size }
+  expect passes(check, "79927398713" + tail) and not passes(check, "79927398714" + tail)
+  expect not Checksum.new(check).can_pass(symbols_in("79927398714"), 11 + tail.size, [])
+}

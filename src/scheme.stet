@@ -11,7 +11,7 @@ pub data Scheme {
   name: Text,
   // Each is leading digits, such as "4", or a range of them, such as "51-55".
   prefixes: List<Text>,
-  // These count every digit, including the prefix and the check digits.
+  // These count every digit and letter, including the prefix, the check digits and the tail.
   lengths: List<Int>,
   // Patterns such as "#### ###### #####". A length takes the shortest one that has room for it.
   groupings: List<Text> = [],
@@ -93,10 +93,10 @@ fn parse(scheme: Scheme) -> ParsedScheme fails Problem {
   if scheme.prefixes.is_empty() { fail :no_prefixes }
   longest = scheme.lengths.max() else fail :no_lengths
 
-  // A number has at least one digit besides its check digits.
-  check_digits = scheme.check?.digit_count else 0
+  // A number has at least one character besides its check digits and its tail.
+  after_payload = if scheme.check is some(given) { given.digit_count + given.tail } else { 0 }
   for length in scheme.lengths {
-    if length <= check_digits { fail :length_too_short(length) }
+    if length <= after_payload { fail :length_too_short(length) }
   }
 
   checksum = match scheme.check {

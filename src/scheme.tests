@@ -23,6 +23,13 @@ test "a scheme that makes no sense is refused, with its name and the reason" {
   expect complaint([Scheme { ..parts, check: Check { weights: [] } }]) == "its check has no weights"
 }
 
+test "a length needs room for a character besides the check digits and the tail" {
+  tailed = Scheme { ..parts, lengths: [4], check: Check { weights: [1], tail: 2 } }
+  expect complaint([tailed]) is none
+  expect complaint([Scheme { ..tailed, lengths: [4, 3] }])
+    == "its length 3 is too short to hold a number"
+}
+
 test "groupings have to give each length one pattern" {
   expect complaint([Scheme { ..parts, groupings: ["#-#", "## ## ##"] }]) is none
   expect complaint([Scheme { ..parts, groupings: ["#-##"] }])

@@ -34,6 +34,9 @@ fn to_symbol(char: Char) -> Symbol? {
 
 pub fn reads_as_symbol(char: Char) -> Bool { to_symbol(char) is not none }
 
+// Whether a text has only 0 to 9 and A to Z, as a scheme's own digits and letters must be written.
+pub fn is_plain(text: Str) -> Bool { text.bytes.all(byte => byte is '0'..='9' | 'A'..='Z') }
+
 // The digits and letters in a text, in order, without whatever is between them.
 pub fn symbols_in(text: Str) -> List<Symbol> {
   claim result == symbols_of(text)
@@ -79,6 +82,10 @@ pub spec fn value_of(symbols: [Symbol]) -> Int {
 
   last = symbols.last() else return 0
   value_of(symbols[..symbols.size - 1]) * 10 + last
+}
+
+pub spec fn are_digits(symbols: [Symbol]) -> Bool {
+  every symbol in symbols { symbol < 10 }
 }
 
 pub spec fn is_rising(numbers: [Digit]) -> Bool {

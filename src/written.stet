@@ -5,7 +5,7 @@ import ../numbering { Reading }
 import ./check { Check }
 import ./grouping { Separator, are_left_to_right }
 import ./scheme { Scheme }
-import ./symbols { Digit, Symbol, symbols_of, is_rising, sum_of_digits, value_of }
+import ./symbols { Digit, Symbol, are_digits, symbols_of, is_rising, sum_of_digits, value_of }
 
 // A whole number, however long. Code's lists have a limit on their size, and this has none.
 pub spec data Number { symbols: List<Symbol> }
@@ -31,9 +31,10 @@ pub spec fn are_well_formed(schemes: [Scheme]) -> Bool {
 
 pub spec fn is_well_formed(scheme: Scheme) -> Bool {
   longest = scheme.lengths.max() else return false
+  after_payload = if scheme.check is some(given) { given.digit_count + given.tail } else { 0 }
 
   (scheme.check is not some(check) or is_sensible(check))
-    and (every length in scheme.lengths { length > (scheme.check?.digit_count else 0) })
+    and (every length in scheme.lengths { length > after_payload })
     and scheme.prefixes.size > 0
     and are_ranges_for(scheme.prefixes, longest)
     and are_patterns_for(scheme.groupings, longest)
@@ -227,13 +228,28 @@ pub spec fn is_plain_digits(text: [u8]) -> Bool {
   text.size > 0 and every byte in text { byte is '0'..='9' }
 }
 
-// Whether a whole number ends with the check digits that its payload calls for.
+pub spec fn is_plain(text: [u8]) -> Bool {
+  text.size > 0 and every byte in text { byte is '0'..='9' | 'A'..='Z' }
+}
+
+// Whether a whole number has the check digits that its payload calls for.
 pub spec fn passes(check: Check, number: [Symbol]) -> Bool {
-  payload_size = number.size - check.digit_count
+  payload_size = number.size - check.digit_count - check.tail
   if payload_size < 0 or not is_sensible(check) { return false }
 
   sum = weighted_sum(check, number[..payload_size])
-  value = value_of(number[payload_size..])
+  ending = number[payload_size..number.size - check.tail]
+  match check.characters {
+    some(text) => any value, character in symbols_of(text) {
+      ending[0] == character and is_check_value(check, sum, value)
+    }
+    none => are_digits(ending) and is_check_value(check, sum, value_of(ending))
+  }
+}
+
+pub spec fn is_check_value(check: Check, sum: Int, value: Int) -> Bool {
+  require is_sensible(check)
+
   match check.ending {
     :complement => value < check.modulus and (sum + value).floor_mod(check.modulus) == 0
     :remainder => value == sum.floor_mod(check.modulus)
@@ -247,6 +263,7 @@ pub spec fn is_sensible(check: Check) -> Bool {
     and check.digit_count > 0
     and (check.ending is not :listed(values) or values.size == check.modulus)
     and check.letter_values.size == 26
+    and (check.characters is not some(text) or (is_plain(text) and check.digit_count == 1))
 }
 
 pub spec fn weighted_sum(check: Check, payload: [Symbol]) -> Int {

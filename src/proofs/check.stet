@@ -85,7 +85,7 @@ proof fn leads_to_pass_by_remainder(
   length: Int,
   places: [Place],
 ) {
-  spec payload_size = length - checksum.digit_count
+  spec payload_size = length - checksum.digit_count - checksum.tail
   spec can_pass = checksum.leads_to_pass(typed, length, places)
 
   claim if can_pass {
@@ -126,11 +126,12 @@ spec fn starts_ending(
   remainder = checksum.sum_remainder(typed[..payload_size], payload_size)
   checksum.can_end(remainder, payload_size, places)
     and checksum.endings[remainder] is some(ending)
-    and typed[payload_size..].is_prefix_of(ending)
+    and typed[payload_size..min(typed.size, payload_size + ending.size)].is_prefix_of(ending)
 }
 
 proof fn start_has_to_fit(checksum: Checksum, typed: [Symbol], length: Int, places: [Place]) {
-  spec is_hopeless = length < checksum.digit_count or not are_in_place(typed, places)
+  spec is_hopeless =
+    length < checksum.digit_count + checksum.tail or not are_in_place(typed, places)
 
   decreases length - typed.size
 
@@ -144,10 +145,10 @@ proof fn start_has_to_fit(checksum: Checksum, typed: [Symbol], length: Int, plac
 }
 
 proof fn within_ending(checksum: Checksum, typed: [Symbol], payload_size: Int, places: [Place]) {
-  spec length = payload_size + checksum.digit_count
+  spec length = payload_size + checksum.digit_count + checksum.tail
 
   require 0 <= payload_size <= typed.size <= length and are_in_place(typed, places)
-  decreases payload_size + checksum.digit_count - typed.size
+  decreases payload_size + checksum.digit_count + checksum.tail - typed.size
 
   claim checksum.leads_to_pass(typed, length, places)
     == starts_ending(checksum, typed, payload_size, places)
@@ -166,7 +167,7 @@ proof fn within_ending(checksum: Checksum, typed: [Symbol], payload_size: Int, p
 
     if checksum.endings[checksum.sum_remainder(typed[..payload_size], payload_size)]
         is some(ending) {
-      next = ending[typed.size - payload_size]
+      next = ending.get(typed.size - payload_size) else place_in(places, typed.size).lowest
       prove if starts_ending(checksum, typed, payload_size, places) {
         starts_ending(checksum, typed + [next], payload_size, places)
       }
@@ -177,7 +178,7 @@ proof fn within_ending(checksum: Checksum, typed: [Symbol], payload_size: Int, p
 proof fn within_payload(checksum: Checksum, typed: [Symbol], payload_size: Int, places: [Place]) {
   require typed.size <= payload_size and are_in_place(typed, places)
 
-  spec length = payload_size + checksum.digit_count
+  spec length = payload_size + checksum.digit_count + checksum.tail
   spec remainder = checksum.filled_remainder(typed, payload_size, places)
 
   decreases payload_size - typed.size

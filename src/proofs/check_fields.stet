@@ -6,16 +6,15 @@ pub proof fn accepts_as_written(checksum: Checksum, check: Check?, number: [Symb
   require checksum.describes(check)
   claim checksum.accepts(number) == (check is not some(given) or written.passes(given, number))
 
-  payload_size = number.size - checksum.digit_count
+  payload_size = number.size - checksum.digit_count - checksum.tail
   if check is some(given) and payload_size >= 0 {
     payload = number[..payload_size]
+    given_ending = number[payload_size..number.size - checksum.tail]
     sum = written.weighted_sum(given, payload)
     remainder = sum.floor_mod(given.modulus)
     remainder_of_sum(checksum, given, payload, payload_size)
-    complement_fills_up(sum, value_of(number[payload_size..]), given.modulus)
-    if checksum.endings[remainder] is some(ending) {
-      same_value_same_digits(ending, number[payload_size..])
-    }
+    complement_fills_up(sum, value_of(given_ending), given.modulus)
+    if checksum.endings[remainder] is some(ending) { same_value_same_digits(ending, given_ending) }
   }
 }
 
@@ -32,8 +31,16 @@ spec fn spells(digits: List<Symbol>?, value: Int, count: Int) -> Bool {
   require count >= 0
 
   match digits {
-    some(all) => all.size == count and value_of(all) == value
+    some(all) => all.size == count and are_digits(all) and value_of(all) == value
     none => value >= 10.power(count)
+  }
+}
+
+// Whether this is the value's character, or none because it has none.
+spec fn picks(ending: List<Symbol>?, value: Int, characters: [Symbol]) -> Bool {
+  match ending {
+    some(one) => 0 <= value < characters.size and one.size == 1 and one[0] == characters[value]
+    none => value >= characters.size
   }
 }
 
