@@ -1,16 +1,22 @@
-// Prefix ranges. To compare prefixes of different sizes, every number gets a position on one line:
-// its first 38 digits, padded with zeros. A prefix or a range of them is then a span of that line,
-// and "4", "40-49" and "400-499" are the same span.
+// Prefix ranges. To compare prefixes of different sizes, every number gets a position on one line,
+// where each digit picks a tenth of what's left, and each letter a 26th. A prefix or a range of
+// them is then a span of that line, and "4", "40-49" and "4A-4Z" are the same span. A range has the
+// numbers of its own shape that are in its span.
 
 must only panic explicitly
 
 part proofs/prefix
 
-import ./symbols { Symbol, symbols_in, symbols_of, value_of }
-import ./written
+import ./shape { Shape }
+import ./symbols {
+  Symbol, are_digits, combinations, have_same_shape, is_plain, kind_of, symbols_in, symbols_of,
+  value_of,
+}
+import ./written { Number }
 
 // The most digits that an i128 can always hold.
 pub const max_prefix_size = 38
+const max_size_with_letters = 12
 const line_size: i128 = 100_000_000_000_000_000_000_000_000_000_000_000_000
 
 pub type Position = i128 where 0 <= it < line_size
@@ -34,41 +40,59 @@ fn span_of(prefix: [Symbol]) -> Span {
   for at, symbol in prefix {
     invariant span == block_of(prefix[..at])
 
-    span = span.tenth(symbol)
+    span = span.part(symbol)
   }
 
   span
 }
 
-// The part of a prefix's span where this symbol comes next. After 38 digits, a span is one
-// position, and further digits don't move it.
-pub fn Span.tenth(self, symbol: Symbol) -> Span {
+// The part of a prefix's span where this symbol comes next. The last part also takes what's left
+// over. A span that's too narrow to divide, as it is after 38 digits, stays as it is.
+pub fn Span.part(self, symbol: Symbol) -> Span {
   claim @contains(result)
 
-  width = @width() / 10
+  kind = kind_of(symbol)
+  width = @width() / kind.count
   if width == 0 { return self }
 
-  first = @first + width * symbol
-  Span { first, last: first + width - 1 }
+  nth = symbol - kind.first
+  first = @first + width * nth
+  Span { first, last: if nth == kind.count - 1 { @last } else { first + width - 1 } }
 }
 
-// A range only applies to numbers that have at least digit_count digits.
-pub data PrefixRange { span: Span, digit_count: Size }
+// A number that orders ranges by their share of all the prefixes of their shape.
+pub type Width = i128
 
-pub type PrefixProblem = not_digits | uneven | backward | too_long
+// A range only applies to numbers that start with its shape.
+pub type PrefixRange {
+  pub readonly span: Span,
+  pub readonly width: Width,
+  pub readonly shape: Shape,
+}
+  claim @shape.size <= max_prefix_size and splits_no_prefix(@span, @shape)
+
+pub type PrefixProblem =
+  | not_digits
+  | uneven
+  | backward
+  | too_long
+  | different_shapes
+  | too_long_with_letters
 
 PrefixProblem is Shown {
   fn text(self) -> Text {
     match self {
-      :not_digits => "isn't digits, such as 4, or a range, such as 51-55"
+      :not_digits => "isn't digits and capitals, such as 4 or 1Z, or a range, such as 51-55"
       :uneven => "has more digits at one end than at the other"
       :backward => "ends before it starts"
       :too_long => "has more than {max_prefix_size} digits"
+      :different_shapes => "doesn't have its letters at the same positions at both ends"
+      :too_long_with_letters => "has a letter and more than {max_size_with_letters} characters"
     }
   }
 }
 
-// Reads a prefix such as "4", or a range such as "2221-2720".
+// Reads a prefix such as "4" or "1Z", or a range such as "2221-2720" or "RA-RZ".
 pub fn PrefixRange.parse(text: Str) -> PrefixRange fails PrefixProblem {
   claim succeeds == written.is_range(text)
   claim if succeeds { result.describes(text) }
@@ -78,54 +102,94 @@ pub fn PrefixRange.parse(text: Str) -> PrefixRange fails PrefixProblem {
 }
 
 fn PrefixRange.between(low: [Symbol], high: [Symbol]) -> PrefixRange fails PrefixProblem {
-  spec size = low.size
-
-  claim succeeds
-    == (high.size == size and size <= max_prefix_size and value_of(low) <= value_of(high))
+  claim succeeds == written.are_ends(low, high)
   claim if succeeds { result.runs_between(low, high) }
 
-  // The range has just the numbers whose leading symbols are between its ends, and its width is in
-  // proportion to its share of all numbers.
-  claim if succeeds { result.digit_count == size }
+  // The range has just the numbers whose leading symbols are of its shape and between its ends.
   claim if succeeds {
-    every number: List<Symbol> {
-      if number.size >= size {
-        result.span.has(position_of(number))
-          == (value_of(low) <= value_of(number[..size]) <= value_of(high))
-      }
-    }
-  }
-
-  claim if succeeds {
-    result.span.width() == (value_of(high) - value_of(low) + 1) * 10.power(max_prefix_size - size)
+    every number: List<Symbol> { result.has(number) == written.is_between(low, high, number) }
   }
 
   if low.size != high.size { fail :uneven }
+
+  shape = Shape.of(low)
+  if shape.has_letters() and low.size > max_size_with_letters { fail :too_long_with_letters }
   if low.size > max_prefix_size { fail :too_long }
+  if not Shape.of(high).starts_with(shape) { fail :different_shapes }
 
-  proof block_by_value(low)
-  prove every number: List<Symbol> {
-    if number.size >= size {
-      (block_of(low).first <= position_of(number) <= block_of(high).last)
-        == (value_of(low) <= value_of(number[..size]) <= value_of(high))
-    }
-  } by {
-    between_by_value(low, high, number)
-  }
-
-  first = span_of(low).first
-  last = span_of(high).last
+  (first, total) = rank_of(low)
+  (last, _) = rank_of(high)
   if first > last { fail :backward }
 
-  PrefixRange { span: Span { first, last }, digit_count: low.size }
+  span = Span { first: span_of(low).first, last: span_of(high).last }
+  PrefixRange { span, width: width_of(last - first + 1, total), shape }
+}
+
+// How many prefixes of the same shape come before this one, and how many there are in all.
+fn rank_of(prefix: [Symbol]) -> (i128, i128) {
+  proved require combinations(prefix) <= line_size
+  claim result.0 == value_of(prefix) and result.1 == combinations(prefix)
+
+  var before: i128 = 0, total: i128 = 1
+  for at, symbol in prefix {
+    invariant before == value_of(prefix[..at]) and total == combinations(prefix[..at])
+
+    kind = kind_of(symbol)
+    before = before * kind.count + (symbol - kind.first)
+    total *= kind.count
+  }
+
+  (before, total)
+}
+
+// The share count / total, in halves of a position. One that isn't a whole number of positions, as
+// 1/26 isn't, is put halfway between two. That keeps the order exact, since such shares are of
+// short prefixes, and so are either equal or many positions apart.
+fn width_of(count: i128, total: i128) -> Width {
+  proved require 0 < count <= total and is_a_total(total)
+  claim result == width_for(count, total)
+
+  left_over = count * (line_size % total)
+  positions = count * (line_size / total) + left_over / total
+
+  // Twice the line wouldn't fit in an i128, so widths start at -line_size.
+  positions - line_size + positions + if left_over % total == 0 { 0 } else { 1 }
 }
 
 fn parse_prefix(text: Str) -> List<Symbol> fails PrefixProblem {
-  claim succeeds == written.is_plain_digits(text)
+  claim succeeds == written.is_plain(text)
   claim if succeeds { result == symbols_of(text) }
 
-  if text.is_empty() or not text.bytes.all(byte => byte.is_digit()) { fail :not_digits }
+  if text.is_empty() or not is_plain(text) { fail :not_digits }
   symbols_in(text)
+}
+
+pub spec fn PrefixRange.has(self, number: [Symbol]) -> Bool {
+  @shape.has(number) and @span.has(position_of(number))
+}
+
+// Whether the span has either all of a prefix of this shape or none of it.
+pub spec fn splits_no_prefix(span: Span, shape: Shape) -> Bool {
+  opaque
+
+  every number: Number {
+    if shape.has(number.symbols) and span.overlaps(block_of(number.symbols)) {
+      span.contains(block_of(number.symbols))
+    }
+  }
+}
+
+// A shape of digits divides the line evenly, and one with letters has few prefixes.
+spec fn is_a_total(total: Int) -> Bool {
+  0 < total <= line_size and (line_size % total == 0 or total <= 26.power(max_size_with_letters))
+}
+
+// What width_of works out, for claims.
+spec fn width_for(count: Int, total: Int) -> Int {
+  require total > 0
+
+  exact = count * line_size
+  2 * exact.floor_div(total) - line_size + if exact.floor_mod(total) == 0 { 0 } else { 1 }
 }
 
 // Whether this is the range that the text stands for.
@@ -134,7 +198,9 @@ pub spec fn PrefixRange.describes(self, text: [u8]) -> Bool {
 }
 
 spec fn PrefixRange.runs_between(self, low: [Symbol], high: [Symbol]) -> Bool {
-  @digit_count == low.size
+  @shape.size == low.size
+    and @shape.has(low)
+    and @width == width_for(value_of(high) - value_of(low) + 1, combinations(low))
     and @span.first == block_of(low).first
     and @span.last == block_of(high).last
 }
@@ -142,7 +208,7 @@ spec fn PrefixRange.runs_between(self, low: [Symbol], high: [Symbol]) -> Bool {
 // What span_of works out, for claims.
 pub spec fn block_of(prefix: [Symbol]) -> Span {
   last = prefix.last() else return whole_line
-  block_of(prefix[..prefix.size - 1]).tenth(last)
+  block_of(prefix[..prefix.size - 1]).part(last)
 }
 
 pub spec fn position_of(number: [Symbol]) -> Position { block_of(number).first }

@@ -17,7 +17,7 @@ pub spec fn applies(
   length: Int,
   position: Position,
 ) -> Bool {
-  scheme.lengths.has(length) and range.digit_count <= length and range.span.has(position)
+  scheme.lengths.has(length) and range.shape.size <= length and range.span.has(position)
 }
 
 // Whether the scheme has a range that applies, and no scheme has a narrower one that does.
@@ -25,7 +25,7 @@ pub spec fn owns(schemes: [ParsedScheme], index: Size, length: Int, position: Po
   index < schemes.size and any range in schemes[index].ranges {
     applies(schemes[index], range, length, position) and every other in schemes {
       every rival in other.ranges {
-        if applies(other, rival, length, position) { range.span.width() <= rival.span.width() }
+        if applies(other, rival, length, position) { range.width <= rival.width }
       }
     }
   }

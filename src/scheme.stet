@@ -27,6 +27,7 @@ pub type Problem =
   | length_too_short(Int)
   | bad_prefix(Text, PrefixProblem)
   | prefix_fits_no_length(Text)
+  | prefix_out_of_place(Text, Int)
   | bad_grouping(Text, PatternProblem)
   | length_fits_no_grouping(Int)
   | bad_check(CheckProblem)
@@ -45,6 +46,8 @@ InvalidScheme is Shown {
       :length_too_short(length) => "its length {length} is too short to hold a number"
       :bad_prefix(prefix, problem) => "its prefix \"{prefix}\" {problem}"
       :prefix_fits_no_length(prefix) => "its prefix \"{prefix}\" is longer than its numbers"
+      :prefix_out_of_place(prefix, length) =>
+        "its prefix \"{prefix}\" doesn't fit its places for digits and letters at length {length}"
       :bad_grouping(pattern, problem) => "its grouping \"{pattern}\" {problem}"
       :length_fits_no_grouping(length) => "none of its groupings has room for {length} digits"
       :bad_check(problem) => "{problem}"
@@ -119,7 +122,8 @@ fn parse_ranges(prefixes: [Text], longest: Int) -> List<PrefixRange> fails Probl
   var ranges = List<PrefixRange>()
   for prefix in prefixes {
     range = PrefixRange.parse(prefix) catch problem { fail :bad_prefix(prefix, problem) }
-    if range.digit_count > longest { fail :prefix_fits_no_length(prefix) }
+    if range.shape.size > longest { fail :prefix_fits_no_length(prefix) }
+    if range.shape.has_letters() { fail :prefix_out_of_place(prefix, longest) }
     ranges.push(range)
   }
 

@@ -77,11 +77,26 @@ pub spec fn symbols_of(text: [u8]) -> [Symbol] {
   })
 }
 
+// How many lists of the same shape come before this one. For digits, that's the number they spell.
 pub spec fn value_of(symbols: [Symbol]) -> Int {
-  claim 0 <= result < 10.power(symbols.size)
+  claim 0 <= result < combinations(symbols)
 
   last = symbols.last() else return 0
-  value_of(symbols[..symbols.size - 1]) * 10 + last
+  before = value_of(symbols[..symbols.size - 1])
+  if last < 10 { before * 10 + last } else { before * 26 + last - 10 }
+}
+
+// How many lists have the same shape as this one.
+pub spec fn combinations(symbols: [Symbol]) -> Int {
+  claim result > 0
+
+  last = symbols.last() else return 1
+  before = combinations(symbols[..symbols.size - 1])
+  if last < 10 { before * 10 } else { before * 26 }
+}
+
+pub spec fn have_same_shape(a: [Symbol], b: [Symbol]) -> Bool {
+  a.size == b.size and every at in 0..a.size { (a[at] < 10) == (b[at] < 10) }
 }
 
 pub spec fn are_digits(symbols: [Symbol]) -> Bool {

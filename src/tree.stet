@@ -7,8 +7,7 @@ part proofs/tree
 
 import ./lists { distinct }
 import ./prefix {
-  Position, PrefixRange, Span, block_of, longest_prefix_is_one_position, max_prefix_size,
-  position_of, whole_line,
+  Position, PrefixRange, Span, Width, block_of, max_prefix_size, position_of, whole_line,
 }
 import ./rules { has_tie, is_tied, leads_to_win, owns }
 import ./scheme { InvalidScheme, ParsedScheme, Tie }
@@ -26,7 +25,7 @@ type Node = leaf(Size?) | branch(Box<Branch>)
 data Branch { winners: List<Size>, children: List<Node> }
 
 // One of a scheme's ranges.
-data Allocation { scheme: Size, span: Span }
+data Allocation { scheme: Size, span: Span, width: Width }
 
 pub fn Tree.new(schemes: [ParsedScheme], length: Int) -> Tree fails InvalidScheme {
   require length > 0
@@ -53,8 +52,8 @@ fn allocations_at(schemes: [ParsedScheme], length: Int) -> List<Allocation> {
         has_ranges(allocations, i, schemes[i], schemes[i].ranges, length, whole_line)
       }
 
-      if scheme.lengths.has(length) and range.digit_count <= length {
-        allocations.push(Allocation { scheme: index, span: range.span })
+      if scheme.lengths.has(length) and range.shape.size <= length {
+        allocations.push(Allocation { scheme: index, span: range.span, width: range.width })
       }
     }
   }
@@ -80,7 +79,7 @@ fn build(
   // A whole number has just one position.
   reach = if prefix.size == length { Span { ..block, last: block.first } } else { block }
   rivals = nearby.filter(each => each.span.overlaps(reach))
-  narrowest = rivals.min_by(each => each.span.width()) else return :leaf(none)
+  narrowest = rivals.min_by(each => each.width) else return :leaf(none)
 
   if narrowest.span.contains(reach) {
     tied = rivals.filter(each => each.ties_with(narrowest))
@@ -97,7 +96,6 @@ fn build(
     }
   }
 
-  proof longest_prefix_is_one_position(prefix)
   var children = List<Node>(), winners = List<Size>()
   children.reserve(10)
   for symbol in 0..10 {
@@ -113,7 +111,7 @@ fn build(
     }
 
     longer = prefix + [symbol]
-    child = build(schemes, length, longer, block.tenth(symbol), rivals)
+    child = build(schemes, length, longer, block.part(symbol), rivals)
     winners.append(child.winners(schemes, length, longer, longer.size))
     children.push(child)
   }
@@ -122,7 +120,7 @@ fn build(
 }
 
 fn Allocation.ties_with(self, other: Allocation) -> Bool {
-  @scheme != other.scheme and @span.width() == other.span.width()
+  @scheme != other.scheme and @width == other.width
 }
 
 // The schemes that win some valid number of the tree's length that starts with the typed symbols.

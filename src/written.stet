@@ -5,7 +5,10 @@ import ../numbering { Reading }
 import ./check { Check }
 import ./grouping { Separator, are_left_to_right }
 import ./scheme { Scheme }
-import ./symbols { Digit, Symbol, are_digits, symbols_of, is_rising, sum_of_digits, value_of }
+import ./symbols {
+  Digit, Symbol, are_digits, combinations, have_same_shape, symbols_of, is_rising, sum_of_digits,
+  value_of,
+}
 
 // A whole number, however long. Code's lists have a limit on their size, and this has none.
 pub spec data Number { symbols: List<Symbol> }
@@ -185,9 +188,7 @@ pub spec fn owns(schemes: [Scheme], index: Size, number: [Symbol]) -> Bool {
   index < schemes.size and any range in schemes[index].prefixes {
     applies(schemes[index], range, number) and every other in schemes {
       every rival in other.prefixes {
-        if applies(other, rival, number) {
-          count_in(range, number.size) <= count_in(rival, number.size)
-        }
+        if applies(other, rival, number) { is_as_narrow(range, rival) }
       }
     }
   }
@@ -197,18 +198,26 @@ pub spec fn applies(scheme: Scheme, range: [u8], number: [Symbol]) -> Bool {
   scheme.lengths.has(number.size) and is_in_range(range, number)
 }
 
-// Whether a number's leading symbols are between the ends of a range, such as "51-55" or "4".
+// Whether a number is in a range, such as "51-55", "4" or "A8-B1".
 pub spec fn is_in_range(range: [u8], number: [Symbol]) -> Bool {
-  size = low_end(range).size
-  size <= number.size
-    and value_of(low_end(range)) <= value_of(number[..size]) <= value_of(high_end(range))
+  is_between(low_end(range), high_end(range), number)
 }
 
-// How many numbers of this length a range has.
-pub spec fn count_in(range: [u8], length: Int) -> Int {
-  free_digits = length - low_end(range).size
-  if free_digits < 0 { return 0 }
-  (value_of(high_end(range)) - value_of(low_end(range)) + 1) * 10.power(free_digits)
+// Whether a number's leading symbols have the shape of these ends, and are between them.
+pub spec fn is_between(low: [Symbol], high: [Symbol], number: [Symbol]) -> Bool {
+  low.size <= number.size
+    and have_same_shape(low, number[..low.size])
+    and value_of(low) <= value_of(number[..low.size]) <= value_of(high)
+}
+
+// Whether a range's share of all the prefixes of its shape is no more than the other's is of its.
+pub spec fn is_as_narrow(range: [u8], other: [u8]) -> Bool {
+  count_in(range) * combinations(low_end(other)) <= count_in(other) * combinations(low_end(range))
+}
+
+// How many prefixes a range has.
+pub spec fn count_in(range: [u8]) -> Int {
+  value_of(high_end(range)) - value_of(low_end(range)) + 1
 }
 
 pub spec fn low_end(range: [u8]) -> [Symbol] { symbols_of(range.cut('-').0) }
@@ -217,15 +226,13 @@ pub spec fn high_end(range: [u8]) -> [Symbol] { symbols_of(range.cut('-').1 else
 
 pub spec fn is_range(range: [u8]) -> Bool {
   (low, high) = range.cut('-')
-  is_plain_digits(low)
-    and is_plain_digits(high else range)
-    and low_end(range).size == high_end(range).size
-    and low_end(range).size <= 38
-    and value_of(low_end(range)) <= value_of(high_end(range))
+  is_plain(low) and is_plain(high else range) and are_ends(low_end(range), high_end(range))
 }
 
-pub spec fn is_plain_digits(text: [u8]) -> Bool {
-  text.size > 0 and every byte in text { byte is '0'..='9' }
+pub spec fn are_ends(low: [Symbol], high: [Symbol]) -> Bool {
+  have_same_shape(low, high)
+    and low.size <= (if are_digits(low) { 38 } else { 12 })
+    and value_of(low) <= value_of(high)
 }
 
 pub spec fn is_plain(text: [u8]) -> Bool {

@@ -144,11 +144,11 @@ test "a pattern with a full-width digit is refused" {
       + "has a digit where it should have # or a separator"
 }
 
-test "a prefix has only plain digits and a plain hyphen" {
-  prefix = each("４", "51\u{2013}55", "51-5５", "4\u{200B}")
+test "a prefix has only plain digits and capitals, and a plain hyphen" {
+  prefix = each("４", "4Ｚ", "4z", "51\u{2013}55", "51-5５", "4\u{200B}")
   expect complaint([Scheme { ..visa, prefixes: [prefix] }])
     == "scheme \"Visa\" is invalid: its prefix \"{prefix}\" "
-      + "isn't digits, such as 4, or a range, such as 51-55"
+      + "isn't digits and capitals, such as 4 or 1Z, or a range, such as 51-55"
 }
 
 test "a pasted text reads as its plain digits do, and so does its grouped text" (seed: u64) {

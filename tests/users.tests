@@ -59,7 +59,7 @@ test "a refusal names the scheme at fault and its problem, wherever it is among 
   (scheme, reason) = each(
     (
       Scheme { ..bad, prefixes: ["9", "8x"] },
-      `prefix "8x" isn't digits, such as 4, or a range, such as 51-55`,
+      `prefix "8x" isn't digits and capitals, such as 4 or 1Z, or a range, such as 51-55`,
     ),
     (
       Scheme { ..bad, prefixes: ["9", "8-89"] },

@@ -25,21 +25,12 @@ pub proof fn owns_as_written(
     prove every r, range in parsed[index].ranges {
       every s, other in parsed {
         every q, rival in other.ranges {
-          if range.digit_count <= number.size and rival.digit_count <= number.size {
-            (range.span.width() <= rival.span.width())
-              == (written.count_in(schemes[index].prefixes[r], number.size)
-                <= written.count_in(schemes[s].prefixes[q], number.size))
-          }
+          (range.width <= rival.width)
+            == written.is_as_narrow(schemes[index].prefixes[r], schemes[s].prefixes[q])
         }
       }
     } by {
-      narrower_as_written(
-        range,
-        schemes[index].prefixes[r],
-        rival,
-        schemes[s].prefixes[q],
-        number.size,
-      )
+      narrower_as_written(range, schemes[index].prefixes[r], rival, schemes[s].prefixes[q])
     }
   }
 }

@@ -37,7 +37,7 @@ spec fn is_allocation(allocation: Allocation, schemes: [ParsedScheme], length: I
   allocation.scheme < schemes.size
     and schemes[allocation.scheme].lengths.has(length)
     and any range in schemes[allocation.scheme].ranges {
-      range.digit_count <= length and range.span == allocation.span
+      range.shape.size <= length and range.span == allocation.span
     }
 }
 
@@ -50,7 +50,7 @@ spec fn has_ranges(
   span: Span,
 ) -> Bool {
   every range in ranges {
-    if scheme.lengths.has(length) and range.digit_count <= length and range.span.overlaps(span) {
+    if scheme.lengths.has(length) and range.shape.size <= length and range.span.overlaps(span) {
       any each in allocations { each.scheme == index and each.span == range.span }
     }
   }
@@ -79,7 +79,7 @@ proof fn narrowest_owns(
   require are_all_allocations(rivals, schemes, length, span)
   require rivals.has(narrowest) and narrowest.span.contains(span)
   require every rival in rivals {
-    narrowest.span.width() <= rival.span.width() and not rival.ties_with(narrowest)
+    narrowest.width <= rival.width and not rival.ties_with(narrowest)
   }
 
   claim is_sole_owner(narrowest.scheme, schemes, length, span)
@@ -154,7 +154,7 @@ proof fn tie_is_real(
 
   require prefix.size <= length and are_all_allocations(rivals, schemes, length, reach)
   require rivals.has(a) and a.span.contains(reach) and rivals.has(b) and b.span.contains(reach)
-  require b.ties_with(a) and every rival in rivals { a.span.width() <= rival.span.width() }
+  require b.ties_with(a) and every rival in rivals { a.width <= rival.width }
 
   claim has_tie(schemes, length)
 

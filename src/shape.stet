@@ -1,0 +1,64 @@
+// Which of a number's first characters are letters. "1Z" and "4A" have the same shape, and "41" has
+// another.
+
+must only panic explicitly
+
+import ./places { Place, place_in }
+import ./symbols { Kind, Symbol, kind_of }
+
+// Only the letters' positions are listed, so a shape of digits owns no memory.
+pub type Shape { pub readonly size: Size, letters: List<Size> }
+  claim every at in @letters { at < @size }
+
+pub fn Shape.of(prefix: [Symbol]) -> Shape {
+  claim result.size == prefix.size and result.has(prefix)
+
+  var letters = List<Size>()
+  for at, symbol in prefix {
+    invariant every each: Size { letters.has(each) == (each < at and prefix[each] >= 10) }
+
+    if kind_of(symbol) == :letter { letters.push(at) }
+  }
+
+  Shape { size: prefix.size, letters }
+}
+
+pub fn Shape.kind_at(self, at: Int) -> Kind {
+  if @letters.any(each => each == at) { :letter } else { :digit }
+}
+
+pub fn Shape.has_letters(self) -> Bool {
+  claim result == any at in 0..@size { @kind_at(at) == :letter }
+
+  not @letters.is_empty()
+}
+
+pub fn Shape.starts_with(self, other: Shape) -> Bool {
+  claim result
+    == (other.size <= @size and every at in 0..other.size { @kind_at(at) == other.kind_at(at) })
+
+  other.size <= @size
+    and other.letters.all(at => @kind_at(at) == :letter)
+    and @letters.all(at => at >= other.size or other.kind_at(at) == :letter)
+}
+
+// Whether a number of this shape can fit the places.
+pub fn Shape.fits(self, places: [Place]) -> Bool {
+  claim result == every at in 0..@size { place_in(places, at).allows(@kind_at(at).first) }
+
+  for at, place in places.first_items(@size) {
+    if not place.allows(@kind_at(at).first) { return false }
+  }
+
+  @letters.all(at => at < places.size)
+}
+
+// Whether the number starts with a prefix of this shape.
+pub spec fn Shape.has(self, number: [Symbol]) -> Bool {
+  @size <= number.size and @agrees_with(number)
+}
+
+// Whether these symbols have this shape, as far as both go.
+pub spec fn Shape.agrees_with(self, symbols: [Symbol]) -> Bool {
+  every at in 0..min(@size, symbols.size) { kind_of(symbols[at]) == @kind_at(at) }
+}
