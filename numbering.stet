@@ -11,13 +11,13 @@ must not panic
 part src/proofs/promises, src/proofs/as_written, src/proofs/separators
 
 import ./src/check
+import ./src/forest { Forest }
 import ./src/grouping { are_left_to_right, have_own_sizes, is_placed }
 import ./src/lists { distinct }
 import ./src/prefix
 import ./src/rules
 import ./src/scheme { ParsedScheme, are_parsed_from, have_own_names }
 import ./src/symbols { symbols_in, symbols_of, is_rising, reads_as_symbol, text_of }
-import ./src/tree { Tree }
 import ./src/written
 
 pub type Scheme = scheme.Scheme
@@ -66,12 +66,16 @@ pub fn Reading.certain(self) -> Text? {
   if @candidates.size == 1 { @candidates[0] } else { none }
 }
 
-// There's a tree for each length that a scheme has.
-pub type Recognizer { schemes: List<ParsedScheme>, trees: List<Tree>, separator_chars: Set<Char> }
-  claim every tree in @trees { tree.describes(@schemes) }
+// There's a forest for each length that a scheme has.
+pub type Recognizer {
+  schemes: List<ParsedScheme>,
+  forests: List<Forest>,
+  separator_chars: Set<Char>,
+}
+  claim every forest in @forests { forest.describes(@schemes) }
   claim every each in @schemes {
     every length in each.lengths {
-      any tree in @trees { tree.length == length }
+      any forest in @forests { forest.length == length }
     }
   }
   claim have_own_names(@schemes)
@@ -93,15 +97,15 @@ pub fn Recognizer.new(schemes: [Scheme]) -> Recognizer fails InvalidScheme {
     every length in each.lengths { lengths.has(length) }
   }
 
-  var trees = List<Tree>()
+  var forests = List<Forest>()
   for at, length in lengths {
-    invariant trees.size == at
+    invariant forests.size == at
     invariant every i in 0..at { not rules.has_tie(parsed, lengths[i]) }
 
-    trees.push(Tree.new(parsed, length))
+    forests.push(Forest.new(parsed, length))
   }
 
-  Recognizer { schemes: parsed, trees, separator_chars: separator_chars(parsed) }
+  Recognizer { schemes: parsed, forests, separator_chars: separator_chars(parsed) }
 }
 
 fn separator_chars(schemes: [ParsedScheme]) -> Set<Char> {
@@ -214,14 +218,14 @@ fn Recognizer.winner_of(self, number: [Symbol]) -> Text? {
     if rules.wins(@schemes, index, number) { result == each.name }
   }
 
-  tree = try @trees.first_where(each => each.length == number.size)
-  @schemes[try tree.winners(@schemes, number).first()].name
+  forest = try @forests.first_where(each => each.length == number.size)
+  @schemes[try forest.winners(@schemes, number).first()].name
 }
 
 fn Recognizer.is_possible(self, typed: [Symbol]) -> Bool {
   claim result == @has_future(typed)
 
-  @trees.any(tree => not tree.winners(@schemes, typed).is_empty())
+  @forests.any(forest => not forest.winners(@schemes, typed).is_empty())
 }
 
 fn Recognizer.digits_after(self, typed: [Symbol]) -> List<Digit> {
@@ -246,13 +250,14 @@ fn Recognizer.candidates_for(self, typed: [Symbol]) -> List<Text> {
   claim @are_in_order(result)
 
   var indexes = List<Size>()
-  for at, tree in @trees {
+  for at, forest in @forests {
     invariant every index: Size {
-      indexes.has(index)
-        == any i in 0..at { rules.leads_to_win(@schemes, index, typed, @trees[i].length) }
+      indexes.has(index) == any i in 0..at {
+        rules.leads_to_win(@schemes, index, typed, @forests[i].length)
+      }
     }
 
-    indexes.append(tree.winners(@schemes, typed))
+    indexes.append(forest.winners(@schemes, typed))
   }
 
   prove every index: Size { indexes.has(index) == rules.can_win(@schemes, index, typed) }
@@ -272,28 +277,28 @@ fn Recognizer.agreed_separators(self, typed: [Symbol]) -> List<Separator> {
   claim @are_agreed(result, typed)
 
   var layouts = List<List<Separator>>()
-  for at, tree in @trees {
+  for at, forest in @forests {
     invariant every layout in layouts { are_left_to_right(layout) }
     invariant every layout in layouts { @is_remaining_layout(layout, typed) }
     invariant every i in 0..at {
       every index in 0..@schemes.size {
-        if rules.leads_to_win(@schemes, index, typed, @trees[i].length) {
-          layouts.has(grouping.separators_for(@schemes[index].patterns, @trees[i].length))
+        if rules.leads_to_win(@schemes, index, typed, @forests[i].length) {
+          layouts.has(grouping.separators_for(@schemes[index].patterns, @forests[i].length))
         }
       }
     }
 
     spec before = layouts
-    winners = tree.winners(@schemes, typed)
+    winners = forest.winners(@schemes, typed)
     for done, index in winners {
       invariant every layout in layouts { are_left_to_right(layout) }
       invariant every layout in layouts { @is_remaining_layout(layout, typed) }
       invariant before.is_prefix_of(layouts)
       invariant every i in 0..done {
-        layouts.has(grouping.separators_for(@schemes[winners[i]].patterns, tree.length))
+        layouts.has(grouping.separators_for(@schemes[winners[i]].patterns, forest.length))
       }
 
-      layouts.push(grouping.separators_for(@schemes[index].patterns, tree.length))
+      layouts.push(grouping.separators_for(@schemes[index].patterns, forest.length))
     }
   }
 

@@ -1,9 +1,10 @@
-// Grouping patterns such as "#### ###### #####", and putting their separators between digits.
+// Grouping patterns such as "@@ ### ###": their places, and putting their separators in a number.
 
 must only panic explicitly
 
 part proofs/grouping
 
+import ./places { Place, place_in }
 import ./symbols { Symbol, char_of, kind_of, symbols_in, symbols_of }
 import ./written
 
@@ -15,7 +16,12 @@ fn has_letter(text: Str) -> Bool { symbols_in(text).any(symbol => kind_of(symbol
 // `after` is the number of digits and letters that come before it.
 pub data Separator { after: Size, text: SeparatorText }
 
-pub type Pattern { pub readonly digit_count: Size, pub readonly separators: List<Separator> }
+// `room` counts all of its places, although none are listed if they're all for digits.
+pub type Pattern {
+  pub readonly room: Size,
+  places: List<Place>,
+  pub readonly separators: List<Separator>,
+}
   claim are_left_to_right(@separators)
 
 pub type PatternProblem = has_digit | no_final_digit | same_size | has_letter
@@ -23,23 +29,25 @@ pub type PatternProblem = has_digit | no_final_digit | same_size | has_letter
 PatternProblem is Shown {
   fn text(self) -> Text {
     match self {
-      :has_digit => "has a digit where it should have # or a separator"
-      :no_final_digit => "doesn't end with #"
+      :has_digit => "has a digit where it should have #, @, * or a separator"
+      :no_final_digit => "doesn't end with #, @ or *"
       :same_size => "has as many digits as another of its groupings"
       :has_letter => "has a letter, which can't be a separator"
     }
   }
 }
 
-// Each # stands for a digit, and whatever comes before a # is a separator.
+// A # is a place for a digit, @ for a letter and * for either. Whatever comes before a place is a
+// separator.
 pub fn Pattern.parse(text: Str) -> Pattern fails PatternProblem {
   claim succeeds == written.is_pattern(text)
   claim if succeeds { result.describes(text) }
 
-  if has_letter(text) { fail :has_letter }
+  hashes = text.replace("@", "#").replace("*", "#")
+  if has_letter(hashes) { fail :has_letter }
 
-  // A separator is only shown in front of a digit, so one at the end would be silently lost.
-  body = text.strip_suffix("#") else fail :no_final_digit
+  // A separator is only shown in front of a place, so one at the end would be silently lost.
+  body = hashes.strip_suffix("#") else fail :no_final_digit
   gaps = body.split('#').list()
 
   var separators = List<Separator>()
@@ -47,19 +55,44 @@ pub fn Pattern.parse(text: Str) -> Pattern fails PatternProblem {
     invariant every each in separators { each.after < after and written.is_in_pattern(text, each) }
 
     invariant every i in 0..after {
-      text.parts('#')[i].size == 0 or any each in separators { each.after == i }
+      written.gaps_in(text)[i].size == 0 or any each in separators { each.after == i }
     }
 
-    invariant every i in 0..after { symbols_of(text.parts('#')[i]).size == 0 }
+    invariant every i in 0..after { symbols_of(written.gaps_in(text)[i]).size == 0 }
 
     if gap.is_empty() { continue }
     separators.push(Separator { after, text: SeparatorText.of(gap) else fail :has_digit })
   }
 
-  Pattern { digit_count: gaps.size, separators }
+  Pattern { room: gaps.size, places: places_of(text), separators }
 }
 
-// A number is grouped by the shortest pattern that has room for it.
+fn places_of(text: Str) -> List<Place> {
+  claim are_places_of(result, text)
+
+  marks = text.bytes.filter(byte => byte is '#' | '@' | '*')
+  if marks.all(mark => mark == '#') { [] } else { marks.map(mark => place_of(mark)) }
+}
+
+table place_of(mark: u8) -> Place {
+  '@'  => :letter
+  '*'  => :either
+  else => :digit
+}
+
+// A number takes the shortest pattern that has room for it.
+fn pattern_for(patterns: [Pattern], length: Int) -> read Pattern? {
+  pattern = try patterns.min_by(each => (each.room < length, each.room))
+  if pattern.room >= length { pattern } else { none }
+}
+
+pub fn places_for(patterns: [Pattern], length: Int) -> [Place] {
+  claim result == places_among(patterns, length)
+
+  pattern = pattern_for(patterns, length) else return []
+  pattern.places
+}
+
 pub fn separators_for(patterns: [Pattern], length: Int) -> List<Separator> {
   claim are_left_to_right(result)
   claim if have_own_sizes(patterns) {
@@ -68,8 +101,7 @@ pub fn separators_for(patterns: [Pattern], length: Int) -> List<Separator> {
     }
   }
 
-  roomy = patterns.filter(each => each.digit_count >= length)
-  pattern = roomy.min_by(each => each.digit_count) else return []
+  pattern = pattern_for(patterns, length) else return []
   pattern.separators.filter(separator => separator.after < length)
 }
 
@@ -125,13 +157,33 @@ pub fn group(symbols: [Symbol], separators: [Separator]) -> Text {
 
 // Whether this is the pattern that the text stands for.
 pub spec fn Pattern.describes(self, text: [u8]) -> Bool {
-  @digit_count == written.room_in(text)
+  @room == written.room_in(text)
+    and are_places_of(@places, text)
     and (every separator: Separator {
       @separators.has(separator) == written.is_in_pattern(text, separator)
     })
     and every at in 0..written.room_in(text) {
-      text.parts('#')[at].size == 0 or any separator in @separators { separator.after == at }
+      written.gaps_in(text)[at].size == 0 or any separator in @separators { separator.after == at }
     }
+}
+
+spec fn are_places_of(places: [Place], text: [u8]) -> Bool {
+  marks = written.marks_in(text)
+  places.size <= marks.size and every at, mark in marks { place_in(places, at) == place_of(mark) }
+}
+
+// What places_for works out.
+pub spec fn places_among(patterns: [Pattern], length: Int) -> [Place] {
+  opaque
+
+  at = patterns.find_where(each => is_chosen(patterns, length, each)) else return []
+  patterns[at].places
+}
+
+spec fn is_chosen(patterns: [Pattern], length: Int, pattern: Pattern) -> Bool {
+  pattern.room >= length and every other in patterns {
+    if other.room >= length { pattern.room <= other.room }
+  }
 }
 
 pub spec fn Separator.has_char(self, char: Char) -> Bool {
@@ -141,17 +193,13 @@ pub spec fn Separator.has_char(self, char: Char) -> Bool {
 // Whether a number of this length has the separator.
 pub spec fn is_placed(patterns: [Pattern], length: Int, separator: Separator) -> Bool {
   separator.after < length and any pattern in patterns {
-    pattern.digit_count >= length
-      and (every other in patterns {
-        if other.digit_count >= length { pattern.digit_count <= other.digit_count }
-      })
-      and pattern.separators.has(separator)
+    is_chosen(patterns, length, pattern) and pattern.separators.has(separator)
   }
 }
 
 pub spec fn have_own_sizes(patterns: [Pattern]) -> Bool {
   every j in 0..patterns.size {
-    every i in 0..j { patterns[i].digit_count != patterns[j].digit_count }
+    every i in 0..j { patterns[i].room != patterns[j].room }
   }
 }
 

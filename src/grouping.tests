@@ -27,8 +27,15 @@ test "layouts agree on a separator only if it has the same place and text" {
   expect common_to([]) == []
 }
 
+test "@ and * are places too, and not separators" {
+  patterns = [Pattern.parse("@-#.**@"), Pattern.parse("##")]
+  expect places_for(patterns, 3) == [:letter, :digit, :either, :either, :letter]
+  expect places_for(patterns, 2) == [] and places_for([], 2) == []
+  expect group(symbols_in("a1b2c"), separators_for(patterns, 5)) == "A-1.B2C"
+}
+
 test "a malformed pattern is refused" {
-  expect Pattern.parse(each("", "##-", "** **")) fails :no_final_digit
+  expect Pattern.parse(each("", "##-", "?? ??", "@*-")) fails :no_final_digit
   expect Pattern.parse(each("xx xx", "#x#", "1A-#")) fails :has_letter
   expect Pattern.parse("#0#") fails :has_digit
 }

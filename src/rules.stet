@@ -5,50 +5,73 @@
 part proofs/rules
 
 import ./check { accepts_as_written }
-import ./prefix { Position, PrefixRange, has_as_written, narrower_as_written, position_of }
+import ./places { are_in_place }
+import ./prefix { PrefixRange, has_as_written, max_prefix_size, narrower_as_written }
 import ./scheme { ParsedScheme, Scheme, are_parsed_from }
+import ./shape { Shape }
 import ./symbols { Symbol, all_symbols }
 import ./written { Number }
 
-// Whether one of a scheme's ranges has the number of this length that's at this position.
-pub spec fn applies(
-  scheme: ParsedScheme,
-  range: PrefixRange,
-  length: Int,
-  position: Position,
-) -> Bool {
-  scheme.lengths.has(length) and range.shape.size <= length and range.span.has(position)
+// Whether one of a scheme's ranges has the number.
+pub spec fn applies(scheme: ParsedScheme, range: PrefixRange, number: [Symbol]) -> Bool {
+  scheme.lengths.has(number.size) and range.has(number)
 }
 
 // Whether the scheme has a range that applies, and no scheme has a narrower one that does.
-pub spec fn owns(schemes: [ParsedScheme], index: Size, length: Int, position: Position) -> Bool {
+pub spec fn owns(schemes: [ParsedScheme], index: Size, number: [Symbol]) -> Bool {
   index < schemes.size and any range in schemes[index].ranges {
-    applies(schemes[index], range, length, position) and every other in schemes {
+    applies(schemes[index], range, number) and every other in schemes {
       every rival in other.ranges {
-        if applies(other, rival, length, position) { range.width <= rival.width }
+        if applies(other, rival, number) { range.width <= rival.width }
       }
     }
   }
 }
 
-// A number is valid if some scheme wins it.
-pub spec fn wins(schemes: [ParsedScheme], index: Size, number: [Symbol]) -> Bool {
-  owns(schemes, index, number.size, position_of(number)) and schemes[index].checksum.accepts(number)
+// Whether a whole number fits the scheme's places.
+pub spec fn fits(scheme: ParsedScheme, number: [Symbol]) -> Bool {
+  are_in_place(number, scheme.places_in(number.size))
 }
 
-// Whether some number of this length has two owners.
+// A number is valid if some scheme wins it.
+pub spec fn wins(schemes: [ParsedScheme], index: Size, number: [Symbol]) -> Bool {
+  owns(schemes, index, number)
+    and fits(schemes[index], number)
+    and schemes[index].checksum.accepts(number)
+}
+
 pub spec fn has_tie(schemes: [ParsedScheme], length: Int) -> Bool {
   any number: Number {
     number.symbols.size == length and is_tied(schemes, number.symbols)
   }
 }
 
+// As has_tie, among the numbers of one shape.
+pub spec fn has_tie_as(schemes: [ParsedScheme], length: Int, shape: Shape) -> Bool {
+  any number: Number {
+    number.symbols.size == length and shape.has(number.symbols) and is_tied(schemes, number.symbols)
+  }
+}
+
+// Whether the number has two owners, and fits the places of one of them.
 pub spec fn is_tied(schemes: [ParsedScheme], number: [Symbol]) -> Bool {
   any b: Size {
     any a: Size {
       a < b
-        and owns(schemes, a, number.size, position_of(number))
-        and owns(schemes, b, number.size, position_of(number))
+        and owns(schemes, a, number)
+        and owns(schemes, b, number)
+        and (fits(schemes[a], number) or fits(schemes[b], number))
+    }
+  }
+}
+
+// Whether a number's having this shape settles, for each range, whether it has that range's shape.
+pub spec fn settles_ranges(schemes: [ParsedScheme], length: Int, shape: Shape) -> Bool {
+  shape.size <= min(length, max_prefix_size) and every scheme in schemes {
+    every range in scheme.ranges {
+      if scheme.lengths.has(length) and shape.size < range.shape.size <= length {
+        not range.shape.starts_with(shape)
+      }
     }
   }
 }
@@ -67,6 +90,28 @@ pub spec fn leads_to_win(
 
   if typed.size >= length { return typed.size == length and wins(schemes, index, typed) }
   any symbol: Symbol { leads_to_win(schemes, index, typed + [symbol], length) }
+}
+
+// As leads_to_win, among the numbers of one shape.
+pub spec fn leads_to_win_as(
+  schemes: [ParsedScheme],
+  index: Size,
+  typed: [Symbol],
+  length: Int,
+  shape: Shape,
+) -> Bool {
+  decreases length - typed.size
+  claim if result {
+    index < schemes.size and typed.size <= length and shape.agrees_with(typed)
+  }
+
+  if typed.size >= length {
+    return typed.size == length and shape.has(typed) and wins(schemes, index, typed)
+  }
+
+  any symbol: Symbol {
+    leads_to_win_as(schemes, index, typed + [symbol], length, shape)
+  }
 }
 
 // Whether the scheme wins some number, of any length, that starts with these symbols.

@@ -4,16 +4,18 @@ must only panic explicitly
 
 import ./check { Check, CheckProblem, Checksum }
 import ./grouping { Pattern, PatternProblem, have_own_sizes }
+import ./places { Place }
 import ./prefix { PrefixProblem, PrefixRange }
 import ./written
 
 pub data Scheme {
   name: Text,
-  // Each is leading digits, such as "4", or a range of them, such as "51-55".
+  // Each is leading digits and capitals, such as "4" or "1Z", or a range of them, such as "51-55".
   prefixes: List<Text>,
   // These count every digit and letter, including the prefix, the check digits and the tail.
   lengths: List<Int>,
-  // Patterns such as "#### ###### #####". A length takes the shortest one that has room for it.
+  // Patterns such as "@@ ### **", where # is a place for a digit, @ for a letter and * for either.
+  // A length takes the shortest one that has room for it. With none, the numbers have only digits.
   groupings: List<Text> = [],
   check: Check? = none,
 }
@@ -69,6 +71,12 @@ pub data ParsedScheme {
   checksum: Checksum,
 } where lengths.all(length => length > 0)
 
+pub fn ParsedScheme.places_at(self, length: Int) -> [Place] {
+  claim result == @places_in(length)
+
+  grouping.places_for(@patterns, length)
+}
+
 pub fn parse_all(schemes: [Scheme]) -> List<ParsedScheme> fails InvalidScheme {
   claim succeeds == written.are_well_formed(schemes)
   claim if succeeds { are_parsed_from(result, schemes) and have_own_names(result) }
@@ -109,6 +117,7 @@ fn parse(scheme: Scheme) -> ParsedScheme fails Problem {
 
   ranges = parse_ranges(scheme.prefixes, longest)
   patterns = parse_patterns(scheme.groupings, longest)
+  check_places(scheme, ranges, patterns)
   ParsedScheme { name: scheme.name, ranges, lengths: scheme.lengths, patterns, checksum }
 }
 
@@ -123,7 +132,6 @@ fn parse_ranges(prefixes: [Text], longest: Int) -> List<PrefixRange> fails Probl
   for prefix in prefixes {
     range = PrefixRange.parse(prefix) catch problem { fail :bad_prefix(prefix, problem) }
     if range.shape.size > longest { fail :prefix_fits_no_length(prefix) }
-    if range.shape.has_letters() { fail :prefix_out_of_place(prefix, longest) }
     ranges.push(range)
   }
 
@@ -144,18 +152,37 @@ fn parse_patterns(groupings: [Text], longest: Int) -> List<Pattern> fails Proble
     invariant every i, pattern in patterns { pattern.describes(groupings[i]) }
 
     pattern = Pattern.parse(text) catch problem { fail :bad_grouping(text, problem) }
-    if patterns.any(other => other.digit_count == pattern.digit_count) {
-      fail :bad_grouping(text, :same_size)
-    }
+    if patterns.any(other => other.room == pattern.room) { fail :bad_grouping(text, :same_size) }
 
     patterns.push(pattern)
   }
 
-  if not patterns.is_empty() and patterns.all(pattern => pattern.digit_count < longest) {
+  if not patterns.is_empty() and patterns.all(pattern => pattern.room < longest) {
     fail :length_fits_no_grouping(longest)
   }
 
   patterns
+}
+
+// A prefix has to fit the places of each length that has room for it.
+fn check_places(scheme: Scheme, ranges: [PrefixRange], patterns: [Pattern]) fails Problem {
+  proved require ranges.size == scheme.prefixes.size and patterns.size == scheme.groupings.size
+  proved require every i, range in ranges { range.describes(scheme.prefixes[i]) }
+  proved require every i, pattern in patterns { pattern.describes(scheme.groupings[i]) }
+  claim succeeds == written.has_prefixes_in_place(scheme)
+
+  for length in scheme.lengths {
+    places = grouping.places_for(patterns, length)
+    if ranges.find_where(each => each.shape.size <= length and not each.shape.fits(places))
+        is some(at) {
+      fail :prefix_out_of_place(scheme.prefixes[at], length)
+    }
+  }
+}
+
+// What places_at works out, for claims.
+pub spec fn ParsedScheme.places_in(self, length: Int) -> [Place] {
+  grouping.places_among(@patterns, length)
 }
 
 pub spec fn are_parsed_from(parsed: [ParsedScheme], schemes: [Scheme]) -> Bool {

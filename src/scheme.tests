@@ -30,6 +30,15 @@ test "a length needs room for a character besides the check digits and the tail"
     == "its length 3 is too short to hold a number"
 }
 
+test "a prefix has to fit the places of every length that has room for it" {
+  lettered = Scheme { ..parts, groupings: ["#@", "#*@#"] }
+  expect complaint([Scheme { ..lettered, prefixes: ["1", "1A", "10A-20C"] }]) is none
+  expect complaint([Scheme { ..lettered, prefixes: ["1", "12"] }])
+    == `its prefix "12" doesn't fit its places for digits and letters at length 2`
+  expect complaint([Scheme { ..parts, prefixes: ["12A"] }])
+    == `its prefix "12A" doesn't fit its places for digits and letters at length 4`
+}
+
 test "groupings have to give each length one pattern" {
   expect complaint([Scheme { ..parts, groupings: ["#-#", "## ## ##"] }]) is none
   expect complaint([Scheme { ..parts, groupings: ["#-##"] }])
@@ -37,5 +46,5 @@ test "groupings have to give each length one pattern" {
   expect complaint([Scheme { ..parts, groupings: ["##-##", "# ###"] }])
     == `its grouping "# ###" has as many digits as another of its groupings`
   expect complaint([Scheme { ..parts, groupings: ["00-0#"] }])
-    == `its grouping "00-0#" has a digit where it should have # or a separator`
+    == `its grouping "00-0#" has a digit where it should have #, @, * or a separator`
 }

@@ -23,6 +23,14 @@ pub fn Shape.of(prefix: [Symbol]) -> Shape {
   Shape { size: prefix.size, letters }
 }
 
+// This shape, and then one more character.
+pub fn Shape.then(self, kind: Kind) -> Shape {
+  claim result.size == @size + 1 and result.kind_at(@size) == kind
+  claim every at in 0..@size { result.kind_at(at) == @kind_at(at) }
+
+  Shape { size: @size + 1, letters: if kind == :letter { @letters + [@size] } else { @letters } }
+}
+
 pub fn Shape.kind_at(self, at: Int) -> Kind {
   if @letters.any(each => each == at) { :letter } else { :digit }
 }
@@ -51,6 +59,30 @@ pub fn Shape.fits(self, places: [Place]) -> Bool {
   }
 
   @letters.all(at => at < places.size)
+}
+
+// The places of the numbers that have this shape and fit these places, or none if no number does.
+pub fn Shape.narrow(self, places: [Place]) -> List<Place>? {
+  claim (result is not none) == @fits(places)
+  claim if result is some(narrowed) { @narrows(places, narrowed) }
+
+  if not @fits(places) { return none }
+  List.filled_by(places.size, at => if at < @size { place_for(@kind_at(at)) } else { places[at] })
+}
+
+table place_for(kind: Kind) -> Place {
+  :digit  => :digit
+  :letter => :letter
+}
+
+// Whether each narrowed place allows just what both this shape and the given place do.
+pub spec fn Shape.narrows(self, places: [Place], narrowed: [Place]) -> Bool {
+  narrowed.size == places.size
+    and (every at in 0..@size {
+      place_in(places, at).allows(@kind_at(at).first)
+        and place_in(narrowed, at) == place_for(@kind_at(at))
+    })
+    and every at in @size..places.size { narrowed[at] == places[at] }
 }
 
 // Whether the number starts with a prefix of this shape.

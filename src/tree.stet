@@ -1,58 +1,73 @@
-// A prefix tree for the numbers of one length. Precedence is settled once, as the tree is built, so
-// a keystroke only has to follow its symbols down.
+// A prefix tree for the numbers of one length and shape. Precedence is settled once, as the tree is
+// built, so a keystroke only has to follow its symbols down.
 
 must only panic explicitly
 
 part proofs/tree
 
 import ./lists { distinct }
+import ./places { Place, are_in_place, place_in }
 import ./prefix {
-  Position, PrefixRange, Span, Width, block_of, max_prefix_size, position_of, whole_line,
+  PrefixRange, Span, Width, block_of, block_shrinks, max_prefix_size, position_of, splits_no_prefix,
+  whole_line,
 }
-import ./rules { has_tie, is_tied, leads_to_win, owns }
+import ./rules { applies, fits, has_tie_as, is_tied, leads_to_win_as, owns, settles_ranges, wins }
 import ./scheme { InvalidScheme, ParsedScheme, Tie }
+import ./shape { Shape }
 import ./symbols { Symbol, kind_of, text_of }
 import ./written { Number }
 
 // A scheme is referred to by its index in the list that the tree was built from.
-pub type Tree { pub readonly length: Int, root: Node }
+pub type Tree { pub readonly length: Int, pub readonly shape: Shape, root: Node }
 
 // A node stands for the numbers that start with the symbols on the way to it. It's a leaf as soon
 // as they all have the same owner, or none.
 type Node = leaf(Size?) | branch(Box<Branch>)
 
-// The winners are the schemes that own a valid number below, and there's a child for each symbol.
+// The winners are the schemes that own a valid number below. There's a child for each digit or for
+// each letter, whichever the tree's shape has next.
 data Branch { winners: List<Size>, children: List<Node> }
 
 // One of a scheme's ranges.
 data Allocation { scheme: Size, span: Span, width: Width }
 
-pub fn Tree.new(schemes: [ParsedScheme], length: Int) -> Tree fails InvalidScheme {
-  require length > 0
-  claim fails == has_tie(schemes, length)
-  claim if succeeds { result.length == length and result.describes(schemes) }
+pub fn Tree.new(schemes: [ParsedScheme], length: Int, shape: Shape) -> Tree fails InvalidScheme {
+  proved require settles_ranges(schemes, length, shape)
+  claim fails == has_tie_as(schemes, length, shape)
+  claim if succeeds {
+    result.length == length and result.shape == shape and result.describes(schemes)
+  }
 
-  root = build(schemes, length, [], whole_line, allocations_at(schemes, length))
-  proof tree_rules_out_ties(root, schemes, length)
-  Tree { length, root }
+  root = build(schemes, length, shape, [], whole_line, allocations_at(schemes, length, shape))
+  Tree { length, shape, root }
 }
 
-fn allocations_at(schemes: [ParsedScheme], length: Int) -> List<Allocation> {
-  claim are_all_allocations(result, schemes, length, whole_line)
+fn allocations_at(schemes: [ParsedScheme], length: Int, shape: Shape) -> List<Allocation> {
+  claim are_all_allocations(result, schemes, length, shape, whole_line)
 
   var allocations = List<Allocation>()
   for index, scheme in schemes {
+    invariant every each in allocations { is_allocation(each, schemes, length, shape) }
     invariant every i in 0..index {
-      has_ranges(allocations, i, schemes[i], schemes[i].ranges, length, whole_line)
+      has_ranges(allocations, i, schemes[i], schemes[i].ranges, length, shape, whole_line)
     }
 
-    for range in scheme.ranges {
-      invariant every each in allocations { is_allocation(each, schemes, length) }
+    for at, range in scheme.ranges {
+      invariant every each in allocations { is_allocation(each, schemes, length, shape) }
+      invariant has_ranges(
+        allocations,
+        index,
+        scheme,
+        scheme.ranges[..at],
+        length,
+        shape,
+        whole_line,
+      )
       invariant every i in 0..index {
-        has_ranges(allocations, i, schemes[i], schemes[i].ranges, length, whole_line)
+        has_ranges(allocations, i, schemes[i], schemes[i].ranges, length, shape, whole_line)
       }
 
-      if scheme.lengths.has(length) and range.shape.size <= length {
+      if scheme.lengths.has(length) and shape.starts_with(range.shape) {
         allocations.push(Allocation { scheme: index, span: range.span, width: range.width })
       }
     }
@@ -65,54 +80,46 @@ fn allocations_at(schemes: [ParsedScheme], length: Int) -> List<Allocation> {
 fn build(
   schemes: [ParsedScheme],
   length: Int,
+  shape: Shape,
   prefix: [Symbol],
   block: Span,
   nearby: [Allocation],
 ) -> Node fails InvalidScheme {
-  require prefix.size <= min(length, max_prefix_size)
-  proved require block == block_of(prefix)
-  proved require are_all_allocations(nearby, schemes, length, block)
+  require prefix.size <= shape.size <= max_prefix_size
+  proved require settles_ranges(schemes, length, shape)
+  proved require shape.agrees_with(prefix) and block == block_of(prefix)
+  proved require are_all_allocations(nearby, schemes, length, shape, block)
   decreases max_prefix_size - prefix.size
-  claim if succeeds { result.describes(schemes, length, prefix) }
-  claim if fails { has_tie(schemes, length) }
+  claim if succeeds { result.describes(schemes, length, shape, prefix) }
+  claim if fails { has_tie_as(schemes, length, shape) }
 
-  // A whole number has just one position.
-  reach = if prefix.size == length { Span { ..block, last: block.first } } else { block }
-  rivals = nearby.filter(each => each.span.overlaps(reach))
+  rivals = nearby.filter(each => each.span.overlaps(block))
   narrowest = rivals.min_by(each => each.width) else return :leaf(none)
 
-  if narrowest.span.contains(reach) {
-    tied = rivals.filter(each => each.ties_with(narrowest))
-    if tied.is_empty() {
-      proof narrowest_owns(schemes, length, reach, rivals, narrowest)
-      return :leaf(narrowest.scheme)
-    }
+  if narrowest.span.contains(block) {
+    // There's no harm in a tie for numbers that fit neither scheme.
+    owner = schemes[narrowest.scheme]
+    tied = rivals.filter(each => {
+      each.ties_with(narrowest)
+        and (shape.fits(owner.places_at(length))
+          or shape.fits(schemes[each.scheme].places_at(length)))
+    })
+
+    if tied.is_empty() { return :leaf(narrowest.scheme) }
 
     // A tie for only some of these numbers is reported further down, where the prefix shows it.
-    if tied.first_where(each => each.span.contains(reach)) is some(rival) {
-      proof tie_is_real(schemes, length, prefix, rivals, narrowest, rival)
-      tie = Tie { other: schemes[narrowest.scheme].name, prefix: text_of(prefix), length }
-      fail InvalidScheme { name: schemes[rival.scheme].name, problem: :tie(tie) }
+    if tied.first_where(each => each.span.contains(block)) is some(rival) {
+      fail refusal_for_tie(schemes[rival.scheme], owner, length, shape, prefix)
     }
   }
 
+  kind = shape.kind_at(prefix.size)
   var children = List<Node>(), winners = List<Size>()
-  children.reserve(10)
-  for symbol in 0..10 {
-    invariant children.size == symbol
-    invariant every done: Symbol {
-      if done < symbol { children[done].describes(schemes, length, prefix + [done]) }
-    }
-
-    invariant every index: Size {
-      winners.has(index) == any done: Symbol {
-        done < symbol and leads_to_win(schemes, index, prefix + [done], length)
-      }
-    }
-
+  children.reserve(kind.count)
+  for symbol in kind.first..kind.first + kind.count {
     longer = prefix + [symbol]
-    child = build(schemes, length, longer, block.part(symbol), rivals)
-    winners.append(child.winners(schemes, length, longer, longer.size))
+    child = build(schemes, length, shape, longer, block.part(symbol), rivals)
+    winners.append(child.winners(schemes, length, shape, longer, longer.size))
     children.push(child)
   }
 
@@ -123,19 +130,35 @@ fn Allocation.ties_with(self, other: Allocation) -> Bool {
   @scheme != other.scheme and @width == other.width
 }
 
-// The schemes that win some valid number of the tree's length that starts with the typed symbols.
+// The two schemes tie for the numbers of this shape that start with the prefix. If they can have
+// letters, the example is filled out to the whole shape, since they may not tie for other shapes.
+fn refusal_for_tie(
+  scheme: ParsedScheme,
+  other: ParsedScheme,
+  length: Int,
+  shape: Shape,
+  prefix: [Symbol],
+) -> InvalidScheme {
+  require prefix.size <= shape.size <= max_prefix_size
+
+  var example = copy prefix
+  if not scheme.places_at(length).is_empty() or not other.places_at(length).is_empty() {
+    for at in prefix.size..shape.size { example.push(shape.kind_at(at).first) }
+  }
+
+  tie = Tie { other: other.name, prefix: text_of(example), length }
+  InvalidScheme { name: scheme.name, problem: :tie(tie) }
+}
+
+// The schemes that win some valid number of the tree's length and shape that starts with the typed
+// symbols.
 pub fn Tree.winners(self, schemes: [ParsedScheme], typed: [Symbol]) -> List<Size> {
   proved require @describes(schemes)
   claim every index: Size {
-    result.has(index) == leads_to_win(schemes, index, typed, @length)
+    result.has(index) == leads_to_win_as(schemes, index, typed, @length, @shape)
   }
 
-  claim every index in result { index < schemes.size }
-  claim if typed.size == @length { result.size <= 1 }
-
-  // No scheme has a place for a letter.
-  if typed.any(symbol => kind_of(symbol) == :letter) { return [] }
-  @root.winners(schemes, @length, typed, 0)
+  @root.winners(schemes, @length, @shape, typed, 0)
 }
 
 // The first `depth` of the typed symbols led to this node.
@@ -143,35 +166,36 @@ fn Node.winners(
   self,
   schemes: [ParsedScheme],
   length: Int,
+  shape: Shape,
   typed: [Symbol],
   depth: Size,
 ) -> List<Size> {
   require depth <= max_prefix_size
-  proved require depth <= typed.size and @describes(schemes, length, typed[..depth])
+  proved require depth <= typed.size and @describes(schemes, length, shape, typed[..depth])
+  proved require shape.size <= min(length, max_prefix_size)
   decreases max_prefix_size - depth
   claim every index: Size {
-    result.has(index) == leads_to_win(schemes, index, typed, length)
+    result.has(index) == leads_to_win_as(schemes, index, typed, length, shape)
   }
-
-  claim if typed.size == length { result.size <= 1 }
 
   match self {
     :branch(branch) if depth < typed.size => {
-      branch.children[typed[depth]].winners(schemes, length, typed, depth + 1)
+      kind = shape.kind_at(depth)
+      if kind_of(typed[depth]) != kind { return [] }
+      branch.children[typed[depth] - kind.first].winners(schemes, length, shape, typed, depth + 1)
     }
     :branch(branch) => branch.winners
     :leaf(owner) => {
-      proof only_the_owner_wins(schemes, length, typed, depth, owner)
-      if owner is some(index) and schemes[index].checksum.can_pass(typed, length, []) {
-        [index]
-      } else {
-        []
-      }
+      index = owner else return []
+      places = shape.narrow(schemes[index].places_at(length)) else return []
+      if schemes[index].checksum.can_pass(typed, length, places) { [index] } else { [] }
     }
   }
 }
 
 // Whether this is a right tree for these schemes.
 pub spec fn Tree.describes(self, schemes: [ParsedScheme]) -> Bool {
-  @root.describes(schemes, @length, [])
+  opaque
+
+  @shape.size <= min(@length, max_prefix_size) and @root.describes(schemes, @length, @shape, [])
 }

@@ -21,7 +21,10 @@ pub spec fn are_acceptable(schemes: [Scheme]) -> Bool {
 pub spec fn is_tied(schemes: [Scheme], number: [Symbol]) -> Bool {
   any b: Size {
     any a: Size {
-      a < b and owns(schemes, a, number) and owns(schemes, b, number)
+      a < b
+        and owns(schemes, a, number)
+        and owns(schemes, b, number)
+        and (fits(schemes[a], number) or fits(schemes[b], number))
     }
   }
 }
@@ -41,6 +44,15 @@ pub spec fn is_well_formed(scheme: Scheme) -> Bool {
     and scheme.prefixes.size > 0
     and are_ranges_for(scheme.prefixes, longest)
     and are_patterns_for(scheme.groupings, longest)
+    and has_prefixes_in_place(scheme)
+}
+
+pub spec fn has_prefixes_in_place(scheme: Scheme) -> Bool {
+  every length in scheme.lengths {
+    every range in scheme.prefixes {
+      if low_end(range).size <= length { fits_places(scheme.groupings, length, low_end(range)) }
+    }
+  }
 }
 
 pub spec fn are_ranges_for(prefixes: [Text], longest: Int) -> Bool {
@@ -131,7 +143,7 @@ pub spec fn is_always_skipped(char: Char) -> Bool {
 }
 
 pub spec fn has_in_a_gap(pattern: [u8], char: Char) -> Bool {
-  any at in 0..room_in(pattern) { utf8_chars(pattern.parts('#')[at]).has(Int(char)) }
+  any at in 0..room_in(pattern) { utf8_chars(gaps_in(pattern)[at]).has(Int(char)) }
 }
 
 pub spec fn place_of(schemes: [Scheme], name: Str) -> Int {
@@ -180,6 +192,7 @@ pub spec fn can_win_at(schemes: [Scheme], index: Size, typed: [Symbol], length: 
 // Whether this is a valid number of the scheme at this index.
 pub spec fn wins(schemes: [Scheme], index: Size, number: [Symbol]) -> Bool {
   owns(schemes, index, number)
+    and fits(schemes[index], number)
     and (schemes[index].check is not some(check) or passes(check, number))
 }
 
@@ -289,31 +302,59 @@ pub spec fn term(check: Check, payload: [Symbol], at: Int) -> Int {
   if check.sums_product_digits { sum_of_digits(product) } else { product }
 }
 
-// Whether a number of this length has the separator: whether the shortest pattern with room for the
-// number has that text in front of that digit.
+// Whether a whole number fits the scheme's places.
+pub spec fn fits(scheme: Scheme, number: [Symbol]) -> Bool {
+  fits_places(scheme.groupings, number.size, number)
+}
+
+// Whether these symbols, at the start of a number of this length, have no letter at a # and no
+// digit at an @.
+pub spec fn fits_places(groupings: [Text], length: Int, symbols: [Symbol]) -> Bool {
+  every at, symbol in symbols {
+    mark_at(groupings, length, at) != if symbol < 10 { '@' } else { '#' }
+  }
+}
+
+// The #, @ or * for one character of a number of this length. With no pattern, it's a #.
+pub spec fn mark_at(groupings: [Text], length: Int, at: Int) -> u8 {
+  chosen = groupings.find_where(pattern => is_chosen(groupings, length, pattern)) else return '#'
+  marks_in(groupings[chosen]).get(at) else '#'
+}
+
+pub spec fn marks_in(pattern: [u8]) -> [u8] { pattern.filter(byte => byte is '#' | '@' | '*') }
+
+// Whether this is the shortest pattern with room for a number of this length.
+pub spec fn is_chosen(groupings: [Text], length: Int, pattern: [u8]) -> Bool {
+  room_in(pattern) >= length and every other in groupings {
+    if room_in(other) >= length { room_in(pattern) <= room_in(other) }
+  }
+}
+
+// Whether a number of this length has the separator: whether its pattern has that text in front of
+// that place.
 pub spec fn has_separator(groupings: [Text], length: Int, separator: Separator) -> Bool {
   separator.after < length and any pattern in groupings {
-    room_in(pattern) >= length
-      and (every other in groupings {
-        if room_in(other) >= length { room_in(pattern) <= room_in(other) }
-      })
-      and is_in_pattern(pattern, separator)
+    is_chosen(groupings, length, pattern) and is_in_pattern(pattern, separator)
   }
 }
 
 pub spec fn is_in_pattern(pattern: [u8], separator: Separator) -> Bool {
   separator.after < room_in(pattern)
     and separator.text.size > 0
-    and separator.text.bytes == pattern.parts('#')[separator.after]
+    and separator.text.bytes == gaps_in(pattern)[separator.after]
 }
 
-// How many # a pattern has.
-pub spec fn room_in(pattern: [u8]) -> Int { pattern.parts('#').size - 1 }
+// The text in front of each of a pattern's places, and then what's after the last.
+pub spec fn gaps_in(pattern: [u8]) -> List<List<u8>> { with_hashes(pattern).parts('#') }
+
+// The pattern with a # for each of its places.
+pub spec fn with_hashes(pattern: [u8]) -> [u8] { pattern.replace("@", "#").replace("*", "#") }
+
+// How many places a pattern has.
+pub spec fn room_in(pattern: [u8]) -> Int { gaps_in(pattern).size - 1 }
 
 pub spec fn is_pattern(pattern: [u8]) -> Bool {
-  pattern.last() == '#'
-    and (every byte in pattern { byte is not 'A'..='Z' | 'a'..='z' })
-    and every gap in pattern.parts('#') { symbols_of(gap).size == 0 }
+  with_hashes(pattern).last() == '#' and every gap in gaps_in(pattern) { symbols_of(gap).size == 0 }
 }
 
 // The symbols, each after the separator that's in front of it, and nothing else.

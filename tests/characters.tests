@@ -141,7 +141,7 @@ test "a pattern with a full-width digit is refused" {
   pattern = "##{full_width(each(0..=9))}##"
   expect complaint([order(pattern)])
     == "scheme \"Order\" is invalid: its grouping \"{pattern}\" "
-      + "has a digit where it should have # or a separator"
+      + "has a digit where it should have #, @, * or a separator"
 }
 
 test "a prefix has only plain digits and capitals, and a plain hyphen" {

@@ -66,7 +66,7 @@ test "a refusal names the scheme at fault and its problem, wherever it is among 
       `prefix "8-89" has more digits at one end than at the other`,
     ),
     (Scheme { ..bad, lengths: [4, -1] }, "length -1 is too short to hold a number"),
-    (Scheme { ..bad, groupings: ["####", "(##)"] }, `grouping "(##)" doesn't end with #`),
+    (Scheme { ..bad, groupings: ["####", "(##)"] }, `grouping "(##)" doesn't end with #, @ or *`),
     (Scheme { ..bad, check: Check { ..check, modulus: 1 } }, "check's modulus is less than 2"),
     (Scheme { ..bad, check: Check { ..check, digit_count: 0 } }, "check's digit_count is 0"),
     (

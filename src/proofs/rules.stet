@@ -9,13 +9,11 @@ pub proof fn owns_as_written(
   number: [Symbol],
 ) {
   require are_parsed_from(parsed, schemes)
-  claim owns(parsed, index, number.size, position_of(number))
-    == written.owns(schemes, index, number)
+  claim owns(parsed, index, number) == written.owns(schemes, index, number)
 
   prove every s, scheme in schemes {
     every r, text in scheme.prefixes {
-      applies(parsed[s], parsed[s].ranges[r], number.size, position_of(number))
-        == written.applies(scheme, text, number)
+      applies(parsed[s], parsed[s].ranges[r], number) == written.applies(scheme, text, number)
     }
   } by {
     has_as_written(parsed[s].ranges[r], text, number)
@@ -45,8 +43,7 @@ pub proof fn ties_as_written(parsed: [ParsedScheme], schemes: [Scheme]) {
     is_tied(parsed, number.symbols) == written.is_tied(schemes, number.symbols)
   } by {
     prove every index: Size {
-      owns(parsed, index, number.symbols.size, position_of(number.symbols))
-        == written.owns(schemes, index, number.symbols)
+      owns(parsed, index, number.symbols) == written.owns(schemes, index, number.symbols)
     } by {
       owns_as_written(parsed, schemes, index, number.symbols)
     }

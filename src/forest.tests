@@ -1,5 +1,5 @@
 import ./check { Check }
-import ./scheme { Scheme, parse_all }
+import ./scheme { Scheme, Tie, parse_all }
 import ./symbols { symbols_in }
 
 fn scheme(name: Str, take prefixes: List<Text>) -> Scheme {
@@ -9,7 +9,10 @@ fn scheme(name: Str, take prefixes: List<Text>) -> Scheme {
 // The names of the winners among four-digit numbers.
 fn winners(schemes: [Scheme], typed: Str) -> Text {
   parsed = parse_all(schemes)
-  Tree.new(parsed, 4).winners(parsed, symbols_in(typed)).map(index => parsed[index].name).join(" ")
+  Forest.new(parsed, 4)
+    .winners(parsed, symbols_in(typed))
+    .map(index => parsed[index].name)
+    .join(" ")
 }
 
 test "a narrower range takes its numbers from a wider one" {
@@ -65,4 +68,48 @@ test "there's no tie within a scheme, or where a narrower range settles it" {
 
   schemes = [scheme("a", ["50-52"]), scheme("b", ["52-54"]), scheme("c", ["52"])]
   expect winners(schemes, "5") == "a b c"
+}
+
+fn lettered(name: Str, prefix: Str, pattern: Str = "****") -> Scheme {
+  Scheme { name, prefixes: [prefix], lengths: [4], groupings: [pattern] }
+}
+
+test "a range has only the prefixes of its own shape" {
+  schemes = [lettered("One", "A8-B1"), lettered("Two", "A")]
+  expect winners(schemes, each("A900", "B100")) == "One"
+  expect winners(schemes, each("A700", "AZ00")) == "Two"
+  expect winners(schemes, "BA") == ""
+
+  digits = [lettered("One", "49-50"), lettered("Two", "45-49")]
+  expect winners(digits, "49AA") == "One" and winners(digits, "4A") == ""
+}
+
+test "a number that doesn't fit its scheme's places isn't handed to a wider scheme" {
+  expect winners([lettered("wide", "4"), scheme("narrow", ["41"])], "41A") == ""
+}
+
+test "a tie is refused if its numbers fit either scheme, with an example of the tied shape" {
+  expect winners([lettered("a", "R"), lettered("b", "RA-RZ")], "") fails InvalidScheme {
+    name: "b",
+    problem: :tie(Tie { other: "a", prefix: "RA", length: 4 }),
+  }
+
+  expect winners(
+    [lettered("a", "R", "@###"), lettered("b", each("R", "RA-RZ"), "@@@@")],
+    "",
+  ) fails InvalidScheme { name: "b", problem: :tie(_) }
+}
+
+test "equally narrow ranges of different shapes don't tie" {
+  expect winners([lettered("a", "R0-R9", "@###"), lettered("b", "RA-RZ", "@@@@")], "R") == "a b"
+}
+
+test "a tie for numbers that fit no tied scheme is accepted, and they're invalid" {
+  // Only 4A to 4Z are left to a and b.
+  schemes = [scheme("a", ["4"]), scheme("b", ["4"]), scheme("c", ["40-44", "45-49"])]
+  expect winners(schemes + [lettered("wide", "0-9")], "4") == "c"
+  expect winners(schemes + [lettered("third", "4")], "") fails InvalidScheme {
+    name: "third",
+    problem: :tie(Tie { other: "a", prefix: "4A", length: 4 }),
+  }
 }

@@ -1,0 +1,85 @@
+// The trees for the numbers of one length. Which ranges compete for a number depends on where its
+// first letters are, so there's a tree for each shape that makes a difference. Schemes without
+// letters need only one.
+
+must only panic explicitly
+
+part proofs/forest
+
+import ./places { are_in_place }
+import ./prefix { max_prefix_size }
+import ./rules { fits, has_tie, has_tie_as, is_tied, leads_to_win, leads_to_win_as, settles_ranges }
+import ./scheme { InvalidScheme, ParsedScheme }
+import ./shape { Shape }
+import ./symbols { Symbol }
+import ./tree { Tree }
+import ./written { Number }
+
+pub type Forest { pub readonly length: Int, trees: List<Tree> }
+
+pub fn Forest.new(schemes: [ParsedScheme], length: Int) -> Forest fails InvalidScheme {
+  require length > 0
+  claim fails == has_tie(schemes, length)
+  claim if succeeds { result.length == length and result.describes(schemes) }
+
+  shapes = shapes_from(schemes, length, members_at(schemes, length), Shape.of([]))
+  Forest { length, trees: shapes.map(shape => Tree.new(schemes, length, shape)) }
+}
+
+// The schemes that permit this length.
+fn members_at(schemes: [ParsedScheme], length: Int) -> List<Size> {
+  claim are_members(result, schemes, length)
+
+  var members = List<Size>()
+  for index, scheme in schemes {
+    invariant every each: Size {
+      members.has(each) == (each < index and schemes[each].lengths.has(length))
+    }
+
+    if scheme.lengths.has(length) { members.push(index) }
+  }
+
+  members
+}
+
+// Lengthens a shape in every way that fits some scheme, until no range's own shape goes on from it.
+fn shapes_from(schemes: [ParsedScheme], length: Int, members: [Size], shape: Shape) -> List<Shape> {
+  require shape.size <= min(length, max_prefix_size)
+  proved require are_members(members, schemes, length)
+  decreases max_prefix_size - shape.size
+  claim every each in result { settles_ranges(schemes, length, each) }
+  claim covers(result, schemes, length, shape)
+
+  if not members.any(index => shape.fits(schemes[index].places_at(length))) { return [] }
+
+  is_open = members.any(index => schemes[index].ranges.any(range => {
+    shape.size < range.shape.size <= length and range.shape.starts_with(shape)
+  }))
+
+  if not is_open { return [shape] }
+
+  shapes_from(schemes, length, members, shape.then(:digit))
+    + shapes_from(schemes, length, members, shape.then(:letter))
+}
+
+// The schemes that win some valid number of this length that starts with the typed symbols.
+pub fn Forest.winners(self, schemes: [ParsedScheme], typed: [Symbol]) -> List<Size> {
+  proved require @describes(schemes)
+  claim every index: Size {
+    result.has(index) == leads_to_win(schemes, index, typed, @length)
+  }
+
+  claim every index in result { index < schemes.size }
+
+  if @trees.size == 1 { return @trees[0].winners(schemes, typed) }
+  @trees.flat_map(tree => tree.winners(schemes, typed))
+}
+
+// Whether this is a right forest for these schemes.
+pub spec fn Forest.describes(self, schemes: [ParsedScheme]) -> Bool {
+  opaque
+
+  (every tree in @trees { tree.length == @length and tree.describes(schemes) })
+    and has_every_number(@trees, schemes, @length)
+    and not has_tie(schemes, @length)
+}
