@@ -2,7 +2,7 @@
 // your schemes once, and give it the whole text of the field after each keystroke.
 //
 // A number's prefix and length decide its scheme: of the ranges that it's in, the narrowest wins.
-// The number is valid if it also has that scheme's check digits.
+// The number is valid if it also fits that scheme's places, and has its check digits.
 
 pub module
 
@@ -17,7 +17,9 @@ import ./src/lists { distinct }
 import ./src/prefix
 import ./src/rules
 import ./src/scheme { ParsedScheme, are_parsed_from, have_own_names }
-import ./src/symbols { symbols_in, symbols_of, is_rising, reads_as_symbol, text_of }
+import ./src/symbols {
+  char_of, is_alphabetical, symbols_in, symbols_of, is_rising, reads_as_symbol, text_of,
+}
 import ./src/written
 
 pub type Scheme = scheme.Scheme
@@ -38,7 +40,7 @@ pub type CheckProblem = check.CheckProblem
 
 pub type Status =
   | impossible  // No valid number starts like this.
-  | incomplete  // It isn't valid, but more digits can make it so.
+  | incomplete  // It isn't valid, but more characters can make it so.
   | complete    // It's valid, and no longer number starts like this.
   | extendable  // It's valid, and so is some longer number that starts like this.
 
@@ -53,6 +55,8 @@ pub data Reading {
   candidates: List<Text>,
   // The digits that some valid number has next, in rising order.
   next_digits: List<Digit>,
+  // The letters that some valid number has next, as capitals, in alphabetical order.
+  next_letters: List<Char> = [],
   // The separators that all the candidates agree on, including those that are still ahead. After
   // a digit or a letter that makes the text impossible, they stay as they were before it.
   separators: List<Separator>,
@@ -71,7 +75,9 @@ pub type Recognizer {
   schemes: List<ParsedScheme>,
   forests: List<Forest>,
   separator_chars: Set<Char>,
+  has_letters: Bool,
 }
+  claim @has_letters or have_only_digits(@schemes)
   claim every forest in @forests { forest.describes(@schemes) }
   claim every each in @schemes {
     every length in each.lengths {
@@ -105,7 +111,18 @@ pub fn Recognizer.new(schemes: [Scheme]) -> Recognizer fails InvalidScheme {
     forests.push(Forest.new(parsed, length))
   }
 
-  Recognizer { schemes: parsed, forests, separator_chars: separator_chars(parsed) }
+  Recognizer {
+    schemes: parsed,
+    forests,
+    separator_chars: separator_chars(parsed),
+    has_letters: have_letters(parsed),
+  }
+}
+
+fn have_letters(schemes: [ParsedScheme]) -> Bool {
+  claim result == not have_only_digits(schemes)
+
+  schemes.any(each => each.lengths.any(length => not each.places_at(length).is_empty()))
 }
 
 fn separator_chars(schemes: [ParsedScheme]) -> Set<Char> {
@@ -142,6 +159,7 @@ pub fn Recognizer.read(self, text: Str) -> Reading {
       and result.winner is none
       and result.candidates == []
       and result.next_digits == []
+      and result.next_letters == []
       and result.separators == []
       and result.grouped == text
   }
@@ -154,6 +172,7 @@ pub fn Recognizer.read(self, text: Str) -> Reading {
       winner: none,
       candidates: [],
       next_digits: [],
+      next_letters: [],
       separators: [],
       grouped: text,
     }
@@ -161,10 +180,12 @@ pub fn Recognizer.read(self, text: Str) -> Reading {
 
   winner = @winner_of(typed)
   next_digits = @digits_after(typed)
-  status = status_of(winner is not none, not next_digits.is_empty())
+  next_letters = @letters_after(typed)
+  can_go_on = not next_digits.is_empty() or not next_letters.is_empty()
+  status = status_of(winner is not none, can_go_on)
 
   // An importer's proofs don't have proofs/found/, and their search gives up without this step.
-  prove (not next_digits.is_empty()) == any symbol: Symbol { @has_future(typed + [symbol]) }
+  prove can_go_on == any symbol: Symbol { @has_future(typed + [symbol]) }
 
   // After a wrong digit or letter, the field keeps the grouping that it had before.
   possible = if status == :impossible { @possible_start(typed) } else { typed[..] }
@@ -177,6 +198,7 @@ pub fn Recognizer.read(self, text: Str) -> Reading {
     winner,
     candidates: @candidates_for(typed),
     next_digits,
+    next_letters,
     separators,
     grouped: grouping.group(typed, separators),
   }
@@ -243,6 +265,21 @@ fn Recognizer.digits_after(self, typed: [Symbol]) -> List<Digit> {
   }
 
   next_digits
+}
+
+fn Recognizer.letters_after(self, typed: [Symbol]) -> List<Char> {
+  claim every char: Char { result.has(char) == @is_next_letter(char, typed) }
+  claim is_alphabetical(result)
+
+  if not @has_letters { return [] }
+
+  var next_letters = List<Char>(), longer = typed + [0]
+  for symbol in 10..36 {
+    longer[typed.size] = symbol
+    if @is_possible(longer) { next_letters.push(Char(char_of(symbol))) }
+  }
+
+  next_letters
 }
 
 fn Recognizer.candidates_for(self, typed: [Symbol]) -> List<Text> {
@@ -325,6 +362,12 @@ spec fn is_in_a_separator(schemes: [ParsedScheme], char: Char) -> Bool {
   }
 }
 
+spec fn have_only_digits(schemes: [ParsedScheme]) -> Bool {
+  every each in schemes {
+    every length in each.lengths { each.places_in(length).size == 0 }
+  }
+}
+
 pub spec fn Recognizer.is_right_about(self, typed: [Symbol], reading: Reading) -> Bool {
   is_valid = any index in 0..@schemes.size { rules.wins(@schemes, index, typed) }
   can_go_on = any symbol: Symbol { @has_future(typed + [symbol]) }
@@ -338,6 +381,10 @@ pub spec fn Recognizer.is_right_about(self, typed: [Symbol], reading: Reading) -
       reading.next_digits.has(symbol) == @has_future(typed + [symbol])
     })
     and is_rising(reading.next_digits)
+    and (every char: Char {
+      reading.next_letters.has(char) == @is_next_letter(char, typed)
+    })
+    and is_alphabetical(reading.next_letters)
     and @are_agreed(reading.separators, @last_possible(typed))
     and reading.grouped.bytes == written.grouped(typed, reading.separators)
 }
@@ -366,6 +413,11 @@ pub spec fn Recognizer.can_win(self, name: Str, typed: [Symbol]) -> Bool {
 // Whether some valid number starts with these symbols.
 pub spec fn Recognizer.has_future(self, typed: [Symbol]) -> Bool {
   any index in 0..@schemes.size { rules.can_win(@schemes, index, typed) }
+}
+
+// Whether this is a capital that some valid number has after these symbols.
+pub spec fn Recognizer.is_next_letter(self, char: Char, typed: [Symbol]) -> Bool {
+  written.letter_of(char) is some(letter) and @has_future(typed + [letter])
 }
 
 // The longest start of these symbols that has a future, or else none of them.

@@ -109,6 +109,12 @@ pub spec fn is_rising(numbers: [Digit]) -> Bool {
   }
 }
 
+pub spec fn is_alphabetical(letters: [Char]) -> Bool {
+  every j in 0..letters.size {
+    every i in 0..j { letters[i] < letters[j] }
+  }
+}
+
 pub spec fn sum_of_digits(n: Int) -> Int {
   if n < 10 { n } else { n % 10 + sum_of_digits(n / 10) }
 }

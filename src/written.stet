@@ -6,8 +6,8 @@ import ./check { Check }
 import ./grouping { Separator, are_left_to_right }
 import ./scheme { Scheme }
 import ./symbols {
-  Digit, Symbol, are_digits, combinations, have_same_shape, symbols_of, is_rising, sum_of_digits,
-  value_of,
+  Digit, Symbol, are_digits, combinations, have_same_shape, is_alphabetical, symbols_of, is_rising,
+  sum_of_digits, value_of,
 }
 
 // A whole number, however long. Code's lists have a limit on their size, and this has none.
@@ -78,6 +78,7 @@ pub spec fn is_right_reading(schemes: [Scheme], text: Str, reading: Reading) -> 
         and reading.winner is none
         and reading.candidates == []
         and reading.next_digits == []
+        and reading.next_letters == []
         and reading.separators == []
         and reading.grouped == text
     }
@@ -106,6 +107,16 @@ pub spec fn has_right_outlook(schemes: [Scheme], typed: [Symbol], reading: Readi
       reading.next_digits.has(symbol) == has_future(schemes, typed + [symbol])
     })
     and is_rising(reading.next_digits)
+    and (every char: Char {
+      reading.next_letters.has(char)
+        == (letter_of(char) is some(letter) and has_future(schemes, typed + [letter]))
+    })
+    and is_alphabetical(reading.next_letters)
+}
+
+// The symbol of a plain capital.
+pub spec fn letter_of(char: Char) -> Symbol? {
+  if char is 'A'..='Z' { Symbol(Int(char) - 0x41 + 10) } else { none }
 }
 
 pub spec fn has_right_grouping(schemes: [Scheme], typed: [Symbol], reading: Reading) -> Bool {
