@@ -77,7 +77,7 @@ pub type Recognizer {
   separator_chars: Set<Char>,
   has_letters: Bool,
 }
-  claim @has_letters or have_only_digits(@schemes)
+  claim @has_letters == any each in @schemes { each.has_letters }
   claim every forest in @forests { forest.describes(@schemes) }
   claim every each in @schemes {
     every length in each.lengths {
@@ -115,14 +115,8 @@ pub fn Recognizer.new(schemes: [Scheme]) -> Recognizer fails InvalidScheme {
     schemes: parsed,
     forests,
     separator_chars: separator_chars(parsed),
-    has_letters: have_letters(parsed),
+    has_letters: parsed.any(each => each.has_letters),
   }
-}
-
-fn have_letters(schemes: [ParsedScheme]) -> Bool {
-  claim result == not have_only_digits(schemes)
-
-  schemes.any(each => each.lengths.any(length => not each.places_at(length).is_empty()))
 }
 
 fn separator_chars(schemes: [ParsedScheme]) -> Set<Char> {
@@ -359,12 +353,6 @@ spec fn is_in_a_separator(schemes: [ParsedScheme], char: Char) -> Bool {
     any pattern in each.patterns {
       any separator in pattern.separators { separator.has_char(char) }
     }
-  }
-}
-
-spec fn have_only_digits(schemes: [ParsedScheme]) -> Bool {
-  every each in schemes {
-    every length in each.lengths { each.places_in(length).size == 0 }
   }
 }
 

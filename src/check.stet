@@ -277,8 +277,9 @@ fn Checksum.after_any_symbol(self, remainders: [Size], blank: Blank) -> List<Siz
   var next = List<Size>()
   if remainders.is_empty() { return next }
 
+  lowest = @term(blank.place.lowest, blank.weight)
   for symbol in blank.place.lowest..blank.place.highest + 1 {
-    change = @term(symbol, blank.weight) - @term(blank.place.lowest, blank.weight)
+    change = Int(@term(symbol, blank.weight)) - lowest
     for each in remainders { next.push((each + change).floor_mod(@endings.size)) }
   }
 
@@ -304,6 +305,9 @@ fn Checksum.remainder_of(self, symbols: [Symbol], payload_size: Int) -> Size {
   require symbols.size <= payload_size
   claim result == @sum_remainder(symbols, payload_size)
 
+  // A scheme with no check has only one remainder.
+  if @endings.size == 1 { return 0 }
+
   var remainder: Size = 0
   for at, symbol in symbols {
     remainder = (remainder + @term(symbol, @weight_at(at, payload_size))) % @endings.size
@@ -325,7 +329,7 @@ fn Checksum.weight_at(self, at: Int, payload_size: Int) -> u16 {
 }
 
 // What a symbol adds to the sum.
-fn Checksum.term(self, symbol: Symbol, weight: u16) -> u32 {
+inline fn Checksum.term(self, symbol: Symbol, weight: u16) -> u32 {
   claim result == @term_for(symbol, weight)
 
   value: u32 = if symbol < 10 { u32(symbol) } else { @letter_values[symbol - 10] }

@@ -203,3 +203,10 @@ test "a tail isn't in the sum, and takes no weights" {
   expect passes(check, "79927398713" + tail) and not passes(check, "79927398714" + tail)
   expect not Checksum.new(check).can_pass(symbols_in("79927398714"), 11 + tail.size, [])
 }
+
+test "an ending is found with a letter that counts for less than A does" {
+  var letter_values = List.filled(26, u16(1))
+  letter_values[25] = 0
+  check = Check { weights: [1], modulus: 2, ending: :listed([0, none]), letter_values }
+  expect Checksum.new(check).can_pass([], 2, [:letter])
+}

@@ -8,7 +8,9 @@ part proofs/forest
 
 import ./places { are_in_place }
 import ./prefix { max_prefix_size }
-import ./rules { fits, has_tie, has_tie_as, is_tied, leads_to_win, leads_to_win_as, settles_ranges }
+import ./rules {
+  are_members, fits, has_tie, has_tie_as, is_tied, leads_to_win, leads_to_win_as, settles_ranges,
+}
 import ./scheme { InvalidScheme, ParsedScheme }
 import ./shape { Shape }
 import ./symbols { Symbol }
@@ -22,8 +24,9 @@ pub fn Forest.new(schemes: [ParsedScheme], length: Int) -> Forest fails InvalidS
   claim fails == has_tie(schemes, length)
   claim if succeeds { result.length == length and result.describes(schemes) }
 
-  shapes = shapes_from(schemes, length, members_at(schemes, length), Shape.of([]))
-  Forest { length, trees: shapes.map(shape => Tree.new(schemes, length, shape)) }
+  members = members_at(schemes, length)
+  shapes = shapes_from(schemes, length, members, Shape.of([]))
+  Forest { length, trees: shapes.map(shape => Tree.new(schemes, length, members, shape)) }
 }
 
 // The schemes that permit this length.

@@ -19,7 +19,7 @@ pub data Separator { after: Size, text: SeparatorText }
 // `room` counts all of its places, although none are listed if they're all for digits.
 pub type Pattern {
   pub readonly room: Size,
-  places: List<Place>,
+  pub readonly places: List<Place>,
   pub readonly separators: List<Separator>,
 }
   claim are_left_to_right(@separators)

@@ -23,6 +23,8 @@ pub fn place_at(places: [Place], at: Int) -> Place {
 pub fn fits(symbols: [Symbol], places: [Place]) -> Bool {
   claim result == are_in_place(symbols, places)
 
+  if places.is_empty() { return symbols.all(symbol => Place.digit.allows(symbol)) }
+
   for at, symbol in symbols {
     if not place_at(places, at).allows(symbol) { return false }
   }

@@ -117,12 +117,34 @@ fn PrefixRange.between(low: [Symbol], high: [Symbol]) -> PrefixRange fails Prefi
   if low.size > max_prefix_size { fail :too_long }
   if not Shape.of(high).starts_with(shape) { fail :different_shapes }
 
-  (first, total) = rank_of(low)
-  (last, _) = rank_of(high)
+  first = span_of(low).first
+  last = span_of(high).last
   if first > last { fail :backward }
 
-  span = Span { first: span_of(low).first, last: span_of(high).last }
-  PrefixRange { span, width: width_of(last - first + 1, total), shape }
+  // Digits divide the line evenly, so their span is exactly their share of it.
+  span = Span { first, last }
+  width = if shape.has_letters() { width_between(low, high) } else { width_of(span.width()) }
+  PrefixRange { span, width, shape }
+}
+
+// Widths count halves of a position. Twice the line wouldn't fit, so they start at -line_size.
+fn width_of(positions: i128) -> Width {
+  require 0 <= positions <= line_size
+
+  positions - line_size + positions
+}
+
+// A share that isn't a whole number of positions, as 1/26 isn't, is put halfway between two. That
+// keeps the order exact, since the shares of such short prefixes are equal or many positions apart.
+fn width_between(low: [Symbol], high: [Symbol]) -> Width {
+  proved require written.are_ends(low, high) and low.size <= max_size_with_letters
+  claim result == width_for(value_of(high) - value_of(low) + 1, combinations(low))
+
+  (first, total) = rank_of(low)
+  count = rank_of(high).0 - first + 1
+  left_over = count * (line_size % total)
+  positions = count * (line_size / total) + left_over / total
+  width_of(positions) + if left_over % total == 0 { 0 } else { 1 }
 }
 
 // How many prefixes of the same shape come before this one, and how many there are in all.
@@ -140,20 +162,6 @@ fn rank_of(prefix: [Symbol]) -> (i128, i128) {
   }
 
   (before, total)
-}
-
-// The share count / total, in halves of a position. One that isn't a whole number of positions, as
-// 1/26 isn't, is put halfway between two. That keeps the order exact, since such shares are of
-// short prefixes, and so are either equal or many positions apart.
-fn width_of(count: i128, total: i128) -> Width {
-  proved require 0 < count <= total and is_a_total(total)
-  claim result == width_for(count, total)
-
-  left_over = count * (line_size % total)
-  positions = count * (line_size / total) + left_over / total
-
-  // Twice the line wouldn't fit in an i128, so widths start at -line_size.
-  positions - line_size + positions + if left_over % total == 0 { 0 } else { 1 }
 }
 
 fn parse_prefix(text: Str) -> List<Symbol> fails PrefixProblem {

@@ -65,6 +65,14 @@ pub spec fn is_tied(schemes: [ParsedScheme], number: [Symbol]) -> Bool {
   }
 }
 
+// Whether these are the schemes that permit this length.
+pub spec fn are_members(members: [Size], schemes: [ParsedScheme], length: Int) -> Bool {
+  (every index in members { index < schemes.size and schemes[index].lengths.has(length) })
+    and every index, scheme in schemes {
+      if scheme.lengths.has(length) { members.has(index) }
+    }
+}
+
 // Whether a number's having this shape settles, for each range, whether it has that range's shape.
 pub spec fn settles_ranges(schemes: [ParsedScheme], length: Int, shape: Shape) -> Bool {
   shape.size <= min(length, max_prefix_size) and every scheme in schemes {

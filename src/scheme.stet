@@ -68,13 +68,15 @@ pub data ParsedScheme {
   ranges: List<PrefixRange>,
   lengths: List<Int>,
   patterns: List<Pattern>,
+  // Whether any of the patterns has a place that a letter fits.
+  has_letters: Bool,
   checksum: Checksum,
 } where lengths.all(length => length > 0)
 
 pub fn ParsedScheme.places_at(self, length: Int) -> [Place] {
   claim result == @places_in(length)
 
-  grouping.places_for(@patterns, length)
+  if @has_letters { grouping.places_for(@patterns, length) } else { [] }
 }
 
 pub fn parse_all(schemes: [Scheme]) -> List<ParsedScheme> fails InvalidScheme {
@@ -118,7 +120,14 @@ fn parse(scheme: Scheme) -> ParsedScheme fails Problem {
   ranges = parse_ranges(scheme.prefixes, longest)
   patterns = parse_patterns(scheme.groupings, longest)
   check_places(scheme, ranges, patterns)
-  ParsedScheme { name: scheme.name, ranges, lengths: scheme.lengths, patterns, checksum }
+  ParsedScheme {
+    name: scheme.name,
+    ranges,
+    lengths: scheme.lengths,
+    patterns,
+    has_letters: patterns.any(each => not each.places.is_empty()),
+    checksum,
+  }
 }
 
 fn parse_ranges(prefixes: [Text], longest: Int) -> List<PrefixRange> fails Problem {
@@ -182,7 +191,7 @@ fn check_places(scheme: Scheme, ranges: [PrefixRange], patterns: [Pattern]) fail
 
 // What places_at works out, for claims.
 pub spec fn ParsedScheme.places_in(self, length: Int) -> [Place] {
-  grouping.places_among(@patterns, length)
+  if @has_letters { grouping.places_among(@patterns, length) } else { [] }
 }
 
 pub spec fn are_parsed_from(parsed: [ParsedScheme], schemes: [Scheme]) -> Bool {
@@ -198,6 +207,7 @@ pub spec fn ParsedScheme.describes(self, scheme: Scheme) -> Bool {
     and (every i, range in @ranges { range.describes(scheme.prefixes[i]) })
     and @patterns.size == scheme.groupings.size
     and (every i, pattern in @patterns { pattern.describes(scheme.groupings[i]) })
+    and @has_letters == (any pattern in @patterns { pattern.places.size > 0 })
     and have_own_sizes(@patterns)
 }
 

@@ -67,6 +67,7 @@ pub fn Shape.narrow(self, places: [Place]) -> List<Place>? {
   claim if result is some(narrowed) { @narrows(places, narrowed) }
 
   if not @fits(places) { return none }
+  if places.is_empty() { return some([]) }
   List.filled_by(places.size, at => if at < @size { place_for(@kind_at(at)) } else { places[at] })
 }
 

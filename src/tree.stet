@@ -11,7 +11,9 @@ import ./prefix {
   PrefixRange, Span, Width, block_of, block_shrinks, max_prefix_size, position_of, splits_no_prefix,
   whole_line,
 }
-import ./rules { applies, fits, has_tie_as, is_tied, leads_to_win_as, owns, settles_ranges, wins }
+import ./rules {
+  applies, are_members, fits, has_tie_as, is_tied, leads_to_win_as, owns, settles_ranges, wins,
+}
 import ./scheme { InvalidScheme, ParsedScheme, Tie }
 import ./shape { Shape }
 import ./symbols { Symbol, kind_of, text_of }
@@ -31,43 +33,44 @@ data Branch { winners: List<Size>, children: List<Node> }
 // One of a scheme's ranges.
 data Allocation { scheme: Size, span: Span, width: Width }
 
-pub fn Tree.new(schemes: [ParsedScheme], length: Int, shape: Shape) -> Tree fails InvalidScheme {
+pub fn Tree.new(schemes: [ParsedScheme], length: Int, members: [Size], shape: Shape) -> Tree
+    fails InvalidScheme {
+  proved require are_members(members, schemes, length)
   proved require settles_ranges(schemes, length, shape)
   claim fails == has_tie_as(schemes, length, shape)
   claim if succeeds {
     result.length == length and result.shape == shape and result.describes(schemes)
   }
 
-  root = build(schemes, length, shape, [], whole_line, allocations_at(schemes, length, shape))
+  root =
+    build(schemes, length, shape, [], whole_line, allocations_at(schemes, length, members, shape))
   Tree { length, shape, root }
 }
 
-fn allocations_at(schemes: [ParsedScheme], length: Int, shape: Shape) -> List<Allocation> {
+fn allocations_at(
+  schemes: [ParsedScheme],
+  length: Int,
+  members: [Size],
+  shape: Shape,
+) -> List<Allocation> {
+  proved require are_members(members, schemes, length)
   claim are_all_allocations(result, schemes, length, shape, whole_line)
 
   var allocations = List<Allocation>()
-  for index, scheme in schemes {
+  for done, index in members {
     invariant every each in allocations { is_allocation(each, schemes, length, shape) }
-    invariant every i in 0..index {
-      has_ranges(allocations, i, schemes[i], schemes[i].ranges, length, shape, whole_line)
+    invariant every i in members[..done] {
+      has_ranges(allocations, i, schemes[i].ranges, shape, whole_line)
     }
 
-    for at, range in scheme.ranges {
+    for at, range in schemes[index].ranges {
       invariant every each in allocations { is_allocation(each, schemes, length, shape) }
-      invariant has_ranges(
-        allocations,
-        index,
-        scheme,
-        scheme.ranges[..at],
-        length,
-        shape,
-        whole_line,
-      )
-      invariant every i in 0..index {
-        has_ranges(allocations, i, schemes[i], schemes[i].ranges, length, shape, whole_line)
+      invariant has_ranges(allocations, index, schemes[index].ranges[..at], shape, whole_line)
+      invariant every i in members[..done] {
+        has_ranges(allocations, i, schemes[i].ranges, shape, whole_line)
       }
 
-      if scheme.lengths.has(length) and shape.starts_with(range.shape) {
+      if shape.starts_with(range.shape) {
         allocations.push(Allocation { scheme: index, span: range.span, width: range.width })
       }
     }

@@ -2,11 +2,6 @@
 
 part of forest
 
-spec fn are_members(members: [Size], schemes: [ParsedScheme], length: Int) -> Bool {
-  (every index in members { index < schemes.size })
-    and every index, scheme in schemes { members.has(index) == scheme.lengths.has(length) }
-}
-
 // Whether a number of this length fits the places of some scheme.
 spec fn fits_some(schemes: [ParsedScheme], length: Int, number: [Symbol]) -> Bool {
   number.size == length

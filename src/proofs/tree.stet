@@ -82,14 +82,12 @@ spec fn is_allocation(
 spec fn has_ranges(
   allocations: [Allocation],
   index: Int,
-  scheme: ParsedScheme,
   ranges: [PrefixRange],
-  length: Int,
   shape: Shape,
   span: Span,
 ) -> Bool {
   every range in ranges {
-    if scheme.lengths.has(length) and shape.starts_with(range.shape) and range.span.overlaps(span) {
+    if shape.starts_with(range.shape) and range.span.overlaps(span) {
       any each in allocations {
         each.scheme == index and each.span == range.span and each.width == range.width
       }
@@ -107,6 +105,6 @@ spec fn are_all_allocations(
 ) -> Bool {
   (every each in allocations { is_allocation(each, schemes, length, shape) })
     and every index, scheme in schemes {
-      has_ranges(allocations, index, scheme, scheme.ranges, length, shape, span)
+      if scheme.lengths.has(length) { has_ranges(allocations, index, scheme.ranges, shape, span) }
     }
 }
