@@ -1,7 +1,9 @@
 import numbering { Reading, Recognizer, Scheme, Separator, Status }
 import random
-import ./model { ValidNumber, all_inputs, gaps, valid_numbers }
-import ./random_schemes { behind_stem, random_digits, random_schemes }
+import ./model { ValidNumber, all_inputs, digits, gaps, letters, valid_numbers }
+import ./random_schemes {
+  behind_stem, random_digits, random_filling, random_lettered_schemes, random_schemes,
+}
 import ./ties { expect_tie }
 
 test "every input of up to 3 digits is read as the model reads it" (seed: u64) {
@@ -22,9 +24,29 @@ test "prefixes of up to 38 digits are read as the model reads them" {
   compare(random_schemes(edit rng, 3).map(scheme => behind_stem(edit rng, scheme, stem)), stem, 3)
 }
 
-// Every prefix starts with the stem, and no number has more than `max_more` digits after it.
-fn compare(schemes: [Scheme], stem: Str, max_more: Int) {
-  inputs = all_inputs(stem, max_more)
+test "every input of up to 2 digits and letters is read as the model reads it" (seed: u64) {
+  set_time_limit(120s)
+  var rng = random.new(seed)
+  compare(random_lettered_schemes(edit rng, 1, 2), "", 2, digits + letters)
+}
+
+test "every input of up to 3 digits and letters is read as the model reads it" {
+  set_time_limit(120s)
+  var rng = random.new(each(0..20))
+  compare(random_lettered_schemes(edit rng, 2, 3), "", 3, digits + letters)
+}
+
+test "prefixes of up to 12 digits and letters are read as the model reads them" {
+  stem_size = each(1..=10)
+  var rng = random.new(u64(stem_size * 10 + each(0..4)))
+  stem = random_filling(edit rng, "*".repeat(stem_size))
+  schemes = random_lettered_schemes(edit rng, 1, 2)
+  compare(schemes.map(scheme => behind_stem(edit rng, scheme, stem)), stem, 2, digits + letters)
+}
+
+// Every prefix starts with the stem, and no number has more than `max_more` of the keys after it.
+fn compare(schemes: [Scheme], stem: Str, max_more: Int, keys: Str = digits) {
+  inputs = all_inputs(stem, max_more, keys)
   valid = valid_numbers(schemes, inputs) else {
     expect_tie(schemes)
     return
@@ -58,7 +80,7 @@ fn compare(schemes: [Scheme], stem: Str, max_more: Int) {
   }
 }
 
-// `ahead` has the valid numbers that start with the typed digits.
+// `ahead` has the valid numbers that start with the typed text.
 fn expect_reading(reading: Reading, schemes: [Scheme], typed: Str, ahead: [ValidNumber]) {
   exact = ahead.first_where(each => each.number == typed)
   longer = ahead.filter(each => each.number != typed)
@@ -73,13 +95,15 @@ fn expect_reading(reading: Reading, schemes: [Scheme], typed: Str, ahead: [Valid
   }
 
   candidates = Set.of(ahead.map(each => each.scheme)).keys().sorted().map(at => schemes[at].name)
-  next_digits = Set.of(longer.map(each => Int(each.number[typed.size] - '0'))).keys().sorted()
+  next = Set.of(longer.map(each => each.number[typed.size])).keys().sorted()
+  next_digits = next.filter(byte => byte.is_digit()).map(byte => Int(byte - '0'))
 
   expect reading.status == status and reading.digits == typed
   expect reading.winner == exact.map(each => schemes[each.scheme].name)
   expect reading.candidates == candidates
   expect reading.certain() == if candidates.size == 1 { some(candidates[0]) } else { none }
   expect reading.next_digits.map(digit => Int(digit)) == next_digits
+  expect reading.next_letters == next.filter(byte => byte.is_letter()).map(byte => Char(byte))
 }
 
 fn expect_grouping(reading: Reading, schemes: [Scheme], typed: Str, ahead: [ValidNumber]) {

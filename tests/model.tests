@@ -6,11 +6,15 @@ pub data ValidNumber { number: Text, scheme: Size }
 
 pub type Verdict = valid(Size) | invalid | tied
 
-// The stem and its shorter starts, and the stem with every string of up to this many more digits.
-pub fn all_inputs(stem: Str, max_more: Int) -> List<Text> {
-  var inputs = List.filled_by(stem.size + 1, size => "{stem[..size]}")
-  for size in 1..=max_more {
-    for n in 0..10.pow(size) { inputs.push(stem + n.zero_pad(size)) }
+pub const digits = "0123456789"
+pub const letters = "ABCDEFGHIJKLMNOPQRSTUVWXYZ"
+
+// The stem and its shorter starts, and the stem with every string of up to this many more keys.
+pub fn all_inputs(stem: Str, max_more: Int, keys: Str = digits) -> List<Text> {
+  var inputs = List.filled_by(stem.size + 1, size => "{stem[..size]}"), longest: List<Text> = [stem]
+  for _ in 0..max_more {
+    longest = longest.flat_map(start => keys.char_list().map(key => "{start}{key}"))
+    inputs += longest
   }
 
   inputs
@@ -32,27 +36,69 @@ pub fn valid_numbers(schemes: [Scheme], inputs: [Text]) -> List<ValidNumber>? {
 
 pub fn judge(schemes: [Scheme], number: Str) -> Verdict {
   shares = schemes.map(scheme => narrowest_share(scheme, number))
-  best = shares.filter_map(share => share).min() else return :invalid
-  if shares.count(share => share == best) > 1 { return :tied }
+  best = shares.filter_map(each => each).min() else return :invalid
+  owners = List.filled_by(schemes.size, at => Size(at)).filter(at => shares[at] == best)
+  if not owners.any(at => fits(schemes[at], number.size, number)) { return :invalid }
 
-  scheme = shares.find(best) else panic("it's one of them")
+  [scheme] = owners else return :tied
   if schemes[scheme].check is some(check) and not passes(check, number) { return :invalid }
   :valid(scheme)
 }
 
-// Of the scheme's ranges that have this number, the fewest 38-digit numbers that one has.
-fn narrowest_share(scheme: Scheme, number: Str) -> i128? {
+// Whether a number of this length can start with this text.
+pub fn fits(scheme: Scheme, length: Int, start: Str) -> Bool {
+  marks = marks_of(pattern_for(scheme, length))
+  for at, byte in start.bytes {
+    if marks[at] != '*' and byte.is_digit() != (marks[at] == '#') { return false }
+  }
+
+  true
+}
+
+fn marks_of(pattern: Str) -> List<u8> { pattern.bytes.filter(byte => byte is '#' | '@' | '*') }
+
+fn pattern_for(scheme: Scheme, length: Int) -> Text {
+  roomy = scheme.groupings.filter(each => marks_of(each).size >= length)
+  roomy.min_by(each => marks_of(each).size) else "#".repeat(length)
+}
+
+// Of the scheme's ranges that have this number, the smallest share.
+fn narrowest_share(scheme: Scheme, number: Str) -> (i128, i128)? {
   if not scheme.lengths.has(number.size) { return none }
 
-  var shares = List<i128>()
+  var shares = List<(i128, i128)>()
   for range in scheme.prefixes {
     (low, high) = ends_of(range)
-    if low.size <= number.size and low <= number[..low.size] <= high {
-      shares.push(value(high.pad_end(38, '9')) - value(low.pad_end(38, '0')) + 1)
-    }
+    if low.size > number.size { continue }
+
+    start = number[..low.size]
+    if low <= start <= high and shape_of(start) == shape_of(low) { shares.push(share(low, high)) }
   }
 
   shares.min()
+}
+
+// A range's share of its shape, as its first 38 decimals and the 19 after those.
+fn share(low: Str, high: Str) -> (i128, i128) {
+  if not shape_of(low).has('@') {
+    return (value(high.pad_end(38, '9')) - value(low.pad_end(38, '0')) + 1, 0)
+  }
+
+  scale: i128 = 10_000_000_000_000_000_000
+  total = value(shape_of(low).replace("#", "9").replace("@", "Z")) + 1
+  first = (value(high) - value(low) + 1) * scale
+  second = first % total * scale
+  third = second % total * scale
+  (first / total * scale + second / total, third / total)
+}
+
+pub fn shape_of(text: Str) -> Text {
+  var shape = ""
+  for byte in text.bytes {
+    shape.push(if byte.is_digit() { '#' } else { '@' })
+  }
+
+  shape
 }
 
 pub fn ends_of(range: Str) -> (Str, Str) {
@@ -61,13 +107,14 @@ pub fn ends_of(range: Str) -> (Str, Str) {
 }
 
 fn passes(check: Check, number: Str) -> Bool {
-  payload_size = number.size - check.digit_count
+  payload_size = number.size - check.digit_count - check.tail
   var payload = copy number[..payload_size].bytes
   if check.direction == :from_right { payload.reverse() }
 
   var sum = 0
   for at, byte in payload {
-    product = Int(byte - '0') * check.weights[at % check.weights.size]
+    counts_as: Int = if byte.is_digit() { byte - '0' } else { check.letter_values[byte - 'A'] }
+    product = counts_as * check.weights[at % check.weights.size]
     sum += if check.sums_product_digits {
       "{product}".bytes.sum(b => Int(b - '0'))
     } else {
@@ -75,7 +122,18 @@ fn passes(check: Check, number: Str) -> Bool {
     }
   }
 
-  written = value(number[payload_size..])
+  ending = number[payload_size..payload_size + check.digit_count]
+  characters = check.characters
+    else return not shape_of(ending).has('@') and is_check_value(check, sum, value(ending))
+
+  for at, byte in characters.bytes {
+    if byte == ending[0] and is_check_value(check, sum, at) { return true }
+  }
+
+  false
+}
+
+fn is_check_value(check: Check, sum: Int, written: i128) -> Bool {
   match check.ending {
     :complement => written < check.modulus and (sum + written) % check.modulus == 0
     :remainder => written == sum % check.modulus
@@ -83,20 +141,22 @@ fn passes(check: Check, number: Str) -> Bool {
   }
 }
 
-// What a scheme puts before each digit of a number of this length.
+// What a scheme puts before each character of a number of this length.
 pub fn gaps(scheme: Scheme, length: Int) -> List<Text> {
-  for pattern in scheme.groupings.sorted_by(each => each.count("#")) {
-    if pattern.count("#") >= length { return List.filled_by(length, at => gap(pattern, at)) }
-  }
-
-  List.filled(length, "")
+  parts = pattern_for(scheme, length).split_in(ascii_set("#@*")).map(gap => "{gap}")
+  parts[..length]
 }
 
-fn gap(pattern: Str, at: Int) -> Text { pattern.split('#').list()[at] }
-
-pub fn value(digits: Str) -> i128 {
+// How many texts of the same shape come before this one.
+pub fn value(text: Str) -> i128 {
   var total: i128 = 0
-  for byte in digits.bytes { total = total * 10 + i128(byte - '0') }
+  for byte in text.bytes {
+    total = if byte.is_digit() {
+      total * 10 + i128(byte - '0')
+    } else {
+      total * 26 + i128(byte - 'A')
+    }
+  }
 
   total
 }

@@ -2,7 +2,7 @@
 
 import numbering { Check, Ending, Scheme }
 import random { Rng }
-import ./model { ends_of }
+import ./model { digits, ends_of, fits, letters, shape_of }
 
 pub fn random_schemes(edit rng: Rng, max_length: Int) -> List<Scheme> {
   List.filled_by(rng.between(1, 5), index => random_scheme(edit rng, "scheme {index}", max_length))
@@ -63,7 +63,7 @@ fn random_range_near(edit rng: Rng, prefix: Str) -> Text {
 
 // The same scheme, with the stem in front of each of its numbers.
 pub fn behind_stem(edit rng: Rng, scheme: Scheme, stem: Str) -> Scheme {
-  stem_pattern = random_pattern(edit rng, stem.size)
+  stem_pattern = with_marks(random_pattern(edit rng, stem.size), shape_of(stem))
   Scheme {
     ..scheme,
     prefixes: scheme.prefixes.map(range => "{stem}{ends_of(range).0}-{stem}{ends_of(range).1}"),
@@ -75,13 +75,13 @@ pub fn behind_stem(edit rng: Rng, scheme: Scheme, stem: Str) -> Scheme {
 // Runs of 0 and 9 are common, since they lead to the ends of a range.
 pub fn random_digits(edit rng: Rng, size: Int) -> Text {
   choices = ["0123456789", "0123456789", "0", "9", "09"][rng.below(5)]
-  var digits = ""
+  var text = ""
   for _ in 0..size {
     at = rng.below(choices.size)
-    digits += choices[at..at + 1]
+    text += choices[at..at + 1]
   }
 
-  digits
+  text
 }
 
 fn random_pattern(edit rng: Rng, size: Int) -> Text {
@@ -123,4 +123,85 @@ fn random_check(edit rng: Rng) -> Check {
 // Most remainders have no ending, so that there are dead ends.
 fn random_ending(edit rng: Rng) -> u16? {
   if rng.chance(0.3) { u16(rng.below(14)) } else { none }
+}
+
+// Schemes with letters, whose ranges start as the same text does, but may then differ in shape.
+pub fn random_lettered_schemes(edit rng: Rng, min_length: Int, max_length: Int) -> List<Scheme> {
+  landmark = random_filling(edit rng, "*".repeat(max_length))
+  List.filled_by(rng.between(1, 5), index => {
+    random_lettered_scheme(edit rng, "scheme {index}", landmark, min_length)
+  })
+}
+
+fn random_lettered_scheme(edit rng: Rng, name: Str, landmark: Str, min_length: Int) -> Scheme {
+  loop {
+    lengths = List.filled_by(rng.between(1, 2), _ => rng.between(min_length, landmark.size))
+    groupings = Set.of([lengths[0], landmark.size]).map(size => {
+      with_marks(random_pattern(edit rng, size), random_marks(edit rng, landmark[..size]))
+    })
+
+    prefixes = List.filled_by(rng.between(1, 3), _ => {
+      random_lettered_range(edit rng, landmark[..rng.between(1, min(12, lengths[0]))])
+    })
+
+    drawn = random_lettered_check(edit rng)
+    has_room = lengths.all(length => length > drawn.digit_count + drawn.tail)
+    check = if has_room and rng.chance(0.8) { some(drawn) } else { none }
+    scheme = Scheme { name, prefixes, lengths, groupings, check }
+    fitting = prefixes.filter(range => {
+      low = ends_of(range).0
+      lengths.all(length => length < low.size or fits(scheme, length, low))
+    })
+
+    if not fitting.is_empty() { return Scheme { ..scheme, prefixes: fitting } }
+  }
+}
+
+// Places that this text mostly fits.
+fn random_marks(edit rng: Rng, text: Str) -> Text {
+  shape_of(text).char_list().map(mark => random_key(edit rng, "{mark}{mark}{mark}****#@")).join("")
+}
+
+fn random_lettered_range(edit rng: Rng, prefix: Str) -> Text {
+  kept = prefix[..rng.between(0, prefix.size)]
+  like = if rng.chance(0.6) { prefix } else { random_filling(edit rng, "*".repeat(prefix.size)) }
+  shape = shape_of(like[kept.size..])
+  List.filled_by(2, _ => kept + random_filling(edit rng, shape)).sorted().join("-")
+}
+
+fn random_lettered_check(edit rng: Rng) -> Check {
+  var check = random_check(edit rng)
+  if rng.chance(0.3) { check.tail = rng.between(1, 2) }
+  if rng.chance(0.5) {
+    // With few values among them, letters can't reach every remainder.
+    values = List.filled_by(rng.between(1, 4), _ => u16(rng.below(65536)))
+    check.letter_values = List.filled_by(26, _ => values[rng.below(values.size)])
+  }
+
+  if check.digit_count == 1 and rng.chance(0.5) {
+    check.characters = random_filling(edit rng, "*".repeat(rng.between(1, 14)))
+  }
+
+  check
+}
+
+// A text that fits these places. The first and last digit and letter are common.
+pub fn random_filling(edit rng: Rng, marks: Str) -> Text {
+  var text = ""
+  for mark in marks.bytes {
+    is_digit = mark == '#' or (mark == '*' and rng.chance(0.5))
+    choices = if is_digit { [digits, "09"] } else { [letters, "AZ"] }
+    keys = choices[rng.below(2)]
+    text += random_key(edit rng, keys)
+  }
+
+  text
+}
+
+fn random_key(edit rng: Rng, keys: Str) -> Text { "{Char(keys[rng.below(keys.size)])}" }
+
+// The pattern, with these marks in place of its #s.
+fn with_marks(pattern: Str, marks: Str) -> Text {
+  gaps = pattern.split('#').list()
+  List.filled_by(marks.size, at => gaps[at] + marks[at..at + 1]).join("")
 }

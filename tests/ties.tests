@@ -1,5 +1,5 @@
-import numbering { Recognizer, Scheme }
-import ./model { judge }
+import numbering { Recognizer, Scheme, Tie }
+import ./model { fits, judge }
 
 test "equally wide ranges tie where they overlap" {
   width = each(1, 10, 15, 20, 30)
@@ -22,7 +22,12 @@ pub fn expect_tie(schemes: [Scheme]) {
   _ = Recognizer.new(schemes) catch refusal {
     :tie(tie) = refusal.problem else panic("{refusal}")
     pair = schemes.filter(each => each.name == refusal.name or each.name == tie.other)
-    for number in [tie.prefix.pad_end(tie.length, '0'), tie.prefix.pad_end(tie.length, '9')] {
+    fitting = pair.filter(each => fits(each, tie.length, tie.prefix))
+    expect not fitting.is_empty()
+    for number in fitting.flat_map(each => [
+      filled(each, tie, "0", "A"),
+      filled(each, tie, "Z", "9"),
+    ]) {
       expect judge(schemes, number) == :tied and judge(pair, number) == :tied
     }
 
@@ -33,4 +38,14 @@ pub fn expect_tie(schemes: [Scheme]) {
   }
 
   panic("schemes that tie were accepted")
+}
+
+// The tie's example, filled out with one key where that fits the scheme, and elsewhere the other.
+fn filled(scheme: Scheme, tie: Tie, key: Str, other: Str) -> Text {
+  var number = copy tie.prefix
+  while number.size < tie.length {
+    number += if fits(scheme, tie.length, number + key) { key } else { other }
+  }
+
+  number
 }
