@@ -3,7 +3,7 @@
 import numbering { Check, Reading, Recognizer, Scheme }
 import random { Rng }
 import ./model { all_inputs }
-import ./random_schemes { random_schemes }
+import ./random_schemes { random_filling, random_lettered_schemes, random_schemes }
 
 const visa = Scheme {
   name: "Visa",
@@ -164,10 +164,28 @@ test "a pasted text reads as its plain digits do, and so does its grouped text" 
   }
 }
 
-// The same digits, some of them full-width, with skipped characters around them.
+test "a letter's case or width never changes a reading" (seed: u64) {
+  var rng = random.new(seed)
+  schemes = random_lettered_schemes(edit rng, 2, 4)
+  recognizer = Recognizer.new(schemes) catch refusal {
+    expect refusal.problem is :tie(_)
+    return
+  }
+
+  for range in schemes.flat_map(scheme => scheme.prefixes) {
+    plain = range.cut('-').0 + random_filling(edit rng, "*".repeat(rng.below(3)))
+    reading = recognizer.read(as_pasted(edit rng, plain))
+    expect reading == recognizer.read(plain) and reading.digits == plain
+  }
+}
+
+// The same digits and letters, some of them small or full-width, with skipped characters around
+// them.
 fn as_pasted(edit rng: Rng, plain: Str) -> Text {
   var chars = plain.bytes.map(byte => {
-    if rng.chance(0.5) { full_width(Int(byte - '0')) } else { Char(byte) }
+    key = if rng.chance(0.5) { byte.lower_ascii() } else { byte }
+    wide = Char.of(u32(key) + 0xFEE0) else panic("it's a full-width character")
+    if rng.chance(0.5) { wide } else { Char(key) }
   })
 
   skipped = always_skipped.char_list()

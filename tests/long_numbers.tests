@@ -1,10 +1,12 @@
 // Numbers of real lengths are too many to list. So the model judges those at the ends of each
 // range, and whatever a reading offers is followed to a whole number for the model to judge.
 
-import numbering { Recognizer, Scheme }
+import numbering { Reading, Recognizer, Scheme }
 import random { Rng }
-import ./model { ends_of, gaps, judge, value }
-import ./random_schemes { random_digits, random_long_schemes }
+import ./model { all_inputs, digits, ends_of, fits, gaps, judge, letters, value }
+import ./random_schemes {
+  random_digits, random_filling, random_lettered_schemes, random_long_schemes,
+}
 import ./ties { expect_tie }
 
 test "long numbers are read as the model judges them" (seed: u64) {
@@ -25,6 +27,47 @@ test "long numbers are read as the model judges them" (seed: u64) {
     number = kept + random_digits(edit rng, edge.size - kept.size)
     expect_every_ending(recognizer, schemes, number[..number.size - 2])
     expect_no_dead_end(edit rng, recognizer, schemes, number[..rng.between(0, number.size)])
+  }
+}
+
+test "long numbers with letters are read as the model judges them" (seed: u64) {
+  set_time_limit(120s)
+  var rng = random.new(seed)
+  longest = rng.between(5, 16)
+  schemes = random_lettered_schemes(edit rng, longest - 2, longest)
+  recognizer = Recognizer.new(schemes) catch _ {
+    expect_tie(schemes)
+    return
+  }
+
+  for scheme in schemes {
+    (low, high) = ends_of(scheme.prefixes[0])
+    length = scheme.lengths[0]
+    var number: Text = if rng.chance(0.5) { low } else { high }
+    while number.size < length {
+      longer = number + random_filling(edit rng, "*")
+      if fits(scheme, length, longer) { number = longer }
+    }
+
+    expect_every_check(recognizer, schemes, number, length - (scheme.check?.tail else 0))
+    expect_no_dead_end(edit rng, recognizer, schemes, number[..rng.between(0, length)])
+  }
+}
+
+// Tries each two keys in the places that come before `end`, where the check digits are.
+fn expect_every_check(recognizer: Recognizer, schemes: [Scheme], sample: Str, end: Int) {
+  var is_first = true
+  for start in all_inputs(sample[..end - 2], 2, digits + letters).filter(each => each.size == end) {
+    number = start + sample[end..]
+    verdict = judge(schemes, number)
+    :valid(index) = verdict else {
+      expect verdict == :invalid and recognizer.read(number).winner is none
+      continue
+    }
+
+    expect recognizer.read(number).winner == schemes[index].name
+    if is_first { expect_offered(recognizer, schemes[index], number, 0) }
+    is_first = false
   }
 }
 
@@ -73,12 +116,12 @@ fn expect_offered(recognizer: Recognizer, scheme: Scheme, number: Str, first_key
   for at in first_key..number.size {
     reading = recognizer.read(number[..at])
     expect reading.status is :incomplete | :extendable
-    expect reading.next_digits.has(Int(number[at] - '0')) and reading.candidates.has(scheme.name)
+    expect next_keys(reading).has(Char(number[at])) and reading.candidates.has(scheme.name)
     expect reading.separators.all(each => layout[each.after] == each.text)
   }
 }
 
-// Each candidate and each next digit leads to a valid number.
+// Each candidate and each next key leads to a valid number.
 fn expect_no_dead_end(edit rng: Rng, recognizer: Recognizer, schemes: [Scheme], typed: Str) {
   reading = recognizer.read(typed)
   for index, scheme in schemes {
@@ -87,19 +130,22 @@ fn expect_no_dead_end(edit rng: Rng, recognizer: Recognizer, schemes: [Scheme], 
     }
   }
 
-  expect reading.next_digits == [0, 1, 2, 3, 4, 5, 6, 7, 8, 9].filter(digit => {
-    not recognizer.read("{typed}{digit}").candidates.is_empty()
-  })
+  expect next_keys(reading) == (digits + letters).char_list()
+    .filter(key => { not recognizer.read("{typed}{key}").candidates.is_empty() })
 }
 
-// Types digits that are offered and that keep the scheme a candidate, until it's the winner.
+// Types keys that are offered and that keep the scheme a candidate, until it's the winner.
 fn finish(edit rng: Rng, recognizer: Recognizer, name: Str, typed: Str) -> Text {
   reading = recognizer.read(typed)
   if reading.winner == name { return typed }
 
-  var digits = copy reading.next_digits
-  rng.shuffle(edit digits)
-  digit = digits.first_where(each => recognizer.read("{typed}{each}").candidates.has(name))
+  var keys = next_keys(reading)
+  rng.shuffle(edit keys)
+  key = keys.first_where(each => recognizer.read("{typed}{each}").candidates.has(name))
     else panic("{name} is a candidate after {typed}, but after none of the next digits")
-  finish(edit rng, recognizer, name, "{typed}{digit}")
+  finish(edit rng, recognizer, name, "{typed}{key}")
+}
+
+fn next_keys(reading: Reading) -> List<Char> {
+  reading.next_digits.map(digit => Char('0' + u8(digit))) + reading.next_letters
 }

@@ -51,3 +51,27 @@ test "a very long number is read and grouped, whether it's unfinished, whole, wr
   expect reading.status == status and reading.separators.size == size + 1
   expect reading.grouped == "-0".repeat(size) + ending
 }
+
+test "long ranges that letters can fall out of are told from a wider one, without listing them" {
+  groupings: List<Text> = ["*".repeat(40)]
+  recognizer = Recognizer.new([
+    Scheme { name: "wide", prefixes: ["0-9", "A-Z"], lengths: [40], groupings },
+    Scheme { name: "digits", prefixes: ["{"0".repeat(38)}-4{"9".repeat(37)}"], lengths: [40] },
+    Scheme { name: "letters", prefixes: ["AAAAAAAAAAAA-MZZZZZZZZZZZ"], lengths: [40], groupings },
+  ])
+
+  expect recognizer.read("3".repeat(37)).candidates == ["wide", "digits"]
+  expect recognizer.read("3".repeat(38)).certain() == "digits"
+  expect recognizer.read("K".repeat(12)).certain() == "letters"
+  expect recognizer.read(each("3".repeat(37) + "K", "K".repeat(11) + "3")).certain() == "wide"
+}
+
+test "a dead end is seen quickly in a very long number with letters, with a large modulus" {
+  // Only an odd remainder has an ending, and an even weight never leads to one.
+  listed = List.filled_by(1000, at => if at == 1 { some(u16(0)) } else { none })
+  check = Check { weights: [2], modulus: 1000, ending: :listed(listed) }
+  groupings: List<Text> = ["@*#".repeat(30_000)]
+  reading =
+    Recognizer.new([Scheme { ..any_number(90_000, check), prefixes: ["A"], groupings }]).read("A")
+  expect reading.status == :impossible
+}
