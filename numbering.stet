@@ -177,9 +177,7 @@ pub fn Recognizer.read(self, text: Str) -> Reading {
   next_letters = @letters_after(typed)
   can_go_on = not next_digits.is_empty() or not next_letters.is_empty()
   status = status_of(winner is not none, can_go_on)
-
-  // An importer's proofs don't have proofs/found/, and their search gives up without this step.
-  prove can_go_on == any symbol: Symbol { @has_future(typed + [symbol]) }
+  proof something_is_next(self, typed, next_digits, next_letters)
 
   // After a wrong digit or letter, the field keeps the grouping that it had before.
   possible = if status == :impossible { @possible_start(typed) } else { typed[..] }
@@ -265,10 +263,19 @@ fn Recognizer.letters_after(self, typed: [Symbol]) -> List<Char> {
   claim every char: Char { result.has(char) == @is_next_letter(char, typed) }
   claim is_alphabetical(result)
 
-  if not @has_letters { return [] }
+  if not @has_letters {
+    proof no_letter_has_a_future(self, typed)
+    return []
+  }
 
   var next_letters = List<Char>(), longer = typed + [0]
   for symbol in 10..36 {
+    invariant every char: Char {
+      next_letters.has(char) == (Int(char) < 'A' + symbol - 10 and @is_next_letter(char, typed))
+    }
+
+    invariant is_alphabetical(next_letters)
+
     longer[typed.size] = symbol
     if @is_possible(longer) { next_letters.push(Char(char_of(symbol))) }
   }

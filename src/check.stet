@@ -159,6 +159,7 @@ fn padded(value: u16, count: u8) -> List<Symbol>? {
 
   var digits = List<Symbol>(), rest = Int(value)
   for done in 0..count {
+    invariant are_digits(digits)
     invariant value == rest * 10.power(done) + value_of(digits)
 
     proof value_with_first(rest % 10, digits)
@@ -226,17 +227,56 @@ fn Checksum.can_reach_ending(
   var quiet_since: Int = max(start, places.size)
   _ = seen.add(remainder)
   for at in start..payload_size {
+    invariant quiet_since >= places.size
+    invariant every each: Size { seen.has(each) == reached.has(each) }
+    invariant every each in reached {
+      each < @endings.size and not @can_end(each, payload_size, places)
+    }
+
+    invariant @reaches_ending(remainder, start, payload_size, places)
+      == @any_reaches_ending(reached, at, payload_size, places)
+    invariant every sort, count in tried {
+      count <= reached.size and @are_tried(reached, count, sort)
+    }
+
+    invariant every done in quiet_since..at {
+      @are_tried(reached, reached.size, @blank_in(done, payload_size, places))
+    }
+
     // After the listed places, the blanks repeat with the weights, and so would a fruitless round.
-    if at - quiet_since >= @weights.size { break }
+    if at - quiet_since >= @weights.size {
+      proof search_is_complete(self, reached, at, payload_size, places)
+      return false
+    }
 
     blank = Blank { place: place_at(places, at), weight: @weight_at(at, payload_size) }
     next = @after_any_symbol(reached[(tried.get(blank) else 0)..], blank)
-    if next.any(each => @has_ending(each, payload_size, places)) { return true }
+    if next.first_where(each => @has_ending(each, payload_size, places)) is some(found) {
+      proof lowest_keep_ending(self, found, at + 1, payload_size, places)
+      return true
+    }
 
+    spec before = reached
+    spec tried_before = tried
     tried[blank] = reached.size
     added = mark_new(edit seen, next)
     if not added.is_empty() { quiet_since = max(at + 1, places.size) }
     reached.append(added)
+
+    prove every sort, count in tried_before { @are_tried(reached, count, sort) } by {
+      stay_tried(self, before, reached, count, sort)
+    }
+
+    proof one_more_blank(
+      self,
+      before,
+      tried_before.get(blank) else 0,
+      next,
+      reached,
+      at,
+      payload_size,
+      places,
+    )
   }
 
   false
@@ -259,28 +299,27 @@ fn mark_new(edit seen: Set<Size>, remainders: [Size]) -> List<Size> {
 
 // The remainders that these turn into when any of a blank's symbols replaces its lowest one.
 fn Checksum.after_any_symbol(self, remainders: [Size], blank: Blank) -> List<Size> {
-  claim every each in result { each < @endings.size }
-  claim every each in remainders {
-    every symbol: Symbol {
-      if blank.place.allows(symbol) { result.has(@remainder_with(each, symbol, blank)) }
-    }
-  }
-
-  claim every after in result {
-    any each in remainders {
-      any symbol: Symbol {
-        blank.place.allows(symbol) and after == @remainder_with(each, symbol, blank)
-      }
-    }
-  }
+  claim @are_all_after(result, remainders, blank, blank.place.highest + 1)
 
   var next = List<Size>()
   if remainders.is_empty() { return next }
 
   lowest = @term(blank.place.lowest, blank.weight)
   for symbol in blank.place.lowest..blank.place.highest + 1 {
+    invariant @are_all_after(next, remainders, blank, symbol)
+
     change = Int(@term(symbol, blank.weight)) - lowest
-    for each in remainders { next.push((each + change).floor_mod(@endings.size)) }
+    spec before = next
+    for at, each in remainders {
+      invariant next.size == before.size + at and before.is_prefix_of(next)
+      invariant every i in 0..at {
+        next[before.size + i] == @remainder_with(remainders[i], symbol, blank)
+      }
+
+      next.push((each + change).floor_mod(@endings.size))
+    }
+
+    proof one_more_symbol(self, before, next, remainders, blank, symbol)
   }
 
   next
@@ -294,7 +333,13 @@ fn Checksum.lowest_remainder(self, typed: [Symbol], payload_size: Int, places: [
   // After the listed places come zeros, which add nothing.
   var remainder = @remainder_of(typed, payload_size)
   for at in typed.size..min(places.size, payload_size) {
-    remainder = (remainder + @term(places[at].lowest, @weight_at(at, payload_size))) % @endings.size
+    invariant remainder < @endings.size
+    invariant @filled_remainder(typed, payload_size, places)
+      == (remainder + @lowest_sum(at, payload_size, places)).floor_mod(@endings.size)
+
+    term = @term(places[at].lowest, @weight_at(at, payload_size))
+    proof remainders_add(remainder + term, @lowest_sum(at + 1, payload_size, places), @endings.size)
+    remainder = (remainder + term) % @endings.size
   }
 
   remainder

@@ -6,13 +6,12 @@ must only panic explicitly
 
 part proofs/forest
 
-import ./places { are_in_place }
 import ./prefix { max_prefix_size }
 import ./rules {
   are_members, fits, has_tie, has_tie_as, is_tied, leads_to_win, leads_to_win_as, settles_ranges,
 }
 import ./scheme { InvalidScheme, ParsedScheme }
-import ./shape { Shape }
+import ./shape { Shape, fits_as_its_prefixes_do }
 import ./symbols { Symbol }
 import ./tree { Tree }
 import ./written { Number }
@@ -26,7 +25,22 @@ pub fn Forest.new(schemes: [ParsedScheme], length: Int) -> Forest fails InvalidS
 
   members = members_at(schemes, length)
   shapes = shapes_from(schemes, length, members, Shape.of([]))
-  Forest { length, trees: shapes.map(shape => Tree.new(schemes, length, members, shape)) }
+  proof a_tie_has_a_shape(shapes, schemes, length, Shape.of([]))
+
+  var trees = List<Tree>()
+  trees.reserve(shapes.size)
+  for at, shape in shapes {
+    invariant trees.size == at
+    invariant every i, tree in trees {
+      tree.length == length and tree.shape == shapes[i] and tree.describes(schemes)
+    }
+
+    invariant every i in 0..at { not has_tie_as(schemes, length, shapes[i]) }
+
+    trees.push(Tree.new(schemes, length, members, shape))
+  }
+
+  Forest { length, trees }
 }
 
 // The schemes that permit this length.
@@ -53,7 +67,10 @@ fn shapes_from(schemes: [ParsedScheme], length: Int, members: [Size], shape: Sha
   claim every each in result { settles_ranges(schemes, length, each) }
   claim covers(result, schemes, length, shape)
 
-  if not members.any(index => shape.fits(schemes[index].places_at(length))) { return [] }
+  if not members.any(index => shape.fits(schemes[index].places_at(length))) {
+    proof nothing_to_cover(schemes, length, shape)
+    return []
+  }
 
   is_open = members.any(index => schemes[index].ranges.any(range => {
     shape.size < range.shape.size <= length and range.shape.starts_with(shape)
@@ -61,8 +78,10 @@ fn shapes_from(schemes: [ParsedScheme], length: Int, members: [Size], shape: Sha
 
   if not is_open { return [shape] }
 
-  shapes_from(schemes, length, members, shape.then(:digit))
-    + shapes_from(schemes, length, members, shape.then(:letter))
+  with_digit = shapes_from(schemes, length, members, shape.then(:digit))
+  with_letter = shapes_from(schemes, length, members, shape.then(:letter))
+  proof both_kinds_cover(with_digit, with_letter, schemes, length, shape)
+  with_digit + with_letter
 }
 
 // The schemes that win some valid number of this length that starts with the typed symbols.
@@ -73,9 +92,32 @@ pub fn Forest.winners(self, schemes: [ParsedScheme], typed: [Symbol]) -> List<Si
   }
 
   claim every index in result { index < schemes.size }
+  claim if typed.size == @length {
+    every index in result { index == result[0] }
+  }
 
+  prove every index: Size {
+    leads_to_win(schemes, index, typed, @length)
+      == wins_in_a_tree(@trees, schemes, index, typed, @length)
+  } by {
+    a_winner_has_a_tree(@trees, schemes, index, typed, @length)
+  }
+
+  proof one_winner_at_most(schemes, @length, Number { symbols: typed })
   if @trees.size == 1 { return @trees[0].winners(schemes, typed) }
-  @trees.flat_map(tree => tree.winners(schemes, typed))
+
+  var winners = List<Size>()
+  for at, tree in @trees {
+    invariant every index: Size {
+      winners.has(index) == any i in 0..at {
+        leads_to_win_as(schemes, index, typed, @length, @trees[i].shape)
+      }
+    }
+
+    winners.append(tree.winners(schemes, typed))
+  }
+
+  winners
 }
 
 // Whether this is a right forest for these schemes.

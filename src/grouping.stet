@@ -4,7 +4,7 @@ must only panic explicitly
 
 part proofs/grouping
 
-import ./places { Place, place_in }
+import ./places { Place, are_in_place, place_in }
 import ./symbols { Symbol, char_of, kind_of, symbols_in, symbols_of }
 import ./written
 
@@ -44,11 +44,13 @@ pub fn Pattern.parse(text: Str) -> Pattern fails PatternProblem {
   claim if succeeds { result.describes(text) }
 
   hashes = text.replace("@", "#").replace("*", "#")
-  if has_letter(hashes) { fail :has_letter }
+  var gaps = hashes.split('#').list()
+  if gaps.any(gap => not gap.is_empty() and has_letter(gap)) { fail :has_letter }
 
   // A separator is only shown in front of a place, so one at the end would be silently lost.
-  body = hashes.strip_suffix("#") else fail :no_final_digit
-  gaps = body.split('#').list()
+  if not hashes.ends_with("#") { fail :no_final_digit }
+  prove hashes.bytes == hashes.bytes[..hashes.size - 1] + ['#']
+  _ = gaps.pop()
 
   var separators = List<Separator>()
   for after, gap in gaps {

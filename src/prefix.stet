@@ -117,6 +117,8 @@ fn PrefixRange.between(low: [Symbol], high: [Symbol]) -> PrefixRange fails Prefi
   if low.size > max_prefix_size { fail :too_long }
   if not Shape.of(high).starts_with(shape) { fail :different_shapes }
 
+  prove have_same_shape(low, high) and is_short(low)
+  proof blocks_are_in_order(low, high)
   first = span_of(low).first
   last = span_of(high).last
   if first > last { fail :backward }
@@ -124,6 +126,14 @@ fn PrefixRange.between(low: [Symbol], high: [Symbol]) -> PrefixRange fails Prefi
   // Digits divide the line evenly, so their span is exactly their share of it.
   span = Span { first, last }
   width = if shape.has_letters() { width_between(low, high) } else { width_of(span.width()) }
+  proof width_of_digits(low, high)
+  proof ends_split_no_prefix(low, high, span, shape)
+  prove every number: List<Symbol> {
+    (shape.has(number) and span.has(position_of(number))) == written.is_between(low, high, number)
+  } by {
+    between_by_value(low, high, span, shape, number)
+  }
+
   PrefixRange { span, width, shape }
 }
 
@@ -140,8 +150,11 @@ fn width_between(low: [Symbol], high: [Symbol]) -> Width {
   proved require written.are_ends(low, high) and low.size <= max_size_with_letters
   claim result == width_for(value_of(high) - value_of(low) + 1, combinations(low))
 
+  proof has_a_total(low)
+  proof symbols.same_value_same_symbols(low, high)
   (first, total) = rank_of(low)
   count = rank_of(high).0 - first + 1
+  proof share_by_parts(count, total)
   left_over = count * (line_size % total)
   positions = count * (line_size / total) + left_over / total
   width_of(positions) + if left_over % total == 0 { 0 } else { 1 }
@@ -149,13 +162,14 @@ fn width_between(low: [Symbol], high: [Symbol]) -> Width {
 
 // How many prefixes of the same shape come before this one, and how many there are in all.
 fn rank_of(prefix: [Symbol]) -> (i128, i128) {
-  proved require combinations(prefix) <= line_size
+  require prefix.size <= max_size_with_letters
   claim result.0 == value_of(prefix) and result.1 == combinations(prefix)
 
   var before: i128 = 0, total: i128 = 1
   for at, symbol in prefix {
     invariant before == value_of(prefix[..at]) and total == combinations(prefix[..at])
 
+    proof has_a_total(prefix[..at])
     kind = kind_of(symbol)
     before = before * kind.count + (symbol - kind.first)
     total *= kind.count
@@ -187,16 +201,11 @@ pub spec fn splits_no_prefix(span: Span, shape: Shape) -> Bool {
   }
 }
 
-// A shape of digits divides the line evenly, and one with letters has few prefixes.
-spec fn is_a_total(total: Int) -> Bool {
-  0 < total <= line_size and (line_size % total == 0 or total <= 26.power(max_size_with_letters))
-}
-
-// What width_of works out, for claims.
+// The width of a range that has this many of the prefixes of its shape.
 spec fn width_for(count: Int, total: Int) -> Int {
   require total > 0
 
-  exact = count * line_size
+  exact = count * Int(line_size)
   2 * exact.floor_div(total) - line_size + if exact.floor_mod(total) == 0 { 0 } else { 1 }
 }
 

@@ -5,11 +5,12 @@
 part proofs/rules
 
 import ./check { accepts_as_written }
+import ./grouping { places_as_written }
 import ./places { are_in_place }
 import ./prefix { PrefixRange, has_as_written, max_prefix_size, narrower_as_written }
 import ./scheme { ParsedScheme, Scheme, are_parsed_from }
 import ./shape { Shape }
-import ./symbols { Symbol, all_symbols }
+import ./symbols { Symbol }
 import ./written { Number }
 
 // Whether one of a scheme's ranges has the number.

@@ -6,6 +6,7 @@ import ./check { Check, CheckProblem, Checksum }
 import ./grouping { Pattern, PatternProblem, have_own_sizes }
 import ./places { Place }
 import ./prefix { PrefixProblem, PrefixRange }
+import ./shape
 import ./written
 
 pub data Scheme {
@@ -178,10 +179,27 @@ fn check_places(scheme: Scheme, ranges: [PrefixRange], patterns: [Pattern]) fail
   proved require ranges.size == scheme.prefixes.size and patterns.size == scheme.groupings.size
   proved require every i, range in ranges { range.describes(scheme.prefixes[i]) }
   proved require every i, pattern in patterns { pattern.describes(scheme.groupings[i]) }
-  claim succeeds == written.has_prefixes_in_place(scheme)
+  claim succeeds == every length in scheme.lengths { written.has_prefixes_in_place(scheme, length) }
 
-  for length in scheme.lengths {
+  for done, length in scheme.lengths {
+    invariant every earlier in scheme.lengths[..done] {
+      written.has_prefixes_in_place(scheme, earlier)
+    }
+
     places = grouping.places_for(patterns, length)
+    prove every i, range in ranges {
+      range.shape.fits(places)
+        == written.fits_places(scheme.groupings, length, written.low_end(scheme.prefixes[i]))
+    } by {
+      grouping.places_as_written(
+        patterns,
+        scheme.groupings,
+        length,
+        written.low_end(scheme.prefixes[i]),
+      )
+      shape.fits_as_its_prefixes_do(range.shape, written.low_end(scheme.prefixes[i]), places)
+    }
+
     if ranges.find_where(each => each.shape.size <= length and not each.shape.fits(places))
         is some(at) {
       fail :prefix_out_of_place(scheme.prefixes[at], length)

@@ -3,7 +3,9 @@
 
 must only panic explicitly
 
-import ./places { Place, place_in }
+part proofs/shape
+
+import ./places { Place, are_in_place, place_in }
 import ./symbols { Kind, Symbol, kind_of }
 
 // Only the letters' positions are listed, so a shape of digits owns no memory.
@@ -25,6 +27,7 @@ pub fn Shape.of(prefix: [Symbol]) -> Shape {
 
 // This shape, and then one more character.
 pub fn Shape.then(self, kind: Kind) -> Shape {
+  require @size < Size.max_items()
   claim result.size == @size + 1 and result.kind_at(@size) == kind
   claim every at in 0..@size { result.kind_at(at) == @kind_at(at) }
 
@@ -38,6 +41,8 @@ pub fn Shape.kind_at(self, at: Int) -> Kind {
 pub fn Shape.has_letters(self) -> Bool {
   claim result == any at in 0..@size { @kind_at(at) == :letter }
 
+  prove every at in @letters { @kind_at(at) == :letter }
+  prove if @letters.size > 0 { @kind_at(@letters[0]) == :letter }
   not @letters.is_empty()
 }
 
@@ -52,7 +57,7 @@ pub fn Shape.starts_with(self, other: Shape) -> Bool {
 
 // Whether a number of this shape can fit the places.
 pub fn Shape.fits(self, places: [Place]) -> Bool {
-  claim result == every at in 0..@size { place_in(places, at).allows(@kind_at(at).first) }
+  claim result == @is_in_place(places)
 
   for at, place in places.first_items(@size) {
     if not place.allows(@kind_at(at).first) { return false }
@@ -74,6 +79,11 @@ pub fn Shape.narrow(self, places: [Place]) -> List<Place>? {
 table place_for(kind: Kind) -> Place {
   :digit  => :digit
   :letter => :letter
+}
+
+// What fits works out, for claims.
+pub spec fn Shape.is_in_place(self, places: [Place]) -> Bool {
+  every at in 0..@size { place_in(places, at).allows(@kind_at(at).first) }
 }
 
 // Whether each narrowed place allows just what both this shape and the given place do.

@@ -17,8 +17,6 @@ pub fn kind_of(symbol: Symbol) -> Kind {
   if symbol < 10 { :digit } else { :letter }
 }
 
-pub const all_symbols: List<Symbol> = [0, 1, 2, 3, 4, 5, 6, 7, 8, 9]
-
 // Reads a digit or a letter of either case. A Japanese keyboard types the full-width ones.
 fn to_symbol(char: Char) -> Symbol? {
   match char {
@@ -117,6 +115,22 @@ pub spec fn is_alphabetical(letters: [Char]) -> Bool {
 
 pub spec fn sum_of_digits(n: Int) -> Int {
   if n < 10 { n } else { n % 10 + sum_of_digits(n / 10) }
+}
+
+pub proof fn digits_are_decimal(digits: [Symbol]) {
+  decreases digits.size
+  claim if are_digits(digits) { combinations(digits) == 10.power(digits.size) }
+
+  if digits.size > 0 { digits_are_decimal(digits[..digits.size - 1]) }
+}
+
+pub proof fn same_value_same_symbols(a: [Symbol], b: [Symbol]) {
+  require have_same_shape(a, b)
+  decreases a.size
+  claim (value_of(a) == value_of(b)) == (a == b)
+  claim combinations(a) == combinations(b)
+
+  if a.size > 0 { same_value_same_symbols(a[..a.size - 1], b[..b.size - 1]) }
 }
 
 expect symbols_in("0-12 é9") == [0, 1, 2, 9]

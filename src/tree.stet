@@ -8,14 +8,14 @@ part proofs/tree
 import ./lists { distinct }
 import ./places { Place, are_in_place, place_in }
 import ./prefix {
-  PrefixRange, Span, Width, block_of, block_shrinks, max_prefix_size, position_of, splits_no_prefix,
-  whole_line,
+  Position, PrefixRange, Span, Width, block_of, block_shrinks, has_all_or_none, max_prefix_size,
+  position_of, whole_line,
 }
 import ./rules {
   applies, are_members, fits, has_tie_as, is_tied, leads_to_win_as, owns, settles_ranges, wins,
 }
 import ./scheme { InvalidScheme, ParsedScheme, Tie }
-import ./shape { Shape }
+import ./shape { Shape, decides_other_shape, fits_as_its_prefixes_do, narrowed_places_are_both }
 import ./symbols { Symbol, kind_of, text_of }
 import ./written { Number }
 
@@ -44,6 +44,7 @@ pub fn Tree.new(schemes: [ParsedScheme], length: Int, members: [Size], shape: Sh
 
   root =
     build(schemes, length, shape, [], whole_line, allocations_at(schemes, length, members, shape))
+  proof tree_rules_out_ties(root, schemes, length, shape)
   Tree { length, shape, root }
 }
 
@@ -97,7 +98,11 @@ fn build(
   claim if fails { has_tie_as(schemes, length, shape) }
 
   rivals = nearby.filter(each => each.span.overlaps(block))
-  narrowest = rivals.min_by(each => each.width) else return :leaf(none)
+  prove are_all_allocations(rivals, schemes, length, shape, block)
+  narrowest = rivals.min_by(each => each.width) else {
+    proof nobody_owns(schemes, length, shape, prefix, rivals)
+    return :leaf(none)
+  }
 
   if narrowest.span.contains(block) {
     // There's no harm in a tie for numbers that fit neither scheme.
@@ -108,18 +113,38 @@ fn build(
           or shape.fits(schemes[each.scheme].places_at(length)))
     })
 
-    if tied.is_empty() { return :leaf(narrowest.scheme) }
+    if tied.is_empty() {
+      proof narrowest_owns(schemes, length, shape, prefix, rivals, narrowest)
+      return :leaf(narrowest.scheme)
+    }
 
     // A tie for only some of these numbers is reported further down, where the prefix shows it.
     if tied.first_where(each => each.span.contains(block)) is some(rival) {
+      proof tie_is_real(schemes, length, shape, prefix, rivals, narrowest, rival)
       fail refusal_for_tie(schemes[rival.scheme], owner, length, shape, prefix)
     }
   }
 
+  proof no_range_splits_a_whole_shape(schemes, length, shape, prefix, rivals)
+  prove prefix.size < shape.size
   kind = shape.kind_at(prefix.size)
   var children = List<Node>(), winners = List<Size>()
   children.reserve(kind.count)
   for symbol in kind.first..kind.first + kind.count {
+    invariant children.size == symbol - kind.first
+    invariant every done: Symbol {
+      if kind.first <= done < symbol {
+        children[done - kind.first].describes(schemes, length, shape, prefix + [done])
+      }
+    }
+
+    invariant every index: Size {
+      winners.has(index) == any done: Symbol {
+        kind.first <= done < symbol
+          and leads_to_win_as(schemes, index, prefix + [done], length, shape)
+      }
+    }
+
     longer = prefix + [symbol]
     child = build(schemes, length, shape, longer, block.part(symbol), rivals)
     winners.append(child.winners(schemes, length, shape, longer, longer.size))
@@ -189,8 +214,10 @@ fn Node.winners(
     }
     :branch(branch) => branch.winners
     :leaf(owner) => {
+      proof only_the_owner_wins(schemes, length, shape, typed, depth, owner)
       index = owner else return []
       places = shape.narrow(schemes[index].places_at(length)) else return []
+      proof owner_decides(schemes, length, shape, typed[..depth], typed, index, places)
       if schemes[index].checksum.can_pass(typed, length, places) { [index] } else { [] }
     }
   }

@@ -44,14 +44,12 @@ pub spec fn is_well_formed(scheme: Scheme) -> Bool {
     and scheme.prefixes.size > 0
     and are_ranges_for(scheme.prefixes, longest)
     and are_patterns_for(scheme.groupings, longest)
-    and has_prefixes_in_place(scheme)
+    and every length in scheme.lengths { has_prefixes_in_place(scheme, length) }
 }
 
-pub spec fn has_prefixes_in_place(scheme: Scheme) -> Bool {
-  every length in scheme.lengths {
-    every range in scheme.prefixes {
-      if low_end(range).size <= length { fits_places(scheme.groupings, length, low_end(range)) }
-    }
+pub spec fn has_prefixes_in_place(scheme: Scheme, length: Int) -> Bool {
+  every range in scheme.prefixes {
+    if low_end(range).size <= length { fits_places(scheme.groupings, length, low_end(range)) }
   }
 }
 

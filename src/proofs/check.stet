@@ -79,6 +79,137 @@ proof fn lowest_keep_ending(
   }
 }
 
+spec fn Checksum.any_reaches_ending(
+  self,
+  remainders: [Size],
+  at: Int,
+  payload_size: Int,
+  places: [Place],
+) -> Bool {
+  any each in remainders { @reaches_ending(each, at, payload_size, places) }
+}
+
+// Whether these are just what the remainders turn into with the blank's symbols that are below
+// `end`.
+spec fn Checksum.are_all_after(
+  self,
+  next: [Size],
+  remainders: [Size],
+  blank: Blank,
+  end: Int,
+) -> Bool {
+  (every each in remainders {
+    every symbol: Symbol {
+      if blank.place.lowest <= symbol < end { next.has(@remainder_with(each, symbol, blank)) }
+    }
+  })
+    and every after in next {
+      any each in remainders {
+        any symbol: Symbol {
+          blank.place.lowest <= symbol < end and after == @remainder_with(each, symbol, blank)
+        }
+      }
+    }
+}
+
+proof fn one_more_symbol(
+  checksum: Checksum,
+  before: [Size],
+  next: [Size],
+  remainders: [Size],
+  blank: Blank,
+  symbol: Symbol,
+) {
+  require blank.place.lowest <= symbol and checksum.are_all_after(before, remainders, blank, symbol)
+  require next.size == before.size + remainders.size and before.is_prefix_of(next)
+  require every i, each in remainders {
+    next[before.size + i] == checksum.remainder_with(each, symbol, blank)
+  }
+
+  claim checksum.are_all_after(next, remainders, blank, symbol + 1)
+
+  prove every i in before.size..next.size {
+    next[i] == checksum.remainder_with(remainders[i - before.size], symbol, blank)
+  }
+}
+
+// Whether the blank turns the first `count` of the reached remainders only into reached ones.
+spec fn Checksum.are_tried(self, reached: [Size], count: Int, blank: Blank) -> Bool {
+  opaque
+
+  every i in 0..min(count, reached.size) {
+    every symbol: Symbol {
+      if blank.place.allows(symbol) { reached.has(@remainder_with(reached[i], symbol, blank)) }
+    }
+  }
+}
+
+proof fn stay_tried(checksum: Checksum, before: [Size], after: [Size], count: Int, blank: Blank) {
+  require before.is_prefix_of(after)
+    and count <= before.size
+    and checksum.are_tried(before, count, blank)
+  claim checksum.are_tried(after, count, blank)
+}
+
+// Trying the untried remainders with a blank loses no way to an ending, and makes up none.
+proof fn one_more_blank(
+  checksum: Checksum,
+  before: [Size],
+  count: Size,
+  next: [Size],
+  after: [Size],
+  at: Int,
+  payload_size: Int,
+  places: [Place],
+) {
+  spec blank = checksum.blank_in(at, payload_size, places)
+
+  require at < payload_size and every each in before { each < checksum.endings.size }
+  require count <= before.size and checksum.are_tried(before, count, blank)
+  require checksum.are_all_after(next, before[count..], blank, blank.place.highest + 1)
+  require before.is_prefix_of(after)
+  require every each: Size { after.has(each) == (before.has(each) or next.has(each)) }
+
+  claim checksum.are_tried(after, before.size, blank)
+  claim checksum.any_reaches_ending(before, at, payload_size, places)
+    == checksum.any_reaches_ending(after, at + 1, payload_size, places)
+
+  prove every i in count..before.size { before[count..][i - count] == after[i] }
+  prove checksum.are_tried(after, before.size, blank)
+  prove every each in before {
+    checksum.remainder_with(each, blank.place.lowest, blank) == each
+  }
+}
+
+// After a round of the weights that reaches nothing new, no later blank does.
+proof fn search_is_complete(
+  checksum: Checksum,
+  reached: [Size],
+  at: Int,
+  payload_size: Int,
+  places: [Place],
+) {
+  spec earlier = at - checksum.weights.size
+
+  require earlier >= places.size
+  require every each in reached { not checksum.can_end(each, payload_size, places) }
+  require every done in earlier..at {
+    checksum.are_tried(reached, reached.size, checksum.blank_in(done, payload_size, places))
+  }
+
+  decreases payload_size - at
+
+  claim not checksum.any_reaches_ending(reached, at, payload_size, places)
+
+  if at < payload_size {
+    // The blank that is one round earlier has the same weight.
+    prove checksum.blank_in(at, payload_size, places)
+      == checksum.blank_in(earlier, payload_size, places)
+    prove checksum.are_tried(reached, reached.size, checksum.blank_in(at, payload_size, places))
+    search_is_complete(checksum, reached, at + 1, payload_size, places)
+  }
+}
+
 proof fn leads_to_pass_by_remainder(
   checksum: Checksum,
   typed: [Symbol],
@@ -202,8 +333,36 @@ proof fn within_payload(checksum: Checksum, typed: [Symbol], payload_size: Int, 
     } by {
       start_has_to_fit(checksum, typed + [symbol], length, places)
       if blank.place.allows(symbol) {
+        typing_fills_a_blank(checksum, typed, symbol, payload_size, places)
         within_payload(checksum, typed + [symbol], payload_size, places)
       }
     }
   }
+}
+
+proof fn typing_fills_a_blank(
+  checksum: Checksum,
+  typed: [Symbol],
+  symbol: Symbol,
+  payload_size: Int,
+  places: [Place],
+) {
+  spec blank = checksum.blank_in(typed.size, payload_size, places)
+
+  require typed.size < payload_size
+
+  claim checksum.filled_remainder(typed + [symbol], payload_size, places)
+    == checksum.remainder_with(
+      checksum.filled_remainder(typed, payload_size, places),
+      symbol,
+      blank,
+    )
+
+  sum = checksum.sum_remainder(typed, payload_size)
+  term = checksum.term_for(symbol, blank.weight)
+  lowest = checksum.term_for(blank.place.lowest, blank.weight)
+  rest = checksum.lowest_sum(typed.size + 1, payload_size, places)
+  prove checksum.lowest_sum(typed.size, payload_size, places) == lowest + rest
+  remainders_add(sum + term, rest, checksum.endings.size)
+  remainders_add(sum + lowest + rest, term - lowest, checksum.endings.size)
 }

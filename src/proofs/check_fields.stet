@@ -13,9 +13,28 @@ pub proof fn accepts_as_written(checksum: Checksum, check: Check?, number: [Symb
     sum = written.weighted_sum(given, payload)
     remainder = sum.floor_mod(given.modulus)
     remainder_of_sum(checksum, given, payload, payload_size)
-    complement_fills_up(sum, value_of(given_ending), given.modulus)
-    if checksum.endings[remainder] is some(ending) { same_value_same_digits(ending, given_ending) }
+    if given.characters is some(text) {
+      prove every value in 0..symbols_of(text).size {
+        written.is_check_value(given, sum, value) == (value_for(given, remainder) == value)
+      } by {
+        only_one_check_value(given, sum, value)
+      }
+    } else {
+      only_one_check_value(given, sum, value_of(given_ending))
+      symbols.digits_are_decimal(given_ending)
+      if checksum.endings[remainder] is some(ending) and are_digits(given_ending) {
+        symbols.same_value_same_symbols(ending, given_ending)
+      }
+    }
   }
+}
+
+proof fn only_one_check_value(check: Check, sum: Int, value: Int) {
+  require written.is_sensible(check) and value >= 0
+  claim written.is_check_value(check, sum, value)
+    == (value_for(check, sum.floor_mod(check.modulus)) == value)
+
+  complement_fills_up(sum, value, check.modulus)
 }
 
 spec fn value_for(check: Check, remainder: Int) -> Int? {
@@ -70,15 +89,8 @@ proof fn complement_fills_up(sum: Int, value: Int, modulus: Int) {
     == (value == if remainder == 0 { 0 } else { modulus - remainder })
 }
 
-proof fn same_value_same_digits(a: [Symbol], b: [Symbol]) {
-  require a.size == b.size
-  decreases a.size
-  claim (value_of(a) == value_of(b)) == (a == b)
-
-  if a.size > 0 { same_value_same_digits(a[..a.size - 1], b[..b.size - 1]) }
-}
-
 proof fn value_with_first(first: Symbol, rest: [Symbol]) {
+  require first < 10 and are_digits(rest)
   decreases rest.size
   claim value_of([first] + rest) == first * 10.power(rest.size) + value_of(rest)
 

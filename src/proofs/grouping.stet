@@ -1,4 +1,4 @@
-// Why parsed patterns put their separators where their texts say.
+// Why parsed patterns have their places and separators where their texts say.
 
 part of grouping
 
@@ -11,6 +11,24 @@ pub proof fn placed_as_written(
   require patterns.size == texts.size
   require every i, pattern in patterns { pattern.describes(texts[i]) }
   claim is_placed(patterns, length, separator) == written.has_separator(texts, length, separator)
+}
+
+pub proof fn places_as_written(patterns: [Pattern], texts: [Text], length: Int, symbols: [Symbol]) {
+  require patterns.size == texts.size
+  require every i, pattern in patterns { pattern.describes(texts[i]) }
+  claim are_in_place(symbols, places_among(patterns, length))
+    == written.fits_places(texts, length, symbols)
+
+  prove every i, pattern in patterns {
+    is_chosen(patterns, length, pattern) == written.is_chosen(texts, length, texts[i])
+  }
+
+  prove patterns.find_where(each => is_chosen(patterns, length, each))
+    == texts.find_where(each => written.is_chosen(texts, length, each))
+  prove every at in 0..symbols.size {
+    place_in(places_among(patterns, length), at) == place_of(written.mark_at(texts, length, at))
+      and written.mark_at(texts, length, at) is '#' | '@' | '*'
+  }
 }
 
 pub proof fn has_chars_as_written(pattern: Pattern, text: [u8], char: Char) {

@@ -33,6 +33,13 @@ pub proof fn owns_as_written(
   }
 }
 
+pub proof fn fits_as_written(parsed: ParsedScheme, scheme: Scheme, number: [Symbol]) {
+  require parsed.describes(scheme)
+  claim fits(parsed, number) == written.fits(scheme, number)
+
+  places_as_written(parsed.patterns, scheme.groupings, number.size, number)
+}
+
 pub proof fn ties_as_written(parsed: [ParsedScheme], schemes: [Scheme]) {
   require are_parsed_from(parsed, schemes)
   claim (any each in parsed {
@@ -46,6 +53,12 @@ pub proof fn ties_as_written(parsed: [ParsedScheme], schemes: [Scheme]) {
       owns(parsed, index, number.symbols) == written.owns(schemes, index, number.symbols)
     } by {
       owns_as_written(parsed, schemes, index, number.symbols)
+    }
+
+    prove every index, scheme in schemes {
+      fits(parsed[index], number.symbols) == written.fits(scheme, number.symbols)
+    } by {
+      fits_as_written(parsed[index], scheme, number.symbols)
     }
   }
 }
@@ -61,6 +74,7 @@ pub proof fn wins_as_written(
 
   owns_as_written(parsed, schemes, index, number)
   if index < schemes.size {
+    fits_as_written(parsed[index], schemes[index], number)
     accepts_as_written(parsed[index].checksum, schemes[index].check, number)
   }
 }
@@ -118,8 +132,40 @@ spec fn finished(schemes: [ParsedScheme], index: Size, typed: [Symbol], length: 
   }
 
   if typed.size >= length { return Number { symbols: typed } }
-  prove every symbol: Symbol { all_symbols[symbol] == symbol }
-  symbol =
-    all_symbols.first_where(each => leads_to_win(schemes, index, typed + [each], length)) else 0
-  finished(schemes, index, typed + [symbol], length)
+  finished(schemes, index, typed + [way_on(schemes, index, typed, length, 35)], length)
+}
+
+// A next symbol, up to `highest`, after which the scheme can still win, if there's one.
+spec fn way_on(
+  schemes: [ParsedScheme],
+  index: Size,
+  typed: [Symbol],
+  length: Int,
+  highest: Symbol,
+) -> Symbol {
+  decreases highest
+  claim every symbol: Symbol {
+    if symbol <= highest and leads_to_win(schemes, index, typed + [symbol], length) {
+      leads_to_win(schemes, index, typed + [result], length)
+    }
+  }
+
+  if highest == 0 or leads_to_win(schemes, index, typed + [highest], length) { return highest }
+  way_on(schemes, index, typed, length, highest - 1)
+}
+
+// Whatever has been typed of a valid number fits its scheme's places.
+pub proof fn winning_start_fits(
+  schemes: [ParsedScheme],
+  index: Size,
+  typed: [Symbol],
+  length: Int,
+) {
+  claim if leads_to_win(schemes, index, typed, length) {
+    are_in_place(typed, schemes[index].places_in(length))
+  }
+
+  if leads_to_win(schemes, index, typed, length) {
+    prove fits(schemes[index], finished(schemes, index, typed, length).symbols)
+  }
 }

@@ -1,4 +1,4 @@
-// Why the agreed separators can only grow as digits are typed.
+// Why the agreed separators can only grow as a number is typed, and what can come next.
 
 part of numbering
 
@@ -25,6 +25,45 @@ proof fn future_is_now_or_later(recognizer: Recognizer, typed: [Symbol]) {
         or any symbol: Symbol { rules.can_win(recognizer.schemes, index, typed + [symbol]) })
   } by {
     rules.wins_now_or_later(recognizer.schemes, index, typed)
+  }
+}
+
+proof fn something_is_next(
+  recognizer: Recognizer,
+  typed: [Symbol],
+  digits: [Digit],
+  letters: [Char],
+) {
+  require every digit: Digit { digits.has(digit) == recognizer.has_future(typed + [digit]) }
+  require every char: Char { letters.has(char) == recognizer.is_next_letter(char, typed) }
+  claim (digits.size > 0 or letters.size > 0)
+    == any symbol: Symbol { recognizer.has_future(typed + [symbol]) }
+
+  prove if digits.size > 0 { recognizer.has_future(typed + [digits[0]]) }
+  prove if letters.size > 0 { recognizer.is_next_letter(letters[0], typed) }
+  prove every symbol: Symbol {
+    if recognizer.has_future(typed + [symbol]) {
+      if symbol < 10 { digits.has(Digit(symbol)) } else { letters.has(Char(char_of(symbol))) }
+    }
+  }
+}
+
+proof fn no_letter_has_a_future(recognizer: Recognizer, typed: [Symbol]) {
+  require not recognizer.has_letters
+  claim every symbol: Symbol {
+    if recognizer.has_future(typed + [symbol]) { symbol < 10 }
+  }
+
+  prove every symbol: Symbol {
+    every index, each in recognizer.schemes {
+      every length in each.lengths {
+        if rules.leads_to_win(recognizer.schemes, index, typed + [symbol], length) {
+          (typed + [symbol])[typed.size] < 10
+        }
+      }
+    }
+  } by {
+    rules.winning_start_fits(recognizer.schemes, index, typed + [symbol], length)
   }
 }
 
