@@ -54,10 +54,35 @@ pub proof fn mask_only_grows(recognizer: Recognizer, text: Str, longer: Str) {
 }
 
 pub proof fn an_o_is_no_zero(recognizer: Recognizer, text: Str) {
-  require any char in text.chars { char == 'O' }
-  claim recognizer.read(text).status == :impossible
+  require utf8_chars(text).has(Int('o'))
+  claim recognizer.read(text).digits.bytes.has('O')
 
   numbering.a_letter_is_never_dropped(recognizer, text)
+}
+
+pub proof fn no_pattern_no_letters(scheme: Scheme, text: Str) {
+  require scheme.groupings.size == 0
+  claim if Recognizer.new([scheme]) returns recognizer
+      and recognizer.read(text) returns reading
+      and reading.status == :complete {
+    every byte in reading.digits.bytes { byte is '0'..='9' }
+  }
+
+  numbering.a_valid_number_fits_its_places([scheme], text)
+}
+
+pub proof fn the_x_key_works(recognizer: Recognizer, text: Str, longer: Str) {
+  require longer.bytes == text.bytes + ['X'] and recognizer.read(text).next_letters.has('X')
+  claim recognizer.read(longer).status != :impossible
+
+  numbering.what_is_offered_can_be_typed(recognizer, text, 'X', longer)
+}
+
+pub proof fn caps_lock_is_harmless(recognizer: Recognizer, a: Str, b: Str) {
+  require numbering.have_same_keys(utf8_chars(a), utf8_chars(b))
+  claim recognizer.read(a).winner == recognizer.read(b).winner
+
+  numbering.case_and_width_change_nothing(recognizer, a, b)
 }
 
 pub proof fn digits_are_a_key(recognizer: Recognizer, a: Str, b: Str) {

@@ -64,7 +64,11 @@ pub fn char_of(symbol: Symbol) -> Ascii {
 
 // What symbols_in works out, for claims.
 pub spec fn symbols_of(text: [u8]) -> [Symbol] {
-  utf8_chars(text).flat_map(code => match code {
+  utf8_chars(text).flat_map(code => symbols_for(code))
+}
+
+pub spec fn symbols_for(code: Int) -> [Symbol] {
+  match code {
     0x30..=0x39 => [Symbol(code - 0x30)]
     0x41..=0x5A => [Symbol(code - 0x41 + 10)]
     0x61..=0x7A => [Symbol(code - 0x61 + 10)]
@@ -72,7 +76,7 @@ pub spec fn symbols_of(text: [u8]) -> [Symbol] {
     0xFF21..=0xFF3A => [Symbol(code - 0xFF21 + 10)]
     0xFF41..=0xFF5A => [Symbol(code - 0xFF41 + 10)]
     else => []
-  })
+  }
 }
 
 // How many lists of the same shape come before this one. For digits, that's the number they spell.

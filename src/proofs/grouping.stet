@@ -43,7 +43,15 @@ pub proof fn has_chars_as_written(pattern: Pattern, text: [u8], char: Char) {
   }
 }
 
-proof fn chars_are_code_points(text: Str, char: Char) {
+pub proof fn shows_each_symbol(symbols: [Symbol]) {
+  decreases symbols.size
+  claim written.grouped(symbols, []).size == symbols.size
+  claim every at, symbol in symbols { written.grouped(symbols, [])[at] == written.byte_of(symbol) }
+
+  if symbols.size > 0 { shows_each_symbol(symbols[..symbols.size - 1]) }
+}
+
+pub proof fn chars_are_code_points(text: Str, char: Char) {
   require text.size <= Size.max_items()
   claim (any each in text.chars { each == char }) == utf8_chars(text).has(Int(char))
 }

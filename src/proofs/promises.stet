@@ -107,6 +107,88 @@ pub proof fn a_letter_is_never_dropped(recognizer: Recognizer, text: Str) {
   require text.size <= Size.max_items()
   claim symbols_of(recognizer.read(text).grouped) == symbols_of(text)
   claim symbols_of(recognizer.read(text).digits) == symbols_of(text)
+  claim every code in utf8_chars(text) {
+    if capital_for(code) is some(capital) { recognizer.read(text).digits.bytes.has(capital) }
+  }
+
+  grouping.shows_each_symbol(symbols_of(text))
+  prove every code in utf8_chars(text) {
+    if capital_for(code) is some(capital) { symbols_of(text).has(Symbol(capital - 'A' + 10)) }
+  }
+}
+
+// The plain capital for a letter of either case or width.
+pub spec fn capital_for(code: Int) -> u8? {
+  if code is 0x41..=0x5A | 0x61..=0x7A | 0xFF21..=0xFF3A | 0xFF41..=0xFF5A {
+    u8(0x40 + code % 32)
+  } else {
+    none
+  }
+}
+
+// A valid number has no letter where its scheme's pattern has a #, or if it has no pattern, and no
+// digit where that has an @.
+pub proof fn a_valid_number_fits_its_places(schemes: [Scheme], text: Str) {
+  require schemes.size <= Size.max_items() and text.size <= Size.max_items()
+  claim if Recognizer.new(schemes) returns recognizer
+      and recognizer.read(text) returns reading
+      and reading.status is :complete | :extendable {
+    any scheme in schemes {
+      reading.winner == scheme.name and every at, byte in reading.digits.bytes {
+        match written.mark_at(scheme.groupings, reading.digits.size, at) {
+          '#' => byte is '0'..='9'
+          '@' => byte is 'A'..='Z'
+          else => true
+        }
+      }
+    }
+  }
+
+  reads_as_written(schemes, text)
+  grouping.shows_each_symbol(symbols_of(text))
+}
+
+// A digit or a capital is offered exactly if typing it wouldn't make the text impossible.
+pub proof fn what_is_offered_can_be_typed(recognizer: Recognizer, text: Str, key: u8, longer: Str) {
+  require longer.size <= Size.max_items()
+  require longer.bytes == text.bytes + [key]
+  claim if key is '0'..='9' {
+    recognizer.read(text).next_digits.has(Digit(key - '0'))
+      == (recognizer.read(longer).status != :impossible)
+  }
+
+  claim if key is 'A'..='Z' {
+    recognizer.read(text).next_letters.has(Char(key))
+      == (recognizer.read(longer).status != :impossible)
+  }
+
+  if key is '0'..='9' | 'A'..='Z' {
+    symbol = Symbol(if key <= '9' { key - '0' } else { key - 'A' + 10 })
+    prove utf8_chars(longer) == utf8_chars(text) + [Int(key)]
+    prove symbols_of(longer) == symbols_of(text) + [symbol]
+    prove recognizer.can_read(longer) == recognizer.can_read(text)
+    future_is_now_or_later(recognizer, symbols_of(longer))
+  }
+}
+
+// Typing a letter in another case or width changes nothing, except how a stray text is echoed.
+pub proof fn case_and_width_change_nothing(recognizer: Recognizer, a: Str, b: Str) {
+  require a.size <= Size.max_items() and b.size <= Size.max_items()
+  require have_same_keys(utf8_chars(a), utf8_chars(b))
+  claim recognizer.read(a) == Reading { ..recognizer.read(b), grouped: recognizer.read(a).grouped }
+  claim if recognizer.can_read(a) { recognizer.read(a) == recognizer.read(b) }
+
+  same_keys_read_alike(utf8_chars(a), utf8_chars(b))
+  same_keys_stay_readable(recognizer, a, b)
+  same_keys_stay_readable(recognizer, b, a)
+  if recognizer.can_read(a) { only_the_digits_matter(recognizer, a, b) }
+}
+
+// Whether these code points differ only in the case or width of their letters.
+pub spec fn have_same_keys(a: [Int], b: [Int]) -> Bool {
+  a.size == b.size and every at in 0..a.size {
+    a[at] == b[at] or (capital_for(a[at]) is not none and capital_for(a[at]) == capital_for(b[at]))
+  }
 }
 
 // Where the separators were typed, and which ones, makes no difference.
@@ -182,5 +264,32 @@ proof fn could_win_earlier(recognizer: Recognizer, name: Str, typed: [Symbol], l
     }
   } by {
     rules.can_win_earlier(recognizer.schemes, index, typed, longer)
+  }
+}
+
+proof fn same_keys_read_alike(a: [Int], b: [Int]) {
+  require have_same_keys(a, b)
+  decreases a.size
+  claim a.flat_map(code => symbols.symbols_for(code))
+    == b.flat_map(code => symbols.symbols_for(code))
+
+  if a.size > 0 {
+    at = a.size - 1
+    prove symbols.symbols_for(a[at]) == symbols.symbols_for(b[at])
+    same_keys_read_alike(a[..at], b[..at])
+  }
+}
+
+proof fn same_keys_stay_readable(recognizer: Recognizer, a: Str, b: Str) {
+  require have_same_keys(utf8_chars(a), utf8_chars(b))
+  claim if recognizer.can_read(a) { recognizer.can_read(b) }
+
+  prove every char: Char {
+    if (any each in b.chars { each == char }) {
+      written.is_symbol(Int(char)) or any each in a.chars { each == char }
+    }
+  } by {
+    grouping.chars_are_code_points(a, char)
+    grouping.chars_are_code_points(b, char)
   }
 }
