@@ -49,15 +49,23 @@ test "long numbers with letters are read as the model judges them" (seed: u64) {
       if fits(scheme, length, longer) { number = longer }
     }
 
-    expect_every_check(recognizer, schemes, number, length - (scheme.check?.tail else 0))
+    end = length - (scheme.check?.tail else 0)
+    expect_every_check(recognizer, schemes, number, scheme.check?.digit_count else 1, end)
     expect_no_dead_end(edit rng, recognizer, schemes, number[..rng.between(0, length)])
   }
 }
 
-// Tries each two keys in the places that come before `end`, where the check digits are.
-fn expect_every_check(recognizer: Recognizer, schemes: [Scheme], sample: Str, end: Int) {
+// Tries every key in the `count` places that come before `end`, where the check digits are.
+fn expect_every_check(
+  recognizer: Recognizer,
+  schemes: [Scheme],
+  sample: Str,
+  count: Int,
+  end: Int,
+) {
   var is_first = true
-  for start in all_inputs(sample[..end - 2], 2, digits + letters).filter(each => each.size == end) {
+  for start in all_inputs(sample[..end - count], count, digits + letters)
+      .filter(each => each.size == end) {
     number = start + sample[end..]
     verdict = judge(schemes, number)
     :valid(index) = verdict else {
