@@ -90,6 +90,11 @@ pub fn parse_all(schemes: [Scheme]) -> List<ParsedScheme> fails InvalidScheme {
       any i in 0..at { schemes[i].name == name }
     }
 
+    // An importer's proofs don't have proofs/found/, and their search gives up without this.
+    invariant every j in 0..at {
+      names.has(schemes[j].name) and every i in 0..j { schemes[i].name != schemes[j].name }
+    }
+
     if not names.add(scheme.name) {
       fail InvalidScheme { name: scheme.name, problem: :duplicate_name }
     }
