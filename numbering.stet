@@ -183,6 +183,8 @@ pub fn Recognizer.read(self, text: Str) -> Reading {
   possible = if status == :impossible { @possible_start(typed) } else { typed[..] }
   proof future_is_now_or_later(self, typed)
   separators = @agreed_separators(possible)
+  grouped = grouping.group(typed, separators)
+  proof grouped_can_be_read(self, separators, possible, grouped)
 
   Reading {
     status,
@@ -192,7 +194,7 @@ pub fn Recognizer.read(self, text: Str) -> Reading {
     next_digits,
     next_letters,
     separators,
-    grouped: grouping.group(typed, separators),
+    grouped,
   }
 }
 

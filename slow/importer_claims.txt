@@ -60,15 +60,15 @@ pub proof fn an_o_is_no_zero(recognizer: Recognizer, text: Str) {
   numbering.a_letter_is_never_dropped(recognizer, text)
 }
 
-pub proof fn no_pattern_no_letters(scheme: Scheme, text: Str) {
-  require scheme.groupings.size == 0
-  claim if Recognizer.new([scheme]) returns recognizer
+pub proof fn no_pattern_no_letters(schemes: [Scheme], text: Str) {
+  require every scheme in schemes { scheme.groupings.size == 0 }
+  claim if Recognizer.new(schemes) returns recognizer
       and recognizer.read(text) returns reading
       and reading.status == :complete {
     every byte in reading.digits.bytes { byte is '0'..='9' }
   }
 
-  numbering.a_valid_number_fits_its_places([scheme], text)
+  numbering.a_valid_number_fits_its_places(schemes, text)
 }
 
 pub proof fn the_x_key_works(recognizer: Recognizer, text: Str, longer: Str) {

@@ -43,7 +43,7 @@ pub fn expect_tie(schemes: [Scheme]) {
 // The tie's example, filled out with one key where that fits the scheme, and elsewhere the other.
 fn filled(scheme: Scheme, tie: Tie, key: Str, other: Str) -> Text {
   var number = copy tie.prefix
-  while number.size < tie.length {
+  for _ in tie.prefix.size..tie.length {
     number += if fits(scheme, tie.length, number + key) { key } else { other }
   }
 

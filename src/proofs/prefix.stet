@@ -200,6 +200,13 @@ proof fn block_has_room(start: [Symbol], next: Symbol) {
 
   has_a_total(start + [next])
   block_has_its_share(start)
+
+  // The block's share is at least one position for each of the prefixes that start like it.
+  size = combinations(start)
+  prove size * kind_of(next).count <= Int(line_size) by { cases next < 10 }
+  if block_of(start).width() < kind_of(next).count {
+    mul_monotonic(block_of(start).width() + 1, kind_of(next).count, size)
+  }
 }
 
 proof fn lower_block_is_first(a: [Symbol], b: [Symbol]) {

@@ -281,6 +281,7 @@ proof fn same_keys_read_alike(a: [Int], b: [Int]) {
 }
 
 proof fn same_keys_stay_readable(recognizer: Recognizer, a: Str, b: Str) {
+  require a.size <= Size.max_items() and b.size <= Size.max_items()
   require have_same_keys(utf8_chars(a), utf8_chars(b))
   claim if recognizer.can_read(a) { recognizer.can_read(b) }
 

@@ -59,8 +59,10 @@ spec fn is_sole_owner(
 spec fn is_left_to(owner: Size?, schemes: [ParsedScheme], number: [Symbol]) -> Bool {
   opaque
 
-  not is_tied(schemes, number) and every index, scheme in schemes {
-    if fits(scheme, number) { owns(schemes, index, number) == (owner == index) }
+  not is_tied(schemes, number) and every index: Size {
+    if index < schemes.size and fits(schemes[index], number) {
+      owns(schemes, index, number) == (owner == index)
+    }
   }
 }
 
