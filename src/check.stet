@@ -235,10 +235,10 @@ fn Checksum.can_reach_ending(
 
     invariant @reaches_ending(remainder, start, payload_size, places)
       == @any_reaches_ending(reached, at, payload_size, places)
-    invariant every sort, count in tried {
-      count <= reached.size and @are_tried(reached, count, sort)
-    }
 
+    // If this is joined with the next one, importers' proofs can't use `read`'s claims.
+    invariant every _, count in tried { count <= reached.size }
+    invariant every sort, count in tried { @are_tried(reached, count, sort) }
     invariant every done in quiet_since..at {
       @are_tried(reached, reached.size, @blank_in(done, payload_size, places))
     }

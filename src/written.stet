@@ -181,7 +181,7 @@ pub spec fn last_possible(schemes: [Scheme], typed: [Symbol]) -> [Symbol] {
 
 // Whether some valid number starts with these symbols.
 pub spec fn has_future(schemes: [Scheme], typed: [Symbol]) -> Bool {
-  any index in 0..schemes.size { can_win(schemes, index, typed) }
+  any index: Size { can_win(schemes, index, typed) }
 }
 
 // Whether the scheme at this index wins some number that starts with these symbols.

@@ -3,6 +3,7 @@
 part of numbering
 
 proof fn can_read_as_written(recognizer: Recognizer, schemes: [Scheme], text: Str) {
+  require text.size <= Size.max_items()
   require recognizer.is_built_from(schemes)
   claim recognizer.can_read(text) == written.can_read(schemes, text)
 

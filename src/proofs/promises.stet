@@ -31,6 +31,9 @@ pub proof fn impossible_has_no_valid_continuation(recognizer: Recognizer, text: 
   candidates_only_drop_out(recognizer, text, longer)
   status_follows_candidates(recognizer, text)
   status_follows_candidates(recognizer, longer)
+
+  // If the longer text had a first candidate, this one would have had it too.
+  has_its_first(recognizer.read(longer).candidates)
 }
 
 pub proof fn certain_stays_the_winner(recognizer: Recognizer, text: Str, longer: Str) {
@@ -293,4 +296,8 @@ proof fn same_keys_stay_readable(recognizer: Recognizer, a: Str, b: Str) {
     grouping.chars_are_code_points(a, char)
     grouping.chars_are_code_points(b, char)
   }
+}
+
+proof fn has_its_first(names: [Text]) {
+  claim if names.size > 0 { names.has(names[0]) }
 }
