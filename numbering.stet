@@ -105,7 +105,6 @@ pub fn Recognizer.new(schemes: [Scheme]) -> Recognizer fails InvalidScheme {
 
   var forests = List<Forest>()
   for at, length in lengths {
-    invariant forests.size == at
     invariant every i in 0..at { not rules.has_tie(parsed, lengths[i]) }
 
     forests.push(Forest.new(parsed, length))
@@ -275,8 +274,6 @@ fn Recognizer.letters_after(self, typed: [Symbol]) -> List<Char> {
     invariant every char: Char {
       next_letters.has(char) == (Int(char) < 'A' + symbol - 10 and @is_next_letter(char, typed))
     }
-
-    invariant is_alphabetical(next_letters)
 
     longer[typed.size] = symbol
     if @is_possible(longer) { next_letters.push(Char(char_of(symbol))) }

@@ -159,7 +159,6 @@ fn padded(value: u16, count: u8) -> List<Symbol>? {
 
   var digits = List<Symbol>(), rest = Int(value)
   for done in 0..count {
-    invariant are_digits(digits)
     invariant value == rest * 10.power(done) + value_of(digits)
 
     proof value_with_first(rest % 10, digits)
@@ -227,7 +226,6 @@ fn Checksum.can_reach_ending(
   var quiet_since: Int = max(start, places.size)
   _ = seen.add(remainder)
   for at in start..payload_size {
-    invariant quiet_since >= places.size
     invariant every each: Size { seen.has(each) == reached.has(each) }
     invariant every each in reached {
       each < @endings.size and not @can_end(each, payload_size, places)
@@ -238,6 +236,9 @@ fn Checksum.can_reach_ending(
 
     // If this is joined with the next one, importers' proofs can't use `read`'s claims.
     invariant every _, count in tried { count <= reached.size }
+
+    // What's been tried with a blank needn't be again, and since `quiet_since`, everything has
+    // been.
     invariant every sort, count in tried { @are_tried(reached, count, sort) }
     invariant every done in quiet_since..at {
       @are_tried(reached, reached.size, @blank_in(done, payload_size, places))
@@ -338,7 +339,6 @@ fn Checksum.lowest_remainder(self, typed: [Symbol], payload_size: Int, places: [
       == (remainder + @lowest_sum(at, payload_size, places)).floor_mod(@endings.size)
 
     term = @term(places[at].lowest, @weight_at(at, payload_size))
-    proof remainders_add(remainder + term, @lowest_sum(at + 1, payload_size, places), @endings.size)
     remainder = (remainder + term) % @endings.size
   }
 
@@ -386,7 +386,6 @@ fn digit_sum(n: u32) -> u32 {
 
   var sum: u32 = 0, rest = n
   while rest >= 100 {
-    invariant sum + rest <= n and sum + sum_of_digits(rest) == sum_of_digits(n)
     decreases rest
 
     sum += rest % 10

@@ -11,7 +11,7 @@ import ./rules {
   are_members, fits, has_tie, has_tie_as, is_tied, leads_to_win, leads_to_win_as, settles_ranges,
 }
 import ./scheme { InvalidScheme, ParsedScheme }
-import ./shape { Shape, fits_as_its_prefixes_do }
+import ./shape { Shape }
 import ./symbols { Symbol }
 import ./tree { Tree }
 import ./written { Number }
@@ -35,8 +35,6 @@ pub fn Forest.new(schemes: [ParsedScheme], length: Int) -> Forest fails InvalidS
       tree.length == length and tree.shape == shapes[i] and tree.describes(schemes)
     }
 
-    invariant every i in 0..at { not has_tie_as(schemes, length, shapes[i]) }
-
     trees.push(Tree.new(schemes, length, members, shape))
   }
 
@@ -49,10 +47,6 @@ fn members_at(schemes: [ParsedScheme], length: Int) -> List<Size> {
 
   var members = List<Size>()
   for index, scheme in schemes {
-    invariant every each: Size {
-      members.has(each) == (each < index and schemes[each].lengths.has(length))
-    }
-
     if scheme.lengths.has(length) { members.push(index) }
   }
 
@@ -67,10 +61,7 @@ fn shapes_from(schemes: [ParsedScheme], length: Int, members: [Size], shape: Sha
   claim every each in result { settles_ranges(schemes, length, each) }
   claim covers(result, schemes, length, shape)
 
-  if not members.any(index => shape.fits(schemes[index].places_at(length))) {
-    proof nothing_to_cover(schemes, length, shape)
-    return []
-  }
+  if not members.any(index => shape.fits(schemes[index].places_at(length))) { return [] }
 
   is_open = members.any(index => schemes[index].ranges.any(range => {
     shape.size < range.shape.size <= length and range.shape.starts_with(shape)

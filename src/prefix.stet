@@ -117,7 +117,6 @@ fn PrefixRange.between(low: [Symbol], high: [Symbol]) -> PrefixRange fails Prefi
   if low.size > max_prefix_size { fail :too_long }
   if not Shape.of(high).starts_with(shape) { fail :different_shapes }
 
-  prove have_same_shape(low, high) and is_short(low)
   proof blocks_are_in_order(low, high)
   first = span_of(low).first
   last = span_of(high).last
@@ -166,10 +165,7 @@ fn rank_of(prefix: [Symbol]) -> (i128, i128) {
   claim result.0 == value_of(prefix) and result.1 == combinations(prefix)
 
   var before: i128 = 0, total: i128 = 1
-  for at, symbol in prefix {
-    invariant before == value_of(prefix[..at]) and total == combinations(prefix[..at])
-
-    proof has_a_total(prefix[..at])
+  for symbol in prefix {
     kind = kind_of(symbol)
     before = before * kind.count + (symbol - kind.first)
     total *= kind.count

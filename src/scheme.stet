@@ -186,11 +186,7 @@ fn check_places(scheme: Scheme, ranges: [PrefixRange], patterns: [Pattern]) fail
   proved require every i, pattern in patterns { pattern.describes(scheme.groupings[i]) }
   claim succeeds == every length in scheme.lengths { written.has_prefixes_in_place(scheme, length) }
 
-  for done, length in scheme.lengths {
-    invariant every earlier in scheme.lengths[..done] {
-      written.has_prefixes_in_place(scheme, earlier)
-    }
-
+  for length in scheme.lengths {
     places = grouping.places_for(patterns, length)
     prove every i, range in ranges {
       range.shape.fits(places)

@@ -17,8 +17,6 @@ pub fn Shape.of(prefix: [Symbol]) -> Shape {
 
   var letters = List<Size>()
   for at, symbol in prefix {
-    invariant every each: Size { letters.has(each) == (each < at and prefix[each] >= 10) }
-
     if kind_of(symbol) == :letter { letters.push(at) }
   }
 
@@ -42,7 +40,6 @@ pub fn Shape.has_letters(self) -> Bool {
   claim result == any at in 0..@size { @kind_at(at) == :letter }
 
   prove every at in @letters { @kind_at(at) == :letter }
-  prove if @letters.size > 0 { @kind_at(@letters[0]) == :letter }
   not @letters.is_empty()
 }
 

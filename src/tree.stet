@@ -8,8 +8,8 @@ part proofs/tree
 import ./lists { distinct }
 import ./places { Place, are_in_place, place_in }
 import ./prefix {
-  Position, PrefixRange, Span, Width, block_of, block_shrinks, has_all_or_none, max_prefix_size,
-  position_of, whole_line,
+  Position, PrefixRange, Span, Width, block_of, block_shrinks, max_prefix_size, position_of,
+  whole_line,
 }
 import ./rules {
   applies, are_members, fits, has_tie_as, is_tied, leads_to_win_as, owns, settles_ranges, wins,
@@ -59,7 +59,6 @@ fn allocations_at(
 
   var allocations = List<Allocation>()
   for done, index in members {
-    invariant every each in allocations { is_allocation(each, schemes, length, shape) }
     invariant every i in members[..done] {
       has_ranges(allocations, i, schemes[i].ranges, shape, whole_line)
     }
@@ -67,9 +66,6 @@ fn allocations_at(
     for at, range in schemes[index].ranges {
       invariant every each in allocations { is_allocation(each, schemes, length, shape) }
       invariant has_ranges(allocations, index, schemes[index].ranges[..at], shape, whole_line)
-      invariant every i in members[..done] {
-        has_ranges(allocations, i, schemes[i].ranges, shape, whole_line)
-      }
 
       if shape.starts_with(range.shape) {
         allocations.push(Allocation { scheme: index, span: range.span, width: range.width })
@@ -98,7 +94,6 @@ fn build(
   claim if fails { has_tie_as(schemes, length, shape) }
 
   rivals = nearby.filter(each => each.span.overlaps(block))
-  prove are_all_allocations(rivals, schemes, length, shape, block)
   narrowest = rivals.min_by(each => each.width) else {
     proof nobody_owns(schemes, length, shape, prefix, rivals)
     return :leaf(none)

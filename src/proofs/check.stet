@@ -127,10 +127,6 @@ proof fn one_more_symbol(
   }
 
   claim checksum.are_all_after(next, remainders, blank, symbol + 1)
-
-  prove every i in before.size..next.size {
-    next[i] == checksum.remainder_with(remainders[i - before.size], symbol, blank)
-  }
 }
 
 // Whether the blank turns the first `count` of the reached remainders only into reached ones.
@@ -205,7 +201,6 @@ proof fn search_is_complete(
     // The blank that is one round earlier has the same weight.
     prove checksum.blank_in(at, payload_size, places)
       == checksum.blank_in(earlier, payload_size, places)
-    prove checksum.are_tried(reached, reached.size, checksum.blank_in(at, payload_size, places))
     search_is_complete(checksum, reached, at + 1, payload_size, places)
   }
 }
@@ -295,14 +290,6 @@ proof fn within_ending(checksum: Checksum, typed: [Symbol], payload_size: Int, p
         within_ending(checksum, typed + [symbol], payload_size, places)
       }
     }
-
-    if checksum.endings[checksum.sum_remainder(typed[..payload_size], payload_size)]
-        is some(ending) {
-      next = ending.get(typed.size - payload_size) else place_in(places, typed.size).lowest
-      prove if starts_ending(checksum, typed, payload_size, places) {
-        starts_ending(checksum, typed + [next], payload_size, places)
-      }
-    }
   }
 }
 
@@ -362,7 +349,6 @@ proof fn typing_fills_a_blank(
   term = checksum.term_for(symbol, blank.weight)
   lowest = checksum.term_for(blank.place.lowest, blank.weight)
   rest = checksum.lowest_sum(typed.size + 1, payload_size, places)
-  prove checksum.lowest_sum(typed.size, payload_size, places) == lowest + rest
   remainders_add(sum + term, rest, checksum.endings.size)
   remainders_add(sum + lowest + rest, term - lowest, checksum.endings.size)
 }

@@ -20,7 +20,6 @@ pub proof fn accepts_as_written(checksum: Checksum, check: Check?, number: [Symb
         only_one_check_value(given, sum, value)
       }
     } else {
-      only_one_check_value(given, sum, value_of(given_ending))
       symbols.digits_are_decimal(given_ending)
       if checksum.endings[remainder] is some(ending) and are_digits(given_ending) {
         symbols.same_value_same_symbols(ending, given_ending)
@@ -33,8 +32,6 @@ proof fn only_one_check_value(check: Check, sum: Int, value: Int) {
   require written.is_sensible(check) and value >= 0
   claim written.is_check_value(check, sum, value)
     == (value_for(check, sum.floor_mod(check.modulus)) == value)
-
-  complement_fills_up(sum, value, check.modulus)
 }
 
 spec fn value_for(check: Check, remainder: Int) -> Int? {
@@ -79,14 +76,6 @@ proof fn remainder_of_sum(checksum: Checksum, check: Check, payload: [Symbol], s
 proof fn remainders_add(a: Int, b: Int, modulus: Int) {
   require modulus > 0
   claim (a.floor_mod(modulus) + b).floor_mod(modulus) == (a + b).floor_mod(modulus)
-}
-
-proof fn complement_fills_up(sum: Int, value: Int, modulus: Int) {
-  require modulus > 0 and value >= 0
-
-  spec remainder = sum.floor_mod(modulus)
-  claim (value < modulus and (sum + value).floor_mod(modulus) == 0)
-    == (value == if remainder == 0 { 0 } else { modulus - remainder })
 }
 
 proof fn value_with_first(first: Symbol, rest: [Symbol]) {

@@ -25,24 +25,6 @@ spec fn has_every_number(trees: [Tree], schemes: [ParsedScheme], length: Int) ->
   }
 }
 
-proof fn nothing_to_cover(schemes: [ParsedScheme], length: Int, stem: Shape) {
-  require every scheme in schemes {
-    if scheme.lengths.has(length) { not stem.is_in_place(scheme.places_in(length)) }
-  }
-
-  claim covers([], schemes, length, stem)
-
-  prove every number: Number {
-    every scheme in schemes {
-      if stem.has(number.symbols) and number.symbols.size == length and scheme.lengths.has(length) {
-        not fits(scheme, number.symbols)
-      }
-    }
-  } by {
-    fits_as_its_prefixes_do(stem, number.symbols, scheme.places_in(length))
-  }
-}
-
 proof fn both_kinds_cover(
   with_digit: [Shape],
   with_letter: [Shape],
@@ -54,23 +36,11 @@ proof fn both_kinds_cover(
   require covers(with_digit, schemes, length, stem.then(:digit))
   require covers(with_letter, schemes, length, stem.then(:letter))
   claim covers(with_digit + with_letter, schemes, length, stem)
-
-  prove every number: Number {
-    if stem.has(number.symbols) and number.symbols.size == length {
-      stem.then(:digit).has(number.symbols) or stem.then(:letter).has(number.symbols)
-    }
-  }
 }
 
 proof fn a_tie_has_a_shape(shapes: [Shape], schemes: [ParsedScheme], length: Int, stem: Shape) {
   require stem.size == 0 and covers(shapes, schemes, length, stem)
   claim has_tie(schemes, length) == any shape in shapes { has_tie_as(schemes, length, shape) }
-
-  prove every number: Number {
-    if number.symbols.size == length and is_tied(schemes, number.symbols) {
-      fits_some(schemes, length, number.symbols)
-    }
-  }
 }
 
 spec fn wins_in_a_tree(
@@ -102,14 +72,7 @@ proof fn a_winner_has_a_tree(
     } by {
       a_winner_has_a_tree(trees, schemes, index, typed + [symbol], length)
     }
-  } else if leads_to_win(schemes, index, typed, length) {
-    a_number_has_a_tree(trees, schemes, length, Number { symbols: typed })
   }
-}
-
-proof fn a_number_has_a_tree(trees: [Tree], schemes: [ParsedScheme], length: Int, number: Number) {
-  require has_every_number(trees, schemes, length) and fits_some(schemes, length, number.symbols)
-  claim any tree in trees { tree.shape.has(number.symbols) }
 }
 
 proof fn one_winner_at_most(schemes: [ParsedScheme], length: Int, number: Number) {

@@ -22,13 +22,6 @@ pub proof fn places_as_written(patterns: [Pattern], texts: [Text], length: Int, 
   prove every i, pattern in patterns {
     is_chosen(patterns, length, pattern) == written.is_chosen(texts, length, texts[i])
   }
-
-  prove patterns.find_where(each => is_chosen(patterns, length, each))
-    == texts.find_where(each => written.is_chosen(texts, length, each))
-  prove every at in 0..symbols.size {
-    place_in(places_among(patterns, length), at) == place_of(written.mark_at(texts, length, at))
-      and written.mark_at(texts, length, at) is '#' | '@' | '*'
-  }
 }
 
 pub proof fn has_chars_as_written(pattern: Pattern, text: [u8], char: Char) {
@@ -51,7 +44,7 @@ pub proof fn shows_each_symbol(symbols: [Symbol]) {
   if symbols.size > 0 { shows_each_symbol(symbols[..symbols.size - 1]) }
 }
 
-pub proof fn chars_are_code_points(text: Str, char: Char) {
+proof fn chars_are_code_points(text: Str, char: Char) {
   require text.size <= Size.max_items()
   claim (any each in text.chars { each == char }) == utf8_chars(text).has(Int(char))
 }

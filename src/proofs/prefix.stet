@@ -62,44 +62,16 @@ proof fn widths_are_in_order(a: Int, a_total: Int, b: Int, b_total: Int) {
   require is_a_total(a_total) and is_a_total(b_total)
   claim (width_for(a, a_total) <= width_for(b, b_total)) == (a * b_total <= b * a_total)
 
-  even_totals_leave_nothing(a, a_total)
-  even_totals_leave_nothing(b, b_total)
   a_whole = (a * Int(line_size)).floor_div(a_total)
   a_rest = (a * Int(line_size)).floor_mod(a_total)
   b_whole = (b * Int(line_size)).floor_div(b_total)
   b_rest = (b * Int(line_size)).floor_mod(b_total)
-  difference_of_shares(a, a_total, a_whole, a_rest, b, b_total, b_whole, b_rest)
   sign_of_difference(a * b_total - b * a_total, a_whole - b_whole, a_rest, a_total, b_rest, b_total)
-}
-
-proof fn even_totals_leave_nothing(count: Int, total: Int) {
-  require total > 0
-  claim if Int(line_size) % total == 0 { (count * Int(line_size)).floor_mod(total) == 0 }
-
-  if Int(line_size) % total == 0 {
-    divides_as(count * Int(line_size), total, count * (Int(line_size) / total), 0)
-  }
 }
 
 proof fn divides_as(n: Int, divisor: Int, quotient: Int, rest: Int) {
   require n == quotient * divisor + rest and 0 <= rest < divisor
   claim n.floor_div(divisor) == quotient and n.floor_mod(divisor) == rest
-}
-
-proof fn difference_of_shares(
-  a: Int,
-  a_total: Int,
-  a_whole: Int,
-  a_rest: Int,
-  b: Int,
-  b_total: Int,
-  b_whole: Int,
-  b_rest: Int,
-) {
-  require a * Int(line_size) == a_whole * a_total + a_rest
-    and b * Int(line_size) == b_whole * b_total + b_rest
-  claim (a * b_total - b * a_total) * Int(line_size)
-    == (a_whole - b_whole) * a_total * b_total + a_rest * b_total - b_rest * a_total
 }
 
 // If two shares are between the same two positions, they're too close to differ at all.
@@ -116,12 +88,6 @@ proof fn sign_of_difference(
   require difference * Int(line_size)
     == wholes * a_total * b_total + a_rest * b_total - b_rest * a_total
   claim (difference <= 0) == (wholes < 0 or (wholes == 0 and (a_rest == 0 or b_rest > 0)))
-
-  prove 0 <= a_rest * b_total < a_total * b_total and 0 <= b_rest * a_total < a_total * b_total
-  prove if a_rest > 0 and b_rest > 0 { a_total * b_total <= few * few }
-
-  if wholes > 0 { mul_monotonic(1, wholes, a_total * b_total) }
-  if wholes < 0 { mul_monotonic(wholes, -1, a_total * b_total) }
 }
 
 proof fn share_by_parts(count: Int, total: Int) {
@@ -136,7 +102,6 @@ proof fn share_by_parts(count: Int, total: Int) {
     == 2 * positions - Int(line_size) + if left_over % total == 0 { 0 } else { 1 }
 
   prove count * Int(line_size) == positions * total + left_over % total
-  divides_as(count * Int(line_size), total, positions, left_over % total)
 }
 
 proof fn width_of_digits(low: [Symbol], high: [Symbol]) {
@@ -150,7 +115,6 @@ proof fn width_of_digits(low: [Symbol], high: [Symbol]) {
   }
 
   if are_digits(low) {
-    block_by_value(low)
     block_by_value(high)
     symbols.digits_are_decimal(low)
     power_of_sum(10, low.size, max_prefix_size - low.size)
@@ -203,7 +167,6 @@ proof fn block_has_room(start: [Symbol], next: Symbol) {
 
   // The block's share is at least one position for each of the prefixes that start like it.
   size = combinations(start)
-  prove size * kind_of(next).count <= Int(line_size) by { cases next < 10 }
   if block_of(start).width() < kind_of(next).count {
     mul_monotonic(block_of(start).width() + 1, kind_of(next).count, size)
   }
@@ -229,7 +192,6 @@ proof fn blocks_are_in_order(a: [Symbol], b: [Symbol]) {
   claim if value_of(a) == value_of(b) { block_of(a) == block_of(b) }
   claim if value_of(a) > value_of(b) { block_of(a).first > block_of(b).last }
 
-  lower_block_is_first(a, b)
   lower_block_is_first(b, a)
   symbols.same_value_same_symbols(a, b)
 }
@@ -274,9 +236,4 @@ pub proof fn block_shrinks(number: [Symbol], size: Int) {
   claim block_of(number[..size]).contains(block_of(number))
 
   if size < number.size { block_shrinks(number[..number.size - 1], size) }
-}
-
-pub proof fn has_all_or_none(range: PrefixRange, number: Number) {
-  require range.shape.has(number.symbols) and range.span.overlaps(block_of(number.symbols))
-  claim range.span.contains(block_of(number.symbols))
 }

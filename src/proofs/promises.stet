@@ -167,7 +167,6 @@ pub proof fn what_is_offered_can_be_typed(recognizer: Recognizer, text: Str, key
 
   if key is '0'..='9' | 'A'..='Z' {
     symbol = Symbol(if key <= '9' { key - '0' } else { key - 'A' + 10 })
-    prove utf8_chars(longer) == utf8_chars(text) + [Int(key)]
     prove symbols_of(longer) == symbols_of(text) + [symbol]
     prove recognizer.can_read(longer) == recognizer.can_read(text)
     future_is_now_or_later(recognizer, symbols_of(longer))
@@ -182,7 +181,6 @@ pub proof fn case_and_width_change_nothing(recognizer: Recognizer, a: Str, b: St
   claim if recognizer.can_read(a) { recognizer.read(a) == recognizer.read(b) }
 
   same_keys_read_alike(utf8_chars(a), utf8_chars(b))
-  same_keys_stay_readable(recognizer, a, b)
   same_keys_stay_readable(recognizer, b, a)
   if recognizer.can_read(a) { only_the_digits_matter(recognizer, a, b) }
 }
@@ -278,7 +276,6 @@ proof fn same_keys_read_alike(a: [Int], b: [Int]) {
 
   if a.size > 0 {
     at = a.size - 1
-    prove symbols.symbols_for(a[at]) == symbols.symbols_for(b[at])
     same_keys_read_alike(a[..at], b[..at])
   }
 }
@@ -287,15 +284,6 @@ proof fn same_keys_stay_readable(recognizer: Recognizer, a: Str, b: Str) {
   require a.size <= Size.max_items() and b.size <= Size.max_items()
   require have_same_keys(utf8_chars(a), utf8_chars(b))
   claim if recognizer.can_read(a) { recognizer.can_read(b) }
-
-  prove every char: Char {
-    if (any each in b.chars { each == char }) {
-      written.is_symbol(Int(char)) or any each in a.chars { each == char }
-    }
-  } by {
-    grouping.chars_are_code_points(a, char)
-    grouping.chars_are_code_points(b, char)
-  }
 }
 
 proof fn has_its_first(names: [Text]) {

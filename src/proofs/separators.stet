@@ -39,8 +39,6 @@ proof fn something_is_next(
   claim (digits.size > 0 or letters.size > 0)
     == any symbol: Symbol { recognizer.has_future(typed + [symbol]) }
 
-  prove if digits.size > 0 { recognizer.has_future(typed + [digits[0]]) }
-  prove if letters.size > 0 { recognizer.is_next_letter(letters[0], typed) }
   prove every symbol: Symbol {
     if recognizer.has_future(typed + [symbol]) {
       if symbol < 10 { digits.has(Digit(symbol)) } else { letters.has(Char(char_of(symbol))) }

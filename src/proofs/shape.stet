@@ -16,12 +16,6 @@ pub proof fn narrowed_places_are_both(
 ) {
   require shape.narrows(places, narrowed) and shape.size <= number.size
   claim are_in_place(number, narrowed) == (shape.has(number) and are_in_place(number, places))
-
-  prove every at, symbol in number {
-    place_in(narrowed, at).allows(symbol)
-      == (place_in(places, at).allows(symbol)
-        and (at >= shape.size or kind_of(symbol) == shape.kind_at(at)))
-  }
 }
 
 // A number's shape says whether it has another, unless that one goes on from it.

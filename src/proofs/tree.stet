@@ -150,7 +150,6 @@ proof fn position_decides(
   }
 
   block_shrinks(number, prefix.size)
-  prove block_of(prefix).has(position_of(number))
   prove every scheme in schemes {
     every range in scheme.ranges {
       if scheme.lengths.has(length) { range.shape.has(number) == shape.starts_with(range.shape) }
@@ -212,14 +211,6 @@ proof fn narrowest_owns(
     } by {
       fits_as_its_prefixes_do(shape, number.symbols, scheme.places_in(length))
     }
-
-    prove owns(schemes, narrowest.scheme, number.symbols)
-    prove every index: Size {
-      if owns(schemes, index, number.symbols) and index != narrowest.scheme {
-        not can_fit(schemes, narrowest.scheme, length, shape)
-          and not can_fit(schemes, index, length, shape)
-      }
-    }
   }
 }
 
@@ -248,7 +239,6 @@ proof fn tie_is_real(
   position_decides(schemes, length, shape, prefix, rivals, number.symbols)
   prove fits(schemes[fitting], number.symbols)
   prove owns(schemes, a.scheme, number.symbols) and owns(schemes, b.scheme, number.symbols)
-  prove is_tied(schemes, number.symbols)
 }
 
 // The prefix, and then the lowest symbols that the shape and the places allow.
@@ -280,18 +270,6 @@ proof fn no_range_splits_a_whole_shape(
     every each in rivals {
       if each.span.overlaps(block_of(prefix)) { each.span.contains(block_of(prefix)) }
     }
-  }
-
-  prove every scheme in schemes {
-    every range in scheme.ranges {
-      if shape.has(prefix)
-          and shape.starts_with(range.shape)
-          and range.span.overlaps(block_of(prefix)) {
-        range.span.contains(block_of(prefix))
-      }
-    }
-  } by {
-    has_all_or_none(range, Number { symbols: prefix })
   }
 }
 
@@ -338,23 +316,6 @@ proof fn winner_is_the_owner(
     } by {
       winner_is_the_owner(schemes, length, shape, prefix, typed + [symbol], owner, index)
     }
-  } else if leads_to_win_as(schemes, index, typed, length, shape) {
-    owner_has_each_number(owner, schemes, length, shape, prefix, Number { symbols: typed })
-    fits_as_its_prefixes_do(shape, typed, schemes[index].places_in(length))
-  }
-}
-
-proof fn owner_has_each_number(
-  owner: Size?,
-  schemes: [ParsedScheme],
-  length: Int,
-  shape: Shape,
-  prefix: [Symbol],
-  number: Number,
-) {
-  require is_sole_owner(owner, schemes, length, shape, prefix)
-  claim if is_below(number.symbols, length, shape, prefix) {
-    is_left_to(owner, schemes, number.symbols)
   }
 }
 
@@ -382,7 +343,7 @@ proof fn owner_decides(
       owner_decides(schemes, length, shape, prefix, typed + [symbol], index, places)
     }
   } else {
-    owner_has_each_number(index, schemes, length, shape, prefix, Number { symbols: typed })
+    // A number fits the narrowed places just if it has the shape and fits the owner's own.
     narrowed_places_are_both(shape, schemes[index].places_in(length), places, typed)
   }
 }
