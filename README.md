@@ -1,7 +1,7 @@
 # numbering
 A Stet package that recognizes account numbers, tracking codes and part numbers while they're
 typed. You describe your numbering schemes once. After each keystroke it says whether the input can
-still become valid, which schemes remain, which digits may follow, and how to group it.
+still become valid, which schemes remain, which digits and letters may follow, and how to group it.
 
 Add it to a program with `stet add PATH_TO_THIS_FOLDER local/numbering`.
 
@@ -52,11 +52,12 @@ demo/main.stet does that key by key. Build it with `stet build demo/main.stet -o
 | `candidates` | The schemes that can still win, in the order that you gave them |
 | `certain()` | The candidate, once only one is left |
 | `next_digits` | The digits that some valid number has next |
+| `next_letters` | The letters that some valid number has next, as capitals, in alphabetical order |
 | `separators` | The separators that all candidates agree on, with their places, including those still ahead |
-| `grouped` | The text to show: the digits, with those separators between them |
-| `digits` | The digits alone |
+| `grouped` | The text to show: the digits and letters, with those separators between them |
+| `digits` | The digits and letters alone |
 
-After a wrong digit, the grouping stays as it was before that digit.
+After a wrong digit or letter, the grouping stays as it was before it.
 
 These characters are skipped wherever they're typed, and `grouped` has them only where a pattern
 puts them:
@@ -68,23 +69,32 @@ puts them:
 | Invisible marks | U+00AD, U+200B to U+200F, U+2060 and U+FEFF |
 | Separators | Each character of a separator in any of your schemes |
 
-The full-width digits ０ to ９ (U+FF10 to U+FF19) are read as 0 to 9, and `digits` and `grouped` have
-the plain ones. Everything else is a *stray* character, including letters, other scripts' digits and
-raised digits such as ². It makes the text impossible, and `grouped` is then exactly what was typed.
+Small letters are read as capitals. Full-width digits and letters (U+FF10 to U+FF19, U+FF21 to U+FF3A
+and U+FF41 to U+FF5A) are read as 0 to 9 and A to Z, and `digits` and `grouped` have the plain ones.
+Everything else is a *stray* character, including é, other scripts' digits and letters, and raised
+digits such as ². It makes the text impossible, and `grouped` is then exactly what was typed.
 
 ## Schemes
-- **Prefixes** are leading digits such as `"4"`, or ranges such as `"2221-2720"`, of up to 38 digits.
-  Write `"0-9"` for a scheme that can start with anything. Numbers can be of any length.
-  A prefix has only plain digits and a plain hyphen.
+- **Prefixes** are leading characters such as `"4"` or `"1Z"`, or ranges such as `"2221-2720"` or
+  `"RA-RZ"`. They have only plain digits and capitals, and a plain hyphen: up to 38 digits, or 12
+  characters if there's a letter. Numbers can be of any length. Write `"0-9"` and `"A-Z"` for a
+  scheme that can start with any digit or letter.
+- **A range has one shape.** Its ends have their letters at the same positions, and it holds only
+  prefixes that do too. So `"A8-B1"` is A8, A9, B0 and B1, and 4A is in `"4"` but not in `"40-49"`.
 - **Precedence.** A number's prefix and length decide its scheme. Among the schemes that permit its
-  length, the narrowest range that has the number wins, where `"4"` is as wide as `"400-499"`. The
-  number is valid if it also has that scheme's check digits, and never falls back to a wider one.
-- **Groupings** have a `#` for each digit, and anything else in them is a separator. A length takes
-  the shortest pattern that has room for it. A separator appears with the digit that follows it.
-  A pattern is refused if it has a digit, plain or full-width, or a letter, A to Z in either case.
-  So for now, a fixed label such as PO belongs outside the field.
-- **Check digits** come last. `Check.luhn()` and `Check.gs1()` are ready to use, and src/check.stet
-  describes the fields for your own:
+  length, the narrowest range that has the number wins. A range's width is its share of the prefixes
+  of its shape: `"4"` and `"400-499"` are 1/10, `"R"` and `"RA-RZ"` are 1/26, and `"1Z"` is 1/260.
+  The number is valid if it also fits that scheme's places and has its check digits, and never falls
+  back to a wider one.
+- **Groupings** have a place for each character: `#` for a digit, `@` for a letter and `*` for
+  either. Anything else in them is a separator, which appears with the character that follows it.
+  A length takes the shortest pattern that has room for it, and a scheme with no patterns has only
+  digits. A prefix has to fit the places of every length that has room for it.
+- **A pattern with a digit or a letter is refused,** in either case or width. So for PO-1234, write
+  the prefix `"PO"` and the pattern `"@@-####"`. Beware that a look-alike, such as the Cyrillic О,
+  is accepted as a separator, and is then skipped in every number.
+- **Check digits** come last, unless there's a tail. `Check.luhn()` and `Check.gs1()` are ready to
+  use, and src/check.stet describes the fields for your own:
 
 | Scheme | Check |
 |-|-|
@@ -94,10 +104,63 @@ raised digits such as ². It makes the text impossible, and `grouped` is then ex
 
 `ending: :listed([…])` gives any check value for each remainder, and `digit_count: 2` suits a
 modulus such as 97. A check value that doesn't fit, such as 10 in one digit, means that there's no
-such number. Letters, such as ISBN-10's X, aren't supported.
+such number.
 
 `Recognizer.new` fails with an `InvalidScheme` that names the scheme and the problem, such as a
-malformed range, or two schemes whose equally narrow ranges would tie for some number.
+malformed range, or two schemes whose equally narrow ranges would tie for some number that fits the
+places of one of them.
+
+### Checks with letters
+| Field | What it says |
+|-|-|
+| `letter_values` | The 26 numbers that A to Z count as in the sum, by default 10 to 35. Each is multiplied by its weight, as a digit is |
+| `characters` | Plain digits and capitals, for a check of one digit. The check value picks one, counting from 0. If it's beyond them, or its character doesn't fit its place, there's no such number |
+| `tail` | How many characters follow the check digits. They aren't in the sum, and take no weights |
+
+```stet
+const ups = Scheme {
+  name: "UPS",
+  prefixes: ["1Z"],
+  lengths: [18],
+  groupings: ["#@ *** *** ** #### ####"],
+  check: Check {
+    weights: [0, 0, 1, 2, 1, 2, 1, 2, 1, 2, 1, 2, 1, 2, 1, 2, 1],
+    direction: :from_left,
+    letter_values: [2, 3, 4, 5, 6, 7, 8, 9, 0, 1, 2, 3, 4, 5, 6, 7, 8, 9, 0, 1, 2, 3, 4, 5, 6, 7],
+  },
+}
+
+const post = Scheme {
+  name: "Post",
+  prefixes: ["AA-ZZ"],
+  lengths: [13],
+  groupings: ["@@ ### ### ### @@"],
+  check: Check {
+    weights: [0, 0, 8, 6, 4, 2, 3, 5, 9, 7],
+    direction: :from_left,
+    modulus: 11,
+    characters: "51234567890",
+    tail: 2,
+  },
+}
+
+const isbn = Scheme {
+  name: "ISBN-10",
+  prefixes: ["0-9"],
+  lengths: [10],
+  groupings: ["#-####-####-*"],
+  check: Check { weights: [2, 3, 4, 5, 6, 7, 8, 9, 10], modulus: 11, characters: "0123456789X" },
+}
+
+test "codes with letters are recognized" {
+  codes = Recognizer.new([ups, post, isbn])
+  expect codes.read("1z999aa10123456784").winner == "UPS"
+  expect codes.read("rr473124829gb").winner == "Post"
+  expect codes.read("080442957").next_letters == ['X']
+}
+```
+
+The checks of IBANs, VINs and ISINs aren't supported.
 
 ## Speed
 Build the recognizer once. With 120 eight-digit ranges that takes a few milliseconds, and with
@@ -105,11 +168,13 @@ Build the recognizer once. With 120 eight-digit ranges that takes a few millisec
 thousand schemes remain. That's for schemes of one length, with the usual checks. These cost more:
 - **Each length** has a tree of its own, so eight lengths take about eight times the time and
   memory.
+- **Each shape of prefix** adds trees to a length that has places for letters. With all 4,096 shapes
+  of twelve characters, a keystroke takes 20 ms.
 - **Ranges that all overlap each other** take quadratic time to build: 0.1 s for a thousand that are
   nested, and 8 s for ten thousand.
 - **A check where few remainders have check digits** is searched on each keystroke, in time that
   grows with its modulus times its number of weights. At a modulus near 65,535 and five weights,
-  that can take 0.2 s.
+  that can take 0.2 s, or 4 s with all three kinds of place.
 
 ## What's proved
 The proofs start from the `Scheme`s as you wrote them. src/written.stet says what their texts and
@@ -117,23 +182,29 @@ fields mean, and src/proofs/promises.stet has the promises. For all schemes and 
 - An input that's called impossible has no valid continuation.
 - A scheme that's announced as certain is the winner of every valid continuation, and it's announced
   as soon as no other can win.
-- The status, the winner, the candidates and the next digits are exactly what your prefixes, lengths
-  and `Check` fields imply, unless the text has a stray character. So no valid number is refused,
-  and no digit that's offered leads to a dead end. Each list is in order, with no repeats.
+- The status, the winner, the candidates and the next digits and letters are exactly what your
+  prefixes, lengths, places and `Check` fields imply, unless the text has a stray character. So no
+  valid number is refused, and nothing that's offered leads to a dead end. Each list is in order,
+  with no repeats.
+- A number is never called valid with a letter where its scheme wants a digit, or a digit where it
+  wants a letter.
 - `separators` has exactly those that all the remaining schemes' patterns agree on. One that's been
   given keeps its place and its text however you go on typing, short of a stray character.
-- `grouped` is the input's digits in order, with those separators in their places and nothing else.
+- `grouped` is the input's digits and letters in order, with those separators in their places and
+  nothing else.
 - Exactly the characters that are listed above are skipped, and where they're typed makes no
-  difference. Any other character but a digit makes the text impossible, and leaves it as it was.
-- A typed letter, A to Z in either case, is always such a stray character, whatever the schemes are.
-- A text with no stray character reads in every part just as its plain digits do, whichever of them
-  were typed full-width. `digits` has those plain digits, and nothing else.
-- Reading `grouped` gives the same reading again, and digits or separators that are added to it are
-  read as if they'd been added to the original text.
+  difference. Any other character but a digit or a letter makes the text impossible, and leaves it
+  as it was.
+- A typed letter is never dropped from `digits` or `grouped`, whatever the schemes are. Its case and
+  width change nothing, except in a text that's left as it was typed.
+- A text with no stray character reads in every part just as its plain digits and capitals do.
+  `digits` has those, and nothing else.
+- Reading `grouped` gives the same reading again, and digits, letters or separators that are added
+  to it are read as if they'd been added to the original text.
 - `Recognizer.new` fails exactly when a scheme is malformed, two have the same name, or two tie for
-  some number.
+  some number that fits the places of one of them.
 - Both calls always end, and neither can panic: no index is out of range, no arithmetic overflows,
-  and no recursion goes more than 38 digits deep.
+  and no recursion goes more than 38 characters deep.
 
 The proofs say nothing about time or memory, and the figures above were measured by hand.
 
@@ -148,8 +219,9 @@ calls under your own `must not panic`, since it doesn't use the package's claims
 - That src/written.stet says what this page does. A separate model, which works on text, is compared
   with the package over random schemes. That covers every input of up to four digits, every way to
   add three digits to a start of up to 35, and samples at the ends of ranges in numbers of 6 to 45
-  digits, where what's offered is followed to a valid number. Every Unicode character is tried
-  against the lists of what's skipped and what's a digit.
+  digits, where what's offered is followed to a valid number. With letters, it covers every input of
+  up to three characters, every way to add two to a start of up to 10, and samples of up to 16. Every
+  Unicode character is tried against the lists of what's skipped and what's a digit or a letter.
 - That a huge length, the largest modulus or a 100,000-digit number doesn't stall a keystroke.
-- That the example above prints what's shown and passes `stet prove` (test/importer.sh), and that an
+- That the examples above do what's shown and pass `stet prove` (test/importer.sh), and that an
   importer can prove a claim of its own from each promise (slow/promises.sh, which is run by hand).

@@ -37,7 +37,8 @@ pub type Problem =
   | tie(Tie)
 
 // Numbers of this length that start with this prefix are in equally narrow ranges of two schemes,
-// and in no narrower one.
+// and in no narrower one. If neither has a place for a letter, that only goes for numbers of
+// digits.
 pub data Tie { other: Text, prefix: Text, length: Int }
 
 InvalidScheme is Shown {

@@ -1,5 +1,5 @@
 #!/bin/sh
-# Makes a program of README.md's example, as a user would. That program proves the claims that it
+# Makes a program of README.md's examples, as a user would. That program proves the claims that it
 # relies on again, without the saved proofs, so a proof that passes here could stop its release.
 # An argument names a file of claims to add to the program.
 set -eu
@@ -20,4 +20,5 @@ if [ $# -gt 0 ]; then cp "$package/$1" src/claims.stet; fi
 
 stet run src/main.stet > printed
 diff expected printed
+stet test
 stet prove --thorough
