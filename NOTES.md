@@ -1,7 +1,10 @@
 # Notes
 
 ## Open questions
-None.
+- Is `incomplete` right for an excluded number that a longer valid number starts with? The ticket
+  says that an excluded number is impossible. But if Visa has 16 and 19 digits and excludes
+  4111111111111111, then 4111111111111111003 has to stay valid (rule 12), so its start can't be
+  impossible (rule 1). For now such a number is incomplete, and has no winner.
 
 ## Rules that must always hold
 1. When I'm told that my input is impossible, no digits or letters that I could add would make it
@@ -9,7 +12,8 @@ None.
 2. A scheme that's announced as certain is the winner for every valid continuation.
 3. Grouping only inserts separators. It never drops, adds or reorders a digit or a letter.
 4. A number is called complete exactly when it fits the places, and has the check digits, of the
-   scheme with the narrowest range for its prefix and length, and that scheme is the winner.
+   scheme with the narrowest range for its prefix and length, and that scheme doesn't exclude it.
+   That scheme is then the winner.
 5. I'm never led into a dead end or kept from a valid number: the next digits, the next letters and
    the candidates are exactly those that some valid number has.
 6. A separator is shown only if every remaining scheme agrees on it, so it doesn't move as I type.
@@ -20,14 +24,18 @@ None.
    letter's case or width never changes what's recognized.
 10. A number is never called valid with a letter where its scheme wants a digit, or a digit where it
     wants a letter.
+11. A scheme never wins a number that it excludes, however I type it.
+12. Every other number that would be valid without the lists stays valid, with the same winner.
 
 ## Other rules
 - A narrower range wins only at its own scheme's lengths. So if Elo has 401178 at 16 digits and Visa
   has 4 at 16 and 19, both remain after 401178.
-- A number that fails its scheme's check or doesn't fit its places never falls back to a wider
-  scheme, which would turn a typing error into a valid number of another issuer.
+- A number that fails its scheme's check, doesn't fit its places or is excluded by it never falls
+  back to a wider scheme, which would turn a typing error into a valid number of another issuer.
+- A start that leads only to excluded numbers is already impossible, and its last key isn't offered.
+  So if a 16-digit Visa excludes 4111111111111111, the first 15 of those digits are impossible.
 - Schemes with equally narrow ranges for a number are refused if it fits the places of one of them,
-  even if their checks differ. If it fits none of them, it's just invalid.
+  even if their checks differ or they exclude it. If it fits none of them, it's just invalid.
 - The white space, dashes and invisible marks that README.md lists are skipped wherever they're
   typed, and are shown only where a pattern puts them.
 - A full-width digit or letter is read as the plain one, and is refused in a pattern or a prefix.
@@ -36,7 +44,7 @@ None.
 - A range holds only prefixes of its own shape, even if that's all digits. So `40-49` hasn't `4A`.
 - Each range is weighed by itself, so `"40-44"` and `"45-49"` are each narrower than `"4"`.
 - A scheme that narrower ranges cover completely is accepted, and is never a candidate. So is one
-  whose check digits can never fit their places.
+  whose check digits can never fit their places, or that excludes all of its numbers.
 - A scheme is refused if it repeats a name, has no prefixes or no lengths, has a length with no
   room for a character besides the check digits and the tail, or has a prefix that's longer than all
   of its lengths.
