@@ -7,6 +7,7 @@ import ./grouping { Pattern, PatternProblem, have_own_sizes }
 import ./places { Place }
 import ./prefix { PrefixProblem, PrefixRange }
 import ./shape
+import ./symbols { Symbol, is_plain, symbols_in, symbols_of }
 import ./written
 
 pub data Scheme {
@@ -19,6 +20,8 @@ pub data Scheme {
   // A length takes the shortest one that has room for it. With none, the numbers have only digits.
   groupings: List<Text> = [],
   check: Check? = none,
+  // Whole numbers that are never issued, such as test numbers, in plain digits and capitals.
+  excluded: List<Text> = [],
 }
 
 pub data InvalidScheme { name: Text, problem: Problem }
@@ -35,6 +38,8 @@ pub type Problem =
   | length_fits_no_grouping(Int)
   | bad_check(CheckProblem)
   | tie(Tie)
+  | excluded_not_plain(Text)
+  | excluded_fits_no_length(Text)
 
 // Numbers of this length that start with this prefix are in equally narrow ranges of two schemes,
 // and in no narrower one. If neither has a place for a letter, that only goes for numbers of
@@ -59,6 +64,10 @@ InvalidScheme is Shown {
         "\"{other}\" has an equally narrow range for all {length}-digit numbers"
       :tie(Tie { other, prefix, length }) =>
         "\"{other}\" has an equally narrow range for {length}-digit numbers like {prefix}..."
+      :excluded_not_plain(entry) =>
+        "its excluded number \"{entry}\" isn't all plain digits and capitals"
+      :excluded_fits_no_length(entry) =>
+        "its excluded number \"{entry}\" doesn't have one of its lengths"
     }
 
     "scheme \"{@name}\" is invalid: {reason}"
@@ -73,6 +82,7 @@ pub data ParsedScheme {
   // Whether any of the patterns has a place that a letter fits.
   has_letters: Bool,
   checksum: Checksum,
+  excluded: List<List<Symbol>>,
 } where lengths.all(length => length > 0)
 
 pub fn ParsedScheme.places_at(self, length: Int) -> [Place] {
@@ -134,6 +144,7 @@ fn parse(scheme: Scheme) -> ParsedScheme fails Problem {
     patterns,
     has_letters: patterns.any(each => not each.places.is_empty()),
     checksum,
+    excluded: parse_excluded(scheme.excluded, scheme.lengths),
   }
 }
 
@@ -178,6 +189,17 @@ fn parse_patterns(groupings: [Text], longest: Int) -> List<Pattern> fails Proble
   }
 
   patterns
+}
+
+fn parse_excluded(entries: [Text], lengths: [Int]) -> List<List<Symbol>> fails Problem {
+  claim succeeds == written.are_whole_numbers(entries, lengths)
+  claim if succeeds { are_symbols_of(result, entries) }
+
+  entries.map(entry => {
+    if not is_plain(entry) { fail Problem.excluded_not_plain(entry) }
+    if not lengths.has(entry.size) { fail Problem.excluded_fits_no_length(entry) }
+    symbols_in(entry)
+  })
 }
 
 // A prefix has to fit the places of each length that has room for it.
@@ -229,6 +251,11 @@ pub spec fn ParsedScheme.describes(self, scheme: Scheme) -> Bool {
     and (every i, pattern in @patterns { pattern.describes(scheme.groupings[i]) })
     and @has_letters == (any pattern in @patterns { pattern.places.size > 0 })
     and have_own_sizes(@patterns)
+    and are_symbols_of(@excluded, scheme.excluded)
+}
+
+pub spec fn are_symbols_of(numbers: [List<Symbol>], entries: [Text]) -> Bool {
+  numbers.size == entries.size and every i, number in numbers { number == symbols_of(entries[i]) }
 }
 
 pub spec fn have_own_names(schemes: [ParsedScheme]) -> Bool {

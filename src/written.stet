@@ -44,7 +44,12 @@ pub spec fn is_well_formed(scheme: Scheme) -> Bool {
     and scheme.prefixes.size > 0
     and are_ranges_for(scheme.prefixes, longest)
     and are_patterns_for(scheme.groupings, longest)
+    and are_whole_numbers(scheme.excluded, scheme.lengths)
     and every length in scheme.lengths { has_prefixes_in_place(scheme, length) }
+}
+
+pub spec fn are_whole_numbers(entries: [Text], lengths: [Int]) -> Bool {
+  every entry in entries { is_plain(entry) and lengths.has(entry.size) }
 }
 
 pub spec fn has_prefixes_in_place(scheme: Scheme, length: Int) -> Bool {
