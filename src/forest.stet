@@ -1,14 +1,18 @@
 // The trees for the numbers of one length. Which ranges compete for a number depends on where its
 // first letters are, so there's a tree for each shape that makes a difference. Schemes without
 // letters need only one.
+//
+// The trees answer as if no number were excluded. The forest lists the few starts that they're
+// wrong about, so a keystroke costs the same however long the schemes' lists are.
 
 must only panic explicitly
 
 part proofs/forest
 
+import ./lists { distinct }
 import ./prefix { max_prefix_size }
 import ./rules {
-  are_members, fits, has_tie, has_tie_as, is_tied, leads_to_win, leads_to_win_as, settles_ranges,
+  are_members, fits, has_tie, has_tie_as, is_tied, leads_to_win, would_lead_to_win, settles_ranges,
 }
 import ./scheme { InvalidScheme, ParsedScheme }
 import ./shape { Shape }
@@ -16,7 +20,10 @@ import ./symbols { Symbol }
 import ./tree { Tree }
 import ./written { Number }
 
-pub type Forest { pub readonly length: Int, trees: List<Tree> }
+pub type Forest { pub readonly length: Int, trees: List<Tree>, corrections: Corrections }
+
+// The right winners for each start where some scheme has only excluded numbers left.
+type Corrections = Map<List<Symbol>, List<Size>>
 
 pub fn Forest.new(schemes: [ParsedScheme], length: Int) -> Forest fails InvalidScheme {
   require length > 0
@@ -38,7 +45,7 @@ pub fn Forest.new(schemes: [ParsedScheme], length: Int) -> Forest fails InvalidS
     trees.push(Tree.new(schemes, length, members, shape))
   }
 
-  Forest { length, trees }
+  Forest { length, corrections: corrections_for(trees, schemes, length, members), trees }
 }
 
 // The schemes that permit this length.
@@ -75,6 +82,62 @@ fn shapes_from(schemes: [ParsedScheme], length: Int, members: [Size], shape: Sha
   with_digit + with_letter
 }
 
+// Works back from the excluded numbers, a symbol at a time. The trees can only be wrong about a
+// start if they're wrong about one that's a symbol longer.
+fn corrections_for(
+  trees: [Tree],
+  schemes: [ParsedScheme],
+  length: Int,
+  members: [Size],
+) -> Corrections {
+  var corrections = Corrections(), corrected = numbers_lost(trees, schemes, length, members)
+  for number in corrected { corrections[number] = [] }
+
+  for size in reverse 0..length {
+    if corrected.is_empty() { break }
+
+    starts = distinct(corrected.map(longer => copy longer[..size]))
+    corrected.clear()
+    for start in starts {
+      winners = winners_after(trees, corrections, schemes, start)
+      if winners != distinct(winners_in(trees, schemes, start)) {
+        corrections[start] = winners
+        corrected.push(start)
+      }
+    }
+  }
+
+  corrections
+}
+
+// The numbers of this length that are excluded by the scheme that would have won them.
+fn numbers_lost(
+  trees: [Tree],
+  schemes: [ParsedScheme],
+  length: Int,
+  members: [Size],
+) -> List<List<Symbol>> {
+  members.flat_map(index => schemes[index].excluded.filter(number => {
+    number.size == length and winners_in(trees, schemes, number).has(index)
+  }))
+}
+
+// The winners for all the starts that are a symbol longer than this one, in order.
+fn winners_after(
+  trees: [Tree],
+  corrections: Corrections,
+  schemes: [ParsedScheme],
+  start: [Symbol],
+) -> List<Size> {
+  var winners = List<Size>(), longer = start + [0]
+  for symbol in 0..36 {
+    longer[start.size] = symbol
+    winners.append(corrections.get(longer) else winners_in(trees, schemes, longer))
+  }
+
+  distinct(winners)
+}
+
 // The schemes that win some valid number of this length that starts with the typed symbols.
 pub fn Forest.winners(self, schemes: [ParsedScheme], typed: [Symbol]) -> List<Size> {
   proved require @describes(schemes)
@@ -87,21 +150,20 @@ pub fn Forest.winners(self, schemes: [ParsedScheme], typed: [Symbol]) -> List<Si
     every index in result { index == result[0] }
   }
 
-  prove every index: Size {
-    leads_to_win(schemes, index, typed, @length)
-      == wins_in_a_tree(@trees, schemes, index, typed, @length)
-  } by {
-    a_winner_has_a_tree(@trees, schemes, index, typed, @length)
-  }
-
   proof one_winner_at_most(schemes, @length, Number { symbols: typed })
-  if @trees.size == 1 { return @trees[0].winners(schemes, typed) }
+  if not @corrections.is_empty() and @corrections.get(typed) is some(winners) { return winners }
+  winners_in(@trees, schemes, typed)
+}
+
+// The winners if no number were excluded.
+fn winners_in(trees: [Tree], schemes: [ParsedScheme], typed: [Symbol]) -> List<Size> {
+  if trees.size == 1 { return trees[0].winners(schemes, typed) }
 
   var winners = List<Size>()
-  for at, tree in @trees {
+  for at, tree in trees {
     invariant every index: Size {
       winners.has(index) == any i in 0..at {
-        leads_to_win_as(schemes, index, typed, @length, @trees[i].shape)
+        would_lead_to_win(schemes, index, typed, trees[i].length, trees[i].shape)
       }
     }
 

@@ -34,11 +34,20 @@ pub spec fn fits(scheme: ParsedScheme, number: [Symbol]) -> Bool {
   are_in_place(number, scheme.places_in(number.size))
 }
 
-// A number is valid if some scheme wins it.
-pub spec fn wins(schemes: [ParsedScheme], index: Size, number: [Symbol]) -> Bool {
+// Whether the scheme wins the number, if it doesn't exclude it.
+pub spec fn would_win(schemes: [ParsedScheme], index: Size, number: [Symbol]) -> Bool {
   owns(schemes, index, number)
     and fits(schemes[index], number)
     and schemes[index].checksum.accepts(number)
+}
+
+// A number is valid if some scheme wins it.
+pub spec fn wins(schemes: [ParsedScheme], index: Size, number: [Symbol]) -> Bool {
+  would_win(schemes, index, number) and not excludes(schemes[index], number)
+}
+
+pub spec fn excludes(scheme: ParsedScheme, number: [Symbol]) -> Bool {
+  any each in scheme.excluded { each == number }
 }
 
 pub spec fn has_tie(schemes: [ParsedScheme], length: Int) -> Bool {
@@ -101,8 +110,8 @@ pub spec fn leads_to_win(
   any symbol: Symbol { leads_to_win(schemes, index, typed + [symbol], length) }
 }
 
-// As leads_to_win, among the numbers of one shape.
-pub spec fn leads_to_win_as(
+// As leads_to_win, among the numbers of one shape, and as if none of them were excluded.
+pub spec fn would_lead_to_win(
   schemes: [ParsedScheme],
   index: Size,
   typed: [Symbol],
@@ -115,11 +124,11 @@ pub spec fn leads_to_win_as(
   }
 
   if typed.size >= length {
-    return typed.size == length and shape.has(typed) and wins(schemes, index, typed)
+    return typed.size == length and shape.has(typed) and would_win(schemes, index, typed)
   }
 
   any symbol: Symbol {
-    leads_to_win_as(schemes, index, typed + [symbol], length, shape)
+    would_lead_to_win(schemes, index, typed + [symbol], length, shape)
   }
 }
 

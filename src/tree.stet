@@ -1,5 +1,7 @@
 // A prefix tree for the numbers of one length and shape. Precedence is settled once, as the tree is
 // built, so a keystroke only has to follow its symbols down.
+//
+// A tree answers as if no number were excluded. Its forest corrects that.
 
 must only panic explicitly
 
@@ -12,7 +14,8 @@ import ./prefix {
   whole_line,
 }
 import ./rules {
-  applies, are_members, fits, has_tie_as, is_tied, leads_to_win_as, owns, settles_ranges, wins,
+  applies, are_members, fits, has_tie_as, is_tied, would_lead_to_win, owns, settles_ranges,
+  would_win,
 }
 import ./scheme { InvalidScheme, ParsedScheme, Tie }
 import ./shape { Shape, decides_other_shape, fits_as_its_prefixes_do, narrowed_places_are_both }
@@ -136,7 +139,7 @@ fn build(
     invariant every index: Size {
       winners.has(index) == any done: Symbol {
         kind.first <= done < symbol
-          and leads_to_win_as(schemes, index, prefix + [done], length, shape)
+          and would_lead_to_win(schemes, index, prefix + [done], length, shape)
       }
     }
 
@@ -178,7 +181,7 @@ fn refusal_for_tie(
 pub fn Tree.winners(self, schemes: [ParsedScheme], typed: [Symbol]) -> List<Size> {
   proved require @describes(schemes)
   claim every index: Size {
-    result.has(index) == leads_to_win_as(schemes, index, typed, @length, @shape)
+    result.has(index) == would_lead_to_win(schemes, index, typed, @length, @shape)
   }
 
   @root.winners(schemes, @length, @shape, typed, 0)
@@ -198,7 +201,7 @@ fn Node.winners(
   proved require shape.size <= min(length, max_prefix_size)
   decreases max_prefix_size - depth
   claim every index: Size {
-    result.has(index) == leads_to_win_as(schemes, index, typed, length, shape)
+    result.has(index) == would_lead_to_win(schemes, index, typed, length, shape)
   }
 
   match self {

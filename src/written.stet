@@ -208,6 +208,11 @@ pub spec fn wins(schemes: [Scheme], index: Size, number: [Symbol]) -> Bool {
   owns(schemes, index, number)
     and fits(schemes[index], number)
     and (schemes[index].check is not some(check) or passes(check, number))
+    and not excludes(schemes[index], number)
+}
+
+pub spec fn excludes(scheme: Scheme, number: [Symbol]) -> Bool {
+  any entry in scheme.excluded { symbols_of(entry) == number }
 }
 
 // Whether the scheme has a range with the number, and no scheme has a narrower one with it.

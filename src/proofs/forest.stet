@@ -50,7 +50,7 @@ spec fn wins_in_a_tree(
   typed: [Symbol],
   length: Int,
 ) -> Bool {
-  any tree in trees { leads_to_win_as(schemes, index, typed, length, tree.shape) }
+  any tree in trees { would_lead_to_win(schemes, index, typed, length, tree.shape) }
 }
 
 proof fn a_winner_has_a_tree(

@@ -30,7 +30,7 @@ spec fn Node.describes(
           }
         })
         and every index: Size {
-          branch.winners.has(index) == leads_to_win_as(schemes, index, prefix, length, shape)
+          branch.winners.has(index) == would_lead_to_win(schemes, index, prefix, length, shape)
         }
     }
   }
@@ -285,7 +285,7 @@ proof fn only_the_owner_wins(
 ) {
   require depth <= typed.size and is_sole_owner(owner, schemes, length, shape, typed[..depth])
   claim every index: Size {
-    if leads_to_win_as(schemes, index, typed, length, shape) {
+    if would_lead_to_win(schemes, index, typed, length, shape) {
       owner == index and can_fit(schemes, index, length, shape)
     }
   } by {
@@ -308,11 +308,11 @@ proof fn winner_is_the_owner(
 
   decreases length - typed.size
 
-  claim if leads_to_win_as(schemes, index, typed, length, shape) { is_possible }
+  claim if would_lead_to_win(schemes, index, typed, length, shape) { is_possible }
 
   if typed.size < length {
     prove every symbol: Symbol {
-      if leads_to_win_as(schemes, index, typed + [symbol], length, shape) { is_possible }
+      if would_lead_to_win(schemes, index, typed + [symbol], length, shape) { is_possible }
     } by {
       winner_is_the_owner(schemes, length, shape, prefix, typed + [symbol], owner, index)
     }
@@ -332,12 +332,12 @@ proof fn owner_decides(
   require prefix.is_prefix_of(typed) and is_sole_owner(index, schemes, length, shape, prefix)
   require shape.size <= length and shape.narrows(schemes[index].places_in(length), places)
   decreases length - typed.size
-  claim leads_to_win_as(schemes, index, typed, length, shape)
+  claim would_lead_to_win(schemes, index, typed, length, shape)
     == schemes[index].checksum.leads_to_pass(typed, length, places)
 
   if typed.size < length {
     prove every symbol: Symbol {
-      leads_to_win_as(schemes, index, typed + [symbol], length, shape)
+      would_lead_to_win(schemes, index, typed + [symbol], length, shape)
         == schemes[index].checksum.leads_to_pass(typed + [symbol], length, places)
     } by {
       owner_decides(schemes, length, shape, prefix, typed + [symbol], index, places)
