@@ -3,6 +3,7 @@ import random
 import ./model { ValidNumber, all_inputs, digits, gaps, letters, valid_numbers }
 import ./random_schemes {
   behind_stem, random_digits, random_filling, random_lettered_schemes, random_schemes,
+  with_exclusions,
 }
 import ./ties { expect_tie }
 
@@ -42,6 +43,36 @@ test "prefixes of up to 12 digits and letters are read as the model reads them" 
   stem = random_filling(edit rng, "*".repeat(stem_size))
   schemes = random_lettered_schemes(edit rng, 1, 2)
   compare(schemes.map(scheme => behind_stem(edit rng, scheme, stem)), stem, 2, digits + letters)
+}
+
+test "schemes that exclude numbers of digits are read as the model reads them" (seed: u64) {
+  set_time_limit(120s)
+  var rng = random.new(seed)
+  compare_with_exclusions(edit rng, random_schemes(edit rng, 3), "", 3, digits)
+}
+
+test "schemes that exclude numbers with letters are read as the model reads them" (seed: u64) {
+  set_time_limit(120s)
+  var rng = random.new(seed)
+  stem = random_filling(edit rng, "*".repeat(if rng.chance(0.7) { 0 } else { rng.between(1, 10) }))
+  schemes =
+    random_lettered_schemes(edit rng, 1, 2).map(scheme => behind_stem(edit rng, scheme, stem))
+  compare_with_exclusions(edit rng, schemes, stem, 2, digits + letters)
+}
+
+fn compare_with_exclusions(
+  edit rng: random.Rng,
+  schemes: [Scheme],
+  stem: Str,
+  max_more: Int,
+  keys: Str,
+) {
+  // If the schemes tie, the first one's numbers are excluded, which mustn't hide that.
+  inputs = all_inputs(stem, max_more, keys)
+  valid = valid_numbers(schemes, inputs)
+    else valid_numbers(schemes[..1], inputs)
+    else panic("one scheme can't tie")
+  compare(with_exclusions(edit rng, schemes, valid), stem, max_more, keys)
 }
 
 // Every prefix starts with the stem, and no number has more than `max_more` of the keys after it.

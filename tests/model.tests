@@ -42,6 +42,7 @@ pub fn judge(schemes: [Scheme], number: Str) -> Verdict {
 
   [scheme] = owners else return :tied
   if schemes[scheme].check is some(check) and not passes(check, number) { return :invalid }
+  if schemes[scheme].excluded.has(number) { return :invalid }
   :valid(scheme)
 }
 

@@ -2,7 +2,7 @@
 
 import numbering { Check, Ending, Scheme }
 import random { Rng }
-import ./model { digits, ends_of, fits, letters, shape_of }
+import ./model { ValidNumber, digits, ends_of, fits, letters, shape_of }
 
 pub fn random_schemes(edit rng: Rng, max_length: Int) -> List<Scheme> {
   List.filled_by(rng.between(1, 5), index => random_scheme(edit rng, "scheme {index}", max_length))
@@ -70,6 +70,30 @@ pub fn behind_stem(edit rng: Rng, scheme: Scheme, stem: Str) -> Scheme {
     lengths: scheme.lengths.map(length => stem.size + length),
     groupings: scheme.groupings.map(pattern => stem_pattern + pattern),
   }
+}
+
+// The same schemes, with lists that often have all the valid numbers of a start, or all but one.
+// Some entries are repeats, are invalid anyway, or are another scheme's numbers.
+pub fn with_exclusions(
+  edit rng: Rng,
+  take schemes: List<Scheme>,
+  valid: [ValidNumber],
+) -> List<Scheme> {
+  if valid.is_empty() { return schemes }
+
+  for _ in 0..rng.between(1, 6) {
+    sample = valid[rng.below(valid.size)]
+    start = sample.number[..max(0, sample.number.size - rng.below(4))]
+    var entries = valid.map(each => each.number).filter(number => number.starts_with(start))
+    rng.shuffle(edit entries)
+    if rng.chance(0.3) { _ = entries.pop() }
+    entries.push(start + random_filling(edit rng, "*".repeat(sample.number.size - start.size)))
+
+    edit scheme = schemes[if rng.chance(0.8) { sample.scheme } else { rng.below(schemes.size) }]
+    scheme.excluded += entries.filter(number => scheme.lengths.has(number.size))
+  }
+
+  schemes
 }
 
 // Runs of 0 and 9 are common, since they lead to the ends of a range.
