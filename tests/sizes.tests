@@ -75,3 +75,27 @@ test "a dead end is seen quickly in a very long number with letters, with a larg
     Recognizer.new([Scheme { ..any_number(90_000, check), prefixes: ["A"], groupings }]).read("A")
   expect reading.status == :impossible
 }
+
+test "with a thousand cards excluded, each is turned away, and so is the start that they use up" {
+  visa = Scheme { name: "Visa", prefixes: ["4"], lengths: [16], check: Check.luhn() }
+  unlisted = Recognizer.new([visa])
+  excluded = List.filled_by(1000, nth => {
+    payload = "411111111111{nth.zero_pad(3)}"
+    "{payload}{unlisted.read(payload).next_digits[0]}"
+  })
+
+  recognizer = Recognizer.new([Scheme { ..visa, excluded }])
+  expect excluded.all(number => recognizer.read(number).status == :impossible)
+  expect recognizer.read("41111111111").next_digits == [0, 2, 3, 4, 5, 6, 7, 8, 9]
+
+  one_left = Recognizer.new([Scheme { ..visa, excluded: excluded[..999] }])
+  expect one_left.read("411111111111").next_digits == [9]
+}
+
+test "a very long number can be excluded" {
+  zeros = "0".repeat(100_000)
+  recognizer =
+    Recognizer.new([Scheme { ..any_number(zeros.size, Check.luhn()), excluded: [zeros] }])
+  expect recognizer.read(zeros).status == :impossible
+  expect recognizer.read(zeros[2..]).next_digits == [1, 2, 3, 4, 5, 6, 7, 8, 9]
+}
