@@ -7,12 +7,13 @@
 
 must only panic explicitly
 
-part proofs/forest
+part proofs/forest, proofs/corrections
 
 import ./lists { distinct }
 import ./prefix { max_prefix_size }
 import ./rules {
   are_members, fits, has_tie, has_tie_as, is_tied, leads_to_win, would_lead_to_win, settles_ranges,
+  excludes, would_win,
 }
 import ./scheme { InvalidScheme, ParsedScheme }
 import ./shape { Shape }
@@ -90,17 +91,42 @@ fn corrections_for(
   length: Int,
   members: [Size],
 ) -> Corrections {
+  require length > 0
+  proved require are_right_trees(trees, schemes, length) and are_members(members, schemes, length)
+  claim are_right(result, schemes, length) and has_all_from(0, result, trees, schemes, length)
+
   var corrections = Corrections(), corrected = numbers_lost(trees, schemes, length, members)
-  for number in corrected { corrections[number] = [] }
+  for at, number in corrected {
+    invariant are_right(corrections, schemes, length)
+    invariant every i in 0..at { corrections.has(corrected[i]) }
+
+    proof whole_number_is_wrong_if_lost(trees, schemes, length, Number { symbols: number })
+    corrections[number] = []
+  }
 
   for size in reverse 0..length {
-    if corrected.is_empty() { break }
+    invariant are_right(corrections, schemes, length)
+    invariant has_all_from(size, corrections, trees, schemes, length)
+    invariant are_all_of_size(size, corrected, trees, schemes, length)
 
-    starts = distinct(corrected.map(longer => copy longer[..size]))
+    if corrected.is_empty() {
+      proof nothing_shorter_is_wrong(trees, schemes, length, size + 1)
+      break
+    }
+
+    starts = starts_of(corrected, size)
+    proof only_their_starts_can_be_wrong(trees, schemes, length, size, corrected, starts)
     corrected.clear()
-    for start in starts {
-      winners = winners_after(trees, corrections, schemes, start)
-      if winners != distinct(winners_in(trees, schemes, start)) {
+    for at, start in starts {
+      invariant are_right(corrections, schemes, length)
+      invariant has_all_from(size + 1, corrections, trees, schemes, length)
+      invariant every each in corrected { each.size == size and corrections.has(each) }
+      invariant every i in 0..at {
+        if are_wrong_about(trees, schemes, length, starts[i]) { corrected.has(starts[i]) }
+      }
+
+      winners = winners_after(trees, corrections, schemes, length, start)
+      if winners != distinct(winners_in(trees, schemes, length, start)) {
         corrections[start] = winners
         corrected.push(start)
       }
@@ -110,6 +136,20 @@ fn corrections_for(
   corrections
 }
 
+// The first symbols of each of these, without repeats.
+fn starts_of(numbers: [List<Symbol>], size: Int) -> List<List<Symbol>> {
+  proved require every number in numbers { 0 <= size <= number.size }
+  claim every start in result { start.size == size }
+  claim every number in numbers {
+    any start in result { start == number[..size] }
+  }
+
+  var starts = Set<List<Symbol>>()
+  for number in numbers { starts.add(number[..size]) }
+
+  starts.into_list()
+}
+
 // The numbers of this length that are excluded by the scheme that would have won them.
 fn numbers_lost(
   trees: [Tree],
@@ -117,9 +157,40 @@ fn numbers_lost(
   length: Int,
   members: [Size],
 ) -> List<List<Symbol>> {
-  members.flat_map(index => schemes[index].excluded.filter(number => {
-    number.size == length and winners_in(trees, schemes, number).has(index)
-  }))
+  proved require are_right_trees(trees, schemes, length) and are_members(members, schemes, length)
+  claim are_all_of_size(length, result, trees, schemes, length)
+  claim every number in result { are_wrong_about(trees, schemes, length, number) }
+
+  prove every number: Number {
+    if number.symbols.size == length {
+      are_wrong_about(trees, schemes, length, number.symbols) == is_lost(schemes, number.symbols)
+    }
+  } by {
+    whole_number_is_wrong_if_lost(trees, schemes, length, number)
+  }
+
+  var lost = List<List<Symbol>>()
+  for done, index in members {
+    invariant every each in lost { each.size == length and is_lost(schemes, each) }
+    invariant every i in members[..done] {
+      has_losses(lost, schemes, i, schemes[i].excluded, length)
+    }
+
+    for at, number in schemes[index].excluded {
+      invariant every each in lost { each.size == length and is_lost(schemes, each) }
+      invariant every i in members[..done] {
+        has_losses(lost, schemes, i, schemes[i].excluded, length)
+      }
+
+      invariant has_losses(lost, schemes, index, schemes[index].excluded[..at], length)
+
+      if number.size == length and winners_in(trees, schemes, length, number).has(index) {
+        lost.push(number)
+      }
+    }
+  }
+
+  lost
 }
 
 // The winners for all the starts that are a symbol longer than this one, in order.
@@ -127,12 +198,26 @@ fn winners_after(
   trees: [Tree],
   corrections: Corrections,
   schemes: [ParsedScheme],
+  length: Int,
   start: [Symbol],
 ) -> List<Size> {
+  proved require are_right_trees(trees, schemes, length) and start.size < length
+  proved require are_right(corrections, schemes, length)
+  proved require has_all_from(start.size + 1, corrections, trees, schemes, length)
+  claim every index: Size {
+    result.has(index) == leads_to_win(schemes, index, start, length)
+  }
+
   var winners = List<Size>(), longer = start + [0]
   for symbol in 0..36 {
+    invariant every index: Size {
+      winners.has(index) == any done: Symbol {
+        done < symbol and leads_to_win(schemes, index, start + [done], length)
+      }
+    }
+
     longer[start.size] = symbol
-    winners.append(corrections.get(longer) else winners_in(trees, schemes, longer))
+    winners.append(corrections.get(longer) else winners_in(trees, schemes, length, longer))
   }
 
   distinct(winners)
@@ -152,18 +237,23 @@ pub fn Forest.winners(self, schemes: [ParsedScheme], typed: [Symbol]) -> List<Si
 
   proof one_winner_at_most(schemes, @length, Number { symbols: typed })
   if not @corrections.is_empty() and @corrections.get(typed) is some(winners) { return winners }
-  winners_in(@trees, schemes, typed)
+  winners_in(@trees, schemes, @length, typed)
 }
 
 // The winners if no number were excluded.
-fn winners_in(trees: [Tree], schemes: [ParsedScheme], typed: [Symbol]) -> List<Size> {
+fn winners_in(trees: [Tree], schemes: [ParsedScheme], length: Int, typed: [Symbol]) -> List<Size> {
+  proved require are_right_trees(trees, schemes, length)
+  claim every index: Size {
+    result.has(index) == wins_in_a_tree(trees, schemes, index, typed, length)
+  }
+
   if trees.size == 1 { return trees[0].winners(schemes, typed) }
 
   var winners = List<Size>()
   for at, tree in trees {
     invariant every index: Size {
       winners.has(index) == any i in 0..at {
-        would_lead_to_win(schemes, index, typed, trees[i].length, trees[i].shape)
+        would_lead_to_win(schemes, index, typed, length, trees[i].shape)
       }
     }
 
@@ -177,7 +267,7 @@ fn winners_in(trees: [Tree], schemes: [ParsedScheme], typed: [Symbol]) -> List<S
 pub spec fn Forest.describes(self, schemes: [ParsedScheme]) -> Bool {
   opaque
 
-  (every tree in @trees { tree.length == @length and tree.describes(schemes) })
-    and has_every_number(@trees, schemes, @length)
-    and not has_tie(schemes, @length)
+  are_right_trees(@trees, schemes, @length)
+    and are_right(@corrections, schemes, @length)
+    and has_all_from(0, @corrections, @trees, schemes, @length)
 }

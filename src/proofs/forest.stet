@@ -25,6 +25,12 @@ spec fn has_every_number(trees: [Tree], schemes: [ParsedScheme], length: Int) ->
   }
 }
 
+spec fn are_right_trees(trees: [Tree], schemes: [ParsedScheme], length: Int) -> Bool {
+  (every tree in trees { tree.length == length and tree.describes(schemes) })
+    and has_every_number(trees, schemes, length)
+    and not has_tie(schemes, length)
+}
+
 proof fn both_kinds_cover(
   with_digit: [Shape],
   with_letter: [Shape],
@@ -51,28 +57,6 @@ spec fn wins_in_a_tree(
   length: Int,
 ) -> Bool {
   any tree in trees { would_lead_to_win(schemes, index, typed, length, tree.shape) }
-}
-
-proof fn a_winner_has_a_tree(
-  trees: [Tree],
-  schemes: [ParsedScheme],
-  index: Size,
-  typed: [Symbol],
-  length: Int,
-) {
-  require has_every_number(trees, schemes, length)
-  decreases length - typed.size
-  claim leads_to_win(schemes, index, typed, length)
-    == wins_in_a_tree(trees, schemes, index, typed, length)
-
-  if typed.size < length {
-    prove every symbol: Symbol {
-      leads_to_win(schemes, index, typed + [symbol], length)
-        == wins_in_a_tree(trees, schemes, index, typed + [symbol], length)
-    } by {
-      a_winner_has_a_tree(trees, schemes, index, typed + [symbol], length)
-    }
-  }
 }
 
 proof fn one_winner_at_most(schemes: [ParsedScheme], length: Int, number: Number) {
