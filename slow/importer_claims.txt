@@ -71,6 +71,29 @@ pub proof fn no_pattern_no_letters(schemes: [Scheme], text: Str) {
   numbering.a_valid_number_fits_its_places(schemes, text)
 }
 
+pub proof fn no_test_card_is_saved(schemes: [Scheme], text: Str, test_card: Text) {
+  require every scheme in schemes { scheme.excluded.has(test_card) }
+  claim if Recognizer.new(schemes) returns recognizer and recognizer.read(text) returns reading {
+    every scheme in schemes {
+      if reading.winner == scheme.name { reading.digits != test_card }
+    }
+  }
+
+  numbering.a_scheme_never_wins_what_it_excludes(schemes, text)
+}
+
+pub proof fn a_list_lets_nobody_in(schemes: [Scheme], unlisted: [Scheme], text: Str) {
+  require numbering.are_without_lists(unlisted, schemes)
+  claim if Recognizer.new(schemes) returns recognizer
+      and recognizer.read(text) returns reading
+      and Recognizer.new(unlisted) returns lenient
+      and lenient.read(text) returns before {
+    reading.winner is none or reading.winner == before.winner
+  }
+
+  numbering.other_numbers_keep_their_winners(schemes, unlisted, text)
+}
+
 pub proof fn the_x_key_works(recognizer: Recognizer, text: Str, longer: Str) {
   require longer.bytes == text.bytes + ['X'] and recognizer.read(text).next_letters.has('X')
   claim recognizer.read(longer).status != :impossible

@@ -151,6 +151,50 @@ pub proof fn a_valid_number_fits_its_places(schemes: [Scheme], text: Str) {
   grouping.shows_each_symbol(symbols_of(text))
 }
 
+// However a number is typed, its winner doesn't have it on its list.
+pub proof fn a_scheme_never_wins_what_it_excludes(schemes: [Scheme], text: Str) {
+  require schemes.size <= Size.max_items() and text.size <= Size.max_items()
+  claim if Recognizer.new(schemes) returns recognizer and recognizer.read(text) returns reading {
+    every scheme in schemes {
+      if reading.winner == scheme.name {
+        every entry in scheme.excluded {
+          entry != reading.digits and symbols_of(entry) != symbols_of(text)
+        }
+      }
+    }
+  }
+
+  reads_as_written(schemes, text)
+}
+
+// A number has the winner that it would have without the lists, or none if that scheme excludes it.
+// So it never falls back to a wider scheme, and no other scheme's list matters.
+pub proof fn other_numbers_keep_their_winners(schemes: [Scheme], unlisted: [Scheme], text: Str) {
+  require schemes.size <= Size.max_items() and text.size <= Size.max_items()
+  require are_without_lists(unlisted, schemes)
+  claim if Recognizer.new(schemes) returns recognizer
+      and recognizer.read(text) returns reading
+      and Recognizer.new(unlisted) returns lenient
+      and lenient.read(text) returns before {
+    is_excluded = any scheme in schemes {
+      before.winner == scheme.name and written.excludes(scheme, symbols_of(text))
+    }
+
+    if is_excluded { reading.winner is none } else { reading.winner == before.winner }
+  }
+
+  reads_as_written(schemes, text)
+  reads_as_written(unlisted, text)
+  lists_only_exclude(schemes, unlisted, symbols_of(text))
+  prove written.can_read(schemes, text) == written.can_read(unlisted, text)
+}
+
+// Whether these are the same schemes, with nothing excluded.
+pub spec fn are_without_lists(unlisted: [Scheme], schemes: [Scheme]) -> Bool {
+  unlisted.size == schemes.size
+    and every at, scheme in schemes { unlisted[at] == Scheme { ..scheme, excluded: [] } }
+}
+
 // A digit or a capital is offered exactly if typing it wouldn't make the text impossible.
 pub proof fn what_is_offered_can_be_typed(recognizer: Recognizer, text: Str, key: u8, longer: Str) {
   require longer.size <= Size.max_items()
@@ -252,6 +296,16 @@ pub proof fn status_follows_candidates(recognizer: Recognizer, text: Str) {
 
   prove every index, each in recognizer.schemes {
     if rules.can_win(recognizer.schemes, index, typed) { recognizer.can_win(each.name, typed) }
+  }
+}
+
+proof fn lists_only_exclude(schemes: [Scheme], unlisted: [Scheme], number: [Symbol]) {
+  require are_without_lists(unlisted, schemes)
+  claim every index, scheme in schemes {
+    written.wins(schemes, index, number)
+      == (written.wins(unlisted, index, number) and not written.excludes(scheme, number))
+  } by {
+    prove written.owns(schemes, index, number) == written.owns(unlisted, index, number)
   }
 }
 
