@@ -300,7 +300,7 @@ pub proof fn status_follows_candidates(recognizer: Recognizer, text: Str) {
 }
 
 proof fn lists_only_exclude(schemes: [Scheme], unlisted: [Scheme], number: [Symbol]) {
-  require are_without_lists(unlisted, schemes)
+  require schemes.size <= Size.max_items() and are_without_lists(unlisted, schemes)
   claim every index, scheme in schemes {
     written.wins(schemes, index, number)
       == (written.wins(unlisted, index, number) and not written.excludes(scheme, number))
