@@ -84,8 +84,8 @@ digits such as ². It makes the text impossible, and `grouped` is then exactly w
 - **Precedence.** A number's prefix and length decide its scheme. Among the schemes that permit its
   length, the narrowest range that has the number wins. A range's width is its share of the prefixes
   of its shape: `"4"` and `"400-499"` are 1/10, `"R"` and `"RA-RZ"` are 1/26, and `"1Z"` is 1/260.
-  The number is valid if it also fits that scheme's places and has its check digits, and never falls
-  back to a wider one.
+  The number is valid if it also fits that scheme's places, has its check digits and isn't excluded
+  by it. It never falls back to a wider one.
 - **Groupings** have a place for each character: `#` for a digit, `@` for a letter and `*` for
   either. Anything else in them is a separator, which appears with the character that follows it.
   A length takes the shortest pattern that has room for it, and a scheme with no patterns has only
@@ -162,6 +162,36 @@ test "codes with letters are recognized" {
 
 The checks of IBANs, VINs and ISINs aren't supported.
 
+### Excluded numbers
+List a scheme's test and dummy numbers, which pass every check but are never issued, in `excluded`:
+
+```stet
+const visa = Scheme {
+  name: "Visa",
+  prefixes: ["4"],
+  lengths: [16],
+  groupings: ["#### #### #### ####"],
+  check: Check.luhn(),
+  excluded: ["4111111111111111", "4242424242424242"],
+}
+
+test "test cards are turned away" {
+  cards = Recognizer.new([visa])
+  expect cards.read("4242-4242-4242-4242").status == :impossible
+  expect cards.read("4111 1111 1111 1129").winner == "Visa"
+  expect cards.read("4111 1111 1111 11").next_digits == [0, 2, 3, 4, 5, 6, 7, 8, 9]
+}
+```
+
+- **An excluded number has no winner,** in any case, width or spacing. It's impossible, and is
+  grouped as a number with a wrong digit is. So is a start that leads only to excluded numbers.
+- **If a longer valid number starts with it,** it's incomplete instead. That would be so here if
+  Visa also had 19 digits.
+- **An entry is one whole number,** in plain digits and capitals. The scheme is refused if an entry
+  has any other character, or a length that the scheme doesn't permit.
+- **A list speaks only for its own scheme.** An entry that the scheme wouldn't win anyway does
+  nothing, and nor does a repeat or the order. A tie is refused whatever is excluded.
+
 ## Speed
 Build the recognizer once. With 120 eight-digit ranges that takes a few milliseconds, and with
 100,000 of them about a second and 400 MB. A keystroke then takes under 10 µs, or 0.3 ms while a
@@ -175,6 +205,10 @@ thousand schemes remain. That's for schemes of one length, with the usual checks
 - **A check where few remainders have check digits** is searched on each keystroke, in time that
   grows with its modulus times its number of weights. At a modulus near 65,535 and five weights,
   that can take 0.2 s, or 4 s with all three kinds of place.
+- **Excluded numbers** are worked through as the recognizer is built: 5 ms for a thousand cards, or
+  about 10 s and 900 MB for a million. A keystroke stays under 10 µs. Where keystrokes are slow,
+  each entry adds about as long as one takes, and that again for each start of it that has no valid
+  number left.
 
 ## What's proved
 The proofs start from the `Scheme`s as you wrote them. src/written.stet says what their texts and
@@ -183,9 +217,12 @@ fields mean, and src/proofs/promises.stet has the promises. For all schemes and 
 - A scheme that's announced as certain is the winner of every valid continuation, and it's announced
   as soon as no other can win.
 - The status, the winner, the candidates and the next digits and letters are exactly what your
-  prefixes, lengths, places and `Check` fields imply, unless the text has a stray character. So no
-  valid number is refused, and nothing that's offered leads to a dead end. Each list is in order,
-  with no repeats.
+  prefixes, lengths, places, `Check` fields and excluded numbers imply, unless the text has a stray
+  character. So no valid number is refused, and nothing that's offered leads to a dead end. Each
+  list is in order, with no repeats.
+- A scheme never wins a number that it excludes, however that's typed.
+- A number has the winner that it would have if nothing were excluded, or none if that scheme
+  excludes it.
 - A number is never called valid with a letter where its scheme wants a digit, or a digit where it
   wants a letter.
 - `separators` has exactly those that all the remaining schemes' patterns agree on. One that's been
@@ -215,13 +252,16 @@ calls under your own `must not panic`, since it doesn't use the package's claims
 ## What's only tested
 - That `Check.luhn()`, `Check.gs1()` and the table's checks are the published formulas, by published
   numbers, and for the first two by random ones as well.
-- Which scheme and which problem a refusal names, a tie's example, and the messages.
+- Which scheme, problem and entry a refusal names, a tie's example, and the messages.
 - That src/written.stet says what this page does. A separate model, which works on text, is compared
   with the package over random schemes. That covers every input of up to four digits, every way to
   add three digits to a start of up to 35, and samples at the ends of ranges in numbers of 6 to 45
   digits, where what's offered is followed to a valid number. With letters, it covers every input of
-  up to three characters, every way to add two to a start of up to 10, and samples of up to 16. Every
-  Unicode character is tried against the lists of what's skipped and what's a digit or a letter.
-- That a huge length, the largest modulus or a 100,000-digit number doesn't stall a keystroke.
+  up to three characters, every way to add two to a start of up to 10, and samples of up to 16. With
+  excluded numbers, it covers every input of up to three digits, and every way to add two characters
+  to a start of up to 10. Every Unicode character is tried against the lists of what's skipped and
+  what's a digit or a letter.
+- That a huge length, the largest modulus, a 100,000-digit number or a thousand excluded cards don't
+  stall a keystroke.
 - That the examples above do what's shown and pass `stet prove` (test/importer.sh), and that an
   importer can prove a claim of its own from each promise (slow/promises.sh, which is run by hand).
