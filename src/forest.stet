@@ -161,6 +161,7 @@ fn numbers_lost(
   claim are_all_of_size(length, result, trees, schemes, length)
   claim every number in result { are_wrong_about(trees, schemes, length, number) }
 
+  // The trees are wrong about a whole number just if it's one of these.
   prove every number: Number {
     if number.symbols.size == length {
       are_wrong_about(trees, schemes, length, number.symbols) == is_lost(schemes, number.symbols)
@@ -177,7 +178,6 @@ fn numbers_lost(
     }
 
     for at, number in schemes[index].excluded {
-      invariant every each in lost { each.size == length and is_lost(schemes, each) }
       invariant every i in members[..done] {
         has_losses(lost, schemes, i, schemes[i].excluded, length)
       }

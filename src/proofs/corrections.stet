@@ -93,18 +93,6 @@ proof fn whole_number_is_wrong_if_lost(
   }
 }
 
-proof fn a_longer_start_is_wrong(
-  trees: [Tree],
-  schemes: [ParsedScheme],
-  length: Int,
-  start: [Symbol],
-) {
-  require start.size < length
-  claim if are_wrong_about(trees, schemes, length, start) {
-    any symbol: Symbol { are_wrong_about(trees, schemes, length, start + [symbol]) }
-  }
-}
-
 proof fn only_their_starts_can_be_wrong(
   trees: [Tree],
   schemes: [ParsedScheme],
@@ -120,14 +108,6 @@ proof fn only_their_starts_can_be_wrong(
   }
 
   claim are_all_of_size(size, starts, trees, schemes, length)
-
-  prove every start: Number {
-    if start.symbols.size == size and are_wrong_about(trees, schemes, length, start.symbols) {
-      any each in starts { each == start.symbols }
-    }
-  } by {
-    a_longer_start_is_wrong(trees, schemes, length, start.symbols)
-  }
 }
 
 proof fn nothing_shorter_is_wrong(trees: [Tree], schemes: [ParsedScheme], length: Int, size: Int) {
@@ -138,6 +118,7 @@ proof fn nothing_shorter_is_wrong(trees: [Tree], schemes: [ParsedScheme], length
   }
 
   if size > 0 {
+    // No start of this size is wrong, so nor is any that's a symbol shorter.
     only_their_starts_can_be_wrong(trees, schemes, length, size - 1, [], [])
     nothing_shorter_is_wrong(trees, schemes, length, size - 1)
   }

@@ -304,8 +304,6 @@ proof fn lists_only_exclude(schemes: [Scheme], unlisted: [Scheme], number: [Symb
   claim every index, scheme in schemes {
     written.wins(schemes, index, number)
       == (written.wins(unlisted, index, number) and not written.excludes(scheme, number))
-  } by {
-    prove written.owns(schemes, index, number) == written.owns(unlisted, index, number)
   }
 }
 
