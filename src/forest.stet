@@ -12,8 +12,8 @@ part proofs/forest, proofs/corrections
 import ./lists { distinct }
 import ./prefix { max_prefix_size }
 import ./rules {
-  are_members, fits, has_tie, has_tie_as, is_tied, leads_to_win, would_lead_to_win, settles_ranges,
-  excludes, would_win,
+  are_members, excludes, fits, has_tie, has_tie_as, is_tied, leads_to_win, settles_ranges,
+  would_lead_to_win, would_win,
 }
 import ./scheme { InvalidScheme, ParsedScheme }
 import ./shape { Shape }

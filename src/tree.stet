@@ -14,7 +14,7 @@ import ./prefix {
   whole_line,
 }
 import ./rules {
-  applies, are_members, fits, has_tie_as, is_tied, would_lead_to_win, owns, settles_ranges,
+  applies, are_members, fits, has_tie_as, is_tied, owns, settles_ranges, would_lead_to_win,
   would_win,
 }
 import ./scheme { InvalidScheme, ParsedScheme, Tie }

@@ -88,7 +88,7 @@ proof fn agreed_as_written(
           == written.has_separator(schemes[index].groupings, length, separator)
     }
   } by {
-    rules.would_lead_to_win_written(recognizer.schemes, schemes, index, typed, length)
+    rules.leads_to_win_as_written(recognizer.schemes, schemes, index, typed, length)
 
     // The same schemes remain at each length, and they have the same separators there.
     grouping.placed_as_written(each.patterns, schemes[index].groupings, length, separator)

@@ -79,7 +79,7 @@ pub proof fn wins_as_written(
   }
 }
 
-pub proof fn would_lead_to_win_written(
+pub proof fn leads_to_win_as_written(
   parsed: [ParsedScheme],
   schemes: [Scheme],
   index: Size,
@@ -118,7 +118,7 @@ pub proof fn can_win_as_written(
   prove every length: Int {
     leads_to_win(parsed, index, typed, length) == written.can_win_at(schemes, index, typed, length)
   } by {
-    would_lead_to_win_written(parsed, schemes, index, typed, length)
+    leads_to_win_as_written(parsed, schemes, index, typed, length)
   }
 }
 
