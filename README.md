@@ -211,43 +211,50 @@ thousand schemes remain. That's for schemes of one length, with the usual checks
   number left.
 
 ## What's proved
-The proofs start from the `Scheme`s as you wrote them. src/written.stet says what their texts and
-fields mean, and src/proofs/promises.stet has the promises. For all schemes and every text:
+The proofs hold for any `Scheme`s, as you wrote them. src/written.stet says what their texts and
+fields mean, and src/proofs/promises.stet has the promises.
+
+Here a digit is 0 to 9 and a letter is A to Z, in either case or width. Others, such as é or the
+Cyrillic О, are stray, or else are skipped in every number if one of your patterns has them.
+
+For every text:
 - An input that's called impossible has no valid continuation.
 - A scheme that's announced as certain is the winner of every valid continuation, and it's announced
   as soon as no other can win.
-- The status, the winner, the candidates and the next digits and letters are exactly what your
-  prefixes, lengths, places, `Check` fields and excluded numbers imply, unless the text has a stray
-  character. So no valid number is refused, and nothing that's offered leads to a dead end. Each
-  list is in order, with no repeats.
 - A scheme never wins a number that it excludes, however that's typed.
 - A number has the winner that it would have if nothing were excluded, or none if that scheme
   excludes it.
 - A number is never called valid with a letter where its scheme wants a digit, or a digit where it
   wants a letter.
-- `separators` has exactly those that all the remaining schemes' patterns agree on. One that's been
-  given keeps its place and its text however you go on typing, short of a stray character.
-- `grouped` is the input's digits and letters in order, with those separators in their places and
+- No digit or letter is dropped, added or reordered in `digits` or `grouped`, and `digits` has
   nothing else.
-- Exactly the characters that are listed above are skipped, and where they're typed makes no
-  difference. Any other character but a digit or a letter makes the text impossible, and leaves it
-  as it was.
-- A typed letter is never dropped from `digits` or `grouped`, whatever the schemes are. Its case and
-  width change nothing, except in a text that's left as it was typed.
-- A text with no stray character reads in every part just as its plain digits and capitals do.
-  `digits` has those, and nothing else.
-- Reading `grouped` gives the same reading again, and digits, letters or separators that are added
-  to it are read as if they'd been added to the original text.
+- Reading `grouped` gives the same reading again. Digits, letters or separators that are added to it
+  are read as if they'd been added to the original text.
+- Just the characters in the table under "A reading" are skipped. A stray character makes the text
+  impossible, with no `separators`, and `grouped` is then exactly what was typed.
+
+For every text with no stray character:
+- It reads in every part just as its plain digits and capitals do. So case, width and skipped
+  characters change nothing.
+- The status, the winner, the candidates and the next digits and letters are exactly what your
+  prefixes, lengths, places, `Check` fields and excluded numbers imply. So no valid number is
+  refused, and nothing that's offered leads to a dead end. Each list is in order, with no repeats.
+- `separators` has exactly those that all the candidates agree on, at every length that they can
+  still have. After a wrong digit or letter, they stay as they were before it. Once a separator has
+  been given, it keeps its place and its text as you go on typing.
+- `grouped` is the digits and letters with those separators in their places, and nothing else.
+
+For every call:
 - `Recognizer.new` fails exactly when a scheme is malformed, two have the same name, or two tie for
   some number that fits the places of one of them.
-- Both calls always end, and neither can panic: no index is out of range, no arithmetic overflows,
-  and no recursion goes more than 38 characters deep.
+- `Recognizer.new` and `read` always end, and neither can panic: no index is out of range, no
+  arithmetic overflows, and recursion has a fixed limit.
 
-The proofs say nothing about time or memory, and the figures above were measured by hand.
+The proofs say nothing about time or memory, and the figures under "Speed" were measured by hand.
 
-Your own proofs can cite the promises, as slow/importer_claims.txt does. But stet rejects both
-calls under your own `must not panic`, since it doesn't use the package's claims for that. Write
-`must only panic explicitly` instead.
+Your own proofs can cite the promises, as slow/importer_claims.txt does. But stet rejects
+`Recognizer.new` and `read` under your own `must not panic`, since it doesn't use the package's
+claims for that. Write `must only panic explicitly` instead.
 
 ## What's only tested
 - That `Check.luhn()`, `Check.gs1()` and the table's checks are the published formulas, by published
