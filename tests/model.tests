@@ -148,6 +148,20 @@ pub fn gaps(scheme: Scheme, length: Int) -> List<Text> {
   parts[..length]
 }
 
+// The schemes that remain after these digits and letters, or just before the first wrong one.
+pub fn remaining(schemes: [Scheme], valid: [ValidNumber], typed: Str) -> List<Scheme> {
+  for size in reverse 0..=typed.size {
+    ahead = valid.filter(each => each.number.starts_with(typed[..size])).map(each => each.scheme)
+    if not ahead.is_empty() { return Set.of(ahead).map(index => schemes[index]) }
+  }
+
+  []
+}
+
+pub fn has_in_a_separator(scheme: Scheme, key: Char) -> Bool {
+  key is not '#' | '@' | '*' and scheme.groupings.any(pattern => pattern.contains("{key}"))
+}
+
 // How many texts of the same shape come before this one.
 pub fn value(text: Str) -> i128 {
   var total: i128 = 0

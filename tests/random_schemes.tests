@@ -96,6 +96,16 @@ pub fn with_exclusions(
   schemes
 }
 
+// The same scheme, with some of these keys as its separators. Each pattern has its own.
+pub fn with_separators(edit rng: Rng, scheme: Scheme, keys: [Char]) -> Scheme {
+  groupings = scheme.groupings.map(pattern => {
+    (first, second) = (keys[rng.below(keys.size)], keys[rng.below(keys.size)])
+    pattern.replace("..", ".·").replace(".", "{first}").replace("·", "{second}")
+  })
+
+  Scheme { ..scheme, groupings }
+}
+
 // Runs of 0 and 9 are common, since they lead to the ends of a range.
 pub fn random_digits(edit rng: Rng, size: Int) -> Text {
   choices = ["0123456789", "0123456789", "0", "9", "09"][rng.below(5)]

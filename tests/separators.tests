@@ -1,6 +1,9 @@
 // Where a separator's characters are skipped, and where they're stray.
 
 import numbering { Check, Recognizer, Scheme }
+import random
+import ./model { all_inputs, has_in_a_separator, remaining, valid_numbers }
+import ./random_schemes { random_digits, random_schemes, with_exclusions, with_separators }
 
 const visa = scheme("Visa", "4", 16, "#### #### #### ####", Check.luhn())
 const phone = scheme("Phone", "2-9", 10, "(###) ###-####")
@@ -59,4 +62,42 @@ test "a scheme that's ruled out lends no separators" {
 test "after a wrong digit, the separators of the schemes that remained before it are skipped" {
   reading = Recognizer.new([tel, visa]).read("(03) 1234.56789.")
   expect reading.status == :impossible and reading.grouped == "(03) 1234.56789"
+}
+
+test "a key is skipped just where a scheme that has it remains" (seed: u64) {
+  set_time_limit(120s)
+  var rng = random.new(seed)
+  keys = "()/_!~\u{041E}".char_list()
+  unlisted = random_schemes(edit rng, 3).map(each => with_separators(edit rng, each, keys))
+  inputs = all_inputs("", 3)
+  schemes = with_exclusions(edit rng, unlisted, valid_numbers(unlisted, inputs) else return)
+  valid = valid_numbers(schemes, inputs) else panic("a list makes no tie")
+  recognizer = Recognizer.new(schemes)
+
+  for _ in 0..40 {
+    // This starts as a valid number does, and often goes wrong.
+    start = (rng.choice(valid)?.number else "").first_bytes(rng.between(0, 3))
+    plain = start + random_digits(edit rng, rng.below(3))
+
+    var text = "", has_stray = false
+    for size in 0..=plain.size {
+      left = remaining(schemes, valid, plain[..size])
+      skipped = keys.filter(key => left.any(each => has_in_a_separator(each, key)))
+      for _ in 0..rng.below(3) {
+        key = rng.choice(if rng.chance(0.8) { skipped } else { keys }) else continue
+        text.push_char(key)
+        if not skipped.has(key) { has_stray = true }
+      }
+
+      reading = recognizer.read(text)
+      expect recognizer.read(reading.grouped) == reading
+      if has_stray {
+        expect is_left_as_typed(recognizer, text)
+      } else {
+        expect reading == recognizer.read(plain[..size])
+      }
+
+      text += plain[size..].first_bytes(1)
+    }
+  }
 }

@@ -129,6 +129,26 @@ pub spec fn capital_for(code: Int) -> u8? {
   }
 }
 
+// A scheme that's been ruled out can't hide a slip. Unless a key is in a separator of one of the
+// candidates that were shown when it was typed, nothing that follows can make the text valid.
+pub proof fn only_a_candidate_can_hide_a_slip(schemes: [Scheme], text: Str, slip: Char, longer: Str) {
+  require schemes.size <= Size.max_items() and longer.size <= Size.max_items()
+  require longer.starts_with(text) and utf8_chars(longer).get(utf8_chars(text).size) == Int(slip)
+  require not written.is_symbol(Int(slip)) and not written.is_always_skipped(slip)
+  claim if Recognizer.new(schemes) returns recognizer
+      and recognizer.read(text) returns before
+      and recognizer.read(longer) returns reading
+      and reading.status != :impossible {
+    any scheme in schemes {
+      before.candidates.has(scheme.name)
+        and any pattern in scheme.groupings { written.has_in_a_gap(pattern, slip) }
+    }
+  }
+
+  reads_as_written(schemes, text)
+  reads_as_written(schemes, longer)
+}
+
 // A valid number has no letter where its scheme's pattern has a #, or if it has no pattern, and no
 // digit where that has an @.
 pub proof fn a_valid_number_fits_its_places(schemes: [Scheme], text: Str) {
