@@ -26,6 +26,9 @@
     wants a letter.
 11. A scheme never wins a number that it excludes, however I type it.
 12. Every other number that would be valid without the lists stays valid, with the same winner.
+    That's about numbers: a text's separator can be stray because a list has ruled its scheme out.
+13. Once my digits and letters have ruled a scheme out, its separators can't hide a slip in another
+    scheme's number.
 
 ## Other rules
 - A narrower range wins only at its own scheme's lengths. So if Elo has 401178 at 16 digits and Visa
@@ -51,8 +54,8 @@
 - A prefix has to fit its scheme's places at every length that has room for it.
 - A tie is refused with a length and a prefix, all of whose numbers the two named schemes tie for.
   If both have only digits at that length, that's said only of numbers without letters.
-- A separator of several characters is skipped a character at a time, so `.` is skipped if a pattern
-  has `..`. A text with a stray character has no `separators`.
+- A separator of several characters is skipped a character at a time, so `.` is skipped if a
+  candidate's pattern has `..`. A text with a stray character has no `separators`.
 - A pattern is refused if it has a digit, doesn't end with a place, or has as many places as another
   of its scheme's. If a scheme has patterns, one of them must have room for its longest length.
 - A pattern with a letter is refused for that letter, whatever else is wrong with the pattern.

@@ -67,7 +67,14 @@ puts them:
 | White space | The space, U+0009 to U+000D, U+0085, U+00A0, U+1680, U+2000 to U+200A, U+2028, U+2029, U+202F, U+205F and U+3000 |
 | Dashes | The hyphen, U+2010 to U+2015, U+2212 and U+FF0D |
 | Invisible marks | U+00AD, U+200B to U+200F, U+2060 and U+FEFF |
-| Separators | Each character of a separator in any of your schemes |
+
+A separator's character is skipped only if a scheme that has it, anywhere in any of its patterns, is
+still a candidate for the digits and letters before it. After a wrong digit or letter, the
+candidates just before the first wrong one count.
+
+**A slip still vanishes while such a scheme remains.** Say that a ten-digit phone scheme has
+`(###) ###-####`, and someone holds Shift on a zero in their card's number. The `)` in
+`6759 6165 9189 341)` makes the text impossible, but the one in `6759 61)` is skipped.
 
 Small letters are read as capitals. Full-width digits and letters (U+FF10 to U+FF19, U+FF21 to U+FF3A
 and U+FF41 to U+FF5A) are read as 0 to 9 and A to Z, and `digits` and `grouped` have the plain ones.
@@ -92,7 +99,7 @@ digits such as ². It makes the text impossible, and `grouped` is then exactly w
   digits. A prefix has to fit the places of every length that has room for it.
 - **A pattern with a digit or a letter is refused,** in either case or width. So for PO-1234, write
   the prefix `"PO"` and the pattern `"@@-####"`. Beware that a look-alike, such as the Cyrillic О,
-  is accepted as a separator, and is then skipped in every number.
+  is accepted as a separator, and is then skipped while its scheme is a candidate.
 - **Check digits** come last, unless there's a tail. `Check.luhn()` and `Check.gs1()` are ready to
   use, and src/check.stet describes the fields for your own:
 
@@ -215,23 +222,23 @@ The proofs hold for any `Scheme`s, as you wrote them. src/written.stet says what
 fields mean, and src/proofs/promises.stet has the promises.
 
 Here a digit is 0 to 9 and a letter is A to Z, in either case or width. Others, such as é or the
-Cyrillic О, are stray, or else are skipped in every number if one of your patterns has them.
+Cyrillic О, are stray, unless a candidate's pattern has them.
 
 For every text:
 - An input that's called impossible has no valid continuation.
 - A scheme that's announced as certain is the winner of every valid continuation, and it's announced
   as soon as no other can win.
 - A scheme never wins a number that it excludes, however that's typed.
-- A number has the winner that it would have if nothing were excluded, or none if that scheme
-  excludes it.
 - A number is never called valid with a letter where its scheme wants a digit, or a digit where it
   wants a letter.
 - No digit or letter is dropped, added or reordered in `digits` or `grouped`, and `digits` has
   nothing else.
-- Reading `grouped` gives the same reading again. Digits, letters or separators that are added to it
-  are read as if they'd been added to the original text.
-- Just the characters in the table under "A reading" are skipped. A stray character makes the text
-  impossible, with no `separators`, and `grouped` is then exactly what was typed.
+- Reading `grouped` gives the same reading again. Keys that are added to it make it stray just if
+  they'd make the original text stray, and otherwise give the same reading as they would there.
+- Just the characters that "A reading" describes are skipped, and just where it says. So once a
+  scheme has been ruled out, its separators can't hide a slip in another scheme's number.
+- A stray character makes the text impossible, with no `separators`, and `grouped` is then exactly
+  what was typed.
 
 For every text with no stray character:
 - It reads in every part just as its plain digits and capitals do. So case, width and skipped
@@ -239,6 +246,7 @@ For every text with no stray character:
 - The status, the winner, the candidates and the next digits and letters are exactly what your
   prefixes, lengths, places, `Check` fields and excluded numbers imply. So no valid number is
   refused, and nothing that's offered leads to a dead end. Each list is in order, with no repeats.
+- It has the winner that it would have if nothing were excluded, or none if that scheme excludes it.
 - `separators` has exactly those that all the candidates agree on, at every length that they can
   still have. After a wrong digit or letter, they stay as they were before it. Once a separator has
   been given, it keeps its place and its text as you go on typing.
@@ -266,8 +274,8 @@ claims for that. Write `must only panic explicitly` instead.
   digits, where what's offered is followed to a valid number. With letters, it covers every input of
   up to three characters, every way to add two to a start of up to 10, and samples of up to 16. With
   excluded numbers, it covers every input of up to three digits, and every way to add two characters
-  to a start of up to 10. Every Unicode character is tried against the lists of what's skipped and
-  what's a digit or a letter.
+  to a start of up to 10. Separators are typed at random among up to five digits. Every Unicode
+  character is tried against the lists of what's skipped and what's a digit or a letter.
 - That a huge length, the largest modulus, a 100,000-digit number or a thousand excluded cards don't
   stall a keystroke.
 - That the examples above do what's shown and pass `stet prove` (test/importer.sh), and that an

@@ -8,7 +8,7 @@ pub module
 
 must not panic
 
-part src/proofs/promises, src/proofs/as_written, src/proofs/separators
+part src/proofs/promises, src/proofs/as_written, src/proofs/separators, src/proofs/stray
 
 import ./src/check
 import ./src/forest { Forest }
@@ -18,7 +18,8 @@ import ./src/prefix
 import ./src/rules
 import ./src/scheme { ParsedScheme, are_parsed_from, have_own_names }
 import ./src/symbols {
-  char_of, is_alphabetical, symbols_in, symbols_of, is_rising, reads_as_symbol, text_of,
+  char_of, is_alphabetical, symbols_among, symbols_in, symbols_of, is_rising, reads_as_symbol,
+  text_of,
 }
 import ./src/written
 
@@ -74,7 +75,8 @@ pub fn Reading.certain(self) -> Text? {
 pub type Recognizer {
   schemes: List<ParsedScheme>,
   forests: List<Forest>,
-  separator_chars: Set<Char>,
+  // For each scheme, the characters that are skipped while it's a candidate.
+  separator_chars: List<Set<Char>>,
   has_letters: Bool,
 }
   claim @has_letters == any each in @schemes { each.has_letters }
@@ -86,8 +88,8 @@ pub type Recognizer {
   }
   claim have_own_names(@schemes)
   claim every each in @schemes { have_own_sizes(each.patterns) }
-  claim every char: Char {
-    @separator_chars.has(char) == is_in_a_separator(@schemes, char)
+  claim @separator_chars.size == @schemes.size and every index, chars in @separator_chars {
+    every char: Char { chars.has(char) == skips(@schemes[index], Int(char)) }
   }
 
 pub fn Recognizer.new(schemes: [Scheme]) -> Recognizer fails InvalidScheme {
@@ -113,19 +115,19 @@ pub fn Recognizer.new(schemes: [Scheme]) -> Recognizer fails InvalidScheme {
   Recognizer {
     schemes: parsed,
     forests,
-    separator_chars: separator_chars(parsed),
+    separator_chars: parsed.map(each => separator_chars(each)),
     has_letters: parsed.any(each => each.has_letters),
   }
 }
 
-fn separator_chars(schemes: [ParsedScheme]) -> Set<Char> {
-  claim every char: Char { result.has(char) == is_in_a_separator(schemes, char) }
+fn separator_chars(parsed: ParsedScheme) -> Set<Char> {
+  claim every char: Char { result.has(char) == skips(parsed, Int(char)) }
 
-  separators = schemes.flat_map(each => each.patterns).flat_map(pattern => pattern.separators)
+  separators = parsed.patterns.flat_map(pattern => pattern.separators)
   var chars = Set<Char>()
   for at, separator in separators {
     invariant every char: Char {
-      chars.has(char) == any each in separators[..at] { each.has_char(char) }
+      chars.has(char) == any each in separators[..at] { each.has_char(Int(char)) }
     }
 
     chars.extend(separator.text.char_list())
@@ -134,9 +136,10 @@ fn separator_chars(schemes: [ParsedScheme]) -> Set<Char> {
   chars
 }
 
-// Reads the whole text of a field. White space, dashes, invisible marks and the separators of any
-// scheme are skipped, wherever they are. Any other character but a digit or a letter makes the text
-// impossible. Small letters are read as capitals, and full-width characters as the plain ones.
+// Reads the whole text of a field. White space, dashes and invisible marks are skipped wherever
+// they are, and a scheme's separators wherever it's still a candidate. Any other character but a
+// digit or a letter makes the text impossible. Small letters are read as capitals, and full-width
+// characters as the plain ones.
 pub fn Recognizer.read(self, text: Str) -> Reading {
   spec number = symbols_of(text)
 
@@ -158,7 +161,17 @@ pub fn Recognizer.read(self, text: Str) -> Reading {
   }
 
   typed = symbols_in(text)
-  if not @can_read(text) {
+  winner = @winner_of(typed)
+  next_digits = @digits_after(typed)
+  next_letters = @letters_after(typed)
+  can_go_on = not next_digits.is_empty() or not next_letters.is_empty()
+  status = status_of(winner is not none, can_go_on)
+  proof something_is_next(self, typed, next_digits, next_letters)
+
+  // After a wrong digit or letter, the field skips and shows the separators that it did before.
+  possible = if status == :impossible { @possible_start(typed) } else { typed[..] }
+  proof future_is_now_or_later(self, typed)
+  if @has_stray(text, typed.size, possible) {
     return Reading {
       status: :impossible,
       digits: text_of(typed),
@@ -171,19 +184,9 @@ pub fn Recognizer.read(self, text: Str) -> Reading {
     }
   }
 
-  winner = @winner_of(typed)
-  next_digits = @digits_after(typed)
-  next_letters = @letters_after(typed)
-  can_go_on = not next_digits.is_empty() or not next_letters.is_empty()
-  status = status_of(winner is not none, can_go_on)
-  proof something_is_next(self, typed, next_digits, next_letters)
-
-  // After a wrong digit or letter, the field keeps the grouping that it had before.
-  possible = if status == :impossible { @possible_start(typed) } else { typed[..] }
-  proof future_is_now_or_later(self, typed)
   separators = @agreed_separators(possible)
   grouped = grouping.group(typed, separators)
-  proof grouped_can_be_read(self, separators, possible, grouped)
+  proof grouped_can_be_read(self, separators, grouped)
 
   Reading {
     status,
@@ -197,13 +200,62 @@ pub fn Recognizer.read(self, text: Str) -> Reading {
   }
 }
 
-fn Recognizer.can_read(self, text: Str) -> Bool {
-  claim result
-    == every char in text.chars { written.is_symbol(Int(char)) or is_skipped(@schemes, char) }
+// `possible` is as many of the text's symbols as come before the first wrong one.
+fn Recognizer.has_stray(self, text: Str, symbol_count: Size, possible: [Symbol]) -> Bool {
+  spec codes = utf8_chars(text)
 
-  text.chars.all(char => {
-    reads_as_symbol(char) or is_always_skipped(char) or @separator_chars.has(char)
-  })
+  proved require symbol_count == symbols_of(text).size
+  proved require possible == @last_possible(symbols_of(text))
+  claim result == not @can_read(text)
+
+  // Candidates only drop out, so what's skipped at one point is skipped at all those before it.
+  // Going backwards, they're only looked up for a character that none of the later ones has.
+  chars = text.char_list()
+  var skipped = Set<Char>(), symbols_before: Int = symbol_count
+  for at, char in reverse chars {
+    invariant symbols_before == symbols_among(codes[..at]).size
+    invariant every i in at..codes.size { not @is_stray(codes[i], symbols_among(codes[..i])) }
+    invariant every each in skipped {
+      @a_candidate_skips(Int(each), possible.first_items(symbols_before))
+    }
+
+    proof possible_before(self, codes, at)
+    if reads_as_symbol(char) {
+      symbols_before -= 1
+      prove every each in skipped {
+        @a_candidate_skips(Int(each), possible.first_items(symbols_before))
+      } by {
+        skipped_earlier(
+          self,
+          Int(each),
+          possible.first_items(symbols_before),
+          possible.first_items(symbols_before + 1),
+        )
+      }
+    } else if not is_always_skipped(char) and not skipped.has(char) {
+      skipped = @skipped_after(possible.first_items(symbols_before))
+      if not skipped.has(char) { return true }
+    }
+  }
+
+  false
+}
+
+// The characters of the candidates' separators.
+fn Recognizer.skipped_after(self, typed: [Symbol]) -> Set<Char> {
+  claim every char: Char { result.has(char) == @a_candidate_skips(Int(char), typed) }
+
+  indexes = @candidate_indexes(typed)
+  var chars = Set<Char>()
+  for at, index in indexes {
+    invariant every char: Char {
+      chars.has(char) == any done in indexes[..at] { skips(@schemes[done], Int(char)) }
+    }
+
+    chars.add_all(@separator_chars[index])
+  }
+
+  chars
 }
 
 // What people type between digits, or paste along with them and can't see to correct.
@@ -286,6 +338,15 @@ fn Recognizer.candidates_for(self, typed: [Symbol]) -> List<Text> {
   claim every name: Text { result.has(name) == @can_win(name, typed) }
   claim @are_in_order(result)
 
+  @candidate_indexes(typed).map(index => @schemes[index].name)
+}
+
+fn Recognizer.candidate_indexes(self, typed: [Symbol]) -> List<Size> {
+  claim every index: Size { result.has(index) == rules.can_win(@schemes, index, typed) }
+  claim every j in 0..result.size {
+    every i in 0..j { result[i] < result[j] }
+  }
+
   var indexes = List<Size>()
   for at, forest in @forests {
     invariant every index: Size {
@@ -298,7 +359,7 @@ fn Recognizer.candidates_for(self, typed: [Symbol]) -> List<Text> {
   }
 
   prove every index: Size { indexes.has(index) == rules.can_win(@schemes, index, typed) }
-  distinct(indexes).map(index => @schemes[index].name)
+  distinct(indexes)
 }
 
 // The symbols before the first one that made the input impossible.
@@ -350,15 +411,25 @@ pub spec fn Recognizer.is_built_from(self, schemes: [Scheme]) -> Bool {
   are_parsed_from(@schemes, schemes)
 }
 
-spec fn is_skipped(schemes: [ParsedScheme], char: Char) -> Bool {
-  written.is_always_skipped(char) or is_in_a_separator(schemes, char)
+// Whether the text has no stray character.
+pub spec fn Recognizer.can_read(self, text: Str) -> Bool {
+  codes = utf8_chars(text)
+  every at, code in codes { not @is_stray(code, symbols_among(codes[..at])) }
 }
 
-spec fn is_in_a_separator(schemes: [ParsedScheme], char: Char) -> Bool {
-  any each in schemes {
-    any pattern in each.patterns {
-      any separator in pattern.separators { separator.has_char(char) }
-    }
+spec fn Recognizer.is_stray(self, code: Int, before: [Symbol]) -> Bool {
+  not written.is_symbol(code)
+    and not written.is_always_skipped(code)
+    and not @a_candidate_skips(code, @last_possible(before))
+}
+
+spec fn Recognizer.a_candidate_skips(self, code: Int, typed: [Symbol]) -> Bool {
+  any index, each in @schemes { rules.can_win(@schemes, index, typed) and skips(each, code) }
+}
+
+spec fn skips(parsed: ParsedScheme, code: Int) -> Bool {
+  any pattern in parsed.patterns {
+    any separator in pattern.separators { separator.has_char(code) }
   }
 }
 
@@ -417,6 +488,7 @@ pub spec fn Recognizer.is_next_letter(self, char: Char, typed: [Symbol]) -> Bool
 // The longest start of these symbols that has a future, or else none of them.
 pub spec fn Recognizer.last_possible(self, typed: [Symbol]) -> [Symbol] {
   decreases typed.size
+  claim result.is_prefix_of(typed)
 
   if typed.size == 0 or @has_future(typed) {
     typed

@@ -128,7 +128,7 @@ test "the grouped text can be read again" {
   expect codes().read("1.2·34·5") == codes().read("12345")
 }
 
-test "any scheme's separators are skipped wherever they're typed, but a pattern's # isn't" {
+test "a candidate's separators are skipped wherever they're typed, but a pattern's # isn't" {
   expect codes().read("/·1-2..3 4·") == codes().read("1234")
   expect codes().read(each("1#2", "1,2", "1•2")).status == :impossible
 }

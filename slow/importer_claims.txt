@@ -60,6 +60,18 @@ pub proof fn an_o_is_no_zero(recognizer: Recognizer, text: Str) {
   numbering.a_letter_is_never_dropped(recognizer, text)
 }
 
+pub proof fn a_shifted_zero_is_seen(schemes: [Scheme], text: Str, longer: Str) {
+  require longer.starts_with(text) and utf8_chars(longer).get(utf8_chars(text).size) == Int(')')
+  claim if Recognizer.new(schemes) returns recognizer
+      and recognizer.read(text) returns before
+      and recognizer.read(longer) returns reading
+      and reading.status == :complete {
+    any scheme in schemes { before.candidates.has(scheme.name) and scheme.groupings.size > 0 }
+  }
+
+  numbering.only_a_candidate_can_hide_a_slip(schemes, text, ')', longer)
+}
+
 pub proof fn no_pattern_no_letters(schemes: [Scheme], text: Str) {
   require every scheme in schemes { scheme.groupings.size == 0 }
   claim if Recognizer.new(schemes) returns recognizer

@@ -139,8 +139,8 @@ fn separator_at(separators: [Separator], after: Int) -> read Separator? {
 pub fn group(symbols: [Symbol], separators: [Separator]) -> Text {
   claim symbols_of(result) == symbols
   claim if are_left_to_right(separators) { result.bytes == written.grouped(symbols, separators) }
-  claim every char in result.chars {
-    char is '0'..='9' | 'A'..='Z' or any separator in separators { separator.has_char(char) }
+  claim every code in utf8_chars(result) {
+    code is '0'..='9' | 'A'..='Z' or any separator in separators { separator.has_char(code) }
   }
 
   var text = ""
@@ -188,9 +188,7 @@ spec fn is_chosen(patterns: [Pattern], length: Int, pattern: Pattern) -> Bool {
   }
 }
 
-pub spec fn Separator.has_char(self, char: Char) -> Bool {
-  any each in @text.chars { each == char }
-}
+pub spec fn Separator.has_char(self, code: Int) -> Bool { utf8_chars(@text).has(code) }
 
 // Whether a number of this length has the separator.
 pub spec fn is_placed(patterns: [Pattern], length: Int, separator: Separator) -> Bool {

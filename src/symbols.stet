@@ -63,9 +63,9 @@ pub fn char_of(symbol: Symbol) -> Ascii {
 }
 
 // What symbols_in works out, for claims.
-pub spec fn symbols_of(text: [u8]) -> [Symbol] {
-  utf8_chars(text).flat_map(code => symbols_for(code))
-}
+pub spec fn symbols_of(text: [u8]) -> [Symbol] { symbols_among(utf8_chars(text)) }
+
+pub spec fn symbols_among(codes: [Int]) -> [Symbol] { codes.flat_map(code => symbols_for(code)) }
 
 pub spec fn symbols_for(code: Int) -> [Symbol] {
   match code {

@@ -7,7 +7,7 @@ import ./grouping { Separator, are_left_to_right }
 import ./scheme { Scheme }
 import ./symbols {
   Digit, Symbol, are_digits, combinations, have_same_shape, is_alphabetical, symbols_of, is_rising,
-  sum_of_digits, value_of,
+  sum_of_digits, symbols_among, value_of,
 }
 
 // A whole number, however long. Code's lists have a limit on their size, and this has none.
@@ -131,13 +131,23 @@ pub spec fn has_right_grouping(schemes: [Scheme], typed: [Symbol], reading: Read
     and reading.grouped.bytes == grouped(typed, reading.separators)
 }
 
-// Whether the text has only symbols, what's always skipped, and the characters of separators.
+// Whether the text has no stray character.
 pub spec fn can_read(schemes: [Scheme], text: Str) -> Bool {
-  every char in text.chars {
-    is_symbol(Int(char)) or is_always_skipped(char) or any scheme in schemes {
-      any pattern in scheme.groupings { has_in_a_gap(pattern, char) }
-    }
+  codes = utf8_chars(text)
+  every at, code in codes {
+    is_symbol(code)
+      or is_always_skipped(code)
+      or a_candidate_skips(schemes, code, last_possible(schemes, symbols_among(codes[..at])))
   }
+}
+
+pub spec fn a_candidate_skips(schemes: [Scheme], code: Int, typed: [Symbol]) -> Bool {
+  any index, scheme in schemes { can_win(schemes, index, typed) and skips(scheme, code) }
+}
+
+// Whether this code point is skipped while the scheme is a candidate.
+pub spec fn skips(scheme: Scheme, code: Int) -> Bool {
+  any pattern in scheme.groupings { has_in_a_gap(pattern, code) }
 }
 
 // Whether this code point is a digit or a letter, plain or full-width.
@@ -146,8 +156,7 @@ pub spec fn is_symbol(code: Int) -> Bool {
     or code is 0xFF10..=0xFF19 | 0xFF21..=0xFF3A | 0xFF41..=0xFF5A
 }
 
-pub spec fn is_always_skipped(char: Char) -> Bool {
-  code = Int(char)
+pub spec fn is_always_skipped(code: Int) -> Bool {
   is_white_space = code is 0x09..=0x0D | 0x20 | 0x85 | 0xA0 | 0x1680 | 0x2000..=0x200A
     or code is 0x2028 | 0x2029 | 0x202F | 0x205F | 0x3000
   is_dash = code is 0x2D | 0x2010..=0x2015 | 0x2212 | 0xFF0D
@@ -156,8 +165,8 @@ pub spec fn is_always_skipped(char: Char) -> Bool {
   is_white_space or is_dash or is_invisible
 }
 
-pub spec fn has_in_a_gap(pattern: [u8], char: Char) -> Bool {
-  any at in 0..room_in(pattern) { utf8_chars(gaps_in(pattern)[at]).has(Int(char)) }
+pub spec fn has_in_a_gap(pattern: [u8], code: Int) -> Bool {
+  any at in 0..room_in(pattern) { utf8_chars(gaps_in(pattern)[at]).has(code) }
 }
 
 pub spec fn place_of(schemes: [Scheme], name: Str) -> Int {

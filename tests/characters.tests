@@ -50,12 +50,16 @@ test "a pattern with a letter is refused, or that letter would vanish from a car
       + "has a letter, which can't be a separator"
 }
 
-test "a pattern's other characters are skipped in every number, and an O for a zero isn't" {
+test "a pattern's other characters are skipped in its own numbers, and an O for a zero isn't" {
   recognizer = Recognizer.new([visa, maestro, order("№ ##.##")])
   number = recognizer.read("1234")
   expect number.status == :complete and number.winner == "Order" and number.grouped == "№ 12.34"
+  expect recognizer.read("1.2№3.4") == number
 
-  card = recognizer.read("6759.6165.9189.3410")
+  dotted = "6759.6165.9189.3410"
+  expect recognizer.read(dotted) == left_as_typed(dotted, "6759616591893410")
+
+  card = recognizer.read("№.6759616591893410")
   expect card.status == :extendable and card.winner == "Maestro"
   expect card.grouped == "6759 6165 9189 3410"
 

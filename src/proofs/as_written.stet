@@ -7,19 +7,40 @@ proof fn can_read_as_written(recognizer: Recognizer, schemes: [Scheme], text: St
   require recognizer.is_built_from(schemes)
   claim recognizer.can_read(text) == written.can_read(schemes, text)
 
-  prove every char: Char {
-    is_in_a_separator(recognizer.schemes, char) == any scheme in schemes {
-      any pattern in scheme.groupings { written.has_in_a_gap(pattern, char) }
-    }
+  codes = utf8_chars(text)
+  prove every at, code in codes {
+    typed = symbols_among(codes[..at])
+    recognizer.a_candidate_skips(code, recognizer.last_possible(typed))
+      == written.a_candidate_skips(schemes, code, written.last_possible(schemes, typed))
   } by {
-    prove every index, each in recognizer.schemes {
-      every at, pattern in each.patterns {
-        (any separator in pattern.separators { separator.has_char(char) })
-          == written.has_in_a_gap(schemes[index].groupings[at], char)
-      }
-    } by {
-      grouping.has_chars_as_written(pattern, schemes[index].groupings[at], char)
-    }
+    before = symbols_among(codes[..at])
+    last_possible_as_written(recognizer, schemes, before)
+    skipped_as_written(recognizer, schemes, code, recognizer.last_possible(before))
+  }
+}
+
+proof fn skipped_as_written(recognizer: Recognizer, schemes: [Scheme], code: Int, typed: [Symbol]) {
+  require recognizer.is_built_from(schemes)
+  claim recognizer.a_candidate_skips(code, typed) == written.a_candidate_skips(schemes, code, typed)
+
+  prove every index, each in recognizer.schemes {
+    rules.can_win(recognizer.schemes, index, typed) == written.can_win(schemes, index, typed)
+      and skips(each, code) == written.skips(schemes[index], code)
+  } by {
+    rules.can_win_as_written(recognizer.schemes, schemes, index, typed)
+    skips_as_written(each, schemes[index], code)
+  }
+}
+
+proof fn skips_as_written(parsed: ParsedScheme, given: Scheme, code: Int) {
+  require parsed.describes(given)
+  claim skips(parsed, code) == written.skips(given, code)
+
+  prove every at, pattern in parsed.patterns {
+    (any separator in pattern.separators { separator.has_char(code) })
+      == written.has_in_a_gap(given.groupings[at], code)
+  } by {
+    grouping.has_chars_as_written(pattern, given.groupings[at], code)
   }
 }
 

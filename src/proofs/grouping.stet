@@ -24,16 +24,10 @@ pub proof fn places_as_written(patterns: [Pattern], texts: [Text], length: Int, 
   }
 }
 
-pub proof fn has_chars_as_written(pattern: Pattern, text: [u8], char: Char) {
+pub proof fn has_chars_as_written(pattern: Pattern, text: [u8], code: Int) {
   require pattern.describes(text)
-  claim (any separator in pattern.separators { separator.has_char(char) })
-    == written.has_in_a_gap(text, char)
-
-  prove every separator in pattern.separators {
-    separator.has_char(char) == utf8_chars(separator.text).has(Int(char))
-  } by {
-    chars_are_code_points(separator.text, char)
-  }
+  claim (any separator in pattern.separators { separator.has_char(code) })
+    == written.has_in_a_gap(text, code)
 }
 
 pub proof fn shows_each_symbol(symbols: [Symbol]) {
@@ -42,11 +36,6 @@ pub proof fn shows_each_symbol(symbols: [Symbol]) {
   claim every at, symbol in symbols { written.grouped(symbols, [])[at] == written.byte_of(symbol) }
 
   if symbols.size > 0 { shows_each_symbol(symbols[..symbols.size - 1]) }
-}
-
-proof fn chars_are_code_points(text: Str, char: Char) {
-  require text.size <= Size.max_items()
-  claim (any each in text.chars { each == char }) == utf8_chars(text).has(Int(char))
 }
 
 proof fn one_in_each_place(separators: [Separator], at: Int) {

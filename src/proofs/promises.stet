@@ -78,6 +78,8 @@ pub proof fn candidates_only_drop_out(recognizer: Recognizer, text: Str, longer:
   }
 
   prove longer.bytes == text.bytes + longer.bytes[text.size..]
+
+  can_read_in_parts(recognizer, text, utf8_chars(longer.bytes[text.size..]), longer)
   prove every name: Text {
     if recognizer.can_win(name, symbols_of(longer)) { recognizer.can_win(name, symbols_of(text)) }
   } by {
@@ -95,6 +97,8 @@ pub proof fn separators_never_move(recognizer: Recognizer, text: Str, longer: St
   }
 
   prove longer.bytes == text.bytes + longer.bytes[text.size..]
+
+  can_read_in_parts(recognizer, text, utf8_chars(longer.bytes[text.size..]), longer)
   prove every separator: Separator {
     if recognizer.is_agreed(separator, recognizer.last_possible(symbols_of(text))) {
       recognizer.is_agreed(separator, recognizer.last_possible(symbols_of(longer)))
@@ -131,22 +135,38 @@ pub spec fn capital_for(code: Int) -> u8? {
 
 // A scheme that's been ruled out can't hide a slip. Unless a key is in a separator of one of the
 // candidates that were shown when it was typed, nothing that follows can make the text valid.
-pub proof fn only_a_candidate_can_hide_a_slip(schemes: [Scheme], text: Str, slip: Char, longer: Str) {
+pub proof fn only_a_candidate_can_hide_a_slip(
+  schemes: [Scheme],
+  text: Str,
+  slip: Char,
+  longer: Str,
+) {
   require schemes.size <= Size.max_items() and longer.size <= Size.max_items()
   require longer.starts_with(text) and utf8_chars(longer).get(utf8_chars(text).size) == Int(slip)
-  require not written.is_symbol(Int(slip)) and not written.is_always_skipped(slip)
+  require not written.is_symbol(Int(slip)) and not written.is_always_skipped(Int(slip))
   claim if Recognizer.new(schemes) returns recognizer
       and recognizer.read(text) returns before
       and recognizer.read(longer) returns reading
       and reading.status != :impossible {
     any scheme in schemes {
-      before.candidates.has(scheme.name)
-        and any pattern in scheme.groupings { written.has_in_a_gap(pattern, slip) }
+      before.candidates.has(scheme.name) and written.skips(scheme, Int(slip))
     }
   }
 
   reads_as_written(schemes, text)
   reads_as_written(schemes, longer)
+  prove longer.bytes == text.bytes + longer.bytes[text.size..]
+  prove utf8_chars(longer)[..utf8_chars(text).size] == utf8_chars(text)
+  if Recognizer.new(schemes) returns recognizer
+      and recognizer.read(text) returns _
+      and recognizer.read(longer) returns reading
+      and reading.status != :impossible {
+    impossible_has_no_valid_continuation(recognizer, text, longer)
+    future_is_now_or_later(recognizer, symbols_of(text))
+    prove recognizer.has_future(symbols_of(text))
+    prove recognizer.a_candidate_skips(Int(slip), symbols_of(text))
+    skipped_as_written(recognizer, schemes, Int(slip), symbols_of(text))
+  }
 }
 
 // A valid number has no letter where its scheme's pattern has a #, or if it has no pattern, and no
@@ -188,7 +208,8 @@ pub proof fn a_scheme_never_wins_what_it_excludes(schemes: [Scheme], text: Str) 
 }
 
 // A number has the winner that it would have without the lists, or none if that scheme excludes it.
-// So it never falls back to a wider scheme, and no other scheme's list matters.
+// So it never falls back to a wider scheme, and no other scheme's list matters. But a list can rule
+// a scheme out sooner, which can make its separators stray, and a stray text has no winner.
 pub proof fn other_numbers_keep_their_winners(schemes: [Scheme], unlisted: [Scheme], text: Str) {
   require schemes.size <= Size.max_items() and text.size <= Size.max_items()
   require are_without_lists(unlisted, schemes)
@@ -200,13 +221,19 @@ pub proof fn other_numbers_keep_their_winners(schemes: [Scheme], unlisted: [Sche
       before.winner == scheme.name and written.excludes(scheme, symbols_of(text))
     }
 
-    if is_excluded { reading.winner is none } else { reading.winner == before.winner }
+    if is_excluded or not written.can_read(schemes, text) {
+      reading.winner is none
+    } else {
+      reading.winner == before.winner
+    }
   }
 
   reads_as_written(schemes, text)
   reads_as_written(unlisted, text)
   lists_only_exclude(schemes, unlisted, symbols_of(text))
-  prove written.can_read(schemes, text) == written.can_read(unlisted, text)
+  if any index in 0..schemes.size { written.wins(schemes, index, symbols_of(text)) } {
+    lists_skip_no_more(schemes, unlisted, text)
+  }
 }
 
 // Whether these are the same schemes, with nothing excluded.
@@ -232,6 +259,7 @@ pub proof fn what_is_offered_can_be_typed(recognizer: Recognizer, text: Str, key
   if key is '0'..='9' | 'A'..='Z' {
     symbol = Symbol(if key <= '9' { key - '0' } else { key - 'A' + 10 })
     prove symbols_of(longer) == symbols_of(text) + [symbol]
+    can_read_in_parts(recognizer, text, [Int(key)], longer)
     prove recognizer.can_read(longer) == recognizer.can_read(text)
     future_is_now_or_later(recognizer, symbols_of(longer))
   }
@@ -270,6 +298,7 @@ pub proof fn reads_as_its_plain_digits(recognizer: Recognizer, text: Str) {
   claim every byte in recognizer.read(text).digits.bytes { byte is '0'..='9' | 'A'..='Z' }
   claim recognizer.read(recognizer.read(text).digits) == recognizer.read(text)
 
+  plain_text_has_only_symbols(recognizer.read(text).digits)
   only_the_digits_matter(recognizer, recognizer.read(text).digits, text)
 }
 
@@ -293,10 +322,12 @@ pub proof fn grouping_changes_no_later_reading(
 ) {
   require as_typed.size <= Size.max_items() and in_field.size <= Size.max_items()
   require as_typed == text + keys and in_field == recognizer.read(text).grouped + keys
-  require recognizer.can_read(as_typed)
-  claim recognizer.read(in_field) == recognizer.read(as_typed)
+  claim recognizer.can_read(in_field) == recognizer.can_read(as_typed)
+  claim if recognizer.can_read(as_typed) { recognizer.read(in_field) == recognizer.read(as_typed) }
 
-  only_the_digits_matter(recognizer, in_field, as_typed)
+  can_read_in_parts(recognizer, text, utf8_chars(keys), as_typed)
+  can_read_in_parts(recognizer, recognizer.read(text).grouped, utf8_chars(keys), in_field)
+  if recognizer.can_read(as_typed) { only_the_digits_matter(recognizer, in_field, as_typed) }
 }
 
 // The parts of a reading never contradict each other.
@@ -327,6 +358,44 @@ proof fn lists_only_exclude(schemes: [Scheme], unlisted: [Scheme], number: [Symb
   }
 }
 
+proof fn lists_skip_no_more(schemes: [Scheme], unlisted: [Scheme], text: Str) {
+  require schemes.size <= Size.max_items() and are_without_lists(unlisted, schemes)
+  require any index in 0..schemes.size { written.wins(schemes, index, symbols_of(text)) }
+  claim if written.can_read(schemes, text) { written.can_read(unlisted, text) }
+
+  codes = utf8_chars(text)
+  prove every at, code in codes {
+    typed = symbols_among(codes[..at])
+    if written.a_candidate_skips(schemes, code, written.last_possible(schemes, typed)) {
+      written.a_candidate_skips(unlisted, code, written.last_possible(unlisted, typed))
+    }
+  } by {
+    before = symbols_among(codes[..at])
+    prove codes == codes[..at] + codes[at..]
+    prove before.is_prefix_of(written.Number { symbols: symbols_of(text) }.symbols)
+    prove written.has_future(schemes, before)
+    lists_add_no_candidate(schemes, unlisted, before)
+    prove written.has_future(unlisted, before)
+  }
+}
+
+proof fn lists_add_no_candidate(schemes: [Scheme], unlisted: [Scheme], typed: [Symbol]) {
+  require schemes.size <= Size.max_items() and are_without_lists(unlisted, schemes)
+  claim every index: Size {
+    if written.can_win(schemes, index, typed) { written.can_win(unlisted, index, typed) }
+  }
+
+  prove every number: written.Number {
+    every index in 0..schemes.size {
+      if written.wins(schemes, index, number.symbols) {
+        written.wins(unlisted, index, number.symbols)
+      }
+    }
+  } by {
+    lists_only_exclude(schemes, unlisted, number.symbols)
+  }
+}
+
 proof fn could_win_earlier(recognizer: Recognizer, name: Str, typed: [Symbol], longer: [Symbol]) {
   require typed.is_prefix_of(longer)
   claim if recognizer.can_win(name, longer) { recognizer.can_win(name, typed) }
@@ -343,8 +412,7 @@ proof fn could_win_earlier(recognizer: Recognizer, name: Str, typed: [Symbol], l
 proof fn same_keys_read_alike(a: [Int], b: [Int]) {
   require have_same_keys(a, b)
   decreases a.size
-  claim a.flat_map(code => symbols.symbols_for(code))
-    == b.flat_map(code => symbols.symbols_for(code))
+  claim symbols_among(a) == symbols_among(b)
 
   if a.size > 0 {
     at = a.size - 1
@@ -356,6 +424,12 @@ proof fn same_keys_stay_readable(recognizer: Recognizer, a: Str, b: Str) {
   require a.size <= Size.max_items() and b.size <= Size.max_items()
   require have_same_keys(utf8_chars(a), utf8_chars(b))
   claim if recognizer.can_read(a) { recognizer.can_read(b) }
+
+  prove every at in 0..utf8_chars(a).size {
+    symbols_among(utf8_chars(a)[..at]) == symbols_among(utf8_chars(b)[..at])
+  } by {
+    same_keys_read_alike(utf8_chars(a)[..at], utf8_chars(b)[..at])
+  }
 }
 
 proof fn has_its_first(names: [Text]) {

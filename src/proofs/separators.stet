@@ -116,24 +116,3 @@ proof fn stays_agreed(
     stays_agreed(recognizer, separator, typed, longer[..longer.size - 1])
   }
 }
-
-proof fn grouped_can_be_read(
-  recognizer: Recognizer,
-  separators: [Separator],
-  typed: [Symbol],
-  grouped: Str,
-) {
-  require grouped.size <= Size.max_items() and recognizer.are_agreed(separators, typed)
-  require every char in grouped.chars {
-    char is '0'..='9' | 'A'..='Z' or any separator in separators { separator.has_char(char) }
-  }
-
-  claim recognizer.can_read(grouped)
-
-  // A separator is only agreed if some scheme remains, so it's in one of that scheme's patterns.
-  prove every separator in separators {
-    any each in recognizer.schemes {
-      any pattern in each.patterns { pattern.separators.has(separator) }
-    }
-  }
-}
