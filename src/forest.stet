@@ -235,6 +235,9 @@ pub fn Forest.winners(self, schemes: [ParsedScheme], typed: [Symbol]) -> List<Si
     every index in result { index == result[0] }
   }
 
+  // This spares a long paste from being hashed.
+  if typed.size > @length { return [] }
+
   proof one_winner_at_most(schemes, @length, Number { symbols: typed })
   if not @corrections.is_empty() and @corrections.get(typed) is some(winners) { return winners }
   winners_in(@trees, schemes, @length, typed)

@@ -99,3 +99,22 @@ test "a very long number can be excluded" {
   expect recognizer.read(zeros).status == :impossible
   expect recognizer.read(zeros[2..]).next_digits == [1, 2, 3, 4, 5, 6, 7, 8, 9]
 }
+
+test "a paste of a million characters, half of them separators, is read" {
+  size = 500_000
+  dotted = Scheme { ..any_number(size, Check.luhn()), groupings: [".#".repeat(size)] }
+  recognizer =
+    Recognizer.new([dotted, Scheme { ..any_number(2), name: "two", groupings: ["(#)#"] }])
+  paste = "(0)0" + ".0".repeat(size - 2)
+  expect recognizer.read(paste).status == :complete
+  expect recognizer.read(paste + ")").grouped == paste + ")"
+}
+
+test "a long paste isn't looked for among the excluded numbers of each length" {
+  lengths = List.filled_by(1000, nth => 2 + nth)
+  excluded = lengths.flat_map(length => List.filled_by(20, nth => nth.zero_pad(length)))
+  recognizer =
+    Recognizer.new([Scheme { ..any_number(2), lengths, groupings: [".*".repeat(1001)], excluded }])
+  reading = recognizer.read("0.".repeat(500_000))
+  expect reading.status == :impossible and reading.separators.size == 1001
+}
