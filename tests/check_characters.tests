@@ -1,0 +1,38 @@
+// A check's characters have to fit its place, or some real numbers could never be typed.
+
+import numbering { Check, Recognizer, Scheme }
+
+const isbn = Scheme {
+  name: "ISBN",
+  prefixes: ["0-9"],
+  lengths: [10],
+  groupings: ["#-####-####-*"],
+  check: Check { weights: [2, 3, 4, 5, 6, 7, 8, 9, 10], modulus: 11, characters: "0123456789X" },
+}
+
+fn complaint(scheme: Scheme) -> Text? {
+  _ = Recognizer.new([scheme]) catch e { return "{e}" }
+  none
+}
+
+test "an ISBN is refused unless X and the digits all fit its last place, at each length" {
+  (bad, character, length) = each(
+    (Scheme { ..isbn, groupings: [] }, "X", 10),
+    (Scheme { ..isbn, groupings: ["#-####-####-#"] }, "X", 10),
+    (Scheme { ..isbn, groupings: ["#-####-####-@"] }, "0", 10),
+    (Scheme { ..isbn, lengths: [9, 10] }, "X", 9),
+  )
+
+  expect complaint(bad)
+    == "scheme \"ISBN\" is invalid: "
+      + "its check's character {character} doesn't fit the check's place at length {length}"
+}
+
+test "an ISBN whose last place is for either wins a number that ends in X" {
+  expect Recognizer.new([isbn]).read("080442957X").winner == "ISBN"
+}
+
+test "a check that lists no characters is accepted, even in a letter's place" {
+  hopeless = Scheme { ..isbn, groupings: ["#-####-####-@"], check: Check.luhn() }
+  expect Recognizer.new([hopeless]).read("").candidates == []
+}
