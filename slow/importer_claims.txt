@@ -83,6 +83,14 @@ pub proof fn no_pattern_no_letters(schemes: [Scheme], text: Str) {
   numbering.a_valid_number_fits_its_places(schemes, text)
 }
 
+pub proof fn an_x_needs_a_pattern(schemes: [Scheme]) {
+  require schemes.size == 1 and schemes[0].lengths.has(10)
+  require schemes[0].check is some(given) and given.characters == "X"
+  claim if Recognizer.new(schemes) returns _ { schemes[0].groupings.size > 0 }
+
+  numbering.each_check_character_fits(schemes, 0, 10)
+}
+
 pub proof fn no_test_card_is_saved(schemes: [Scheme], text: Str, test_card: Text) {
   require every scheme in schemes { scheme.excluded.has(test_card) }
   claim if Recognizer.new(schemes) returns recognizer and recognizer.read(text) returns reading {

@@ -56,6 +56,12 @@ pub fn fits(scheme: Scheme, length: Int, start: Str) -> Bool {
   true
 }
 
+// Whether this key fits the place of a one-digit check, in a number of this length.
+pub fn fits_check(scheme: Scheme, length: Int, key: Char) -> Bool {
+  mark = marks_of(pattern_for(scheme, length))[length - (scheme.check?.tail else 0) - 1]
+  mark == '*' or key.is_digit() == (mark == '#')
+}
+
 fn marks_of(pattern: Str) -> List<u8> { pattern.bytes.filter(byte => byte is '#' | '@' | '*') }
 
 fn pattern_for(scheme: Scheme, length: Int) -> Text {

@@ -191,6 +191,22 @@ pub proof fn a_valid_number_fits_its_places(schemes: [Scheme], text: Str) {
   grouping.shows_each_symbol(symbols_of(text))
 }
 
+// No number is lost because its check character can't be typed where the check goes.
+pub proof fn each_check_character_fits(schemes: [Scheme], index: Size, length: Int) {
+  require index < schemes.size <= Size.max_items() and schemes[index].lengths.has(length)
+  claim if Recognizer.new(schemes) returns _
+      and schemes[index].check is some(given)
+      and given.characters is some(characters) {
+    every symbol in symbols_of(characters) {
+      match written.mark_at(schemes[index].groupings, length, length - given.tail - 1) {
+        '#' => written.byte_of(symbol) is '0'..='9'
+        '@' => written.byte_of(symbol) is 'A'..='Z'
+        else => true
+      }
+    }
+  }
+}
+
 // However a number is typed, its winner doesn't have it on its list.
 pub proof fn a_scheme_never_wins_what_it_excludes(schemes: [Scheme], text: Str) {
   require schemes.size <= Size.max_items() and text.size <= Size.max_items()
