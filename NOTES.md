@@ -29,6 +29,7 @@
     That's about numbers: a text's separator can be stray because a list has ruled its scheme out.
 13. Once my digits and letters have ruled a scheme out, its separators can't hide a slip in another
     scheme's number.
+14. If my scheme is accepted, each check character that I listed fits its place.
 
 ## Other rules
 - A narrower range wins only at its own scheme's lengths. So if Elo has 401178 at 16 digits and Visa
@@ -47,7 +48,8 @@
 - A range holds only prefixes of its own shape, even if that's all digits. So `40-49` hasn't `4A`.
 - Each range is weighed by itself, so `"40-44"` and `"45-49"` are each narrower than `"4"`.
 - A scheme that narrower ranges cover completely is accepted, and is never a candidate. So is one
-  whose check digits can never fit their places, or that excludes all of its numbers.
+  that excludes all of its numbers, or whose check lists no characters and can never fit its places.
+- A listed check character has to fit its place even if no check value would ever pick it.
 - A scheme is refused if it repeats a name, has no prefixes or no lengths, has a length with no
   room for a character besides the check digits and the tail, or has a prefix that's longer than all
   of its lengths.

@@ -121,7 +121,7 @@ places of one of them.
 | Field | What it says |
 |-|-|
 | `letter_values` | The 26 numbers that A to Z count as in the sum, by default 10 to 35. Each is multiplied by its weight, as a digit is |
-| `characters` | Plain digits and capitals, for a check of one digit. The check value picks one, counting from 0. If it's beyond them, or its character doesn't fit its place, there's no such number |
+| `characters` | Plain digits and capitals, for a check of one digit. The check value picks one, counting from 0. If it's beyond them, there's no such number. The scheme is refused unless they all fit the check's place, at each of its lengths |
 | `tail` | How many characters follow the check digits. They aren't in the sum, and take no weights |
 
 ```stet
@@ -255,6 +255,7 @@ For every text with no stray character:
 For every call:
 - `Recognizer.new` fails exactly when a scheme is malformed, two have the same name, or two tie for
   some number that fits the places of one of them.
+- If a scheme is accepted, each of its check's `characters` fits the check's place, at each length.
 - `Recognizer.new` and `read` always end, and neither can panic: no index is out of range, no
   arithmetic overflows, and recursion has a fixed limit.
 
@@ -267,7 +268,8 @@ claims for that. Write `must only panic explicitly` instead.
 ## What's only tested
 - That `Check.luhn()`, `Check.gs1()` and the table's checks are the published formulas, by published
   numbers, and for the first two by random ones as well.
-- Which scheme, problem and entry a refusal names, a tie's example, and the messages.
+- Which scheme, problem, entry, character and length a refusal names, a tie's example, and the
+  messages.
 - That src/written.stet says what this page does. A separate model, which works on text, is compared
   with the package over random schemes. That covers every input of up to four digits, every way to
   add three digits to a start of up to 35, and samples at the ends of ranges in numbers of 6 to 45

@@ -25,7 +25,8 @@ pub data Check {
   // What A to Z count as in the sum.
   letter_values: List<u16> = ten_to_thirty_five,
   // Plain digits and capitals, such as "0123456789X", for a check of one digit. Its value picks one
-  // of them, counting from 0, and a payload whose value is beyond them has no valid number.
+  // of them, counting from 0, and a payload whose value is beyond them has no valid number. Each
+  // has to fit the check's place, at each of the scheme's lengths.
   characters: Text? = none,
   // How many characters follow the check digits. They aren't in the sum, and take no weights.
   tail: Size = 0,

@@ -4,10 +4,10 @@ must only panic explicitly
 
 import ./check { Check, CheckProblem, Checksum }
 import ./grouping { Pattern, PatternProblem, have_own_sizes }
-import ./places { Place }
+import ./places { Place, place_at, place_in }
 import ./prefix { PrefixProblem, PrefixRange }
 import ./shape
-import ./symbols { Symbol, is_plain, symbols_in, symbols_of }
+import ./symbols { Symbol, char_of, is_plain, symbols_in, symbols_of }
 import ./written
 
 pub data Scheme {
@@ -40,6 +40,7 @@ pub type Problem =
   | tie(Tie)
   | excluded_not_plain(Text)
   | excluded_fits_no_length(Text)
+  | check_character_out_of_place(Char, Int)
 
 // Numbers of this length that start with this prefix are in equally narrow ranges of two schemes,
 // and in no narrower one. If neither has a place for a letter, that only goes for numbers of
@@ -68,6 +69,8 @@ InvalidScheme is Shown {
         "its excluded number \"{entry}\" isn't all plain digits and capitals"
       :excluded_fits_no_length(entry) =>
         "its excluded number \"{entry}\" doesn't have one of its lengths"
+      :check_character_out_of_place(character, length) =>
+        "its check's character {character} doesn't fit the check's place at length {length}"
     }
 
     "scheme \"{@name}\" is invalid: {reason}"
@@ -137,6 +140,8 @@ fn parse(scheme: Scheme) -> ParsedScheme fails Problem {
   ranges = parse_ranges(scheme.prefixes, longest)
   patterns = parse_patterns(scheme.groupings, longest)
   check_places(scheme, ranges, patterns)
+  excluded = parse_excluded(scheme.excluded, scheme.lengths)
+  check_characters(scheme, patterns)
   ParsedScheme {
     name: scheme.name,
     ranges,
@@ -144,7 +149,7 @@ fn parse(scheme: Scheme) -> ParsedScheme fails Problem {
     patterns,
     has_letters: patterns.any(each => not each.places.is_empty()),
     checksum,
-    excluded: parse_excluded(scheme.excluded, scheme.lengths),
+    excluded,
   }
 }
 
@@ -228,6 +233,27 @@ fn check_places(scheme: Scheme, ranges: [PrefixRange], patterns: [Pattern]) fail
     if ranges.find_where(each => each.shape.size <= length and not each.shape.fits(places))
         is some(at) {
       fail :prefix_out_of_place(scheme.prefixes[at], length)
+    }
+  }
+}
+
+// Each of a check's characters has to fit the check's place at each length, or the numbers that
+// call for it could never be typed.
+fn check_characters(scheme: Scheme, patterns: [Pattern]) fails Problem {
+  proved require patterns.size == scheme.groupings.size
+  proved require every i, pattern in patterns { pattern.describes(scheme.groupings[i]) }
+  proved require every length in scheme.lengths { length > 0 }
+  claim succeeds
+    == every length in scheme.lengths { written.has_characters_in_place(scheme, length) }
+
+  given = scheme.check else return
+  characters = symbols_in(given.characters else return)
+  for length in scheme.lengths {
+    at = length - given.tail - 1
+    place = place_at(grouping.places_for(patterns, length), at)
+    proof grouping.place_as_written(patterns, scheme.groupings, length, at)
+    if characters.first_where(each => not place.allows(each)) is some(misfit) {
+      fail :check_character_out_of_place(Char(char_of(misfit)), length)
     }
   }
 }

@@ -45,7 +45,8 @@ pub spec fn is_well_formed(scheme: Scheme) -> Bool {
     and are_ranges_for(scheme.prefixes, longest)
     and are_patterns_for(scheme.groupings, longest)
     and are_whole_numbers(scheme.excluded, scheme.lengths)
-    and every length in scheme.lengths { has_prefixes_in_place(scheme, length) }
+    and (every length in scheme.lengths { has_prefixes_in_place(scheme, length) })
+    and every length in scheme.lengths { has_characters_in_place(scheme, length) }
 }
 
 pub spec fn are_whole_numbers(entries: [Text], lengths: [Int]) -> Bool {
@@ -55,6 +56,14 @@ pub spec fn are_whole_numbers(entries: [Text], lengths: [Int]) -> Bool {
 pub spec fn has_prefixes_in_place(scheme: Scheme, length: Int) -> Bool {
   every range in scheme.prefixes {
     if low_end(range).size <= length { fits_places(scheme.groupings, length, low_end(range)) }
+  }
+}
+
+pub spec fn has_characters_in_place(scheme: Scheme, length: Int) -> Bool {
+  given = scheme.check else return true
+  characters = given.characters else return true
+  every symbol in symbols_of(characters) {
+    fits_mark(symbol, mark_at(scheme.groupings, length, length - given.tail - 1))
   }
 }
 
@@ -338,9 +347,11 @@ pub spec fn fits(scheme: Scheme, number: [Symbol]) -> Bool {
 // Whether these symbols, at the start of a number of this length, have no letter at a # and no
 // digit at an @.
 pub spec fn fits_places(groupings: [Text], length: Int, symbols: [Symbol]) -> Bool {
-  every at, symbol in symbols {
-    mark_at(groupings, length, at) != if symbol < 10 { '@' } else { '#' }
-  }
+  every at, symbol in symbols { fits_mark(symbol, mark_at(groupings, length, at)) }
+}
+
+pub spec fn fits_mark(symbol: Symbol, mark: u8) -> Bool {
+  mark != if symbol < 10 { '@' } else { '#' }
 }
 
 // The #, @ or * for one character of a number of this length. With no pattern, it's a #.

@@ -2,7 +2,7 @@
 
 import numbering { Check, Ending, Scheme }
 import random { Rng }
-import ./model { ValidNumber, digits, ends_of, fits, letters, shape_of }
+import ./model { ValidNumber, digits, ends_of, fits, fits_check, letters, shape_of }
 
 pub fn random_schemes(edit rng: Rng, max_length: Int) -> List<Scheme> {
   List.filled_by(rng.between(1, 5), index => random_scheme(edit rng, "scheme {index}", max_length))
@@ -187,8 +187,19 @@ fn random_lettered_scheme(edit rng: Rng, name: Str, landmark: Str, min_length: I
       lengths.all(length => length < low.size or fits(scheme, length, low))
     })
 
-    if not fitting.is_empty() { return Scheme { ..scheme, prefixes: fitting } }
+    if not fitting.is_empty() {
+      return Scheme { ..scheme, prefixes: fitting, check: fitting_check(scheme) }
+    }
   }
+}
+
+// The scheme's check, without the characters that it would be refused for.
+fn fitting_check(scheme: Scheme) -> Check? {
+  check = try scheme.check
+  listed = check.characters else return check
+  kept = listed.chars.filter(key => scheme.lengths.all(length => fits_check(scheme, length, key)))
+  characters = kept.map(key => "{key}").join("")
+  Check { ..check, characters: if characters == "" { none } else { some(characters) } }
 }
 
 // Places that this text mostly fits.

@@ -19,6 +19,22 @@ pub proof fn places_as_written(patterns: [Pattern], texts: [Text], length: Int, 
   claim are_in_place(symbols, places_among(patterns, length))
     == written.fits_places(texts, length, symbols)
 
+  prove every at, symbol in symbols {
+    place_in(places_among(patterns, length), at).allows(symbol)
+      == written.fits_mark(symbol, written.mark_at(texts, length, at))
+  } by {
+    place_as_written(patterns, texts, length, at)
+  }
+}
+
+pub proof fn place_as_written(patterns: [Pattern], texts: [Text], length: Int, at: Int) {
+  require patterns.size == texts.size
+  require every i, pattern in patterns { pattern.describes(texts[i]) }
+  claim every symbol: Symbol {
+    place_in(places_among(patterns, length), at).allows(symbol)
+      == written.fits_mark(symbol, written.mark_at(texts, length, at))
+  }
+
   prove every i, pattern in patterns {
     is_chosen(patterns, length, pattern) == written.is_chosen(texts, length, texts[i])
   }
