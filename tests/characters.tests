@@ -96,6 +96,24 @@ test "a pasted number's white space, dashes and invisible marks are skipped" {
   expect cards.read("\u{3000}\n") == cards.read("")
 }
 
+test "the direction marks around a pasted card are skipped" {
+  card = "4012 8888 8888 1881"
+  (before, after) = each(
+    ("\u{202A}", "\u{202C}"),
+    ("\u{202D}", "\u{202C}"),
+    ("\u{2066}", "\u{2069}"),
+    ("\u{061C}", ""),
+  )
+
+  reading = Recognizer.new([visa]).read(before + card + after)
+  expect reading.status == :complete and reading.winner == "Visa" and reading.grouped == card
+}
+
+test "the mark that shows digits backwards is stray" {
+  text = "\u{202E}4012 8888 8888 1881\u{202C}"
+  expect Recognizer.new([visa]).read(text) == left_as_typed(text, "4012888888881881")
+}
+
 test "a skipped character is shown only where a pattern puts it" {
   orders = Recognizer.new([order("##\u{202F}##")])
   reading = orders.read("1\u{00A0}234")
