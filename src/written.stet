@@ -169,9 +169,12 @@ pub spec fn is_always_skipped(code: Int) -> Bool {
   is_white_space = code is 0x09..=0x0D | 0x20 | 0x85 | 0xA0 | 0x1680 | 0x2000..=0x200A
     or code is 0x2028 | 0x2029 | 0x202F | 0x205F | 0x3000
   is_dash = code is 0x2D | 0x2010..=0x2015 | 0x2212 | 0xFF0D
-  is_invisible = code is 0xAD | 0x200B..=0x200F | 0x2060 | 0xFEFF
+  is_invisible = code is 0xAD | 0x200B..=0x200D | 0x2060 | 0xFEFF
 
-  is_white_space or is_dash or is_invisible
+  // These are all of Unicode's Bidi_Control characters. U+202E shows the digits backwards.
+  is_direction_mark = code is 0x61C | 0x200E | 0x200F | 0x202A..=0x202E | 0x2066..=0x2069
+
+  is_white_space or is_dash or is_invisible or (is_direction_mark and code != 0x202E)
 }
 
 pub spec fn has_in_a_gap(pattern: [u8], code: Int) -> Bool {
