@@ -66,7 +66,7 @@ puts them:
 |-|-|
 | White space | The space, U+0009 to U+000D, U+0085, U+00A0, U+1680, U+2000 to U+200A, U+2028, U+2029, U+202F, U+205F and U+3000 |
 | Dashes | The hyphen, U+2010 to U+2015, U+2212 and U+FF0D |
-| Invisible marks | U+00AD, U+200B to U+200F, U+2060 and U+FEFF |
+| Invisible marks | U+00AD, U+061C, U+200B to U+200F, U+202A to U+202D, U+2060, U+2066 to U+2069 and U+FEFF, but not U+202E, which shows the digits backwards |
 
 A separator's character is skipped only if a scheme that has it, anywhere in any of its patterns, is
 still a candidate for the digits and letters before it. After a wrong digit or letter, the

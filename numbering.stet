@@ -268,6 +268,8 @@ fn is_always_skipped(char: Char) -> Bool {
     '-' | '\u{2010}'..='\u{2015}' | '\u{2212}' | '\u{FF0D}' => true
     // Invisible marks
     '\u{00AD}' | '\u{200B}'..='\u{200F}' | '\u{2060}' | '\u{FEFF}' => true
+    // The other direction marks, except U+202E, which shows the digits backwards
+    '\u{061C}' | '\u{202A}'..='\u{202D}' | '\u{2066}'..='\u{2069}' => true
     else => false
   }
 }
