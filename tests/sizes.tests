@@ -118,3 +118,19 @@ test "a long paste isn't looked for among the excluded numbers of each length" {
   reading = recognizer.read("0.".repeat(500_000))
   expect reading.status == :impossible and reading.separators.size == 1001
 }
+
+test "a scheme that's made from a table's rows can give its length once for each row" {
+  rows = 100_000
+  prefixes = List.filled_by(rows, row => "{40_000_000 + 7 * row}")
+  once = each(
+    Scheme { ..any_number(16, Check.luhn()), prefixes },
+    Scheme { ..any_number(16), prefixes, groupings: ["**** **** **** ****"] },
+  )
+
+  plain = Recognizer.new([once])
+  repeated = Recognizer.new([Scheme { ..once, lengths: List.filled(rows, 16) }])
+  expect repeated.read("4000000700000005").status == :complete
+  for text in ["", "4000000", "40000001", "40699993", "4000000700000005", "40000007A"] {
+    expect repeated.read(text) == plain.read(text)
+  }
+}
