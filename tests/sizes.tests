@@ -134,3 +134,20 @@ test "a scheme that's made from a table's rows can give its length once for each
     expect repeated.read(text) == plain.read(text)
   }
 }
+
+test "a repeated length costs next to nothing, whatever else the scheme has thousands of" {
+  plain = any_number(16)
+  lettered = Scheme { ..plain, groupings: ["*".repeat(17)] }
+  numbers = List.filled_by(5000, nth => nth.zero_pad(4))
+  large = each(
+    Scheme { ..plain, prefixes: numbers },
+    Scheme { ..lettered, prefixes: numbers.map(number => number + "A") },
+    Scheme { ..plain, lengths: List.filled_by(3000, nth => 16 + nth) },
+    Scheme { ..plain, groupings: List.filled_by(3000, nth => "#".repeat(16 + nth)) },
+    Scheme { ..plain, lengths: [16, 17], excluded: numbers.map(number => number.pad_end(17, '0')) },
+    Scheme { ..lettered, check: Check { weights: [1], characters: numbers.join("X") } },
+  )
+
+  repeated = Scheme { ..large, lengths: List.filled(6_000_000, 16) + large.lengths }
+  expect Recognizer.new([repeated]).read("1234") == Recognizer.new([large]).read("1234")
+}
