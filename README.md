@@ -204,7 +204,7 @@ Build the recognizer once. With 120 eight-digit ranges that takes a few millisec
 100,000 of them about a second and 400 MB. A keystroke then takes under 10 µs, or 0.3 ms while a
 thousand schemes remain. That's for schemes of one length, with the usual checks. These cost more:
 - **Each length** has a tree of its own, so eight lengths take about eight times the time and
-  memory.
+  memory. Repeating a length costs next to nothing.
 - **Each shape of prefix** adds trees to a length that has places for letters. With all 4,096 shapes
   of twelve characters, a keystroke takes 20 ms.
 - **Ranges that all overlap each other** take quadratic time to build: 0.1 s for a thousand that are

@@ -126,9 +126,14 @@ fn parse(scheme: Scheme) -> ParsedScheme fails Problem {
   if scheme.prefixes.is_empty() { fail :no_prefixes }
   longest = scheme.lengths.max() else fail :no_lengths
 
+  // A scheme that's made from a table may repeat a length for each row. The order is kept, so that
+  // a refusal names the first length that's at fault.
+  lengths = Set.of(scheme.lengths).into_list()
+  prove are_lengths_of(lengths, scheme)
+
   // A number has at least one character besides its check digits and its tail.
   after_payload = if scheme.check is some(given) { given.digit_count + given.tail } else { 0 }
-  for length in scheme.lengths {
+  for length in lengths {
     if length <= after_payload { fail :length_too_short(length) }
   }
 
@@ -139,13 +144,13 @@ fn parse(scheme: Scheme) -> ParsedScheme fails Problem {
 
   ranges = parse_ranges(scheme.prefixes, longest)
   patterns = parse_patterns(scheme.groupings, longest)
-  check_places(scheme, ranges, patterns)
-  excluded = parse_excluded(scheme.excluded, scheme.lengths)
-  check_characters(scheme, patterns)
+  check_places(scheme, lengths, ranges, patterns)
+  excluded = parse_excluded(scheme.excluded, lengths)
+  check_characters(scheme, lengths, patterns)
   ParsedScheme {
     name: scheme.name,
     ranges,
-    lengths: scheme.lengths,
+    lengths,
     patterns,
     has_letters: patterns.any(each => not each.places.is_empty()),
     checksum,
@@ -209,13 +214,14 @@ fn parse_excluded(entries: [Text], lengths: [Int]) -> List<List<Symbol>> fails P
 }
 
 // A prefix has to fit the places of each length that has room for it.
-fn check_places(scheme: Scheme, ranges: [PrefixRange], patterns: [Pattern]) fails Problem {
+fn check_places(scheme: Scheme, lengths: [Int], ranges: [PrefixRange], patterns: [Pattern])
+    fails Problem {
   proved require ranges.size == scheme.prefixes.size and patterns.size == scheme.groupings.size
   proved require every i, range in ranges { range.describes(scheme.prefixes[i]) }
   proved require every i, pattern in patterns { pattern.describes(scheme.groupings[i]) }
-  claim succeeds == every length in scheme.lengths { written.has_prefixes_in_place(scheme, length) }
+  claim succeeds == every length in lengths { written.has_prefixes_in_place(scheme, length) }
 
-  for length in scheme.lengths {
+  for length in lengths {
     places = grouping.places_for(patterns, length)
     prove every i, range in ranges {
       range.shape.fits(places)
@@ -239,16 +245,15 @@ fn check_places(scheme: Scheme, ranges: [PrefixRange], patterns: [Pattern]) fail
 
 // Each of a check's characters has to fit the check's place at each length, or the numbers that
 // call for it could never be typed.
-fn check_characters(scheme: Scheme, patterns: [Pattern]) fails Problem {
+fn check_characters(scheme: Scheme, lengths: [Int], patterns: [Pattern]) fails Problem {
   proved require patterns.size == scheme.groupings.size
   proved require every i, pattern in patterns { pattern.describes(scheme.groupings[i]) }
-  proved require every length in scheme.lengths { length > 0 }
-  claim succeeds
-    == every length in scheme.lengths { written.has_characters_in_place(scheme, length) }
+  proved require every length in lengths { length > 0 }
+  claim succeeds == every length in lengths { written.has_characters_in_place(scheme, length) }
 
   given = scheme.check else return
   characters = symbols_in(given.characters else return)
-  for length in scheme.lengths {
+  for length in lengths {
     at = length - given.tail - 1
     place = place_at(grouping.places_for(patterns, length), at)
     proof grouping.place_as_written(patterns, scheme.groupings, length, at)
@@ -270,7 +275,7 @@ pub spec fn are_parsed_from(parsed: [ParsedScheme], schemes: [Scheme]) -> Bool {
 // Whether this says all that the user's scheme says, and nothing else.
 pub spec fn ParsedScheme.describes(self, scheme: Scheme) -> Bool {
   @name == scheme.name
-    and @lengths == scheme.lengths
+    and are_lengths_of(@lengths, scheme)
     and @checksum.describes(scheme.check)
     and @ranges.size == scheme.prefixes.size
     and (every i, range in @ranges { range.describes(scheme.prefixes[i]) })
@@ -279,6 +284,11 @@ pub spec fn ParsedScheme.describes(self, scheme: Scheme) -> Bool {
     and @has_letters == (any pattern in @patterns { pattern.places.size > 0 })
     and have_own_sizes(@patterns)
     and are_symbols_of(@excluded, scheme.excluded)
+}
+
+pub spec fn are_lengths_of(lengths: [Int], scheme: Scheme) -> Bool {
+  (every length in lengths { scheme.lengths.has(length) })
+    and every length in scheme.lengths { lengths.has(length) }
 }
 
 pub spec fn are_symbols_of(numbers: [List<Symbol>], entries: [Text]) -> Bool {
