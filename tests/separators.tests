@@ -101,3 +101,26 @@ test "a key is skipped just where a scheme that has it remains" (seed: u64) {
     }
   }
 }
+
+test "a Japanese keyboard's brackets and dot are skipped as the plain ones are" {
+  reading = Recognizer.new([tel, visa]).read("（０３）１２３４．５６７８")
+  expect reading.status == :complete and reading.winner == "Tel"
+  expect reading.grouped == "(03) 1234.5678"
+}
+
+test "a Japanese keyboard's long dash is skipped" {
+  reading = Recognizer.new([tel, visa]).read("４０１２ー８８８８ー８８８８ー１８８１")
+  expect reading.status == :complete and reading.winner == "Visa"
+  expect reading.grouped == "4012 8888 8888 1881"
+}
+
+test "a full-width form is stray where its plain character is" {
+  expect is_left_as_typed(Recognizer.new([tel, visa]), "０３\u{ff0f}１２")
+  expect is_left_as_typed(Recognizer.new([maestro, phone]), "6759 6165 9189 341）")
+}
+
+test "a full-width separator is skipped, but its plain character isn't" {
+  recognizer = Recognizer.new([Scheme { ..tel, groupings: ["（##）####＃####"] }])
+  expect recognizer.read("（03）1234＃5678").status == :complete
+  expect is_left_as_typed(recognizer, each("(03", "03#"))
+}
