@@ -156,6 +156,16 @@ pub spec fn a_candidate_skips(schemes: [Scheme], code: Int, typed: [Symbol]) -> 
 
 // Whether this code point is skipped while the scheme is a candidate.
 pub spec fn skips(scheme: Scheme, code: Int) -> Bool {
+  has_in_a_separator(scheme, code)
+    or (plain_form(code) is some(plain) and has_in_a_separator(scheme, plain))
+}
+
+// The character that this is the full-width form of.
+pub spec fn plain_form(code: Int) -> Int? {
+  if code is 0xFF01..=0xFF5E { code - 0xFF01 + 0x21 } else { none }
+}
+
+pub spec fn has_in_a_separator(scheme: Scheme, code: Int) -> Bool {
   any pattern in scheme.groupings { has_in_a_gap(pattern, code) }
 }
 
@@ -168,7 +178,7 @@ pub spec fn is_symbol(code: Int) -> Bool {
 pub spec fn is_always_skipped(code: Int) -> Bool {
   is_white_space = code is 0x09..=0x0D | 0x20 | 0x85 | 0xA0 | 0x1680 | 0x2000..=0x200A
     or code is 0x2028 | 0x2029 | 0x202F | 0x205F | 0x3000
-  is_dash = code is 0x2D | 0x2010..=0x2015 | 0x2212 | 0xFF0D
+  is_dash = code is 0x2D | 0x2010..=0x2015 | 0x2212 | 0x30FC | 0xFF0D
   is_invisible = code is 0xAD | 0x200B..=0x200D | 0x2060 | 0xFEFF
 
   // These are all of Unicode's Bidi_Control characters. U+202E shows the digits backwards.

@@ -2,7 +2,7 @@
 
 import numbering { Check, Reading, Recognizer, Scheme }
 import random { Rng }
-import ./model { all_inputs }
+import ./model { all_inputs, full_width }
 import ./random_schemes { random_filling, random_lettered_schemes, random_schemes }
 
 const visa = Scheme {
@@ -123,7 +123,7 @@ test "a skipped character is shown only where a pattern puts it" {
 
 const always_skipped = " \t\n\u{B}\u{C}\r\u{85}\u{A0}\u{1680}\u{2000}\u{2001}\u{2002}\u{2003}"
   + "\u{2004}\u{2005}\u{2006}\u{2007}\u{2008}\u{2009}\u{200A}\u{2028}\u{2029}\u{202F}\u{205F}"
-  + "\u{3000}-\u{2010}\u{2011}\u{2012}\u{2013}\u{2014}\u{2015}\u{2212}\u{FF0D}"
+  + "\u{3000}-\u{2010}\u{2011}\u{2012}\u{2013}\u{2014}\u{2015}\u{2212}\u{30FC}\u{FF0D}"
   + "\u{AD}\u{200B}\u{200C}\u{200D}\u{200E}\u{200F}\u{2060}\u{FEFF}"
   + "\u{061C}\u{202A}\u{202B}\u{202C}\u{202D}\u{2066}\u{2067}\u{2068}\u{2069}"
 
@@ -161,7 +161,7 @@ test "a stray character leaves a pasted text as it was, and other kinds of digit
 }
 
 test "a pattern with a full-width digit is refused" {
-  pattern = "##{full_width(each(0..=9))}##"
+  pattern = "##{full_width(Char('0' + u8(each(0..=9))))}##"
   expect complaint([order(pattern)])
     == "scheme \"Order\" is invalid: its grouping \"{pattern}\" "
       + "has a digit where it should have #, @, * or a separator"
@@ -207,8 +207,7 @@ test "a letter's case or width never changes a reading" (seed: u64) {
 fn as_pasted(edit rng: Rng, plain: Str) -> Text {
   var chars = plain.bytes.map(byte => {
     key = if rng.chance(0.5) { byte.lower_ascii() } else { byte }
-    wide = Char.of(u32(key) + 0xFEE0) else panic("it's a full-width character")
-    if rng.chance(0.5) { wide } else { Char(key) }
+    if rng.chance(0.5) { full_width(Char(key)) } else { Char(key) }
   })
 
   skipped = always_skipped.char_list()
@@ -218,5 +217,3 @@ fn as_pasted(edit rng: Rng, plain: Str) -> Text {
 
   chars.map(char => "{char}").join("")
 }
-
-fn full_width(digit: Int) -> Char { "０１２３４５６７８９".char_list()[digit] }

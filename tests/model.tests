@@ -168,6 +168,10 @@ pub fn has_in_a_separator(scheme: Scheme, key: Char) -> Bool {
   key is not '#' | '@' | '*' and scheme.groupings.any(pattern => pattern.contains("{key}"))
 }
 
+pub fn full_width(key: Char) -> Char {
+  Char.of(u32(key) + 0xFEE0) else panic("it's a full-width character")
+}
+
 // How many texts of the same shape come before this one.
 pub fn value(text: Str) -> i128 {
   var total: i128 = 0

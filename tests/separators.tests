@@ -1,8 +1,8 @@
 // Where a separator's characters are skipped, and where they're stray.
 
-import numbering { Check, Recognizer, Scheme }
+import numbering { Check, Reading, Recognizer, Scheme }
 import random
-import ./model { all_inputs, has_in_a_separator, remaining, valid_numbers }
+import ./model { all_inputs, full_width, has_in_a_separator, remaining, valid_numbers }
 import ./random_schemes { random_digits, random_schemes, with_exclusions, with_separators }
 
 const visa = scheme("Visa", "4", 16, "#### #### #### ####", Check.luhn())
@@ -85,7 +85,7 @@ test "a key is skipped just where a scheme that has it remains" (seed: u64) {
       skipped = keys.filter(key => left.any(each => has_in_a_separator(each, key)))
       for _ in 0..rng.below(3) {
         key = rng.choice(if rng.chance(0.8) { skipped } else { keys }) else continue
-        text.push_char(key)
+        text.push_char(if key is '!'..='~' and rng.chance(0.3) { full_width(key) } else { key })
         if not skipped.has(key) { has_stray = true }
       }
 
@@ -123,4 +123,17 @@ test "a full-width separator is skipped, but its plain character isn't" {
   recognizer = Recognizer.new([Scheme { ..tel, groupings: ["（##）####＃####"] }])
   expect recognizer.read("（03）1234＃5678").status == :complete
   expect is_left_as_typed(recognizer, each("(03", "03#"))
+}
+
+test "each full-width form is skipped just where its plain character is" {
+  keys = List.filled_by(94, nth => Char('!' + u8(nth)))
+  for separator in "!\"$%&'()+,-./:;<=>?[\\]^_`\{|}~".chars {
+    recognizer = Recognizer.new([visa, scheme("Code", "1", 2, "#{separator}#")])
+    for key in keys {
+      for start in ["", "1", "4", "123", "9"] {
+        wide = recognizer.read("{start}{full_width(key)}")
+        expect wide == Reading { ..recognizer.read("{start}{key}"), grouped: wide.grouped }
+      }
+    }
+  }
 }
