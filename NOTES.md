@@ -43,6 +43,7 @@
 - The white space, dashes and invisible marks that README.md lists are skipped wherever they're
   typed, and are shown only where a pattern puts them.
 - A full-width digit or letter is read as the plain one, and is refused in a pattern or a prefix.
+- A full-width separator in a pattern doesn't make its plain character skipped.
 - A typed `#`, `@` or `*` is always stray.
 - A range doesn't apply to numbers that are shorter than its prefixes.
 - A range holds only prefixes of its own shape, even if that's all digits. So `40-49` hasn't `4A`.

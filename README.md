@@ -65,12 +65,13 @@ puts them:
 | Skipped | Which |
 |-|-|
 | White space | The space, U+0009 to U+000D, U+0085, U+00A0, U+1680, U+2000 to U+200A, U+2028, U+2029, U+202F, U+205F and U+3000 |
-| Dashes | The hyphen, U+2010 to U+2015, U+2212 and U+FF0D |
+| Dashes | The hyphen, U+2010 to U+2015, U+2212, U+30FC and U+FF0D |
 | Invisible marks | U+00AD, U+061C, U+200B to U+200F, U+202A to U+202D, U+2060, U+2066 to U+2069 and U+FEFF, but not U+202E, which shows the digits backwards |
 
 A separator's character is skipped only if a scheme that has it, anywhere in any of its patterns, is
 still a candidate for the digits and letters before it. After a wrong digit or letter, the
-candidates just before the first wrong one count.
+candidates just before the first wrong one count. A full-width form (U+FF01 to U+FF5E) is skipped
+wherever its plain character would be.
 
 **A slip still vanishes while such a scheme remains.** Say that a ten-digit phone scheme has
 `(###) ###-####`, and someone holds Shift on a zero in their card's number. The `)` in

@@ -120,6 +120,7 @@ pub fn Recognizer.new(schemes: [Scheme]) -> Recognizer fails InvalidScheme {
   }
 }
 
+// The characters of a scheme's separators, and their full-width forms.
 fn separator_chars(parsed: ParsedScheme) -> Set<Char> {
   claim every char: Char { result.has(char) == skips(parsed, Int(char)) }
 
@@ -133,7 +134,20 @@ fn separator_chars(parsed: ParsedScheme) -> Set<Char> {
     chars.extend(separator.text.char_list())
   }
 
-  chars
+  with_full_width(chars.into_list())
+}
+
+fn with_full_width(chars: [Char]) -> Set<Char> {
+  claim every char: Char {
+    result.has(char)
+      == any each in chars { each == char or written.plain_form(Int(char)) == Int(each) }
+  }
+
+  Set.of(chars + chars.filter_map(char => full_width(char)))
+}
+
+fn full_width(char: Char) -> Char? {
+  if char is '!'..='~' { Char.of(u32(char) - u32('!') + u32('！')) } else { none }
 }
 
 // Reads the whole text of a field. White space, dashes and invisible marks are skipped wherever
@@ -265,7 +279,7 @@ fn is_always_skipped(char: Char) -> Bool {
     ' ' | '\u{0009}'..='\u{000D}' | '\u{0085}' | '\u{00A0}' | '\u{1680}' => true
     '\u{2000}'..='\u{200A}' | '\u{2028}' | '\u{2029}' | '\u{202F}' | '\u{205F}' | '\u{3000}' => true
     // Dashes
-    '-' | '\u{2010}'..='\u{2015}' | '\u{2212}' | '\u{FF0D}' => true
+    '-' | '\u{2010}'..='\u{2015}' | '\u{2212}' | '\u{30FC}' | '\u{FF0D}' => true
     // Invisible marks
     '\u{00AD}' | '\u{200B}'..='\u{200F}' | '\u{2060}' | '\u{FEFF}' => true
     // The other direction marks, except U+202E, which shows the digits backwards
@@ -430,6 +444,11 @@ spec fn Recognizer.a_candidate_skips(self, code: Int, typed: [Symbol]) -> Bool {
 }
 
 spec fn skips(parsed: ParsedScheme, code: Int) -> Bool {
+  has_in_a_separator(parsed, code)
+    or (written.plain_form(code) is some(plain) and has_in_a_separator(parsed, plain))
+}
+
+spec fn has_in_a_separator(parsed: ParsedScheme, code: Int) -> Bool {
   any pattern in parsed.patterns {
     any separator in pattern.separators { separator.has_char(code) }
   }

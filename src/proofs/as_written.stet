@@ -28,13 +28,14 @@ proof fn skipped_as_written(recognizer: Recognizer, schemes: [Scheme], code: Int
       and skips(each, code) == written.skips(schemes[index], code)
   } by {
     rules.can_win_as_written(recognizer.schemes, schemes, index, typed)
-    skips_as_written(each, schemes[index], code)
+    chars_as_written(each, schemes[index], code)
+    if written.plain_form(code) is some(plain) { chars_as_written(each, schemes[index], plain) }
   }
 }
 
-proof fn skips_as_written(parsed: ParsedScheme, given: Scheme, code: Int) {
+proof fn chars_as_written(parsed: ParsedScheme, given: Scheme, code: Int) {
   require parsed.describes(given)
-  claim skips(parsed, code) == written.skips(given, code)
+  claim has_in_a_separator(parsed, code) == written.has_in_a_separator(given, code)
 
   prove every at, pattern in parsed.patterns {
     (any separator in pattern.separators { separator.has_char(code) })
