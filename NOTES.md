@@ -1,10 +1,7 @@
 # Notes
 
 ## Open questions
-- Is `incomplete` right for an excluded number that a longer valid number starts with? The ticket
-  says that an excluded number is impossible. But if Visa has 16 and 19 digits and excludes
-  4111111111111111, then 4111111111111111003 has to stay valid (rule 12), so its start can't be
-  impossible (rule 1). For now such a number is incomplete, and has no winner.
+None.
 
 ## Rules that must always hold
 1. When I'm told that my input is impossible, no digits or letters that I could add would make it

@@ -77,6 +77,9 @@ wherever its plain character would be.
 `(###) ###-####`, and someone holds Shift on a zero in their card's number. The `)` in
 `6759 6165 9189 341)` makes the text impossible, but the one in `6759 61)` is skipped.
 
+**Two pasted lines are read as one number,** since a line break is white space. So the 8-digit
+accounts `40000002` and `40000010`, on two lines, can be a complete Visa card.
+
 Small letters are read as capitals. Full-width digits and letters (U+FF10 to U+FF19, U+FF21 to U+FF3A
 and U+FF41 to U+FF5A) are read as 0 to 9 and A to Z, and `digits` and `grouped` have the plain ones.
 Everything else is a *stray* character, including é, other scripts' digits and letters, and raised
@@ -213,10 +216,16 @@ thousand schemes remain. That's for schemes of one length, with the usual checks
 - **A check where few remainders have check digits** is searched on each keystroke, in time that
   grows with its modulus times its number of weights. At a modulus near 65,535 and five weights,
   that can take 0.2 s, or 4 s with all three kinds of place.
+- **A large modulus** takes memory for each scheme, even if they all have the same check: about
+  0.5 MB at 9,973, and 6 MB at 65,521.
 - **Excluded numbers** are worked through as the recognizer is built: 5 ms for a thousand cards, or
   about 10 s and 900 MB for a million. A keystroke stays under 10 µs. Where keystrokes are slow,
   each entry adds about as long as one takes, and that again for each start of it that has no valid
   number left.
+
+**Schemes shouldn't come from strangers,** since nothing limits those costs, and a contrived scheme
+can take minutes or fill your memory. A text can come from anyone: a paste of a million characters,
+half of them separators, takes under a second.
 
 ## What's proved
 The proofs hold for any `Scheme`s, as you wrote them. src/written.stet says what their texts and
@@ -279,7 +288,8 @@ claims for that. Write `must only panic explicitly` instead.
   excluded numbers, it covers every input of up to three digits, and every way to add two characters
   to a start of up to 10. Separators are typed at random among up to five digits. Every Unicode
   character is tried against the lists of what's skipped and what's a digit or a letter.
-- That a huge length, the largest modulus, a 100,000-digit number or a thousand excluded cards don't
-  stall a keystroke.
+- That a huge length, the largest modulus, a 100,000-digit number, a paste of a million characters
+  or a thousand excluded cards don't stall a keystroke, and that a repeated length doesn't stall a
+  build.
 - That the examples above do what's shown and pass `stet prove` (test/importer.sh), and that an
   importer can prove a claim of its own from each promise (slow/promises.sh, which is run by hand).

@@ -1,4 +1,6 @@
 # Reviews
+The bug below is fixed, and the owner has settled all of these questions. README.md and NOTES.md say
+what holds today.
 
 ## 2027-01-08, at 14d9c8f
 No bug was found.

@@ -96,6 +96,10 @@ test "a pasted number's white space, dashes and invisible marks are skipped" {
   expect cards.read("\u{3000}\n") == cards.read("")
 }
 
+test "two pasted lines are read as one number" {
+  expect Recognizer.new([visa]).read("40000002\n40000010").status == :complete
+}
+
 test "the direction marks around a pasted card are skipped" {
   card = "4012 8888 8888 1881"
   (before, after) = each(
