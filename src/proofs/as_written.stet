@@ -29,6 +29,8 @@ proof fn skipped_as_written(recognizer: Recognizer, schemes: [Scheme], code: Int
   } by {
     rules.can_win_as_written(recognizer.schemes, schemes, index, typed)
     chars_as_written(each, schemes[index], code)
+
+    // A full-width form is also skipped for its plain character.
     if written.plain_form(code) is some(plain) { chars_as_written(each, schemes[index], plain) }
   }
 }
@@ -115,6 +117,14 @@ proof fn agreed_as_written(
     // The same schemes remain at each length, and they have the same separators there.
     grouping.placed_as_written(each.patterns, schemes[index].groupings, length, separator)
   }
+
+  // A written scheme has the same lengths, though it may repeat them.
+  prove every index, given in schemes {
+    every length in given.lengths { recognizer.schemes[index].lengths.has(length) }
+  }
+
+  // Some scheme remains in both, or in neither.
+  future_as_written(recognizer, schemes, typed)
 }
 
 proof fn last_possible_as_written(recognizer: Recognizer, schemes: [Scheme], typed: [Symbol]) {

@@ -97,8 +97,6 @@ pub proof fn separators_never_move(recognizer: Recognizer, text: Str, longer: St
   }
 
   prove longer.bytes == text.bytes + longer.bytes[text.size..]
-
-  can_read_in_parts(recognizer, text, utf8_chars(longer.bytes[text.size..]), longer)
   prove every separator: Separator {
     if recognizer.is_agreed(separator, recognizer.last_possible(symbols_of(text))) {
       recognizer.is_agreed(separator, recognizer.last_possible(symbols_of(longer)))
@@ -164,8 +162,6 @@ pub proof fn only_a_candidate_can_hide_a_slip(
     impossible_has_no_valid_continuation(recognizer, text, longer)
     future_is_now_or_later(recognizer, symbols_of(text))
     prove recognizer.has_future(symbols_of(text))
-    prove recognizer.a_candidate_skips(Int(slip), symbols_of(text))
-    skipped_as_written(recognizer, schemes, Int(slip), symbols_of(text))
   }
 }
 
@@ -400,16 +396,6 @@ proof fn lists_add_no_candidate(schemes: [Scheme], unlisted: [Scheme], typed: [S
   claim every index: Size {
     if written.can_win(schemes, index, typed) { written.can_win(unlisted, index, typed) }
   }
-
-  prove every number: written.Number {
-    every index in 0..schemes.size {
-      if written.wins(schemes, index, number.symbols) {
-        written.wins(unlisted, index, number.symbols)
-      }
-    }
-  } by {
-    lists_only_exclude(schemes, unlisted, number.symbols)
-  }
 }
 
 proof fn could_win_earlier(recognizer: Recognizer, name: Str, typed: [Symbol], longer: [Symbol]) {
@@ -443,8 +429,6 @@ proof fn same_keys_stay_readable(recognizer: Recognizer, a: Str, b: Str) {
 
   prove every at in 0..utf8_chars(a).size {
     symbols_among(utf8_chars(a)[..at]) == symbols_among(utf8_chars(b)[..at])
-  } by {
-    same_keys_read_alike(utf8_chars(a)[..at], utf8_chars(b)[..at])
   }
 }
 

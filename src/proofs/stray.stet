@@ -38,9 +38,6 @@ proof fn possible_before(recognizer: Recognizer, codes: [Int], at: Int) {
     == typed.size + (if written.is_symbol(codes[at]) { 1 } else { 0 })
   claim recognizer.last_possible(typed) == possible[..min(typed.size, possible.size)]
 
-  prove codes[..at + 1] == codes[..at] + [codes[at]]
-  prove codes == codes[..at] + codes[at..]
-  prove symbols_among(codes) == typed + symbols_among(codes[at..])
   last_possible_of_a_start(recognizer, typed, symbols_among(codes))
 }
 
@@ -82,12 +79,9 @@ proof fn can_read_in_parts(recognizer: Recognizer, text: Str, rest: [Int], longe
 
   start = utf8_chars(text)
   codes = utf8_chars(longer)
-  prove every at in 0..start.size { codes[..at] == start[..at] }
 
   prove every at in 0..rest.size {
     symbols_among(codes[..start.size + at]) == symbols_of(text) + symbols_among(rest[..at])
-  } by {
-    prove codes[..start.size + at] == start + rest[..at]
   }
 }
 
