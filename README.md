@@ -206,7 +206,8 @@ test "test cards are turned away" {
 ## Speed
 Build the recognizer once. With 120 eight-digit ranges that takes a few milliseconds, and with
 100,000 of them about a second and 400 MB. A keystroke then takes under 10 µs, or 0.3 ms while a
-thousand schemes remain. That's for schemes of one length, with the usual checks. These cost more:
+thousand schemes remain. A paste of a million characters, half of them separators, takes under a
+second. That's for schemes of one length, with the usual checks. These cost more:
 - **Each length** has a tree of its own, so eight lengths take about eight times the time and
   memory. Repeating a length costs next to nothing.
 - **Each shape of prefix** adds trees to a length that has places for letters. With all 4,096 shapes
@@ -224,8 +225,7 @@ thousand schemes remain. That's for schemes of one length, with the usual checks
   number left.
 
 **Schemes shouldn't come from strangers,** since nothing limits those costs, and a contrived scheme
-can take minutes or fill your memory. A text can come from anyone: a paste of a million characters,
-half of them separators, takes under a second.
+can take minutes or fill your memory.
 
 ## What's proved
 The proofs hold for any `Scheme`s, as you wrote them. src/written.stet says what their texts and
@@ -246,7 +246,7 @@ For every text:
 - Reading `grouped` gives the same reading again. Keys that are added to it make it stray just if
   they'd make the original text stray, and otherwise give the same reading as they would there.
 - Just the characters that "A reading" describes are skipped, and just where it says. So once a
-  scheme has been ruled out, its separators can't hide a slip in another scheme's number.
+  scheme has been ruled out, its separators can't hide a later slip in another scheme's number.
 - A stray character makes the text impossible, with no `separators`, and `grouped` is then exactly
   what was typed.
 
