@@ -1,59 +1,23 @@
 // Which characters are read as digits or letters, which are skipped, and which are stray.
 
-import numbering { Check, Reading, Recognizer, Scheme }
+import numbering { Recognizer, Scheme }
 import random { Rng }
+import ./helpers { complaint, left_as_typed }
 import ./model { all_inputs, full_width }
 import ./random_schemes { random_filling, random_lettered_schemes, random_schemes }
-
-const visa = Scheme {
-  name: "Visa",
-  prefixes: ["4"],
-  lengths: [16],
-  groupings: ["#### #### #### ####"],
-  check: Check.luhn(),
-}
-
-const maestro = Scheme {
-  name: "Maestro",
-  prefixes: ["6759"],
-  lengths: [12, 13, 14, 15, 16, 17, 18, 19],
-  groupings: ["#### #### #### #### ###"],
-  check: Check.luhn(),
-}
-
-fn order(pattern: Str) -> Scheme {
-  Scheme { name: "Order", prefixes: ["1"], lengths: [4], groupings: [pattern] }
-}
-
-// The reading of a text that has a stray character.
-fn left_as_typed(text: Str, digits: Str) -> Reading {
-  Reading {
-    status: :impossible,
-    digits,
-    winner: none,
-    candidates: [],
-    next_digits: [],
-    separators: [],
-    grouped: text,
-  }
-}
-
-fn complaint(schemes: [Scheme]) -> Text? {
-  _ = Recognizer.new(schemes) catch e { return "{e}" }
-  none
-}
+import ./sample_schemes { maestro, pin, visa }
 
 test "a pattern with a letter is refused, or that letter would vanish from a card's number" {
   pattern = each("PO-####", "##x##")
-  expect complaint([visa, maestro, order(pattern)])
-    == "scheme \"Order\" is invalid: its grouping \"{pattern}\" "
+  expect complaint([visa, maestro, pin(pattern)])
+    == "scheme \"PIN\" is invalid: its grouping \"{pattern}\" "
       + "has a letter, which can't be a separator"
 }
 
 test "a pattern's other characters are skipped in its own numbers, and an O for a zero isn't" {
-  recognizer = Recognizer.new([visa, maestro, order("№ ##.##")])
+  recognizer = Recognizer.new([visa, maestro, pin("№ ##.##")])
   number = recognizer.read("1234")
-  expect number.status == :complete and number.winner == "Order" and number.grouped == "№ 12.34"
+  expect number.status == :complete and number.winner == "PIN" and number.grouped == "№ 12.34"
   expect recognizer.read("1.2№3.4") == number
 
   dotted = "6759.6165.9189.3410"
@@ -73,9 +37,9 @@ test "any letter is refused anywhere in a pattern, and is read as a capital anyw
   letter = Char.of(u32(each(0x41, 0x61, 0xFF21, 0xFF41) + nth)) else panic("it's a letter")
   at = each(0..=4)
   pattern = "####"[..at] + "{letter}" + "####"[at..]
-  expect complaint([order(pattern)]) is some(message) and message.contains("has a letter")
+  expect complaint([pin(pattern)]) is some(message) and message.contains("has a letter")
 
-  reading = Recognizer.new([order("?#[#`#\{#")]).read("1234"[..at] + "{letter}" + "1234"[at..])
+  reading = Recognizer.new([pin("?#[#`#\{#")]).read("1234"[..at] + "{letter}" + "1234"[at..])
   expect reading.status == :impossible and reading.separators.size == 4
   expect reading.digits == "1234"[..at] + "{Char('A' + u8(nth))}" + "1234"[at..]
 }
@@ -119,10 +83,10 @@ test "the mark that shows digits backwards is stray" {
 }
 
 test "a skipped character is shown only where a pattern puts it" {
-  orders = Recognizer.new([order("##\u{202F}##")])
-  reading = orders.read("1\u{00A0}234")
+  pins = Recognizer.new([pin("##\u{202F}##")])
+  reading = pins.read("1\u{00A0}234")
   expect reading.status == :complete and reading.grouped == "12\u{202F}34"
-  expect orders.read(reading.grouped) == reading
+  expect pins.read(reading.grouped) == reading
 }
 
 const always_skipped = " \t\n\u{B}\u{C}\r\u{85}\u{A0}\u{1680}\u{2000}\u{2001}\u{2002}\u{2003}"
@@ -166,8 +130,8 @@ test "a stray character leaves a pasted text as it was, and other kinds of digit
 
 test "a pattern with a full-width digit is refused" {
   pattern = "##{full_width(Char('0' + u8(each(0..=9))))}##"
-  expect complaint([order(pattern)])
-    == "scheme \"Order\" is invalid: its grouping \"{pattern}\" "
+  expect complaint([pin(pattern)])
+    == "scheme \"PIN\" is invalid: its grouping \"{pattern}\" "
       + "has a digit where it should have #, @, * or a separator"
 }
 

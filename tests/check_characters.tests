@@ -2,21 +2,10 @@
 
 import numbering { Check, Recognizer, Scheme }
 import random
+import ./helpers { complaint }
 import ./model { fits_check }
 import ./random_schemes { random_filling, random_lettered_schemes }
-
-const isbn = Scheme {
-  name: "ISBN",
-  prefixes: ["0-9"],
-  lengths: [10],
-  groupings: ["#-####-####-*"],
-  check: Check { weights: [2, 3, 4, 5, 6, 7, 8, 9, 10], modulus: 11, characters: "0123456789X" },
-}
-
-fn complaint(scheme: Scheme) -> Text? {
-  _ = Recognizer.new([scheme]) catch e { return "{e}" }
-  none
-}
+import ./sample_schemes { isbn }
 
 test "an ISBN is refused unless X and the digits all fit its last place, at each length" {
   (bad, character, length) = each(
@@ -26,7 +15,7 @@ test "an ISBN is refused unless X and the digits all fit its last place, at each
     (Scheme { ..isbn, lengths: [9, 10] }, "X", 9),
   )
 
-  expect complaint(bad)
+  expect complaint([bad])
     == "scheme \"ISBN\" is invalid: "
       + "its check's character {character} doesn't fit the check's place at length {length}"
 }
@@ -53,7 +42,7 @@ test "a scheme is refused just if a character doesn't fit, and for one that does
       misfits.map(key => "character {key} doesn't fit the check's place at length {length}")
     })
 
-    if complaint(scheme) is some(message) {
+    if complaint([scheme]) is some(message) {
       expect reasons.any(reason => message.ends_with(reason))
     } else {
       expect reasons == []

@@ -1,24 +1,8 @@
 // Test and dummy numbers, which pass every check but are never issued.
 
-import numbering { Check, InvalidScheme, Recognizer, Scheme }
-
-const visa = scheme("Visa", "4", 16, "#### #### #### ####", Check.luhn())
-const elo = Scheme { ..visa, name: "Elo", prefixes: ["401178"] }
-const order = scheme("Order", "PO", 6, "@@-####")
-const parts = scheme("Part", "A-Z", 6, "@*-****")
-const isbn = scheme("ISBN", "0-9", 10, "#-####-####-*", isbn_check)
-
-const isbn_check = Check {
-  weights: [2, 3, 4, 5, 6, 7, 8, 9, 10],
-  modulus: 11,
-  characters: "0123456789X",
-}
-
-fn scheme(name: Str, prefix: Str, length: Int, pattern: Str, check: Check? = none) -> Scheme {
-  Scheme { name, prefixes: [prefix], lengths: [length], groupings: [pattern], check }
-}
-
-fn without(given: Scheme, take excluded: List<Text>) -> Scheme { Scheme { ..given, excluded } }
+import numbering { InvalidScheme, Recognizer, Scheme }
+import ./helpers { complaint }
+import ./sample_schemes { elo, isbn, order, parts, scheme, visa, without }
 
 fn is_turned_away(recognizer: Recognizer, text: Str) -> Bool {
   reading = recognizer.read(text)
@@ -116,13 +100,8 @@ test "an entry that isn't one whole, plain number is refused, with its scheme's 
   )
 
   good = given.prefixes[0].pad_end(given.lengths[0], '0')
-  _ = Recognizer.new([parts, without(given, [good, entry])]) catch refusal {
-    expect "{refusal}"
-      == "scheme \"{given.name}\" is invalid: its excluded number \"{entry}\" {reason}"
-    return
-  }
-
-  panic("it was accepted")
+  expect complaint([parts, without(given, [good, entry])])
+    == "scheme \"{given.name}\" is invalid: its excluded number \"{entry}\" {reason}"
 }
 
 test "a tie is refused even if its only number is excluded" {

@@ -3,6 +3,7 @@
 
 import numbering { Reading, Recognizer, Scheme }
 import random { Rng }
+import ./helpers { offered }
 import ./model { all_inputs, digits, ends_of, fits, gaps, judge, letters, value }
 import ./random_schemes {
   random_digits, random_filling, random_lettered_schemes, random_long_schemes,
@@ -124,7 +125,7 @@ fn expect_offered(recognizer: Recognizer, scheme: Scheme, number: Str, first_key
   for at in first_key..number.size {
     reading = recognizer.read(number[..at])
     expect reading.status is :incomplete | :extendable
-    expect next_keys(reading).has(Char(number[at])) and reading.candidates.has(scheme.name)
+    expect offered(reading).bytes.has(number[at]) and reading.candidates.has(scheme.name)
     expect reading.separators.all(each => layout[each.after] == each.text)
   }
 }
@@ -138,7 +139,7 @@ fn expect_no_dead_end(edit rng: Rng, recognizer: Recognizer, schemes: [Scheme], 
     }
   }
 
-  expect next_keys(reading) == (digits + letters).char_list()
+  expect offered(reading).char_list() == (digits + letters).char_list()
     .filter(key => { not recognizer.read("{typed}{key}").candidates.is_empty() })
 }
 
@@ -147,13 +148,9 @@ fn finish(edit rng: Rng, recognizer: Recognizer, name: Str, typed: Str) -> Text 
   reading = recognizer.read(typed)
   if reading.winner == name { return typed }
 
-  var keys = next_keys(reading)
+  var keys = offered(reading).char_list()
   rng.shuffle(edit keys)
   key = keys.first_where(each => recognizer.read("{typed}{each}").candidates.has(name))
     else panic("{name} is a candidate after {typed}, but after none of the next digits")
   finish(edit rng, recognizer, name, "{typed}{key}")
-}
-
-fn next_keys(reading: Reading) -> List<Char> {
-  reading.next_digits.map(digit => Char('0' + u8(digit))) + reading.next_letters
 }

@@ -1,35 +1,16 @@
 // Where a separator's characters are skipped, and where they're stray.
 
-import numbering { Check, Reading, Recognizer, Scheme }
+import numbering { Reading, Recognizer, Scheme }
 import random
+import ./helpers { left_as_typed }
 import ./model { all_inputs, full_width, has_in_a_separator, remaining, valid_numbers }
 import ./random_schemes { random_digits, random_schemes, with_exclusions, with_separators }
-
-const visa = scheme("Visa", "4", 16, "#### #### #### ####", Check.luhn())
-const phone = scheme("Phone", "2-9", 10, "(###) ###-####")
-const tel = scheme("Tel", "0", 10, "(##) ####.####")
-const order = scheme("Order", "1", 4, "\u{041E}-####")  // That's the Cyrillic О.
-
-const maestro = Scheme {
-  name: "Maestro",
-  prefixes: ["6759"],
-  lengths: [12, 13, 14, 15, 16, 17, 18, 19],
-  groupings: ["#### #### #### #### ###"],
-  check: Check.luhn(),
-}
-
-fn scheme(name: Str, prefix: Str, length: Int, pattern: Str, check: Check? = none) -> Scheme {
-  Scheme { name, prefixes: [prefix], lengths: [length], groupings: [pattern], check }
-}
-
-fn is_left_as_typed(recognizer: Recognizer, text: Str) -> Bool {
-  reading = recognizer.read(text)
-  reading.status == :impossible and reading.separators == [] and reading.grouped == text
-}
+import ./sample_schemes { maestro, phone, pin, scheme, tel, visa }
 
 test "a phone's bracket doesn't hide a shifted zero at the end of a card" {
   recognizer = Recognizer.new([maestro, phone])
-  expect is_left_as_typed(recognizer, "6759 6165 9189 341)")
+  slip = "6759 6165 9189 341)"
+  expect recognizer.read(slip) == left_as_typed(slip, "675961659189341")
 
   card = recognizer.read("6759 6165 9189 3410")
   expect card.status == :extendable and card.winner == "Maestro"
@@ -46,16 +27,17 @@ test "a separator is skipped anywhere that its scheme remains, even if that drop
 }
 
 test "a look-alike in a pattern doesn't vanish from another scheme's number" {
-  recognizer = Recognizer.new([maestro, order])
-  expect is_left_as_typed(recognizer, "6759 6165 9189 341\u{041E}")
+  recognizer = Recognizer.new([maestro, pin("\u{041E}-####")])  // That's the Cyrillic О.
+  slip = "6759 6165 9189 341\u{041E}"
+  expect recognizer.read(slip) == left_as_typed(slip, "675961659189341")
 
   number = recognizer.read("\u{041E}-1234")
-  expect number.status == :complete and number.winner == "Order"
+  expect number.status == :complete and number.winner == "PIN"
 }
 
 test "a scheme that's ruled out lends no separators" {
   text = "4012.8888.8888.1881"
-  expect is_left_as_typed(Recognizer.new([tel, visa]), text)
+  expect Recognizer.new([tel, visa]).read(text) == left_as_typed(text, "4012888888881881")
   expect Recognizer.new([tel, visa]).read(text) == Recognizer.new([visa]).read(text)
 }
 
@@ -92,7 +74,7 @@ test "a key is skipped just where a scheme that has it remains" (seed: u64) {
       reading = recognizer.read(text)
       expect recognizer.read(reading.grouped) == reading
       if has_stray {
-        expect is_left_as_typed(recognizer, text)
+        expect reading == left_as_typed(text, plain[..size])
       } else {
         expect reading == recognizer.read(plain[..size])
       }
@@ -115,14 +97,19 @@ test "a Japanese keyboard's long dash is skipped" {
 }
 
 test "a full-width form is stray where its plain character is" {
-  expect is_left_as_typed(Recognizer.new([tel, visa]), "０３\u{ff0f}１２")
-  expect is_left_as_typed(Recognizer.new([maestro, phone]), "6759 6165 9189 341）")
+  slash = "０３\u{ff0f}１２"
+  expect Recognizer.new([tel, visa]).read(slash) == left_as_typed(slash, "0312")
+
+  slip = "6759 6165 9189 341）"
+  expect Recognizer.new([maestro, phone]).read(slip) == left_as_typed(slip, "675961659189341")
 }
 
 test "a full-width separator is skipped, but its plain character isn't" {
   recognizer = Recognizer.new([Scheme { ..tel, groupings: ["（##）####＃####"] }])
   expect recognizer.read("（03）1234＃5678").status == :complete
-  expect is_left_as_typed(recognizer, each("(03", "03#"))
+
+  text = each("(03", "03#")
+  expect recognizer.read(text) == left_as_typed(text, "03")
 }
 
 test "each full-width form is skipped just where its plain character is" {

@@ -3,6 +3,7 @@
 import numbering { Check, Recognizer, Scheme, Status }
 import random
 import ./random_schemes { random_digits }
+import ./sample_schemes { visa }
 
 fn any_number(length: Int, check: Check? = none) -> Scheme {
   Scheme { name: "any", prefixes: ["0-9"], lengths: [length], check }
@@ -77,7 +78,6 @@ test "a dead end is seen quickly in a very long number with letters, with a larg
 }
 
 test "with a thousand cards excluded, each is turned away, and so is the start that they use up" {
-  visa = Scheme { name: "Visa", prefixes: ["4"], lengths: [16], check: Check.luhn() }
   unlisted = Recognizer.new([visa])
   excluded = List.filled_by(1000, nth => {
     payload = "411111111111{nth.zero_pad(3)}"

@@ -1,6 +1,7 @@
 // The package as a user sees it, on schemes other than cards.
 
 import numbering { Check, Recognizer, Scheme }
+import ./helpers { complaint }
 
 test "the checks in README.md accept published numbers, and no others with their payloads" {
   routing = Check { weights: [3, 7, 1], direction: :from_left }
@@ -15,11 +16,6 @@ test "the checks in README.md accept published numbers, and no others with their
   expect recognizer.read("02100002").next_digits == [1]
   expect recognizer.read("943 476 591").next_digits == [9]
   expect recognizer.read("1400005").next_digits == [5]
-}
-
-fn complaint(schemes: [Scheme]) -> Text? {
-  _ = Recognizer.new(schemes) catch e { return "{e}" }
-  none
 }
 
 test "a tie is refused with both names and an example" {
