@@ -1,11 +1,11 @@
 import numbering { Reading, Recognizer, Scheme, Separator, Status }
 import random
+import ./helpers { expect_tie }
 import ./model { ValidNumber, all_inputs, digits, gaps, letters, valid_numbers }
 import ./random_schemes {
   behind_stem, random_digits, random_filling, random_lettered_schemes, random_schemes,
   with_exclusions,
 }
-import ./ties { expect_tie }
 
 test "every input of up to 3 digits is read as the model reads it" (seed: u64) {
   var rng = random.new(seed)

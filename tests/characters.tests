@@ -1,18 +1,11 @@
 // Which characters are read as digits or letters, which are skipped, and which are stray.
 
-import numbering { Recognizer, Scheme }
+import numbering { Recognizer }
 import random { Rng }
-import ./helpers { complaint, left_as_typed }
+import ./helpers { left_as_typed }
 import ./model { all_inputs, full_width }
 import ./random_schemes { random_filling, random_lettered_schemes, random_schemes }
 import ./sample_schemes { maestro, pin, visa }
-
-test "a pattern with a letter is refused, or that letter would vanish from a card's number" {
-  pattern = each("PO-####", "##x##")
-  expect complaint([visa, maestro, pin(pattern)])
-    == "scheme \"PIN\" is invalid: its grouping \"{pattern}\" "
-      + "has a letter, which can't be a separator"
-}
 
 test "a pattern's other characters are skipped in its own numbers, and an O for a zero isn't" {
   recognizer = Recognizer.new([visa, maestro, pin("№ ##.##")])
@@ -32,13 +25,10 @@ test "a pattern's other characters are skipped in its own numbers, and an O for 
   expect mistyped.digits == "675961659189341O" and mistyped.grouped == "6759 6165 9189 341O"
 }
 
-test "any letter is refused anywhere in a pattern, and is read as a capital anywhere in a text" {
+test "any letter is read as a capital anywhere in a text" {
   nth = each(0..26)
   letter = Char.of(u32(each(0x41, 0x61, 0xFF21, 0xFF41) + nth)) else panic("it's a letter")
   at = each(0..=4)
-  pattern = "####"[..at] + "{letter}" + "####"[at..]
-  expect complaint([pin(pattern)]) is some(message) and message.contains("has a letter")
-
   reading = Recognizer.new([pin("?#[#`#\{#")]).read("1234"[..at] + "{letter}" + "1234"[at..])
   expect reading.status == :impossible and reading.separators.size == 4
   expect reading.digits == "1234"[..at] + "{Char('A' + u8(nth))}" + "1234"[at..]
@@ -126,20 +116,6 @@ test "full-width digits are read as plain ones" {
 test "a stray character leaves a pasted text as it was, and other kinds of digit are stray" {
   (text, digits) = each(("４０\u{00A0}12×", "4012"), ("40²", "40"), ("40\u{0661}", "40"))
   expect Recognizer.new([visa, maestro]).read(text) == left_as_typed(text, digits)
-}
-
-test "a pattern with a full-width digit is refused" {
-  pattern = "##{full_width(Char('0' + u8(each(0..=9))))}##"
-  expect complaint([pin(pattern)])
-    == "scheme \"PIN\" is invalid: its grouping \"{pattern}\" "
-      + "has a digit where it should have #, @, * or a separator"
-}
-
-test "a prefix has only plain digits and capitals, and a plain hyphen" {
-  prefix = each("４", "4Ｚ", "4z", "51\u{2013}55", "51-5５", "4\u{200B}")
-  expect complaint([Scheme { ..visa, prefixes: [prefix] }])
-    == "scheme \"Visa\" is invalid: its prefix \"{prefix}\" "
-      + "isn't digits and capitals, such as 4 or 1Z, or a range, such as 51-55"
 }
 
 test "a pasted text reads as its plain digits do, and so does its grouped text" (seed: u64) {

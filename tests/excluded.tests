@@ -1,7 +1,6 @@
 // Test and dummy numbers, which pass every check but are never issued.
 
-import numbering { InvalidScheme, Recognizer, Scheme }
-import ./helpers { complaint }
+import numbering { Recognizer, Scheme }
 import ./sample_schemes { elo, isbn, order, parts, scheme, visa, without }
 
 fn is_turned_away(recognizer: Recognizer, text: Str) -> Bool {
@@ -84,29 +83,4 @@ test "a valid number isn't extendable if all the longer ones are excluded" {
   rooms = Scheme { name: "Room", prefixes: ["1"], lengths: [2, 3] }
   recognizer = Recognizer.new([without(rooms, List.filled_by(10, last => "13{last}"))])
   expect is_complete(recognizer, "13", "Room") and recognizer.read("14").status == :extendable
-}
-
-test "an entry that isn't one whole, plain number is refused, with its scheme's name" {
-  not_plain = "isn't all plain digits and capitals"
-  wrong_length = "doesn't have one of its lengths"
-  (given, entry, reason) = each(
-    (visa, "4111", wrong_length),
-    (visa, "41111111111111111", wrong_length),
-    (visa, "", wrong_length),
-    (visa, "4111 1111 1111 1111", not_plain),
-    (order, "po0000", not_plain),
-    (order, "PO-000", not_plain),
-    (order, "PO0０", not_plain),  // This has six bytes.
-  )
-
-  good = given.prefixes[0].pad_end(given.lengths[0], '0')
-  expect complaint([parts, without(given, [good, entry])])
-    == "scheme \"{given.name}\" is invalid: its excluded number \"{entry}\" {reason}"
-}
-
-test "a tie is refused even if its only number is excluded" {
-  one = Scheme { name: "One", prefixes: ["12"], lengths: [2] }
-  two = Scheme { ..one, name: "Two" }
-  schemes = [each(one, without(one, ["12"])), each(two, without(two, ["12"]))]
-  expect Recognizer.new(schemes) fails InvalidScheme { name: "Two", problem: :tie(_) }
 }

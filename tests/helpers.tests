@@ -1,6 +1,7 @@
 // What the tests ask of a reading or a refusal.
 
-import numbering { Reading, Recognizer, Scheme }
+import numbering { Reading, Recognizer, Scheme, Tie }
+import ./model { fits, judge }
 
 // The next digits, and then the next letters.
 pub fn offered(reading: Reading) -> Text {
@@ -25,4 +26,37 @@ pub fn left_as_typed(text: Str, digits: Str) -> Reading {
 pub fn complaint(schemes: [Scheme]) -> Text? {
   _ = Recognizer.new(schemes) catch e { return "{e}" }
   none
+}
+
+// The schemes are refused, and the two that are named tie for all of the example's numbers.
+pub fn expect_tie(schemes: [Scheme]) {
+  _ = Recognizer.new(schemes) catch refusal {
+    :tie(tie) = refusal.problem else panic("{refusal}")
+    pair = schemes.filter(each => each.name == refusal.name or each.name == tie.other)
+    fitting = pair.filter(each => fits(each, tie.length, tie.prefix))
+    expect not fitting.is_empty()
+    for number in fitting.flat_map(each => [
+      filled(each, tie, "0", "A"),
+      filled(each, tie, "Z", "9"),
+    ]) {
+      expect judge(schemes, number) == :tied and judge(pair, number) == :tied
+    }
+
+    // The message shows the example's digits, unless every number is tied.
+    (_, example) = "{refusal}".cut_text(" like ")
+    expect example == if tie.prefix == "" { none } else { some("{tie.prefix}...") }
+    return
+  }
+
+  panic("schemes that tie were accepted")
+}
+
+// The tie's example, filled out with one key where that fits the scheme, and elsewhere the other.
+fn filled(scheme: Scheme, tie: Tie, key: Str, other: Str) -> Text {
+  var number = copy tie.prefix
+  for _ in tie.prefix.size..tie.length {
+    number += if fits(scheme, tie.length, number + key) { key } else { other }
+  }
+
+  number
 }

@@ -1,11 +1,9 @@
 // Everyday codes that have letters.
 
 import numbering { Check, Recognizer, Scheme }
-import ./helpers { complaint, offered }
+import ./helpers { offered }
 import ./model { digits, letters }
-import ./sample_schemes {
-  isbn, isbn_check, order, parts, post, post_check, registered, scheme, ups, ups_check,
-}
+import ./sample_schemes { isbn, order, parts, post, registered, scheme, ups }
 
 test "a UPS number is told from an ISBN by its second character" {
   recognizer = Recognizer.new([ups, isbn])
@@ -80,51 +78,4 @@ test "a typed #, @ or * is stray" {
   text = "p" + each("#", "@", "*")
   reading = Recognizer.new([order, parts]).read(text)
   expect reading.status == :impossible and reading.grouped == text and reading.next_letters == []
-}
-
-test "a refusal that's about letters names the scheme and the problem" {
-  (bad, reason) = each(
-    (
-      Scheme { ..ups, prefixes: ["1z"] },
-      `prefix "1z" isn't digits and capitals, such as 4 or 1Z, or a range, such as 51-55`,
-    ),
-    (
-      Scheme { ..ups, prefixes: ["10-1Z"] },
-      `prefix "10-1Z" doesn't have its letters at the same positions at both ends`,
-    ),
-    (
-      Scheme { ..ups, prefixes: ["1Z999AA101234"] },
-      `prefix "1Z999AA101234" has a letter and more than 12 characters`,
-    ),
-    (
-      Scheme { ..ups, groupings: [] },
-      `prefix "1Z" doesn't fit its places for digits and letters at length 18`,
-    ),
-    (
-      Scheme { ..ups, check: Check { ..ups_check, letter_values: List.filled(25, 1) } },
-      "check doesn't list one value for each of the 26 letters",
-    ),
-    (
-      Scheme { ..order, groupings: ["ＰＯ@@-####"] },
-      `grouping "ＰＯ@@-####" has a letter, which can't be a separator`,
-    ),
-    (
-      Scheme { ..isbn, check: Check { ..isbn_check, characters: "0123456789x" } },
-      "check's characters aren't all plain digits and capitals",
-    ),
-    (
-      Scheme { ..isbn, check: Check { ..isbn_check, characters: "" } },
-      "check's characters are empty",
-    ),
-    (
-      Scheme { ..isbn, check: Check { ..isbn_check, digit_count: 2 } },
-      "check has characters, but more than one digit",
-    ),
-    (
-      Scheme { ..post, check: Check { ..post_check, tail: 12 } },
-      "length 13 is too short to hold a number",
-    ),
-  )
-
-  expect complaint([parts, bad]) == "scheme \"{bad.name}\" is invalid: its {reason}"
 }

@@ -3,12 +3,11 @@
 
 import numbering { Reading, Recognizer, Scheme }
 import random { Rng }
-import ./helpers { offered }
+import ./helpers { expect_tie, offered }
 import ./model { all_inputs, digits, ends_of, fits, gaps, judge, letters, value }
 import ./random_schemes {
   random_digits, random_filling, random_lettered_schemes, random_long_schemes,
 }
-import ./ties { expect_tie }
 
 test "long numbers are read as the model judges them" (seed: u64) {
   var rng = random.new(seed)
