@@ -1,3 +1,5 @@
+// Every short input is read with random schemes, and compared with the model's answer.
+
 import numbering { Reading, Recognizer, Scheme, Separator, Status }
 import random
 import ./helpers { expect_tie }

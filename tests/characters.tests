@@ -5,24 +5,20 @@ import random { Rng }
 import ./helpers { left_as_typed }
 import ./model { all_inputs, full_width }
 import ./random_schemes { random_filling, random_lettered_schemes, random_schemes }
-import ./sample_schemes { maestro, pin, visa }
+import ./sample_schemes { issuers, maestro, pin, visa }
 
-test "a pattern's other characters are skipped in its own numbers, and an O for a zero isn't" {
-  recognizer = Recognizer.new([visa, maestro, pin("№ ##.##")])
-  number = recognizer.read("1234")
-  expect number.status == :complete and number.winner == "PIN" and number.grouped == "№ 12.34"
-  expect recognizer.read("1.2№3.4") == number
+test "spaces and hyphens are skipped" {
+  expect issuers().read(" 3782-822463 10005 ") == issuers().read("378282246310005")
+}
 
-  dotted = "6759.6165.9189.3410"
-  expect recognizer.read(dotted) == left_as_typed(dotted, "6759616591893410")
+test "any other character makes the text impossible" {
+  reading = issuers().read(each("37×8", "3.78", "378\0", "37⁸8"))
+  expect reading.status == :impossible and reading.digits == "378"
+  expect reading.candidates == [] and reading.next_digits == []
+}
 
-  card = recognizer.read("№.6759616591893410")
-  expect card.status == :extendable and card.winner == "Maestro"
-  expect card.grouped == "6759 6165 9189 3410"
-
-  mistyped = recognizer.read("6759 6165 9189 341O")
-  expect mistyped.status == :impossible and mistyped.winner is none
-  expect mistyped.digits == "675961659189341O" and mistyped.grouped == "6759 6165 9189 341O"
+test "text with a stray character is left as it was typed" {
+  expect issuers().read("37828×2").grouped == "37828×2"
 }
 
 test "any letter is read as a capital anywhere in a text" {

@@ -1,7 +1,7 @@
 // The schemes that the tests share. A test that needs another derives it from one of these, or
 // makes it with `scheme`.
 
-import numbering { Check, Scheme }
+import numbering { Check, Recognizer, Scheme }
 
 pub fn scheme(name: Str, prefix: Str, length: Int, pattern: Str, check: Check? = none) -> Scheme {
   Scheme { name, prefixes: [prefix], lengths: [length], groupings: [pattern], check }
@@ -51,4 +51,29 @@ pub const post_check = Check {
   modulus: 11,
   characters: "51234567890",
   tail: 2,
+}
+
+// Six issuers, whose ranges nest.
+pub fn issuers() -> Recognizer {
+  Recognizer.new([
+    card("Visa", ["4"], [16, 19]),
+    card("Mastercard", ["51-55", "2221-2720"], [16]),
+    card("Amex", ["34", "37"], [15]),
+    card("Diners", ["300-305", "36"], [14]),
+    card("Elo", ["401178-401179", "5099"], [16]),
+    card("Maestro", ["50"], [16]),
+  ])
+}
+
+fn card(name: Str, take prefixes: List<Text>, take lengths: List<Int>) -> Scheme {
+  groupings: List<Text> = ["#### ###### #####", "#### #### #### #### ###"]
+  Scheme { name, prefixes, lengths, groupings, check: Check.luhn() }
+}
+
+// Two schemes with the same prefix, which agree only on their first separator.
+pub fn short_and_long() -> Recognizer {
+  Recognizer.new([
+    Scheme { name: "short", prefixes: ["1"], lengths: [4], groupings: ["#.##/#"] },
+    Scheme { name: "long", prefixes: ["1"], lengths: [6], groupings: ["#.#·##·##"] },
+  ])
 }

@@ -5,7 +5,30 @@ import random
 import ./helpers { left_as_typed }
 import ./model { all_inputs, full_width, has_in_a_separator, remaining, valid_numbers }
 import ./random_schemes { random_digits, random_schemes, with_exclusions, with_separators }
-import ./sample_schemes { maestro, phone, pin, scheme, tel, visa }
+import ./sample_schemes { maestro, phone, pin, scheme, short_and_long, tel, visa }
+
+test "a candidate's separators are skipped wherever they're typed, but a pattern's # isn't" {
+  expect short_and_long().read("/·1-2..3 4·") == short_and_long().read("1234")
+  expect short_and_long().read(each("1#2", "1,2", "1•2")).status == :impossible
+}
+
+test "a pattern's other characters are skipped in its own numbers, and an O for a zero isn't" {
+  recognizer = Recognizer.new([visa, maestro, pin("№ ##.##")])
+  number = recognizer.read("1234")
+  expect number.status == :complete and number.winner == "PIN" and number.grouped == "№ 12.34"
+  expect recognizer.read("1.2№3.4") == number
+
+  dotted = "6759.6165.9189.3410"
+  expect recognizer.read(dotted) == left_as_typed(dotted, "6759616591893410")
+
+  card = recognizer.read("№.6759616591893410")
+  expect card.status == :extendable and card.winner == "Maestro"
+  expect card.grouped == "6759 6165 9189 3410"
+
+  mistyped = recognizer.read("6759 6165 9189 341O")
+  expect mistyped.status == :impossible and mistyped.winner is none
+  expect mistyped.digits == "675961659189341O" and mistyped.grouped == "6759 6165 9189 341O"
+}
 
 test "a phone's bracket doesn't hide a shifted zero at the end of a card" {
   recognizer = Recognizer.new([maestro, phone])

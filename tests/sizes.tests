@@ -9,6 +9,41 @@ fn any_number(length: Int, check: Check? = none) -> Scheme {
   Scheme { name: "any", prefixes: ["0-9"], lengths: [length], check }
 }
 
+test "a huge length costs nothing" {
+  check = Check { weights: [1], modulus: 11 }
+  endless = Scheme { name: "endless", prefixes: ["1"], lengths: [Int.max_value()], check }
+  expect Recognizer.new([endless]).read("1").certain() == "endless"
+}
+
+test "a dead end is seen at once, however long the number would be" {
+  // Only every other remainder has an ending, and doubled digits never lead to one of those.
+  check = Check { weights: [2], modulus: 4, ending: :listed([none, 1, none, 3]) }
+  endless = Scheme { name: "endless", prefixes: ["1"], lengths: [Int.max_value()], check }
+  expect Recognizer.new([endless]).read("1").status == :impossible
+}
+
+test "one digit too many doesn't stall a very long number" {
+  long = Scheme { name: "long", prefixes: ["1"], lengths: [200_000] }
+  expect Recognizer.new([long]).read("1".repeat(200_001)).status == :impossible
+}
+
+test "thousands of ranges are told apart" {
+  // Bank b has the prefixes 37 * n for which n % 20 is b.
+  banks = List.filled_by(20, bank => Scheme {
+    name: "bank {bank}",
+    prefixes: List.filled_by(100, i => (37 * (20 * i + bank)).zero_pad(5)),
+    lengths: [16],
+    check: Check.luhn(),
+  })
+
+  recognizer = Recognizer.new(banks + [Scheme { name: "other", prefixes: ["0-9"], lengths: [16] }])
+  expect recognizer.read("").candidates.size == 21
+  for n in 0..2000 {
+    expect recognizer.read((37 * n).zero_pad(5)).certain() == "bank {n % 20}"
+    expect recognizer.read((37 * n + 1).zero_pad(5)).certain() == "other"
+  }
+}
+
 test "once every remainder has had room to turn up, more length changes nothing" (seed: u64) {
   var rng = random.new(seed)
 
