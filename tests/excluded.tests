@@ -1,7 +1,7 @@
 // Test and dummy numbers, which pass every check but are never issued.
 
 import numbering { Recognizer, Scheme }
-import ./sample_schemes { elo, isbn, order, parts, scheme, visa, without }
+import ./sample_schemes { elo, isbn, order, parts, sample, visa, without }
 
 fn is_turned_away(recognizer: Recognizer, text: Str) -> Bool {
   reading = recognizer.read(text)
@@ -60,7 +60,6 @@ test "a key that leads only to excluded numbers isn't offered" {
 }
 
 test "a scheme drops out where it has only excluded numbers left, and so does its grouping" {
-  sample = scheme("Sample", "PO999", 6, "@@###/#")
   numbers = List.filled_by(10, last => "PO999{last}")
 
   one_left = Recognizer.new([order, without(sample, numbers[1..])]).read("PO9")

@@ -1,6 +1,6 @@
 // Everyday codes that have letters.
 
-import numbering { Check, Recognizer, Scheme }
+import numbering { Check, Recognizer, Scheme, Status }
 import ./helpers { offered }
 import ./model { digits, letters }
 import ./sample_schemes { isbn, order, parts, post, registered, scheme, ups }
@@ -67,6 +67,41 @@ test "a CUSIP is checked by Luhn's formula, with the default letter values" {
   recognizer = Recognizer.new([Scheme { ..cusip, prefixes: ["0-9", "A-Z"] }])
   expect offered(recognizer.read("38259p50")) == "8"
   expect recognizer.read(each("38259P508", "037833100")).status == :complete
+}
+
+test "a DNI's check is always a letter" {
+  check = Check {
+    weights: [1, 10, 8, 11, 18, 19, 6, 14],
+    modulus: 23,
+    ending: :remainder,
+    characters: "TRWAGMYFPDXBNJZSQVHLCKE",
+  }
+
+  recognizer = Recognizer.new([scheme("DNI", "0-9", 9, "########-@", check)])
+  before = recognizer.read("12345678")
+  expect before.status == :incomplete and offered(before) == "Z"
+
+  reading = recognizer.read("12345678z")
+  expect reading.status == :complete and reading.grouped == "12345678-Z"
+
+  wrong = each("A", "0")
+  mistyped = recognizer.read("12345678{wrong}")
+  expect mistyped.status == :impossible and mistyped.grouped == "12345678-{wrong}"
+}
+
+test "a scheme can allow letters at only one of its lengths" {
+  bin = Scheme { name: "Bin", prefixes: ["1"], lengths: [3, 5], groupings: ["#/##", "#@.###"] }
+  recognizer = Recognizer.new([bin])
+  expect offered(recognizer.read("1")) == digits + letters
+
+  (text, status, grouped) = each(
+    ("1.23", Status.complete, "1/23"),
+    ("1/a234", Status.complete, "1A.234"),
+    ("1234", Status.impossible, "1/234"),
+  )
+
+  reading = recognizer.read(text)
+  expect reading.status == status and reading.grouped == grouped
 }
 
 test "a valid number that only a letter can follow is extendable" {

@@ -6,7 +6,8 @@ import ./helpers { complaint, expect_tie }
 import ./model { fits_check, full_width }
 import ./random_schemes { random_filling, random_lettered_schemes }
 import ./sample_schemes {
-  isbn, isbn_check, maestro, order, parts, pin, post, post_check, ups, ups_check, visa, without,
+  isbn, isbn_check, maestro, order, parts, pin, post, post_check, tel, ups, ups_check, visa,
+  without,
 }
 
 test "a refusal names the scheme at fault and its problem, wherever it is among good ones" {
@@ -83,6 +84,18 @@ test "a refusal that's about letters names the scheme and the problem" {
   expect complaint([parts, bad]) == "scheme \"{bad.name}\" is invalid: its {reason}"
 }
 
+test "a repeated name is named before a bad prefix, and that before a bad entry or character" {
+  bad_entry = Scheme { ..isbn, lengths: [10, 9], excluded: [""] }
+  expect complaint([bad_entry])
+    == `scheme "ISBN" is invalid: its excluded number "" doesn't have one of its lengths`
+
+  bad_prefix = Scheme { ..bad_entry, prefixes: ["9-0"] }
+  expect complaint([bad_prefix])
+    == `scheme "ISBN" is invalid: its prefix "9-0" ends before it starts`
+  expect complaint([bad_prefix, tel, tel])
+    == `scheme "Tel" is invalid: another scheme has the same name`
+}
+
 // Prefixes and patterns
 
 test "a prefix has only plain digits and capitals, and a plain hyphen" {
@@ -90,6 +103,11 @@ test "a prefix has only plain digits and capitals, and a plain hyphen" {
   expect complaint([Scheme { ..visa, prefixes: [prefix] }])
     == "scheme \"Visa\" is invalid: its prefix \"{prefix}\" "
       + "isn't digits and capitals, such as 4 or 1Z, or a range, such as 51-55"
+}
+
+test "a prefix has at most 38 digits" {
+  long = Scheme { name: "long", prefixes: ["1".repeat(39)], lengths: [40] }
+  expect complaint([long]) is some(message) and message.ends_with("has more than 38 digits")
 }
 
 test "a pattern with a letter is refused, or that letter would vanish from a card's number" {
@@ -126,6 +144,13 @@ test "an ISBN is refused unless X and the digits all fit its last place, at each
   expect complaint([bad])
     == "scheme \"ISBN\" is invalid: "
       + "its check's character {character} doesn't fit the check's place at length {length}"
+}
+
+test "a refusal names the first length at fault, in the order that they were given" {
+  lengths: List<Int> = each([10, 9, 8, 9], [10, 8, 9])
+  expect complaint([Scheme { ..isbn, lengths }])
+    == "scheme \"ISBN\" is invalid: "
+      + "its check's character X doesn't fit the check's place at length {lengths[1]}"
 }
 
 test "an ISBN whose last place is for either wins a number that ends in X" {
@@ -186,6 +211,12 @@ test "a tie is refused with both names and an example" {
   expect complaint([ground, freight])
     == `scheme "Freight" is invalid: "Ground" has an equally narrow range for `
       + "15-digit numbers like 96..."
+}
+
+test "a tie's example can have letters" {
+  expect complaint([order, Scheme { ..order, name: "Copy" }])
+    == `scheme "Copy" is invalid: "Order" has an equally narrow range for `
+      + "6-digit numbers like PO..."
 }
 
 test "a tie between schemes that can start with anything is for all numbers" {

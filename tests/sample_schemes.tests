@@ -27,6 +27,7 @@ pub const phone = scheme("Phone", "2-9", 10, "(###) ###-####")
 pub const tel = scheme("Tel", "0", 10, "(##) ####.####")
 
 pub const order = scheme("Order", "PO", 6, "@@-####")
+pub const sample = scheme("Sample", "PO999", 6, "@@###/#")
 pub const parts = scheme("Part", "A-Z", 6, "@*-****")
 pub const ups = scheme("UPS", "1Z", 18, "#@ *** *** ** #### ####", ups_check)
 pub const isbn = scheme("ISBN", "0-9", 10, "#-####-####-*", isbn_check)

@@ -5,7 +5,9 @@ import random
 import ./helpers { left_as_typed }
 import ./model { all_inputs, full_width, has_in_a_separator, remaining, valid_numbers }
 import ./random_schemes { random_digits, random_schemes, with_exclusions, with_separators }
-import ./sample_schemes { maestro, phone, pin, scheme, short_and_long, tel, visa }
+import ./sample_schemes {
+  maestro, order, phone, pin, sample, scheme, short_and_long, tel, visa, without,
+}
 
 test "a candidate's separators are skipped wherever they're typed, but a pattern's # isn't" {
   expect short_and_long().read("/·1-2..3 4·") == short_and_long().read("1234")
@@ -67,6 +69,34 @@ test "a scheme that's ruled out lends no separators" {
 test "after a wrong digit, the separators of the schemes that remained before it are skipped" {
   reading = Recognizer.new([tel, visa]).read("(03) 1234.56789.")
   expect reading.status == :impossible and reading.grouped == "(03) 1234.56789"
+}
+
+test "a bracket is skipped up to a phone number's last digit, and no further" {
+  recognizer = Recognizer.new([maestro, phone])
+  early = recognizer.read("6759 61)")
+  expect early.status == :incomplete and early.candidates == ["Maestro", "Phone"]
+  expect early.grouped == "675961"
+
+  call = recognizer.read("6759616591)")
+  expect call.status == :extendable and call.winner == "Phone"
+  expect recognizer.read("67596165918)") == left_as_typed("67596165918)", "67596165918")
+}
+
+test "after a wrong first digit, the separators of the schemes at the start are skipped" {
+  recognizer = Recognizer.new([tel])
+  reading = recognizer.read("13.12")
+  expect reading.status == :impossible and reading.grouped == "(13) 12"
+  expect recognizer.read("13/12") == left_as_typed("13/12", "1312")
+}
+
+test "a scheme lends its separators until it excludes its last number" {
+  numbers = List.filled_by(10, last => "PO999{last}")
+  reading = Recognizer.new([order, without(sample, numbers[..each(0, 9)])]).read("PO/1234")
+  expect reading.status == :complete and reading.winner == "Order" and reading.grouped == "PO-1234"
+
+  none_left = Recognizer.new([order, without(sample, numbers)])
+  expect none_left.read("PO/1234") == left_as_typed("PO/1234", "PO1234")
+  expect none_left.read("PO1234").status == :complete
 }
 
 test "a key is skipped just where a scheme that has it remains" (seed: u64) {
