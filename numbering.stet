@@ -13,14 +13,11 @@ part src/proofs/promises, src/proofs/as_written, src/proofs/separators, src/proo
 import ./src/check
 import ./src/forest { Forest }
 import ./src/grouping { are_left_to_right, have_own_sizes, is_placed }
-import ./src/lists { distinct }
+import ./src/lists { distinct, is_rising }
 import ./src/prefix
 import ./src/rules
 import ./src/scheme { ParsedScheme, are_parsed_from, have_own_names }
-import ./src/symbols {
-  char_of, is_alphabetical, symbols_among, symbols_in, symbols_of, is_rising, reads_as_symbol,
-  text_of,
-}
+import ./src/symbols { char_of, symbols_among, symbols_in, symbols_of, reads_as_symbol, text_of }
 import ./src/written
 
 pub type Scheme = scheme.Scheme
@@ -330,7 +327,7 @@ fn Recognizer.digits_after(self, typed: [Symbol]) -> List<Digit> {
 
 fn Recognizer.letters_after(self, typed: [Symbol]) -> List<Char> {
   claim every char: Char { result.has(char) == @is_next_letter(char, typed) }
-  claim is_alphabetical(result)
+  claim is_rising(result)
 
   if not @has_letters {
     proof no_letter_has_a_future(self, typed)
@@ -359,9 +356,7 @@ fn Recognizer.candidates_for(self, typed: [Symbol]) -> List<Text> {
 
 fn Recognizer.candidate_indexes(self, typed: [Symbol]) -> List<Size> {
   claim every index: Size { result.has(index) == rules.can_win(@schemes, index, typed) }
-  claim every j in 0..result.size {
-    every i in 0..j { result[i] < result[j] }
-  }
+  claim is_rising(result)
 
   var indexes = List<Size>()
   for at, forest in @forests {
@@ -470,7 +465,7 @@ pub spec fn Recognizer.is_right_about(self, typed: [Symbol], reading: Reading) -
     and (every char: Char {
       reading.next_letters.has(char) == @is_next_letter(char, typed)
     })
-    and is_alphabetical(reading.next_letters)
+    and is_rising(reading.next_letters)
     and @are_agreed(reading.separators, @last_possible(typed))
     and reading.grouped.bytes == written.grouped(typed, reading.separators)
 }

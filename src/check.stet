@@ -6,7 +6,7 @@ must only panic explicitly
 part proofs/check, proofs/check_fields
 
 import ./places { Place, are_in_place, fits, place_at, place_in }
-import ./symbols { Symbol, are_digits, is_plain, sum_of_digits, symbols_in, symbols_of, value_of }
+import ./symbols { Symbol, are_digits, is_plain, symbols_in, symbols_of, value_of }
 import ./written
 
 // The digits and letters before the check digits are the payload. Each is multiplied by a weight,
@@ -383,7 +383,7 @@ inline fn Checksum.term(self, symbol: Symbol, weight: u16) -> u32 {
 }
 
 fn digit_sum(n: u32) -> u32 {
-  claim result == sum_of_digits(n)
+  claim result == written.sum_of_digits(n)
 
   var sum: u32 = 0, rest = n
   while rest >= 100 {
@@ -458,5 +458,5 @@ spec fn Checksum.weight_in(self, at: Int, payload_size: Int) -> u16 {
 
 spec fn Checksum.term_for(self, symbol: Symbol, weight: u16) -> Int {
   value: Int = if symbol < 10 { symbol } else { @letter_values[symbol - 10] }
-  if @sums_product_digits { sum_of_digits(value * weight) } else { value * weight }
+  if @sums_product_digits { written.sum_of_digits(value * weight) } else { value * weight }
 }

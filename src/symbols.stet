@@ -105,22 +105,6 @@ pub spec fn are_digits(symbols: [Symbol]) -> Bool {
   every symbol in symbols { symbol < 10 }
 }
 
-pub spec fn is_rising(numbers: [Digit]) -> Bool {
-  every j in 0..numbers.size {
-    every i in 0..j { numbers[i] < numbers[j] }
-  }
-}
-
-pub spec fn is_alphabetical(letters: [Char]) -> Bool {
-  every j in 0..letters.size {
-    every i in 0..j { letters[i] < letters[j] }
-  }
-}
-
-pub spec fn sum_of_digits(n: Int) -> Int {
-  if n < 10 { n } else { n % 10 + sum_of_digits(n / 10) }
-}
-
 pub proof fn digits_are_decimal(digits: [Symbol]) {
   decreases digits.size
   claim if are_digits(digits) { combinations(digits) == 10.power(digits.size) }

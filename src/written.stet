@@ -4,10 +4,10 @@
 import ../numbering { Reading }
 import ./check { Check }
 import ./grouping { Separator, are_left_to_right }
+import ./lists { is_rising }
 import ./scheme { Scheme }
 import ./symbols {
-  Digit, Symbol, are_digits, combinations, have_same_shape, is_alphabetical, symbols_of, is_rising,
-  sum_of_digits, symbols_among, value_of,
+  Digit, Symbol, are_digits, combinations, have_same_shape, symbols_of, symbols_among, value_of,
 }
 
 // A whole number, however long. Code's lists have a limit on their size, and this has none.
@@ -123,7 +123,7 @@ pub spec fn has_right_outlook(schemes: [Scheme], typed: [Symbol], reading: Readi
       reading.next_letters.has(char)
         == (letter_of(char) is some(letter) and has_future(schemes, typed + [letter]))
     })
-    and is_alphabetical(reading.next_letters)
+    and is_rising(reading.next_letters)
 }
 
 // The symbol of a plain capital.
@@ -350,6 +350,10 @@ pub spec fn term(check: Check, payload: [Symbol], at: Int) -> Int {
   value: Int = if symbol < 10 { symbol } else { check.letter_values[symbol - 10] }
   product = value * check.weights[turn.floor_mod(check.weights.size)]
   if check.sums_product_digits { sum_of_digits(product) } else { product }
+}
+
+pub spec fn sum_of_digits(n: Int) -> Int {
+  if n < 10 { n } else { n % 10 + sum_of_digits(n / 10) }
 }
 
 // Whether a whole number fits the scheme's places.
