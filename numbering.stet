@@ -10,6 +10,10 @@ must not panic
 
 part src/proofs/promises, src/proofs/as_written, src/proofs/separators, src/proofs/stray
 
+import ./src/characters {
+  char_of, is_always_skipped, reads_as_symbol, symbols_among, symbols_in, symbols_of, text_of,
+  with_full_width,
+}
 import ./src/check
 import ./src/forest { Forest }
 import ./src/grouping { are_left_to_right, have_own_sizes, is_placed }
@@ -17,8 +21,8 @@ import ./src/lists { distinct, is_rising }
 import ./src/prefix
 import ./src/rules
 import ./src/scheme { ParsedScheme, are_parsed_from, have_own_names }
-import ./src/symbols { char_of, symbols_among, symbols_in, symbols_of, reads_as_symbol, text_of }
 import ./src/written
+import ./src/symbols
 
 pub type Scheme = scheme.Scheme
 pub type Check = check.Check
@@ -132,19 +136,6 @@ fn separator_chars(parsed: ParsedScheme) -> Set<Char> {
   }
 
   with_full_width(chars.into_list())
-}
-
-fn with_full_width(chars: [Char]) -> Set<Char> {
-  claim every char: Char {
-    result.has(char)
-      == any each in chars { each == char or written.plain_form(Int(char)) == Int(each) }
-  }
-
-  Set.of(chars + chars.filter_map(char => full_width(char)))
-}
-
-fn full_width(char: Char) -> Char? {
-  if char is '!'..='~' { Char.of(u32(char) - u32('!') + u32('！')) } else { none }
 }
 
 // Reads the whole text of a field. White space, dashes and invisible marks are skipped wherever
@@ -267,22 +258,6 @@ fn Recognizer.skipped_after(self, typed: [Symbol]) -> Set<Char> {
   }
 
   chars
-}
-
-// What people type between digits, or paste along with them and can't see to correct.
-fn is_always_skipped(char: Char) -> Bool {
-  match char {
-    // White space
-    ' ' | '\u{0009}'..='\u{000D}' | '\u{0085}' | '\u{00A0}' | '\u{1680}' => true
-    '\u{2000}'..='\u{200A}' | '\u{2028}' | '\u{2029}' | '\u{202F}' | '\u{205F}' | '\u{3000}' => true
-    // Dashes
-    '-' | '\u{2010}'..='\u{2015}' | '\u{2212}' | '\u{30FC}' | '\u{FF0D}' => true
-    // Invisible marks
-    '\u{00AD}' | '\u{200B}'..='\u{200F}' | '\u{2060}' | '\u{FEFF}' => true
-    // The other direction marks, except U+202E, which shows the digits backwards
-    '\u{061C}' | '\u{202A}'..='\u{202D}' | '\u{2066}'..='\u{2069}' => true
-    else => false
-  }
 }
 
 table status_of(is_valid: Bool, can_go_on: Bool) -> Status {

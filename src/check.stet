@@ -5,8 +5,9 @@ must only panic explicitly
 
 part proofs/check, proofs/check_fields
 
+import ./characters { is_plain, symbols_in, symbols_of }
 import ./places { Place, are_in_place, fits, place_at, place_in }
-import ./symbols { Symbol, are_digits, is_plain, symbols_in, symbols_of, value_of }
+import ./symbols { Symbol, are_digits, value_of }
 import ./written
 
 // The digits and letters before the check digits are the payload. Each is multiplied by a weight,

@@ -1,4 +1,5 @@
-import ./symbols { Digit, symbols_in, text_of }
+import ./characters { symbols_in, text_of }
+import ./symbols { Digit }
 
 fn passes(check: Check, number: Str) -> Bool {
   digits = symbols_in(number)

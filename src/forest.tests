@@ -1,6 +1,6 @@
+import ./characters { symbols_in }
 import ./check { Check }
 import ./scheme { Scheme, Tie, parse_all }
-import ./symbols { symbols_in }
 
 fn scheme(name: Str, take prefixes: List<Text>) -> Scheme {
   Scheme { name, prefixes, lengths: [4] }

@@ -4,8 +4,9 @@ must only panic explicitly
 
 part proofs/grouping
 
+import ./characters { char_of, symbols_in, symbols_of }
 import ./places { Place, are_in_place, place_in }
-import ./symbols { Symbol, char_of, kind_of, symbols_in, symbols_of }
+import ./symbols { Symbol, kind_of }
 import ./written
 
 // A separator has no digit or letter in it, so it can't be mistaken for part of the number.

@@ -1,4 +1,4 @@
-import ./symbols { symbols_in }
+import ./characters { symbols_in }
 
 fn layout(pattern: Str, length: Int) -> List<Separator> {
   separators_for([Pattern.parse(pattern)], length)

@@ -7,11 +7,9 @@ must only panic explicitly
 
 part proofs/prefix
 
+import ./characters { is_plain, symbols_in, symbols_of }
 import ./shape { Shape }
-import ./symbols {
-  Symbol, are_digits, combinations, have_same_shape, is_plain, kind_of, symbols_in, symbols_of,
-  value_of,
-}
+import ./symbols { Symbol, are_digits, combinations, have_same_shape, kind_of, value_of }
 import ./written { Number }
 
 // The most digits that an i128 can always hold.

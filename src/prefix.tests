@@ -1,4 +1,5 @@
-import ./symbols { Digit, text_of }
+import ./characters { text_of }
+import ./symbols { Digit }
 
 fn span(range: Str) -> Span { PrefixRange.parse(range).span }
 

@@ -2,12 +2,13 @@
 
 must only panic explicitly
 
+import ./characters { char_of, is_plain, symbols_in, symbols_of }
 import ./check { Check, CheckProblem, Checksum }
 import ./grouping { Pattern, PatternProblem, have_own_sizes }
 import ./places { Place, place_at, place_in }
 import ./prefix { PrefixProblem, PrefixRange }
 import ./shape
-import ./symbols { Symbol, char_of, is_plain, symbols_in, symbols_of }
+import ./symbols { Symbol }
 import ./written
 
 pub data Scheme {

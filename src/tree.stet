@@ -7,6 +7,7 @@ must only panic explicitly
 
 part proofs/tree
 
+import ./characters { text_of }
 import ./lists { distinct }
 import ./places { Place, are_in_place, place_in }
 import ./prefix {
@@ -19,7 +20,7 @@ import ./rules {
 }
 import ./scheme { InvalidScheme, ParsedScheme, Tie }
 import ./shape { Shape, decides_other_shape, fits_as_its_prefixes_do, narrowed_places_are_both }
-import ./symbols { Symbol, kind_of, text_of }
+import ./symbols { Symbol, kind_of }
 import ./written { Number }
 
 // A scheme is referred to by its index in the list that the tree was built from.

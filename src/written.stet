@@ -2,13 +2,12 @@
 // never compiled, and call none of the package's code, so a slip there can't change them too.
 
 import ../numbering { Reading }
+import ./characters { symbols_among, symbols_of }
 import ./check { Check }
 import ./grouping { Separator, are_left_to_right }
 import ./lists { is_rising }
 import ./scheme { Scheme }
-import ./symbols {
-  Digit, Symbol, are_digits, combinations, have_same_shape, symbols_of, symbols_among, value_of,
-}
+import ./symbols { Digit, Symbol, are_digits, combinations, have_same_shape, value_of }
 
 // A whole number, however long. Code's lists have a limit on their size, and this has none.
 pub spec data Number { symbols: List<Symbol> }
