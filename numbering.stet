@@ -2,13 +2,15 @@
 // your schemes once, and give it the whole text of the field after each keystroke.
 //
 // A number's prefix and length decide its scheme: of the ranges that it's in, the narrowest wins.
-// The number is valid if it also fits that scheme's places, and has its check digits.
+// The number is valid if it also fits that scheme's places, has its check digits and isn't excluded
+// by it.
 
 pub module
 
 must not panic
 
-part src/proofs/promises, src/proofs/as_written, src/proofs/separators, src/proofs/stray
+part src/proofs/promises, src/proofs/as_written, src/proofs/outlook, src/proofs/separators
+part src/proofs/stray, src/proofs/case_and_width, src/proofs/excluded
 
 import ./src/characters {
   char_of, is_always_skipped, reads_as_symbol, symbols_among, symbols_in, symbols_of, text_of,
@@ -21,8 +23,8 @@ import ./src/lists { distinct, is_rising }
 import ./src/prefix
 import ./src/rules
 import ./src/scheme { ParsedScheme, are_parsed_from, have_own_names }
-import ./src/written
 import ./src/symbols
+import ./src/written
 
 pub type Scheme = scheme.Scheme
 pub type Check = check.Check
@@ -224,16 +226,11 @@ fn Recognizer.has_stray(self, text: Str, symbol_count: Size, possible: [Symbol])
     proof possible_before(self, codes, at)
     if reads_as_symbol(char) {
       symbols_before -= 1
-      prove every each in skipped {
-        @a_candidate_skips(Int(each), possible.first_items(symbols_before))
-      } by {
-        skipped_earlier(
-          self,
-          Int(each),
-          possible.first_items(symbols_before),
-          possible.first_items(symbols_before + 1),
-        )
-      }
+      proof could_win_earlier(
+        self,
+        possible.first_items(symbols_before),
+        possible.first_items(symbols_before + 1),
+      )
     } else if not is_always_skipped(char) and not skipped.has(char) {
       skipped = @skipped_after(possible.first_items(symbols_before))
       if not skipped.has(char) { return true }

@@ -1,4 +1,5 @@
-// The promises of SPEC.md, as a user would meet them: by reading a text, and then a longer one.
+// What the package promises its users: the three promises of SPEC.md, and the others that README.md
+// lists. An importer's proofs can cite any of them. Their lemmas are in the files beside this one.
 //
 // No text that code can hold is over Size.max_items(). The prover only takes that for granted in
 // this package, so each promise has to say it, or an importer's proofs couldn't cite that promise.
@@ -63,11 +64,7 @@ pub proof fn the_last_scheme_is_certain(recognizer: Recognizer, text: Str, name:
     candidates.has(other) == recognizer.can_win(other, symbols_of(text))
   }
 
-  prove candidates.has(name) == recognizer.can_win(name, symbols_of(text))
-  prove if candidates.size > 0 { recognizer.can_win(candidates[0], symbols_of(text)) }
-  prove if candidates.size > 1 {
-    recognizer.can_win(candidates[1], symbols_of(text)) and candidates[0] != candidates[1]
-  }
+  one_name_is_left(recognizer, candidates, name)
 }
 
 pub proof fn candidates_only_drop_out(recognizer: Recognizer, text: Str, longer: Str) {
@@ -80,11 +77,7 @@ pub proof fn candidates_only_drop_out(recognizer: Recognizer, text: Str, longer:
   prove longer.bytes == text.bytes + longer.bytes[text.size..]
 
   can_read_in_parts(recognizer, text, utf8_chars(longer.bytes[text.size..]), longer)
-  prove every name: Text {
-    if recognizer.can_win(name, symbols_of(longer)) { recognizer.can_win(name, symbols_of(text)) }
-  } by {
-    could_win_earlier(recognizer, name, symbols_of(text), symbols_of(longer))
-  }
+  could_win_earlier(recognizer, symbols_of(text), symbols_of(longer))
 }
 
 // A separator that's been shown, or announced ahead, keeps its place and its text, even after a
@@ -360,78 +353,4 @@ pub proof fn status_follows_candidates(recognizer: Recognizer, text: Str) {
   prove every index, each in recognizer.schemes {
     if rules.can_win(recognizer.schemes, index, typed) { recognizer.can_win(each.name, typed) }
   }
-}
-
-proof fn lists_only_exclude(schemes: [Scheme], unlisted: [Scheme], number: [Symbol]) {
-  require schemes.size <= Size.max_items() and are_without_lists(unlisted, schemes)
-  claim every index, scheme in schemes {
-    written.wins(schemes, index, number)
-      == (written.wins(unlisted, index, number) and not written.excludes(scheme, number))
-  }
-}
-
-proof fn lists_skip_no_more(schemes: [Scheme], unlisted: [Scheme], text: Str) {
-  require schemes.size <= Size.max_items() and are_without_lists(unlisted, schemes)
-  require any index in 0..schemes.size { written.wins(schemes, index, symbols_of(text)) }
-  claim if written.can_read(schemes, text) { written.can_read(unlisted, text) }
-
-  codes = utf8_chars(text)
-  prove every at, code in codes {
-    typed = symbols_among(codes[..at])
-    if written.a_candidate_skips(schemes, code, written.last_possible(schemes, typed)) {
-      written.a_candidate_skips(unlisted, code, written.last_possible(unlisted, typed))
-    }
-  } by {
-    before = symbols_among(codes[..at])
-    prove codes == codes[..at] + codes[at..]
-    prove before.is_prefix_of(written.Number { symbols: symbols_of(text) }.symbols)
-    prove written.has_future(schemes, before)
-    lists_add_no_candidate(schemes, unlisted, before)
-    prove written.has_future(unlisted, before)
-  }
-}
-
-proof fn lists_add_no_candidate(schemes: [Scheme], unlisted: [Scheme], typed: [Symbol]) {
-  require schemes.size <= Size.max_items() and are_without_lists(unlisted, schemes)
-  claim every index: Size {
-    if written.can_win(schemes, index, typed) { written.can_win(unlisted, index, typed) }
-  }
-}
-
-proof fn could_win_earlier(recognizer: Recognizer, name: Str, typed: [Symbol], longer: [Symbol]) {
-  require typed.is_prefix_of(longer)
-  claim if recognizer.can_win(name, longer) { recognizer.can_win(name, typed) }
-
-  prove every index in 0..recognizer.schemes.size {
-    if rules.can_win(recognizer.schemes, index, longer) {
-      rules.can_win(recognizer.schemes, index, typed)
-    }
-  } by {
-    rules.can_win_earlier(recognizer.schemes, index, typed, longer)
-  }
-}
-
-proof fn same_keys_read_alike(a: [Int], b: [Int]) {
-  require have_same_keys(a, b)
-  decreases a.size
-  claim symbols_among(a) == symbols_among(b)
-
-  if a.size > 0 {
-    at = a.size - 1
-    same_keys_read_alike(a[..at], b[..at])
-  }
-}
-
-proof fn same_keys_stay_readable(recognizer: Recognizer, a: Str, b: Str) {
-  require a.size <= Size.max_items() and b.size <= Size.max_items()
-  require have_same_keys(utf8_chars(a), utf8_chars(b))
-  claim if recognizer.can_read(a) { recognizer.can_read(b) }
-
-  prove every at in 0..utf8_chars(a).size {
-    symbols_among(utf8_chars(a)[..at]) == symbols_among(utf8_chars(b)[..at])
-  }
-}
-
-proof fn has_its_first(names: [Text]) {
-  claim if names.size > 0 { names.has(names[0]) }
 }

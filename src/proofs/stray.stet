@@ -1,31 +1,7 @@
-// Why what's skipped at one point of a text is skipped before it too, and what follows from that.
+// Why a character is stray or not whatever follows it, and why a plain or a grouped text has no
+// stray character.
 
 part of numbering
-
-proof fn last_possible_of_a_start(recognizer: Recognizer, typed: [Symbol], longer: [Symbol]) {
-  require typed.is_prefix_of(longer)
-  decreases longer.size
-  claim recognizer.last_possible(typed)
-    == longer[..min(typed.size, recognizer.last_possible(longer).size)]
-
-  had_future_earlier(recognizer, typed, longer)
-  if typed.size < longer.size {
-    last_possible_of_a_start(recognizer, typed, longer[..longer.size - 1])
-  }
-}
-
-proof fn skipped_earlier(recognizer: Recognizer, code: Int, typed: [Symbol], longer: [Symbol]) {
-  require typed.is_prefix_of(longer)
-  claim if recognizer.a_candidate_skips(code, longer) { recognizer.a_candidate_skips(code, typed) }
-
-  prove every index in 0..recognizer.schemes.size {
-    if rules.can_win(recognizer.schemes, index, longer) {
-      rules.can_win(recognizer.schemes, index, typed)
-    }
-  } by {
-    rules.can_win_earlier(recognizer.schemes, index, typed, longer)
-  }
-}
 
 // The symbols before a character are a start of the text's, and so are the possible ones.
 proof fn possible_before(recognizer: Recognizer, codes: [Int], at: Int) {
@@ -67,7 +43,7 @@ proof fn grouped_can_be_read(recognizer: Recognizer, separators: [Separator], gr
   prove every at, code in codes { not recognizer.is_stray(code, symbols_among(codes[..at])) } by {
     possible_before(recognizer, codes, at)
     before = recognizer.last_possible(symbols_among(codes[..at]))
-    skipped_earlier(recognizer, code, before, possible)
+    could_win_earlier(recognizer, before, possible)
   }
 }
 
