@@ -24,7 +24,7 @@ import ./src/lists { distinct, is_rising }
 import ./src/prefix
 import ./src/rules
 import ./src/scheme { ParsedScheme, are_parsed_from, have_own_names }
-import ./src/symbols
+import ./src/symbols { Kind, kind_of }
 import ./src/written
 
 pub type Scheme = scheme.Scheme

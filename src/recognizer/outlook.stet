@@ -23,17 +23,7 @@ fn Recognizer.digits_after(self, typed: [Symbol]) -> List<Digit> {
   claim every symbol: Digit { result.has(symbol) == @has_future(typed + [symbol]) }
   claim is_rising(result)
 
-  var next_digits = List<Digit>(), longer = typed + [0]
-  for symbol in 0..10 {
-    invariant every done: Digit {
-      next_digits.has(done) == (done < symbol and @has_future(typed + [done]))
-    }
-
-    longer[typed.size] = symbol
-    if @is_possible(longer) { next_digits.push(symbol) }
-  }
-
-  next_digits
+  @symbols_after(typed, :digit).map(symbol => Digit(symbol))
 }
 
 fn Recognizer.letters_after(self, typed: [Symbol]) -> List<Char> {
@@ -45,17 +35,29 @@ fn Recognizer.letters_after(self, typed: [Symbol]) -> List<Char> {
     return []
   }
 
-  var next_letters = List<Char>(), longer = typed + [0]
-  for symbol in 10..36 {
-    invariant every char: Char {
-      next_letters.has(char) == (Int(char) < 'A' + symbol - 10 and @is_next_letter(char, typed))
+  @symbols_after(typed, :letter).map(symbol => Char(char_of(symbol)))
+}
+
+// The symbols of one kind that some valid number has next.
+fn Recognizer.symbols_after(self, typed: [Symbol], kind: Kind) -> List<Symbol> {
+  claim every symbol: Symbol {
+    result.has(symbol) == (kind_of(symbol) == kind and @has_future(typed + [symbol]))
+  }
+
+  claim is_rising(result)
+
+  var next = List<Symbol>(), longer = typed + [0]
+  next.reserve(kind.count)
+  for symbol in kind.first..kind.first + kind.count {
+    invariant every done: Symbol {
+      next.has(done) == (kind.first <= done < symbol and @has_future(typed + [done]))
     }
 
     longer[typed.size] = symbol
-    if @is_possible(longer) { next_letters.push(Char(char_of(symbol))) }
+    if @is_possible(longer) { next.push(symbol) }
   }
 
-  next_letters
+  next
 }
 
 fn Recognizer.candidates_for(self, typed: [Symbol]) -> List<Text> {
