@@ -148,49 +148,41 @@ pub fn Recognizer.read(self, text: Str) -> Reading {
       and result.grouped == text
   }
 
-  typed = symbols_in(text)
-  winner = @winner_of(typed)
-  next_digits = @digits_after(typed)
-  next_letters = @letters_after(typed)
-  can_go_on = not next_digits.is_empty() or not next_letters.is_empty()
-  status = status_of(winner is not none, can_go_on)
-  proof something_is_next(self, typed, next_digits, next_letters)
+  outlook = @outlook_for(symbols_in(text))
+  if @has_stray(text, outlook) { left_as_typed(text, outlook.typed) } else { @reading_of(outlook) }
+}
 
-  // After a wrong digit or letter, the field skips and shows the separators that it did before.
-  possible = if status == :impossible { @possible_start(typed) } else { typed[..] }
-  proof future_is_now_or_later(self, typed)
-  if @has_stray(text, typed.size, possible) {
-    return Reading {
-      status: :impossible,
-      digits: text_of(typed),
-      winner: none,
-      candidates: [],
-      next_digits: [],
-      next_letters: [],
-      separators: [],
-      grouped: text,
-    }
-  }
+// The reading of a text that has no stray character.
+fn Recognizer.reading_of(self, take outlook: Outlook) -> Reading {
+  proved require outlook.possible() == @last_possible(outlook.typed)
+  claim @can_read(result.grouped)
 
-  separators = @agreed_separators(possible)
-  grouped = grouping.group(typed, separators)
+  separators = @agreed_separators(outlook.possible())
+  grouped = grouping.group(outlook.typed, separators)
   proof grouped_can_be_read(self, separators, grouped)
 
   Reading {
-    status,
-    digits: text_of(typed),
-    winner,
-    candidates: @candidates_for(typed),
-    next_digits,
-    next_letters,
+    status: outlook.status,
+    digits: text_of(outlook.typed),
+    winner: outlook.winner,
+    candidates: @candidates_for(outlook.typed),
+    next_digits: outlook.next_digits,
+    next_letters: outlook.next_letters,
     separators,
     grouped,
   }
 }
 
-table status_of(is_valid: Bool, can_go_on: Bool) -> Status {
-  false | false => :impossible
-  false | true  => :incomplete
-  true  | false => :complete
-  true  | true  => :extendable
+// The reading of a text that has a stray character.
+fn left_as_typed(text: Str, typed: [Symbol]) -> Reading {
+  Reading {
+    status: :impossible,
+    digits: text_of(typed),
+    winner: none,
+    candidates: [],
+    next_digits: [],
+    next_letters: [],
+    separators: [],
+    grouped: text,
+  }
 }

@@ -2,6 +2,35 @@
 
 part of numbering
 
+// Whether the named scheme wins the number. It's opaque so that the prover can pick a name by it.
+spec fn is_winner(schemes: [Scheme], number: [Symbol], name: Text) -> Bool {
+  opaque
+
+  any index, scheme in schemes { scheme.name == name and written.wins(schemes, index, number) }
+}
+
+proof fn names_the_winner(schemes: [Scheme], number: [Symbol], reading: Reading, name: Text) {
+  require written.has_right_outlook(schemes, number, reading)
+  claim (reading.winner == name) == is_winner(schemes, number, name)
+
+  prove every each: Text { (reading.winner == each) == is_winner(schemes, number, each) }
+}
+
+proof fn lists_keep_the_winner(
+  schemes: [Scheme],
+  unlisted: [Scheme],
+  number: [Symbol],
+  name: Text,
+) {
+  require schemes.size <= Size.max_items() and are_without_lists(unlisted, schemes)
+  require written.are_well_formed(schemes)
+  claim is_winner(schemes, number, name)
+    == (is_winner(unlisted, number, name)
+      and not any scheme in schemes { scheme.name == name and written.excludes(scheme, number) })
+
+  lists_only_exclude(schemes, unlisted, number)
+}
+
 proof fn lists_only_exclude(schemes: [Scheme], unlisted: [Scheme], number: [Symbol]) {
   require schemes.size <= Size.max_items() and are_without_lists(unlisted, schemes)
   claim every index, scheme in schemes {

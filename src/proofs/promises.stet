@@ -235,9 +235,16 @@ pub proof fn other_numbers_keep_their_winners(schemes: [Scheme], unlisted: [Sche
 
   reads_as_written(schemes, text)
   reads_as_written(unlisted, text)
-  lists_only_exclude(schemes, unlisted, symbols_of(text))
-  if any index in 0..schemes.size { written.wins(schemes, index, symbols_of(text)) } {
-    lists_skip_no_more(schemes, unlisted, text)
+  if Recognizer.new(schemes) returns recognizer
+      and recognizer.read(text) returns reading
+      and Recognizer.new(unlisted) returns lenient
+      and lenient.read(text) returns before {
+    if reading.winner is not none { lists_skip_no_more(schemes, unlisted, text) }
+    if written.can_read(schemes, text) and (reading.winner else before.winner) is some(name) {
+      names_the_winner(schemes, symbols_of(text), reading, name)
+      names_the_winner(unlisted, symbols_of(text), before, name)
+      lists_keep_the_winner(schemes, unlisted, symbols_of(text), name)
+    }
   }
 }
 

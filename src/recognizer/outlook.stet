@@ -3,6 +3,42 @@
 
 part of numbering
 
+// What a text's digits and letters say, whatever else is between them.
+type Outlook {
+  typed: List<Symbol>,
+  status: Status,
+  winner: Text?,
+  next_digits: List<Digit>,
+  next_letters: List<Char>,
+  possible_size: Size,
+} where possible_size <= typed.size
+
+// The symbols before the first wrong one, or all of them if none is wrong. After a wrong digit or
+// letter, the field skips and shows the separators that it did for these.
+fn Outlook.possible(self) -> [Symbol] { @typed[..@possible_size] }
+
+fn Recognizer.outlook_for(self, take typed: List<Symbol>) -> Outlook {
+  claim result.possible() == @last_possible(result.typed)
+
+  winner = @winner_of(typed)
+  next_digits = @digits_after(typed)
+  next_letters = @letters_after(typed)
+  can_go_on = not next_digits.is_empty() or not next_letters.is_empty()
+  status = status_of(winner is not none, can_go_on)
+  proof something_is_next(self, typed, next_digits, next_letters)
+
+  possible_size = if status == :impossible { @possible_start(typed).size } else { typed.size }
+  proof future_is_now_or_later(self, typed)
+  Outlook { typed, status, winner, next_digits, next_letters, possible_size }
+}
+
+table status_of(is_valid: Bool, can_go_on: Bool) -> Status {
+  false | false => :impossible
+  false | true  => :incomplete
+  true  | false => :complete
+  true  | true  => :extendable
+}
+
 fn Recognizer.winner_of(self, number: [Symbol]) -> Text? {
   claim if result is some(name) { @wins(name, number) }
   claim every index, each in @schemes {

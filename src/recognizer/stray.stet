@@ -3,18 +3,18 @@
 
 part of numbering
 
-// `possible` is as many of the text's symbols as come before the first wrong one.
-fn Recognizer.has_stray(self, text: Str, symbol_count: Size, possible: [Symbol]) -> Bool {
+fn Recognizer.has_stray(self, text: Str, outlook: Outlook) -> Bool {
   spec codes = utf8_chars(text)
 
-  proved require symbol_count == symbols_of(text).size
-  proved require possible == @last_possible(symbols_of(text))
+  proved require outlook.typed == symbols_of(text)
+  proved require outlook.possible() == @last_possible(outlook.typed)
   claim result == not @can_read(text)
 
   // Candidates only drop out, so what's skipped at one point is skipped at all those before it.
   // Going backwards, they're only looked up for a character that none of the later ones has.
   chars = text.char_list()
-  var skipped = Set<Char>(), symbols_before: Int = symbol_count
+  possible = outlook.possible()
+  var skipped = Set<Char>(), symbols_before: Int = outlook.typed.size
   for at, char in reverse chars {
     invariant symbols_before == symbols_among(codes[..at]).size
     invariant every i in at..codes.size { not @is_stray(codes[i], symbols_among(codes[..i])) }
