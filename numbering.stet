@@ -14,8 +14,8 @@ part src/proofs/promises, src/proofs/as_written, src/proofs/outlook, src/proofs/
 part src/proofs/stray, src/proofs/case_and_width, src/proofs/excluded
 
 import ./src/characters {
-  char_of, is_always_skipped, reads_as_symbol, symbols_among, symbols_in, symbols_of, text_of,
-  with_full_width,
+  char_of, is_always_skipped, reads_as_symbol, spec_symbols_among, spec_symbols_in, symbols_in,
+  text_of, with_full_width,
 }
 import ./src/check
 import ./src/forest { Forest }
@@ -129,10 +129,10 @@ pub fn Recognizer.new(schemes: [Scheme]) -> Recognizer fails InvalidScheme {
 // digit or a letter makes the text impossible. Small letters are read as capitals, and full-width
 // characters as the plain ones.
 pub fn Recognizer.read(self, text: Str) -> Reading {
-  spec number = symbols_of(text)
+  spec number = spec_symbols_in(text)
 
   claim terminates
-  claim symbols_of(result.grouped) == number and symbols_of(result.digits) == number
+  claim spec_symbols_in(result.grouped) == number and spec_symbols_in(result.digits) == number
   claim result.digits.bytes == written.grouped(number, [])
   claim every byte in result.digits.bytes { byte is '0'..='9' | 'A'..='Z' }
   claim @can_read(result.grouped) == @can_read(text)

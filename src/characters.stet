@@ -55,7 +55,7 @@ fn full_width(char: Char) -> Char? {
 
 // The digits and letters in a text, in order, without whatever is between them.
 pub fn symbols_in(text: Str) -> List<Symbol> {
-  claim result == symbols_of(text)
+  claim result == spec_symbols_in(text)
 
   var symbols = List<Symbol>()
   for char in text.chars {
@@ -66,7 +66,7 @@ pub fn symbols_in(text: Str) -> List<Symbol> {
 }
 
 pub fn text_of(symbols: [Symbol]) -> Text {
-  claim result.size == symbols.size and symbols_of(result) == symbols
+  claim result.size == symbols.size and spec_symbols_in(result) == symbols
   claim result.bytes == written.grouped(symbols, [])
   claim every byte in result.bytes { byte is '0'..='9' | 'A'..='Z' }
 
@@ -81,11 +81,13 @@ pub fn char_of(symbol: Symbol) -> Ascii {
 }
 
 // What symbols_in works out, for claims.
-pub spec fn symbols_of(text: [u8]) -> [Symbol] { symbols_among(utf8_chars(text)) }
+pub spec fn spec_symbols_in(text: [u8]) -> [Symbol] { spec_symbols_among(utf8_chars(text)) }
 
-pub spec fn symbols_among(codes: [Int]) -> [Symbol] { codes.flat_map(code => symbols_for(code)) }
+pub spec fn spec_symbols_among(codes: [Int]) -> [Symbol] {
+  codes.flat_map(code => spec_symbols_for(code))
+}
 
-pub spec fn symbols_for(code: Int) -> [Symbol] {
+pub spec fn spec_symbols_for(code: Int) -> [Symbol] {
   match code {
     0x30..=0x39 => [Symbol(code - 0x30)]
     0x41..=0x5A => [Symbol(code - 0x41 + 10)]

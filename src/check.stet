@@ -5,8 +5,8 @@ must only panic explicitly
 
 part proofs/check, proofs/check_fields
 
-import ./characters { is_plain, symbols_in, symbols_of }
-import ./places { Place, are_in_place, fits, place_at, place_in }
+import ./characters { is_plain, spec_symbols_in, symbols_in }
+import ./places { Place, are_in_place, fits, place_at, spec_place_at }
 import ./symbols { Symbol, are_digits, value_of }
 import ./written
 
@@ -125,7 +125,7 @@ pub fn Checksum.new(check: Check) -> Checksum fails CheckProblem {
 
 fn parse_characters(text: Str, digit_count: u8) -> List<Symbol> fails CheckProblem {
   claim succeeds == (written.is_plain(text) and digit_count <= 1)
-  claim if succeeds { result == symbols_of(text) }
+  claim if succeeds { result == spec_symbols_in(text) }
 
   if text.is_empty() { fail :no_characters }
   if not is_plain(text) { fail :bad_character }
@@ -243,7 +243,7 @@ fn Checksum.can_reach_ending(
     // been.
     invariant every sort, count in tried { @are_tried(reached, count, sort) }
     invariant every done in quiet_since..at {
-      @are_tried(reached, reached.size, @blank_in(done, payload_size, places))
+      @are_tried(reached, reached.size, @spec_blank_at(done, payload_size, places))
     }
 
     // After the listed places, the blanks repeat with the weights, and so would a fruitless round.
@@ -365,7 +365,7 @@ fn Checksum.remainder_of(self, symbols: [Symbol], payload_size: Int) -> Size {
 
 fn Checksum.weight_at(self, at: Int, payload_size: Int) -> u16 {
   require 0 <= at < payload_size
-  claim result == @weight_in(at, payload_size)
+  claim result == @spec_weight_at(at, payload_size)
 
   turn = match @direction {
     :from_left => at
@@ -377,7 +377,7 @@ fn Checksum.weight_at(self, at: Int, payload_size: Int) -> u16 {
 
 // What a symbol adds to the sum.
 inline fn Checksum.term(self, symbol: Symbol, weight: u16) -> u32 {
-  claim result == @term_for(symbol, weight)
+  claim result == @spec_term(symbol, weight)
 
   value: u32 = if symbol < 10 { u32(symbol) } else { @letter_values[symbol - 10] }
   if @sums_product_digits { digit_sum(value * weight) } else { value * weight }
@@ -415,7 +415,7 @@ pub spec fn Checksum.describes(self, check: Check?) -> Bool {
     and every remainder, ending in @endings {
       if value_for(given, remainder) is some(value) {
         match given.characters {
-          some(text) => picks(ending, value, symbols_of(text))
+          some(text) => picks(ending, value, spec_symbols_in(text))
           none => spells(ending, value, @digit_count)
         }
       } else {
@@ -448,16 +448,16 @@ spec fn Checksum.sum_remainder(self, symbols: [Symbol], payload_size: Int) -> In
 
   last = symbols.last() else return 0
   at = symbols.size - 1
-  term = @term_for(last, @weight_in(at, payload_size))
+  term = @spec_term(last, @spec_weight_at(at, payload_size))
   (@sum_remainder(symbols[..at], payload_size) + term).floor_mod(@endings.size)
 }
 
-spec fn Checksum.weight_in(self, at: Int, payload_size: Int) -> u16 {
+spec fn Checksum.spec_weight_at(self, at: Int, payload_size: Int) -> u16 {
   turn = if @direction == :from_left { at } else { payload_size - 1 - at }
   @weights[turn.floor_mod(@weights.size)]
 }
 
-spec fn Checksum.term_for(self, symbol: Symbol, weight: u16) -> Int {
+spec fn Checksum.spec_term(self, symbol: Symbol, weight: u16) -> Int {
   value: Int = if symbol < 10 { symbol } else { @letter_values[symbol - 10] }
   if @sums_product_digits { written.sum_of_digits(value * weight) } else { value * weight }
 }

@@ -69,7 +69,7 @@ fn shapes_from(schemes: [ParsedScheme], length: Int, members: [Size], shape: Sha
   claim every each in result { settles_ranges(schemes, length, each) }
   claim covers(result, schemes, length, shape)
 
-  if not members.any(index => shape.fits(schemes[index].places_at(length))) { return [] }
+  if not members.any(index => shape.fits(schemes[index].places_for(length))) { return [] }
 
   is_open = members.any(index => schemes[index].ranges.any(range => {
     shape.size < range.shape.size <= length and range.shape.starts_with(shape)

@@ -4,8 +4,8 @@ must only panic explicitly
 
 part proofs/grouping
 
-import ./characters { char_of, symbols_in, symbols_of }
-import ./places { Place, are_in_place, place_in }
+import ./characters { char_of, spec_symbols_in, symbols_in }
+import ./places { Place, are_in_place, spec_place_at }
 import ./symbols { Symbol, kind_of }
 import ./written
 
@@ -61,23 +61,23 @@ pub fn Pattern.parse(text: Str) -> Pattern fails PatternProblem {
       written.gaps_in(text)[i].size == 0 or any each in separators { each.after == i }
     }
 
-    invariant every i in 0..after { symbols_of(written.gaps_in(text)[i]).size == 0 }
+    invariant every i in 0..after { spec_symbols_in(written.gaps_in(text)[i]).size == 0 }
 
     if gap.is_empty() { continue }
     separators.push(Separator { after, text: SeparatorText.of(gap) else fail :has_digit })
   }
 
-  Pattern { room: gaps.size, places: places_of(text), separators }
+  Pattern { room: gaps.size, places: parse_places(text), separators }
 }
 
-fn places_of(text: Str) -> List<Place> {
+fn parse_places(text: Str) -> List<Place> {
   claim are_places_of(result, text)
 
   marks = text.bytes.filter(byte => byte is '#' | '@' | '*')
-  if marks.all(mark => mark == '#') { [] } else { marks.map(mark => place_of(mark)) }
+  if marks.all(mark => mark == '#') { [] } else { marks.map(mark => place_for_mark(mark)) }
 }
 
-table place_of(mark: u8) -> Place {
+table place_for_mark(mark: u8) -> Place {
   '@'  => :letter
   '*'  => :either
   else => :digit
@@ -90,7 +90,7 @@ fn pattern_for(patterns: [Pattern], length: Int) -> read Pattern? {
 }
 
 pub fn places_for(patterns: [Pattern], length: Int) -> [Place] {
-  claim result == places_among(patterns, length)
+  claim result == spec_places_for(patterns, length)
 
   pattern = pattern_for(patterns, length) else return []
   pattern.places
@@ -138,7 +138,7 @@ fn separator_at(separators: [Separator], after: Int) -> read Separator? {
 
 // A separator appears with the symbol that follows it, so a backspace always removes a symbol.
 pub fn group(symbols: [Symbol], separators: [Separator]) -> Text {
-  claim symbols_of(result) == symbols
+  claim spec_symbols_in(result) == symbols
   claim if are_left_to_right(separators) { result.bytes == written.grouped(symbols, separators) }
   claim every code in utf8_chars(result) {
     code is '0'..='9' | 'A'..='Z' or any separator in separators { separator.has_char(code) }
@@ -146,7 +146,7 @@ pub fn group(symbols: [Symbol], separators: [Separator]) -> Text {
 
   var text = ""
   for at, symbol in symbols {
-    invariant symbols_of(text) == symbols[..at]
+    invariant spec_symbols_in(text) == symbols[..at]
 
     proof one_in_each_place(separators, at)
     if separator_at(separators, at) is some(separator) { text.add(separator.text) }
@@ -172,11 +172,12 @@ pub spec fn Pattern.describes(self, text: [u8]) -> Bool {
 
 spec fn are_places_of(places: [Place], text: [u8]) -> Bool {
   marks = written.marks_in(text)
-  places.size <= marks.size and every at, mark in marks { place_in(places, at) == place_of(mark) }
+  places.size <= marks.size
+    and every at, mark in marks { spec_place_at(places, at) == place_for_mark(mark) }
 }
 
 // What places_for works out.
-pub spec fn places_among(patterns: [Pattern], length: Int) -> [Place] {
+pub spec fn spec_places_for(patterns: [Pattern], length: Int) -> [Place] {
   opaque
 
   at = patterns.find_where(each => is_chosen(patterns, length, each)) else return []

@@ -14,7 +14,7 @@ pub table Place | lowest: Symbol | highest: Symbol {
 pub fn Place.allows(self, symbol: Symbol) -> Bool { @lowest <= symbol <= @highest }
 
 pub fn place_at(places: [Place], at: Int) -> Place {
-  claim result == place_in(places, at)
+  claim result == spec_place_at(places, at)
 
   places.get(at) else :digit
 }
@@ -34,12 +34,12 @@ pub fn fits(symbols: [Symbol], places: [Place]) -> Bool {
 
 // What place_at and fits work out, for claims.
 
-pub spec fn place_in(places: [Place], at: Int) -> Place {
+pub spec fn spec_place_at(places: [Place], at: Int) -> Place {
   if 0 <= at < places.size { places[at] } else { :digit }
 }
 
 pub spec fn are_in_place(symbols: [Symbol], places: [Place]) -> Bool {
-  every at, symbol in symbols { place_in(places, at).allows(symbol) }
+  every at, symbol in symbols { spec_place_at(places, at).allows(symbol) }
 }
 
 expect fits([10, 35, 0, 9], [:letter, :either, :either])

@@ -7,7 +7,7 @@ must only panic explicitly
 
 part proofs/prefix
 
-import ./characters { is_plain, symbols_in, symbols_of }
+import ./characters { is_plain, spec_symbols_in, symbols_in }
 import ./shape { Shape }
 import ./symbols { Symbol, are_digits, combinations, have_same_shape, kind_of, value_of }
 import ./written { Number }
@@ -174,7 +174,7 @@ fn rank_of(prefix: [Symbol]) -> (i128, i128) {
 
 fn parse_prefix(text: Str) -> List<Symbol> fails PrefixProblem {
   claim succeeds == written.is_plain(text)
-  claim if succeeds { result == symbols_of(text) }
+  claim if succeeds { result == spec_symbols_in(text) }
 
   if text.is_empty() or not is_plain(text) { fail :not_digits }
   symbols_in(text)

@@ -31,7 +31,7 @@ pub spec fn owns(schemes: [ParsedScheme], index: Size, number: [Symbol]) -> Bool
 
 // Whether a whole number fits the scheme's places.
 pub spec fn fits(scheme: ParsedScheme, number: [Symbol]) -> Bool {
-  are_in_place(number, scheme.places_in(number.size))
+  are_in_place(number, scheme.spec_places_for(number.size))
 }
 
 // Whether the scheme wins the number, if it doesn't exclude it.

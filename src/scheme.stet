@@ -2,10 +2,10 @@
 
 must only panic explicitly
 
-import ./characters { char_of, is_plain, symbols_in, symbols_of }
+import ./characters { char_of, is_plain, spec_symbols_in, symbols_in }
 import ./check { Check, CheckProblem, Checksum }
 import ./grouping { Pattern, PatternProblem, have_own_sizes }
-import ./places { Place, place_at, place_in }
+import ./places { Place, place_at, spec_place_at }
 import ./prefix { PrefixProblem, PrefixRange }
 import ./shape
 import ./symbols { Symbol }
@@ -89,8 +89,8 @@ pub data ParsedScheme {
   excluded: List<List<Symbol>>,
 } where lengths.all(length => length > 0)
 
-pub fn ParsedScheme.places_at(self, length: Int) -> [Place] {
-  claim result == @places_in(length)
+pub fn ParsedScheme.places_for(self, length: Int) -> [Place] {
+  claim result == @spec_places_for(length)
 
   if @has_letters { grouping.places_for(@patterns, length) } else { [] }
 }
@@ -264,9 +264,9 @@ fn check_characters(scheme: Scheme, lengths: [Int], patterns: [Pattern]) fails P
   }
 }
 
-// What places_at works out, for claims.
-pub spec fn ParsedScheme.places_in(self, length: Int) -> [Place] {
-  if @has_letters { grouping.places_among(@patterns, length) } else { [] }
+// What places_for works out, for claims.
+pub spec fn ParsedScheme.spec_places_for(self, length: Int) -> [Place] {
+  if @has_letters { grouping.spec_places_for(@patterns, length) } else { [] }
 }
 
 pub spec fn are_parsed_from(parsed: [ParsedScheme], schemes: [Scheme]) -> Bool {
@@ -293,7 +293,8 @@ pub spec fn are_lengths_of(lengths: [Int], scheme: Scheme) -> Bool {
 }
 
 pub spec fn are_symbols_of(numbers: [List<Symbol>], entries: [Text]) -> Bool {
-  numbers.size == entries.size and every i, number in numbers { number == symbols_of(entries[i]) }
+  numbers.size == entries.size
+    and every i, number in numbers { number == spec_symbols_in(entries[i]) }
 }
 
 pub spec fn have_own_names(schemes: [ParsedScheme]) -> Bool {

@@ -5,7 +5,7 @@ must only panic explicitly
 
 part proofs/shape
 
-import ./places { Place, are_in_place, place_in }
+import ./places { Place, are_in_place, spec_place_at }
 import ./symbols { Kind, Symbol, kind_of }
 
 // Only the letters' positions are listed, so a shape of digits owns no memory.
@@ -70,25 +70,29 @@ pub fn Shape.narrow(self, places: [Place]) -> List<Place>? {
 
   if not @fits(places) { return none }
   if places.is_empty() { return some([]) }
-  List.filled_by(places.size, at => if at < @size { place_for(@kind_at(at)) } else { places[at] })
+  List.filled_by(places.size, at => if at < @size {
+    place_for_kind(@kind_at(at))
+  } else {
+    places[at]
+  })
 }
 
-table place_for(kind: Kind) -> Place {
+table place_for_kind(kind: Kind) -> Place {
   :digit  => :digit
   :letter => :letter
 }
 
 // What fits works out, for claims.
 pub spec fn Shape.is_in_place(self, places: [Place]) -> Bool {
-  every at in 0..@size { place_in(places, at).allows(@kind_at(at).first) }
+  every at in 0..@size { spec_place_at(places, at).allows(@kind_at(at).first) }
 }
 
 // Whether each narrowed place allows just what both this shape and the given place do.
 pub spec fn Shape.narrows(self, places: [Place], narrowed: [Place]) -> Bool {
   narrowed.size == places.size
     and (every at in 0..@size {
-      place_in(places, at).allows(@kind_at(at).first)
-        and place_in(narrowed, at) == place_for(@kind_at(at))
+      spec_place_at(places, at).allows(@kind_at(at).first)
+        and spec_place_at(narrowed, at) == place_for_kind(@kind_at(at))
     })
     and every at in @size..places.size { narrowed[at] == places[at] }
 }

@@ -9,7 +9,7 @@ part proofs/tree
 
 import ./characters { text_of }
 import ./lists { distinct }
-import ./places { Place, are_in_place, place_in }
+import ./places { Place, are_in_place, spec_place_at }
 import ./prefix {
   Position, PrefixRange, Span, Width, block_of, block_shrinks, max_prefix_size, position_of,
   whole_line,
@@ -108,8 +108,8 @@ fn build(
     owner = schemes[narrowest.scheme]
     tied = rivals.filter(each => {
       each.ties_with(narrowest)
-        and (shape.fits(owner.places_at(length))
-          or shape.fits(schemes[each.scheme].places_at(length)))
+        and (shape.fits(owner.places_for(length))
+          or shape.fits(schemes[each.scheme].places_for(length)))
     })
 
     if tied.is_empty() {
@@ -169,7 +169,7 @@ fn refusal_for_tie(
   require prefix.size <= shape.size <= max_prefix_size
 
   var example = copy prefix
-  if not scheme.places_at(length).is_empty() or not other.places_at(length).is_empty() {
+  if not scheme.places_for(length).is_empty() or not other.places_for(length).is_empty() {
     for at in prefix.size..shape.size { example.push(shape.kind_at(at).first) }
   }
 
@@ -215,7 +215,7 @@ fn Node.winners(
     :leaf(owner) => {
       proof only_the_owner_wins(schemes, length, shape, typed, depth, owner)
       index = owner else return []
-      places = shape.narrow(schemes[index].places_at(length)) else return []
+      places = shape.narrow(schemes[index].places_for(length)) else return []
       proof owner_decides(schemes, length, shape, typed[..depth], typed, index, places)
       if schemes[index].checksum.can_pass(typed, length, places) { [index] } else { [] }
     }

@@ -2,7 +2,7 @@
 // never compiled, and call none of the package's code, so a slip there can't change them too.
 
 import ../numbering { Reading }
-import ./characters { symbols_among, symbols_of }
+import ./characters { spec_symbols_among, spec_symbols_in }
 import ./check { Check }
 import ./grouping { Separator, are_left_to_right }
 import ./lists { is_rising }
@@ -61,7 +61,7 @@ pub spec fn has_prefixes_in_place(scheme: Scheme, length: Int) -> Bool {
 pub spec fn has_characters_in_place(scheme: Scheme, length: Int) -> Bool {
   given = scheme.check else return true
   characters = given.characters else return true
-  every symbol in symbols_of(characters) {
+  every symbol in spec_symbols_in(characters) {
     fits_mark(symbol, mark_at(scheme.groupings, length, length - given.tail - 1))
   }
 }
@@ -80,7 +80,7 @@ pub spec fn are_patterns_for(groupings: [Text], longest: Int) -> Bool {
 
 // All that a reading has to say about a text.
 pub spec fn is_right_reading(schemes: [Scheme], text: Str, reading: Reading) -> Bool {
-  typed = symbols_of(text)
+  typed = spec_symbols_in(text)
   reading.digits.bytes == grouped(typed, [])
     and if can_read(schemes, text) {
       has_right_outlook(schemes, typed, reading) and has_right_grouping(schemes, typed, reading)
@@ -111,7 +111,7 @@ pub spec fn has_right_outlook(schemes: [Scheme], typed: [Symbol], reading: Readi
     })
     and (every j in 0..reading.candidates.size {
       every i in 0..j {
-        place_of(schemes, reading.candidates[i]) < place_of(schemes, reading.candidates[j])
+        index_of(schemes, reading.candidates[i]) < index_of(schemes, reading.candidates[j])
       }
     })
     and (every symbol: Digit {
@@ -145,7 +145,7 @@ pub spec fn can_read(schemes: [Scheme], text: Str) -> Bool {
   every at, code in codes {
     is_symbol(code)
       or is_always_skipped(code)
-      or a_candidate_skips(schemes, code, last_possible(schemes, symbols_among(codes[..at])))
+      or a_candidate_skips(schemes, code, last_possible(schemes, spec_symbols_among(codes[..at])))
   }
 }
 
@@ -190,7 +190,7 @@ pub spec fn has_in_a_gap(pattern: [u8], code: Int) -> Bool {
   any at in 0..room_in(pattern) { utf8_chars(gaps_in(pattern)[at]).has(code) }
 }
 
-pub spec fn place_of(schemes: [Scheme], name: Str) -> Int {
+pub spec fn index_of(schemes: [Scheme], name: Str) -> Int {
   schemes.find_where(scheme => scheme.name == name) else schemes.size
 }
 
@@ -242,7 +242,7 @@ pub spec fn wins(schemes: [Scheme], index: Size, number: [Symbol]) -> Bool {
 }
 
 pub spec fn excludes(scheme: Scheme, number: [Symbol]) -> Bool {
-  any entry in scheme.excluded { symbols_of(entry) == number }
+  any entry in scheme.excluded { spec_symbols_in(entry) == number }
 }
 
 // Whether the scheme has a range with the number, and no scheme has a narrower one with it.
@@ -282,9 +282,9 @@ pub spec fn count_in(range: [u8]) -> Int {
   value_of(high_end(range)) - value_of(low_end(range)) + 1
 }
 
-pub spec fn low_end(range: [u8]) -> [Symbol] { symbols_of(range.cut('-').0) }
+pub spec fn low_end(range: [u8]) -> [Symbol] { spec_symbols_in(range.cut('-').0) }
 
-pub spec fn high_end(range: [u8]) -> [Symbol] { symbols_of(range.cut('-').1 else range) }
+pub spec fn high_end(range: [u8]) -> [Symbol] { spec_symbols_in(range.cut('-').1 else range) }
 
 pub spec fn is_range(range: [u8]) -> Bool {
   (low, high) = range.cut('-')
@@ -309,7 +309,7 @@ pub spec fn passes(check: Check, number: [Symbol]) -> Bool {
   sum = weighted_sum(check, number[..payload_size])
   ending = number[payload_size..number.size - check.tail]
   match check.characters {
-    some(text) => any value, character in symbols_of(text) {
+    some(text) => any value, character in spec_symbols_in(text) {
       ending[0] == character and is_check_value(check, sum, value)
     }
     none => are_digits(ending) and is_check_value(check, sum, value_of(ending))
@@ -409,7 +409,8 @@ pub spec fn with_hashes(pattern: [u8]) -> [u8] { pattern.replace("@", "#").repla
 pub spec fn room_in(pattern: [u8]) -> Int { gaps_in(pattern).size - 1 }
 
 pub spec fn is_pattern(pattern: [u8]) -> Bool {
-  with_hashes(pattern).last() == '#' and every gap in gaps_in(pattern) { symbols_of(gap).size == 0 }
+  with_hashes(pattern).last() == '#'
+    and every gap in gaps_in(pattern) { spec_symbols_in(gap).size == 0 }
 }
 
 // The symbols, each after the separator that's in front of it, and nothing else.

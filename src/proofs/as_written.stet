@@ -9,11 +9,11 @@ proof fn can_read_as_written(recognizer: Recognizer, schemes: [Scheme], text: St
 
   codes = utf8_chars(text)
   prove every at, code in codes {
-    typed = symbols_among(codes[..at])
+    typed = spec_symbols_among(codes[..at])
     recognizer.a_candidate_skips(code, recognizer.last_possible(typed))
       == written.a_candidate_skips(schemes, code, written.last_possible(schemes, typed))
   } by {
-    before = symbols_among(codes[..at])
+    before = spec_symbols_among(codes[..at])
     last_possible_as_written(recognizer, schemes, before)
     skipped_as_written(recognizer, schemes, code, recognizer.last_possible(before))
   }
@@ -73,7 +73,7 @@ proof fn outlook_as_written(
   }
 
   prove every name in reading.candidates {
-    recognizer.place_of(name) == written.place_of(schemes, name)
+    recognizer.place_of(name) == written.index_of(schemes, name)
   }
 }
 

@@ -5,7 +5,7 @@ part of numbering
 proof fn same_keys_read_alike(a: [Int], b: [Int]) {
   require have_same_keys(a, b)
   decreases a.size
-  claim symbols_among(a) == symbols_among(b)
+  claim spec_symbols_among(a) == spec_symbols_among(b)
 
   if a.size > 0 {
     at = a.size - 1
@@ -19,6 +19,6 @@ proof fn same_keys_stay_readable(recognizer: Recognizer, a: Str, b: Str) {
   claim if recognizer.can_read(a) { recognizer.can_read(b) }
 
   prove every at in 0..utf8_chars(a).size {
-    symbols_among(utf8_chars(a)[..at]) == symbols_among(utf8_chars(b)[..at])
+    spec_symbols_among(utf8_chars(a)[..at]) == spec_symbols_among(utf8_chars(b)[..at])
   }
 }

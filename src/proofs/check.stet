@@ -21,26 +21,26 @@ spec fn Checksum.lowest_sum(self, at: Int, payload_size: Int, places: [Place]) -
   decreases payload_size - at
 
   if at >= min(payload_size, places.size) { return 0 }
-  @term_for(place_in(places, at).lowest, @weight_in(at, payload_size))
+  @spec_term(spec_place_at(places, at).lowest, @spec_weight_at(at, payload_size))
     + @lowest_sum(at + 1, payload_size, places)
 }
 
-spec fn Checksum.blank_in(self, at: Int, payload_size: Int, places: [Place]) -> Blank {
-  Blank { place: place_in(places, at), weight: @weight_in(at, payload_size) }
+spec fn Checksum.spec_blank_at(self, at: Int, payload_size: Int, places: [Place]) -> Blank {
+  Blank { place: spec_place_at(places, at), weight: @spec_weight_at(at, payload_size) }
 }
 
 // The remainder once the symbol has replaced a blank's lowest one.
 spec fn Checksum.remainder_with(self, remainder: Int, symbol: Symbol, blank: Blank) -> Int {
   claim 0 <= result < @endings.size
 
-  change = @term_for(symbol, blank.weight) - @term_for(blank.place.lowest, blank.weight)
+  change = @spec_term(symbol, blank.weight) - @spec_term(blank.place.lowest, blank.weight)
   (remainder + change).floor_mod(@endings.size)
 }
 
 spec fn Checksum.can_end(self, remainder: Int, payload_size: Int, places: [Place]) -> Bool {
   0 <= remainder < @endings.size
     and @endings[remainder] is some(ending)
-    and every at, symbol in ending { place_in(places, payload_size + at).allows(symbol) }
+    and every at, symbol in ending { spec_place_at(places, payload_size + at).allows(symbol) }
 }
 
 // Whether the payload's blanks from `at` on can turn a remainder into one that has an ending.
@@ -55,7 +55,7 @@ spec fn Checksum.reaches_ending(
 
   if at >= payload_size { return @can_end(remainder, payload_size, places) }
 
-  blank = @blank_in(at, payload_size, places)
+  blank = @spec_blank_at(at, payload_size, places)
   any symbol: Symbol {
     blank.place.allows(symbol)
       and @reaches_ending(@remainder_with(remainder, symbol, blank), at + 1, payload_size, places)
@@ -158,7 +158,7 @@ proof fn one_more_blank(
   payload_size: Int,
   places: [Place],
 ) {
-  spec blank = checksum.blank_in(at, payload_size, places)
+  spec blank = checksum.spec_blank_at(at, payload_size, places)
 
   require at < payload_size and every each in before { each < checksum.endings.size }
   require count <= before.size and checksum.are_tried(before, count, blank)
@@ -190,7 +190,7 @@ proof fn search_is_complete(
   require earlier >= places.size
   require every each in reached { not checksum.can_end(each, payload_size, places) }
   require every done in earlier..at {
-    checksum.are_tried(reached, reached.size, checksum.blank_in(done, payload_size, places))
+    checksum.are_tried(reached, reached.size, checksum.spec_blank_at(done, payload_size, places))
   }
 
   decreases payload_size - at
@@ -199,8 +199,8 @@ proof fn search_is_complete(
 
   if at < payload_size {
     // The blank that is one round earlier has the same weight.
-    prove checksum.blank_in(at, payload_size, places)
-      == checksum.blank_in(earlier, payload_size, places)
+    prove checksum.spec_blank_at(at, payload_size, places)
+      == checksum.spec_blank_at(earlier, payload_size, places)
     search_is_complete(checksum, reached, at + 1, payload_size, places)
   }
 }
@@ -282,11 +282,11 @@ proof fn within_ending(checksum: Checksum, typed: [Symbol], payload_size: Int, p
   if typed.size < length {
     prove every symbol: Symbol {
       checksum.leads_to_pass(typed + [symbol], length, places)
-        == (place_in(places, typed.size).allows(symbol)
+        == (spec_place_at(places, typed.size).allows(symbol)
           and starts_ending(checksum, typed + [symbol], payload_size, places))
     } by {
       start_has_to_fit(checksum, typed + [symbol], length, places)
-      if place_in(places, typed.size).allows(symbol) {
+      if spec_place_at(places, typed.size).allows(symbol) {
         within_ending(checksum, typed + [symbol], payload_size, places)
       }
     }
@@ -307,7 +307,7 @@ proof fn within_payload(checksum: Checksum, typed: [Symbol], payload_size: Int, 
   if typed.size == payload_size {
     within_ending(checksum, typed, payload_size, places)
   } else {
-    blank = checksum.blank_in(typed.size, payload_size, places)
+    blank = checksum.spec_blank_at(typed.size, payload_size, places)
     prove every symbol: Symbol {
       checksum.leads_to_pass(typed + [symbol], length, places)
         == (blank.place.allows(symbol)
@@ -334,7 +334,7 @@ proof fn typing_fills_a_blank(
   payload_size: Int,
   places: [Place],
 ) {
-  spec blank = checksum.blank_in(typed.size, payload_size, places)
+  spec blank = checksum.spec_blank_at(typed.size, payload_size, places)
 
   require typed.size < payload_size
 
@@ -346,8 +346,8 @@ proof fn typing_fills_a_blank(
     )
 
   sum = checksum.sum_remainder(typed, payload_size)
-  term = checksum.term_for(symbol, blank.weight)
-  lowest = checksum.term_for(blank.place.lowest, blank.weight)
+  term = checksum.spec_term(symbol, blank.weight)
+  lowest = checksum.spec_term(blank.place.lowest, blank.weight)
   rest = checksum.lowest_sum(typed.size + 1, payload_size, places)
   remainders_add(sum + term, rest, checksum.endings.size)
   remainders_add(sum + lowest + rest, term - lowest, checksum.endings.size)

@@ -14,7 +14,7 @@ pub proof fn accepts_as_written(checksum: Checksum, check: Check?, number: [Symb
     remainder = sum.floor_mod(given.modulus)
     remainder_of_sum(checksum, given, payload, payload_size)
     if given.characters is some(text) {
-      prove every value in 0..symbols_of(text).size {
+      prove every value in 0..spec_symbols_in(text).size {
         written.is_check_value(given, sum, value) == (value_for(given, remainder) == value)
       } by {
         only_one_check_value(given, sum, value)

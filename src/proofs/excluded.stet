@@ -41,19 +41,19 @@ proof fn lists_only_exclude(schemes: [Scheme], unlisted: [Scheme], number: [Symb
 
 proof fn lists_skip_no_more(schemes: [Scheme], unlisted: [Scheme], text: Str) {
   require schemes.size <= Size.max_items() and are_without_lists(unlisted, schemes)
-  require any index in 0..schemes.size { written.wins(schemes, index, symbols_of(text)) }
+  require any index in 0..schemes.size { written.wins(schemes, index, spec_symbols_in(text)) }
   claim if written.can_read(schemes, text) { written.can_read(unlisted, text) }
 
   codes = utf8_chars(text)
   prove every at, code in codes {
-    typed = symbols_among(codes[..at])
+    typed = spec_symbols_among(codes[..at])
     if written.a_candidate_skips(schemes, code, written.last_possible(schemes, typed)) {
       written.a_candidate_skips(unlisted, code, written.last_possible(unlisted, typed))
     }
   } by {
-    before = symbols_among(codes[..at])
+    before = spec_symbols_among(codes[..at])
     prove codes == codes[..at] + codes[at..]
-    prove before.is_prefix_of(written.Number { symbols: symbols_of(text) }.symbols)
+    prove before.is_prefix_of(written.Number { symbols: spec_symbols_in(text) }.symbols)
     prove written.has_future(schemes, before)
     lists_add_no_candidate(schemes, unlisted, before)
     prove written.has_future(unlisted, before)

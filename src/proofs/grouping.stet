@@ -16,11 +16,11 @@ pub proof fn placed_as_written(
 pub proof fn places_as_written(patterns: [Pattern], texts: [Text], length: Int, symbols: [Symbol]) {
   require patterns.size == texts.size
   require every i, pattern in patterns { pattern.describes(texts[i]) }
-  claim are_in_place(symbols, places_among(patterns, length))
+  claim are_in_place(symbols, spec_places_for(patterns, length))
     == written.fits_places(texts, length, symbols)
 
   prove every at, symbol in symbols {
-    place_in(places_among(patterns, length), at).allows(symbol)
+    spec_place_at(spec_places_for(patterns, length), at).allows(symbol)
       == written.fits_mark(symbol, written.mark_at(texts, length, at))
   } by {
     place_as_written(patterns, texts, length, at)
@@ -31,7 +31,7 @@ pub proof fn place_as_written(patterns: [Pattern], texts: [Text], length: Int, a
   require patterns.size == texts.size
   require every i, pattern in patterns { pattern.describes(texts[i]) }
   claim every symbol: Symbol {
-    place_in(places_among(patterns, length), at).allows(symbol)
+    spec_place_at(spec_places_for(patterns, length), at).allows(symbol)
       == written.fits_mark(symbol, written.mark_at(texts, length, at))
   }
 

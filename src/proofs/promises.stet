@@ -16,8 +16,8 @@ pub proof fn reads_as_written(schemes: [Scheme], text: Str) {
   if Recognizer.new(schemes) returns recognizer and recognizer.read(text) returns reading {
     can_read_as_written(recognizer, schemes, text)
     if recognizer.can_read(text) {
-      outlook_as_written(recognizer, schemes, symbols_of(text), reading)
-      grouping_as_written(recognizer, schemes, symbols_of(text), reading)
+      outlook_as_written(recognizer, schemes, spec_symbols_in(text), reading)
+      grouping_as_written(recognizer, schemes, spec_symbols_in(text), reading)
     }
   }
 }
@@ -54,14 +54,14 @@ pub proof fn the_last_scheme_is_certain(recognizer: Recognizer, text: Str, name:
   require text.size <= Size.max_items()
   require recognizer.can_read(text)
   claim (recognizer.read(text).certain() == name) == every other: Text {
-    recognizer.can_win(other, symbols_of(text)) == (other == name)
+    recognizer.can_win(other, spec_symbols_in(text)) == (other == name)
   }
 
   candidates = recognizer.read(text).candidates
 
   // The candidates are the schemes that can win, and no two of them are the same.
   prove every other: Text {
-    candidates.has(other) == recognizer.can_win(other, symbols_of(text))
+    candidates.has(other) == recognizer.can_win(other, spec_symbols_in(text))
   }
 
   one_name_is_left(recognizer, candidates, name)
@@ -77,7 +77,7 @@ pub proof fn candidates_only_drop_out(recognizer: Recognizer, text: Str, longer:
   prove longer.bytes == text.bytes + longer.bytes[text.size..]
 
   can_read_in_parts(recognizer, text, utf8_chars(longer.bytes[text.size..]), longer)
-  could_win_earlier(recognizer, symbols_of(text), symbols_of(longer))
+  could_win_earlier(recognizer, spec_symbols_in(text), spec_symbols_in(longer))
 }
 
 // A separator that's been shown, or announced ahead, keeps its place and its text, even after a
@@ -91,11 +91,11 @@ pub proof fn separators_never_move(recognizer: Recognizer, text: Str, longer: St
 
   prove longer.bytes == text.bytes + longer.bytes[text.size..]
   prove every separator: Separator {
-    if recognizer.is_agreed(separator, recognizer.last_possible(symbols_of(text))) {
-      recognizer.is_agreed(separator, recognizer.last_possible(symbols_of(longer)))
+    if recognizer.is_agreed(separator, recognizer.last_possible(spec_symbols_in(text))) {
+      recognizer.is_agreed(separator, recognizer.last_possible(spec_symbols_in(longer)))
     }
   } by {
-    stays_agreed(recognizer, separator, symbols_of(text), symbols_of(longer))
+    stays_agreed(recognizer, separator, spec_symbols_in(text), spec_symbols_in(longer))
   }
 }
 
@@ -103,15 +103,15 @@ pub proof fn separators_never_move(recognizer: Recognizer, text: Str, longer: St
 // digit, and none of them is added or moved.
 pub proof fn a_letter_is_never_dropped(recognizer: Recognizer, text: Str) {
   require text.size <= Size.max_items()
-  claim symbols_of(recognizer.read(text).grouped) == symbols_of(text)
-  claim symbols_of(recognizer.read(text).digits) == symbols_of(text)
+  claim spec_symbols_in(recognizer.read(text).grouped) == spec_symbols_in(text)
+  claim spec_symbols_in(recognizer.read(text).digits) == spec_symbols_in(text)
   claim every code in utf8_chars(text) {
     if capital_for(code) is some(capital) { recognizer.read(text).digits.bytes.has(capital) }
   }
 
-  grouping.shows_each_symbol(symbols_of(text))
+  grouping.shows_each_symbol(spec_symbols_in(text))
   prove every code in utf8_chars(text) {
-    if capital_for(code) is some(capital) { symbols_of(text).has(Symbol(capital - 'A' + 10)) }
+    if capital_for(code) is some(capital) { spec_symbols_in(text).has(Symbol(capital - 'A' + 10)) }
   }
 }
 
@@ -153,8 +153,8 @@ pub proof fn only_a_candidate_can_hide_a_slip(
       and recognizer.read(longer) returns reading
       and reading.status != :impossible {
     impossible_has_no_valid_continuation(recognizer, text, longer)
-    future_is_now_or_later(recognizer, symbols_of(text))
-    prove recognizer.has_future(symbols_of(text))
+    future_is_now_or_later(recognizer, spec_symbols_in(text))
+    prove recognizer.has_future(spec_symbols_in(text))
   }
 }
 
@@ -177,7 +177,7 @@ pub proof fn a_valid_number_fits_its_places(schemes: [Scheme], text: Str) {
   }
 
   reads_as_written(schemes, text)
-  grouping.shows_each_symbol(symbols_of(text))
+  grouping.shows_each_symbol(spec_symbols_in(text))
 }
 
 // No number is lost because its check character can't be typed where the check goes.
@@ -186,7 +186,7 @@ pub proof fn each_check_character_fits(schemes: [Scheme], index: Size, length: I
   claim if Recognizer.new(schemes) returns _
       and schemes[index].check is some(given)
       and given.characters is some(characters) {
-    every symbol in symbols_of(characters) {
+    every symbol in spec_symbols_in(characters) {
       match written.mark_at(schemes[index].groupings, length, length - given.tail - 1) {
         '#' => written.byte_of(symbol) is '0'..='9'
         '@' => written.byte_of(symbol) is 'A'..='Z'
@@ -203,7 +203,7 @@ pub proof fn a_scheme_never_wins_what_it_excludes(schemes: [Scheme], text: Str) 
     every scheme in schemes {
       if reading.winner == scheme.name {
         every entry in scheme.excluded {
-          entry != reading.digits and symbols_of(entry) != symbols_of(text)
+          entry != reading.digits and spec_symbols_in(entry) != spec_symbols_in(text)
         }
       }
     }
@@ -223,7 +223,7 @@ pub proof fn other_numbers_keep_their_winners(schemes: [Scheme], unlisted: [Sche
       and Recognizer.new(unlisted) returns lenient
       and lenient.read(text) returns before {
     is_excluded = any scheme in schemes {
-      before.winner == scheme.name and written.excludes(scheme, symbols_of(text))
+      before.winner == scheme.name and written.excludes(scheme, spec_symbols_in(text))
     }
 
     if is_excluded or not written.can_read(schemes, text) {
@@ -241,9 +241,9 @@ pub proof fn other_numbers_keep_their_winners(schemes: [Scheme], unlisted: [Sche
       and lenient.read(text) returns before {
     if reading.winner is not none { lists_skip_no_more(schemes, unlisted, text) }
     if written.can_read(schemes, text) and (reading.winner else before.winner) is some(name) {
-      names_the_winner(schemes, symbols_of(text), reading, name)
-      names_the_winner(unlisted, symbols_of(text), before, name)
-      lists_keep_the_winner(schemes, unlisted, symbols_of(text), name)
+      names_the_winner(schemes, spec_symbols_in(text), reading, name)
+      names_the_winner(unlisted, spec_symbols_in(text), before, name)
+      lists_keep_the_winner(schemes, unlisted, spec_symbols_in(text), name)
     }
   }
 }
@@ -270,10 +270,10 @@ pub proof fn what_is_offered_can_be_typed(recognizer: Recognizer, text: Str, key
 
   if key is '0'..='9' | 'A'..='Z' {
     symbol = Symbol(if key <= '9' { key - '0' } else { key - 'A' + 10 })
-    prove symbols_of(longer) == symbols_of(text) + [symbol]
+    prove spec_symbols_in(longer) == spec_symbols_in(text) + [symbol]
     can_read_in_parts(recognizer, text, [Int(key)], longer)
     prove recognizer.can_read(longer) == recognizer.can_read(text)
-    future_is_now_or_later(recognizer, symbols_of(longer))
+    future_is_now_or_later(recognizer, spec_symbols_in(longer))
   }
 }
 
@@ -299,7 +299,9 @@ pub spec fn have_same_keys(a: [Int], b: [Int]) -> Bool {
 // Where the separators were typed, and which ones, makes no difference.
 pub proof fn only_the_digits_matter(recognizer: Recognizer, a: Str, b: Str) {
   require a.size <= Size.max_items() and b.size <= Size.max_items()
-  require recognizer.can_read(a) and recognizer.can_read(b) and symbols_of(a) == symbols_of(b)
+  require recognizer.can_read(a)
+    and recognizer.can_read(b)
+    and spec_symbols_in(a) == spec_symbols_in(b)
   claim recognizer.read(a) == recognizer.read(b)
 }
 
@@ -350,7 +352,7 @@ pub proof fn status_follows_candidates(recognizer: Recognizer, text: Str) {
     == (recognizer.read(text).winner is not none)
   claim if recognizer.read(text).winner is some(name) { recognizer.read(text).candidates.has(name) }
 
-  typed = symbols_of(text)
+  typed = spec_symbols_in(text)
   future_is_now_or_later(recognizer, typed)
   if recognizer.read(text).candidates.first() is some(name) {
     prove recognizer.can_read(text) and recognizer.can_win(name, typed)

@@ -162,7 +162,7 @@ pub proof fn winning_start_fits(
   length: Int,
 ) {
   claim if leads_to_win(schemes, index, typed, length) {
-    are_in_place(typed, schemes[index].places_in(length))
+    are_in_place(typed, schemes[index].spec_places_for(length))
   }
 
   if leads_to_win(schemes, index, typed, length) {

@@ -177,7 +177,7 @@ proof fn nobody_owns(
 }
 
 spec fn can_fit(schemes: [ParsedScheme], index: Size, length: Int, shape: Shape) -> Bool {
-  index < schemes.size and shape.is_in_place(schemes[index].places_in(length))
+  index < schemes.size and shape.is_in_place(schemes[index].spec_places_for(length))
 }
 
 proof fn narrowest_owns(
@@ -209,7 +209,7 @@ proof fn narrowest_owns(
     prove every index, scheme in schemes {
       if fits(scheme, number.symbols) { can_fit(schemes, index, length, shape) }
     } by {
-      fits_as_its_prefixes_do(shape, number.symbols, scheme.places_in(length))
+      fits_as_its_prefixes_do(shape, number.symbols, scheme.spec_places_for(length))
     }
   }
 }
@@ -235,7 +235,7 @@ proof fn tie_is_real(
 
   // Both ranges have all of the prefix's numbers, so any one that fits either scheme shows the tie.
   fitting = if can_fit(schemes, a.scheme, length, shape) { a.scheme } else { b.scheme }
-  number = filled(prefix, length, shape, schemes[fitting].places_in(length))
+  number = filled(prefix, length, shape, schemes[fitting].spec_places_for(length))
   position_decides(schemes, length, shape, prefix, rivals, number.symbols)
   prove fits(schemes[fitting], number.symbols)
   prove owns(schemes, a.scheme, number.symbols) and owns(schemes, b.scheme, number.symbols)
@@ -253,7 +253,7 @@ spec fn filled(prefix: [Symbol], length: Int, shape: Shape, places: [Place]) -> 
   at = prefix.size
   if at >= length { return Number { symbols: prefix } }
 
-  next = if at < shape.size { shape.kind_at(at).first } else { place_in(places, at).lowest }
+  next = if at < shape.size { shape.kind_at(at).first } else { spec_place_at(places, at).lowest }
   filled(prefix + [next], length, shape, places)
 }
 
@@ -330,7 +330,7 @@ proof fn owner_decides(
   places: [Place],
 ) {
   require prefix.is_prefix_of(typed) and is_sole_owner(index, schemes, length, shape, prefix)
-  require shape.size <= length and shape.narrows(schemes[index].places_in(length), places)
+  require shape.size <= length and shape.narrows(schemes[index].spec_places_for(length), places)
   decreases length - typed.size
   claim would_lead_to_win(schemes, index, typed, length, shape)
     == schemes[index].checksum.leads_to_pass(typed, length, places)
@@ -344,7 +344,7 @@ proof fn owner_decides(
     }
   } else {
     // A number fits the narrowed places just if it has the shape and fits the owner's own.
-    narrowed_places_are_both(shape, schemes[index].places_in(length), places, typed)
+    narrowed_places_are_both(shape, schemes[index].spec_places_for(length), places, typed)
   }
 }
 

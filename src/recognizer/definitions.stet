@@ -11,7 +11,7 @@ pub spec fn Recognizer.is_built_from(self, schemes: [Scheme]) -> Bool {
 // Whether the text has no stray character.
 pub spec fn Recognizer.can_read(self, text: Str) -> Bool {
   codes = utf8_chars(text)
-  every at, code in codes { not @is_stray(code, symbols_among(codes[..at])) }
+  every at, code in codes { not @is_stray(code, spec_symbols_among(codes[..at])) }
 }
 
 spec fn Recognizer.is_stray(self, code: Int, before: [Symbol]) -> Bool {
@@ -63,6 +63,7 @@ pub spec fn Recognizer.are_in_order(self, names: [Text]) -> Bool {
   }
 }
 
+// The index of the named scheme. This has nothing to do with a pattern's places.
 pub spec fn Recognizer.place_of(self, name: Str) -> Int {
   @schemes.find_where(each => each.name == name) else @schemes.size
 }

@@ -6,7 +6,7 @@ part of numbering
 fn Recognizer.has_stray(self, text: Str, outlook: Outlook) -> Bool {
   spec codes = utf8_chars(text)
 
-  proved require outlook.typed == symbols_of(text)
+  proved require outlook.typed == spec_symbols_in(text)
   proved require outlook.possible() == @last_possible(outlook.typed)
   claim result == not @can_read(text)
 
@@ -16,8 +16,8 @@ fn Recognizer.has_stray(self, text: Str, outlook: Outlook) -> Bool {
   possible = outlook.possible()
   var skipped = Set<Char>(), symbols_before: Int = outlook.typed.size
   for at, char in reverse chars {
-    invariant symbols_before == symbols_among(codes[..at]).size
-    invariant every i in at..codes.size { not @is_stray(codes[i], symbols_among(codes[..i])) }
+    invariant symbols_before == spec_symbols_among(codes[..at]).size
+    invariant every i in at..codes.size { not @is_stray(codes[i], spec_symbols_among(codes[..i])) }
     invariant every each in skipped {
       @a_candidate_skips(Int(each), possible.first_items(symbols_before))
     }
