@@ -145,9 +145,9 @@ fn parse(scheme: Scheme) -> ParsedScheme fails Problem {
 
   ranges = parse_ranges(scheme.prefixes, longest)
   patterns = parse_patterns(scheme.groupings, longest)
-  check_places(scheme, lengths, ranges, patterns)
+  validate_prefixes(scheme, lengths, ranges, patterns)
   excluded = parse_excluded(scheme.excluded, lengths)
-  check_characters(scheme, lengths, patterns)
+  validate_check_characters(scheme, lengths, patterns)
   ParsedScheme {
     name: scheme.name,
     ranges,
@@ -215,7 +215,7 @@ fn parse_excluded(entries: [Text], lengths: [Int]) -> List<List<Symbol>> fails P
 }
 
 // A prefix has to fit the places of each length that has room for it.
-fn check_places(scheme: Scheme, lengths: [Int], ranges: [PrefixRange], patterns: [Pattern])
+fn validate_prefixes(scheme: Scheme, lengths: [Int], ranges: [PrefixRange], patterns: [Pattern])
     fails Problem {
   proved require ranges.size == scheme.prefixes.size and patterns.size == scheme.groupings.size
   proved require every i, range in ranges { range.describes(scheme.prefixes[i]) }
@@ -246,7 +246,7 @@ fn check_places(scheme: Scheme, lengths: [Int], ranges: [PrefixRange], patterns:
 
 // Each of a check's characters has to fit the check's place at each length, or the numbers that
 // call for it could never be typed.
-fn check_characters(scheme: Scheme, lengths: [Int], patterns: [Pattern]) fails Problem {
+fn validate_check_characters(scheme: Scheme, lengths: [Int], patterns: [Pattern]) fails Problem {
   proved require patterns.size == scheme.groupings.size
   proved require every i, pattern in patterns { pattern.describes(scheme.groupings[i]) }
   proved require every length in lengths { length > 0 }
