@@ -124,7 +124,7 @@ pub fn Checksum.new(check: Check) -> Checksum fails CheckProblem {
 }
 
 fn parse_characters(text: Str, digit_count: u8) -> List<Symbol> fails CheckProblem {
-  claim succeeds == (written.is_plain(text) and digit_count <= 1)
+  claim succeeds == (text.size > 0 and written.is_plain(text) and digit_count <= 1)
   claim if succeeds { result == spec_symbols_in(text) }
 
   if text.is_empty() { fail :no_characters }

@@ -173,7 +173,7 @@ fn rank_of(prefix: [Symbol]) -> (i128, i128) {
 }
 
 fn parse_prefix(text: Str) -> List<Symbol> fails PrefixProblem {
-  claim succeeds == written.is_plain(text)
+  claim succeeds == written.is_prefix(text)
   claim if succeeds { result == spec_symbols_in(text) }
 
   if text.is_empty() or not is_plain(text) { fail :not_digits }

@@ -203,7 +203,6 @@ fn parse_patterns(groupings: [Text], longest: Int) -> List<Pattern> fails Proble
 }
 
 fn parse_excluded(entries: [Text], lengths: [Int]) -> List<List<Symbol>> fails Problem {
-  proved require not lengths.has(0)
   claim succeeds == written.are_whole_numbers(entries, lengths)
   claim if succeeds { are_symbols_of(result, entries) }
 

@@ -288,7 +288,7 @@ pub spec fn high_end(range: [u8]) -> [Symbol] { spec_symbols_in(range.cut('-').1
 
 pub spec fn is_range(range: [u8]) -> Bool {
   (low, high) = range.cut('-')
-  is_plain(low) and is_plain(high else range) and are_ends(low_end(range), high_end(range))
+  is_prefix(low) and is_prefix(high else range) and are_ends(low_end(range), high_end(range))
 }
 
 pub spec fn are_ends(low: [Symbol], high: [Symbol]) -> Bool {
@@ -297,8 +297,10 @@ pub spec fn are_ends(low: [Symbol], high: [Symbol]) -> Bool {
     and value_of(low) <= value_of(high)
 }
 
+pub spec fn is_prefix(text: [u8]) -> Bool { text.size > 0 and is_plain(text) }
+
 pub spec fn is_plain(text: [u8]) -> Bool {
-  text.size > 0 and every byte in text { byte is '0'..='9' | 'A'..='Z' }
+  every byte in text { byte is '0'..='9' | 'A'..='Z' }
 }
 
 // Whether a whole number has the check digits that its payload calls for.
@@ -332,7 +334,8 @@ pub spec fn is_sensible(check: Check) -> Bool {
     and check.digit_count > 0
     and (check.ending is not :listed(values) or values.size == check.modulus)
     and check.letter_values.size == 26
-    and (check.characters is not some(text) or (is_plain(text) and check.digit_count == 1))
+    and (check.characters is not some(text)
+      or (text.size > 0 and is_plain(text) and check.digit_count == 1))
 }
 
 pub spec fn weighted_sum(check: Check, payload: [Symbol]) -> Int {
