@@ -81,9 +81,10 @@ pub type Recognizer {
   forests: List<Forest>,
   // For each scheme, the characters that are skipped while it's a candidate.
   separator_chars: List<Set<Char>>,
-  has_letters: Bool,
+  // Whether any of the schemes allows a letter. It's stored for speed: see `letters_after`.
+  allows_letters: Bool,
 }
-  claim @has_letters == any each in @schemes { each.has_letters }
+  claim @allows_letters == any each in @schemes { each.allows_letters }
   claim every forest in @forests { forest.describes(@schemes) }
   claim every each in @schemes {
     every length in each.lengths {
@@ -120,7 +121,7 @@ pub fn Recognizer.new(schemes: [Scheme]) -> Recognizer fails InvalidScheme {
     schemes: parsed,
     forests,
     separator_chars: parsed.map(each => separator_chars(each)),
-    has_letters: parsed.any(each => each.has_letters),
+    allows_letters: parsed.any(each => each.allows_letters),
   }
 }
 

@@ -5,7 +5,7 @@ must only panic explicitly
 part proofs/grouping
 
 import ./characters { char_of, spec_symbols_in, symbols_in }
-import ./places { Place, are_in_place, spec_place_at }
+import ./places { Place, allows_letters, are_in_place, spec_place_at }
 import ./symbols { Symbol, kind_of }
 import ./written
 
@@ -72,6 +72,7 @@ pub fn Pattern.parse(text: Str) -> Pattern fails PatternProblem {
 
 fn parse_places(text: Str) -> List<Place> {
   claim are_places_of(result, text)
+  claim allows_letters(result) == any place in result { place != :digit }
 
   marks = text.bytes.filter(byte => byte is '#' | '@' | '*')
   if marks.all(mark => mark == '#') { [] } else { marks.map(mark => place_for_mark(mark)) }

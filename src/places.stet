@@ -13,6 +13,9 @@ pub table Place | lowest: Symbol | highest: Symbol {
 
 pub fn Place.allows(self, symbol: Symbol) -> Bool { @lowest <= symbol <= @highest }
 
+// A pattern lists its places only if one of them allows a letter, so they needn't be searched.
+pub fn allows_letters(places: [Place]) -> Bool { not places.is_empty() }
+
 pub fn place_at(places: [Place], at: Int) -> Place {
   claim result == spec_place_at(places, at)
 
@@ -23,7 +26,7 @@ pub fn place_at(places: [Place], at: Int) -> Place {
 pub fn fits(symbols: [Symbol], places: [Place]) -> Bool {
   claim result == are_in_place(symbols, places)
 
-  if places.is_empty() { return symbols.all(symbol => Place.digit.allows(symbol)) }
+  if not allows_letters(places) { return symbols.all(symbol => Place.digit.allows(symbol)) }
 
   for at, symbol in symbols {
     if not place_at(places, at).allows(symbol) { return false }

@@ -5,7 +5,7 @@ must only panic explicitly
 import ./characters { char_of, is_plain, spec_symbols_in, symbols_in }
 import ./check { Check, CheckProblem, Checksum }
 import ./grouping { Pattern, PatternProblem, have_own_sizes }
-import ./places { Place, place_at, spec_place_at }
+import ./places { Place, allows_letters, place_at, spec_place_at }
 import ./prefix { PrefixProblem, PrefixRange }
 import ./shape
 import ./symbols { Symbol }
@@ -78,21 +78,23 @@ InvalidScheme is Shown {
   }
 }
 
-pub data ParsedScheme {
-  name: Text,
-  ranges: List<PrefixRange>,
-  lengths: List<Int>,
-  patterns: List<Pattern>,
-  // Whether any of the patterns has a place that a letter fits.
-  has_letters: Bool,
-  checksum: Checksum,
-  excluded: List<List<Symbol>>,
+pub type ParsedScheme {
+  pub readonly name: Text,
+  pub readonly ranges: List<PrefixRange>,
+  pub readonly lengths: List<Int>,
+  pub readonly patterns: List<Pattern>,
+  // Whether any of the patterns allows a letter. It's stored for speed: see `places_for`.
+  pub readonly allows_letters: Bool,
+  pub readonly checksum: Checksum,
+  pub readonly excluded: List<List<Symbol>>,
 } where lengths.all(length => length > 0)
+  claim @allows_letters == any pattern in @patterns { allows_letters(pattern.places) }
 
 pub fn ParsedScheme.places_for(self, length: Int) -> [Place] {
   claim result == @spec_places_for(length)
 
-  if @has_letters { grouping.places_for(@patterns, length) } else { [] }
+  // A keystroke asks this many times, so a scheme of digits is spared the search of its patterns.
+  if @allows_letters { grouping.places_for(@patterns, length) } else { [] }
 }
 
 pub fn parse_all(schemes: [Scheme]) -> List<ParsedScheme> fails InvalidScheme {
@@ -153,7 +155,7 @@ fn parse(scheme: Scheme) -> ParsedScheme fails Problem {
     ranges,
     lengths,
     patterns,
-    has_letters: patterns.any(each => not each.places.is_empty()),
+    allows_letters: patterns.any(each => allows_letters(each.places)),
     checksum,
     excluded,
   }
@@ -265,7 +267,7 @@ fn validate_check_characters(scheme: Scheme, lengths: [Int], patterns: [Pattern]
 
 // What places_for works out, for claims.
 pub spec fn ParsedScheme.spec_places_for(self, length: Int) -> [Place] {
-  if @has_letters { grouping.spec_places_for(@patterns, length) } else { [] }
+  grouping.spec_places_for(@patterns, length)
 }
 
 pub spec fn are_parsed_from(parsed: [ParsedScheme], schemes: [Scheme]) -> Bool {
@@ -281,7 +283,6 @@ pub spec fn ParsedScheme.describes(self, scheme: Scheme) -> Bool {
     and (every i, range in @ranges { range.describes(scheme.prefixes[i]) })
     and @patterns.size == scheme.groupings.size
     and (every i, pattern in @patterns { pattern.describes(scheme.groupings[i]) })
-    and @has_letters == (any pattern in @patterns { pattern.places.size > 0 })
     and have_own_sizes(@patterns)
     and are_symbols_of(@excluded, scheme.excluded)
 }

@@ -5,7 +5,7 @@ must only panic explicitly
 
 part proofs/shape
 
-import ./places { Place, are_in_place, spec_place_at }
+import ./places { Place, allows_letters, are_in_place, spec_place_at }
 import ./symbols { Kind, Symbol, kind_of }
 
 // Only the letters' positions are listed, so a shape of digits owns no memory.
@@ -69,7 +69,7 @@ pub fn Shape.narrow(self, places: [Place]) -> List<Place>? {
   claim if result is some(narrowed) { @narrows(places, narrowed) }
 
   if not @fits(places) { return none }
-  if places.is_empty() { return some([]) }
+  if not allows_letters(places) { return some([]) }
   List.filled_by(places.size, at => if at < @size {
     place_for_kind(@kind_at(at))
   } else {

@@ -9,7 +9,7 @@ part proofs/tree
 
 import ./characters { text_of }
 import ./lists { distinct }
-import ./places { Place, are_in_place, spec_place_at }
+import ./places { Place, allows_letters, are_in_place, spec_place_at }
 import ./prefix {
   Position, PrefixRange, Span, Width, block_of, block_shrinks, max_prefix_size, position_of,
   whole_line,
@@ -169,7 +169,7 @@ fn refusal_for_tie(
   require prefix.size <= shape.size <= max_prefix_size
 
   var example = copy prefix
-  if not scheme.places_for(length).is_empty() or not other.places_for(length).is_empty() {
+  if allows_letters(scheme.places_for(length)) or allows_letters(other.places_for(length)) {
     for at in prefix.size..shape.size { example.push(shape.kind_at(at).first) }
   }
 

@@ -148,3 +148,31 @@ proof fn future_as_written(recognizer: Recognizer, schemes: [Scheme], typed: [Sy
     rules.can_win_as_written(recognizer.schemes, schemes, index, typed)
   }
 }
+
+// Whether the named scheme wins the number. It's opaque so that the prover can pick a name by it.
+spec fn is_winner(schemes: [Scheme], number: [Symbol], name: Text) -> Bool {
+  opaque
+
+  any index, scheme in schemes { scheme.name == name and written.wins(schemes, index, number) }
+}
+
+proof fn names_the_winner(schemes: [Scheme], number: [Symbol], reading: Reading, name: Text) {
+  require schemes.size <= Size.max_items() and written.has_right_outlook(schemes, number, reading)
+  claim (reading.winner == name) == is_winner(schemes, number, name)
+
+  prove every each: Text { (reading.winner == each) == is_winner(schemes, number, each) }
+}
+
+proof fn winner_has_the_places(schemes: [Scheme], number: [Symbol], reading: Reading) {
+  require schemes.size <= Size.max_items() and written.has_right_outlook(schemes, number, reading)
+  require reading.status is :complete | :extendable
+  claim any scheme in schemes {
+    reading.winner == scheme.name and written.fits(scheme, number)
+  }
+
+  prove every index, scheme in schemes {
+    if written.wins(schemes, index, number) { reading.winner == scheme.name }
+  } by {
+    names_the_winner(schemes, number, reading, scheme.name)
+  }
+}

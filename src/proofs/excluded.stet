@@ -2,20 +2,6 @@
 
 part of numbering
 
-// Whether the named scheme wins the number. It's opaque so that the prover can pick a name by it.
-spec fn is_winner(schemes: [Scheme], number: [Symbol], name: Text) -> Bool {
-  opaque
-
-  any index, scheme in schemes { scheme.name == name and written.wins(schemes, index, number) }
-}
-
-proof fn names_the_winner(schemes: [Scheme], number: [Symbol], reading: Reading, name: Text) {
-  require written.has_right_outlook(schemes, number, reading)
-  claim (reading.winner == name) == is_winner(schemes, number, name)
-
-  prove every each: Text { (reading.winner == each) == is_winner(schemes, number, each) }
-}
-
 proof fn lists_keep_the_winner(
   schemes: [Scheme],
   unlisted: [Scheme],

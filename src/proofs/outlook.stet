@@ -50,7 +50,7 @@ proof fn something_is_next(
 }
 
 proof fn no_letter_has_a_future(recognizer: Recognizer, typed: [Symbol]) {
-  require not recognizer.has_letters
+  require not recognizer.allows_letters
   claim every symbol: Symbol {
     if recognizer.has_future(typed + [symbol]) { symbol < 10 }
   }

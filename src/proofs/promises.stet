@@ -177,7 +177,12 @@ pub proof fn a_valid_number_fits_its_places(schemes: [Scheme], text: Str) {
   }
 
   reads_as_written(schemes, text)
-  grouping.shows_each_symbol(spec_symbols_in(text))
+  if Recognizer.new(schemes) returns recognizer
+      and recognizer.read(text) returns reading
+      and reading.status is :complete | :extendable {
+    winner_has_the_places(schemes, spec_symbols_in(text), reading)
+    grouping.shows_each_symbol(spec_symbols_in(text))
+  }
 }
 
 // No number is lost because its check character can't be typed where the check goes.

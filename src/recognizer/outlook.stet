@@ -66,7 +66,8 @@ fn Recognizer.letters_after(self, typed: [Symbol]) -> List<Char> {
   claim every char: Char { result.has(char) == @is_next_letter(char, typed) }
   claim is_rising(result)
 
-  if not @has_letters {
+  // This spares schemes of digits 26 lookups on each keystroke.
+  if not @allows_letters {
     proof no_letter_has_a_future(self, typed)
     return []
   }
