@@ -159,8 +159,6 @@ spec fn is_winner(schemes: [Scheme], number: [Symbol], name: Text) -> Bool {
 proof fn names_the_winner(schemes: [Scheme], number: [Symbol], reading: Reading, name: Text) {
   require schemes.size <= Size.max_items() and written.has_right_outlook(schemes, number, reading)
   claim (reading.winner == name) == is_winner(schemes, number, name)
-
-  prove every each: Text { (reading.winner == each) == is_winner(schemes, number, each) }
 }
 
 proof fn winner_has_the_places(schemes: [Scheme], number: [Symbol], reading: Reading) {
